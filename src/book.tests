@@ -1,0 +1,111 @@
+const plans = "plan basic 9.00\nplan pro 30\n"
+
+fn day(text: Str) -> time.Date { time.Date.parse(text) else panic("that's a date") }
+
+fn billed(events: Str, today: Str) -> Text {
+  bills = parse(plans + events).bills(day(today), _ => true)
+  bills
+    .map(bill => "{bill.period.month} {bill.period.subscriber} {bill.invoice.cents} {bill.card}")
+    .join("; ")
+}
+
+test "a month is billed once it has ended" {
+  events = "2026-11-16 ann subscribe basic c1"
+  expect billed(events, each("2026-01-01", "2026-11-16", "2026-11-30")) == ""
+  expect billed(events, "2026-12-01") == "2026-11 ann 450 c1"
+  expect billed(events, "2027-01-31") == "2026-11 ann 450 c1; 2026-12 ann 900 c1"
+}
+
+test "February has 29 days in a leap year" {
+  expect billed("2028-02-29 ann subscribe pro c1", "2028-03-01") == "2028-02 ann 103 c1"
+}
+
+test "events may be in any order, with comments, blank lines, tabs and CR LF" {
+  events = "2026-11-11\tann upgrade max # at last\r\n\r\n2026-11-01 ann subscribe basic c1\r\n"
+  expect billed(events + "plan max 60", "2026-12-01") == "2026-11 ann 4300 c1"
+  expect parse("\u{feff}" + plans).histories.is_empty()
+}
+
+test "the card is the one that's current today, even after a cancellation" {
+  events = """
+    2026-11-01 ann subscribe basic c1
+    2026-12-01 ann cancel
+    2027-01-05 ann card c2
+    """
+  expect billed(events, "2027-01-04") == "2026-11 ann 900 c1"
+  expect billed(events, "2027-01-05") == "2026-11 ann 900 c2"
+}
+
+fn refusal(line: Str) -> Problem? {
+  _ = parse("{plans}2026-11-01 ann subscribe basic c1\n2026-11-20 ann cancel\n{line}") catch e {
+    expect e.line_number == 4 + line.lines().size
+    return e.problem
+  }
+
+  none
+}
+
+expect refusal("plan gold") == :bad_plan
+expect refusal("plan go\u{1b}ld 1") == :bad_plan
+expect refusal("plan gold 1.005") == :bad_price
+expect refusal("plan pro 31") == :repeated_plan
+expect refusal("2026-11-05 ann upgrade gold") == :unknown_plan
+expect refusal("2026-11-31 ann pause") == :bad_date
+expect refusal("2026-11-05 Ann pause") == :bad_subscriber
+expect refusal("2026-11-05 ../ann pause") == :bad_subscriber
+expect refusal("2026-11-05 ann card a/b") == :bad_card
+expect refusal("2026-11-05") == :bad_event
+expect refusal("2026-11-05 ann pause now") == :bad_event
+expect refusal("2026-10-31 ann pause") == :not_subscribed
+expect refusal("2026-11-20 ann upgrade pro") == :not_subscribed
+expect refusal("2026-11-19 ann subscribe pro c1") == :already_subscribed
+expect refusal("2026-11-05 ann pause\n2026-11-06 ann pause") == :already_paused
+expect refusal("2026-11-05 ann resume") == :not_paused
+expect refusal("2026-11-20 ann subscribe pro c1") is none
+
+type Step = next_day | next_week | toggle_plan | toggle_pause | toggle_subscription
+
+// The model walks through the calendar, adding up each day's price as it writes the file.
+test "bills match a day-by-day model" (steps: List<Step>) {
+  var date = day("2027-12-20"), is_pro = false, is_paused = false, is_subscribed = false
+  var text = copy plans, cent_days = Map<time.YearMonth, Int>()
+  for step in steps + List.filled(5, Step.next_week) {
+    match step {
+      :next_day | :next_week => for _ in 0..(if step is :next_day { 1 } else { 7 }) {
+        rate = if not is_subscribed or is_paused { 0 } else if is_pro { 3000 } else { 900 }
+        cent_days.get_or_insert(date.year_month(), 0) += rate
+        date = date.plus_days(1) else panic("that's a date")
+      }
+      :toggle_plan => if is_subscribed {
+        text.add("{date} ann {if is_pro { "downgrade basic" } else { "upgrade pro" }}\n")
+        is_pro = not is_pro
+      }
+      :toggle_pause => if is_subscribed {
+        text.add("{date} ann {if is_paused { "resume" } else { "pause" }}\n")
+        is_paused = not is_paused
+      }
+      :toggle_subscription => {
+        text.add("{date} ann {if is_subscribed { "cancel" } else { "subscribe basic c1" }}\n")
+        (is_subscribed, is_pro, is_paused) = (not is_subscribed, false, false)
+      }
+    }
+  }
+
+  var expected = List<(time.YearMonth, Int)>()
+  for month, total in cent_days {
+    if month == date.year_month() or total == 0 { continue }
+    cents = total.mul_div(1, month.last_day().day, :half_up) else panic("it's small")
+    expected.push((month, cents))
+  }
+
+  bills = parse(text).bills(date, _ => true)
+  expect bills.map(bill => (bill.period.month, Int(bill.invoice.cents))) == expected
+}
+
+test "a damaged file is read or refused, without a panic" (position: u16, new_byte: u8?) {
+  var input = copy "{plans}2026-11-01 ann subscribe basic c1\n2026-11-09 ann pause\n".bytes
+  index = Int(position) % input.size
+  if new_byte is some(byte) { input[index] = byte } else { input.truncate(index) }
+  book = parse(input.utf8_lossy()) catch _ { return }
+  expect book.bills(day("2027-01-01"), _ => true).all(bill => bill.invoice.cents > 0)
+}
