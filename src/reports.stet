@@ -1,0 +1,26 @@
+// The text that people read. Nothing here uses a port.
+import time
+import unicode
+import ./book { Bill }
+import ./pricing { Line, amount_text }
+
+pub fn quote(bill: Bill) -> Text {
+  var rows = bill.invoice.lines.map(line => item_row(bill.period.month, line))
+  rows.push(amount_row("Total", bill.invoice.cents))
+  "{bill.period.subscriber}, {bill.period.month}\n{format_rows(rows)}"
+}
+
+fn item_row(month: time.YearMonth, line: Line) -> List<Text> {
+  [
+    "{month}-{line.first_day.zero_pad(2)} to {month}-{line.last_day.zero_pad(2)}",
+    "{line.plan.name} at {amount_text(line.plan.monthly_cents)} a month",
+    "{line.last_day - line.first_day + 1} of {month.last_day().day} days",
+    amount_text(line.cents),
+  ]
+}
+
+fn amount_row(label: Str, cents: Int) -> List<Text> { [label, "", "", amount_text(cents)] }
+
+fn format_rows(rows: [List<Text>]) -> Text {
+  unicode.format_table(rows, [:left, :left, :right, :right])
+}
