@@ -1,0 +1,147 @@
+// What's known about every charge, and the rules for when a bill may be sent. Nothing here uses a
+// port.
+import json { Json }
+import time
+import ./book { Bill, Card, Period }
+import ./pricing { Cents, Invoice }
+
+// The days to wait after the first, second and third decline of a bill on one card. After the
+// fourth, the bill waits for another card.
+const retry_delays: [Int; 3] = [1, 3, 7]
+
+// A charge that's recorded before it's sent, and is uncertain until the server's answer is.
+pub data Attempt { bill: Bill, sent_at: Moment }
+
+pub data Decline { period: Period, card: Text, date: time.Date, reason: Text }
+
+// What the server says that it collected.
+pub data Payment { charge_id: Text, card: Text, date: time.Date, cents: Cents }
+
+// `adjustment` is 0 unless the server turns out to have collected another amount than the bill's,
+// as when the file was corrected and the ledger was lost.
+pub type Receipt {
+  pub readonly period: Period,
+  pub readonly invoice: Invoice,
+  pub readonly adjustment: Int,
+  pub readonly payment: Payment,
+}
+  claim @invoice.lines.sum(line => line.cents) + @adjustment == @payment.cents
+
+pub Receipt is Json
+
+pub fn Receipt.new(bill: Bill, payment: Payment) -> Receipt {
+  claim result.period == bill.period and result.invoice == bill.invoice
+  claim result.payment == payment
+
+  adjustment = payment.cents - bill.invoice.cents
+  Receipt { period: bill.period, invoice: bill.invoice, adjustment, payment }
+}
+
+pub type Entry =
+  | sending(Attempt)
+  | withdrawn(Period)  // The uncertain attempt turned out not to have been made.
+  | declined(Decline)
+  | card_closed(Text)
+  | paid(Receipt)
+
+pub Entry is Json { is_saved = true }
+
+pub type Ledger {
+  pub readonly receipts: Map<Period, Receipt> = Map(),
+  pub readonly uncertain: Map<Period, Attempt> = Map(),
+  pub readonly declines: Map<Period, List<Decline>> = Map(),
+  pub readonly closed_cards: Set<Text> = Set(),
+}
+  // A paid month stays paid, and a closed card stays closed.
+  claim every method {
+    (every period, _ in old @receipts { @receipts.has(period) })
+      and (every card in old @closed_cards { @closed_cards.has(card) })
+  }
+
+pub fn Ledger.new() -> Ledger { Ledger {} }
+
+pub fn Ledger.apply(edit self, entry: Entry) {
+  claim if entry is :paid(receipt) { @receipts.has(receipt.period) }
+  claim if entry is :card_closed(card) { @closed_cards.has(card) }
+
+  // Only a decline moves a period on to its next key.
+  claim every period: Period {
+    @try_number(period)
+      == (old self).try_number(period)
+        + if entry is :declined(decline) and decline.period == period { 1 } else { 0 }
+  }
+
+  match entry {
+    :sending(attempt) => @uncertain[attempt.bill.period] = attempt
+    :withdrawn(period) => _ = @uncertain.swap_remove(period)
+    :declined(decline) => {
+      _ = @uncertain.swap_remove(decline.period)
+      @declines.get_or_insert(decline.period, []).push(decline)
+    }
+    :card_closed(card) => _ = @closed_cards.add(card)
+    :paid(receipt) => {
+      _ = @uncertain.swap_remove(receipt.period)
+      @receipts[receipt.period] = receipt
+    }
+  }
+}
+
+// Counts from 1. It's part of the idempotency key, so all the requests that are sent between two
+// declines share a key, however many runs send them.
+pub fn Ledger.try_number(self, period: Period) -> Int {
+  if @declines.get(period) is some(declines) { declines.size + 1 } else { 1 }
+}
+
+// A reason not to send a bill.
+pub type Hold =
+  | paid
+  | card_closed
+  | bill_changed   // A charge for another amount or card is still uncertain.
+  | card_in_doubt  // Another bill's charge is uncertain, and may be finding this card closed.
+  | retry_later(Decline, days: Int)
+  | out_of_retries(Decline)
+
+// Returns why this bill can't be sent today, or none if it can.
+pub fn Ledger.hold(self, bill: Bill, today: time.Date) -> Hold? {
+  claim if @receipts.has(bill.period) { result == :paid }
+  claim if result is none { not @closed_cards.has(bill.card) }
+  claim if result is none {
+    every period, attempt in @uncertain {
+      if period == bill.period { attempt.bill == bill } else { attempt.bill.card != bill.card }
+    }
+  }
+
+  if @receipts.has(bill.period) { return :paid }
+  if @uncertain.get(bill.period) is some(attempt) and attempt.bill != bill { return :bill_changed }
+  if @closed_cards.has(bill.card) { return :card_closed }
+  if @declines.get(bill.period) is some(declines) {
+    on_this_card = declines.filter(decline => decline.card == bill.card)
+    if schedule_hold(on_this_card, today) is some(hold) { return hold }
+  }
+
+  is_in_doubt = @uncertain.any((period, attempt) => {
+    period != bill.period and attempt.bill.card == bill.card
+  })
+
+  if is_in_doubt { :card_in_doubt } else { none }
+}
+
+// `declines` are those of one bill on one card, oldest first.
+fn schedule_hold(declines: [Decline], today: time.Date) -> Hold? {
+  claim (result is none) == is_due(declines, today)
+
+  last = try declines.last()
+  days = retry_delays.get(declines.size - 1) else return :out_of_retries(last)
+  if time.days_between(last.date, today) < days { :retry_later(last, days) } else { none }
+}
+
+spec fn is_due(declines: [Decline], today: time.Date) -> Bool {
+  last = declines.last() else return true
+  waited = today.day_number() - last.date.day_number()
+  match declines.size {
+    1 => waited >= 1
+    2 => waited >= 3
+    3 => waited >= 7
+    else => false
+  }
+}
