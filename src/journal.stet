@@ -1,0 +1,54 @@
+// Keeps the ledger in a file, with a line of JSON for each entry.
+import io
+import json
+import ./ledger { Entry, Ledger }
+
+// While a Journal is open, no other run can open the same file.
+pub unique type Journal { log: io.Appender, pub readonly ledger: Ledger }
+
+pub data Damaged { line_number: Int, reason: Text }
+
+// Fails with `busy` if another run has the file open.
+pub fn open(path: Path) -> Journal {
+  var log = io.open_appender(path, wait: 0s)
+  (replayed, end) = replay(log.file.read_all())
+  log.cut_to(end)
+
+  // A run that was killed may have left an entry that isn't on the disk yet.
+  log.sync()
+  Journal { log, ledger: replayed }
+}
+
+// Returns the ledger, and where its last whole entry ends.
+fn replay(contents: [u8]) -> (Ledger, Size) {
+  var replayed = Ledger(), end: Size = 0, line_number = 0
+  while contents[end..].find('\n') is some(length) {
+    line = contents[end..end + length]
+    line_number += 1
+    entry = json.decode_saved<Entry>(line) catch e {
+      // Each entry is synced before the next is written, so a crash can only tear the last. Nothing
+      // was sent on the strength of that one, and the server can tell us again what it said.
+      if end + length + 1 == contents.size and not is_json(line) { break }
+      fail Damaged { line_number, reason: "{e}" }
+    }
+
+    replayed.apply(entry)
+    end += length + 1
+  }
+
+  (replayed, end)
+}
+
+fn is_json(line: [u8]) -> Bool {
+  line.utf8() is some(text) and json.try_decode<json.Tree>(text) is not none
+}
+
+// The entry is on the disk by the time that the ledger has it.
+pub fn Journal.record(edit self, entry: Entry) {
+  claim if succeeds { io.Appender.sync returned _ }
+  claim if fails { identical(@ledger, old @ledger) }
+
+  @log.add("{json.encode(entry)}\n")
+  @log.sync()
+  @ledger.apply(entry)
+}

@@ -1,0 +1,45 @@
+import system { FakeDisk }
+
+with Fs, Disk, FileInfo, FileControl = FakeDisk.new()
+
+const first_line = "\{\"card_closed\":\"c1\"\}\n"
+
+fn close_card(card: Str) {
+  var journal = open("ledger")
+  journal.record(:card_closed(card))
+}
+
+fn closed_cards() -> List<Text> { open("ledger").ledger.closed_cards.keys() }
+
+test "entries are there for the next run" {
+  close_card("c1")
+  expect io.read_text("ledger") == first_line
+  close_card("c2")
+  expect closed_cards() == ["c1", "c2"]
+}
+
+test "a torn last entry is dropped" {
+  torn = each(`{"card_cl`, `{"card_closed":"c9"}`, "\0\0\0\0", "\0\0\0\0\"c9\"\}\n")
+  io.save("ledger", first_line + torn)
+  close_card("c2")
+  expect closed_cards() == ["c1", "c2"]
+}
+
+test "other damage is refused, and left as it is" {
+  contents = first_line + each("oops\n{first_line}", "\{\"from_a_later_version\":1\}\n")
+  io.save("ledger", contents)
+  expect closed_cards() fails Damaged { line_number: 2, .. }
+  expect io.read_text("ledger") == contents
+}
+
+test "a second run is kept out" {
+  _first = open("ledger")
+  expect closed_cards() fails io.Error { reason: :busy, .. }
+}
+
+test "an entry that can't be saved isn't applied" {
+  var journal = open("ledger")
+  Fs.free_bytes = 0
+  expect journal.record(:card_closed("c1")) fails io.Error { reason: :full, .. }
+  expect journal.ledger.closed_cards.is_empty()
+}
