@@ -1,0 +1,108 @@
+// The payment server. README.md describes its API.
+import json { Json }
+import web
+import ./book { Bill, Period }
+import ./pricing { Cents }
+
+pub type Gateway { api: web.Client }
+
+pub fn from_env() -> Gateway {
+  Gateway { api: web.from_env(url: "PAY_URL", bearer: "PAY_TOKEN") }
+}
+
+pub type Status = succeeded | declined
+
+// The server's lasting record of a request that it carried out.
+pub data Charge {
+  id: Text,
+  key: Text,
+  reference: Text,
+  card: Text,
+  cents: Cents,
+  status: Status,
+  reason: Text = "declined",
+  created: Moment,
+}
+
+pub fn Charge.closes_card(self) -> Bool { @status is :declined and @reason == "card_closed" }
+
+data ChargeList { charges: List<Charge> }
+data NewCharge { reference: Text, card: Text, cents: Cents }
+
+pub Charge is Json
+ChargeList is Json
+NewCharge is Json
+
+pub type TroubleKind =
+  | unavailable  // There was no answer, or an error. A charge may still have been made.
+  | unreadable   // The answer makes no sense. A charge may still have been made.
+  | rejected     // The server will never carry out this request, as when it doesn't know the card.
+
+pub data Trouble { kind: TroubleKind, message: Text }
+
+// The server's records are found by these, so changing either would charge people again.
+pub fn reference(period: Period) -> Text { "{period.subscriber}.{period.month}" }
+
+pub fn idempotency_key(period: Period, try_number: Int) -> Text {
+  "{reference(period)}.{try_number}"
+}
+
+// Returns every charge that the server has for this period, however old.
+pub fn Gateway.look_up(self, period: Period) -> List<Charge> {
+  wanted = reference(period)
+  api = web.Client { ..@api, retry: web.Retry { max_attempts: 3, statuses: retried_statuses } }
+  response = require_response(api.send("/charges?reference={wanted}", web.Request {}))
+
+  // Even a 404 isn't taken to mean that there are none, since it's what a wrong address gives.
+  if response.status != 200 { fail status_trouble(:unavailable, response.status) }
+  list = response.parse_json<ChargeList>() catch e { fail unreadable("{e}") }
+  if list.charges.any(charge => charge.reference != wanted) {
+    fail unreadable("it lists another bill's charge")
+  }
+
+  list.charges
+}
+
+const retried_statuses: List<u16> = [429, 500, 502, 503, 504]
+
+// Sends one request, and never repeats it, since a repeat needs a lookup of its own.
+pub fn Gateway.charge(self, bill: Bill, try_number: Int) -> Charge {
+  key = idempotency_key(bill.period, try_number)
+  asked = NewCharge {
+    reference: reference(bill.period),
+    card: bill.card,
+    cents: bill.invoice.cents,
+  }
+
+  body = json.encode(asked)
+  headers: [(Str, Str)] = [("idempotency-key", key)]
+  call = web.Request { method: "POST", headers, body: :json(body), effect: :once }
+  response = require_response(@api.send("/charges", call))
+  match response.status {
+    200 | 201 | 402 => {}
+    400 | 404 | 422 => fail status_trouble(:rejected, response.status)
+    else => fail status_trouble(:unavailable, response.status)
+  }
+
+  charge = response.parse_json<Charge>() catch e { fail unreadable("{e}") }
+  if charge.key != key or charge.reference != asked.reference {
+    fail unreadable("it's about another charge")
+  }
+
+  charge
+}
+
+fn require_response(take sent: web.SendResult) -> web.Response {
+  match take sent {
+    :response(response) => response
+    other => fail Trouble { kind: :unavailable, message: other.describe() }
+  }
+}
+
+fn status_trouble(kind: TroubleKind, status: u16) -> Trouble {
+  Trouble { kind, message: "the server answered {status}" }
+}
+
+fn unreadable(why: Str) -> Trouble {
+  Trouble { kind: :unreadable, message: "the server's answer can't be used: {why}" }
+}

@@ -1,0 +1,52 @@
+import time
+
+const paid = `{"id":"ch_1","key":"a+b@c.2027-02.1","reference":"a+b@c.2027-02","card":"c1",`
+  + `"cents":900,"status":"succeeded","created":"2027-03-01T09:00:00Z"}`
+
+fn gateway() -> Gateway {
+  Gateway { api: web.Client { site: web.site("https://pay.example") } }
+}
+
+fn bill() -> Bill {
+  today = time.Date.of(2027, 3, 1) else panic("that's a date")
+  book.parse("plan basic 9\n2027-02-01 a+b@c subscribe basic c1").bills(today, _ => true)[0]
+}
+
+test "a charge is sent with its key" with Http = web.FakeHttp { replies: [web.reply(201, paid)] } {
+  expect gateway().charge(bill(), 1).status is :succeeded
+  expect Http.sent[0].header("idempotency-key") == "a+b@c.2027-02.1"
+  expect Http.sent[0].body == `{"reference":"a+b@c.2027-02","card":"c1","cents":900}`.bytes
+}
+
+test "a charge that isn't clearly answered is sent only once" with Http = web.FakeHttp {} {
+  (reply, kind) = each(
+    (web.SendResult.timed_out, TroubleKind.unavailable),
+    (web.reply(503), TroubleKind.unavailable),
+    (web.reply(409), TroubleKind.unavailable),
+    (web.reply(201, "<html>"), TroubleKind.unreadable),
+    (web.reply(201, paid.replace("02.1", "02.2")), TroubleKind.unreadable),
+    (web.reply(422), TroubleKind.rejected),
+  )
+  Http.replies = [reply]
+  expect gateway().charge(bill(), 1) fails Trouble { kind: found, .. } and found == kind
+  expect Http.sent.size == 1
+}
+
+test "a lookup escapes the reference, and outlasts a passing error" with Http = web.FakeHttp {} {
+  Http.replies = [web.reply(500), web.reply(200, "\{\"charges\":[{paid}]\}")]
+  expect gateway().look_up(bill().period).map(charge => charge.id) == ["ch_1"]
+  expect Http.sent[1].url == "https://pay.example/charges?reference=a%2Bb%40c.2027-02"
+}
+
+test "only an empty list means that there's no charge" with Http = web.FakeHttp {} {
+  Http.replies = [
+    each(
+      web.reply(404, `{"charges":[]}`),
+      web.reply(200, `{}`),
+      web.reply(200, `{"charges":null}`),
+      web.reply(200, "\{\"charges\":[{paid.replace("succeeded", "processing")}]\}"),
+      web.reply(200, "\{\"charges\":[{paid.replace("a+b", "bob")}]\}"),
+    ),
+  ]
+  expect gateway().look_up(bill().period) fails Trouble { .. }
+}
