@@ -1,23 +1,46 @@
 // chargerun quote FILE
+// chargerun run FILE --data FOLDER
 //
-// Works out prorated subscription charges. README.md describes the file.
+// Works out prorated subscription charges, and collects each once from the payment server at
+// PAY_URL. README.md describes the file and the server.
 import cli
 import clock
 import io
 import system
 import time
 import ./book { Book }
+import ./collector
+import ./gateway
+import ./journal { Journal }
 import ./reports
 
-// Works out prorated subscription charges.
+// The only requests are lookups and the charges of `collector.send`.
+claim never uses network except [gateway.Gateway.look_up, collector.send]
+
+// A charge is only sent if the latest lookup was for its period, and showed no payment.
+claim before collector.send(_, _, bill, _) {
+  last gateway.Gateway.look_up(_, period) returned charges
+    and period == bill.period
+    and every charge in charges { charge.status is not :succeeded }
+}
+
+// Works out prorated subscription charges, and collects each once.
 type Command =
   | quote(file: cli.File, QuoteOptions)  // print what each ended month costs, and charge nothing
+  // collect what's due from the server at PAY_URL, with PAY_TOKEN
+  | run(file: cli.File, RunOptions)
 
 data QuoteOptions {
   month: time.YearMonth?,  // only this month, such as 2027-01
 }
 
+data RunOptions {
+  // where the ledger and the results are kept, which has to be the same every time
+  folder: cli.File,
+}
+
 Command is cli.Cli
+RunOptions is cli.Cli { folder as "--data FOLDER" }
 QuoteOptions is cli.Cli
 
 // The ways that a command can fail. Each one holds the message for the user.
@@ -41,6 +64,33 @@ fn quote(file: cli.File, options: QuoteOptions) -> u8 {
   0
 }
 
+fn open_journal(folder: Path) -> Journal {
+  io.make_folders(folder) catch e { fail Failure.cannot_start("{e}") }
+  journal.open("{folder}/ledger.jsonl") catch e {
+    fail Failure.cannot_start(match e {
+      io.Error { reason: :busy, .. } => "another run is using this data folder"
+      io.Error(problem) => "{problem}"
+      journal.Damaged(at) => "ledger.jsonl is damaged at line {at.line_number}: {at.reason}"
+    })
+  }
+}
+
+fn run(file: cli.File, folder: Path) -> u8 {
+  server = gateway.from_env() catch e { fail Failure.cannot_start("{e}") }
+  subscriptions = read_book(file)
+  var saved = open_journal(folder)
+  today = time.date(Clock.now())
+  troubles = collector.collect(server, edit saved, subscriptions, today) catch e {
+    fail Failure.cannot_write("stopped, since the ledger can't be written: {e}")
+  }
+
+  for period, trouble in troubles {
+    _ = report_error(1, "{period.subscriber} {period.month}: {trouble.message}")
+  }
+
+  if troubles.is_empty() { 0 } else { 1 }
+}
+
 fn report_error(exit_code: u8, message: Str) -> u8 {
   io.report(exit_code, "chargerun: {system.unquoted_line(message)}")
 }
@@ -49,6 +99,7 @@ fn main() -> u8 {
   command = cli.read<Command>("chargerun") catch e { return cli.report(e) }
   match command {
     :quote(file, options) => quote(file, options)
+    :run(file, options) => run(file, options.folder.path())
   } catch failure {
     match failure {
       :cannot_start(message) => report_error(2, message)

@@ -1,12 +1,88 @@
-// These tests run the real main on a simulated machine. Each begins on 2027-03-01 at 09:00 UTC.
-import server/scenarios { CommandResult, run_command }
+// These tests run the real main against a fake payment server, on a simulated machine. Each begins
+// on 2027-03-01 at 09:00 UTC.
+import json
+import server/scenarios {
+  CommandResult, FakeResponse, PeerRequest, Peers, peer_address, run_command, wait, write_file,
+}
+import ./gateway { Charge }
+import ./pricing
 
 with scenarios
 
-const plans = "plan basic 9.00\nplan pro 30.00\n"
+// ## The fake payment server
+
+// The shortest memory that README.md allows a server.
+const key_lifetime = 1h
+
+// A card that starts with "closed" is closed, one with "unknown" is rejected, and one with "empty"
+// is declined until it has had `empty_declines` tries.
+shared type Bank { charges: List<Charge> = [], empty_declines: Int = 99 }
+
+Bank is Peers {
+  fn respond(edit self, request: PeerRequest) -> FakeResponse {
+    expect request.header("authorization") == "Bearer placeholder-token"
+    match request.route {
+      ["GET", "charges"] => {
+        found = @charges.filter(charge => request.query.get("reference") == charge.reference)
+        FakeResponse { body: "\{\"charges\":{json.encode(found)}\}" }
+      }
+      ["POST", "charges"] => @charge(request)
+      else => FakeResponse { status: 404 }
+    }
+  }
+}
+
+fn Bank.charge(edit self, request: PeerRequest) -> FakeResponse {
+  key = request.header("idempotency-key") else panic("every charge has a key")
+  (reference, card) = (request.text_at("reference"), request.text_at("card"))
+  cents = pricing.Cents.of(request.int_at("cents")) else panic("the amount is out of range")
+  if @charges.last_where(charge => charge.key == key) is some(first)
+      and request.at - first.created < key_lifetime {
+    is_same = first.card == card and first.cents == cents
+    return if is_same { answer(first) } else { FakeResponse { status: 422 } }
+  }
+
+  // Nobody pays twice, and a card that was declined as closed isn't tried again.
+  expect not @charges.any(charge => charge.reference == reference and charge.status is :succeeded)
+  expect not @charges.any(charge => charge.card == card and charge.reason == "card_closed")
+
+  if card.starts_with("unknown") { return FakeResponse { status: 400 } }
+  id = "ch_{@charges.size + 1}"
+  var charge = Charge { id, key, reference, card, cents, status: :succeeded, created: request.at }
+  if card.starts_with("closed") {
+    (charge.status, charge.reason) = (:declined, "card_closed")
+  } else if card.starts_with("empty") and @charges.count(c => c.card == card) < @empty_declines {
+    (charge.status, charge.reason) = (:declined, "insufficient_funds")
+  }
+
+  @charges.push(charge)
+  answer(charge)
+}
+
+fn answer(charge: Charge) -> FakeResponse {
+  FakeResponse {
+    status: if charge.status is :succeeded { 201 } else { 402 },
+    body: json.encode(charge),
+  }
+}
+
+with Peers = Bank {}
+
+// ## Running the tool
+
+fn book_text(events: Str) -> Text { "plan basic 9.00\nplan pro 30.00\n{events}\n" }
 
 fn with_book(events: Str, scene: fn()) {
-  scenarios.run(main, autostart: false, files: [("book", plans + events + "\n")], scene)
+  settings: [Str] = ["PAY_URL={peer_address("bank")}", "PAY_TOKEN=placeholder-token"]
+  files: [(Str, [u8])] = [("book", book_text(events))]
+  scenarios.run(main, autostart: false, settings: settings, files: files, scene)
+}
+
+fn charge_run() -> CommandResult { run_command("run book --data data") }
+
+// Everything that the server has carried out.
+fn history() -> List<Text> {
+  Peers.charges.map(charge => "{charge.key} {charge.card} {charge.cents} {charge.status.name}")
 }
 
 // ## Quotes
@@ -45,5 +121,53 @@ test "a file that's missing or has a mistake is refused" {
     expect run_command("quote book") == CommandResult { exit_code: 2, stderr: mistake }
     expect run_command("quote x")
       == CommandResult { exit_code: 2, stderr: "chargerun: \"x\": no such file or folder\n" }
+  })
+}
+
+// ## Collecting
+
+test "each month is collected once, after it has ended" {
+  with_book("2027-01-22 ann subscribe basic c1\n2027-02-01 bob subscribe pro c2", () => {
+    paid = "ann 2027-01: paid 2.90\nann 2027-02: paid 9.00\nbob 2027-02: paid 30.00\n"
+    expect charge_run() == CommandResult { stdout: paid }
+    wait(24h * 30)
+    expect charge_run() == CommandResult {}
+    wait(24h)
+    expect charge_run().stdout == "ann 2027-03: paid 9.00\nbob 2027-03: paid 30.00\n"
+    expect Peers.charges.size == 5
+  })
+}
+
+test "a temporary decline is retried on the schedule, with a new key each time" {
+  with_book("2027-02-01 ann subscribe basic empty\n2027-03-01 ann cancel", () => {
+    Peers.empty_declines = 3
+    for _ in 0..14 {
+      expect charge_run().exit_code == 0
+      wait(24h)
+    }
+
+    expect Peers.charges.map(charge => Int(time.date(charge.created).day)) == [1, 2, 5, 12]
+    expect history()[3] == "ann.2027-02.4 empty 900 succeeded"
+  })
+}
+
+test "a closed card isn't tried for any other month or subscriber, but a new card is" {
+  events = "2027-01-01 ann subscribe basic closed\n2027-02-01 bob subscribe basic closed"
+  with_book(events, () => {
+    expect charge_run() == CommandResult { stdout: "ann 2027-01: declined (card_closed)\n" }
+    wait(24h * 20)
+    expect charge_run() == CommandResult {}
+    write_file("book", book_text("{events}\n2027-03-10 ann card c2"))
+    expect charge_run().stdout == "ann 2027-01: paid 9.00\nann 2027-02: paid 9.00\n"
+    expect history()[1] == "ann.2027-01.2 c2 900 succeeded"
+  })
+}
+
+test "a rejected charge is reported, and can be corrected at once" {
+  with_book("2027-02-01 ann subscribe basic unknown", () => {
+    rejected = "chargerun: ann 2027-02: the server answered 400\n"
+    expect charge_run() == CommandResult { exit_code: 1, stderr: rejected }
+    write_file("book", book_text("2027-02-01 ann subscribe basic c1"))
+    expect charge_run() == CommandResult { stdout: "ann 2027-02: paid 9.00\n" }
   })
 }

@@ -1,0 +1,98 @@
+// Collects the bills that are due.
+//
+// A charge is only sent straight after a lookup has found no payment, and a period's key only
+// changes after a decline. So an earlier request that was paid is either old enough for the lookup
+// to show it, or recent enough for the server to remember its key.
+import clock
+import printf
+import time
+import ./book { Bill, Book, Period }
+import ./gateway { Charge, Gateway, Trouble }
+import ./journal { Journal }
+import ./ledger { Attempt, Decline, Ledger, Payment, Receipt }
+import ./pricing { amount_text }
+
+// Returns what went wrong for each period that the server gave no clear answer about.
+pub fn collect(
+  server: Gateway,
+  edit journal: Journal,
+  subscriptions: Book,
+  today: time.Date,
+) -> Map<Period, Trouble> {
+  var troubles = Map<Period, Trouble>()
+  for bill in subscriptions.bills(today, period => not journal.ledger.receipts.has(period)) {
+    try_bill(server, edit journal, bill, today) catch Trouble(trouble) {
+      troubles[bill.period] = trouble
+    }
+  }
+
+  troubles
+}
+
+fn try_bill(server: Gateway, edit journal: Journal, bill: Bill, today: time.Date) {
+  if journal.ledger.hold(bill, today) is not none { return }
+  learn(edit journal, bill, server.look_up(bill.period))
+  if journal.ledger.hold(bill, today) is not none { return }
+
+  journal.record(:sending(Attempt { bill, sent_at: Clock.now() }))
+  charge = send(server, journal.ledger, bill, today) catch trouble {
+    if trouble.kind is :rejected { journal.record(:withdrawn(bill.period)) }
+    fail trouble
+  }
+
+  learn(edit journal, bill, [charge])
+}
+
+// Every charge goes through here.
+pub fn send(server: Gateway, known: Ledger, bill: Bill, today: time.Date) -> Charge {
+  proved require not known.receipts.has(bill.period)
+  proved require not known.closed_cards.has(bill.card)
+  proved require known.uncertain.has(bill.period)
+  proved require known.hold(bill, today) is none
+
+  server.charge(bill, known.try_number(bill.period))
+}
+
+// Records whatever is new in the server's charges for this bill.
+fn learn(edit journal: Journal, bill: Bill, charges: [Charge]) {
+  claim if succeeds {
+    every charge in charges {
+      (if charge.status is :succeeded { journal.ledger.receipts.has(bill.period) })
+        and (if charge.closes_card() { journal.ledger.closed_cards.has(charge.card) })
+    }
+  }
+
+  // This comes first, so that no crash can leave the decline recorded and the card open.
+  for charge in charges {
+    if charge.closes_card() and not journal.ledger.closed_cards.has(charge.card) {
+      journal.record(:card_closed(charge.card))
+    }
+  }
+
+  period = bill.period
+  if charges.first_where(charge => charge.status is :succeeded) is some(paid) {
+    date = time.date(paid.created)
+    payment = Payment { charge_id: paid.id, card: paid.card, date, cents: paid.cents }
+    journal.record(:paid(Receipt(bill, payment)))
+    announce(period, "paid {amount_text(paid.cents)}")
+    return
+  }
+
+  loop {
+    key = gateway.idempotency_key(period, journal.ledger.try_number(period))
+    declined = charges.first_where(charge => charge.key == key) else return
+    date = time.date(Clock.now())
+    journal.record(:declined(Decline {
+      period,
+      card: declined.card,
+      date,
+      reason: declined.reason,
+    }))
+
+    announce(period, "declined ({declined.reason})")
+  }
+}
+
+fn announce(period: Period, news: Str) {
+  Console.print(printf.replace_control_chars("{period.subscriber} {period.month}: {news}"))
+}
