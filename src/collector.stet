@@ -5,12 +5,22 @@
 // to show it, or recent enough for the server to remember its key.
 import clock
 import printf
+import tasks
 import time
 import ./book { Bill, Book, Period }
 import ./gateway { Charge, Gateway, Trouble }
 import ./journal { Journal }
 import ./ledger { Attempt, Decline, Ledger, Payment, Receipt }
 import ./pricing { amount_text }
+
+// How many times one run sends a charge that gets no clear answer.
+const max_sends = 3
+
+// A lookup that's older than this, as after the machine has slept, is too old to charge on.
+const lookup_lifetime = 5m
+
+// If the server has no record of a request this long after it was sent, it never will.
+const settling_time = 1h
 
 // Returns what went wrong for each period that the server gave no clear answer about.
 pub fn collect(
@@ -20,8 +30,17 @@ pub fn collect(
   today: time.Date,
 ) -> Map<Period, Trouble> {
   var troubles = Map<Period, Trouble>()
-  for bill in subscriptions.bills(today, period => not journal.ledger.receipts.has(period)) {
-    try_bill(server, edit journal, bill, today) catch Trouble(trouble) {
+  was_uncertain = copy journal.ledger.uncertain
+  for period, attempt in was_uncertain {
+    settle(server, edit journal, attempt) catch Trouble(trouble) { troubles[period] = trouble }
+  }
+
+  // The uncertain ones go first, since they hold up the other bills on their cards.
+  var bills = subscriptions.bills(today, period => not journal.ledger.receipts.has(period))
+  bills.sort_by(bill => not was_uncertain.has(bill.period))
+  for bill in bills {
+    if troubles.has(bill.period) { continue }
+    collect_bill(server, edit journal, bill, today) catch Trouble(trouble) {
       troubles[bill.period] = trouble
     }
   }
@@ -29,12 +48,39 @@ pub fn collect(
   troubles
 }
 
+// Finds out what became of an earlier run's charge, even if the file no longer asks for it.
+fn settle(server: Gateway, edit journal: Journal, attempt: Attempt) {
+  period = attempt.bill.period
+  is_settled = Clock.now() - attempt.sent_at >= settling_time
+  learn(edit journal, attempt.bill, server.look_up(period))
+  if is_settled and journal.ledger.uncertain.has(period) { journal.record(:withdrawn(period)) }
+}
+
+fn collect_bill(server: Gateway, edit journal: Journal, bill: Bill, today: time.Date) {
+  for count in 1..=max_sends {
+    try_bill(server, edit journal, bill, today) catch Trouble(trouble) {
+      if trouble.kind is not :unconfirmed or count == max_sends { fail trouble }
+      _ = tasks.sleep(1s * count)
+      continue
+    }
+
+    return
+  }
+}
+
 fn try_bill(server: Gateway, edit journal: Journal, bill: Bill, today: time.Date) {
   if journal.ledger.hold(bill, today) is not none { return }
+
+  // The date can be set back, and the monotonic clock stops during sleep, so both are read.
+  (asked_at, asked_tick) = (Clock.now(), Clock.monotonic())
   learn(edit journal, bill, server.look_up(bill.period))
   if journal.ledger.hold(bill, today) is not none { return }
 
   journal.record(:sending(Attempt { bill, sent_at: Clock.now() }))
+  if Clock.now() - asked_at > lookup_lifetime or Clock.monotonic() - asked_tick > lookup_lifetime {
+    fail Trouble { kind: :unconfirmed, message: "too much time passed after the lookup" }
+  }
+
   charge = send(server, journal.ledger, bill, today) catch trouble {
     if trouble.kind is :rejected { journal.record(:withdrawn(bill.period)) }
     fail trouble

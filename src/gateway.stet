@@ -34,9 +34,9 @@ ChargeList is Json
 NewCharge is Json
 
 pub type TroubleKind =
-  | unavailable  // There was no answer, or an error. A charge may still have been made.
-  | unreadable   // The answer makes no sense. A charge may still have been made.
-  | rejected     // The server will never carry out this request, as when it doesn't know the card.
+  | lookup_failed
+  | unconfirmed  // A charge got no clear answer, and may or may not have been made.
+  | rejected     // The server will never carry out this charge, as when it doesn't know the card.
 
 pub data Trouble { kind: TroubleKind, message: Text }
 
@@ -51,13 +51,14 @@ pub fn idempotency_key(period: Period, try_number: Int) -> Text {
 pub fn Gateway.look_up(self, period: Period) -> List<Charge> {
   wanted = reference(period)
   api = web.Client { ..@api, retry: web.Retry { max_attempts: 3, statuses: retried_statuses } }
-  response = require_response(api.send("/charges?reference={wanted}", web.Request {}))
+  response =
+    require_response(api.send("/charges?reference={wanted}", web.Request {}), :lookup_failed)
 
   // Even a 404 isn't taken to mean that there are none, since it's what a wrong address gives.
-  if response.status != 200 { fail status_trouble(:unavailable, response.status) }
-  list = response.parse_json<ChargeList>() catch e { fail unreadable("{e}") }
+  if response.status != 200 { fail status_trouble(:lookup_failed, response.status) }
+  list = response.parse_json<ChargeList>() catch e { fail unreadable(:lookup_failed, "{e}") }
   if list.charges.any(charge => charge.reference != wanted) {
-    fail unreadable("it lists another bill's charge")
+    fail unreadable(:lookup_failed, "it lists another bill's charge")
   }
 
   list.charges
@@ -77,25 +78,25 @@ pub fn Gateway.charge(self, bill: Bill, try_number: Int) -> Charge {
   body = json.encode(asked)
   headers: [(Str, Str)] = [("idempotency-key", key)]
   call = web.Request { method: "POST", headers, body: :json(body), effect: :once }
-  response = require_response(@api.send("/charges", call))
+  response = require_response(@api.send("/charges", call), :unconfirmed)
   match response.status {
     200 | 201 | 402 => {}
     400 | 404 | 422 => fail status_trouble(:rejected, response.status)
-    else => fail status_trouble(:unavailable, response.status)
+    else => fail status_trouble(:unconfirmed, response.status)
   }
 
-  charge = response.parse_json<Charge>() catch e { fail unreadable("{e}") }
+  charge = response.parse_json<Charge>() catch e { fail unreadable(:unconfirmed, "{e}") }
   if charge.key != key or charge.reference != asked.reference {
-    fail unreadable("it's about another charge")
+    fail unreadable(:unconfirmed, "it's about another charge")
   }
 
   charge
 }
 
-fn require_response(take sent: web.SendResult) -> web.Response {
+fn require_response(take sent: web.SendResult, kind: TroubleKind) -> web.Response {
   match take sent {
     :response(response) => response
-    other => fail Trouble { kind: :unavailable, message: other.describe() }
+    other => fail Trouble { kind, message: other.describe() }
   }
 }
 
@@ -103,6 +104,6 @@ fn status_trouble(kind: TroubleKind, status: u16) -> Trouble {
   Trouble { kind, message: "the server answered {status}" }
 }
 
-fn unreadable(why: Str) -> Trouble {
-  Trouble { kind: :unreadable, message: "the server's answer can't be used: {why}" }
+fn unreadable(kind: TroubleKind, why: Str) -> Trouble {
+  Trouble { kind, message: "the server's answer can't be used: {why}" }
 }

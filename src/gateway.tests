@@ -20,11 +20,11 @@ test "a charge is sent with its key" with Http = web.FakeHttp { replies: [web.re
 
 test "a charge that isn't clearly answered is sent only once" with Http = web.FakeHttp {} {
   (reply, kind) = each(
-    (web.SendResult.timed_out, TroubleKind.unavailable),
-    (web.reply(503), TroubleKind.unavailable),
-    (web.reply(409), TroubleKind.unavailable),
-    (web.reply(201, "<html>"), TroubleKind.unreadable),
-    (web.reply(201, paid.replace("02.1", "02.2")), TroubleKind.unreadable),
+    (web.SendResult.timed_out, TroubleKind.unconfirmed),
+    (web.reply(503), TroubleKind.unconfirmed),
+    (web.reply(409), TroubleKind.unconfirmed),
+    (web.reply(201, "<html>"), TroubleKind.unconfirmed),
+    (web.reply(201, paid.replace("02.1", "02.2")), TroubleKind.unconfirmed),
     (web.reply(422), TroubleKind.rejected),
   )
   Http.replies = [reply]
@@ -48,5 +48,5 @@ test "only an empty list means that there's no charge" with Http = web.FakeHttp 
       web.reply(200, "\{\"charges\":[{paid.replace("a+b", "bob")}]\}"),
     ),
   ]
-  expect gateway().look_up(bill().period) fails Trouble { .. }
+  expect gateway().look_up(bill().period) fails Trouble { kind: :lookup_failed, .. }
 }

@@ -1,8 +1,10 @@
 // These tests run the real main against a fake payment server, on a simulated machine. Each begins
 // on 2027-03-01 at 09:00 UTC.
 import json
+import tasks
 import server/scenarios {
-  CommandResult, FakeResponse, PeerRequest, Peers, peer_address, run_command, wait, write_file,
+  Behavior, CommandResult, FakeResponse, PeerRequest, Peers, checkpoint, move_clock, peer_address,
+  read_file, remove_file, run_command, set_peer, set_peer_behavior, wait, write_file,
 }
 import ./gateway { Charge }
 import ./pricing
@@ -16,17 +18,33 @@ const key_lifetime = 1h
 
 // A card that starts with "closed" is closed, one with "unknown" is rejected, and one with "empty"
 // is declined until it has had `empty_declines` tries.
-shared type Bank { charges: List<Charge> = [], empty_declines: Int = 99 }
+shared type Bank {
+  charges: List<Charge> = [],
+  empty_declines: Int = 99,
+  lookup_lag: Duration = 0s,  // how long a new charge takes to show in a lookup
+  loses: Loss = :nothing,
+}
+
+// What gets lost when a charge is sent. Lookups always get through.
+type Loss = nothing | requests | replies
 
 Bank is Peers {
   fn respond(edit self, request: PeerRequest) -> FakeResponse {
     expect request.header("authorization") == "Bearer placeholder-token"
     match request.route {
       ["GET", "charges"] => {
-        found = @charges.filter(charge => request.query.get("reference") == charge.reference)
+        found = @charges.filter(charge => {
+          request.query.get("reference") == charge.reference
+            and (@lookup_lag == 0s or request.at - charge.created >= @lookup_lag)
+        })
+
         FakeResponse { body: "\{\"charges\":{json.encode(found)}\}" }
       }
-      ["POST", "charges"] => @charge(request)
+      ["POST", "charges"] => match @loses {
+        :nothing => @charge(request)
+        :requests => FakeResponse { status: 0 }
+        :replies => FakeResponse { ..@charge(request), status: 0 }
+      }
       else => FakeResponse { status: 404 }
     }
   }
@@ -169,5 +187,112 @@ test "a rejected charge is reported, and can be corrected at once" {
     expect charge_run() == CommandResult { exit_code: 1, stderr: rejected }
     write_file("book", book_text("2027-02-01 ann subscribe basic c1"))
     expect charge_run() == CommandResult { stdout: "ann 2027-02: paid 9.00\n" }
+  })
+}
+
+// ## Uncertain charges
+
+const ann = "2027-02-01 ann subscribe basic c1"
+const ann_paid = "ann.2027-02.1 c1 900 succeeded"
+
+// Leaves a charge uncertain. A lookup doesn't show it for ten minutes, even if it was made.
+fn run_losing(loss: Loss) {
+  (Peers.loses, Peers.lookup_lag) = (loss, 10m)
+  expect charge_run().exit_code == 1
+  Peers.loses = :nothing
+}
+
+test "a charge whose reply is lost is found by the same run" {
+  with_book(ann, () => {
+    Peers.loses = :replies
+    expect charge_run().stdout == "ann 2027-02: paid 9.00\n"
+    expect history() == [ann_paid]
+  })
+}
+
+test "a recent uncertain charge is sent again with the same key" {
+  with_book(ann, () => {
+    run_losing(each(Loss.replies, Loss.requests))
+    since = checkpoint()
+    expect charge_run() == CommandResult { stdout: "ann 2027-02: paid 9.00\n" }
+    expect since.outgoing_calls("POST").size == 1 and history() == [ann_paid]
+  })
+}
+
+test "once its key has expired, a charge that was made isn't sent again, whatever the clock says" {
+  with_book(ann, () => {
+    run_losing(:replies)
+    wait(24h * 3)
+    move_clock(each(0s, -24h * 3 + 20m))
+    since = checkpoint()
+    expect charge_run() == CommandResult { stdout: "ann 2027-02: paid 9.00\n" }
+    expect since.outgoing_calls("POST").is_empty() and history() == [ann_paid]
+  })
+}
+
+test "once its key has expired, a charge that never arrived is collected" {
+  with_book(ann, () => {
+    run_losing(:requests)
+    wait(24h * 3)
+    expect charge_run().exit_code == 0 and history() == [ann_paid]
+  })
+}
+
+test "nothing is charged while lookups fail" {
+  with_book(ann, () => {
+    run_losing(:replies)
+    wait(24h * 3)
+    set_peer("bank", :status(each(401, 404, 500, 503)))
+    since = checkpoint()
+    expect charge_run().exit_code == 1 and since.outgoing_calls("POST").is_empty()
+  })
+}
+
+test "a corrected bill waits for the uncertain charge, which stands if it was made" {
+  with_book(ann, () => {
+    loss = each(Loss.replies, Loss.requests)
+    run_losing(loss)
+    write_file("book", book_text("2027-02-15 ann subscribe basic c2"))
+    expect charge_run().stdout == ""
+    wait(2h)
+    expect charge_run().exit_code == 0
+    expect history() == [if loss is :replies { ann_paid } else { "ann.2027-02.1 c2 450 succeeded" }]
+  })
+}
+
+test "a card isn't tried for another month while its closure may have gone unheard" {
+  with_book("2027-01-01 ann subscribe basic closed", () => {
+    run_losing(:replies)
+    wait(24h)
+    expect charge_run() == CommandResult { stdout: "ann 2027-01: declined (card_closed)\n" }
+    expect Peers.charges.size == 1
+  })
+}
+
+test "a run that sleeps after a lookup looks again before it charges" {
+  with_book(ann, () => {
+    set_peer("bank", :slow(4s))
+    since = checkpoint()
+    _ = tasks.all(
+      () => charge_run(),
+      () => {
+        wait(2s)
+        move_clock(48h)
+      },
+    )
+    expect since.outgoing_calls("GET").size == 2 and history() == [ann_paid]
+  })
+}
+
+test "a lost ledger is rebuilt from the server, without charging again" {
+  with_book("2027-02-01 ann subscribe basic empty\n2027-02-01 bob subscribe pro closed", () => {
+    Peers.empty_declines = 1
+    _ = charge_run()
+    wait(24h)
+    _ = charge_run()
+    wait(24h)
+    remove_file("data/ledger.jsonl")
+    expect charge_run().stdout == "ann 2027-02: paid 9.00\nbob 2027-02: declined (card_closed)\n"
+    expect Peers.charges.size == 3
   })
 }
