@@ -12,6 +12,7 @@ import ./book { Book }
 import ./collector
 import ./gateway
 import ./journal { Journal }
+import ./ledger { Ledger }
 import ./reports
 
 // The only requests are lookups and the charges of `collector.send`.
@@ -75,6 +76,16 @@ fn open_journal(folder: Path) -> Journal {
   }
 }
 
+// Writes every receipt that's missing, so that the next run makes up for one that was cut short.
+fn write_receipts(folder: Path, known: Ledger) {
+  for period, receipt in known.receipts {
+    path: Path = "{folder}/receipts/{period.month}/{period.subscriber}.txt"
+    if io.exists(path) { continue }
+    io.make_folders("{folder}/receipts/{period.month}")
+    io.save(path, reports.receipt(receipt))
+  }
+}
+
 fn run(file: cli.File, folder: Path) -> u8 {
   server = gateway.from_env() catch e { fail Failure.cannot_start("{e}") }
   subscriptions = read_book(file)
@@ -86,6 +97,10 @@ fn run(file: cli.File, folder: Path) -> u8 {
 
   for period, trouble in troubles {
     _ = report_error(1, "{period.subscriber} {period.month}: {trouble.message}")
+  }
+
+  write_receipts(folder, saved.ledger) catch e {
+    fail Failure.cannot_write("a receipt can't be written: {e}")
   }
 
   if troubles.is_empty() { 0 } else { 1 }

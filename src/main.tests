@@ -296,3 +296,75 @@ test "a lost ledger is rebuilt from the server, without charging again" {
     expect Peers.charges.size == 3
   })
 }
+
+// ## Receipts
+
+fn receipt(subscriber: Str, month: Str) -> Text? {
+  read_file("data/receipts/{month}/{subscriber}.txt")
+}
+
+test "a receipt itemizes the charge, and is written again as it was if it goes missing" {
+  expected = """
+    Receipt for ann, 2027-02
+    Paid on 2027-03-01 by card c1, charge ch_1
+
+    2027-02-01 to 2027-02-10  basic at 9.00 a month  10 of 28 days   3.21
+    2027-02-11 to 2027-02-28  pro at 30.00 a month   18 of 28 days  19.29
+    Total                                                           22.50
+
+    """
+  with_book("{ann}\n2027-02-11 ann upgrade pro\n2027-02-01 bob subscribe pro empty", () => {
+    _ = charge_run()
+    expect receipt("ann", "2027-02") == expected and receipt("bob", "2027-02") is none
+
+    remove_file("data/receipts/2027-02/ann.txt")
+    write_file("book", book_text("{ann}\n2027-02-01 bob subscribe pro empty"))
+    expect charge_run() == CommandResult {} and receipt("ann", "2027-02") == expected
+  })
+}
+
+test "a receipt adds up to what was collected, even if the ledger is lost and the file corrected" {
+  expected = """
+    Receipt for ann, 2027-02
+    Paid on 2027-03-01 by card c1, charge ch_1
+
+    2027-02-01 to 2027-02-28       pro at 30.00 a month  28 of 28 days   30.00
+    Adjustment to the amount paid                                       -21.00
+    Total                                                                 9.00
+
+    """
+  with_book(ann, () => {
+    _ = charge_run()
+    remove_file("data/ledger.jsonl")
+    remove_file("data/receipts/2027-02/ann.txt")
+    write_file("book", book_text("2027-02-01 ann subscribe pro c1"))
+    expect charge_run().exit_code == 0 and receipt("ann", "2027-02") == expected
+  })
+}
+
+type Day = Int where 1 <= it <= 28
+
+test "the amounts that a receipt prints add up to what the server collected" (
+  price: pricing.Cents,
+  changes: [(Day, Bool); 4],
+) {
+  var events = "plan odd {pricing.amount_text(price)}\n{ann}"
+  for (day, is_odd) in changes {
+    events.add("\n2027-02-{day.zero_pad(2)} ann upgrade {if is_odd { "odd" } else { "pro" }}")
+  }
+
+  with_book(events, () => {
+    expect charge_run().exit_code == 0
+    text = receipt("ann", "2027-02") else {
+      expect Peers.charges.is_empty() and price < 28
+      return
+    }
+
+    amounts = text.lines()[3..].map(line => {
+      line.words().last()?.replace(".", "").to_int() else panic("a line ends with its amount")
+    })
+
+    expect amounts.last() == Int(Peers.charges[0].cents)
+    expect amounts[..amounts.size - 1].sum() == Peers.charges[0].cents
+  })
+}

@@ -1,13 +1,27 @@
 // The text that people read. Nothing here uses a port.
+import printf
 import time
 import unicode
 import ./book { Bill }
+import ./ledger { Receipt }
 import ./pricing { Line, amount_text }
 
 pub fn quote(bill: Bill) -> Text {
   var rows = bill.invoice.lines.map(line => item_row(bill.period.month, line))
   rows.push(amount_row("Total", bill.invoice.cents))
   "{bill.period.subscriber}, {bill.period.month}\n{format_rows(rows)}"
+}
+
+pub fn receipt(paid: Receipt) -> Text {
+  (period, payment) = (paid.period, paid.payment)
+  var rows = paid.invoice.lines.map(line => item_row(period.month, line))
+  if paid.adjustment != 0 {
+    rows.push(amount_row("Adjustment to the amount paid", paid.adjustment))
+  }
+
+  rows.push(amount_row("Total", payment.cents))
+  source = printf.replace_control_chars("card {payment.card}, charge {payment.charge_id}")
+  "Receipt for {period.subscriber}, {period.month}\nPaid on {payment.date} by {source}\n\n{format_rows(rows)}"
 }
 
 fn item_row(month: time.YearMonth, line: Line) -> List<Text> {
