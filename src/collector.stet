@@ -7,7 +7,7 @@ import clock
 import printf
 import tasks
 import time
-import ./book { Bill, Book, Period }
+import ./book { Bill, Period }
 import ./gateway { Charge, Gateway, Trouble }
 import ./journal { Journal }
 import ./ledger { Attempt, Decline, Ledger, Payment, Receipt }
@@ -26,7 +26,7 @@ const settling_time = 1h
 pub fn collect(
   server: Gateway,
   edit journal: Journal,
-  subscriptions: Book,
+  bills: [Bill],
   today: time.Date,
 ) -> Map<Period, Trouble> {
   var troubles = Map<Period, Trouble>()
@@ -36,9 +36,7 @@ pub fn collect(
   }
 
   // The uncertain ones go first, since they hold up the other bills on their cards.
-  var bills = subscriptions.bills(today, period => not journal.ledger.receipts.has(period))
-  bills.sort_by(bill => not was_uncertain.has(bill.period))
-  for bill in bills {
+  for bill in bills.sorted_by(bill => not was_uncertain.has(bill.period)) {
     if troubles.has(bill.period) { continue }
     collect_bill(server, edit journal, bill, today) catch Trouble(trouble) {
       troubles[bill.period] = trouble

@@ -13,6 +13,7 @@ import ./collector
 import ./gateway
 import ./journal { Journal }
 import ./ledger { Ledger }
+import ./overdue
 import ./reports
 
 // The only requests are lookups and the charges of `collector.send`.
@@ -91,7 +92,8 @@ fn run(file: cli.File, folder: Path) -> u8 {
   subscriptions = read_book(file)
   var saved = open_journal(folder)
   today = time.date(Clock.now())
-  troubles = collector.collect(server, edit saved, subscriptions, today) catch e {
+  bills = subscriptions.bills(today, period => not saved.ledger.receipts.has(period))
+  troubles = collector.collect(server, edit saved, bills, today) catch e {
     fail Failure.cannot_write("stopped, since the ledger can't be written: {e}")
   }
 
@@ -103,7 +105,16 @@ fn run(file: cli.File, folder: Path) -> u8 {
     fail Failure.cannot_write("a receipt can't be written: {e}")
   }
 
-  if troubles.is_empty() { 0 } else { 1 }
+  unpaid = overdue.unpaid(bills, saved.ledger)
+  io.save("{folder}/overdue.csv", overdue.to_csv(unpaid, saved.ledger, troubles, today)) catch e {
+    fail Failure.cannot_write("the overdue list can't be written: {e}")
+  }
+
+  if not unpaid.is_empty() {
+    Console.print("{unpaid.size.with_noun("bill is", "bills are")} unpaid: see overdue.csv")
+  }
+
+  if troubles.is_empty() and saved.ledger.uncertain.is_empty() { 0 } else { 1 }
 }
 
 fn report_error(exit_code: u8, message: Str) -> u8 {

@@ -98,6 +98,8 @@ fn with_book(events: Str, scene: fn()) {
 
 fn charge_run() -> CommandResult { run_command("run book --data data") }
 
+const one_unpaid = "1 bill is unpaid: see overdue.csv\n"
+
 // Everything that the server has carried out.
 fn history() -> List<Text> {
   Peers.charges.map(charge => "{charge.key} {charge.card} {charge.cents} {charge.status.name}")
@@ -172,11 +174,12 @@ test "a temporary decline is retried on the schedule, with a new key each time" 
 test "a closed card isn't tried for any other month or subscriber, but a new card is" {
   events = "2027-01-01 ann subscribe basic closed\n2027-02-01 bob subscribe basic closed"
   with_book(events, () => {
-    expect charge_run() == CommandResult { stdout: "ann 2027-01: declined (card_closed)\n" }
+    unpaid = "3 bills are unpaid: see overdue.csv\n"
+    expect charge_run() == CommandResult { stdout: "ann 2027-01: declined (card_closed)\n{unpaid}" }
     wait(24h * 20)
-    expect charge_run() == CommandResult {}
+    expect charge_run() == CommandResult { stdout: unpaid }
     write_file("book", book_text("{events}\n2027-03-10 ann card c2"))
-    expect charge_run().stdout == "ann 2027-01: paid 9.00\nann 2027-02: paid 9.00\n"
+    expect charge_run().stdout == "ann 2027-01: paid 9.00\nann 2027-02: paid 9.00\n{one_unpaid}"
     expect history()[1] == "ann.2027-01.2 c2 900 succeeded"
   })
 }
@@ -184,7 +187,7 @@ test "a closed card isn't tried for any other month or subscriber, but a new car
 test "a rejected charge is reported, and can be corrected at once" {
   with_book("2027-02-01 ann subscribe basic unknown", () => {
     rejected = "chargerun: ann 2027-02: the server answered 400\n"
-    expect charge_run() == CommandResult { exit_code: 1, stderr: rejected }
+    expect charge_run() == CommandResult { exit_code: 1, stdout: one_unpaid, stderr: rejected }
     write_file("book", book_text("2027-02-01 ann subscribe basic c1"))
     expect charge_run() == CommandResult { stdout: "ann 2027-02: paid 9.00\n" }
   })
@@ -253,7 +256,7 @@ test "a corrected bill waits for the uncertain charge, which stands if it was ma
     loss = each(Loss.replies, Loss.requests)
     run_losing(loss)
     write_file("book", book_text("2027-02-15 ann subscribe basic c2"))
-    expect charge_run().stdout == ""
+    expect charge_run() == CommandResult { exit_code: 1, stdout: one_unpaid }
     wait(2h)
     expect charge_run().exit_code == 0
     expect history() == [if loss is :replies { ann_paid } else { "ann.2027-02.1 c2 450 succeeded" }]
@@ -264,7 +267,10 @@ test "a card isn't tried for another month while its closure may have gone unhea
   with_book("2027-01-01 ann subscribe basic closed", () => {
     run_losing(:replies)
     wait(24h)
-    expect charge_run() == CommandResult { stdout: "ann 2027-01: declined (card_closed)\n" }
+    expect charge_run() == CommandResult {
+      stdout: "ann 2027-01: declined (card_closed)\n2 bills are unpaid: see overdue.csv\n",
+    }
+
     expect Peers.charges.size == 1
   })
 }
@@ -292,7 +298,8 @@ test "a lost ledger is rebuilt from the server, without charging again" {
     _ = charge_run()
     wait(24h)
     remove_file("data/ledger.jsonl")
-    expect charge_run().stdout == "ann 2027-02: paid 9.00\nbob 2027-02: declined (card_closed)\n"
+    expect charge_run().stdout
+      == "ann 2027-02: paid 9.00\nbob 2027-02: declined (card_closed)\n{one_unpaid}"
     expect Peers.charges.size == 3
   })
 }
@@ -319,7 +326,8 @@ test "a receipt itemizes the charge, and is written again as it was if it goes m
 
     remove_file("data/receipts/2027-02/ann.txt")
     write_file("book", book_text("{ann}\n2027-02-01 bob subscribe pro empty"))
-    expect charge_run() == CommandResult {} and receipt("ann", "2027-02") == expected
+    expect charge_run() == CommandResult { stdout: one_unpaid }
+      and receipt("ann", "2027-02") == expected
   })
 }
 
@@ -366,5 +374,60 @@ test "the amounts that a receipt prints add up to what the server collected" (
 
     expect amounts.last() == Int(Peers.charges[0].cents)
     expect amounts[..amounts.size - 1].sum() == Peers.charges[0].cents
+  })
+}
+
+// ## The overdue list
+
+fn overdue_rows() -> List<Text> {
+  text = read_file("data/overdue.csv") else panic("every run writes it")
+  expect text.lines()[0] == "subscriber,month,amount,days_overdue,status,next_try"
+  text.lines()[1..].map(line => copy line)
+}
+
+test "the overdue list says who owes what, and why" {
+  events = """
+    2027-02-01 dee subscribe pro unknown
+    2027-02-01 bob subscribe pro empty
+    2027-01-22 cy subscribe basic closed
+    {ann}
+    """
+  with_book(events, () => {
+    _ = charge_run()
+    expect overdue_rows() == [
+      "bob,2027-02,30.00,0,declined (insufficient_funds),2027-03-02",
+      "cy,2027-01,2.90,28,card closed,with a new card",
+      "cy,2027-02,9.00,0,card closed,with a new card",
+      "dee,2027-02,30.00,0,rejected,next run",
+    ]
+
+    for _ in 0..3 {
+      wait(24h * 7)
+      _ = charge_run()
+    }
+
+    expect overdue_rows()[0] == "bob,2027-02,30.00,21,declined (insufficient_funds),with a new card"
+
+    new_cards = ["bob", "cy", "dee"].map(name => "2027-03-20 {name} card new").join("\n")
+    write_file("book", book_text("{events}\n{new_cards}"))
+    expect charge_run().exit_code == 0 and overdue_rows().is_empty()
+  })
+}
+
+test "a charge that may have been made is listed as unconfirmed" {
+  with_book("2027-01-01 ann subscribe basic c1", () => {
+    run_losing(:replies)
+    expect overdue_rows()
+      == ["ann,2027-01,9.00,28,unconfirmed,next run", "ann,2027-02,9.00,0,not tried,next run"]
+  })
+}
+
+test "a declined bill follows the file when it's corrected" {
+  with_book("2027-02-01 ann subscribe basic empty", () => {
+    _ = charge_run()
+    write_file("book", book_text("2027-02-01 ann subscribe basic empty\n2027-02-01 ann cancel"))
+    wait(24h)
+    expect charge_run() == CommandResult {} and overdue_rows().is_empty()
+    expect Peers.charges.size == 1
   })
 }

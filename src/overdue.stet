@@ -1,0 +1,56 @@
+// The list of overdue subscribers, which has a row for each month that's unpaid.
+import csv
+import time
+import ./book { Bill, Period }
+import ./gateway { Trouble }
+import ./ledger { Decline, Ledger }
+import ./pricing { amount_text }
+
+// Returns the bills that have no receipt, by subscriber and then by month.
+pub fn unpaid(bills: [Bill], known: Ledger) -> List<Bill> {
+  claim every bill in bills { result.has(bill) or known.receipts.has(bill.period) }
+  claim every bill in result { bills.has(bill) and not known.receipts.has(bill.period) }
+
+  var found = bills.filter(bill => not known.receipts.has(bill.period))
+  found.sort_by(bill => (bill.period.subscriber[..], bill.period.month))
+  found
+}
+
+pub fn to_csv(
+  bills: [Bill],
+  known: Ledger,
+  troubles: Map<Period, Trouble>,
+  today: time.Date,
+) -> Text {
+  var out = csv.Writer.for_people(',', line_ending: :lf)
+  out.write_row(["subscriber", "month", "amount", "days_overdue", "status", "next_try"])
+  for bill in bills {
+    period = bill.period
+
+    // A bill is due on the day after its month ends.
+    days_overdue = time.days_between(period.month.last_day(), today) - 1
+    (status, next_try) = explain(bill, known, troubles.get(period), today)
+    amount = amount_text(bill.invoice.cents)
+    out.write_row([period.subscriber, "{period.month}", amount, "{days_overdue}", status, next_try])
+  }
+
+  out.take_text()
+}
+
+// Returns why a bill is unpaid, and when it will be tried.
+fn explain(bill: Bill, known: Ledger, trouble: Trouble?, today: time.Date) -> (Text, Text) {
+  if known.uncertain.has(bill.period) { return ("unconfirmed", "next run") }
+  match known.hold(bill, today) {
+    some(:paid | :bill_changed) => panic("the bill is neither paid nor uncertain")
+    some(:card_closed) => ("card closed", "with a new card")
+    some(:out_of_retries(last)) => (declined(last), "with a new card")
+    some(:retry_later(last, days)) => {
+      (declined(last), "{last.date.plus_days(days) else panic("the clock is in the year 9999")}")
+    }
+    some(:card_in_doubt) | none => {
+      (if trouble?.kind is some(:rejected) { "rejected" } else { "not tried" }, "next run")
+    }
+  }
+}
+
+fn declined(decline: Decline) -> Text { "declined ({decline.reason})" }
