@@ -86,6 +86,9 @@ pub fn Ledger.apply(edit self, entry: Entry) {
   }
 }
 
+// The periods that have been paid, or may have been.
+pub fn Ledger.charged_periods(self) -> List<Period> { @receipts.keys() + @uncertain.keys() }
+
 // Counts from 1. It's part of the idempotency key, so all the requests that are sent between two
 // declines share a key, however many runs send them.
 pub fn Ledger.try_number(self, period: Period) -> Int {

@@ -91,6 +91,16 @@ fn run(file: cli.File, folder: Path) -> u8 {
   server = gateway.from_env() catch e { fail Failure.cannot_start("{e}") }
   subscriptions = read_book(file)
   var saved = open_journal(folder)
+
+  // Under a new name, the same person would be charged for every month again.
+  charged = saved.ledger.charged_periods()
+  if charged.first_where(period => not subscriptions.has_subscriber(period.subscriber))
+      is some(period) {
+    fail Failure.cannot_start(
+      "{period.subscriber} is in the ledger but not in {file.text()}. Cancel a subscriber, but never rename or remove one"
+    )
+  }
+
   today = time.date(Clock.now())
   bills = subscriptions.bills(today, period => not saved.ledger.receipts.has(period))
   troubles = collector.collect(server, edit saved, bills, today) catch e {

@@ -193,6 +193,26 @@ test "a rejected charge is reported, and can be corrected at once" {
   })
 }
 
+test "a subscriber who has been renamed in the file isn't charged again" {
+  with_book(ann, () => {
+    _ = charge_run()
+    write_file("book", book_text(ann.replace("ann", "anne")))
+    run = charge_run()
+    expect run.exit_code == 2 and run.stderr.contains("ann is in the ledger but not in book")
+    expect history() == [ann_paid]
+  })
+}
+
+test "nothing is charged if the ledger is damaged, or a setting is wrong" {
+  with_book(ann, () => {
+    expect run_command("PAY_URL=nowhere run book --data data").exit_code == 2
+    write_file("data/ledger.jsonl", "oops\noops\n")
+    run = charge_run()
+    expect run.exit_code == 2 and run.stderr.contains("ledger.jsonl is damaged at line 1")
+    expect history().is_empty()
+  })
+}
+
 // ## Uncertain charges
 
 const ann = "2027-02-01 ann subscribe basic c1"
