@@ -22,28 +22,48 @@ const lookup_lifetime = 5m
 // If the server has no record of a request this long after it was sent, it never will.
 const settling_time = 1h
 
-// Returns what went wrong for each period that the server gave no clear answer about.
-pub fn collect(
-  server: Gateway,
-  edit journal: Journal,
-  bills: [Bill],
-  today: time.Date,
-) -> Map<Period, Trouble> {
-  var troubles = Map<Period, Trouble>()
+// After this many bills in a row have met an outage, the rest are left for the next run.
+const max_outages = 5
+
+// `troubles` has what went wrong for each period that the server gave no clear answer about.
+pub type Outcome { pub readonly troubles: Map<Period, Trouble> = Map(), outages_in_a_row: Int = 0 }
+
+pub fn Outcome.gave_up(self) -> Bool { @outages_in_a_row >= max_outages }
+
+fn Outcome.note(edit self, period: Period, trouble: Trouble?) {
+  @outages_in_a_row = if trouble?.kind is some(:outage) { @outages_in_a_row + 1 } else { 0 }
+  if trouble is some(problem) { @troubles[period] = problem }
+}
+
+pub fn collect(server: Gateway, edit journal: Journal, bills: [Bill], today: time.Date) -> Outcome {
+  var outcome = Outcome {}
   was_uncertain = copy journal.ledger.uncertain
   for period, attempt in was_uncertain {
-    settle(server, edit journal, attempt) catch Trouble(trouble) { troubles[period] = trouble }
+    if outcome.gave_up() { break }
+    settle(server, edit journal, attempt) catch Trouble(trouble) {
+      outcome.note(period, trouble)
+      continue
+    }
+
+    outcome.note(period, none)
   }
 
   // The uncertain ones go first, since they hold up the other bills on their cards.
   for bill in bills.sorted_by(bill => not was_uncertain.has(bill.period)) {
-    if troubles.has(bill.period) { continue }
-    collect_bill(server, edit journal, bill, today) catch Trouble(trouble) {
-      troubles[bill.period] = trouble
+    if outcome.gave_up() { break }
+    if outcome.troubles.has(bill.period) or journal.ledger.hold(bill, today) is not none {
+      continue
     }
+
+    collect_bill(server, edit journal, bill, today) catch Trouble(trouble) {
+      outcome.note(bill.period, trouble)
+      continue
+    }
+
+    outcome.note(bill.period, none)
   }
 
-  troubles
+  outcome
 }
 
 // Finds out what became of an earlier run's charge, even if the file no longer asks for it.
@@ -67,8 +87,6 @@ fn collect_bill(server: Gateway, edit journal: Journal, bill: Bill, today: time.
 }
 
 fn try_bill(server: Gateway, edit journal: Journal, bill: Bill, today: time.Date) {
-  if journal.ledger.hold(bill, today) is not none { return }
-
   // The date can be set back, and the monotonic clock stops during sleep, so both are read.
   (asked_at, asked_tick) = (Clock.now(), Clock.monotonic())
   learn(edit journal, bill, server.look_up(bill.period))

@@ -34,6 +34,7 @@ ChargeList is Json
 NewCharge is Json
 
 pub type TroubleKind =
+  | outage  // A lookup failed in a way that every other would too.
   | lookup_failed
   | unconfirmed  // A charge got no clear answer, and may or may not have been made.
   | rejected     // The server will never carry out this charge, as when it doesn't know the card.
@@ -51,8 +52,11 @@ pub fn idempotency_key(period: Period, try_number: Int) -> Text {
 pub fn Gateway.look_up(self, period: Period) -> List<Charge> {
   wanted = reference(period)
   api = web.Client { ..@api, retry: web.Retry { max_attempts: 3, statuses: retried_statuses } }
-  response =
-    require_response(api.send("/charges?reference={wanted}", web.Request {}), :lookup_failed)
+  response = require_response(api.send("/charges?reference={wanted}", web.Request {}), :outage)
+
+  if response.status is 401 | 403 | 429 | 502..=504 {
+    fail status_trouble(:outage, response.status)
+  }
 
   // Even a 404 isn't taken to mean that there are none, since it's what a wrong address gives.
   if response.status != 200 { fail status_trouble(:lookup_failed, response.status) }

@@ -9,7 +9,7 @@ import io
 import system
 import time
 import ./book { Book }
-import ./collector
+import ./collector { Outcome }
 import ./gateway
 import ./journal { Journal }
 import ./ledger { Ledger }
@@ -87,36 +87,53 @@ fn write_receipts(folder: Path, known: Ledger) {
   }
 }
 
+// Under a new name, the same person would be charged for every month again.
+fn require_same_subscribers(file: cli.File, subscriptions: Book, known: Ledger) {
+  for period in known.charged_periods() {
+    if subscriptions.has_subscriber(period.subscriber) { continue }
+    problem = "{period.subscriber} is in the ledger but not in {file.text()}"
+    fail Failure.cannot_start("{problem}. Cancel a subscriber, but never rename or remove one")
+  }
+}
+
+// Returns whether there was anything to warn about.
+fn warn(outcome: Outcome, known: Ledger) -> Bool {
+  for period, trouble in outcome.troubles {
+    print_error("{period.subscriber} {period.month}: {trouble.message}")
+  }
+
+  if outcome.gave_up() {
+    print_error("the server keeps failing, so the other bills weren't tried")
+  }
+
+  if not known.uncertain.is_empty() {
+    count = known.uncertain.size.with_noun("charge is", "charges are")
+    print_error("{count} unconfirmed, and will be looked up by the next run")
+  }
+
+  not outcome.troubles.is_empty() or not known.uncertain.is_empty()
+}
+
 fn run(file: cli.File, folder: Path) -> u8 {
   server = gateway.from_env() catch e { fail Failure.cannot_start("{e}") }
   subscriptions = read_book(file)
   var saved = open_journal(folder)
-
-  // Under a new name, the same person would be charged for every month again.
-  charged = saved.ledger.charged_periods()
-  if charged.first_where(period => not subscriptions.has_subscriber(period.subscriber))
-      is some(period) {
-    fail Failure.cannot_start(
-      "{period.subscriber} is in the ledger but not in {file.text()}. Cancel a subscriber, but never rename or remove one"
-    )
-  }
+  require_same_subscribers(file, subscriptions, saved.ledger)
 
   today = time.date(Clock.now())
   bills = subscriptions.bills(today, period => not saved.ledger.receipts.has(period))
-  troubles = collector.collect(server, edit saved, bills, today) catch e {
+  outcome = collector.collect(server, edit saved, bills, today) catch e {
     fail Failure.cannot_write("stopped, since the ledger can't be written: {e}")
   }
 
-  for period, trouble in troubles {
-    _ = report_error(1, "{period.subscriber} {period.month}: {trouble.message}")
-  }
-
+  has_warned = warn(outcome, saved.ledger)
   write_receipts(folder, saved.ledger) catch e {
     fail Failure.cannot_write("a receipt can't be written: {e}")
   }
 
   unpaid = overdue.unpaid(bills, saved.ledger)
-  io.save("{folder}/overdue.csv", overdue.to_csv(unpaid, saved.ledger, troubles, today)) catch e {
+  list = overdue.to_csv(unpaid, saved.ledger, outcome.troubles, today)
+  io.save("{folder}/overdue.csv", list) catch e {
     fail Failure.cannot_write("the overdue list can't be written: {e}")
   }
 
@@ -124,11 +141,14 @@ fn run(file: cli.File, folder: Path) -> u8 {
     Console.print("{unpaid.size.with_noun("bill is", "bills are")} unpaid: see overdue.csv")
   }
 
-  if troubles.is_empty() and saved.ledger.uncertain.is_empty() { 0 } else { 1 }
+  if has_warned { 1 } else { 0 }
 }
 
+fn print_error(message: Str) { Log.line("chargerun: {system.unquoted_line(message)}") }
+
 fn report_error(exit_code: u8, message: Str) -> u8 {
-  io.report(exit_code, "chargerun: {system.unquoted_line(message)}")
+  print_error(message)
+  exit_code
 }
 
 fn main() -> u8 {

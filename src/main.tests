@@ -3,8 +3,8 @@
 import json
 import tasks
 import server/scenarios {
-  Behavior, CommandResult, FakeResponse, PeerRequest, Peers, checkpoint, move_clock, peer_address,
-  read_file, remove_file, run_command, set_peer, set_peer_behavior, wait, write_file,
+  Behavior, CommandResult, FakeResponse, PeerRequest, PeerResponse, Peers, checkpoint, move_clock,
+  peer_address, read_file, remove_file, run_command, set_peer, set_peer_behavior, wait, write_file,
 }
 import ./gateway { Charge }
 import ./pricing
@@ -276,7 +276,8 @@ test "a corrected bill waits for the uncertain charge, which stands if it was ma
     loss = each(Loss.replies, Loss.requests)
     run_losing(loss)
     write_file("book", book_text("2027-02-15 ann subscribe basic c2"))
-    expect charge_run() == CommandResult { exit_code: 1, stdout: one_unpaid }
+    waiting = "chargerun: 1 charge is unconfirmed, and will be looked up by the next run\n"
+    expect charge_run() == CommandResult { exit_code: 1, stdout: one_unpaid, stderr: waiting }
     wait(2h)
     expect charge_run().exit_code == 0
     expect history() == [if loss is :replies { ann_paid } else { "ann.2027-02.1 c2 450 succeeded" }]
@@ -449,5 +450,32 @@ test "a declined bill follows the file when it's corrected" {
     wait(24h)
     expect charge_run() == CommandResult {} and overdue_rows().is_empty()
     expect Peers.charges.size == 1
+  })
+}
+
+// ## A server that keeps failing
+
+fn eight_subscribers() -> Text {
+  List.filled_by(8, i => "2027-02-01 s{i} subscribe basic c{i}").join("\n")
+}
+
+test "a run gives up during an outage, and the next one collects everything" {
+  with_book(eight_subscribers(), () => {
+    set_peer("bank", each(PeerResponse.down, PeerResponse.stall, PeerResponse.status(401)))
+    run = charge_run()
+    expect run.exit_code == 1 and run.stderr.contains("the other bills weren't tried")
+    expect run.stderr.contains("s4 2027-02") and not run.stderr.contains("s5 2027-02")
+    expect not run.stderr.contains("placeholder-token")
+    expect overdue_rows().count(row => row.contains("not tried")) == 8
+
+    set_peer("bank", :ok)
+    expect charge_run().exit_code == 0 and Peers.charges.size == 8
+  })
+}
+
+test "bills that always fail don't keep the others from being collected" {
+  events = "{eight_subscribers().replace(" c", " unknown")}\n2027-02-01 zed subscribe basic c1"
+  with_book(events, () => {
+    expect charge_run().exit_code == 1 and history() == ["zed.2027-02.1 c1 900 succeeded"]
   })
 }
