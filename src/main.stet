@@ -79,11 +79,17 @@ fn open_journal(folder: Path) -> Journal {
 
 // Writes every receipt that's missing, so that the next run makes up for one that was cut short.
 fn write_receipts(folder: Path, known: Ledger) {
+  for month in Set.of(known.receipts.map((period, _) => period.month)) {
+    month_folder: Path = "{folder}/receipts/{month}"
+    io.make_folders(month_folder)
+
+    // A run that was cut short may have left a receipt whose name isn't on the disk yet.
+    io.sync(month_folder)
+  }
+
   for period, receipt in known.receipts {
     path: Path = "{folder}/receipts/{period.month}/{period.subscriber}.txt"
-    if io.exists(path) { continue }
-    io.make_folders("{folder}/receipts/{period.month}")
-    io.save(path, reports.receipt(receipt))
+    if not io.exists(path) { io.save(path, reports.receipt(receipt)) }
   }
 }
 

@@ -4,7 +4,8 @@ import json
 import tasks
 import server/scenarios {
   Behavior, CommandResult, FakeResponse, PeerRequest, PeerResponse, Peers, checkpoint, move_clock,
-  peer_address, read_file, remove_file, run_command, set_peer, set_peer_behavior, wait, write_file,
+  peer_address, read_file, remove_file, run_command, set_peer, set_peer_deadline, set_peer_behavior,
+  wait, write_file,
 }
 import ./gateway { Charge }
 import ./pricing
@@ -477,5 +478,114 @@ test "bills that always fail don't keep the others from being collected" {
   events = "{eight_subscribers().replace(" c", " unknown")}\n2027-02-01 zed subscribe basic c1"
   with_book(events, () => {
     expect charge_run().exit_code == 1 and history() == ["zed.2027-02.1 c1 900 succeeded"]
+  })
+}
+
+// ## Faults
+//
+// The fake server checks at every charge that nobody pays twice and no closed card is tried again.
+
+// Ann owes one month on a good card, and Bob two on a closed one.
+const ann_and_bob = "2027-02-01 ann subscribe basic c1\n2027-01-01 bob subscribe pro closed"
+
+fn expect_ann_paid_and_bob_overdue() {
+  // If the lookup for January fails, it is February that finds the card closed.
+  expect history().sorted() == [ann_paid, "bob.2027-01.1 closed 3000 declined"]
+    or history().sorted() == [ann_paid, "bob.2027-02.1 closed 3000 declined"]
+  expect receipt("ann", "2027-02") is some(text) and text.ends_with(" 9.00\n")
+  expect overdue_rows().map(row => row.starts_with("bob") and row.contains("card closed"))
+    == [true, true]
+}
+
+test "whatever fails, the next run finishes the work, before or after the keys expire" {
+  set_time_limit(120s)
+  with_book(ann_and_bob, () => {
+    set_peer_deadline("bank", 10m)
+    _ = simulate(() => charge_run())
+    wait(each(0s, 48h))
+    expect charge_run().exit_code == 0
+    expect_ann_paid_and_bob_overdue()
+  })
+}
+
+test "whatever fails while a charge with an expired key is settled, it isn't made again" {
+  set_time_limit(120s)
+  with_book(ann_and_bob, () => {
+    run_losing(each(Loss.replies, Loss.requests))
+    wait(48h)
+    _ = simulate(() => charge_run())
+    wait(48h)
+    expect charge_run().exit_code == 0
+    expect_ann_paid_and_bob_overdue()
+  })
+}
+
+test "runs that overlap, on a flaky server, charge once" {
+  set_time_limit(120s)
+  with_book(ann_and_bob, () => {
+    set_peer("bank", :flaky(30))
+    runs = simulate(only: [], () => tasks.map_index(3, _ => charge_run()))
+    expect runs.all(run => run.exit_code <= 1 or run.stderr.contains("another run is using"))
+
+    set_peer("bank", :ok)
+    expect charge_run().exit_code == 0
+    expect_ann_paid_and_bob_overdue()
+  })
+}
+
+test "two runs with ledgers of their own still charge once" {
+  with_book(ann, () => {
+    _ = simulate(only: [], () => tasks.map_index(2, i => run_command("run book --data data{i}")))
+    expect history() == [ann_paid]
+  })
+}
+
+table Pause | length: Duration {
+  moment    | 1s
+  minutes   | 20m
+  hours     | 2h
+  days      | 48h
+}
+
+type CardKind = good | empty | closed | unknown
+type Step = run(Loss, Pause) | new_card(CardKind) | toggle_plan
+
+test "whatever happens in between, each month ends up paid once" (steps: [Step; 6]) {
+  set_time_limit(120s)
+  start = "2027-01-01 ann subscribe basic empty\n2027-02-01 bob subscribe basic closed"
+  with_book(start, () => {
+    Peers.lookup_lag = 10m
+    var events = copy start, is_pro = false
+    for step in steps {
+      match step {
+        :run(loss, pause) => {
+          Peers.loses = loss
+          expect charge_run().exit_code <= 1
+          wait(pause.length)
+        }
+        :new_card(kind) => events.add("\n2027-03-01 ann card {kind.name}")
+        :toggle_plan => {
+          is_pro = not is_pro
+          events.add("\n2027-02-10 ann upgrade {if is_pro { "pro" } else { "basic" }}")
+        }
+      }
+
+      write_file("book", book_text(events))
+    }
+
+    write_file("book", book_text("{events}\n2027-03-01 ann card c1\n2027-03-01 bob card c2"))
+    Peers.loses = :nothing
+    wait(2h)
+    expect charge_run().exit_code == 0 and overdue_rows().is_empty()
+
+    payments = Peers.charges.filter(charge => charge.status is :succeeded)
+    expect payments.map(charge => charge.reference).sorted()
+      == ["ann.2027-01", "ann.2027-02", "bob.2027-02"]
+    for charge in payments {
+      (subscriber, some(month)) = charge.reference.cut('.') else panic("it has a dot")
+      text = receipt(subscriber, month) else panic("every payment has a receipt")
+      expect text.ends_with(" {pricing.amount_text(charge.cents)}\n")
+      expect not text.contains("Adjustment")
+    }
   })
 }
