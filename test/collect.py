@@ -1,0 +1,56 @@
+#!/usr/bin/env python3
+# Runs the built program against the demo's server, over a real socket. The server forgets every key
+# at once, and the program is killed several times just as a charge is made.
+import datetime
+import os
+import pathlib
+import subprocess
+import sys
+
+sys.dont_write_bytecode = True
+sys.path.insert(0, str(pathlib.Path(__file__).resolve().parent.parent / "demo"))
+from payment_server import PaymentServer
+
+subscribers = int(os.environ.get("SUBSCRIBERS", 300))
+months = ["2024-01", "2024-02", "2024-03"]
+kinds = {0: "closed", 1: "empty"}
+
+lines = ["plan basic 9.99", "plan pro 31.07"]
+for i in range(subscribers):
+    card = "lossy" if i == 2 else kinds.get(i % 50, "card")
+    upgraded = datetime.date(2024, 1, 1) + datetime.timedelta(days=i % 90)
+    lines += [
+        f"2024-01-01 s{i} subscribe basic {card}_{i}",
+        f"{upgraded} s{i} upgrade pro",
+        f"2024-04-01 s{i} cancel",
+    ]
+pathlib.Path("book").write_text("\n".join(lines))
+
+server = PaymentServer(int(os.environ["PORT"]), key_seconds=0)
+server.handle_error = lambda *_: None  # A program that's killed breaks its connection.
+settings = {"PAY_URL": f"http://127.0.0.1:{server.server_port}", "PAY_TOKEN": "placeholder-token"}
+server.after_charge = lambda _: len(server.charges) in (1, 2, 40, 333) and process.kill()
+
+exit_codes = []
+for _ in range(6):
+    command = [os.environ["PROGRAM"], "run", "book", "--data", "data"]
+    with server.lock:
+        process = subprocess.Popen(command, env={**os.environ, **settings}, stdout=subprocess.DEVNULL)
+    exit_codes.append(process.wait())
+assert exit_codes == [-9, -9, -9, -9, 0, 0], exit_codes
+
+paid = [charge for charge in server.charges if charge["status"] == "succeeded"]
+payers = [i for i in range(subscribers) if i % 50 not in kinds]
+assert sorted(c["reference"] for c in paid) == sorted(f"s{i}.{m}" for i in payers for m in months)
+
+closed = [charge["card"] for charge in server.charges if charge.get("reason") == "card_closed"]
+assert sorted(closed) == sorted(f"closed_{i}" for i in range(0, subscribers, 50)), closed
+
+for charge in paid:
+    name, month = charge["reference"].split(".")
+    rows = pathlib.Path(f"data/receipts/{month}/{name}.txt").read_text().splitlines()[3:]
+    *items, total = [int(row.split()[-1].replace(".", "")) for row in rows]
+    assert sum(items) == total == charge["cents"], charge
+
+overdue = [row.split(",")[:2] for row in pathlib.Path("data/overdue.csv").read_text().splitlines()]
+assert overdue[1:] == sorted([f"s{i}", m] for i in range(subscribers) if i % 50 in kinds for m in months)
