@@ -92,13 +92,15 @@ fn try_bill(server: Gateway, edit journal: Journal, bill: Bill, today: time.Date
   learn(edit journal, bill, server.look_up(bill.period))
   if journal.ledger.hold(bill, today) is not none { return }
 
+  is_repeat = journal.ledger.uncertain.has(bill.period)
   journal.record(:sending(Attempt { bill, sent_at: Clock.now() }))
   if Clock.now() - asked_at > lookup_lifetime or Clock.monotonic() - asked_tick > lookup_lifetime {
     fail Trouble { kind: :unconfirmed, message: "too much time passed after the lookup" }
   }
 
   charge = send(server, journal.ledger, bill, today) catch trouble {
-    if trouble.kind is :rejected { journal.record(:withdrawn(bill.period)) }
+    // Rejecting a repeat doesn't undo the first request, which stays uncertain.
+    if trouble.kind is :rejected and not is_repeat { journal.record(:withdrawn(bill.period)) }
     fail trouble
   }
 

@@ -24,6 +24,7 @@ shared type Bank {
   empty_declines: Int = 99,
   lookup_lag: Duration = 0s,  // how long a new charge takes to show in a lookup
   loses: Loss = :nothing,
+  rejects: Text = "",  // a reference whose charges get a 404
 }
 
 // What gets lost when a charge is sent. Lookups always get through.
@@ -55,6 +56,7 @@ fn Bank.charge(edit self, request: PeerRequest) -> FakeResponse {
   key = request.header("idempotency-key") else panic("every charge has a key")
   (reference, card) = (request.text_at("reference"), request.text_at("card"))
   cents = pricing.Cents.of(request.int_at("cents")) else panic("the amount is out of range")
+  if reference == @rejects { return FakeResponse { status: 404 } }
   if @charges.last_where(charge => charge.key == key) is some(first)
       and request.at - first.created < key_lifetime {
     is_same = first.card == card and first.cents == cents
@@ -294,6 +296,15 @@ test "a card isn't tried for another month while its closure may have gone unhea
     }
 
     expect Peers.charges.size == 1
+  })
+}
+
+test "a repeat that's rejected says nothing about the first request" {
+  with_book("2027-01-01 ann subscribe basic closed", () => {
+    run_losing(:replies)
+    Peers.rejects = "ann.2027-01"
+    expect charge_run().exit_code == 1 and Peers.charges.size == 1
+    expect overdue_rows()[0].contains("unconfirmed")
   })
 }
 
