@@ -113,6 +113,10 @@ pub fn send(server: Gateway, known: Ledger, bill: Bill, today: time.Date) -> Cha
   proved require not known.closed_cards.has(bill.card)
   proved require known.uncertain.has(bill.period)
   proved require known.hold(bill, today) is none
+  claim Gateway.charge.calls.size <= 1
+  claim before Gateway.charge(_, sent, try_number) {
+    sent == bill and try_number == known.try_number(bill.period)
+  }
 
   server.charge(bill, known.try_number(bill.period))
 }

@@ -9,7 +9,8 @@ import ./pricing { Cents, Invoice }
 // fourth, the bill waits for another card.
 const retry_delays: [Int; 3] = [1, 3, 7]
 
-// A charge that's recorded before it's sent, and is uncertain until the server's answer is.
+// A charge that's recorded before it's sent, and is uncertain until the server's answer is
+// recorded.
 pub data Attempt { bill: Bill, sent_at: Moment }
 
 pub data Decline { period: Period, card: Text, date: time.Date, reason: Text }
@@ -108,6 +109,10 @@ pub type Hold =
 pub fn Ledger.hold(self, bill: Bill, today: time.Date) -> Hold? {
   claim if @receipts.has(bill.period) { result == :paid }
   claim if result is none { not @closed_cards.has(bill.card) }
+  claim if result is none and @declines.get(bill.period) is some(declines) {
+    is_due(declines.filter(decline => decline.card == bill.card), today)
+  }
+
   claim if result is none {
     every period, attempt in @uncertain {
       if period == bill.period { attempt.bill == bill } else { attempt.bill.card != bill.card }

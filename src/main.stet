@@ -19,9 +19,10 @@ import ./reports
 // The only requests are lookups and the charges of `collector.send`.
 claim never uses network except [gateway.Gateway.look_up, collector.send]
 
-// A charge is only sent if the latest lookup was for its period, and showed no payment.
-claim before collector.send(_, _, bill, _) {
-  last gateway.Gateway.look_up(_, period) returned charges
+// Each charge that's sent has a lookup of its own, for its period, which showed no payment.
+claim before collector.send(_, _, bill, _) inside collector.try_bill {
+  not collector.send called
+    and last gateway.Gateway.look_up(_, period) returned charges
     and period == bill.period
     and every charge in charges { charge.status is not :succeeded }
 }
