@@ -18,3 +18,29 @@
 4. I pay for the days that I spent on each plan, and not for days when I was paused or had canceled.
 5. After a temporary decline, my card is tried again on the schedule, and no sooner.
 6. Every month that's owed ends up with either a receipt or a row in the overdue list.
+
+## Other rules
+- Events may be in any order in the file. One day's events apply in the file's order, and the day is
+  priced as the last one leaves it.
+- A file with any mistake is refused whole, including an event that makes no sense on its date.
+- A subscriber's name is up to 200 of a-z, 0-9 and `_-.@+`, since it names the receipt's file. A price
+  is at most 9999999999999.99. There's one currency.
+- A file that lacks a subscriber who has been charged is refused, since a rename would charge again.
+- A plan can be changed during a pause, a card after a cancellation, and a canceled subscriber can
+  subscribe again.
+- Half a cent rounds up, once for the month. A line is within a cent of its exact price.
+- A month that costs nothing has no charge and no receipt.
+- An unpaid month follows the file, so editing a plan's price changes it. To raise a price from a
+  date, add a plan and move subscribers to it.
+- A bill goes to the subscriber's card as of today. The retry schedule counts calendar days, for each
+  bill on each card, so a new card is tried at once.
+- One run sends a charge that gets no clear answer up to three times.
+- An uncertain charge is only sent again unchanged. If its amount or card has changed in the file, the
+  bill waits until the charge is found, or has been missing for an hour.
+- Any successful charge with a month's reference pays that month, whatever its amount.
+- A rejected charge is tried again by every run.
+- A run stops asking once five bills' lookups in a row get no answer, 401, 403, 429 or 502 to 504.
+- A bill is due on the day after its month ends. The overdue list has a row for every unpaid month,
+  including those that are `unconfirmed` and may in fact have been paid.
+- A missing receipt is written again from the ledger. One that exists is left alone.
+- A torn last line of the ledger is dropped. Any other damage stops the run.
