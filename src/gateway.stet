@@ -48,11 +48,38 @@ pub fn idempotency_key(period: Period, try_number: Int) -> Text {
   "{reference(period)}.{try_number}"
 }
 
+// No two periods share a reference, so a payment is never taken for another bill's.
+pub proof fn references_differ(a: Period, b: Period) {
+  claim if reference(a) == reference(b) { a == b }
+}
+
+// No two tries share a key, so the server never answers one with another's result.
+pub proof fn keys_differ(a: Period, a_try: Int, b: Period, b_try: Int) {
+  claim if idempotency_key(a, a_try) == idempotency_key(b, b_try) { a == b and a_try == b_try }
+}
+
 // Returns every charge that the server has for this period, however old.
 pub fn Gateway.look_up(self, period: Period) -> List<Charge> {
+  // It only reads, and asks about this period.
+  claim before web.Client.send(_, path, request) {
+    request.method == "GET" and path.as_str() == lookup_path(period).as_str()
+  }
+
+  // The result is the server's whole list. No failure is taken for an empty one.
+  claim if succeeds {
+    last web.Client.send returned :response(answer)
+      and answer.status == 200
+      and answer.parse_json<ChargeList>() returns found
+      and found.charges == result
+  }
+
+  claim if succeeds {
+    every charge in result { charge.reference == reference(period) }
+  }
+
   wanted = reference(period)
   api = web.Client { ..@api, retry: web.Retry { max_attempts: 3, statuses: retried_statuses } }
-  response = require_response(api.send("/charges?reference={wanted}", web.Request {}), :outage)
+  response = require_response(api.send(lookup_path(period), web.Request {}), :outage)
 
   if response.status is 401 | 403 | 429 | 502..=504 {
     fail status_trouble(:outage, response.status)
@@ -68,10 +95,52 @@ pub fn Gateway.look_up(self, period: Period) -> List<Charge> {
   list.charges
 }
 
+fn lookup_path(period: Period) -> Url { "/charges?reference={reference(period)}" }
+
 const retried_statuses: List<u16> = [429, 500, 502, 503, 504]
 
 // Sends one request, and never repeats it, since a repeat needs a lookup of its own.
 pub fn Gateway.charge(self, bill: Bill, try_number: Int) -> Charge {
+  claim Http.send.calls.size <= 1
+
+  // The request has the bill's reference, card and amount, and this try's key.
+  claim before web.Client.send(_, path, request) {
+    path.as_str() == "/charges"
+      and request.method == "POST"
+      and request.headers.size == 1
+      and request.headers[0].0 == "idempotency-key"
+      and request.headers[0].1 == idempotency_key(bill.period, try_number)
+      and request.body is :json(text)
+      and any sent: NewCharge {
+        json.spells(text, sent)
+          and sent.reference == reference(bill.period)
+          and sent.card == bill.card
+          and sent.cents == bill.invoice.cents
+      }
+  }
+
+  // The result is the server's own answer, and is about this request.
+  claim if succeeds {
+    last web.Client.send returned :response(answer)
+      and answer.status is 200 | 201 | 402
+      and answer.parse_json<Charge>() returns found
+      and found == result
+  }
+
+  claim if succeeds {
+    result.reference == reference(bill.period)
+      and result.key == idempotency_key(bill.period, try_number)
+  }
+
+  // A charge only counts as not made if the server said so.
+  claim if fails Trouble(trouble) {
+    if last web.Client.send returned :response(answer) and answer.status is 400 | 404 | 422 {
+      trouble.kind is :rejected
+    } else {
+      trouble.kind is :unconfirmed
+    }
+  }
+
   key = idempotency_key(bill.period, try_number)
   asked = NewCharge {
     reference: reference(bill.period),
