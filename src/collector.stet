@@ -150,14 +150,9 @@ fn learn(edit journal: Journal, bill: Bill, charges: [Charge]) {
     key = gateway.idempotency_key(period, journal.ledger.try_number(period))
     declined = charges.first_where(charge => charge.key == key) else return
     date = time.date(Clock.now())
-    journal.record(:declined(Decline {
-      period,
-      card: declined.card,
-      date,
-      reason: declined.reason,
-    }))
-
-    announce(period, "declined ({declined.reason})")
+    reason = declined.reason else "declined"
+    journal.record(:declined(Decline { period, card: declined.card, date, reason }))
+    announce(period, "declined ({reason})")
   }
 }
 

@@ -20,7 +20,7 @@ pub data Charge {
   card: Text,
   cents: Cents,
   status: Status,
-  reason: Text = "declined",
+  reason: Text? = none,  // why it was declined
   created: Moment,
 }
 

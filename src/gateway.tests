@@ -50,3 +50,10 @@ test "only an empty list means that there's no charge" with Http = web.FakeHttp 
   ]
   expect gateway().look_up(bill().period) fails Trouble { kind: :lookup_failed, .. }
 }
+
+test "a payment is read whether its reason is missing or null" with Http = web.FakeHttp {} {
+  answer = each(paid, paid.replace(`"status"`, `"reason":null,"status"`))
+  Http.replies = [web.reply(201, answer), web.reply(200, "\{\"charges\":[{answer}]\}")]
+  expect gateway().charge(bill(), 1).status is :succeeded
+  expect gateway().look_up(bill().period).size == 1
+}
