@@ -131,22 +131,45 @@ fn learn(edit journal: Journal, bill: Bill, charges: [Charge]) {
   }
 
   // This comes first, so that no crash can leave the decline recorded and the card open.
-  for charge in charges {
+  record_closed_cards(edit journal, charges)
+  match charges.first_where(charge => charge.status is :succeeded) {
+    some(paid) => record_payment(edit journal, bill, paid)
+    none => record_declines(edit journal, bill.period, charges)
+  }
+}
+
+fn record_closed_cards(edit journal: Journal, charges: [Charge]) {
+  claim if succeeds {
+    every charge in charges {
+      if charge.closes_card() { journal.ledger.closed_cards.has(charge.card) }
+    }
+  }
+
+  for at, charge in charges {
+    invariant every done in charges[..at] {
+      if done.closes_card() { journal.ledger.closed_cards.has(done.card) }
+    }
+
     if charge.closes_card() and not journal.ledger.closed_cards.has(charge.card) {
       journal.record(:card_closed(charge.card))
     }
   }
+}
 
-  period = bill.period
-  if charges.first_where(charge => charge.status is :succeeded) is some(paid) {
-    date = time.date(paid.created)
-    payment = Payment { charge_id: paid.id, card: paid.card, date, cents: paid.cents }
-    journal.record(:paid(Receipt(bill, payment)))
-    announce(period, "paid {amount_text(paid.cents)}")
-    return
-  }
+fn record_payment(edit journal: Journal, bill: Bill, paid: Charge) {
+  date = time.date(paid.created)
+  payment = Payment { charge_id: paid.id, card: paid.card, date, cents: paid.cents }
+  journal.record(:paid(Receipt(bill, payment)))
+  announce(bill.period, "paid {amount_text(paid.cents)}")
+}
+
+// None of these charges succeeded. There's more than one new decline only if the ledger was lost.
+fn record_declines(edit journal: Journal, period: Period, charges: [Charge]) {
+  claim identical(journal.ledger.closed_cards, old journal.ledger.closed_cards)
 
   loop {
+    invariant identical(journal.ledger.closed_cards, old journal.ledger.closed_cards)
+
     key = gateway.idempotency_key(period, journal.ledger.try_number(period))
     declined = charges.first_where(charge => charge.key == key) else return
     date = time.date(Clock.now())

@@ -46,6 +46,9 @@ fn is_json(line: [u8]) -> Bool {
 // The entry is on the disk by the time that the ledger has it.
 pub fn Journal.record(edit self, entry: Entry) {
   claim if succeeds { io.Appender.sync returned _ }
+  claim if succeeds { @log.added == old @log.added + json.encode(entry) + "\n" }
+  claim if succeeds { @log.synced_size == @log.size }
+  claim if succeeds { @ledger.follows(old @ledger, entry) }
   claim if fails { identical(@ledger, old @ledger) }
 
   @log.add("{json.encode(entry)}\n")

@@ -18,6 +18,19 @@ test "entries are there for the next run" {
   expect closed_cards() == ["c1", "c2"]
 }
 
+test "the next run has the very same ledger, whatever was recorded" (entries: List<Entry>) {
+  var expected = Ledger()
+  for entry in entries {
+    var journal = open("ledger")
+    expect journal.ledger == expected
+    journal.record(entry)
+    expected.apply(entry)
+    expect journal.ledger == expected
+  }
+
+  expect open("ledger").ledger == expected
+}
+
 test "a torn last entry is dropped" {
   torn = each(`{"card_cl`, `{"card_closed":"c9"}`, "\0\0\0\0", "\0\0\0\0\"c9\"\}\n")
   io.save("ledger", first_line + torn)

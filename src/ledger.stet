@@ -53,6 +53,10 @@ pub type Ledger {
   pub readonly declines: Map<Period, List<Decline>> = Map(),
   pub readonly closed_cards: Set<Text> = Set(),
 }
+  // Each receipt and attempt is kept under its own period.
+  claim every period, receipt in @receipts { receipt.period == period }
+  claim every period, attempt in @uncertain { attempt.bill.period == period }
+
   // A paid month stays paid, and a closed card stays closed.
   claim every method {
     (every period, _ in old @receipts { @receipts.has(period) })
@@ -62,8 +66,7 @@ pub type Ledger {
 pub fn Ledger.new() -> Ledger { Ledger {} }
 
 pub fn Ledger.apply(edit self, entry: Entry) {
-  claim if entry is :paid(receipt) { @receipts.has(receipt.period) }
-  claim if entry is :card_closed(card) { @closed_cards.has(card) }
+  claim @follows(old self, entry)
 
   // Only a decline moves a period on to its next key.
   claim every period: Period {
@@ -87,6 +90,59 @@ pub fn Ledger.apply(edit self, entry: Entry) {
   }
 }
 
+// Whether this ledger differs from `was` by just what the entry says. So a charge stays uncertain
+// until an entry for its own period resolves it, and no decline is lost from the schedule.
+pub spec fn Ledger.follows(self, was: Ledger, entry: Entry) -> Bool {
+  has_receipts = if entry is :paid(receipt) {
+    every period: Period {
+      @receipts.get(period)
+        == if period == receipt.period { some(receipt) } else { was.receipts.get(period) }
+    }
+  } else {
+    identical(@receipts, was.receipts)
+  }
+
+  has_closed_cards = if entry is :card_closed(closed) {
+    every card: Text {
+      @closed_cards.has(card) == (card == closed or was.closed_cards.has(card))
+    }
+  } else {
+    identical(@closed_cards, was.closed_cards)
+  }
+
+  has_declines = if entry is :declined(decline) {
+    every period: Period {
+      if period == decline.period {
+        @declines_of(period) == was.declines_of(period) + [decline]
+      } else {
+        @declines_of(period) == was.declines_of(period)
+      }
+    }
+  } else {
+    identical(@declines, was.declines)
+  }
+
+  has_uncertain = match entry {
+    :sending(attempt) => @only_changes_attempt(was, attempt.bill.period, attempt)
+    :withdrawn(period) => @only_changes_attempt(was, period, none)
+    :declined(decline) => @only_changes_attempt(was, decline.period, none)
+    :paid(receipt) => @only_changes_attempt(was, receipt.period, none)
+    :card_closed(_) => identical(@uncertain, was.uncertain)
+  }
+
+  has_receipts and has_closed_cards and has_declines and has_uncertain
+}
+
+spec fn Ledger.only_changes_attempt(self, was: Ledger, changed: Period, attempt: Attempt?) -> Bool {
+  @uncertain.get(changed) == attempt and every period: Period {
+    period == changed or @uncertain.get(period) == was.uncertain.get(period)
+  }
+}
+
+spec fn Ledger.declines_of(self, period: Period) -> [Decline] {
+  if @declines.get(period) is some(declines) { declines } else { [] }
+}
+
 // The periods that have been paid, or may have been.
 pub fn Ledger.charged_periods(self) -> List<Period> { @receipts.keys() + @uncertain.keys() }
 
@@ -108,16 +164,15 @@ pub type Hold =
 // Returns why this bill can't be sent today, or none if it can.
 pub fn Ledger.hold(self, bill: Bill, today: time.Date) -> Hold? {
   claim if @receipts.has(bill.period) { result == :paid }
-  claim if result is none { not @closed_cards.has(bill.card) }
-  claim if result is none and @declines.get(bill.period) is some(declines) {
-    is_due(declines.filter(decline => decline.card == bill.card), today)
-  }
 
-  claim if result is none {
-    every period, attempt in @uncertain {
-      if period == bill.period { attempt.bill == bill } else { attempt.bill.card != bill.card }
-    }
-  }
+  // These are the only reasons to hold a bill, so one that's due is never kept back.
+  claim (result is none)
+    == (not @receipts.has(bill.period)
+      and not @closed_cards.has(bill.card)
+      and is_due(@declines_of(bill.period).filter(decline => decline.card == bill.card), today)
+      and every period, attempt in @uncertain {
+        if period == bill.period { attempt.bill == bill } else { attempt.bill.card != bill.card }
+      })
 
   if @receipts.has(bill.period) { return :paid }
   if @uncertain.get(bill.period) is some(attempt) and attempt.bill != bill { return :bill_changed }
