@@ -69,7 +69,7 @@ pub fn collect(server: Gateway, edit journal: Journal, bills: [Bill], today: tim
 // Finds out what became of an earlier run's charge, even if the file no longer asks for it.
 fn settle(server: Gateway, edit journal: Journal, attempt: Attempt) {
   period = attempt.bill.period
-  is_settled = Clock.now() - attempt.sent_at >= settling_time
+  is_settled = read_clock() - attempt.sent_at >= settling_time
   learn(edit journal, attempt.bill, server.look_up(period))
   if is_settled and journal.ledger.uncertain.has(period) { journal.record(:withdrawn(period)) }
 }
@@ -88,13 +88,13 @@ fn collect_bill(server: Gateway, edit journal: Journal, bill: Bill, today: time.
 
 fn try_bill(server: Gateway, edit journal: Journal, bill: Bill, today: time.Date) {
   // The date can be set back, and the monotonic clock stops during sleep, so both are read.
-  (asked_at, asked_tick) = (Clock.now(), Clock.monotonic())
+  (asked_at, asked_tick) = (read_clock(), Clock.monotonic())
   learn(edit journal, bill, server.look_up(bill.period))
   if journal.ledger.hold(bill, today) is not none { return }
 
   is_repeat = journal.ledger.uncertain.has(bill.period)
-  journal.record(:sending(Attempt { bill, sent_at: Clock.now() }))
-  if Clock.now() - asked_at > lookup_lifetime or Clock.monotonic() - asked_tick > lookup_lifetime {
+  journal.record(:sending(Attempt { bill, sent_at: read_clock() }))
+  if read_clock() - asked_at > lookup_lifetime or Clock.monotonic() - asked_tick > lookup_lifetime {
     fail Trouble { kind: :unconfirmed, message: "too much time passed after the lookup" }
   }
 
@@ -172,11 +172,18 @@ fn record_declines(edit journal: Journal, period: Period, charges: [Charge]) {
 
     key = gateway.idempotency_key(period, journal.ledger.try_number(period))
     declined = charges.first_where(charge => charge.key == key) else return
-    date = time.date(Clock.now())
+    date = time.date(read_clock())
     reason = declined.reason else "declined"
     journal.record(:declined(Decline { period, card: declined.card, date, reason }))
     announce(period, "declined ({reason})")
   }
+}
+
+// Claims name this, since they can't tell our calls of the clock from the HTTP client's.
+fn read_clock() -> Moment {
+  claim last Clock.now returned now and result == now
+
+  Clock.now()
 }
 
 fn announce(period: Period, news: Str) {
