@@ -10,7 +10,7 @@ import time
 import ./book { Bill, Period }
 import ./gateway { Charge, Gateway, Trouble }
 import ./journal { Journal }
-import ./ledger { Attempt, Decline, Ledger, Payment, Receipt }
+import ./ledger { Attempt, Decline, Entry, Ledger, Payment, Receipt }
 import ./pricing { amount_text }
 
 // How many times one run sends a charge that gets no clear answer.
@@ -39,6 +39,10 @@ pub fn collect(server: Gateway, edit journal: Journal, bills: [Bill], today: tim
   var outcome = Outcome {}
   was_uncertain = copy journal.ledger.uncertain
   for period, attempt in was_uncertain {
+    invariant every waiting, sent in was_uncertain {
+      if _rest.has(waiting) { journal.ledger.uncertain.get(waiting) == sent }
+    }
+
     if outcome.gave_up() { break }
     settle(server, edit journal, attempt) catch Trouble(trouble) {
       outcome.note(period, trouble)
@@ -68,6 +72,34 @@ pub fn collect(server: Gateway, edit journal: Journal, bills: [Bill], today: tim
 
 // Finds out what became of an earlier run's charge, even if the file no longer asks for it.
 fn settle(server: Gateway, edit journal: Journal, attempt: Attempt) {
+  proved require journal.ledger.uncertain.get(attempt.bill.period) == attempt
+  claim before Journal.record(saved, entry) { is_truthful(entry, saved.ledger) }
+  claim every other: Period {
+    other == attempt.bill.period
+      or journal.ledger.uncertain.get(other) == (old journal).ledger.uncertain.get(other)
+  }
+
+  // It's only forgotten if a lookup that began an hour after it was sent didn't find it.
+  claim before Gateway.look_up { read_clock returned _ }
+  claim before Journal.record(saved, entry) {
+    match entry {
+      :withdrawn(withdrawn) => {
+        withdrawn == attempt.bill.period
+          and (every read_clock returned now { now - attempt.sent_at >= 1h })
+          and last Gateway.look_up(_, asked) returned charges
+          and asked == withdrawn
+          and every charge in charges {
+            charge.status is not :succeeded
+              and charge.key != gateway.idempotency_key(asked, saved.ledger.try_number(asked))
+          }
+      }
+      :paid(receipt) =>
+        receipt.period == attempt.bill.period and receipt.invoice == attempt.bill.invoice
+      :sending(_) => false
+      :declined(_) | :card_closed(_) => true
+    }
+  }
+
   period = attempt.bill.period
   is_settled = read_clock() - attempt.sent_at >= settling_time
   learn(edit journal, attempt.bill, server.look_up(period))
@@ -87,6 +119,37 @@ fn collect_bill(server: Gateway, edit journal: Journal, bill: Bill, today: time.
 }
 
 fn try_bill(server: Gateway, edit journal: Journal, bill: Bill, today: time.Date) {
+  claim before Journal.record(saved, entry) { is_truthful(entry, saved.ledger) }
+  claim before Journal.record(saved, entry) {
+    match entry {
+      // An uncertain charge is only sent again unchanged.
+      :sending(attempt) => {
+        attempt.bill == bill
+          and if saved.ledger.uncertain.get(bill.period) is some(earlier) { earlier.bill == bill }
+      }
+      // It's only forgotten if the server rejected it, and no earlier request with its key is in
+      // doubt.
+      :withdrawn(withdrawn) => {
+        was = old journal.ledger
+        withdrawn == bill.period
+          and (any send failed trouble { trouble.kind is :rejected })
+          and (not was.uncertain.has(withdrawn)
+            or was.try_number(withdrawn) < saved.ledger.try_number(withdrawn))
+      }
+      :paid(receipt) => receipt.period == bill.period and receipt.invoice == bill.invoice
+      :declined(_) | :card_closed(_) => true
+    }
+  }
+
+  // Even a repeat is recorded first, so that the hour counts from the latest request.
+  claim before send(_, known, sent, day) {
+    sent == bill
+      and day == today
+      and last Journal.record(saved, entry) returned _
+      and entry is :sending(_)
+      and identical(saved.ledger, known)
+  }
+
   // The date can be set back, and the monotonic clock stops during sleep, so both are read.
   (asked_at, asked_tick) = (read_clock(), Clock.monotonic())
   learn(edit journal, bill, server.look_up(bill.period))
@@ -114,6 +177,11 @@ pub fn send(server: Gateway, known: Ledger, bill: Bill, today: time.Date) -> Cha
   proved require known.uncertain.has(bill.period)
   proved require known.hold(bill, today) is none
   claim Gateway.charge.calls.size <= 1
+  claim if succeeds { last Gateway.charge returned charge and charge == result }
+  claim if fails Trouble(trouble) {
+    any Gateway.charge failed cause { cause == trouble }
+  }
+
   claim before Gateway.charge(_, sent, try_number) {
     sent == bill and try_number == known.try_number(bill.period)
   }
@@ -130,6 +198,19 @@ fn learn(edit journal: Journal, bill: Bill, charges: [Charge]) {
     }
   }
 
+  claim only_resolves(journal.ledger, old journal.ledger, bill.period)
+  claim if succeeds and journal.ledger.uncertain.has(bill.period) { read_clock never called }
+
+  // A payment resolves the period. Without one, no decline of the key that's in use is missed.
+  claim if succeeds {
+    key = gateway.idempotency_key(bill.period, journal.ledger.try_number(bill.period))
+    if charges.any(charge => charge.status is :succeeded) {
+      not journal.ledger.uncertain.has(bill.period)
+    } else {
+      every charge in charges { charge.key != key }
+    }
+  }
+
   // This comes first, so that no crash can leave the decline recorded and the card open.
   record_closed_cards(edit journal, charges)
   match charges.first_where(charge => charge.status is :succeeded) {
@@ -138,7 +219,19 @@ fn learn(edit journal: Journal, bill: Bill, charges: [Charge]) {
   }
 }
 
+// Whether the uncertain charges are as they were, unless this period's has been paid or declined.
+spec fn only_resolves(known: Ledger, was: Ledger, period: Period) -> Bool {
+  is_resolved = known.receipts.has(period) or known.try_number(period) > was.try_number(period)
+  (every other: Period {
+    other == period or known.uncertain.get(other) == was.uncertain.get(other)
+  })
+    and (known.uncertain.get(period) == was.uncertain.get(period)
+      or is_resolved and not known.uncertain.has(period))
+}
+
 fn record_closed_cards(edit journal: Journal, charges: [Charge]) {
+  claim identical(journal.ledger.uncertain, old journal.ledger.uncertain)
+  claim identical(journal.ledger.declines, old journal.ledger.declines)
   claim if succeeds {
     every charge in charges {
       if charge.closes_card() { journal.ledger.closed_cards.has(charge.card) }
@@ -146,6 +239,8 @@ fn record_closed_cards(edit journal: Journal, charges: [Charge]) {
   }
 
   for at, charge in charges {
+    invariant identical(journal.ledger.uncertain, old journal.ledger.uncertain)
+    invariant identical(journal.ledger.declines, old journal.ledger.declines)
     invariant every done in charges[..at] {
       if done.closes_card() { journal.ledger.closed_cards.has(done.card) }
     }
@@ -166,8 +261,18 @@ fn record_payment(edit journal: Journal, bill: Bill, paid: Charge) {
 // None of these charges succeeded. There's more than one new decline only if the ledger was lost.
 fn record_declines(edit journal: Journal, period: Period, charges: [Charge]) {
   claim identical(journal.ledger.closed_cards, old journal.ledger.closed_cards)
+  claim only_resolves(journal.ledger, old journal.ledger, period)
+  claim if succeeds and journal.ledger.uncertain.has(period) { read_clock never called }
+  claim if succeeds {
+    every charge in charges {
+      charge.key != gateway.idempotency_key(period, journal.ledger.try_number(period))
+    }
+  }
 
   loop {
+    invariant only_resolves(journal.ledger, old journal.ledger, period)
+    invariant journal.ledger.try_number(period) >= (old journal).ledger.try_number(period)
+    invariant if journal.ledger.uncertain.has(period) { read_clock never called }
     invariant identical(journal.ledger.closed_cards, old journal.ledger.closed_cards)
 
     key = gateway.idempotency_key(period, journal.ledger.try_number(period))
@@ -188,4 +293,48 @@ fn read_clock() -> Moment {
 
 fn announce(period: Period, news: Str) {
   Console.print(printf.replace_control_chars("{period.subscriber} {period.month}: {news}"))
+}
+
+// ## What may be recorded
+
+// The ledger only says that a charge was paid or declined, or a card closed, if the server did. And
+// since the waits count from an attempt's time and a decline's date, neither may be backdated.
+spec fn is_truthful(entry: Entry, known: Ledger) -> Bool {
+  match entry {
+    :sending(attempt) => last read_clock returned now and attempt.sent_at == now
+    :declined(decline) => {
+      is_reported(entry, known) and last read_clock returned now and decline.date == time.date(now)
+    }
+    :paid(_) | :card_closed(_) => is_reported(entry, known)
+    :withdrawn(_) => true
+  }
+}
+
+spec fn is_reported(entry: Entry, known: Ledger) -> Bool {
+  (any Gateway.look_up returned charges {
+    any charge in charges { is_record_of(entry, charge, known) }
+  }) or (any Gateway.charge returned charge { is_record_of(entry, charge, known) })
+}
+
+spec fn is_record_of(entry: Entry, charge: Charge, known: Ledger) -> Bool {
+  match entry {
+    :paid(receipt) => {
+      payment = receipt.payment
+      charge.status is :succeeded
+        and charge.reference == gateway.reference(receipt.period)
+        and payment.cents == charge.cents
+        and payment.charge_id == charge.id
+        and payment.card == charge.card
+        and payment.date == time.date(charge.created)
+    }
+    // A decline moves the period on to its next key, so it has to be of the key that's in use.
+    :declined(decline) => {
+      charge.status is :declined
+        and charge.key == gateway.idempotency_key(decline.period, known.try_number(decline.period))
+        and charge.card == decline.card
+    }
+    :card_closed(card) =>
+      charge.status is :declined and charge.reason == "card_closed" and charge.card == card
+    :sending(_) | :withdrawn(_) => false
+  }
 }

@@ -10,9 +10,9 @@ import system
 import time
 import ./book { Book }
 import ./collector { Outcome }
-import ./gateway { Charge, Gateway }
+import ./gateway { Gateway }
 import ./journal { Journal }
-import ./ledger { Entry, Ledger }
+import ./ledger { Ledger }
 import ./overdue
 import ./reports
 
@@ -30,46 +30,8 @@ claim before collector.send(_, _, bill, _) inside collector.try_bill {
 // The ledger only changes by an entry that's in its file.
 claim never uses Ledger.apply except [journal.open, Journal.record]
 
-// The ledger only says that a charge was paid or declined, or a card closed, if the server did.
-claim before Journal.record(saved, entry) {
-  entry is :sending(_) | :withdrawn(_)
-    or (any Gateway.look_up returned charges {
-      any charge in charges { is_record_of(entry, charge, saved.ledger) }
-    })
-    or (any Gateway.charge returned charge { is_record_of(entry, charge, saved.ledger) })
-}
-
-// The waits count from these, so neither may be backdated.
-claim before Journal.record(_, entry) {
-  match entry {
-    :sending(attempt) => last collector.read_clock returned now and attempt.sent_at == now
-    :declined(decline) => last collector.read_clock returned now and decline.date == time.date(now)
-    else => true
-  }
-}
-
-spec fn is_record_of(entry: Entry, charge: Charge, known: Ledger) -> Bool {
-  match entry {
-    :paid(receipt) => {
-      payment = receipt.payment
-      charge.status is :succeeded
-        and charge.reference == gateway.reference(receipt.period)
-        and payment.cents == charge.cents
-        and payment.charge_id == charge.id
-        and payment.card == charge.card
-        and payment.date == time.date(charge.created)
-    }
-    // A decline moves the period on to its next key, so it has to be of the key that's in use.
-    :declined(decline) => {
-      charge.status is :declined
-        and charge.key == gateway.idempotency_key(decline.period, known.try_number(decline.period))
-        and charge.card == decline.card
-    }
-    :card_closed(card) =>
-      charge.status is :declined and charge.reason == "card_closed" and charge.card == card
-    :sending(_) | :withdrawn(_) => false
-  }
-}
+// These two have claims that say when each kind of entry may be recorded.
+claim never uses Journal.record except [collector.settle, collector.try_bill]
 
 // Works out prorated subscription charges, and collects each once.
 type Command =

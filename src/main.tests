@@ -287,6 +287,40 @@ test "a corrected bill waits for the uncertain charge, which stands if it was ma
   })
 }
 
+test "an uncertain charge is kept for a whole hour after its latest request" {
+  with_book(ann, () => {
+    run_losing(:requests)
+    wait(50m)
+    run_losing(:requests)
+    write_file("book", book_text("2027-02-15 ann subscribe basic c2"))
+    wait(59m)
+    expect charge_run().exit_code == 1 and history().is_empty()
+    wait(1m)
+    expect charge_run().exit_code == 0 and history() == ["ann.2027-02.1 c2 450 succeeded"]
+  })
+}
+
+test "an uncertain charge is kept while its lookup fails, however old it is" {
+  with_book(ann, () => {
+    run_losing(:replies)
+    wait(48h)
+    set_peer("bank", :status(each(404, 500, 503)))
+    expect charge_run().exit_code == 1 and overdue_rows()[0].contains("unconfirmed")
+  })
+}
+
+test "a charge that the file no longer asks for gets its receipt if it was made" {
+  with_book(ann, () => {
+    loss = each(Loss.replies, Loss.requests)
+    run_losing(loss)
+    write_file("book", book_text("{ann}\n2027-02-01 ann cancel"))
+    wait(2h)
+    expect charge_run().exit_code == 0 and overdue_rows().is_empty()
+    expect history() == if loss is :replies { [ann_paid] } else { [] }
+    expect (receipt("ann", "2027-02") is not none) == (loss is :replies)
+  })
+}
+
 test "a card isn't tried for another month while its closure may have gone unheard" {
   with_book("2027-01-01 ann subscribe basic closed", () => {
     run_losing(:replies)
