@@ -36,9 +36,18 @@ fn Outcome.note(edit self, period: Period, trouble: Trouble?) {
 }
 
 pub fn collect(server: Gateway, edit journal: Journal, bills: [Bill], today: time.Date) -> Outcome {
+  // Once the server has said that a month is paid or a card is closed, nothing more is sent for it.
+  claim before send(_, _, bill, _) { may_charge(bill, old journal.ledger) }
+
+  // The next run will know as much.
+  claim if succeeds {
+    has_every_answer(journal.ledger) and keeps(journal.ledger, old journal.ledger)
+  }
+
   var outcome = Outcome {}
   was_uncertain = copy journal.ledger.uncertain
   for period, attempt in was_uncertain {
+    invariant has_every_answer(journal.ledger) and keeps(journal.ledger, old journal.ledger)
     invariant every waiting, sent in was_uncertain {
       if _rest.has(waiting) { journal.ledger.uncertain.get(waiting) == sent }
     }
@@ -54,6 +63,8 @@ pub fn collect(server: Gateway, edit journal: Journal, bills: [Bill], today: tim
 
   // The uncertain ones go first, since they hold up the other bills on their cards.
   for bill in bills.sorted_by(bill => not was_uncertain.has(bill.period)) {
+    invariant has_every_answer(journal.ledger) and keeps(journal.ledger, old journal.ledger)
+
     if outcome.gave_up() { break }
     if outcome.troubles.has(bill.period) or journal.ledger.hold(bill, today) is not none {
       continue
@@ -73,6 +84,8 @@ pub fn collect(server: Gateway, edit journal: Journal, bills: [Bill], today: tim
 // Finds out what became of an earlier run's charge, even if the file no longer asks for it.
 fn settle(server: Gateway, edit journal: Journal, attempt: Attempt) {
   proved require journal.ledger.uncertain.get(attempt.bill.period) == attempt
+  claim keeps(journal.ledger, old journal.ledger)
+  claim if succeeds or fails Trouble(_) { has_every_answer(journal.ledger) }
   claim before Journal.record(saved, entry) { is_truthful(entry, saved.ledger) }
   claim every other: Period {
     other == attempt.bill.period
@@ -107,7 +120,13 @@ fn settle(server: Gateway, edit journal: Journal, attempt: Attempt) {
 }
 
 fn collect_bill(server: Gateway, edit journal: Journal, bill: Bill, today: time.Date) {
+  claim before send(_, _, sent, _) { may_charge(sent, old journal.ledger) }
+  claim keeps(journal.ledger, old journal.ledger)
+  claim if succeeds or fails Trouble(_) { has_every_answer(journal.ledger) }
+
   for count in 1..=max_sends {
+    invariant has_every_answer(journal.ledger) and keeps(journal.ledger, old journal.ledger)
+
     try_bill(server, edit journal, bill, today) catch Trouble(trouble) {
       if trouble.kind is not :unconfirmed or count == max_sends { fail trouble }
       _ = tasks.sleep(1s * count)
@@ -119,6 +138,9 @@ fn collect_bill(server: Gateway, edit journal: Journal, bill: Bill, today: time.
 }
 
 fn try_bill(server: Gateway, edit journal: Journal, bill: Bill, today: time.Date) {
+  claim before send(_, _, sent, _) { may_charge(sent, old journal.ledger) }
+  claim keeps(journal.ledger, old journal.ledger)
+  claim if succeeds or fails Trouble(_) { has_every_answer(journal.ledger) }
   claim before Journal.record(saved, entry) { is_truthful(entry, saved.ledger) }
   claim before Journal.record(saved, entry) {
     match entry {
@@ -192,12 +214,10 @@ pub fn send(server: Gateway, known: Ledger, bill: Bill, today: time.Date) -> Cha
 // Records whatever is new in the server's charges for this bill.
 fn learn(edit journal: Journal, bill: Bill, charges: [Charge]) {
   claim if succeeds {
-    every charge in charges {
-      (if charge.status is :succeeded { journal.ledger.receipts.has(bill.period) })
-        and (if charge.closes_card() { journal.ledger.closed_cards.has(charge.card) })
-    }
+    every charge in charges { has_answer(journal.ledger, bill.period, charge) }
   }
 
+  claim keeps(journal.ledger, old journal.ledger)
   claim only_resolves(journal.ledger, old journal.ledger, bill.period)
   claim if succeeds and journal.ledger.uncertain.has(bill.period) { read_clock never called }
 
@@ -230,6 +250,7 @@ spec fn only_resolves(known: Ledger, was: Ledger, period: Period) -> Bool {
 }
 
 fn record_closed_cards(edit journal: Journal, charges: [Charge]) {
+  claim keeps(journal.ledger, old journal.ledger)
   claim identical(journal.ledger.uncertain, old journal.ledger.uncertain)
   claim identical(journal.ledger.declines, old journal.ledger.declines)
   claim if succeeds {
@@ -239,6 +260,7 @@ fn record_closed_cards(edit journal: Journal, charges: [Charge]) {
   }
 
   for at, charge in charges {
+    invariant keeps(journal.ledger, old journal.ledger)
     invariant identical(journal.ledger.uncertain, old journal.ledger.uncertain)
     invariant identical(journal.ledger.declines, old journal.ledger.declines)
     invariant every done in charges[..at] {
@@ -260,7 +282,7 @@ fn record_payment(edit journal: Journal, bill: Bill, paid: Charge) {
 
 // None of these charges succeeded. There's more than one new decline only if the ledger was lost.
 fn record_declines(edit journal: Journal, period: Period, charges: [Charge]) {
-  claim identical(journal.ledger.closed_cards, old journal.ledger.closed_cards)
+  claim keeps(journal.ledger, old journal.ledger)
   claim only_resolves(journal.ledger, old journal.ledger, period)
   claim if succeeds and journal.ledger.uncertain.has(period) { read_clock never called }
   claim if succeeds {
@@ -273,7 +295,7 @@ fn record_declines(edit journal: Journal, period: Period, charges: [Charge]) {
     invariant only_resolves(journal.ledger, old journal.ledger, period)
     invariant journal.ledger.try_number(period) >= (old journal).ledger.try_number(period)
     invariant if journal.ledger.uncertain.has(period) { read_clock never called }
-    invariant identical(journal.ledger.closed_cards, old journal.ledger.closed_cards)
+    invariant keeps(journal.ledger, old journal.ledger)
 
     key = gateway.idempotency_key(period, journal.ledger.try_number(period))
     declined = charges.first_where(charge => charge.key == key) else return
@@ -333,8 +355,48 @@ spec fn is_record_of(entry: Entry, charge: Charge, known: Ledger) -> Bool {
         and charge.key == gateway.idempotency_key(decline.period, known.try_number(decline.period))
         and charge.card == decline.card
     }
-    :card_closed(card) =>
-      charge.status is :declined and charge.reason == "card_closed" and charge.card == card
+    :card_closed(card) => says_closed(charge) and charge.card == card
     :sending(_) | :withdrawn(_) => false
   }
+}
+
+// ## What has to be remembered
+
+spec fn says_closed(charge: Charge) -> Bool {
+  charge.status is :declined and charge.reason == "card_closed"
+}
+
+// Whether neither the ledger at the start nor any answer since has shown this bill paid or its card
+// closed.
+spec fn may_charge(bill: Bill, at_start: Ledger) -> Bool {
+  not at_start.receipts.has(bill.period)
+    and not at_start.closed_cards.has(bill.card)
+    and (every Gateway.look_up(_, period) returned charges {
+      every charge in charges { not rules_out(charge, period, bill) }
+    })
+    and every Gateway.charge(_, sent, _) returned charge {
+      not rules_out(charge, sent.period, bill)
+    }
+}
+
+spec fn rules_out(charge: Charge, period: Period, bill: Bill) -> Bool {
+  (charge.status is :succeeded and period == bill.period)
+    or (says_closed(charge) and charge.card == bill.card)
+}
+
+// Whether the ledger has every payment and closed card that the server has reported so far.
+spec fn has_every_answer(known: Ledger) -> Bool {
+  (every Gateway.look_up(_, period) returned charges {
+    every charge in charges { has_answer(known, period, charge) }
+  }) and every Gateway.charge(_, sent, _) returned charge { has_answer(known, sent.period, charge) }
+}
+
+spec fn has_answer(known: Ledger, period: Period, charge: Charge) -> Bool {
+  (if charge.status is :succeeded { known.receipts.has(period) })
+    and (if says_closed(charge) { known.closed_cards.has(charge.card) })
+}
+
+spec fn keeps(known: Ledger, was: Ledger) -> Bool {
+  (every period, _ in was.receipts { known.receipts.has(period) })
+    and every card in was.closed_cards { known.closed_cards.has(card) }
 }
