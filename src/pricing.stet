@@ -19,6 +19,31 @@ spec fn monthly_cents(day: Plan?) -> Int {
   if day is some(plan) { plan.monthly_cents } else { 0 }
 }
 
+// Whether this is the right invoice for a month with these days.
+pub spec fn Invoice.is_for(self, days: [Plan?]) -> Bool {
+  // The charge is the exact price to the nearest cent, with a half rounded up.
+  -days.size < 2 * (@cents * days.size - days.sum(day => monthly_cents(day))) <= days.size
+    and lists_days(@lines, days)
+    and every line in @lines { -days.size < excess(line, days.size) < days.size }
+}
+
+// Whether each day on a plan is in just one line, which names that plan, and no other day is.
+spec fn lists_days(lines: [Line], days: [Plan?]) -> Bool {
+  (every line in lines {
+    line.first_day <= line.last_day <= days.size
+      and every at in line.first_day - 1..line.last_day { days[at] == line.plan }
+  })
+    and (every i in 1..lines.size { lines[i - 1].last_day < lines[i].first_day })
+    and every at, day in days {
+      day is none or any line in lines { line.first_day <= at + 1 <= line.last_day }
+    }
+}
+
+// How far a line is above its exact price, in units of a cent divided by the month's length.
+spec fn excess(line: Line, month_length: Int) -> Int {
+  line.cents * month_length - line.plan.monthly_cents * (line.last_day - line.first_day + 1)
+}
+
 // `days` has the plan for each day of the month, or none for a day that's free.
 //
 // It's the running total that's rounded, and each line takes the difference. Rounding each line by
@@ -26,10 +51,7 @@ spec fn monthly_cents(day: Plan?) -> Int {
 pub fn price(days: [Plan?]) -> Invoice {
   require 28 <= days.size <= 31
 
-  // The charge is the exact price to the nearest cent, with a half rounded up.
-  claim -days.size
-    < 2 * (result.cents * days.size - days.sum(day => monthly_cents(day)))
-    <= days.size
+  claim result.is_for(days)
 
   var lines = List<Line>(), cent_days = 0, total: Cents = 0
   for at, day in days {
@@ -37,6 +59,13 @@ pub fn price(days: [Plan?]) -> Invoice {
     invariant 0 <= cent_days <= at * 999_999_999_999_999
     invariant total == (2 * cent_days + days.size) / (2 * days.size)
     invariant lines.sum(line => line.cents) == total
+    invariant lists_days(lines, days[..at])
+    invariant every line in lines { -days.size < excess(line, days.size) < days.size }
+
+    // The total's rounding error was within half a cent before the last line, too.
+    invariant if lines.last() is some(line) {
+      -days.size < 2 * (total * days.size - cent_days - excess(line, days.size)) <= days.size
+    }
 
     plan = day else continue
     cent_days += plan.monthly_cents
