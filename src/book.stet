@@ -1,4 +1,6 @@
 // The company's file of plans and subscriptions, and what it says that each month costs.
+part book/meaning, book/proofs
+
 import time
 import ./pricing { Invoice, Plan }
 
@@ -35,8 +37,12 @@ type Status = active | paused | canceled
 // How a subscription stands from the start of a day until its next change.
 data Standing { since: time.Date, status: Status, plan: Plan, card: Card }
 
-// Each history is in order of date, and is never empty.
-pub type Book { histories: Map<SubscriberName, List<Standing>> }
+// `events` are the file's, in order of date. One day's are in the file's order.
+pub type Book { histories: Map<SubscriberName, List<Standing>>, events: ProofOnly<List<Event>> }
+  claim every _, history in @histories { not history.is_empty() and is_in_order(history) }
+  claim every subscriber: SubscriberName, date: time.Date {
+    agrees(history_of(@histories, subscriber), @events, subscriber, date)
+  }
 
 pub data InvalidLine { line_number: Int, problem: Problem }
 
@@ -56,6 +62,27 @@ pub table Problem    | message: Str {
 }
 
 pub fn parse(text: Str) -> Book {
+  // The book has every event that was read, in the order that they take effect.
+  claim if succeeds {
+    last read_events returned found and is_permutation(result.events, found)
+  }
+
+  claim if succeeds { is_by_date_and_line(result.events) }
+
+  var events = read_events(text)
+
+  // The sort is stable, so one day's events stay in the file's order.
+  events.sort_by(event => event.date)
+  replay(events)
+}
+
+fn read_events(text: Str) -> List<Event> {
+  claim if succeeds {
+    every j in 0..result.size {
+      every i in 0..j { result[i].line_number < result[j].line_number }
+    }
+  }
+
   lines = text.trim_prefix("\u{feff}").lines()
 
   // Plans are read first, so that they can be anywhere in the file.
@@ -70,6 +97,11 @@ pub fn parse(text: Str) -> Book {
 
   var events = List<Event>()
   for index, line in lines {
+    invariant every event in events { event.line_number <= index }
+    invariant every j in 0..events.size {
+      every i in 0..j { events[i].line_number < events[j].line_number }
+    }
+
     words = words_of(line)
     if words.is_empty() or words[0] == "plan" { continue }
     events.push(parse_event(index + 1, words, plans) catch problem {
@@ -77,10 +109,26 @@ pub fn parse(text: Str) -> Book {
     })
   }
 
-  // The sort is stable, so one day's events stay in the file's order.
-  events.sort_by(event => event.date)
+  events
+}
+
+fn replay(events: [Event]) -> Book {
+  proved require events.is_sorted_by(event => event.date)
+  claim if succeeds { result.events == events }
+
   var histories = Map<SubscriberName, List<Standing>>()
-  for event in events {
+  for at, event in events {
+    invariant every _, past in histories {
+      at > 0
+        and not past.is_empty()
+        and is_in_order(past)
+        and every earlier in past { earlier.since <= events[at - 1].date }
+    }
+
+    invariant every subscriber: SubscriberName, date: time.Date {
+      agrees(history_of(histories, subscriber), events[..at], subscriber, date)
+    }
+
     edit history = histories.get_or_insert(event.subscriber, [])
     standing = standing_after(history.last(), event) catch problem {
       fail InvalidLine { line_number: event.line_number, problem }
@@ -89,7 +137,7 @@ pub fn parse(text: Str) -> Book {
     history.push(standing)
   }
 
-  Book { histories }
+  Book { histories, events: proof_only(events) }
 }
 
 fn words_of(line: Str) -> List<Str> { line.cut('#').0.words().list() }
@@ -148,10 +196,15 @@ fn standing_after(before: Standing?, event: Event) -> Standing {
 }
 
 fn standing_on(history: [Standing], date: time.Date) -> read Standing? {
+  proved require is_in_order(history)
+  claim result == latest(history, date)
+
   history.get(history.partition_point(standing => standing.since <= date) - 1)
 }
 
 fn billed_plan(history: [Standing], date: time.Date) -> Plan? {
+  proved require is_in_order(history)
+
   standing = try standing_on(history, date)
   if standing.status is :active { standing.plan } else { none }
 }
@@ -167,19 +220,81 @@ pub fn Book.has_subscriber(self, name: Str) -> Bool { @histories.has(name) }
 // Returns a bill for each month that ended before today and costs something, oldest first and then
 // by subscriber. It leaves out the periods that `is_wanted` rejects.
 pub fn Book.bills(self, today: time.Date, is_wanted: fn(Period) -> Bool) -> List<Bill> {
+  claim every bill in result { is_wanted(bill.period) and @calls_for(bill, today) }
+  claim every period: Period {
+    if is_wanted(period) and @is_owed(period, today) {
+      any bill in result { bill.period == period }
+    }
+  }
+
+  prove every period: Period {
+    if @is_owed(period, today) {
+      @histories.get(period.subscriber) is some(history)
+        and history[0].since.year_month() <= period.month
+        and latest(history, today) is not none
+    }
+  } by {
+    @owes_within_history(period, today)
+  }
+
   var bills = List<Bill>()
   last_month = today.year_month().plus_months(-1) else return bills
   for subscriber, history in @histories {
+    invariant every bill in bills { is_wanted(bill.period) and @calls_for(bill, today) }
+    invariant every period: Period {
+      if not _rest.has(period.subscriber) and is_wanted(period) and @is_owed(period, today) {
+        any bill in bills { bill.period == period }
+      }
+    }
+
     current = standing_on(history, today) else continue
-    for month in history[0].since.year_month().through(last_month) {
+    spec so_far = bills
+    months = months_through(history[0].since.year_month(), last_month)
+    for at, month in months {
+      invariant every bill in bills { is_wanted(bill.period) and @calls_for(bill, today) }
+      invariant every earlier in so_far {
+        any bill in bills { bill.period == earlier.period }
+      }
+
+      invariant every done in months[..at] {
+        period = Period { subscriber, month: done }
+        if is_wanted(period) and @is_owed(period, today) {
+          any bill in bills { bill.period == period }
+        }
+      }
+
       period = Period { subscriber, month }
       if not is_wanted(period) { continue }
-      dates = month.first_day().through(month.last_day())
-      invoice = pricing.price(dates.map(date => billed_plan(history, date)))
+      invoice = @invoice(period)
       if invoice.cents > 0 { bills.push(Bill { period, invoice, card: current.card }) }
     }
   }
 
   bills.sort_by(bill => (bill.period.month, bill.period.subscriber[..]))
   bills
+}
+
+// std's function has no claim of its own to say that it skips no month.
+fn months_through(first: time.YearMonth, last: time.YearMonth) -> List<time.YearMonth> {
+  claim every month: time.YearMonth { result.has(month) == (first <= month <= last) }
+
+  months = first.through(last)
+  prove months.size == max(first.months_until(last) + 1, 0)
+  prove every at, month in months { first.months_until(month) == at }
+  prove every month: time.YearMonth {
+    if first <= month <= last { months[first.months_until(month)] == month }
+  }
+
+  months
+}
+
+fn Book.invoice(self, period: Period) -> Invoice {
+  require @histories.has(period.subscriber)
+  claim result.is_for(@days_of(period))
+
+  history = @histories[period.subscriber]
+  (first, last) = (period.month.first_day(), period.month.last_day())
+  days = List.filled_by(last.day, at => billed_plan(history, first.with_day(at + 1)))
+  prove days == @days_of(period)
+  pricing.price(days)
 }

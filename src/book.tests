@@ -102,6 +102,97 @@ test "bills match a day-by-day model" (steps: List<Step>) {
   expect bills.map(bill => (bill.period.month, Int(bill.invoice.cents))) == expected
 }
 
+type Person = ann | bob | cy
+type Change = wait_ten_days | toggle_plan | toggle_pause | toggle_subscription | new_card
+
+data Account {
+  is_subscribed: Bool = false,
+  is_paused: Bool = false,
+  is_pro: Bool = false,
+  card: Text = "",
+  cent_days: Map<time.YearMonth, Int> = Map(),
+}
+
+// Returns the words of the event, or none if it makes no sense for this account.
+fn Account.change(edit self, change: Change, new_card: Str) -> Text? {
+  if change is :toggle_subscription and not @is_subscribed {
+    self = Account { is_subscribed: true, card: new_card, cent_days: @cent_days }
+    return "subscribe basic {new_card}"
+  }
+
+  if change is :new_card and not @card.is_empty() {
+    @card = new_card
+    return "card {new_card}"
+  }
+
+  if not @is_subscribed { return none }
+  match change {
+    :toggle_plan => {
+      @is_pro = not @is_pro
+      if @is_pro { "upgrade pro" } else { "downgrade basic" }
+    }
+    :toggle_pause => {
+      @is_paused = not @is_paused
+      if @is_paused { "pause" } else { "resume" }
+    }
+    :toggle_subscription => {
+      @is_subscribed = false
+      "cancel"
+    }
+    :wait_ten_days | :new_card => none
+  }
+}
+
+test "several subscribers each get their own bills, from a file that has the latest day first" (
+  steps: List<(Person, Change)>,
+) {
+  var date = day("2027-12-20"), text = "", this_day = ""
+  var accounts = Person.all.map(_ => Account {})
+  for at, (person, change) in steps + List.filled(4, (Person.ann, Change.wait_ten_days)) {
+    if accounts[Int(person)].change(change, "c{at}") is some(words) {
+      this_day.add("{date} {person.name} {words}\n")
+    }
+
+    if change is not :wait_ten_days { continue }
+    (text, this_day) = (this_day + text, "")
+    for _ in 0..10 {
+      for edit account in accounts {
+        if not account.is_subscribed or account.is_paused { continue }
+        account.cent_days.get_or_insert(date.year_month(), 0) += if account.is_pro {
+          3000
+        } else {
+          900
+        }
+      }
+
+      date = date.plus_days(1) else panic("that's a date")
+    }
+  }
+
+  var expected = List<Text>()
+  for person in Person.all {
+    account = accounts[Int(person)]
+    for month, total in account.cent_days {
+      if month == date.year_month() { continue }
+      cents = total.mul_div(1, month.last_day().day, :half_up) else panic("it's small")
+      expected.push("{month} {person.name} {cents} {account.card}")
+    }
+  }
+
+  expect billed(text, "{date}") == expected.sorted().join("; ")
+}
+
+test "a month is billed once it costs half a cent" {
+  events = "plan tiny 0.01\n2026-11-DAY ann subscribe tiny c1"
+  expect billed(events.replace("DAY", "16"), "2026-12-01") == "2026-11 ann 1 c1"
+  expect billed(events.replace("DAY", "17"), "2026-12-01") == ""
+}
+
+test "the first and last months of the calendar are no trouble" {
+  expect billed("0000-01-01 ann subscribe basic c1", "0000-01-31") == ""
+  expect billed("9999-11-01 ann subscribe basic c1", "9999-12-31") == "9999-11 ann 900 c1"
+}
+
 test "a damaged file is read or refused, without a panic" (position: u16, new_byte: u8?) {
   var input = copy "{plans}2026-11-01 ann subscribe basic c1\n2026-11-09 ann pause\n".bytes
   index = Int(position) % input.size

@@ -15,7 +15,7 @@ pub type Invoice { pub readonly lines: List<Line>, pub readonly cents: Cents }
 
 pub Invoice is Json
 
-spec fn monthly_cents(day: Plan?) -> Int {
+pub spec fn monthly_cents(day: Plan?) -> Int {
   if day is some(plan) { plan.monthly_cents } else { 0 }
 }
 

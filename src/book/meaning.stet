@@ -1,0 +1,69 @@
+// What a file's events mean, as the claims in book.stet state it. This works from the events alone,
+// and has to stay apart from the code that it checks.
+part of book
+
+// ## What's owed
+
+// Whether this is the bill for a month that's owed, to go to the card that's current today.
+pub spec fn Book.calls_for(self, bill: Bill, today: time.Date) -> Bool {
+  @is_owed(bill.period, today)
+    and bill.invoice.is_for(@days_of(bill.period))
+    and bill.card == card_on(@events, bill.period.subscriber, today)
+}
+
+// Whether the month has ended, and its exact price is at least half a cent.
+pub spec fn Book.is_owed(self, period: Period, today: time.Date) -> Bool {
+  days = @days_of(period)
+  period.month < today.year_month() and 2 * days.sum(day => pricing.monthly_cents(day)) >= days.size
+}
+
+// The plan that's paid for on each day of the month.
+spec fn Book.days_of(self, period: Period) -> [Plan?] {
+  month = period.month
+  range_list(0, time.days_in_month(month.year, month.month)).map(at => {
+    date = month.first_day().with_day(at + 1)
+    if is_active_on(@events, period.subscriber, date) {
+      plan_on(@events, period.subscriber, date)
+    } else {
+      none
+    }
+  })
+}
+
+// ## What the events say
+//
+// Each of these looks for the subscriber's last event, up to that date, that has a say in it.
+
+spec fn is_active_on(events: [Event], subscriber: SubscriberName, date: time.Date) -> Bool {
+  event = events.last() else return false
+  earlier = is_active_on(events[..events.size - 1], subscriber, date)
+  if event.subscriber != subscriber or event.date > date { return earlier }
+  match event.action {
+    :subscribe(_, _) | :resume => true
+    :pause | :cancel => false
+    :change_plan(_) | :change_card(_) => earlier
+  }
+}
+
+spec fn plan_on(events: [Event], subscriber: SubscriberName, date: time.Date) -> Plan? {
+  event = try events.last()
+  earlier = plan_on(events[..events.size - 1], subscriber, date)
+  if event.subscriber != subscriber or event.date > date { return earlier }
+  if event.action is :subscribe(plan, _) | :change_plan(plan) { plan } else { earlier }
+}
+
+spec fn card_on(events: [Event], subscriber: SubscriberName, date: time.Date) -> Card? {
+  event = try events.last()
+  earlier = card_on(events[..events.size - 1], subscriber, date)
+  if event.subscriber != subscriber or event.date > date { return earlier }
+  if event.action is :subscribe(_, card) | :change_card(card) { card } else { earlier }
+}
+
+spec fn is_by_date_and_line(events: [Event]) -> Bool {
+  every j in 0..events.size {
+    every i in 0..j {
+      events[i].date < events[j].date
+        or events[i].date == events[j].date and events[i].line_number < events[j].line_number
+    }
+  }
+}
