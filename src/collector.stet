@@ -38,6 +38,7 @@ fn Outcome.note(edit self, period: Period, trouble: Trouble?) {
 pub fn collect(server: Gateway, edit journal: Journal, bills: [Bill], today: time.Date) -> Outcome {
   // Once the server has said that a month is paid or a card is closed, nothing more is sent for it.
   claim before send(_, _, bill, _) { may_charge(bill, old journal.ledger) }
+  claim before send(_, _, bill, day) { bills.has(bill) and day == today }
 
   // The next run will know as much.
   claim if succeeds {
@@ -120,6 +121,7 @@ fn settle(server: Gateway, edit journal: Journal, attempt: Attempt) {
 }
 
 fn collect_bill(server: Gateway, edit journal: Journal, bill: Bill, today: time.Date) {
+  claim before send(_, _, sent, day) { sent == bill and day == today }
   claim before send(_, _, sent, _) { may_charge(sent, old journal.ledger) }
   claim keeps(journal.ledger, old journal.ledger)
   claim if succeeds or fails Trouble(_) { has_every_answer(journal.ledger) }

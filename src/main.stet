@@ -8,11 +8,11 @@ import clock
 import io
 import system
 import time
-import ./book { Book }
+import ./book { Bill, Book, Period }
 import ./collector { Outcome }
 import ./gateway { Gateway }
 import ./journal { Journal }
-import ./ledger { Ledger }
+import ./ledger { Ledger, Receipt }
 import ./overdue
 import ./reports
 
@@ -26,6 +26,10 @@ claim before collector.send(_, _, bill, _) inside collector.try_bill {
     and period == bill.period
     and every charge in charges { charge.status is not :succeeded }
 }
+
+// So the claims of `run` and `collect` cover every charge.
+claim never uses collector.send except [collector.collect]
+claim never uses collector.collect except [run]
 
 // The ledger only changes by an entry that's in its file.
 claim never uses Ledger.apply except [journal.open, Journal.record]
@@ -62,8 +66,14 @@ fn read_book(file: cli.File) -> Book {
   }
 }
 
+fn read_today() -> time.Date {
+  claim last Clock.now returned now and result == time.date(now)
+
+  time.date(Clock.now())
+}
+
 fn quote(file: cli.File, options: QuoteOptions) -> u8 {
-  today = time.date(Clock.now())
+  today = read_today()
   bills =
     read_book(file).bills(today, period => options.month is none or options.month == period.month)
   io.write_stdout(bills.map(bill => reports.quote(bill)).join("\n")) catch e {
@@ -86,6 +96,12 @@ fn open_journal(folder: Path) -> Journal {
 
 // Writes every receipt that's missing, so that the next run makes up for one that was cut short.
 fn write_receipts(folder: Path, known: Ledger) {
+  claim if succeeds {
+    every _, receipt in known.receipts {
+      any write_receipt(_, written) returned _ { written == receipt }
+    }
+  }
+
   for month in Set.of(known.receipts.map((period, _) => period.month)) {
     month_folder: Path = "{folder}/receipts/{month}"
     io.make_folders(month_folder)
@@ -94,14 +110,24 @@ fn write_receipts(folder: Path, known: Ledger) {
     io.sync(month_folder)
   }
 
-  for period, receipt in known.receipts {
-    path: Path = "{folder}/receipts/{period.month}/{period.subscriber}.txt"
-    if not io.exists(path) { io.save(path, reports.receipt(receipt)) }
-  }
+  for _, receipt in known.receipts { write_receipt(folder, receipt) }
+}
+
+fn write_receipt(folder: Path, receipt: Receipt) {
+  claim if succeeds { io.exists returned true or io.save returned _ }
+  claim before io.save(_, text, _) { text == reports.receipt(receipt).bytes }
+
+  path: Path = "{folder}/receipts/{receipt.period.month}/{receipt.period.subscriber}.txt"
+  if not io.exists(path) { io.save(path, reports.receipt(receipt)) }
 }
 
 // Under a new name, the same person would be charged for every month again.
 fn require_same_subscribers(file: cli.File, subscriptions: Book, known: Ledger) {
+  claim if succeeds {
+    (every period, _ in known.receipts { subscriptions.has_subscriber(period.subscriber) })
+      and every period, _ in known.uncertain { subscriptions.has_subscriber(period.subscriber) }
+  }
+
   for period in known.charged_periods() {
     if subscriptions.has_subscriber(period.subscriber) { continue }
     problem = "{period.subscriber} is in the ledger but not in {file.text()}"
@@ -128,12 +154,41 @@ fn warn(outcome: Outcome, known: Ledger) -> Bool {
 }
 
 fn run(file: cli.File, folder: Path) -> u8 {
+  // It only collects what the file calls for, and leaves out nothing that's owed and unpaid.
+  claim before collector.collect(_, opened, to_collect, date) {
+    last read_book returned found
+      and (last read_today returned day and day == date)
+      and (every bill in to_collect { found.calls_for(bill, date) })
+      and accounts_for(found, date, opened.ledger, to_collect)
+  }
+
+  // It doesn't collect under a new name what was charged under an old one.
+  claim before collector.collect(_, opened, _, _) {
+    last read_book returned found
+      and (every period, _ in opened.ledger.receipts { found.has_subscriber(period.subscriber) })
+      and every period, _ in opened.ledger.uncertain { found.has_subscriber(period.subscriber) }
+  }
+
+  // When it finishes, each month that's owed has a receipt or is in the list that it saved.
+  claim if succeeds {
+    last read_book returned found
+      and last read_today returned date
+      and last write_receipts(_, receipted) returned _
+      and last overdue.to_csv(listed, _, _, _) returned text
+      and accounts_for(found, date, receipted, listed)
+      and (every bill in listed {
+        not receipted.receipts.has(bill.period) and found.calls_for(bill, date)
+      })
+      and last io.save(_, written, _) returned _
+      and written == text.bytes
+  }
+
   server = gateway.from_env() catch e { fail Failure.cannot_start("{e}") }
   subscriptions = read_book(file)
   var saved = open_journal(folder)
   require_same_subscribers(file, subscriptions, saved.ledger)
 
-  today = time.date(Clock.now())
+  today = read_today()
   bills = subscriptions.bills(today, period => not saved.ledger.receipts.has(period))
   outcome = collector.collect(server, edit saved, bills, today) catch e {
     fail Failure.cannot_write("stopped, since the ledger can't be written: {e}")
@@ -155,6 +210,15 @@ fn run(file: cli.File, folder: Path) -> u8 {
   }
 
   if has_warned { 1 } else { 0 }
+}
+
+// Whether each month that's owed is either paid or among these bills.
+spec fn accounts_for(subscriptions: Book, today: time.Date, known: Ledger, bills: [Bill]) -> Bool {
+  every period: Period {
+    if subscriptions.is_owed(period, today) {
+      known.receipts.has(period) or any bill in bills { bill.period == period }
+    }
+  }
 }
 
 fn print_error(message: Str) { Log.line("chargerun: {system.unquoted_line(message)}") }

@@ -245,6 +245,14 @@ test "a recent uncertain charge is sent again with the same key" {
   })
 }
 
+test "a subscriber whose charge is uncertain can't be renamed either" {
+  with_book(ann, () => {
+    run_losing(:replies)
+    write_file("book", book_text(ann.replace("ann", "anne")))
+    expect charge_run().exit_code == 2 and history() == [ann_paid]
+  })
+}
+
 test "once its key has expired, a charge that was made isn't sent again, whatever the clock says" {
   with_book(ann, () => {
     run_losing(:replies)

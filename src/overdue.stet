@@ -22,6 +22,15 @@ pub fn to_csv(
   troubles: Map<Period, Trouble>,
   today: time.Date,
 ) -> Text {
+  claim every bill in bills {
+    any csv.Writer.write_row(_, row) returned _ {
+      row.size == 6
+        and row[0] == bill.period.subscriber
+        and row[1] == bill.period.month.text()
+        and row[2] == amount_text(bill.invoice.cents)
+    }
+  }
+
   var out = csv.Writer.for_people(',', line_ending: :lf)
   out.write_row(["subscriber", "month", "amount", "days_overdue", "status", "next_try"])
   for bill in bills {
