@@ -40,6 +40,13 @@ pub fn collect(server: Gateway, edit journal: Journal, bills: [Bill], today: tim
   claim before send(_, _, bill, _) { may_charge(bill, old journal.ledger) }
   claim before send(_, _, bill, day) { bills.has(bill) and day == today }
 
+  // Unless it gives up, it passes over no bill without a reason.
+  claim if succeeds and not result.gave_up() {
+    every bill in bills {
+      result.troubles.has(bill.period) or is_sent_or_held(bill, today)
+    }
+  }
+
   // The next run will know as much.
   claim if succeeds {
     has_every_answer(journal.ledger) and keeps(journal.ledger, old journal.ledger)
@@ -63,7 +70,12 @@ pub fn collect(server: Gateway, edit journal: Journal, bills: [Bill], today: tim
   }
 
   // The uncertain ones go first, since they hold up the other bills on their cards.
-  for bill in bills.sorted_by(bill => not was_uncertain.has(bill.period)) {
+  queue = bills.sorted_by(bill => not was_uncertain.has(bill.period))
+  for at, bill in queue {
+    invariant every done in queue[..at] {
+      outcome.troubles.has(done.period) or is_sent_or_held(done, today)
+    }
+
     invariant has_every_answer(journal.ledger) and keeps(journal.ledger, old journal.ledger)
 
     if outcome.gave_up() { break }
@@ -121,6 +133,7 @@ fn settle(server: Gateway, edit journal: Journal, attempt: Attempt) {
 }
 
 fn collect_bill(server: Gateway, edit journal: Journal, bill: Bill, today: time.Date) {
+  claim if succeeds { is_sent_or_held(bill, today) }
   claim before send(_, _, sent, day) { sent == bill and day == today }
   claim before send(_, _, sent, _) { may_charge(sent, old journal.ledger) }
   claim keeps(journal.ledger, old journal.ledger)
@@ -140,6 +153,7 @@ fn collect_bill(server: Gateway, edit journal: Journal, bill: Bill, today: time.
 }
 
 fn try_bill(server: Gateway, edit journal: Journal, bill: Bill, today: time.Date) {
+  claim if succeeds { is_sent_or_held(bill, today) }
   claim before send(_, _, sent, _) { may_charge(sent, old journal.ledger) }
   claim keeps(journal.ledger, old journal.ledger)
   claim if succeeds or fails Trouble(_) { has_every_answer(journal.ledger) }
@@ -401,4 +415,9 @@ spec fn has_answer(known: Ledger, period: Period, charge: Charge) -> Bool {
 spec fn keeps(known: Ledger, was: Ledger) -> Bool {
   (every period, _ in was.receipts { known.receipts.has(period) })
     and every card in was.closed_cards { known.closed_cards.has(card) }
+}
+
+spec fn is_sent_or_held(bill: Bill, today: time.Date) -> Bool {
+  (any send(_, _, sent, _) returned _ { sent == bill })
+    or any Ledger.hold(_, held, day) returned some(_) { held == bill and day == today }
 }

@@ -13,6 +13,15 @@ pub fn quote(bill: Bill) -> Text {
 }
 
 pub fn receipt(paid: Receipt) -> Text {
+  // The amounts that it lays out are the lines, any adjustment, and last what was collected.
+  claim before format_rows(rows) {
+    lines = paid.invoice.lines
+    rows.size == lines.size + (if paid.adjustment == 0 { 1 } else { 2 })
+      and (every at, line in lines { rows[at].last() == amount_text(line.cents) })
+      and (paid.adjustment == 0 or rows[lines.size].last() == amount_text(paid.adjustment))
+      and rows[rows.size - 1].last() == amount_text(paid.payment.cents)
+  }
+
   (period, payment) = (paid.period, paid.payment)
   var rows = paid.invoice.lines.map(line => item_row(period.month, line))
   if paid.adjustment != 0 {
