@@ -24,14 +24,17 @@ shared type Bank {
   empty_declines: Int = 99,
   lookup_lag: Duration = 0s,  // how long a new charge takes to show in a lookup
   loses: Loss = :nothing,
-  rejects: Text = "",  // a reference whose charges get a 404
+  clock_error: Duration = 0s,  // how far the program's clock is ahead of the bank's
+  rejects: Text = "",          // a reference whose charges get a 404
 }
 
 // What gets lost when a charge is sent. Lookups always get through.
 type Loss = nothing | requests | replies
 
 Bank is Peers {
-  fn respond(edit self, request: PeerRequest) -> FakeResponse {
+  fn respond(edit self, received: PeerRequest) -> FakeResponse {
+    // A request's time is by the program's clock.
+    request = PeerRequest { ..received, at: received.at - @clock_error }
     expect request.header("authorization") == "Bearer placeholder-token"
     match request.route {
       ["GET", "charges"] => {
@@ -67,6 +70,13 @@ fn Bank.charge(edit self, request: PeerRequest) -> FakeResponse {
   expect not @charges.any(charge => charge.reference == reference and charge.status is :succeeded)
   expect not @charges.any(charge => charge.card == card and charge.reason == "card_closed")
 
+  // A declined bill only comes back on the same card after 1, 3 and 7 days.
+  declines = @charges.filter(charge => charge.reference == reference and charge.card == card)
+  if declines.last() is some(latest) {
+    waited = time.days_between(time.date(latest.created), time.date(request.at))
+    expect declines.size <= 3 and waited >= [1, 3, 7][declines.size - 1]
+  }
+
   if card.starts_with("unknown") { return FakeResponse { status: 400 } }
   id = "ch_{@charges.size + 1}"
   var charge = Charge { id, key, reference, card, cents, status: :succeeded, created: request.at }
@@ -97,6 +107,12 @@ fn with_book(events: Str, scene: fn()) {
   settings: [Str] = ["PAY_URL={peer_address("bank")}", "PAY_TOKEN=placeholder-token"]
   files: [(Str, [u8])] = [("book", book_text(events))]
   scenarios.run(main, autostart: false, settings: settings, files: files, scene)
+}
+
+// Moves the program's clock, and not the bank's.
+fn skew_clock(by: Duration) {
+  move_clock(by)
+  Peers.clock_error += by
 }
 
 fn charge_run() -> CommandResult { run_command("run book --data data") }
@@ -257,7 +273,7 @@ test "once its key has expired, a charge that was made isn't sent again, whateve
   with_book(ann, () => {
     run_losing(:replies)
     wait(24h * 3)
-    move_clock(each(0s, -24h * 3 + 20m))
+    skew_clock(each(0s, -24h * 3 + 20m))
     since = checkpoint()
     expect charge_run() == CommandResult { stdout: "ann 2027-02: paid 9.00\n" }
     expect since.outgoing_calls("POST").is_empty() and history() == [ann_paid]
@@ -353,15 +369,51 @@ test "a repeat that's rejected says nothing about the first request" {
 test "a run that sleeps after a lookup looks again before it charges" {
   with_book(ann, () => {
     set_peer("bank", :slow(4s))
+    slept = each(5m, 48h)
     since = checkpoint()
     _ = tasks.all(
       () => charge_run(),
       () => {
         wait(2s)
-        move_clock(48h)
+        move_clock(slept)
       },
     )
     expect since.outgoing_calls("GET").size == 2 and history() == [ann_paid]
+  })
+}
+
+test "a slow disk makes a lookup too old to charge on, even if the clock is set back" {
+  with_book(ann, () => {
+    scenarios.set_disk_fault(:slow(6m))
+    (run, _) = tasks.all(
+      () => charge_run(),
+      () => for _ in 0..120 {
+        wait(1m)
+        skew_clock(-1m)
+      },
+    )
+    expect run.exit_code == 1 and run.stderr.contains("too much time passed after the lookup")
+    expect history().is_empty()
+  })
+}
+
+test "a clock that jumps ahead and ends the hour early doesn't get a corrected bill paid twice" {
+  with_book(ann, () => {
+    run_losing(:replies)
+    write_file("book", book_text("2027-02-15 ann subscribe basic c2"))
+    skew_clock(2h)
+    expect charge_run().stderr == "chargerun: ann 2027-02: the server answered 422\n"
+    wait(24h)
+    expect charge_run().exit_code == 0 and history() == [ann_paid]
+    expect receipt("ann", "2027-02") is some(text) and text.ends_with(" 9.00\n")
+  })
+}
+
+test "one run sends a charge that gets no answer three times, with a lookup before each" {
+  with_book(ann, () => {
+    since = checkpoint()
+    run_losing(:requests)
+    expect since.outgoing_calls("POST").size == 3 and since.outgoing_calls("GET").size == 3
   })
 }
 
@@ -527,6 +579,20 @@ test "a run gives up during an outage, and the next one collects everything" {
   })
 }
 
+test "a run gives up during an outage while it settles charges, and forgets none" {
+  with_book(eight_subscribers(), () => {
+    run_losing(:replies)
+    wait(48h)
+    set_peer("bank", :status(401))
+    since = checkpoint()
+    expect charge_run().exit_code == 1 and since.outgoing_calls("GET").size == 5
+    expect overdue_rows().count(row => row.contains("unconfirmed")) == 8
+
+    set_peer("bank", :ok)
+    expect charge_run().exit_code == 0 and Peers.charges.size == 8
+  })
+}
+
 test "bills that always fail don't keep the others from being collected" {
   events = "{eight_subscribers().replace(" c", " unknown")}\n2027-02-01 zed subscribe basic c1"
   with_book(events, () => {
@@ -536,7 +602,8 @@ test "bills that always fail don't keep the others from being collected" {
 
 // ## Faults
 //
-// The fake server checks at every charge that nobody pays twice and no closed card is tried again.
+// The fake server checks at every charge that nobody pays twice, no closed card is tried again and
+// no retry comes early.
 
 // Ann owes one month on a good card, and Bob two on a closed one.
 const ann_and_bob = "2027-02-01 ann subscribe basic c1\n2027-01-01 bob subscribe pro closed"
@@ -570,6 +637,20 @@ test "whatever fails while a charge with an expired key is settled, it isn't mad
     wait(48h)
     expect charge_run().exit_code == 0
     expect_ann_paid_and_bob_overdue()
+  })
+}
+
+test "whatever fails around a decline, its retry comes on the next day, and no sooner" {
+  set_time_limit(120s)
+  with_book("2027-02-01 ann subscribe basic empty", () => {
+    set_peer_deadline("bank", 10m)
+    Peers.empty_declines = 1
+    _ = simulate(() => charge_run())
+    wait(2h)
+    expect charge_run().exit_code == 0 and Peers.charges.size == 1
+    wait(24h)
+    expect charge_run().exit_code == 0
+    expect history() == ["ann.2027-02.1 empty 900 declined", "ann.2027-02.2 empty 900 succeeded"]
   })
 }
 
