@@ -98,9 +98,6 @@ fn read_events(text: Str) -> List<Event> {
   var events = List<Event>()
   for index, line in lines {
     invariant every event in events { event.line_number <= index }
-    invariant every j in 0..events.size {
-      every i in 0..j { events[i].line_number < events[j].line_number }
-    }
 
     words = words_of(line)
     if words.is_empty() or words[0] == "plan" { continue }
@@ -279,8 +276,6 @@ fn months_through(first: time.YearMonth, last: time.YearMonth) -> List<time.Year
   claim every month: time.YearMonth { result.has(month) == (first <= month <= last) }
 
   months = first.through(last)
-  prove months.size == max(first.months_until(last) + 1, 0)
-  prove every at, month in months { first.months_until(month) == at }
   prove every month: time.YearMonth {
     if first <= month <= last { months[first.months_until(month)] == month }
   }

@@ -59,8 +59,9 @@ pub fn price(days: [Plan?]) -> Invoice {
     invariant 0 <= cent_days <= at * 999_999_999_999_999
     invariant total == (2 * cent_days + days.size) / (2 * days.size)
     invariant lines.sum(line => line.cents) == total
+
+    // The lines so far list the days so far.
     invariant lists_days(lines, days[..at])
-    invariant every line in lines { -days.size < excess(line, days.size) < days.size }
 
     // The total's rounding error was within half a cent before the last line, too.
     invariant if lines.last() is some(line) {

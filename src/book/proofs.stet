@@ -50,9 +50,5 @@ proof fn Book.owes_within_history(self, period: Period, today: time.Date) {
 
   date = period.month.first_day().with_day(at + 1)
   history = history_of(@histories, period.subscriber)
-  prove is_active_on(@events, period.subscriber, date)
   prove agrees(history, @events, period.subscriber, date)
-  prove latest(history, date) is not none
-  prove history[0].since <= date
-  prove date <= today
 }
