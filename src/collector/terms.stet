@@ -1,0 +1,105 @@
+// The terms that the claims in collector.stet use.
+part of collector
+
+// ## What may be recorded
+
+// The ledger only says that a charge was paid or declined, or a card closed, if the server did. And
+// since the waits count from an attempt's time and a decline's date, neither may be backdated.
+spec fn is_truthful(entry: Entry, known: Ledger) -> Bool {
+  match entry {
+    :sending(attempt) => last read_clock returned now and attempt.sent_at == now
+    :declined(decline) => {
+      is_reported(entry, known) and last read_clock returned now and decline.date == time.date(now)
+    }
+    :paid(_) | :card_closed(_) => is_reported(entry, known)
+    :withdrawn(_) => true
+  }
+}
+
+spec fn is_reported(entry: Entry, known: Ledger) -> Bool {
+  (any Gateway.look_up returned charges {
+    any charge in charges { is_record_of(entry, charge, known) }
+  }) or (any Gateway.charge returned charge { is_record_of(entry, charge, known) })
+}
+
+spec fn is_record_of(entry: Entry, charge: Charge, known: Ledger) -> Bool {
+  match entry {
+    :paid(receipt) => {
+      payment = receipt.payment
+      charge.status is :succeeded
+        and charge.reference == gateway.reference(receipt.period)
+        and payment.cents == charge.cents
+        and payment.charge_id == charge.id
+        and payment.card == charge.card
+        and payment.date == time.date(charge.created)
+    }
+    // A decline moves the period on to its next key, so it has to be of the key that's in use.
+    :declined(decline) => {
+      charge.status is :declined
+        and charge.key == gateway.idempotency_key(decline.period, known.try_number(decline.period))
+        and charge.card == decline.card
+    }
+    :card_closed(card) => says_closed(charge) and charge.card == card
+    :sending(_) | :withdrawn(_) => false
+  }
+}
+
+// ## What has to be remembered
+
+// This repeats `Charge.closes_card`, so that a slip there doesn't change the claims too.
+spec fn says_closed(charge: Charge) -> Bool {
+  charge.status is :declined and charge.reason == "card_closed"
+}
+
+// Whether neither the ledger at the start nor any answer since has shown this bill paid or its card
+// closed.
+spec fn may_charge(bill: Bill, at_start: Ledger) -> Bool {
+  not at_start.receipts.has(bill.period)
+    and not at_start.closed_cards.has(bill.card)
+    and (every Gateway.look_up(_, period) returned charges {
+      every charge in charges { not rules_out(charge, period, bill) }
+    })
+    and every Gateway.charge(_, sent, _) returned charge {
+      not rules_out(charge, sent.period, bill)
+    }
+}
+
+spec fn rules_out(charge: Charge, period: Period, bill: Bill) -> Bool {
+  (charge.status is :succeeded and period == bill.period)
+    or (says_closed(charge) and charge.card == bill.card)
+}
+
+// Whether the ledger has every payment and closed card that the server has reported so far.
+spec fn has_every_answer(known: Ledger) -> Bool {
+  (every Gateway.look_up(_, period) returned charges {
+    every charge in charges { has_answer(known, period, charge) }
+  }) and every Gateway.charge(_, sent, _) returned charge { has_answer(known, sent.period, charge) }
+}
+
+spec fn has_answer(known: Ledger, period: Period, charge: Charge) -> Bool {
+  (if charge.status is :succeeded { known.receipts.has(period) })
+    and (if says_closed(charge) { known.closed_cards.has(charge.card) })
+}
+
+// Whether no payment or closed card has been forgotten.
+spec fn keeps(known: Ledger, was: Ledger) -> Bool {
+  (every period, _ in was.receipts { known.receipts.has(period) })
+    and every card in was.closed_cards { known.closed_cards.has(card) }
+}
+
+// Whether the uncertain charges are as they were, unless this period's has been paid or declined.
+spec fn only_resolves(known: Ledger, was: Ledger, period: Period) -> Bool {
+  is_resolved = known.receipts.has(period) or known.try_number(period) > was.try_number(period)
+  (every other: Period {
+    other == period or known.uncertain.get(other) == was.uncertain.get(other)
+  })
+    and (known.uncertain.get(period) == was.uncertain.get(period)
+      or is_resolved and not known.uncertain.has(period))
+}
+
+// ## What has to be tried
+
+spec fn is_sent_or_held(bill: Bill, today: time.Date) -> Bool {
+  (any send(_, _, sent, _) returned _ { sent == bill })
+    or any Ledger.hold(_, held, day) returned some(_) { held == bill and day == today }
+}
