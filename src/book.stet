@@ -40,6 +40,9 @@ data Standing { since: time.Date, status: Status, plan: Plan, card: Card }
 // `events` are the file's, in order of date. One day's are in the file's order.
 pub type Book { histories: Map<SubscriberName, List<Standing>>, events: ProofOnly<List<Event>> }
   claim every _, history in @histories { not history.is_empty() and is_in_order(history) }
+  claim every subscriber, _ in @histories {
+    any event in @events { event.subscriber == subscriber }
+  }
   claim every subscriber: SubscriberName, date: time.Date {
     agrees(history_of(@histories, subscriber), @events, subscriber, date)
   }
@@ -120,6 +123,10 @@ fn replay(events: [Event]) -> Book {
         and not past.is_empty()
         and is_in_order(past)
         and every earlier in past { earlier.since <= events[at - 1].date }
+    }
+
+    invariant every subscriber, _ in histories {
+      any named in events { named.subscriber == subscriber }
     }
 
     invariant every subscriber: SubscriberName, date: time.Date {
@@ -212,7 +219,13 @@ pub data Period { subscriber: SubscriberName, month: time.YearMonth }
 // What the file says to charge for a period, and the card to charge today.
 pub data Bill { period: Period, invoice: Invoice, card: Card }
 
-pub fn Book.has_subscriber(self, name: Str) -> Bool { @histories.has(name) }
+pub fn Book.has_subscriber(self, name: Str) -> Bool {
+  claim if result {
+    any event in @events { event.subscriber == name }
+  }
+
+  @histories.has(name)
+}
 
 // Returns a bill for each month that ended before today and costs something, oldest first and then
 // by subscriber. It leaves out the periods that `is_wanted` rejects.

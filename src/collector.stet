@@ -216,6 +216,7 @@ pub fn send(server: Gateway, known: Ledger, bill: Bill, today: time.Date) -> Cha
   proved require not known.closed_cards.has(bill.card)
   proved require known.uncertain.has(bill.period)
   proved require known.hold(bill, today) is none
+  claim never uses network except [Gateway.charge]
   claim Gateway.charge.calls.size <= 1
   claim if succeeds { last Gateway.charge returned charge and charge == result }
   claim if fails Trouble(trouble) {
@@ -249,7 +250,10 @@ fn learn(edit journal: Journal, bill: Bill, charges: [Charge]) {
     }
   }
 
-  // This comes first, so that no crash can leave the decline recorded and the card open.
+  // Closed cards come first, so that no crash can leave the charge resolved and its card open.
+  claim before record_declines(saved, _, _) { has_closed_cards(saved.ledger, charges) }
+  claim before record_payment(saved, _, _) { has_closed_cards(saved.ledger, charges) }
+
   record_closed_cards(edit journal, charges)
   match charges.first_where(charge => charge.status is :succeeded) {
     some(paid) => record_payment(edit journal, bill, paid)
@@ -261,19 +265,13 @@ fn record_closed_cards(edit journal: Journal, charges: [Charge]) {
   claim keeps(journal.ledger, old journal.ledger)
   claim identical(journal.ledger.uncertain, old journal.ledger.uncertain)
   claim identical(journal.ledger.declines, old journal.ledger.declines)
-  claim if succeeds {
-    every charge in charges {
-      if charge.closes_card() { journal.ledger.closed_cards.has(charge.card) }
-    }
-  }
+  claim if succeeds { has_closed_cards(journal.ledger, charges) }
 
   for at, charge in charges {
     invariant keeps(journal.ledger, old journal.ledger)
     invariant identical(journal.ledger.uncertain, old journal.ledger.uncertain)
     invariant identical(journal.ledger.declines, old journal.ledger.declines)
-    invariant every done in charges[..at] {
-      if done.closes_card() { journal.ledger.closed_cards.has(done.card) }
-    }
+    invariant has_closed_cards(journal.ledger, charges[..at])
 
     if charge.closes_card() and not journal.ledger.closed_cards.has(charge.card) {
       journal.record(:card_closed(charge.card))

@@ -60,6 +60,8 @@ pub proof fn keys_differ(a: Period, a_try: Int, b: Period, b_try: Int) {
 
 // Returns every charge that the server has for this period, however old.
 pub fn Gateway.look_up(self, period: Period) -> List<Charge> {
+  claim never uses network except [web.Client.send]
+
   // It only reads, and asks about this period.
   claim before web.Client.send(_, path, request) {
     request.method == "GET" and path.as_str() == lookup_path(period).as_str()
@@ -101,6 +103,7 @@ const retried_statuses: List<u16> = [429, 500, 502, 503, 504]
 
 // Sends one request, and never repeats it, since a repeat needs a lookup of its own.
 pub fn Gateway.charge(self, bill: Bill, try_number: Int) -> Charge {
+  claim never uses network except [web.Client.send]
   claim Http.send.calls.size <= 1
 
   // The request has the bill's reference, card and amount, and this try's key.

@@ -81,6 +81,12 @@ spec fn has_answer(known: Ledger, period: Period, charge: Charge) -> Bool {
     and (if says_closed(charge) { known.closed_cards.has(charge.card) })
 }
 
+spec fn has_closed_cards(known: Ledger, charges: [Charge]) -> Bool {
+  every charge in charges {
+    if says_closed(charge) { known.closed_cards.has(charge.card) }
+  }
+}
+
 // Whether no payment or closed card has been forgotten.
 spec fn keeps(known: Ledger, was: Ledger) -> Bool {
   (every period, _ in was.receipts { known.receipts.has(period) })
