@@ -33,10 +33,13 @@
 - An unpaid month follows the file, so editing a plan's price changes it. To raise a price from a
   date, add a plan and move subscribers to it.
 - A bill goes to the subscriber's card as of today. The retry schedule counts calendar days, for each
-  bill on each card, so a new card is tried at once.
+  bill on each card, so a new card is tried at once. It counts from the day that a run hears of the
+  decline, which is later than the decline itself if the reply was lost.
 - One run sends a charge that gets no clear answer up to three times.
 - An uncertain charge is only sent again unchanged. If its amount or card has changed in the file, the
-  bill waits until the charge is found, or has been missing for an hour.
+  bill waits until the charge is found, or is still missing an hour after its latest request.
+- That hour is by this machine's clock. If the clock jumps ahead just after a reply is lost, nobody
+  pays twice, but the card is freed early, and may get one more try before it's known to be closed.
 - Any successful charge with a month's reference pays that month, whatever its amount.
 - A rejected charge is tried again by every run.
 - A run stops asking once five bills' lookups in a row get no answer, 401, 403, 429 or 502 to 504.

@@ -68,29 +68,53 @@ to show it, or recent enough for the server to remember its key.
 
 ## What's proved, and what's tested
 
-**Proved:**
-- Every charge that's sent has a lookup of its own for that month, which showed no payment. None is
-  sent for a month that the ledger has as paid, and the try number in its key only changes when a
-  decline is recorded.
-- Nothing is sent to a card that the ledger has as closed, or while another bill's charge on that card
-  is uncertain. The ledger never reopens a card or forgets that a month was paid.
-- A declined bill isn't sent to the same card before the schedule allows, going by the ledger's dates.
-- A bill's lines add up to its total in whole cents. A receipt's lines add up to what the server says
-  that it collected, counting an adjustment line if that wasn't the bill's total.
-- Given the plan for each day, a month costs its exact price to the nearest cent. It never costs more
-  than its dearest plan, and a whole month on one plan costs just that plan's price.
-- Each bill that a run works out is either paid in the ledger or picked for the overdue list, and
+The proofs are about one run. They start from the events that were read from the file, the ledger as
+it was read, this machine's clock and whatever the server answers.
+
+**Proved, of what's owed:**
+- Every ended month that costs at least half a cent gets a bill, unless the ledger has it as paid, and
+  no other month does. Each day is priced by the plan that the events give it, and is free if the
+  subscriber was paused or had canceled. The bill names today's card.
+- A month costs its exact price to the nearest cent. It never costs more than its dearest plan, and a
+  whole month on one plan costs just that plan's price.
+- A bill's lines add up to its total in whole cents. They list just the days on a plan, once each, and
+  each line is within a cent of its exact price.
+
+**Proved, of what's sent:**
+- Only those bills are sent. A request has its bill's reference, card and amount, and the key of the
+  current try. No two months share a reference, and no two tries share a key.
+- Every request for a charge is synced to the ledger first, and has a lookup of its own that showed no
+  payment. A lookup that fails is never taken for an empty one.
+- Nothing is sent for a month that's paid or to a card that's closed, whether it was the ledger that
+  said so or any answer in this run. Nor is anything sent while another bill's charge on that card is
+  uncertain, or if the file lacks a subscriber whose charge is paid or uncertain.
+- A key only changes when the server has declined that very key. The bill then isn't sent to the same
+  card before the schedule allows, counting from the day that the decline was heard.
+- An uncertain charge is only sent again unchanged. It's only forgotten if the server rejected its
+  only request, or if it's missing from a lookup that began an hour after its latest was recorded.
+- A bill is only passed over for those reasons, because a request about it went wrong, or because the
+  run gave up on the server.
+
+**Proved, of what comes out:**
+- The ledger only says that a month is paid or a card is closed if the server did. It never reopens a
+  card or forgets that a month was paid.
+- A new receipt has the amount, card, id and date of the server's successful charge for that month.
+  The amounts that it lays out add up to that, counting an adjustment if it wasn't the bill's total.
+- When a run ends with 0 or 1, each month that's owed has a receipt or a row in the overdue list, and
   never both.
 
 **Only tested:**
-- That those rules add up to nobody paying twice and no closed card being tried again, since that also
-  rests on the server, the requests and the ledger's file. The tests run the whole program against a
-  server that forgets keys, with lost and late requests, kills, power cuts and overlapping runs.
-- That what's due does get collected, and that retries do happen.
-- Reading the file and finding each day's plan (against a day-by-day model), each line's days and
-  share, and the text of receipts and the overdue list.
+- That those rules add up, over many runs, to nobody paying twice, no closed card being tried again and
+  every retry happening. That also rests on the server, the disk and reading the ledger back. The tests
+  run the whole program against a server that forgets keys, with lost and late requests, kills, power
+  cuts, wrong clocks and overlapping runs.
+- Turning the file's lines into events, which files are refused, and that no month is listed twice.
+- When a run gives up, how often it repeats a request, and its exit code.
+- The spelling of references, keys, JSON fields and the lookup's address.
+- The names and final text of receipts, quotes and the overdue list, including how an amount is written
+  and each row's days overdue, status and next try.
 
 **Checked at run time:** a saved receipt's lines have to add up when the ledger is read, and a lookup
-has to be under five minutes old when its charge is sent.
+can be at most five minutes old when its charge is sent.
 
 Against the demo's server, 30,000 bills for 10,000 subscribers took about half a minute.
