@@ -19,6 +19,7 @@ test "entries are there for the next run" {
 }
 
 test "the next run has the very same ledger, whatever was recorded" (entries: List<Entry>) {
+  set_time_limit(120s)
   var expected = Ledger()
   for entry in entries {
     var journal = open("ledger")
