@@ -25,6 +25,7 @@ shared type Bank {
   lookup_lag: Duration = 0s,  // how long a new charge takes to show in a lookup
   loses: Loss = :nothing,
   clock_error: Duration = 0s,  // how far the program's clock is ahead of the bank's
+  tells_time: Bool = true,     // whether a lookup's answer has a Date header
   rejects: Text = "",          // a reference whose charges get a 404
 }
 
@@ -43,7 +44,9 @@ Bank is Peers {
             and (@lookup_lag == 0s or request.at - charge.created >= @lookup_lag)
         })
 
-        FakeResponse { body: "\{\"charges\":{json.encode(found)}\}" }
+        var reply = FakeResponse { body: "\{\"charges\":{json.encode(found)}\}" }
+        if @tells_time { reply.headers.push(("date", time.format_http(request.at))) }
+        reply
       }
       ["POST", "charges"] => match @loses {
         :nothing => @charge(request)
@@ -428,6 +431,49 @@ test "a lost ledger is rebuilt from the server, without charging again" {
     expect charge_run().stdout
       == "ann 2027-02: paid 9.00\nbob 2027-02: declined (card_closed)\n{one_unpaid}"
     expect Peers.charges.size == 3
+  })
+}
+
+// ## Wrong clocks
+
+test "a clock that jumps ahead after a lost reply doesn't get a closed card tried again" {
+  with_book("2027-01-01 ann subscribe basic closed", () => {
+    run_losing(:replies)
+
+    // January is waived, so only its uncertain charge keeps February off the card.
+    write_file("book", book_text("2027-02-01 ann subscribe basic closed"))
+    skew_clock(2h)
+    _ = charge_run()
+    skew_clock(-2h)
+    wait(2h)
+    expect charge_run().exit_code == 0
+    expect history() == ["ann.2027-01.1 closed 900 declined"]
+  })
+}
+
+test "a clock that's a year ahead doesn't get months charged that haven't happened" {
+  with_book(ann, () => {
+    skew_clock(24h * 365)
+    run = charge_run()
+    expect history().is_empty()
+    expect run.exit_code == 1 and run.stderr.contains("this machine's clock")
+    skew_clock(-24h * 365)
+    expect charge_run() == CommandResult { stdout: "ann 2027-02: paid 9.00\n" }
+  })
+}
+
+test "a run with a wrong clock neither brings a retry forward nor puts it off" {
+  with_book("2027-01-01 ann subscribe basic empty\n2027-02-01 ann cancel", () => {
+    error = each(-24h * 20, 24h * 365)
+    skew_clock(error)
+    _ = charge_run()
+    skew_clock(-error)
+    for _ in 0..14 {
+      expect charge_run().exit_code == 0
+      wait(24h)
+    }
+
+    expect Peers.charges.map(charge => Int(time.date(charge.created).day)) == [1, 2, 5, 12]
   })
 }
 
