@@ -73,6 +73,10 @@ fn Bank.charge(edit self, request: PeerRequest) -> FakeResponse {
   expect not @charges.any(charge => charge.reference == reference and charge.status is :succeeded)
   expect not @charges.any(charge => charge.card == card and charge.reason == "card_closed")
 
+  // A month is only charged once it has ended.
+  expect reference.cut_last('.').1 is some(month)
+    and month < time.date(request.at).year_month().text()
+
   // A declined bill only comes back on the same card after 1, 3 and 7 days.
   declines = @charges.filter(charge => charge.reference == reference and charge.card == card)
   if declines.last() is some(latest) {
@@ -474,6 +478,50 @@ test "a run with a wrong clock neither brings a retry forward nor puts it off" {
     }
 
     expect Peers.charges.map(charge => Int(time.date(charge.created).day)) == [1, 2, 5, 12]
+  })
+}
+
+table ClockError | ahead_by: Duration {
+  right          | 0s
+  hours_ahead    | 2h
+  days_ahead     | 24h * 3
+  months_ahead   | 24h * 70
+  hours_behind   | -2h
+  days_behind    | -24h * 3
+}
+
+// A run of the daily job. Its clock may be put right as it starts, as happens just after a boot.
+data ClockedRun { error: ClockError, is_corrected: Bool, loss: Loss }
+
+test "whatever the clock says, each bill is tried when it's really due" (runs: [ClockedRun; 4]) {
+  set_time_limit(120s)
+  events = "2027-01-01 ann subscribe basic closed\n2027-02-01 bob subscribe basic empty"
+  with_book(events, () => {
+    (Peers.lookup_lag, Peers.empty_declines) = (10m, 2)
+    set_peer("bank", :slow(2s))
+    for run in runs {
+      Peers.loses = run.loss
+      skew_clock(run.error.ahead_by)
+      (result, _) = tasks.all(
+        () => charge_run(),
+        () => if run.is_corrected {
+          wait(1s)
+          skew_clock(-Peers.clock_error)
+        },
+      )
+      expect result.exit_code <= 1
+      skew_clock(-Peers.clock_error)
+    }
+
+    // The bank checks that nothing came early. Nothing has been put off, either.
+    Peers.loses = :nothing
+    for pause in [2h, 24h, 72h] {
+      wait(pause)
+      expect charge_run().exit_code == 0
+    }
+
+    expect history().count(line => line.contains("closed")) == 1
+    expect history().last() == "bob.2027-02.3 empty 900 succeeded"
   })
 }
 
