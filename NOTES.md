@@ -38,11 +38,12 @@
 - One run sends a charge that gets no clear answer up to three times.
 - An uncertain charge is only sent again unchanged. If its amount or card has changed in the file, the
   bill waits until the charge is found, or is still missing an hour after its latest request.
-- That hour is by this machine's clock. If the clock jumps ahead just after a reply is lost, nobody
-  pays twice, but the card is freed early, and may get one more try before it's known to be closed.
+- A lookup fails if its `Date` header is more than ten minutes from this machine's clock, so nothing
+  is charged or forgotten. The overdue list of such a run still goes by the wrong date.
 - Any successful charge with a month's reference pays that month, whatever its amount.
 - A rejected charge is tried again by every run.
-- A run stops asking once five bills' lookups in a row get no answer, 401, 403, 429 or 502 to 504.
+- A run stops asking once five bills' lookups in a row get no answer, 401, 403, 429 or 502 to 504, or
+  show that the clock is wrong.
 - A bill is due on the day after its month ends. The overdue list has a row for every unpaid month,
   including those that are `unconfirmed` and may in fact have been paid.
 - A missing receipt is written again from the ledger. One that exists is left alone.

@@ -29,7 +29,7 @@ cards and declines. If that's lost, nobody pays twice, but a closed card may get
 | Exit code | Meaning |
 |-|-|
 | 0 | The run finished. Declined cards are in overdue.csv. |
-| 1 | The server failed, rejected a charge or left one unconfirmed. It's safe to run again. |
+| 1 | The server failed, rejected a charge or left one unconfirmed, or the clock is wrong. It's safe to run again. |
 | 2 | Nothing was done: the file, an option, a setting or the ledger is wrong, or another run is going. |
 | 3 | Something couldn't be written. It's safe to run again. |
 
@@ -66,6 +66,10 @@ never, and show a charge in lookups within ten minutes. Each charge is sent stra
 and its key only changes after a decline. So an earlier payment is either old enough for the lookup
 to show it, or recent enough for the server to remember its key.
 
+A lookup's answer should have HTTP's usual `Date` header, which keeps a run from acting on a wrong
+clock. Without one, a wrong clock still charges nobody twice, but it can charge months that haven't
+ended, move a retry, or give a closed card one more try.
+
 ## What's proved, and what's tested
 
 The proofs are about one run. They start from the events that were read from the file, the ledger as
@@ -92,6 +96,9 @@ it was read, this machine's clock and whatever the server answers.
   card before the schedule allows, counting from the day that the decline was heard.
 - An uncertain charge is only sent again unchanged. It's only forgotten if the server rejected its
   only request, or if it's missing from a lookup that began an hour after its latest was recorded.
+- If that lookup's answer has a `Date`, then to within ten minutes the server agrees that today has
+  come, or that the hour is up, and the clock isn't behind. A jump of the clock between that answer
+  and the entries that follow it isn't covered.
 - A bill is only passed over for those reasons, because a request about it went wrong, or because the
   run gave up on the server.
 

@@ -114,8 +114,9 @@ fn settle(server: Gateway, edit journal: Journal, attempt: Attempt) {
       :withdrawn(withdrawn) => {
         withdrawn == attempt.bill.period
           and (every read_clock returned now { now - attempt.sent_at >= 1h })
-          and last Gateway.look_up(_, asked) returned charges
+          and last Gateway.look_up(_, asked, reached) returned charges
           and asked == withdrawn
+          and reached - attempt.sent_at >= 1h
           and every charge in charges {
             charge.status is not :succeeded
               and charge.key != gateway.idempotency_key(asked, saved.ledger.try_number(asked))
@@ -129,8 +130,9 @@ fn settle(server: Gateway, edit journal: Journal, attempt: Attempt) {
   }
 
   period = attempt.bill.period
-  is_settled = read_clock() - attempt.sent_at >= settling_time
-  learn(edit journal, attempt.bill, server.look_up(period))
+  asked_at = read_clock()
+  is_settled = asked_at - attempt.sent_at >= settling_time
+  learn(edit journal, attempt.bill, server.look_up(period, asked_at))
   if is_settled and journal.ledger.uncertain.has(period) { journal.record(:withdrawn(period)) }
 }
 
@@ -190,9 +192,16 @@ fn try_bill(server: Gateway, edit journal: Journal, bill: Bill, today: time.Date
       and identical(saved.ledger, known)
   }
 
+  // The lookup had the server confirm that today has come.
+  claim before send(_, _, _, day) {
+    last Gateway.look_up(_, _, reached) returned _ and reached >= day.start_of_day()
+  }
+
   // The date can be set back, and the monotonic clock stops during sleep, so both are read.
   (asked_at, asked_tick) = (read_clock(), Clock.monotonic())
-  learn(edit journal, bill, server.look_up(bill.period))
+
+  // `today` was read when the run began, and the clock may have been corrected since.
+  learn(edit journal, bill, server.look_up(bill.period, max(asked_at, today.start_of_day())))
   if journal.ledger.hold(bill, today) is not none { return }
 
   is_repeat = journal.ledger.uncertain.has(bill.period)

@@ -1,5 +1,7 @@
 // The payment server. README.md describes its API.
+import clock
 import json { Json }
+import time
 import web
 import ./book { Bill, Period }
 import ./pricing { Cents }
@@ -58,8 +60,9 @@ pub proof fn keys_differ(a: Period, a_try: Int, b: Period, b_try: Int) {
   claim if idempotency_key(a, a_try) == idempotency_key(b, b_try) { a == b and a_try == b_try }
 }
 
-// Returns every charge that the server has for this period, however old.
-pub fn Gateway.look_up(self, period: Period) -> List<Charge> {
+// Returns every charge that the server has for this period, however old. `reached` is the latest
+// time that the caller takes to have come.
+pub fn Gateway.look_up(self, period: Period, reached: Moment) -> List<Charge> {
   claim never uses network except [web.Client.send]
 
   // It only reads, and asks about this period.
@@ -79,6 +82,14 @@ pub fn Gateway.look_up(self, period: Period) -> List<Charge> {
     every charge in result { charge.reference == reference(period) }
   }
 
+  // If the server says what time it is, neither the caller nor the clock is far from that.
+  claim if succeeds {
+    last web.Client.send returned :response(answer)
+      and if answer.header("date") is some(text) and time.parse_http(text, reached) is some(told) {
+        reached - told <= 10m and last time_of_answer returned now and told - now <= 10m
+      }
+  }
+
   wanted = reference(period)
   api = web.Client { ..@api, retry: web.Retry { max_attempts: 3, statuses: retried_statuses } }
   response = require_response(api.send(lookup_path(period), web.Request {}), :outage)
@@ -94,7 +105,30 @@ pub fn Gateway.look_up(self, period: Period) -> List<Charge> {
     fail unreadable(:lookup_failed, "it lists another bill's charge")
   }
 
+  require_same_time(response, reached)
   list.charges
+}
+
+// Twice this, and the 25 minutes that a charge can take to be sent and show in a lookup, have to
+// fit in the collector's `settling_time`.
+const clock_tolerance = 10m
+
+// The clock decides which months have ended, which retries are due and when an uncertain charge is
+// forgotten, so nothing may be done on a wrong one.
+fn require_same_time(response: web.Response, reached: Moment) {
+  header = response.header("date") else return
+  told = time.parse_http(header, reached) else return
+  if reached - told > clock_tolerance or told - time_of_answer() > clock_tolerance {
+    fail Trouble { kind: :outage, message: "this machine's clock is wrong: the server says {told}" }
+  }
+}
+
+// The clock is read again, since the machine may have slept while it waited. Claims name this,
+// since they can't tell our calls of the clock from the HTTP client's.
+fn time_of_answer() -> Moment {
+  claim last Clock.now returned now and result == now
+
+  Clock.now()
 }
 
 fn lookup_path(period: Period) -> Url { "/charges?reference={reference(period)}" }

@@ -1,5 +1,3 @@
-import time
-
 const paid = `{"id":"ch_1","key":"a+b@c.2027-02.1","reference":"a+b@c.2027-02","card":"c1",`
   + `"cents":900,"status":"succeeded","created":"2027-03-01T09:00:00Z"}`
 
@@ -34,7 +32,7 @@ test "a charge that isn't clearly answered is sent only once" with Http = web.Fa
 
 test "a lookup escapes the reference, and outlasts a passing error" with Http = web.FakeHttp {} {
   Http.replies = [web.reply(500), web.reply(200, "\{\"charges\":[{paid}]\}")]
-  expect gateway().look_up(bill().period).map(charge => charge.id) == ["ch_1"]
+  expect gateway().look_up(bill().period, Clock.now()).map(charge => charge.id) == ["ch_1"]
   expect Http.sent[1].url == "https://pay.example/charges?reference=a%2Bb%40c.2027-02"
 }
 
@@ -48,12 +46,24 @@ test "only an empty list means that there's no charge" with Http = web.FakeHttp 
       web.reply(200, "\{\"charges\":[{paid.replace("a+b", "bob")}]\}"),
     ),
   ]
-  expect gateway().look_up(bill().period) fails Trouble { kind: :lookup_failed, .. }
+  expect gateway().look_up(bill().period, Clock.now()) fails Trouble { kind: :lookup_failed, .. }
 }
 
 test "a payment is read whether its reason is missing or null" with Http = web.FakeHttp {} {
   answer = each(paid, paid.replace(`"status"`, `"reason":null,"status"`))
   Http.replies = [web.reply(201, answer), web.reply(200, "\{\"charges\":[{answer}]\}")]
   expect gateway().charge(bill(), 1).status is :succeeded
-  expect gateway().look_up(bill().period).size == 1
+  expect gateway().look_up(bill().period, Clock.now()).size == 1
+}
+
+test "a lookup fails if the clock is over ten minutes from the server's"
+    with Http = web.FakeHttp {} {
+  (ahead_by, is_accepted) = each((-601s, false), (-599s, true), (599s, true), (601s, false))
+  date = time.format_http(Clock.now() - ahead_by)
+  Http.replies = [web.reply(200, `{"charges":[]}`, [("Date", date)])]
+  if is_accepted {
+    expect gateway().look_up(bill().period, Clock.now()).is_empty()
+  } else {
+    expect gateway().look_up(bill().period, Clock.now()) fails Trouble { kind: :outage, .. }
+  }
 }

@@ -22,7 +22,7 @@ claim never uses network except [Gateway.look_up, collector.send]
 // Each charge that's sent has a lookup of its own, for its period, which showed no payment.
 claim before collector.send(_, _, bill, _) inside collector.try_bill {
   not collector.send called
-    and last Gateway.look_up(_, period) returned charges
+    and last Gateway.look_up(_, period, _) returned charges
     and period == bill.period
     and every charge in charges { charge.status is not :succeeded }
 }

@@ -278,6 +278,7 @@ test "a subscriber whose charge is uncertain can't be renamed either" {
 
 test "once its key has expired, a charge that was made isn't sent again, whatever the clock says" {
   with_book(ann, () => {
+    Peers.tells_time = false
     run_losing(:replies)
     wait(24h * 3)
     skew_clock(each(0s, -24h * 3 + 20m))
@@ -391,6 +392,7 @@ test "a run that sleeps after a lookup looks again before it charges" {
 
 test "a slow disk makes a lookup too old to charge on, even if the clock is set back" {
   with_book(ann, () => {
+    Peers.tells_time = false
     scenarios.set_disk_fault(:slow(6m))
     (run, _) = tasks.all(
       () => charge_run(),
@@ -406,6 +408,7 @@ test "a slow disk makes a lookup too old to charge on, even if the clock is set 
 
 test "a clock that jumps ahead and ends the hour early doesn't get a corrected bill paid twice" {
   with_book(ann, () => {
+    Peers.tells_time = false
     run_losing(:replies)
     write_file("book", book_text("2027-02-15 ann subscribe basic c2"))
     skew_clock(2h)

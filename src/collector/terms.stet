@@ -56,7 +56,7 @@ spec fn says_closed(charge: Charge) -> Bool {
 spec fn may_charge(bill: Bill, at_start: Ledger) -> Bool {
   not at_start.receipts.has(bill.period)
     and not at_start.closed_cards.has(bill.card)
-    and (every Gateway.look_up(_, period) returned charges {
+    and (every Gateway.look_up(_, period, _) returned charges {
       every charge in charges { not rules_out(charge, period, bill) }
     })
     and every Gateway.charge(_, sent, _) returned charge {
@@ -71,7 +71,7 @@ spec fn rules_out(charge: Charge, period: Period, bill: Bill) -> Bool {
 
 // Whether the ledger has every payment and closed card that the server has reported so far.
 spec fn has_every_answer(known: Ledger) -> Bool {
-  (every Gateway.look_up(_, period) returned charges {
+  (every Gateway.look_up(_, period, _) returned charges {
     every charge in charges { has_answer(known, period, charge) }
   }) and every Gateway.charge(_, sent, _) returned charge { has_answer(known, sent.period, charge) }
 }
