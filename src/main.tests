@@ -646,6 +646,29 @@ test "a charge that may have been made is listed as unconfirmed" {
   })
 }
 
+// Pays a month behind the program's back, as someone who takes a payment by phone would.
+fn pay_by_phone(reference: Str) {
+  created = Clock.now()
+  Peers.charges.push(Charge {
+    id: "by_phone",
+    key: "phone",
+    reference,
+    card: "other",
+    cents: 900,
+    status: :succeeded,
+    created,
+  })
+}
+
+test "a month that's paid some other way, after its card was closed, is no longer overdue" {
+  with_book("2027-02-01 ann subscribe basic closed", () => {
+    _ = charge_run()
+    pay_by_phone("ann.2027-02")
+    expect charge_run() == CommandResult { stdout: "ann 2027-02: paid 9.00\n" }
+    expect overdue_rows().is_empty() and receipt("ann", "2027-02") is not none
+  })
+}
+
 test "a declined bill follows the file when it's corrected" {
   with_book("2027-02-01 ann subscribe basic empty", () => {
     _ = charge_run()
