@@ -49,6 +49,15 @@ pub fn collect(server: Gateway, edit journal: Journal, bills: [Bill], today: tim
     }
   }
 
+  // Nor does it leave a month unpaid without asking the server whether it has been paid.
+  claim if succeeds and not result.gave_up() {
+    every bill in bills {
+      journal.ledger.receipts.has(bill.period)
+        or result.troubles.has(bill.period)
+        or is_looked_up(bill.period)
+    }
+  }
+
   // The ledger is left with every payment and closed card that was reported, for the next run.
   claim if succeeds {
     has_every_answer(journal.ledger) and keeps(journal.ledger, old journal.ledger)

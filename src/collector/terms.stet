@@ -109,3 +109,7 @@ spec fn is_sent_or_held(bill: Bill, today: time.Date) -> Bool {
   (any send(_, _, sent, _) returned _ { sent == bill })
     or any Ledger.hold(_, held, day) returned some(_) { held == bill and day == today }
 }
+
+spec fn is_looked_up(period: Period) -> Bool {
+  any Gateway.look_up(_, asked, _) returned _ { asked == period }
+}
