@@ -40,7 +40,8 @@
   bill waits until the charge is found, or is still missing an hour after its latest request.
 - A lookup fails if its `Date` header is more than ten minutes from this machine's clock, so nothing
   is charged or forgotten. The overdue list of such a run still goes by the wrong date.
-- Any successful charge with a month's reference pays that month, whatever its amount.
+- Any successful charge with a month's reference pays that month, whatever its amount. Every run looks
+  up every unpaid month, even one that it can't charge.
 - A rejected charge is tried again by every run.
 - A run stops asking once five bills' lookups in a row get no answer, 401, 403, 429 or 502 to 504, or
   show that the clock is wrong.

@@ -105,6 +105,7 @@ it was read, this machine's clock and whatever the server answers.
 **Proved, of what comes out:**
 - The ledger only says that a month is paid or a card is closed if the server did. It never reopens a
   card or forgets that a month was paid.
+- Unless the run gave up or a request went wrong, a month is only left unpaid after a lookup.
 - A new receipt has the amount, card, id and date of the server's successful charge for that month.
   The amounts that it lays out add up to that, counting an adjustment if it wasn't the bill's total.
 - When a run ends with 0 or 1, each month that's owed has a receipt or a row in the overdue list, and

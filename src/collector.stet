@@ -63,22 +63,8 @@ pub fn collect(server: Gateway, edit journal: Journal, bills: [Bill], today: tim
     has_every_answer(journal.ledger) and keeps(journal.ledger, old journal.ledger)
   }
 
-  var outcome = Outcome {}
   was_uncertain = copy journal.ledger.uncertain
-  for period, attempt in was_uncertain {
-    invariant has_every_answer(journal.ledger) and keeps(journal.ledger, old journal.ledger)
-    invariant every waiting, sent in was_uncertain {
-      if _rest.has(waiting) { journal.ledger.uncertain.get(waiting) == sent }
-    }
-
-    if outcome.gave_up() { break }
-    settle(server, edit journal, attempt) catch Trouble(trouble) {
-      outcome.note(period, trouble)
-      continue
-    }
-
-    outcome.note(period, none)
-  }
+  var outcome = settle_all(server, edit journal)
 
   // The uncertain ones go first, since they hold up the other bills on their cards.
   queue = bills.sorted_by(bill => not was_uncertain.has(bill.period))
@@ -87,11 +73,30 @@ pub fn collect(server: Gateway, edit journal: Journal, bills: [Bill], today: tim
       outcome.troubles.has(done.period) or is_sent_or_held(done, today)
     }
 
+    invariant every done in queue[..at] {
+      journal.ledger.receipts.has(done.period)
+        or outcome.troubles.has(done.period)
+        or is_looked_up(done.period)
+    }
+
+    invariant outcome.gave_up()
+      or every period, _ in was_uncertain { outcome.troubles.has(period) or is_looked_up(period) }
+
     invariant has_every_answer(journal.ledger) and keeps(journal.ledger, old journal.ledger)
 
     if outcome.gave_up() { break }
-    if outcome.troubles.has(bill.period) or journal.ledger.hold(bill, today) is not none {
+    if outcome.troubles.has(bill.period) { continue }
+
+    // Any other held bill is still looked up, in case it has been paid some other way.
+    if journal.ledger.hold(bill, today) is some(hold)
+        and (hold is :paid or was_uncertain.has(bill.period)) {
       continue
+    }
+
+    // The ledger has every answer so far, so it can speak for them. This keeps the proof quick.
+    prove if not journal.ledger.receipts.has(bill.period)
+        and not journal.ledger.closed_cards.has(bill.card) {
+      may_charge(bill, old journal.ledger)
     }
 
     collect_bill(server, edit journal, bill, today) catch Trouble(trouble) {
@@ -105,9 +110,45 @@ pub fn collect(server: Gateway, edit journal: Journal, bills: [Bill], today: tim
   outcome
 }
 
+fn settle_all(server: Gateway, edit journal: Journal) -> Outcome {
+  claim if succeeds {
+    has_every_answer(journal.ledger) and keeps(journal.ledger, old journal.ledger)
+  }
+
+  claim if succeeds and not result.gave_up() {
+    every period, _ in old journal.ledger.uncertain {
+      result.troubles.has(period) or is_looked_up(period)
+    }
+  }
+
+  var outcome = Outcome {}
+  was_uncertain = copy journal.ledger.uncertain
+  for period, attempt in was_uncertain {
+    invariant has_every_answer(journal.ledger) and keeps(journal.ledger, old journal.ledger)
+    invariant every waiting, sent in was_uncertain {
+      if _rest.has(waiting) {
+        journal.ledger.uncertain.get(waiting) == sent
+      } else {
+        outcome.troubles.has(waiting) or is_looked_up(waiting)
+      }
+    }
+
+    if outcome.gave_up() { break }
+    settle(server, edit journal, attempt) catch Trouble(trouble) {
+      outcome.note(period, trouble)
+      continue
+    }
+
+    outcome.note(period, none)
+  }
+
+  outcome
+}
+
 // Finds out what became of an earlier run's charge, even if the file no longer asks for it.
 fn settle(server: Gateway, edit journal: Journal, attempt: Attempt) {
   proved require journal.ledger.uncertain.get(attempt.bill.period) == attempt
+  claim if succeeds { is_looked_up(attempt.bill.period) }
   claim keeps(journal.ledger, old journal.ledger)
   claim if succeeds or fails Trouble(_) { has_every_answer(journal.ledger) }
   claim before Journal.record(saved, entry) { is_truthful(entry, saved.ledger) }
@@ -146,7 +187,7 @@ fn settle(server: Gateway, edit journal: Journal, attempt: Attempt) {
 }
 
 fn collect_bill(server: Gateway, edit journal: Journal, bill: Bill, today: time.Date) {
-  claim if succeeds { is_sent_or_held(bill, today) }
+  claim if succeeds { is_looked_up(bill.period) and is_sent_or_held(bill, today) }
   claim before send(_, _, sent, day) { sent == bill and day == today }
   claim before send(_, _, sent, _) { may_charge(sent, old journal.ledger) }
   claim keeps(journal.ledger, old journal.ledger)
@@ -166,7 +207,7 @@ fn collect_bill(server: Gateway, edit journal: Journal, bill: Bill, today: time.
 }
 
 fn try_bill(server: Gateway, edit journal: Journal, bill: Bill, today: time.Date) {
-  claim if succeeds { is_sent_or_held(bill, today) }
+  claim if succeeds { is_looked_up(bill.period) and is_sent_or_held(bill, today) }
   claim before send(_, _, sent, _) { may_charge(sent, old journal.ledger) }
   claim keeps(journal.ledger, old journal.ledger)
   claim if succeeds or fails Trouble(_) { has_every_answer(journal.ledger) }

@@ -163,7 +163,7 @@ pub type Hold =
 
 // Returns why this bill can't be sent today, or none if it can.
 pub fn Ledger.hold(self, bill: Bill, today: time.Date) -> Hold? {
-  claim if @receipts.has(bill.period) { result == :paid }
+  claim (result == :paid) == @receipts.has(bill.period)
 
   // These are the only reasons to hold a bill, so one that's due is never kept back.
   claim (result is none)
