@@ -26,6 +26,11 @@ test "events may be in any order, with comments, blank lines, tabs and CR LF" {
   expect parse("\u{feff}" + plans).histories.is_empty()
 }
 
+test "a comment ends at a CR that has no LF" {
+  events = "2026-11-01 ann subscribe basic c1 # by phone\r2026-11-11 ann cancel\r"
+  expect billed(events, "2027-01-01") == "2026-11 ann 300 c1"
+}
+
 test "the card is the one that's current today, even after a cancellation" {
   events = """
     2026-11-01 ann subscribe basic c1
