@@ -68,6 +68,24 @@ expect refusal("2026-11-05 ann pause\n2026-11-06 ann pause") == :already_paused
 expect refusal("2026-11-05 ann resume") == :not_paused
 expect refusal("2026-11-20 ann subscribe pro c1") is none
 
+table LineEnd | text: Str {
+  lf          | "\n"
+  cr_lf       | "\r\n"
+  cr          | "\r"
+}
+
+test "every line is read and counted, however it ends" (endings: List<(Bool, LineEnd)>) {
+  var text = copy plans
+  for at, (has_comment, end) in endings {
+    comment = if has_comment { " # a comment" } else { "" }
+    text.add("2026-11-01 s{at} subscribe basic c1{comment}{end.text}")
+  }
+
+  expect parse(text).bills(day("2026-12-01"), _ => true).size == endings.size
+  expect parse("{text}oops") fails InvalidLine { line_number, .. }
+    and line_number == endings.size + 3
+}
+
 type Step = next_day | next_week | toggle_plan | toggle_pause | toggle_subscription
 
 // The model walks through the calendar, adding up each day's price as it writes the file.
