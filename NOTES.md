@@ -22,6 +22,7 @@
 ## Other rules
 - Events may be in any order in the file. One day's events apply in the file's order, and the day is
   priced as the last one leaves it.
+- A line ends with LF, CR LF or CR.
 - A file with any mistake is refused whole, including an event that makes no sense on its date.
 - A subscriber's name is up to 200 of a-z, 0-9 and `_-.@+`, since it names the receipt's file. A price
   is at most 9999999999999.99. There's one currency.

@@ -86,7 +86,9 @@ fn read_events(text: Str) -> List<Event> {
     }
   }
 
-  lines = text.trim_prefix("\u{feff}").lines()
+  // `lines` doesn't end a line at a bare CR, so a comment would hide the lines after it.
+  with_lf = text.trim_prefix("\u{feff}").replace("\r\n", "\n").replace("\r", "\n")
+  lines = with_lf.lines()
 
   // Plans are read first, so that they can be anywhere in the file.
   var plans = Map<Text, Plan>()
