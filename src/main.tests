@@ -22,6 +22,7 @@ const key_lifetime = 1h
 shared type Bank {
   charges: List<Charge> = [],
   empty_declines: Int = 99,
+  empty_reason: Text = "insufficient_funds",
   lookup_lag: Duration = 0s,  // how long a new charge takes to show in a lookup
   loses: Loss = :nothing,
   clock_error: Duration = 0s,  // how far the program's clock is ahead of the bank's
@@ -90,7 +91,7 @@ fn Bank.charge(edit self, request: PeerRequest) -> FakeResponse {
   if card.starts_with("closed") {
     (charge.status, charge.reason) = (:declined, "card_closed")
   } else if card.starts_with("empty") and @charges.count(c => c.card == card) < @empty_declines {
-    (charge.status, charge.reason) = (:declined, "insufficient_funds")
+    (charge.status, charge.reason) = (:declined, @empty_reason)
   }
 
   @charges.push(charge)
@@ -635,6 +636,15 @@ test "the overdue list says who owes what, and why" {
     new_cards = ["bob", "cy", "dee"].map(name => "2027-03-20 {name} card new").join("\n")
     write_file("book", book_text("{events}\n{new_cards}"))
     expect charge_run().exit_code == 0 and overdue_rows().is_empty()
+  })
+}
+
+test "the server's reason can't add a line to the overdue list, or control a terminal" {
+  with_book("2027-02-01 ann subscribe basic empty", () => {
+    Peers.empty_reason = "no funds\n\u{1b}[2J"
+    _ = charge_run()
+    expect overdue_rows()
+      == ["ann,2027-02,9.00,0,declined (no funds\u{fffd}\u{fffd}[2J),2027-03-02"]
   })
 }
 
