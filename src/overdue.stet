@@ -1,5 +1,6 @@
 // The list of overdue subscribers, which has a row for each month that's unpaid.
 import csv
+import printf
 import time
 import ./book { Bill, Period }
 import ./gateway { Trouble }
@@ -62,4 +63,6 @@ fn explain(bill: Bill, known: Ledger, trouble: Trouble?, today: time.Date) -> (T
   }
 }
 
-fn declined(decline: Decline) -> Text { "declined ({decline.reason})" }
+fn declined(decline: Decline) -> Text {
+  printf.replace_control_chars("declined ({decline.reason})")
+}
