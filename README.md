@@ -88,7 +88,8 @@ it was read, this machine's clock and whatever the server answers.
 - Only those bills are sent. A request has its bill's reference, card and amount, and the key of the
   current try. No two months share a reference, and no two tries share a key.
 - Every request for a charge is synced to the ledger first, and has a lookup of its own that showed no
-  payment. A lookup that fails is never taken for an empty one.
+  payment and was checked to be at most five minutes old. A lookup that fails is never taken for an
+  empty one.
 - Nothing is sent for a month that's paid or to a card that's closed, whether it was the ledger that
   said so or any answer in this run. Nor is anything sent while another bill's charge on that card is
   uncertain, or if the file lacks a subscriber whose charge is paid or uncertain.
@@ -99,8 +100,9 @@ it was read, this machine's clock and whatever the server answers.
 - If that lookup's answer has a `Date`, then to within ten minutes the server agrees that today has
   come, or that the hour is up, and the clock isn't behind. A jump of the clock between that answer
   and the entries that follow it isn't covered.
-- A bill is only passed over for those reasons, because a request about it went wrong, or because the
-  run gave up on the server.
+- A bill is only passed over for those reasons, because a request about it failed, because the run gave
+  up on the server, or in a run where a lookup became too old to charge on. A well-formed answer to a
+  lookup is only refused over the clock.
 
 **Proved, of what comes out:**
 - The ledger only says that a month is paid or a card is closed if the server did. It never reopens a
@@ -122,7 +124,6 @@ it was read, this machine's clock and whatever the server answers.
 - The names and final text of receipts, quotes and the overdue list, including how an amount is written
   and each row's days overdue, status and next try.
 
-**Checked at run time:** a saved receipt's lines have to add up when the ledger is read, and a lookup
-can be at most five minutes old when its charge is sent.
+**Checked at run time:** a saved receipt's lines have to add up when the ledger is read.
 
 Against the demo's server, 30,000 bills for 10,000 subscribers took about half a minute.

@@ -49,6 +49,10 @@ pub fn collect(server: Gateway, edit journal: Journal, bills: [Bill], today: tim
     }
   }
 
+  claim if succeeds {
+    every period, _ in result.troubles { went_wrong(period) }
+  }
+
   // Nor does it leave a month unpaid without asking the server whether it has been paid.
   claim if succeeds and not result.gave_up() {
     every bill in bills {
@@ -79,6 +83,7 @@ pub fn collect(server: Gateway, edit journal: Journal, bills: [Bill], today: tim
         or is_looked_up(done.period)
     }
 
+    invariant every period, _ in outcome.troubles { went_wrong(period) }
     invariant outcome.gave_up()
       or every period, _ in was_uncertain { outcome.troubles.has(period) or is_looked_up(period) }
 
@@ -121,10 +126,15 @@ fn settle_all(server: Gateway, edit journal: Journal) -> Outcome {
     }
   }
 
+  claim if succeeds {
+    every period, _ in result.troubles { went_wrong(period) }
+  }
+
   var outcome = Outcome {}
   was_uncertain = copy journal.ledger.uncertain
   for period, attempt in was_uncertain {
     invariant has_every_answer(journal.ledger) and keeps(journal.ledger, old journal.ledger)
+    invariant every failed, _ in outcome.troubles { went_wrong(failed) }
     invariant every waiting, sent in was_uncertain {
       if _rest.has(waiting) {
         journal.ledger.uncertain.get(waiting) == sent
@@ -149,6 +159,7 @@ fn settle_all(server: Gateway, edit journal: Journal) -> Outcome {
 fn settle(server: Gateway, edit journal: Journal, attempt: Attempt) {
   proved require journal.ledger.uncertain.get(attempt.bill.period) == attempt
   claim if succeeds { is_looked_up(attempt.bill.period) }
+  claim if fails Trouble(_) { went_wrong(attempt.bill.period) }
   claim keeps(journal.ledger, old journal.ledger)
   claim if succeeds or fails Trouble(_) { has_every_answer(journal.ledger) }
   claim before Journal.record(saved, entry) { is_truthful(entry, saved.ledger) }
@@ -188,6 +199,7 @@ fn settle(server: Gateway, edit journal: Journal, attempt: Attempt) {
 
 fn collect_bill(server: Gateway, edit journal: Journal, bill: Bill, today: time.Date) {
   claim if succeeds { is_looked_up(bill.period) and is_sent_or_held(bill, today) }
+  claim if fails Trouble(_) { went_wrong(bill.period) }
   claim before send(_, _, sent, day) { sent == bill and day == today }
   claim before send(_, _, sent, _) { may_charge(sent, old journal.ledger) }
   claim keeps(journal.ledger, old journal.ledger)
@@ -208,6 +220,7 @@ fn collect_bill(server: Gateway, edit journal: Journal, bill: Bill, today: time.
 
 fn try_bill(server: Gateway, edit journal: Journal, bill: Bill, today: time.Date) {
   claim if succeeds { is_looked_up(bill.period) and is_sent_or_held(bill, today) }
+  claim if fails Trouble(_) { went_wrong(bill.period) }
   claim before send(_, _, sent, _) { may_charge(sent, old journal.ledger) }
   claim keeps(journal.ledger, old journal.ledger)
   claim if succeeds or fails Trouble(_) { has_every_answer(journal.ledger) }
@@ -242,12 +255,13 @@ fn try_bill(server: Gateway, edit journal: Journal, bill: Bill, today: time.Date
       and identical(saved.ledger, known)
   }
 
-  // The lookup had the server confirm that today has come.
+  // The lookup had the server confirm the time, and that today has come. It's still recent.
   claim before send(_, _, _, day) {
-    last Gateway.look_up(_, _, reached) returned _ and reached >= day.start_of_day()
+    last Gateway.look_up(_, _, reached) returned _
+      and last is_too_old(since, _) returned false
+      and reached == max(since, day.start_of_day())
   }
 
-  // The date can be set back, and the monotonic clock stops during sleep, so both are read.
   (asked_at, asked_tick) = (read_clock(), Clock.monotonic())
 
   // `today` was read when the run began, and the clock may have been corrected since.
@@ -256,7 +270,7 @@ fn try_bill(server: Gateway, edit journal: Journal, bill: Bill, today: time.Date
 
   is_repeat = journal.ledger.uncertain.has(bill.period)
   journal.record(:sending(Attempt { bill, sent_at: read_clock() }))
-  if read_clock() - asked_at > lookup_lifetime or Clock.monotonic() - asked_tick > lookup_lifetime {
+  if is_too_old(asked_at, asked_tick) {
     fail Trouble { kind: :unconfirmed, message: "too much time passed after the lookup" }
   }
 
@@ -267,6 +281,16 @@ fn try_bill(server: Gateway, edit journal: Journal, bill: Bill, today: time.Date
   }
 
   learn(edit journal, bill, [charge])
+}
+
+// The date can be set back, and the monotonic clock stops during sleep, so both are read.
+fn is_too_old(asked_at: Moment, asked_tick: MonotonicTime) -> Bool {
+  claim last read_clock returned now
+    and last Clock.monotonic returned tick
+    and result == (now - asked_at > 5m or tick - asked_tick > 5m)
+
+  (now, tick) = (read_clock(), Clock.monotonic())
+  now - asked_at > lookup_lifetime or tick - asked_tick > lookup_lifetime
 }
 
 // Every charge goes through here.

@@ -90,6 +90,15 @@ pub fn Gateway.look_up(self, period: Period, reached: Moment) -> List<Charge> {
       }
   }
 
+  // It doesn't refuse a good answer.
+  claim if fails Trouble(_) {
+    require_same_time failed _
+      or not (last web.Client.send returned :response(answer)
+        and answer.status == 200
+        and answer.parse_json<ChargeList>() returns found
+        and every charge in found.charges { charge.reference == reference(period) })
+  }
+
   wanted = reference(period)
   api = web.Client { ..@api, retry: web.Retry { max_attempts: 3, statuses: retried_statuses } }
   response = require_response(api.send(lookup_path(period), web.Request {}), :outage)
@@ -116,6 +125,12 @@ const clock_tolerance = 10m
 // The clock decides which months have ended, which retries are due and when an uncertain charge is
 // forgotten, so nothing may be done on a wrong one.
 fn require_same_time(response: web.Response, reached: Moment) {
+  claim if fails {
+    response.header("date") is some(text)
+      and time.parse_http(text, reached) is some(told)
+      and (reached - told > 10m or last time_of_answer returned now and told - now > 10m)
+  }
+
   header = response.header("date") else return
   told = time.parse_http(header, reached) else return
   if reached - told > clock_tolerance or told - time_of_answer() > clock_tolerance {

@@ -113,3 +113,10 @@ spec fn is_sent_or_held(bill: Bill, today: time.Date) -> Bool {
 spec fn is_looked_up(period: Period) -> Bool {
   any Gateway.look_up(_, asked, _) returned _ { asked == period }
 }
+
+// Whether a request about this period failed, or some lookup had become too old to charge on.
+spec fn went_wrong(period: Period) -> Bool {
+  (any Gateway.look_up(_, asked, _) failed _ { asked == period })
+    or (any send(_, _, sent, _) failed _ { sent.period == period })
+    or is_too_old returned true
+}
