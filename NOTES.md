@@ -10,13 +10,28 @@
   sent. Judging a key's age would trust this machine's clock with somebody's money.
 - **What if a month that's been paid is corrected in the file?** Nothing more is charged, and nothing
   is refunded.
+- **Should a run go on if the ledger is lost, or restored from an old backup?** It does, and learns
+  again bill by bill. But the server can't be asked about a card, so a closed one gets one more try if
+  the bill that found it closed isn't the first to be looked up. The alternative is to look up every
+  unpaid bill before charging any, which under a rate limit could use up every run's requests.
+- **Can anyone else charge under a month's reference?** If so, the first payment settles the month,
+  and a second isn't reported. It also ends the wait for our own uncertain charge, so a closed card
+  whose decline isn't in lookups yet can get one more try. The alternative is to flag such months.
+- **Does the server give a card's token back just as it was sent?** It's taken to. If it masks or
+  respells tokens, no decline holds the card, and even a closed one is tried by every run. The
+  alternative is to blame the card that we sent, which is wrong if an old answer is replayed.
+- **Is the retry schedule for each bill, or for each card?** Taken to be each bill, so twelve unpaid
+  months can mean twelve declines in one run. The alternative is that one decline holds them all.
+- **When should a run give up?** Only on failed lookups. If just the charges fail, it spends 3 to 33
+  seconds on each card, and leaves each unconfirmed. Giving up then too would let five bad bills
+  block all the rest, every day, as five whose lookups always get a 403 already can.
 
 ## Rules that must always hold
 1. Nobody pays twice for one month, even after a key has expired, a reply is lost or a run is killed.
 2. A receipt's lines add up to its charge, in whole cents.
 3. A card that was declined as closed is never tried again, for any month or subscriber.
 4. I pay for the days that I spent on each plan, and not for days when I was paused or had canceled.
-5. After a temporary decline, my card is tried again on the schedule, and no sooner.
+5. After a temporary decline, that bill is tried again on that card on the schedule, and no sooner.
 6. Every month that's owed ends up with either a receipt or a row in the overdue list.
 
 ## Other rules
@@ -49,4 +64,5 @@
 - A bill is due on the day after its month ends. The overdue list has a row for every unpaid month,
   including those that are `unconfirmed` and may in fact have been paid.
 - A missing receipt is written again from the ledger. One that exists is left alone.
-- A torn last line of the ledger is dropped. Any other damage stops the run.
+- A torn last line of the ledger is dropped. Any other line that can't be read stops the run. There's
+  no checksum, so damage that leaves a valid entry isn't noticed.

@@ -24,14 +24,17 @@ a first `run` would charge. A receipt looks like this:
     Total                                                           23.00
 
 Use the same `--data` folder every time, and back it up. Its ledger.jsonl is what remembers closed
-cards and declines. If that's lost, nobody pays twice, but a closed card may get one more try.
+cards and declines. If that's lost or out of date, a closed card may get one more try, and a paid
+month is listed as overdue until it has been looked up. Nobody pays twice, unless they've also been
+renamed in the file.
 
 | Exit code | Meaning |
 |-|-|
 | 0 | The run finished. Declined cards are in overdue.csv. |
 | 1 | The server failed, rejected a charge or left one unconfirmed, or the clock is wrong. It's safe to run again. |
 | 2 | Nothing was done: the file, an option, a setting or the ledger is wrong, or another run is going. |
-| 3 | Something couldn't be written. It's safe to run again. |
+| 3 | The ledger, a receipt, the overdue list or a quote couldn't be written. It's safe to run again. |
+| 101, 141 | A run's standard output couldn't be written, or was closed, as by `head`. The run may have stopped partway, and it's safe to run again. |
 
 ## The file
 
@@ -59,7 +62,7 @@ Every request has `Authorization: Bearer $PAY_TOKEN`.
 
 A charge is `{"id", "key", "reference", "card", "cents", "status", "reason", "created"}`. Its status
 is `succeeded` or `declined`, and `created` is an RFC 3339 time. The reason `card_closed` is final,
-and any other is temporary. A reason may be missing or null.
+and any other is temporary. A reason may be missing or null. The card is spelled just as it was sent.
 
 The server has to remember a key for at least an hour, carry out a request within ten minutes or
 never, and show a charge in lookups within ten minutes. Each charge is sent straight after a lookup,
@@ -95,8 +98,9 @@ it was read, this machine's clock and whatever the server answers.
   uncertain, or if the file lacks a subscriber whose charge is paid or uncertain.
 - A key only changes when the server has declined that very key. The bill then isn't sent to the same
   card before the schedule allows, counting from the day that the decline was heard.
-- An uncertain charge is only sent again unchanged. It's only forgotten if the server rejected its
-  only request, or if it's missing from a lookup that began an hour after its latest was recorded.
+- An uncertain charge is only sent again unchanged. Unless it's declined or its month is paid, it's
+  only forgotten if the server rejected its only request, or if it's missing from a lookup that began
+  an hour after its latest was recorded.
 - If that lookup's answer has a `Date`, then to within ten minutes the server agrees that today has
   come, or that the hour is up, and the clock isn't behind. A jump of the clock between that answer
   and the entries that follow it isn't covered.
@@ -110,8 +114,8 @@ it was read, this machine's clock and whatever the server answers.
 - Unless the run gave up or a request went wrong, a month is only left unpaid after a lookup.
 - A new receipt has the amount, card, id and date of the server's successful charge for that month.
   The amounts that it lays out add up to that, counting an adjustment if it wasn't the bill's total.
-- When a run ends with 0 or 1, each month that's owed has a receipt or a row in the overdue list, and
-  never both.
+- When a run ends with 0 or 1, each month that's owed is either paid in the ledger and has a receipt
+  file, or else has a row in the overdue list. A file that was already there isn't checked.
 
 **Only tested:**
 - That those rules add up, over many runs, to nobody paying twice, no closed card being tried again and
