@@ -58,6 +58,8 @@ pub fn price(days: [Plan?]) -> Invoice {
     invariant cent_days == days[..at].sum(earlier => monthly_cents(earlier))
     invariant 0 <= cent_days <= at * 999_999_999_999_999
     invariant total == (2 * cent_days + days.size) / (2 * days.size)
+
+    // Each day's change in the total goes to a line, which is why the lines add up.
     invariant lines.sum(line => line.cents) == total
 
     // The lines so far list the days so far.
