@@ -57,3 +57,19 @@ test "an entry that can't be saved isn't applied" {
   expect journal.record(:card_closed("c1")) fails io.Error { reason: :full, .. }
   expect journal.ledger.closed_cards.is_empty()
 }
+
+// Leaves the file as a run does whose sync fails, if it's killed before it can cut the entry off.
+fn leave_unsaved(line: Str) {
+  var file = io.open_to_write("ledger")
+  file.add(line)
+  Disk.failing_syncs = 1
+  expect file.sync() fails io.Error { .. }
+}
+
+test "a failed sync in one run doesn't lose what the next run records" {
+  close_card("c1")
+  leave_unsaved(first_line.replace("c1", "c".repeat(5000)))
+  close_card("c2")
+  Disk.restart(0)
+  expect closed_cards().has("c2")
+}
