@@ -73,3 +73,26 @@ test "a failed sync in one run doesn't lose what the next run records" {
   Disk.restart(0)
   expect closed_cards().has("c2")
 }
+
+type CardLength = Int where 1 <= it <= 6000
+type Run = records | fails_to_sync(CardLength) | power_cut(u8)
+
+test "whatever the disk did to earlier runs, the ledger opens with all that it once had" (
+  runs: [Run; 6],
+) {
+  var known = List<Text>()
+  for at, run in runs {
+    expect closed_cards().first_items(known.size) == known
+    known = closed_cards()
+    match run {
+      :records => {
+        close_card("c{at}")
+        known.push("c{at}")
+      }
+      :fails_to_sync(length) => leave_unsaved(first_line.replace("c1", "{at}".repeat(length)))
+      :power_cut(seed) => Disk.restart(seed)
+    }
+  }
+
+  expect closed_cards().first_items(known.size) == known
+}
