@@ -64,5 +64,6 @@
 - A bill is due on the day after its month ends. The overdue list has a row for every unpaid month,
   including those that are `unconfirmed` and may in fact have been paid.
 - A missing receipt is written again from the ledger. One that exists is left alone.
+- Every run begins by replacing the ledger with a copy, so the disk needs room for two.
 - A torn last line of the ledger is dropped. Any other line that can't be read stops the run. There's
   no checksum, so damage that leaves a valid entry isn't noticed.

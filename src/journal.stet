@@ -10,13 +10,22 @@ pub data Damaged { line_number: Int, reason: Text }
 
 // Fails with `busy` if another run has the file open.
 pub fn open(path: Path) -> Journal {
+  replace_with_copy(path)
   var log = io.open_appender(path, wait: 0s)
   (replayed, end) = replay(log.file.read_all())
   log.cut_to(end)
 
-  // A run that was killed may have left an entry that isn't on the disk yet.
+  // Another run may have had a turn since the copy, and been killed before its sync.
   log.sync()
   Journal { log, ledger: replayed }
+}
+
+// An entry whose sync failed may still read back. No later sync saves it, and a power cut can lose
+// what's added after it too. Only a new copy of the file is safe from that.
+fn replace_with_copy(path: Path) {
+  // This turn's lock keeps other runs from adding to the old file until it has been replaced.
+  turn = io.open_appender(path, wait: 0s)
+  io.save(path, turn.file.read_all())
 }
 
 // Returns the ledger, and where its last whole entry ends.
