@@ -121,7 +121,7 @@ it was read, this machine's clock and whatever the server answers.
 - That those rules add up, over many runs, to nobody paying twice, no closed card being tried again and
   every retry happening. That also rests on the server, the disk and reading the ledger back. The tests
   run the whole program against a server that forgets keys, with lost and late requests, kills, power
-  cuts, wrong clocks and overlapping runs.
+  cuts, failed syncs, wrong clocks and overlapping runs.
 - Turning the file's lines into events, which files are refused, and that no month is listed twice.
 - When a run gives up, how often it repeats a request, and its exit code.
 - The spelling of references, keys, JSON fields and the lookup's address.
@@ -130,4 +130,4 @@ it was read, this machine's clock and whatever the server answers.
 
 **Checked at run time:** a saved receipt's lines have to add up when the ledger is read.
 
-Against the demo's server, 30,000 bills for 10,000 subscribers took about half a minute.
+Against the demo's server, 30,000 bills for 10,000 subscribers have taken from 30 to 75 seconds.
