@@ -101,9 +101,9 @@ it was read, this machine's clock and whatever the server answers.
 - An uncertain charge is only sent again unchanged. Unless it's declined or its month is paid, it's
   only forgotten if the server rejected its only request, or if it's missing from a lookup that began
   an hour after its latest was recorded.
-- If that lookup's answer has a `Date`, then to within ten minutes the server agrees that today has
-  come, or that the hour is up, and the clock isn't behind. A jump of the clock between that answer
-  and the entries that follow it isn't covered.
+- If a lookup has a `Date`, a charge is only sent after it if the clock is within ten minutes of that,
+  and only forgotten if the server agrees, to within ten minutes, that the hour is up. A jump of the
+  clock between that answer and the entries that follow it isn't covered.
 - A bill is only passed over for those reasons, because a request about it failed, because the run gave
   up on the server, or in a run where a lookup became too old to charge on. A well-formed answer to a
   lookup is only refused over the clock.
