@@ -1,5 +1,5 @@
 // These tests run the real main against a fake payment server, on a simulated machine. Each begins
-// on 2027-03-01 at 09:00 UTC.
+// on 2027-03-01 at 09:00 UTC, unless it says otherwise.
 import json
 import tasks
 import server/scenarios {
@@ -28,6 +28,7 @@ shared type Bank {
   clock_error: Duration = 0s,  // how far the program's clock is ahead of the bank's
   tells_time: Bool = true,     // whether a lookup's answer has a Date header
   rejects: Text = "",          // a reference whose charges get a 404
+  mask: Text? = none,          // what its answers call every card
 }
 
 // What gets lost when a charge is sent. Lookups always get through.
@@ -45,7 +46,8 @@ Bank is Peers {
             and (@lookup_lag == 0s or request.at - charge.created >= @lookup_lag)
         })
 
-        var reply = FakeResponse { body: "\{\"charges\":{json.encode(found)}\}" }
+        shown = found.map(charge => @masked(charge))
+        var reply = FakeResponse { body: "\{\"charges\":{json.encode(shown)}\}" }
         if @tells_time { reply.headers.push(("date", time.format_http(request.at))) }
         reply
       }
@@ -67,7 +69,7 @@ fn Bank.charge(edit self, request: PeerRequest) -> FakeResponse {
   if @charges.last_where(charge => charge.key == key) is some(first)
       and request.at - first.created < key_lifetime {
     is_same = first.card == card and first.cents == cents
-    return if is_same { answer(first) } else { FakeResponse { status: 422 } }
+    return if is_same { answer(@masked(first)) } else { FakeResponse { status: 422 } }
   }
 
   // Nobody pays twice, and a card that was declined as closed isn't tried again.
@@ -95,8 +97,10 @@ fn Bank.charge(edit self, request: PeerRequest) -> FakeResponse {
   }
 
   @charges.push(charge)
-  answer(charge)
+  answer(@masked(charge))
 }
+
+fn Bank.masked(self, charge: Charge) -> Charge { Charge { ..charge, card: @mask else charge.card } }
 
 fn answer(charge: Charge) -> FakeResponse {
   FakeResponse {
@@ -115,6 +119,14 @@ fn with_book(events: Str, scene: fn()) {
   settings: [Str] = ["PAY_URL={peer_address("bank")}", "PAY_TOKEN=placeholder-token"]
   files: [(Str, [u8])] = [("book", book_text(events))]
   scenarios.run(main, autostart: false, settings: settings, files: files, scene)
+}
+
+// The same, but it begins on 2027-01-06.
+fn with_book_in_january(events: Str, scene: fn()) {
+  with_book(events, () => {
+    move_clock(-24h * 54)
+    scene()
+  })
 }
 
 // Moves the program's clock, and not the bank's.
@@ -439,6 +451,49 @@ test "a lost ledger is rebuilt from the server, without charging again" {
     expect charge_run().stdout
       == "ann 2027-02: paid 9.00\nbob 2027-02: declined (card_closed)\n{one_unpaid}"
     expect Peers.charges.size == 3
+  })
+}
+
+// ## Masked cards
+
+test "a closed card that the server masks is tried once, and a new card with the same mask pays" {
+  events = "2026-11-01 ann subscribe basic closed"
+  with_book_in_january(events, () => {
+    Peers.mask = "****4242"
+    since = checkpoint()
+    for day in 0..3 {
+      expect charge_run().exit_code == 0
+      expect overdue_rows() == [
+        "ann,2026-11,9.00,{36 + day},card closed,with a new card",
+        "ann,2026-12,9.00,{5 + day},card closed,with a new card",
+      ]
+      wait(24h)
+    }
+
+    expect since.outgoing_calls("POST").size == 1
+    write_file("book", book_text("{events}\n2027-01-09 ann card c2"))
+    expect charge_run().exit_code == 0
+    expect history() == [
+      "ann.2026-11.1 closed 900 declined",
+      "ann.2026-11.2 c2 900 succeeded",
+      "ann.2026-12.1 c2 900 succeeded",
+    ]
+  })
+}
+
+test "a masked decline that a killed run never heard still waits for its retry" {
+  with_book_in_january("2026-12-01 ann subscribe basic empty", () => {
+    (Peers.mask, Peers.loses) = ("****4242", :replies)
+    _ = scenarios.start_command("run book --data data")
+    expect scenarios.becomes_true(1s, () => Peers.charges.size == 1)
+    scenarios.kill()
+
+    Peers.loses = :nothing
+    since = checkpoint()
+    expect charge_run()
+      == CommandResult { stdout: "ann 2026-12: declined (insufficient_funds)\n{one_unpaid}" }
+    expect since.outgoing_calls("POST").is_empty()
+    expect overdue_rows() == ["ann,2026-12,9.00,5,declined (insufficient_funds),2027-01-07"]
   })
 }
 
