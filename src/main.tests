@@ -456,6 +456,14 @@ test "a lost ledger is rebuilt from the server, without charging again" {
 
 // ## Masked cards
 
+// How the server's answers name a card.
+table Naming   | mask: Str? {
+  as_sent      | none
+  starred      | "****4242"
+  like_a_token | "xxxx4242"
+  blank        | ""
+}
+
 test "a closed card that the server masks is tried once, and a new card with the same mask pays" {
   events = "2026-11-01 ann subscribe basic closed"
   with_book_in_january(events, () => {
@@ -494,6 +502,85 @@ test "a masked decline that a killed run never heard still waits for its retry" 
       == CommandResult { stdout: "ann 2026-12: declined (insufficient_funds)\n{one_unpaid}" }
     expect since.outgoing_calls("POST").is_empty()
     expect overdue_rows() == ["ann,2026-12,9.00,5,declined (insufficient_funds),2027-01-07"]
+  })
+}
+
+test "a decline counts against the card that was sent, even if it shows up after the hour" {
+  with_book("2027-01-01 ann subscribe basic closed", () => {
+    Peers.mask = each(Naming.all).mask
+    run_losing(:replies)
+
+    // With the month waived, the charge is given up for lost and isn't sent again.
+    Peers.lookup_lag = 3h
+    wait(2h)
+    write_file("book", book_text("2027-03-01 ann subscribe basic closed"))
+    expect charge_run() == CommandResult {}
+
+    wait(2h)
+    write_file("book", book_text("2027-01-01 ann subscribe basic closed"))
+    expect charge_run().exit_code == 0 and Peers.charges.size == 1
+  })
+}
+
+test "a decline counts against the card that was sent, and not the one that has replaced it" {
+  events = "2027-02-01 ann subscribe basic closed\n2027-02-01 bob subscribe basic closed"
+  with_book(events, () => {
+    Peers.mask = each(Naming.all).mask
+    run_losing(:replies)
+    if each(false, true) { pay_by_phone("ann.2027-02") }
+    write_file("book", book_text("{events}\n2027-03-01 ann card c2"))
+    wait(24h)
+    expect charge_run().exit_code == 0
+    expect overdue_rows() == ["bob,2027-02,9.00,1,card closed,with a new card"]
+  })
+}
+
+test "a decline that names another card in the file counts against that card, for good" {
+  events = "2027-02-01 ann subscribe basic empty"
+  other = each("2027-02-01 bob subscribe basic c2", "2027-06-01 ann card c2")
+  with_book("{events}\n{other}", () => {
+    (Peers.mask, Peers.empty_reason) = ("c2", "card_closed")
+    expect charge_run().exit_code == 0 and Peers.charges.size == 1
+    expect overdue_rows()[0] == "ann,2027-02,9.00,0,not tried,next run"
+
+    // It really was c2 that the bank declined, and the file no longer has that card.
+    (Peers.charges[0].card, Peers.mask, Peers.empty_declines) = ("c2", none, 0)
+    write_file("book", book_text(events))
+    expect charge_run() == CommandResult { stdout: "ann 2027-02: paid 9.00\n" }
+  })
+}
+
+test "a masked decline whose request the ledger lacks holds no card" {
+  with_book(ann, () => {
+    Peers.mask = "****4242"
+    key = each("phone", "ann.2027-02.1")
+    if key == "phone" { run_losing(:requests) }
+    pay_by_phone("ann.2027-02")
+    Peers.charges[0] = Charge { ..Peers.charges[0], key, status: :declined, reason: "card_closed" }
+    wait(20m)
+    expect charge_run().exit_code == 0 and overdue_rows().is_empty()
+  })
+}
+
+// Earlier releases recorded a decline under the server's name for the card.
+const old_ledger = `{"sending":{"bill":{"period":{"subscriber":"ann","month":"2027-02"},`
+  + `"invoice":{"lines":[{"plan":{"name":"basic","monthly_cents":900},"first_day":1,`
+  + `"last_day":28,"cents":900}],"cents":900},"card":"c1"},"sent_at":"2027-03-01T08:00:00Z"}}`
+  + "\n"
+  + `{"declined":{"period":{"subscriber":"ann","month":"2027-02"},"card":"NAME",`
+  + `"date":"2027-03-01","reason":"REASON"}}`
+  + "\n"
+
+test "a masked decline in an earlier release's ledger counts against the card that was sent" {
+  (reason, status) = each(
+    ("card_closed", "card closed,with a new card"),
+    ("no_funds", "declined (no_funds),2027-03-02"),
+  )
+  with_book(ann, () => {
+    name = each("****4242", "xxxx4242")
+    write_file("data/ledger.jsonl", old_ledger.replace("NAME", name).replace("REASON", reason))
+    expect charge_run().exit_code == 0 and history().is_empty()
+    expect overdue_rows() == ["ann,2027-02,9.00,0,{status}"]
   })
 }
 
@@ -869,11 +956,14 @@ table Pause | length: Duration {
 type CardKind = good | empty | closed | unknown
 type Step = run(Loss, Pause) | new_card(CardKind) | toggle_plan
 
-test "whatever happens in between, each month ends up paid once" (steps: [Step; 6]) {
+test "whatever happens in between, each month ends up paid once" (
+  steps: [Step; 6],
+  naming: Naming,
+) {
   set_time_limit(120s)
   start = "2027-01-01 ann subscribe basic empty\n2027-02-01 bob subscribe basic closed"
   with_book(start, () => {
-    Peers.lookup_lag = 10m
+    (Peers.lookup_lag, Peers.mask) = (10m, naming.mask)
     var events = copy start, is_pro = false
     for step in steps {
       match step {
