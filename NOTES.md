@@ -17,9 +17,6 @@
 - **Can anyone else charge under a month's reference?** If so, the first payment settles the month,
   and a second isn't reported. It also ends the wait for our own uncertain charge, so a closed card
   whose decline isn't in lookups yet can get one more try. The alternative is to flag such months.
-- **Does the server give a card's token back just as it was sent?** It's taken to. If it masks or
-  respells tokens, no decline holds the card, and even a closed one is tried by every run. The
-  alternative is to blame the card that we sent, which is wrong if an old answer is replayed.
 - **Is the retry schedule for each bill, or for each card?** Taken to be each bill, so twelve unpaid
   months can mean twelve declines in one run. The alternative is that one decline holds them all.
 - **When should a run give up?** Only on failed lookups. If just the charges fail, it spends 3 to 33
@@ -29,7 +26,8 @@
 ## Rules that must always hold
 1. Nobody pays twice for one month, even after a key has expired, a reply is lost or a run is killed.
 2. A receipt's lines add up to its charge, in whole cents.
-3. A card that was declined as closed is never tried again, for any month or subscriber.
+3. A card that was declined as closed is never tried again, for any month or subscriber, even when the
+   server masks it.
 4. I pay for the days that I spent on each plan, and not for days when I was paused or had canceled.
 5. After a temporary decline, that bill is tried again on that card on the schedule, and no sooner.
 6. Every month that's owed ends up with either a receipt or a row in the overdue list.
@@ -51,6 +49,10 @@
 - A bill goes to the subscriber's card as of today. The retry schedule counts calendar days, for each
   bill on each card, so a new card is tried at once. It counts from the day that a run hears of the
   decline, which is later than the decline itself if the reply was lost.
+- When the ledger has a decline's request, the decline counts against the card that was sent, even if
+  it's heard through a lookup. If several cards were sent under its key, that's the latest. But a
+  decline that names another card in the file, of any subscriber or date, counts against that card.
+- The masked declines in an earlier release's ledger count in the same way, going by today's file.
 - One run sends a charge that gets no clear answer up to three times.
 - An uncertain charge is only sent again unchanged. If its amount or card has changed in the file, the
   bill waits until the charge is found, or is still missing an hour after its latest request.

@@ -62,7 +62,8 @@ Every request has `Authorization: Bearer $PAY_TOKEN`.
 
 A charge is `{"id", "key", "reference", "card", "cents", "status", "reason", "created"}`. Its status
 is `succeeded` or `declined`, and `created` is an RFC 3339 time. The reason `card_closed` is final,
-and any other is temporary. A reason may be missing or null. The card is spelled just as it was sent.
+and any other is temporary. A reason may be missing or null. The card may be masked: a decline counts
+against the card that was sent, unless it names another card in the file.
 
 The server has to remember a key for at least an hour, carry out a request within ten minutes or
 never, and show a charge in lookups within ten minutes. Each charge is sent straight after a lookup,

@@ -229,6 +229,16 @@ pub fn Book.has_subscriber(self, name: Str) -> Bool {
   @histories.has(name)
 }
 
+// Every card that the file names, whoever's it is and whatever its date.
+pub fn Book.cards(self) -> Set<Text> {
+  var cards = Set<Text>()
+  for _, history in @histories {
+    for standing in history { cards.add(standing.card) }
+  }
+
+  cards
+}
+
 // Returns a bill for each month that ended before today and costs something, oldest first and then
 // by subscriber. It leaves out the periods that `is_wanted` rejects.
 pub fn Book.bills(self, today: time.Date, is_wanted: fn(Period) -> Bool) -> List<Bill> {

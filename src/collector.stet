@@ -337,29 +337,36 @@ fn learn(edit journal: Journal, bill: Bill, charges: [Charge]) {
   claim before record_declines(saved, _, _) { has_closed_cards(saved.ledger, charges) }
   claim before record_payment(saved, _, _) { has_closed_cards(saved.ledger, charges) }
 
-  record_closed_cards(edit journal, charges)
+  record_closed_cards(edit journal, bill.period, charges)
   match charges.first_where(charge => charge.status is :succeeded) {
     some(paid) => record_payment(edit journal, bill, paid)
     none => record_declines(edit journal, bill.period, charges)
   }
 }
 
-fn record_closed_cards(edit journal: Journal, charges: [Charge]) {
+fn record_closed_cards(edit journal: Journal, period: Period, charges: [Charge]) {
   claim keeps(journal.ledger, old journal.ledger)
   claim identical(journal.ledger.uncertain, old journal.ledger.uncertain)
   claim identical(journal.ledger.declines, old journal.ledger.declines)
   claim if succeeds { has_closed_cards(journal.ledger, charges) }
 
+  key = gateway.idempotency_key(period, journal.ledger.try_number(period))
   for at, charge in charges {
     invariant keeps(journal.ledger, old journal.ledger)
     invariant identical(journal.ledger.uncertain, old journal.ledger.uncertain)
     invariant identical(journal.ledger.declines, old journal.ledger.declines)
     invariant has_closed_cards(journal.ledger, charges[..at])
 
-    if charge.closes_card() and not journal.ledger.closed_cards.has(charge.card) {
-      journal.record(:card_closed(charge.card))
+    if not charge.closes_card() { continue }
+    close_card(edit journal, charge.card)
+    if charge.key == key {
+      close_card(edit journal, journal.ledger.declined_card(period, charge.card))
     }
   }
+}
+
+fn close_card(edit journal: Journal, card: Text) {
+  if not journal.ledger.closed_cards.has(card) { journal.record(:card_closed(card)) }
 }
 
 fn record_payment(edit journal: Journal, bill: Bill, paid: Charge) {
@@ -390,7 +397,8 @@ fn record_declines(edit journal: Journal, period: Period, charges: [Charge]) {
     declined = charges.first_where(charge => charge.key == key) else return
     date = time.date(read_clock())
     reason = declined.reason else "declined"
-    journal.record(:declined(Decline { period, card: declined.card, date, reason }))
+    card = journal.ledger.declined_card(period, declined.card)
+    journal.record(:declined(Decline { period, card, date, reason, named_card: declined.card }))
     announce(period, "declined ({reason})")
   }
 }

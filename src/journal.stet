@@ -9,10 +9,10 @@ pub unique type Journal { log: io.Appender, pub readonly ledger: Ledger }
 pub data Damaged { line_number: Int, reason: Text }
 
 // Fails with `busy` if another run has the file open.
-pub fn open(path: Path) -> Journal {
+pub fn open(path: Path, cards_in_file: Set<Text>) -> Journal {
   replace_with_copy(path)
   var log = io.open_appender(path, wait: 0s)
-  (replayed, end) = replay(log.file.read_all())
+  (replayed, end) = replay(log.file.read_all(), cards_in_file)
   log.cut_to(end)
 
   // Another run may have had a turn since the copy, and been killed before its sync.
@@ -29,8 +29,8 @@ fn replace_with_copy(path: Path) {
 }
 
 // Returns the ledger, and where its last whole entry ends.
-fn replay(contents: [u8]) -> (Ledger, Size) {
-  var replayed = Ledger(), end: Size = 0, line_number = 0
+fn replay(contents: [u8], cards_in_file: Set<Text>) -> (Ledger, Size) {
+  var replayed = Ledger(cards_in_file), end: Size = 0, line_number = 0
   while contents[end..].find('\n') is some(length) {
     line = contents[end..end + length]
     line_number += 1
@@ -41,7 +41,7 @@ fn replay(contents: [u8]) -> (Ledger, Size) {
       fail Damaged { line_number, reason: "{e}" }
     }
 
-    replayed.apply(entry)
+    for upgraded in replayed.upgraded(entry) { replayed.apply(upgraded) }
     end += length + 1
   }
 

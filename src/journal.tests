@@ -5,11 +5,11 @@ with Fs, Disk, FileInfo, FileControl = FakeDisk.new()
 const first_line = "\{\"card_closed\":\"c1\"\}\n"
 
 fn close_card(card: Str) {
-  var journal = open("ledger")
+  var journal = open("ledger", Set())
   journal.record(:card_closed(card))
 }
 
-fn closed_cards() -> List<Text> { open("ledger").ledger.closed_cards.keys() }
+fn closed_cards() -> List<Text> { open("ledger", Set()).ledger.closed_cards.keys() }
 
 test "entries are there for the next run" {
   close_card("c1")
@@ -20,16 +20,22 @@ test "entries are there for the next run" {
 
 test "the next run has the very same ledger, whatever was recorded" (entries: List<Entry>) {
   set_time_limit(120s)
-  var expected = Ledger()
-  for entry in entries {
-    var journal = open("ledger")
+  var expected = Ledger(Set())
+  for drawn in entries {
+    // Only an earlier release records a decline without the server's name for its card.
+    var entry = copy drawn
+    if edit entry is :declined(decline) and decline.named_card is none {
+      decline.named_card = decline.card
+    }
+
+    var journal = open("ledger", Set())
     expect journal.ledger == expected
     journal.record(entry)
     expected.apply(entry)
     expect journal.ledger == expected
   }
 
-  expect open("ledger").ledger == expected
+  expect open("ledger", Set()).ledger == expected
 }
 
 test "a torn last entry is dropped" {
@@ -47,12 +53,12 @@ test "other damage is refused, and left as it is" {
 }
 
 test "a second run is kept out" {
-  _first = open("ledger")
+  _first = open("ledger", Set())
   expect closed_cards() fails io.Error { reason: :busy, .. }
 }
 
 test "an entry that can't be saved isn't applied" {
-  var journal = open("ledger")
+  var journal = open("ledger", Set())
   Fs.free_bytes = 0
   expect journal.record(:card_closed("c1")) fails io.Error { reason: :full, .. }
   expect journal.ledger.closed_cards.is_empty()

@@ -13,7 +13,15 @@ const retry_delays: [Int; 3] = [1, 3, 7]
 // recorded.
 pub data Attempt { bill: Bill, sent_at: Moment }
 
-pub data Decline { period: Period, card: Text, date: time.Date, reason: Text }
+// `card` is the one that it counts against, and `named_card` is what the server called it. Earlier
+// releases wrote no `named_card`, and had the server's name in `card`.
+pub data Decline {
+  period: Period,
+  card: Text,
+  date: time.Date,
+  reason: Text,
+  named_card: Text? = none,
+}
 
 // What the server says that it collected.
 pub data Payment { charge_id: Text, card: Text, date: time.Date, cents: Cents }
@@ -52,10 +60,17 @@ pub type Ledger {
   pub readonly uncertain: Map<Period, Attempt> = Map(),
   pub readonly declines: Map<Period, List<Decline>> = Map(),
   pub readonly closed_cards: Set<Text> = Set(),
+
+  // The card of the latest request under each period's current key, even if it was withdrawn.
+  pub readonly sent_cards: Map<Period, Card> = Map(),
+  pub readonly cards_in_file: Set<Text>,
 }
   // Each receipt and attempt is kept under its own period.
   claim every period, receipt in @receipts { receipt.period == period }
   claim every period, attempt in @uncertain { attempt.bill.period == period }
+
+  // The card of an uncertain charge is always known.
+  claim every period, attempt in @uncertain { @sent_cards.get(period) == attempt.bill.card }
 
   // A paid month stays paid, and a closed card stays closed.
   claim every method {
@@ -63,7 +78,7 @@ pub type Ledger {
       and (every card in old @closed_cards { @closed_cards.has(card) })
   }
 
-pub fn Ledger.new() -> Ledger { Ledger {} }
+pub fn Ledger.new(cards_in_file: Set<Text>) -> Ledger { Ledger { cards_in_file } }
 
 pub fn Ledger.apply(edit self, entry: Entry) {
   claim @follows(old self, entry)
@@ -76,15 +91,20 @@ pub fn Ledger.apply(edit self, entry: Entry) {
   }
 
   match entry {
-    :sending(attempt) => @uncertain[attempt.bill.period] = attempt
+    :sending(attempt) => {
+      @uncertain[attempt.bill.period] = attempt
+      @sent_cards[attempt.bill.period] = attempt.bill.card
+    }
     :withdrawn(period) => _ = @uncertain.swap_remove(period)
     :declined(decline) => {
       _ = @uncertain.swap_remove(decline.period)
+      _ = @sent_cards.swap_remove(decline.period)
       @declines.get_or_insert(decline.period, []).push(decline)
     }
     :card_closed(card) => _ = @closed_cards.add(card)
     :paid(receipt) => {
       _ = @uncertain.swap_remove(receipt.period)
+      _ = @sent_cards.swap_remove(receipt.period)
       @receipts[receipt.period] = receipt
     }
   }
@@ -130,12 +150,25 @@ pub spec fn Ledger.follows(self, was: Ledger, entry: Entry) -> Bool {
     :card_closed(_) => identical(@uncertain, was.uncertain)
   }
 
-  has_receipts and has_closed_cards and has_declines and has_uncertain
+  has_cards = identical(@cards_in_file, was.cards_in_file) and match entry {
+    :sending(attempt) => @only_changes_sent_card(was, attempt.bill.period, attempt.bill.card)
+    :declined(decline) => @only_changes_sent_card(was, decline.period, none)
+    :paid(receipt) => @only_changes_sent_card(was, receipt.period, none)
+    :withdrawn(_) | :card_closed(_) => identical(@sent_cards, was.sent_cards)
+  }
+
+  has_receipts and has_closed_cards and has_declines and has_uncertain and has_cards
 }
 
 spec fn Ledger.only_changes_attempt(self, was: Ledger, changed: Period, attempt: Attempt?) -> Bool {
   @uncertain.get(changed) == attempt and every period: Period {
     period == changed or @uncertain.get(period) == was.uncertain.get(period)
+  }
+}
+
+spec fn Ledger.only_changes_sent_card(self, was: Ledger, changed: Period, card: Card?) -> Bool {
+  @sent_cards.get(changed) == card and every period: Period {
+    period == changed or @sent_cards.get(period) == was.sent_cards.get(period)
   }
 }
 
@@ -150,6 +183,25 @@ pub fn Ledger.charged_periods(self) -> List<Period> { @receipts.keys() + @uncert
 // declines share a key, however many runs send them.
 pub fn Ledger.try_number(self, period: Period) -> Int {
   if @declines.get(period) is some(declines) { declines.size + 1 } else { 1 }
+}
+
+// Returns the card that a decline of this period's current key counts against. The server may mask
+// or respell a card, so its name is only believed if it's in the file, or we have no other.
+pub fn Ledger.declined_card(self, period: Period, named_card: Str) -> Text {
+  sent = @sent_cards.get(period) else return named_card
+  if @cards_in_file.has(named_card) { named_card } else { sent }
+}
+
+// Returns what this release would have recorded in place of the next entry that's read back.
+pub fn Ledger.upgraded(self, take entry: Entry) -> List<Entry> {
+  if entry is :declined(decline) and decline.named_card is none {
+    card = @declined_card(decline.period, decline.card)
+    if card == decline.card { return [entry] }
+    declined = Entry.declined(Decline { ..decline, card, named_card: decline.card })
+    return if decline.reason == "card_closed" { [:card_closed(card), declined] } else { [declined] }
+  }
+
+  [entry]
 }
 
 // A reason not to send a bill.

@@ -21,7 +21,7 @@ fn receipt_for(bill: Bill, cents: Cents) -> Receipt {
 
 test "a declined bill is due after 1, 3 and 7 days, and then waits for a new card" {
   bill = bills()[0]
-  var ledger = Ledger(), tried_on = List<Int>()
+  var ledger = Ledger(Set()), tried_on = List<Int>()
   for day in 1..=31 {
     while ledger.hold(bill, march(day)) is none {
       tried_on.push(day)
@@ -37,20 +37,20 @@ test "a declined bill is due after 1, 3 and 7 days, and then waits for a new car
 }
 
 test "a clock that has gone back doesn't bring a retry forward" {
-  var ledger = Ledger()
+  var ledger = Ledger(Set())
   ledger.apply(declined(bills()[0], 20))
   expect ledger.hold(bills()[0], march(1)) is some(:retry_later(_, 1))
 }
 
 test "a closed card holds every bill on it" {
-  var ledger = Ledger()
+  var ledger = Ledger(Set())
   ledger.apply(:card_closed("c1"))
   expect bills().map(bill => ledger.hold(bill, march(1)) == :card_closed) == [true, true, false]
 }
 
 test "an uncertain charge can only be sent again unchanged, and holds its card's other bills" {
   [january, february, other] = bills() else panic("there are three")
-  var ledger = Ledger()
+  var ledger = Ledger(Set())
   ledger.apply(sending(january))
   expect ledger.hold(january, march(1)) is none and ledger.hold(other, march(1)) is none
   expect ledger.hold(Bill { ..january, card: "new" }, march(1)) == :bill_changed

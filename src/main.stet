@@ -83,9 +83,9 @@ fn quote(file: cli.File, options: QuoteOptions) -> u8 {
   0
 }
 
-fn open_journal(folder: Path) -> Journal {
+fn open_journal(folder: Path, subscriptions: Book) -> Journal {
   io.make_folders(folder) catch e { fail Failure.cannot_start("{e}") }
-  journal.open("{folder}/ledger.jsonl") catch e {
+  journal.open("{folder}/ledger.jsonl", subscriptions.cards()) catch e {
     fail Failure.cannot_start(match e {
       io.Error { reason: :busy, .. } => "another run is using this data folder"
       io.Error(problem) => "{problem}"
@@ -185,7 +185,7 @@ fn run(file: cli.File, folder: Path) -> u8 {
 
   server = gateway.from_env() catch e { fail Failure.cannot_start("{e}") }
   subscriptions = read_book(file)
-  var saved = open_journal(folder)
+  var saved = open_journal(folder, subscriptions)
   require_same_subscribers(file, subscriptions, saved.ledger)
 
   today = read_today()

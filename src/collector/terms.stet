@@ -37,11 +37,24 @@ spec fn is_record_of(entry: Entry, charge: Charge, known: Ledger) -> Bool {
     :declined(decline) => {
       charge.status is :declined
         and charge.key == gateway.idempotency_key(decline.period, known.try_number(decline.period))
-        and charge.card == decline.card
+        and decline.named_card == charge.card
+        and decline.card == (masked_card(charge, decline.period, known) else charge.card)
     }
-    :card_closed(card) => says_closed(charge) and charge.card == card
+    :card_closed(card) => {
+      says_closed(charge)
+        and (charge.card == card
+          or any period, _ in known.sent_cards { masked_card(charge, period, known) == card })
+    }
     :sending(_) | :withdrawn(_) => false
   }
+}
+
+// The card that was sent, if the ledger has this charge's request and the charge names no card in
+// the file.
+spec fn masked_card(charge: Charge, period: Period, known: Ledger) -> Text? {
+  sent = try known.sent_cards.get(period)
+  is_ours = charge.key == gateway.idempotency_key(period, known.try_number(period))
+  if is_ours and not known.cards_in_file.has(charge.card) { sent } else { none }
 }
 
 // ## What has to be remembered
