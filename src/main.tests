@@ -29,6 +29,10 @@ shared type Bank {
   tells_time: Bool = true,     // whether a lookup's answer has a Date header
   rejects: Text = "",          // a reference whose charges get a 404
   mask: Text? = none,          // what its answers call every card
+  requests_left: Int? = none,  // after these, every request gets a 429
+
+  // The error that lookups get, by subscriber or by reference.
+  lookup_errors: Map<Text, Int> = Map(),
 }
 
 // What gets lost when a charge is sent. Lookups always get through.
@@ -39,10 +43,17 @@ Bank is Peers {
     // A request's time is by the program's clock.
     request = PeerRequest { ..received, at: received.at - @clock_error }
     expect request.header("authorization") == "Bearer placeholder-token"
+    if @requests_left is some(left) {
+      if left == 0 { return FakeResponse { status: 429 } }
+      @requests_left = left - 1
+    }
+
     match request.route {
       ["GET", "charges"] => {
+        reference = request.query.get("reference") else panic("every lookup has one")
+        if error_for(@lookup_errors, reference) is some(status) { return FakeResponse { status } }
         found = @charges.filter(charge => {
-          request.query.get("reference") == charge.reference
+          reference == charge.reference
             and (@lookup_lag == 0s or request.at - charge.created >= @lookup_lag)
         })
 
@@ -59,6 +70,10 @@ Bank is Peers {
       else => FakeResponse { status: 404 }
     }
   }
+}
+
+fn error_for(errors: Map<Text, Int>, reference: Str) -> Int? {
+  errors.get(reference) else errors.get(reference.cut('.').0)
 }
 
 fn Bank.charge(edit self, request: PeerRequest) -> FakeResponse {
@@ -869,6 +884,46 @@ test "bills that always fail don't keep the others from being collected" {
   events = "{eight_subscribers().replace(" c", " unknown")}\n2027-02-01 zed subscribe basic c1"
   with_book(events, () => {
     expect charge_run().exit_code == 1 and history() == ["zed.2027-02.1 c1 900 succeeded"]
+  })
+}
+
+// ## Bills that get in the way
+
+// a0 to a4, who each owe all of 2026 on a card of this kind.
+fn year_of_five(card: Str) -> Text {
+  List.filled_by(5, i => "2026-01-01 a{i} subscribe basic {card}{i}").join("\n")
+}
+
+const zoe = "2026-12-01 zoe subscribe basic c_zoe"
+
+// s00 to s19.
+fn twenty_names() -> List<Text> { List.filled_by(20, i => "s{i.zero_pad(2)}") }
+
+fn twenty_subscribers() -> Text {
+  twenty_names().map(name => "2026-12-01 {name} subscribe basic c_{name}").join("\n")
+}
+
+fn december_rows(names: [Text], status: Str) -> List<Text> {
+  names.map(name => "{name},2026-12,9.00,5,{status},next run")
+}
+
+test "bills on closed cards don't use up the requests that a new subscriber needs" {
+  with_book_in_january(year_of_five("closed"), () => {
+    expect charge_run().exit_code == 0
+    write_file("book", book_text("{year_of_five("closed")}\n{zoe}"))
+    Peers.requests_left = 50
+    expect charge_run().exit_code == 1
+    expect history()[5..] == ["zoe.2026-12.1 c_zoe 900 succeeded"]
+    expect receipt("zoe", "2026-12") is some(text) and text.ends_with(" 9.00\n")
+    expect overdue_rows().size == 60 and overdue_rows().all(row => row.contains("card closed"))
+  })
+}
+
+test "a 403 fails only its own bill" {
+  with_book_in_january(twenty_subscribers(), () => {
+    for name in twenty_names()[..5] { Peers.lookup_errors[name] = 403 }
+    expect charge_run().exit_code == 1 and Peers.charges.size == 15
+    expect overdue_rows() == december_rows(twenty_names()[..5], "not tried")
   })
 }
 
