@@ -27,12 +27,12 @@ shared type Bank {
   loses: Loss = :nothing,
   clock_error: Duration = 0s,  // how far the program's clock is ahead of the bank's
   tells_time: Bool = true,     // whether a lookup's answer has a Date header
-  rejects: Text = "",          // a reference whose charges get a 404
   mask: Text? = none,          // what its answers call every card
   requests_left: Int? = none,  // after these, every request gets a 429
 
-  // The error that lookups get, by subscriber or by reference.
+  // The error that lookups or charges get, by subscriber or by reference.
   lookup_errors: Map<Text, Int> = Map(),
+  charge_errors: Map<Text, Int> = Map(),
 }
 
 // What gets lost when a charge is sent. Lookups always get through.
@@ -80,7 +80,7 @@ fn Bank.charge(edit self, request: PeerRequest) -> FakeResponse {
   key = request.header("idempotency-key") else panic("every charge has a key")
   (reference, card) = (request.text_at("reference"), request.text_at("card"))
   cents = pricing.Cents.of(request.int_at("cents")) else panic("the amount is out of range")
-  if reference == @rejects { return FakeResponse { status: 404 } }
+  if error_for(@charge_errors, reference) is some(status) { return FakeResponse { status } }
   if @charges.last_where(charge => charge.key == key) is some(first)
       and request.at - first.created < key_lifetime {
     is_same = first.card == card and first.cents == cents
@@ -396,7 +396,7 @@ test "a card isn't tried for another month while its closure may have gone unhea
 test "a repeat that's rejected says nothing about the first request" {
   with_book("2027-01-01 ann subscribe basic closed", () => {
     run_losing(:replies)
-    Peers.rejects = "ann.2027-01"
+    Peers.charge_errors["ann.2027-01"] = 404
     expect charge_run().exit_code == 1 and Peers.charges.size == 1
     expect overdue_rows()[0].contains("unconfirmed")
   })
@@ -924,6 +924,102 @@ test "a 403 fails only its own bill" {
     for name in twenty_names()[..5] { Peers.lookup_errors[name] = 403 }
     expect charge_run().exit_code == 1 and Peers.charges.size == 15
     expect overdue_rows() == december_rows(twenty_names()[..5], "not tried")
+  })
+}
+
+type Obstacle = closed | empty | unknown | forbidden | unanswered
+type FirstMonth = Int where 7 <= it <= 12
+
+// A subscriber who can never pay. Unless the card is at fault, it may be Zoe's too.
+data Debtor { obstacle: Obstacle, since: FirstMonth, shares_card: Bool }
+
+type DailyRequests = Int where 6 <= it <= 30
+
+test "whatever is wrong with the other bills, a good one is collected in the end" (
+  debtors: [Debtor; 3],
+  daily_requests: DailyRequests?,
+) {
+  set_time_limit(120s)
+  with_book_in_january("", () => {
+    var events = copy zoe
+    for at, debtor in debtors {
+      name = "a{at}"
+      if debtor.obstacle is :forbidden { Peers.lookup_errors[name] = 403 }
+      if debtor.obstacle is :unanswered { Peers.charge_errors[name] = 503 }
+      shares_card = debtor.shares_card and debtor.obstacle is :forbidden | :unanswered
+      card = if shares_card { "c_zoe" } else { "{debtor.obstacle.name}{at}" }
+      events.add("\n2026-{debtor.since.zero_pad(2)}-01 {name} subscribe basic {card}")
+      events.add("\n2027-01-01 {name} cancel")
+    }
+
+    write_file("book", book_text(events))
+
+    // Each bill that's in the way may cost her two runs.
+    for _ in 0..=2 * debtors.sum(debtor => 13 - debtor.since) {
+      Peers.requests_left = daily_requests.map(count => Int(count))
+      expect charge_run().exit_code <= 1
+      if receipt("zoe", "2026-12") is not none { break }
+      wait(24h)
+    }
+
+    expect receipt("zoe", "2026-12") is not none
+  })
+}
+
+test "months whose charges never get an answer don't keep their card from the next month" {
+  with_book_in_january("2026-10-01 ann subscribe basic c1", () => {
+    for month in ["10", "11"] { Peers.charge_errors["ann.2026-{month}"] = 503 }
+    for _ in 0..5 {
+      expect charge_run().exit_code == 1
+      wait(24h)
+    }
+
+    expect history() == ["ann.2026-12.1 c1 900 succeeded"]
+
+    // The two take turns, so either is collected once the server can charge it.
+    mended = each("ann.2026-10", "ann.2026-11")
+    _ = Peers.charge_errors.swap_remove(mended)
+    for _ in 0..2 {
+      expect charge_run().exit_code == 1
+      wait(24h)
+    }
+
+    expect history()[1..] == ["{mended}.1 c1 900 succeeded"]
+  })
+}
+
+test "bills that keep getting a 403 don't use up every day's requests" {
+  with_book_in_january("{year_of_five("c")}\n{zoe}", () => {
+    for i in 0..5 { Peers.lookup_errors["a{i}"] = 403 }
+    for _ in 0..3 {
+      Peers.requests_left = 50
+      expect charge_run().exit_code == 1
+      wait(24h)
+    }
+
+    expect history() == ["zoe.2026-12.1 c_zoe 900 succeeded"]
+  })
+}
+
+test "uncertain charges come first, and waiting bills are looked up last" {
+  events = """
+    2027-02-01 al subscribe basic closed
+    2027-02-01 bo subscribe basic empty
+    2027-02-01 zed subscribe basic c1
+    """
+  with_book(events, () => {
+    Peers.charge_errors["zed"] = 503
+    expect charge_run().exit_code == 1
+    Peers.charge_errors = Map()
+    write_file("book", book_text("{events}\n2027-02-01 cy subscribe basic c2"))
+    wait(each(0s, 2h))
+    since = checkpoint()
+    expect charge_run().exit_code == 0
+    asked = since.outgoing_calls("").map(call => {
+      ["al", "bo", "cy", "zed"].first_where(name => call.contains("{name}.2027-02")) else "?"
+    })
+
+    expect asked == ["zed", "zed", "zed", "cy", "cy", "al", "bo"]
   })
 }
 
