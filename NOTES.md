@@ -61,8 +61,10 @@
 - Any successful charge with a month's reference pays that month, whatever its amount. Every run looks
   up every unpaid month, even one that it can't charge.
 - A rejected charge is tried again by every run.
-- A run stops asking once five bills' lookups in a row get no answer, 401, 403, 429 or 502 to 504, or
-  show that the clock is wrong.
+- A run takes uncertain charges first, then the other bills, and last those that are waiting for a
+  retry or a new card. Within each of those, the oldest month goes first.
+- A run stops asking once five bills' lookups in a row get no answer, 401, 429 or 502 to 504, or
+  show that the clock is wrong. A 403 fails only its own bill.
 - A bill is due on the day after its month ends. The overdue list has a row for every unpaid month,
   including those that are `unconfirmed` and may in fact have been paid.
 - A missing receipt is written again from the ledger. One that exists is left alone.

@@ -14,6 +14,7 @@ import ./gateway { Charge, Gateway, Trouble }
 import ./journal { Journal }
 import ./ledger { Attempt, Decline, Entry, Ledger, Payment, Receipt }
 import ./pricing { amount_text }
+import ./turns
 
 // How many times one run sends a charge that gets no clear answer.
 const max_sends = 3
@@ -69,9 +70,7 @@ pub fn collect(server: Gateway, edit journal: Journal, bills: [Bill], today: tim
 
   was_uncertain = copy journal.ledger.uncertain
   var outcome = settle_all(server, edit journal)
-
-  // The uncertain ones go first, since they hold up the other bills on their cards.
-  queue = bills.sorted_by(bill => not was_uncertain.has(bill.period))
+  queue = turns.in_order(bills, journal.ledger, was_uncertain, today)
   for at, bill in queue {
     invariant every done in queue[..at] {
       outcome.troubles.has(done.period) or is_sent_or_held(done, today)

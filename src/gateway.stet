@@ -103,9 +103,7 @@ pub fn Gateway.look_up(self, period: Period, reached: Moment) -> List<Charge> {
   api = web.Client { ..@api, retry: web.Retry { max_attempts: 3, statuses: retried_statuses } }
   response = require_response(api.send(lookup_path(period), web.Request {}), :outage)
 
-  if response.status is 401 | 403 | 429 | 502..=504 {
-    fail status_trouble(:outage, response.status)
-  }
+  if response.status is 401 | 429 | 502..=504 { fail status_trouble(:outage, response.status) }
 
   // Even a 404 isn't taken to mean that there are none, since it's what a wrong address gives.
   if response.status != 200 { fail status_trouble(:lookup_failed, response.status) }
