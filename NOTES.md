@@ -31,6 +31,8 @@
 4. I pay for the days that I spent on each plan, and not for days when I was paused or had canceled.
 5. After a temporary decline, that bill is tried again on that card on the schedule, and no sooner.
 6. Every month that's owed ends up with either a receipt or a row in the overdue list.
+7. Bills that keep getting a 403 or no answer to their charge, or that are waiting, never keep another
+   bill from being collected for good.
 
 ## Other rules
 - Events may be in any order in the file. One day's events apply in the file's order, and the day is
@@ -63,6 +65,9 @@
 - A rejected charge is tried again by every run.
 - A run takes uncertain charges first, then the other bills, and last those that are waiting for a
   retry or a new card. Within each of those, the oldest month goes first.
+- A bill has a setback when its lookup fails outside an outage, or its charge is rejected or turns out
+  never to have been made. After two, it goes behind all but the waiting bills, and the one with the
+  latest setback goes last. Its uncertain charge is still looked up first.
 - A run stops asking once five bills' lookups in a row get no answer, 401, 429 or 502 to 504, or
   show that the clock is wrong. A 403 fails only its own bill.
 - A bill is due on the day after its month ends. The overdue list has a row for every unpaid month,

@@ -184,7 +184,7 @@ fn settle(server: Gateway, edit journal: Journal, attempt: Attempt) {
       }
       :paid(receipt) =>
         receipt.period == attempt.bill.period and receipt.invoice == attempt.bill.invoice
-      :sending(_) => false
+      :sending(_) | :lookup_failed(_) => false
       :declined(_) | :card_closed(_) => true
     }
   }
@@ -241,6 +241,7 @@ fn try_bill(server: Gateway, edit journal: Journal, bill: Bill, today: time.Date
             or was.try_number(withdrawn) < saved.ledger.try_number(withdrawn))
       }
       :paid(receipt) => receipt.period == bill.period and receipt.invoice == bill.invoice
+      :lookup_failed(period) => period == bill.period
       :declined(_) | :card_closed(_) => true
     }
   }
@@ -264,7 +265,12 @@ fn try_bill(server: Gateway, edit journal: Journal, bill: Bill, today: time.Date
   (asked_at, asked_tick) = (read_clock(), Clock.monotonic())
 
   // `today` was read when the run began, and the clock may have been corrected since.
-  learn(edit journal, bill, server.look_up(bill.period, max(asked_at, today.start_of_day())))
+  found = server.look_up(bill.period, max(asked_at, today.start_of_day())) catch trouble {
+    if trouble.kind is :lookup_failed { journal.record(:lookup_failed(bill.period)) }
+    fail trouble
+  }
+
+  learn(edit journal, bill, found)
   if journal.ledger.hold(bill, today) is not none { return }
 
   is_repeat = journal.ledger.uncertain.has(bill.period)

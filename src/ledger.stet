@@ -52,8 +52,13 @@ pub type Entry =
   | declined(Decline)
   | card_closed(Text)
   | paid(Receipt)
+  | lookup_failed(Period)  // It failed for this bill, and not in an outage.
 
 pub Entry is Json { is_saved = true }
+
+// How often a bill's turn has come to nothing, since its lookup failed or its charge was withdrawn.
+// `latest` is the last one's place among all the ledger's setbacks.
+pub data Setbacks { count: Int = 0, latest: Int = 0 }
 
 pub type Ledger {
   pub readonly receipts: Map<Period, Receipt> = Map(),
@@ -64,6 +69,8 @@ pub type Ledger {
   // The card of the latest request under each period's current key, even if it was withdrawn.
   pub readonly sent_cards: Map<Period, Card> = Map(),
   pub readonly cards_in_file: Set<Text>,
+  setbacks: Map<Period, Setbacks> = Map(),
+  setback_count: Int = 0,
 }
   // Each receipt and attempt is kept under its own period.
   claim every period, receipt in @receipts { receipt.period == period }
@@ -107,6 +114,12 @@ pub fn Ledger.apply(edit self, entry: Entry) {
       _ = @sent_cards.swap_remove(receipt.period)
       @receipts[receipt.period] = receipt
     }
+    :lookup_failed(_) => {}
+  }
+
+  if entry is :withdrawn(period) | :lookup_failed(period) {
+    @setback_count += 1
+    @setbacks[period] = Setbacks { count: @setbacks_of(period).count + 1, latest: @setback_count }
   }
 }
 
@@ -147,14 +160,14 @@ pub spec fn Ledger.follows(self, was: Ledger, entry: Entry) -> Bool {
     :withdrawn(period) => @only_changes_attempt(was, period, none)
     :declined(decline) => @only_changes_attempt(was, decline.period, none)
     :paid(receipt) => @only_changes_attempt(was, receipt.period, none)
-    :card_closed(_) => identical(@uncertain, was.uncertain)
+    :card_closed(_) | :lookup_failed(_) => identical(@uncertain, was.uncertain)
   }
 
   has_cards = identical(@cards_in_file, was.cards_in_file) and match entry {
     :sending(attempt) => @only_changes_sent_card(was, attempt.bill.period, attempt.bill.card)
     :declined(decline) => @only_changes_sent_card(was, decline.period, none)
     :paid(receipt) => @only_changes_sent_card(was, receipt.period, none)
-    :withdrawn(_) | :card_closed(_) => identical(@sent_cards, was.sent_cards)
+    :withdrawn(_) | :card_closed(_) | :lookup_failed(_) => identical(@sent_cards, was.sent_cards)
   }
 
   has_receipts and has_closed_cards and has_declines and has_uncertain and has_cards
@@ -174,6 +187,10 @@ spec fn Ledger.only_changes_sent_card(self, was: Ledger, changed: Period, card: 
 
 spec fn Ledger.declines_of(self, period: Period) -> [Decline] {
   if @declines.get(period) is some(declines) { declines } else { [] }
+}
+
+pub fn Ledger.setbacks_of(self, period: Period) -> Setbacks {
+  @setbacks.get(period) else Setbacks {}
 }
 
 // The periods that have been paid, or may have been.

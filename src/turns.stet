@@ -4,13 +4,18 @@ import time
 import ./book { Bill, Period }
 import ./ledger { Attempt, Ledger }
 
+// After this many setbacks, a bill lets the others go first.
+const max_setbacks = 2
+
 // Earliest first.
 type Turn =
   | uncertain  // These hold up the other bills on their cards.
   | ordinary
+  | failing  // If these went first, they could take their cards or all the requests in every run.
   | waiting  // These are only looked up, in case they've been paid some other way.
 
-// `was_uncertain` has the charges that were uncertain when the run began.
+// `was_uncertain` has the charges that were uncertain when the run began, and `known` has what
+// their lookups found.
 pub fn in_order(
   bills: [Bill],
   known: Ledger,
@@ -19,13 +24,20 @@ pub fn in_order(
 ) -> List<Bill> {
   claim is_permutation(result, bills)
 
-  bills.sorted_by(bill => Int(turn(bill, known, was_uncertain.has(bill.period), today)))
+  bills.sorted_by(bill => {
+    turn = turn_of(bill, known, was_uncertain.has(bill.period), today)
+
+    // Each setback sends a failing bill to the back, so none of them is always behind another.
+    (Int(turn), if turn is :failing { known.setbacks_of(bill.period).latest } else { 0 })
+  })
 }
 
-fn turn(bill: Bill, known: Ledger, was_uncertain: Bool, today: time.Date) -> Turn {
-  if was_uncertain { return :uncertain }
-  match known.hold(bill, today) {
-    some(:card_closed | :retry_later(_, _) | :out_of_retries(_)) => :waiting
-    some(:paid | :bill_changed | :card_in_doubt) | none => :ordinary
+fn turn_of(bill: Bill, known: Ledger, was_uncertain: Bool, today: time.Date) -> Turn {
+  if known.uncertain.has(bill.period) { return :uncertain }
+  if known.hold(bill, today) is some(:card_closed | :retry_later(_, _) | :out_of_retries(_)) {
+    return :waiting
   }
+
+  if known.setbacks_of(bill.period).count >= max_setbacks { return :failing }
+  if was_uncertain { :uncertain } else { :ordinary }
 }

@@ -13,6 +13,7 @@ spec fn is_truthful(entry: Entry, known: Ledger) -> Bool {
     }
     :paid(_) | :card_closed(_) => is_reported(entry, known)
     :withdrawn(_) => true
+    :lookup_failed(period) => any Gateway.look_up(_, asked, _) failed _ { asked == period }
   }
 }
 
@@ -45,7 +46,7 @@ spec fn is_record_of(entry: Entry, charge: Charge, known: Ledger) -> Bool {
         and (charge.card == card
           or any period, _ in known.sent_cards { masked_card(charge, period, known) == card })
     }
-    :sending(_) | :withdrawn(_) => false
+    :sending(_) | :withdrawn(_) | :lookup_failed(_) => false
   }
 }
 
