@@ -455,6 +455,33 @@ test "one run sends a charge that gets no answer three times, with a lookup befo
   })
 }
 
+// ## A lost ledger
+
+test "a run is refused until a deleted ledger is replaced" {
+  with_book_in_january("2026-12-01 ann subscribe basic c1", () => {
+    _ = charge_run()
+    remove_file("data/ledger.jsonl")
+    for _ in 0..2 { expect_lost_ledger_refused() }
+
+    write_file("data/ledger.jsonl", "")
+    since = checkpoint()
+    expect charge_run() == CommandResult { stdout: "ann 2026-12: paid 9.00\n" }
+    expect since.outgoing_calls("POST").is_empty() and overdue_rows().is_empty()
+  })
+}
+
+fn whole_disk() -> (Map<Text, List<u8>>, Map<Text, Bool>) {
+  scenarios.main_host().edit_disk(disk => (copy disk.files, copy disk.folders))
+}
+
+fn expect_lost_ledger_refused() {
+  (before, since) = (whole_disk(), checkpoint())
+  run = charge_run()
+  expect run.exit_code == 2 and run.stdout.is_empty()
+  expect run.stderr.contains("restore ledger.jsonl") and run.stderr.contains("create an empty one")
+  expect since.outgoing_calls("").is_empty() and whole_disk() == before
+}
+
 test "a lost ledger is rebuilt from the server, without charging again" {
   with_book("2027-02-01 ann subscribe basic empty\n2027-02-01 bob subscribe pro closed", () => {
     Peers.empty_declines = 1
