@@ -470,6 +470,21 @@ test "a run is refused until a deleted ledger is replaced" {
   })
 }
 
+test "whichever files are left, a run is refused just if there are results and no ledger" {
+  (has_ledger, has_list, has_receipt) = (each(false, true), each(false, true), each(false, true))
+  with_book(ann, () => {
+    write_file("data/notes.txt", "not one of ours")
+    if has_ledger { write_file("data/ledger.jsonl", "") }
+    if has_list { write_file("data/overdue.csv", "") }
+    if has_receipt { write_file("data/receipts/2020-01/gone.txt", "") }
+    if has_ledger or not (has_list or has_receipt) {
+      expect charge_run().exit_code == 0 and history() == [ann_paid]
+    } else {
+      expect_lost_ledger_refused()
+    }
+  })
+}
+
 fn whole_disk() -> (Map<Text, List<u8>>, Map<Text, Bool>) {
   scenarios.main_host().edit_disk(disk => (copy disk.files, copy disk.folders))
 }
