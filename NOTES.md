@@ -10,10 +10,6 @@
   sent. Judging a key's age would trust this machine's clock with somebody's money.
 - **What if a month that's been paid is corrected in the file?** Nothing more is charged, and nothing
   is refunded.
-- **Should a run go on if the ledger is lost, or restored from an old backup?** It does, and learns
-  again bill by bill. But the server can't be asked about a card, so a closed one gets one more try if
-  the bill that found it closed isn't the first to be looked up. The alternative is to look up every
-  unpaid bill before charging any, which under a rate limit could use up every run's requests.
 - **Can anyone else charge under a month's reference?** If so, the first payment settles the month,
   and a second isn't reported. It also ends the wait for our own uncertain charge, so a closed card
   whose decline isn't in lookups yet can get one more try. The alternative is to flag such months.
@@ -73,6 +69,8 @@
 - A bill is due on the day after its month ends. The overdue list has a row for every unpaid month,
   including those that are `unconfirmed` and may in fact have been paid.
 - A missing receipt is written again from the ledger. One that exists is left alone.
+- A run that finds overdue.csv or a receipts folder, even an empty one, but no ledger, sends and writes
+  nothing. With an empty ledger, it learns again from the server, bill by bill.
 - Every run begins by replacing the ledger with a copy, so the disk needs room for two.
 - A torn last line of the ledger is dropped. Any other line that can't be read stops the run. There's
   no checksum, so damage that leaves a valid entry isn't noticed.

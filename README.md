@@ -24,15 +24,16 @@ a first `run` would charge. A receipt looks like this:
     Total                                                           23.00
 
 Use the same `--data` folder every time, and back it up. Its ledger.jsonl is what remembers closed
-cards and declines. If that's lost or out of date, a closed card may get one more try, and a paid
-month is listed as overdue until it has been looked up. Nobody pays twice, unless they've also been
-renamed in the file.
+cards and declines. If the folder has overdue.csv or receipts but no ledger, a run is refused until
+you restore ledger.jsonl or create an empty one. With one that's empty or out of date, a closed card
+may get one more try, and a paid month is listed as overdue until it has been looked up. Nobody pays
+twice, unless they've also been renamed in the file.
 
 | Exit code | Meaning |
 |-|-|
 | 0 | The run finished. Declined cards are in overdue.csv. |
 | 1 | The server failed, rejected a charge or left one unconfirmed, or the clock is wrong. It's safe to run again. |
-| 2 | Nothing was done: the file, an option, a setting or the ledger is wrong, or another run is going. |
+| 2 | Nothing was done: the file, an option, a setting or the ledger is wrong, the ledger is lost, or another run is going. |
 | 3 | The ledger, a receipt, the overdue list or a quote couldn't be written. It's safe to run again. |
 | 101, 141 | A run's standard output couldn't be written, or was closed, as by `head`. The run may have stopped partway, and it's safe to run again. |
 

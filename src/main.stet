@@ -83,7 +83,20 @@ fn quote(file: cli.File, options: QuoteOptions) -> u8 {
   0
 }
 
+// The ledger is looked for last, since a first run that's going on now makes it before its results.
+fn is_ledger_lost(folder: Path) -> Bool {
+  (io.exists("{folder}/overdue.csv") or io.exists("{folder}/receipts"))
+    and not io.exists("{folder}/ledger.jsonl")
+}
+
+const lost_ledger = "the data folder has an earlier run's results but no ledger, so a closed card "
+  + "could be tried again, or a renamed subscriber could pay twice. Either restore ledger.jsonl, "
+  + "or else create an empty one and accept that risk"
+
 fn open_journal(folder: Path, subscriptions: Book) -> Journal {
+  is_lost = is_ledger_lost(folder) catch e { fail Failure.cannot_start("{e}") }
+  if is_lost { fail Failure.cannot_start(lost_ledger) }
+
   io.make_folders(folder) catch e { fail Failure.cannot_start("{e}") }
   journal.open("{folder}/ledger.jsonl", subscriptions.cards()) catch e {
     fail Failure.cannot_start(match e {

@@ -504,7 +504,7 @@ test "a lost ledger is rebuilt from the server, without charging again" {
     wait(24h)
     _ = charge_run()
     wait(24h)
-    remove_file("data/ledger.jsonl")
+    write_file("data/ledger.jsonl", "")
     expect charge_run().stdout
       == "ann 2027-02: paid 9.00\nbob 2027-02: declined (card_closed)\n{one_unpaid}"
     expect Peers.charges.size == 3
@@ -767,7 +767,7 @@ test "a receipt adds up to what was collected, even if the ledger is lost and th
     """
   with_book(ann, () => {
     _ = charge_run()
-    remove_file("data/ledger.jsonl")
+    write_file("data/ledger.jsonl", "")
     remove_file("data/receipts/2027-02/ann.txt")
     write_file("book", book_text("2027-02-01 ann subscribe pro c1"))
     expect charge_run().exit_code == 0 and receipt("ann", "2027-02") == expected
