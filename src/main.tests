@@ -922,6 +922,25 @@ test "a run gives up during an outage while it settles charges, and forgets none
   })
 }
 
+test "a run gives up when only charges fail, and the next one gets past those bills" {
+  with_book_in_january(twenty_subscribers(), () => {
+    names = twenty_names()
+    for name in names { Peers.charge_errors[name] = 503 }
+    since = checkpoint()
+    expect charge_run().exit_code == 1
+    sent = since.outgoing_calls("POST")
+    expect sent.size == 15
+    expect names[..5].all(name => sent.count(call => call.contains(name)) == 3)
+    unconfirmed = december_rows(names[..5], "unconfirmed")
+    expect overdue_rows() == unconfirmed + december_rows(names[5..], "not tried")
+
+    Peers.charge_errors.retain((name, _) => names[..5].has(name))
+    wait(each(0s, 2h))
+    expect charge_run().exit_code == 1
+    expect Peers.charges.size == 15 and overdue_rows() == unconfirmed
+  })
+}
+
 test "bills that always fail don't keep the others from being collected" {
   events = "{eight_subscribers().replace(" c", " unknown")}\n2027-02-01 zed subscribe basic c1"
   with_book(events, () => {
