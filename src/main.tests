@@ -18,7 +18,8 @@ with scenarios
 const key_lifetime = 1h
 
 // A card that starts with "closed" is closed, one with "unknown" is rejected, and one with "empty"
-// is declined until it has had `empty_declines` tries.
+// is declined until it has had `empty_declines` tries. One with "lossy" pays, but its reply is
+// lost.
 shared type Bank {
   charges: List<Charge> = [],
   empty_declines: Int = 99,
@@ -112,6 +113,7 @@ fn Bank.charge(edit self, request: PeerRequest) -> FakeResponse {
   }
 
   @charges.push(charge)
+  if card.starts_with("lossy") { return FakeResponse { status: 0 } }
   answer(@masked(charge))
 }
 
@@ -938,6 +940,71 @@ test "a run gives up when only charges fail, and the next one gets past those bi
     wait(each(0s, 2h))
     expect charge_run().exit_code == 1
     expect Peers.charges.size == 15 and overdue_rows() == unconfirmed
+  })
+}
+
+// What becomes of a bill if it's tried. `status` is its row's, or none if it's paid.
+table Fate             | card: Str | is_answered: Bool | status: Str? {
+  paid                 | "good"    | true              | none
+  paid_with_reply_lost | "lossy"   | true              | none
+  declined             | "closed"  | true              | "card closed"
+  rejected             | "unknown" | true              | "rejected"
+  paid_earlier         | "good"    | false             | none
+  lookup_forbidden     | "good"    | false             | "not tried"
+  charge_forbidden     | "good"    | false             | "unconfirmed"
+  unconfirmed_again    | "good"    | false             | "unconfirmed"
+  unconfirmed          | "good"    | false             | "unconfirmed"
+}
+
+type Streak = Int where 1 <= it <= 4
+
+test "a run gives up just when five new bills are unconfirmed, with no answer in between" (
+  stretches: [(Streak, Fate); 3],
+  is_next_day: Bool,
+) {
+  set_time_limit(120s)
+  fates = stretches.flat_map(((streak, fate)) => List.filled(streak, Fate.unconfirmed) + [fate])
+  names = twenty_names()
+  with_book("", () => {
+    var events = "", earlier_events = ""
+    for at, fate in fates {
+      event = "2027-02-01 {names[at]} subscribe basic {fate.card}{at}\n"
+      events.add(event)
+      if fate is :unconfirmed_again { earlier_events.add(event) }
+      match fate {
+        :paid_earlier => pay_by_phone("{names[at]}.2027-02")
+        :lookup_forbidden => Peers.lookup_errors[names[at]] = 403
+        :charge_forbidden => Peers.charge_errors[names[at]] = 403
+        :unconfirmed | :unconfirmed_again => Peers.charge_errors[names[at]] = 503
+        else => {}
+      }
+    }
+
+    write_file("book", book_text(earlier_events))
+    _ = charge_run()
+    if is_next_day { wait(24h) }
+
+    var expected = List<Text>(), streak = 0
+    for at, fate in fates {
+      is_tried = streak < 5 or fate is :unconfirmed_again
+      if not is_tried {
+        expected.push("{names[at]} not tried")
+        continue
+      }
+
+      if fate.status is some(status) { expected.push("{names[at]} {status}") }
+      if fate.is_answered { streak = 0 } else if fate is :unconfirmed { streak += 1 }
+    }
+
+    write_file("book", book_text(events))
+    run = charge_run()
+    expect run.exit_code == 1 and run.stderr.contains("weren't tried") == (streak == 5)
+    expect overdue_rows().map(row => "{row[..3]} {row.split(',').list()[4]}") == expected
+
+    // Wherever it gave up, every good card pays in the end. The bank checks that none pays twice.
+    (Peers.lookup_errors, Peers.charge_errors) = (Map(), Map())
+    expect charge_run().exit_code == if fates.has(:rejected) { 1 } else { 0 }
+    expect overdue_rows().size == fates.count(fate => fate is :declined | :rejected)
   })
 }
 
