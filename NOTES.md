@@ -15,12 +15,10 @@
   whose decline isn't in lookups yet can get one more try. The alternative is to flag such months.
 - **Is the retry schedule for each bill, or for each card?** Taken to be each bill, so twelve unpaid
   months can mean twelve declines in one run. The alternative is that one decline holds them all.
-- **When should a run give up?** Only on failed lookups. If just the charges fail, it spends 3 to 33
-  seconds on each card, and leaves each unconfirmed. Giving up then too would let five bad bills
-  block all the rest, every day, as five whose lookups always get a 403 already can.
 
 ## Rules that must always hold
-1. Nobody pays twice for one month, even after a key has expired, a reply is lost or a run is killed.
+1. Nobody pays twice for one month, even after a key has expired, a reply is lost, or a run is killed
+   or gives up.
 2. A receipt's lines add up to its charge, in whole cents.
 3. A card that was declined as closed is never tried again, for any month or subscriber, even when the
    server masks it.
@@ -66,6 +64,9 @@
   latest setback goes last. Its uncertain charge is still looked up first.
 - A run stops asking once five bills' lookups in a row get no answer, 401, 429 or 502 to 504, or
   show that the clock is wrong. A 403 fails only its own bill.
+- A run also stops once five bills have been sent and left unconfirmed, with none of its charges paid,
+  declined or rejected in between. A bill that was unconfirmed when the run began doesn't count toward
+  the five, and nor does one whose charge ended in a 403. Finding an older payment changes nothing.
 - A bill is due on the day after its month ends. The overdue list has a row for every unpaid month,
   including those that are `unconfirmed` and may in fact have been paid.
 - A missing receipt is written again from the ledger. One that exists is left alone.

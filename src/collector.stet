@@ -28,10 +28,19 @@ const settling_time = 1h
 // After this many bills in a row have met an outage, the rest are left for the next run.
 const max_outages = 5
 
-// `troubles` has what went wrong for each period that the server gave no clear answer about.
-pub type Outcome { pub readonly troubles: Map<Period, Trouble> = Map(), outages_in_a_row: Int = 0 }
+// So they are after this many have been left unconfirmed, with no charge answered in between.
+const max_unconfirmed = 5
 
-pub fn Outcome.gave_up(self) -> Bool { @outages_in_a_row >= max_outages }
+// `troubles` has what went wrong for each period that the server gave no clear answer about.
+pub type Outcome {
+  pub readonly troubles: Map<Period, Trouble> = Map(),
+  outages_in_a_row: Int = 0,
+  unconfirmed_in_a_row: Int = 0,
+}
+
+pub fn Outcome.gave_up(self) -> Bool {
+  @outages_in_a_row >= max_outages or @unconfirmed_in_a_row >= max_unconfirmed
+}
 
 fn Outcome.note(edit self, period: Period, trouble: Trouble?) {
   @outages_in_a_row = if trouble?.kind is some(:outage) { @outages_in_a_row + 1 } else { 0 }
@@ -103,12 +112,19 @@ pub fn collect(server: Gateway, edit journal: Journal, bills: [Bill], today: tim
       may_charge(bill, old journal.ledger)
     }
 
-    collect_bill(server, edit journal, bill, today) catch Trouble(trouble) {
+    was_sent = collect_bill(server, edit journal, bill, today) catch Trouble(trouble) {
       outcome.note(bill.period, trouble)
+      if trouble.kind is :rejected { outcome.unconfirmed_in_a_row = 0 }
+
+      // If an earlier run's counted too, the same five could stop every run.
+      is_newly_uncertain =
+        journal.ledger.uncertain.has(bill.period) and not was_uncertain.has(bill.period)
+      if is_newly_uncertain and trouble.kind is not :forbidden { outcome.unconfirmed_in_a_row += 1 }
       continue
     }
 
     outcome.note(bill.period, none)
+    if was_sent { outcome.unconfirmed_in_a_row = 0 }
   }
 
   outcome
@@ -196,7 +212,8 @@ fn settle(server: Gateway, edit journal: Journal, attempt: Attempt) {
   if is_settled and journal.ledger.uncertain.has(period) { journal.record(:withdrawn(period)) }
 }
 
-fn collect_bill(server: Gateway, edit journal: Journal, bill: Bill, today: time.Date) {
+// Returns whether it sent a charge.
+fn collect_bill(server: Gateway, edit journal: Journal, bill: Bill, today: time.Date) -> Bool {
   claim if succeeds { is_looked_up(bill.period) and is_sent_or_held(bill, today) }
   claim if fails Trouble(_) { went_wrong(bill.period) }
   claim before send(_, _, sent, day) { sent == bill and day == today }
@@ -207,17 +224,20 @@ fn collect_bill(server: Gateway, edit journal: Journal, bill: Bill, today: time.
   for count in 1..=max_sends {
     invariant has_every_answer(journal.ledger) and keeps(journal.ledger, old journal.ledger)
 
-    try_bill(server, edit journal, bill, today) catch Trouble(trouble) {
-      if trouble.kind is not :unconfirmed or count == max_sends { fail trouble }
+    was_sent = try_bill(server, edit journal, bill, today) catch Trouble(trouble) {
+      if trouble.kind is not :unconfirmed | :forbidden or count == max_sends { fail trouble }
       _ = tasks.sleep(1s * count)
       continue
     }
 
-    return
+    return was_sent or count > 1
   }
+
+  panic("the last try returns or fails")
 }
 
-fn try_bill(server: Gateway, edit journal: Journal, bill: Bill, today: time.Date) {
+// Returns whether it sent a charge.
+fn try_bill(server: Gateway, edit journal: Journal, bill: Bill, today: time.Date) -> Bool {
   claim if succeeds { is_looked_up(bill.period) and is_sent_or_held(bill, today) }
   claim if fails Trouble(_) { went_wrong(bill.period) }
   claim before send(_, _, sent, _) { may_charge(sent, old journal.ledger) }
@@ -271,7 +291,7 @@ fn try_bill(server: Gateway, edit journal: Journal, bill: Bill, today: time.Date
   }
 
   learn(edit journal, bill, found)
-  if journal.ledger.hold(bill, today) is not none { return }
+  if journal.ledger.hold(bill, today) is not none { return false }
 
   is_repeat = journal.ledger.uncertain.has(bill.period)
   journal.record(:sending(Attempt { bill, sent_at: read_clock() }))
@@ -286,6 +306,7 @@ fn try_bill(server: Gateway, edit journal: Journal, bill: Bill, today: time.Date
   }
 
   learn(edit journal, bill, [charge])
+  true
 }
 
 // The date can be set back, and the monotonic clock stops during sleep, so both are read.

@@ -39,6 +39,7 @@ pub type TroubleKind =
   | outage  // A lookup failed in a way that every other would too.
   | lookup_failed
   | unconfirmed  // A charge got no clear answer, and may or may not have been made.
+  | forbidden    // The same, but by a 403, which says nothing about other bills.
   | rejected     // The server will never carry out this charge, as when it doesn't know the card.
 
 pub data Trouble { kind: TroubleKind, message: Text }
@@ -186,6 +187,8 @@ pub fn Gateway.charge(self, bill: Bill, try_number: Int) -> Charge {
   claim if fails Trouble(trouble) {
     if last web.Client.send returned :response(answer) and answer.status is 400 | 404 | 422 {
       trouble.kind is :rejected
+    } else if last web.Client.send returned :response(refusal) and refusal.status == 403 {
+      trouble.kind is :forbidden
     } else {
       trouble.kind is :unconfirmed
     }
@@ -205,6 +208,7 @@ pub fn Gateway.charge(self, bill: Bill, try_number: Int) -> Charge {
   match response.status {
     200 | 201 | 402 => {}
     400 | 404 | 422 => fail status_trouble(:rejected, response.status)
+    403 => fail status_trouble(:forbidden, response.status)
     else => fail status_trouble(:unconfirmed, response.status)
   }
 

@@ -21,6 +21,7 @@ test "a charge that isn't clearly answered is sent only once" with Http = web.Fa
     (web.SendResult.timed_out, TroubleKind.unconfirmed),
     (web.reply(503), TroubleKind.unconfirmed),
     (web.reply(409), TroubleKind.unconfirmed),
+    (web.reply(403), TroubleKind.forbidden),
     (web.reply(201, "<html>"), TroubleKind.unconfirmed),
     (web.reply(201, paid.replace("02.1", "02.2")), TroubleKind.unconfirmed),
     (web.reply(422), TroubleKind.rejected),

@@ -912,7 +912,8 @@ test "a run gives up during an outage, and the next one collects everything" {
 
 test "a run gives up during an outage while it settles charges, and forgets none" {
   with_book(eight_subscribers(), () => {
-    run_losing(:replies)
+    // The first run gives up after five.
+    for _ in 0..2 { run_losing(:replies) }
     wait(48h)
     set_peer("bank", :status(401))
     since = checkpoint()
