@@ -858,14 +858,14 @@ test "a charge that may have been made is listed as unconfirmed" {
 }
 
 // Pays a month behind the program's back, as someone who takes a payment by phone would.
-fn pay_by_phone(reference: Str) {
+fn pay_by_phone(reference: Str, id: Str = "by_phone", cents: pricing.Cents = 900) {
   created = Clock.now()
   Peers.charges.push(Charge {
-    id: "by_phone",
+    id,
     key: "phone",
     reference,
     card: "other",
-    cents: 900,
+    cents,
     status: :succeeded,
     created,
   })
@@ -888,6 +888,32 @@ test "a declined bill follows the file when it's corrected" {
     expect charge_run() == CommandResult {} and overdue_rows().is_empty()
     expect Peers.charges.size == 1
   })
+}
+
+// ## Second payments
+
+test "a month that was paid twice is reported once, and the run goes on" {
+  with_book_in_january(
+    "2026-12-01 ann subscribe basic c1\n2026-12-01 bob subscribe basic c2",
+    () => {
+      pay_by_phone("ann.2026-12", "ch_1", 900)
+      pay_by_phone("ann.2026-12", "ch_2", 750)
+      expect charge_run() == CommandResult {
+        exit_code: 1,
+        stdout: "ann 2026-12: paid 9.00\nbob 2026-12: paid 9.00\n",
+        stderr: "chargerun: ann 2026-12: paid more than once: charge ch_1 for 9.00\n"
+          + "chargerun: ann 2026-12: paid more than once: charge ch_2 for 7.50\n",
+      }
+
+      expect history()[2..] == ["bob.2026-12.1 c2 900 succeeded"]
+      expect receipt("ann", "2026-12") is some(text)
+        and text.contains("charge ch_1\n")
+        and text.ends_with(" 9.00\n")
+
+      since = checkpoint()
+      expect charge_run() == CommandResult {} and since.outgoing_calls("").is_empty()
+    },
+  )
 }
 
 // ## A server that keeps failing
