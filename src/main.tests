@@ -916,6 +916,47 @@ test "a month that was paid twice is reported once, and the run goes on" {
   )
 }
 
+type BillState = untried | waiting | uncertain | uncertain_and_waived
+
+test "whichever lookup finds them, several payments are all named, and one is not" (
+  state: BillState,
+  others: [(pricing.Cents, gateway.Status); 3],
+) {
+  set_time_limit(120s)
+  with_book(if state is :waiting { ann.replace("c1", "closed") } else { ann }, () => {
+    if state is :waiting { _ = charge_run() }
+    if state is :uncertain | :uncertain_and_waived { run_losing(:requests) }
+    if state is :uncertain_and_waived {
+      write_file("book", book_text("{ann}\n2027-02-01 ann cancel"))
+    }
+
+    var lines = List<Text>()
+    for at, (cents, status) in others {
+      pay_by_phone("ann.2027-02", "odd\n{at}", cents)
+      Peers.charges[Peers.charges.size - 1].status = status
+      if status is :declined { continue }
+      amount = pricing.amount_text(cents)
+      lines.push("chargerun: ann 2027-02: paid more than once: charge odd\\n{at} for {amount}\n")
+    }
+
+    wait(Peers.lookup_lag)
+    run = charge_run()
+    expect run.exit_code == if lines.size > 1 { 1 } else { 0 }
+    expect run.stderr == if lines.size > 1 { lines.join("") } else { "" }
+  })
+}
+
+test "whatever fails, some run reports a second payment" {
+  set_time_limit(120s)
+  with_book(ann, () => {
+    for id in ["ch_1", "ch_2"] { pay_by_phone("ann.2027-02", id) }
+    since = checkpoint()
+    _ = simulate(() => charge_run())
+    _ = charge_run()
+    expect since.was_logged("charge ch_2 for 9.00")
+  })
+}
+
 // ## A server that keeps failing
 
 fn eight_subscribers() -> Text {
