@@ -10,9 +10,6 @@
   sent. Judging a key's age would trust this machine's clock with somebody's money.
 - **What if a month that's been paid is corrected in the file?** Nothing more is charged, and nothing
   is refunded.
-- **Can anyone else charge under a month's reference?** If so, the first payment settles the month,
-  and a second isn't reported. It also ends the wait for our own uncertain charge, so a closed card
-  whose decline isn't in lookups yet can get one more try. The alternative is to flag such months.
 - **Is the retry schedule for each bill, or for each card?** Taken to be each bill, so twelve unpaid
   months can mean twelve declines in one run. The alternative is that one decline holds them all.
 
@@ -56,6 +53,9 @@
   is charged or forgotten. The overdue list of such a run still goes by the wrong date.
 - Any successful charge with a month's reference pays that month, whatever its amount. Every run looks
   up every unpaid month, even one that it can't charge.
+- If a lookup lists several successful charges, the first gives the receipt. Standard error names the
+  subscriber, the month, and each one's id and amount. The run goes on, and exits with 1. A paid month
+  isn't looked up again, so later runs don't repeat it.
 - A rejected charge is tried again by every run.
 - A run takes uncertain charges first, then the other bills, and last those that are waiting for a
   retry or a new card. Within each of those, the oldest month goes first.

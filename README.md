@@ -32,7 +32,7 @@ twice, unless they've also been renamed in the file.
 | Exit code | Meaning |
 |-|-|
 | 0 | The run finished. Declined cards are in overdue.csv. |
-| 1 | The server failed, rejected a charge or left one unconfirmed, or the clock is wrong. It's safe to run again. |
+| 1 | The server failed, rejected a charge or left one unconfirmed, the clock is wrong, or a month was found paid more than once. It's safe to run again. |
 | 2 | Nothing was done: the file, an option, a setting or the ledger is wrong, the ledger is lost, or another run is going. |
 | 3 | The ledger, a receipt, the overdue list or a quote couldn't be written. It's safe to run again. |
 | 101, 141 | A run's standard output couldn't be written, or was closed, as by `head`. The run may have stopped partway, and it's safe to run again. |

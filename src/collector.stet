@@ -13,6 +13,7 @@ import ./book { Bill, Period }
 import ./gateway { Charge, Gateway, Trouble }
 import ./journal { Journal }
 import ./ledger { Attempt, Decline, Entry, Ledger, Payment, Receipt }
+import ./messages { print_error }
 import ./pricing { amount_text }
 import ./turns
 
@@ -34,6 +35,7 @@ const max_unconfirmed = 5
 // `troubles` has what went wrong for each period that the server gave no clear answer about.
 pub type Outcome {
   pub readonly troubles: Map<Period, Trouble> = Map(),
+  pub readonly saw_second_payment: Bool = false,
   outages_in_a_row: Int = 0,
   unconfirmed_in_a_row: Int = 0,
 }
@@ -112,7 +114,13 @@ pub fn collect(server: Gateway, edit journal: Journal, bills: [Bill], today: tim
       may_charge(bill, old journal.ledger)
     }
 
-    was_sent = collect_bill(server, edit journal, bill, today) catch Trouble(trouble) {
+    was_sent = collect_bill(
+      server,
+      edit journal,
+      bill,
+      today,
+      edit outcome.saw_second_payment,
+    ) catch Trouble(trouble) {
       outcome.note(bill.period, trouble)
       if trouble.kind is :rejected { outcome.unconfirmed_in_a_row = 0 }
 
@@ -159,7 +167,7 @@ fn settle_all(server: Gateway, edit journal: Journal) -> Outcome {
     }
 
     if outcome.gave_up() { break }
-    settle(server, edit journal, attempt) catch Trouble(trouble) {
+    settle(server, edit journal, attempt, edit outcome.saw_second_payment) catch Trouble(trouble) {
       outcome.note(period, trouble)
       continue
     }
@@ -171,12 +179,18 @@ fn settle_all(server: Gateway, edit journal: Journal) -> Outcome {
 }
 
 // Finds out what became of an earlier run's charge, even if the file no longer asks for it.
-fn settle(server: Gateway, edit journal: Journal, attempt: Attempt) {
+fn settle(server: Gateway, edit journal: Journal, attempt: Attempt, edit saw_second_payment: Bool) {
   proved require journal.ledger.uncertain.get(attempt.bill.period) == attempt
   claim if succeeds { is_looked_up(attempt.bill.period) }
   claim if fails Trouble(_) { went_wrong(attempt.bill.period) }
   claim keeps(journal.ledger, old journal.ledger)
   claim if succeeds or fails Trouble(_) { has_every_answer(journal.ledger) }
+  claim if succeeds {
+    every Gateway.look_up(_, asked, _) returned charges {
+      has_masked_closures(journal.ledger, old journal.ledger, asked, charges)
+    }
+  }
+
   claim before Journal.record(saved, entry) { is_truthful(entry, saved.ledger) }
   claim every other: Period {
     other == attempt.bill.period
@@ -208,12 +222,18 @@ fn settle(server: Gateway, edit journal: Journal, attempt: Attempt) {
   period = attempt.bill.period
   asked_at = read_clock()
   is_settled = asked_at - attempt.sent_at >= settling_time
-  learn(edit journal, attempt.bill, server.look_up(period, asked_at))
+  learn(edit journal, attempt.bill, server.look_up(period, asked_at), edit saw_second_payment)
   if is_settled and journal.ledger.uncertain.has(period) { journal.record(:withdrawn(period)) }
 }
 
 // Returns whether it sent a charge.
-fn collect_bill(server: Gateway, edit journal: Journal, bill: Bill, today: time.Date) -> Bool {
+fn collect_bill(
+  server: Gateway,
+  edit journal: Journal,
+  bill: Bill,
+  today: time.Date,
+  edit saw_second_payment: Bool,
+) -> Bool {
   claim if succeeds { is_looked_up(bill.period) and is_sent_or_held(bill, today) }
   claim if fails Trouble(_) { went_wrong(bill.period) }
   claim before send(_, _, sent, day) { sent == bill and day == today }
@@ -224,7 +244,13 @@ fn collect_bill(server: Gateway, edit journal: Journal, bill: Bill, today: time.
   for count in 1..=max_sends {
     invariant has_every_answer(journal.ledger) and keeps(journal.ledger, old journal.ledger)
 
-    was_sent = try_bill(server, edit journal, bill, today) catch Trouble(trouble) {
+    was_sent = try_bill(
+      server,
+      edit journal,
+      bill,
+      today,
+      edit saw_second_payment,
+    ) catch Trouble(trouble) {
       if trouble.kind is not :unconfirmed | :forbidden or count == max_sends { fail trouble }
       _ = tasks.sleep(1s * count)
       continue
@@ -237,12 +263,30 @@ fn collect_bill(server: Gateway, edit journal: Journal, bill: Bill, today: time.
 }
 
 // Returns whether it sent a charge.
-fn try_bill(server: Gateway, edit journal: Journal, bill: Bill, today: time.Date) -> Bool {
+fn try_bill(
+  server: Gateway,
+  edit journal: Journal,
+  bill: Bill,
+  today: time.Date,
+  edit saw_second_payment: Bool,
+) -> Bool {
   claim if succeeds { is_looked_up(bill.period) and is_sent_or_held(bill, today) }
   claim if fails Trouble(_) { went_wrong(bill.period) }
   claim before send(_, _, sent, _) { may_charge(sent, old journal.ledger) }
   claim keeps(journal.ledger, old journal.ledger)
   claim if succeeds or fails Trouble(_) { has_every_answer(journal.ledger) }
+  claim if succeeds or fails Trouble(_) {
+    every Gateway.look_up(_, asked, _) returned charges {
+      has_masked_closures(journal.ledger, old journal.ledger, asked, charges)
+    }
+  }
+
+  claim before send(_, known, _, _) {
+    every Gateway.look_up(_, asked, _) returned charges {
+      has_masked_closures(known, old journal.ledger, asked, charges)
+    }
+  }
+
   claim before Journal.record(saved, entry) { is_truthful(entry, saved.ledger) }
   claim before Journal.record(saved, entry) {
     match entry {
@@ -290,7 +334,7 @@ fn try_bill(server: Gateway, edit journal: Journal, bill: Bill, today: time.Date
     fail trouble
   }
 
-  learn(edit journal, bill, found)
+  learn(edit journal, bill, found, edit saw_second_payment)
   if journal.ledger.hold(bill, today) is not none { return false }
 
   is_repeat = journal.ledger.uncertain.has(bill.period)
@@ -305,7 +349,7 @@ fn try_bill(server: Gateway, edit journal: Journal, bill: Bill, today: time.Date
     fail trouble
   }
 
-  learn(edit journal, bill, [charge])
+  learn(edit journal, bill, [charge], edit saw_second_payment)
   true
 }
 
@@ -340,12 +384,16 @@ pub fn send(server: Gateway, known: Ledger, bill: Bill, today: time.Date) -> Cha
 }
 
 // Records whatever is new in the server's charges for this bill.
-fn learn(edit journal: Journal, bill: Bill, charges: [Charge]) {
+fn learn(edit journal: Journal, bill: Bill, charges: [Charge], edit saw_second_payment: Bool) {
   claim if succeeds {
     every charge in charges { has_answer(journal.ledger, bill.period, charge) }
   }
 
   claim keeps(journal.ledger, old journal.ledger)
+  claim if succeeds {
+    has_masked_closures(journal.ledger, old journal.ledger, bill.period, charges)
+  }
+
   claim only_resolves(journal.ledger, old journal.ledger, bill.period)
   claim if succeeds and journal.ledger.uncertain.has(bill.period) { read_clock never called }
 
@@ -360,8 +408,21 @@ fn learn(edit journal: Journal, bill: Bill, charges: [Charge]) {
   }
 
   // Closed cards come first, so that no crash can leave the charge resolved and its card open.
-  claim before record_declines(saved, _, _) { has_closed_cards(saved.ledger, charges) }
-  claim before record_payment(saved, _, _) { has_closed_cards(saved.ledger, charges) }
+  claim before record_declines(saved, _, _) {
+    has_closed_cards(saved.ledger, charges)
+      and has_masked_closures(saved.ledger, old journal.ledger, bill.period, charges)
+  }
+
+  claim before record_payment(saved, _, _) {
+    has_closed_cards(saved.ledger, charges)
+      and has_masked_closures(saved.ledger, old journal.ledger, bill.period, charges)
+  }
+
+  // A paid month isn't looked up again, so this can't wait until the payment has been recorded.
+  if charges.count(charge => charge.status is :succeeded) > 1 {
+    report_payments(bill.period, charges)
+    saw_second_payment = true
+  }
 
   record_closed_cards(edit journal, bill.period, charges)
   match charges.first_where(charge => charge.status is :succeeded) {
@@ -370,11 +431,22 @@ fn learn(edit journal: Journal, bill: Bill, charges: [Charge]) {
   }
 }
 
+fn report_payments(period: Period, charges: [Charge]) {
+  for charge in charges {
+    if charge.status is not :succeeded { continue }
+    payment = "charge {charge.id} for {amount_text(charge.cents)}"
+    print_error("{period.subscriber} {period.month}: paid more than once: {payment}")
+  }
+}
+
 fn record_closed_cards(edit journal: Journal, period: Period, charges: [Charge]) {
   claim keeps(journal.ledger, old journal.ledger)
   claim identical(journal.ledger.uncertain, old journal.ledger.uncertain)
   claim identical(journal.ledger.declines, old journal.ledger.declines)
   claim if succeeds { has_closed_cards(journal.ledger, charges) }
+  claim if succeeds {
+    has_masked_closures(journal.ledger, old journal.ledger, period, charges)
+  }
 
   key = gateway.idempotency_key(period, journal.ledger.try_number(period))
   for at, charge in charges {
@@ -382,6 +454,8 @@ fn record_closed_cards(edit journal: Journal, period: Period, charges: [Charge])
     invariant identical(journal.ledger.uncertain, old journal.ledger.uncertain)
     invariant identical(journal.ledger.declines, old journal.ledger.declines)
     invariant has_closed_cards(journal.ledger, charges[..at])
+    invariant identical(journal.ledger.sent_cards, old journal.ledger.sent_cards)
+    invariant has_masked_closures(journal.ledger, old journal.ledger, period, charges[..at])
 
     if not charge.closes_card() { continue }
     close_card(edit journal, charge.card)

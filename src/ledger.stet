@@ -245,17 +245,20 @@ pub fn Ledger.hold(self, bill: Bill, today: time.Date) -> Hold? {
 
   if @receipts.has(bill.period) { return :paid }
   if @uncertain.get(bill.period) is some(attempt) and attempt.bill != bill { return :bill_changed }
-  if @closed_cards.has(bill.card) { return :card_closed }
-  if @declines.get(bill.period) is some(declines) {
-    on_this_card = declines.filter(decline => decline.card == bill.card)
-    if schedule_hold(on_this_card, today) is some(hold) { return hold }
-  }
+  if @decline_hold(bill, today) is some(hold) { return hold }
 
   is_in_doubt = @uncertain.any((period, attempt) => {
     period != bill.period and attempt.bill.card == bill.card
   })
 
   if is_in_doubt { :card_in_doubt } else { none }
+}
+
+// Returns why this bill is waiting for a retry or a new card, or none if it isn't.
+pub fn Ledger.decline_hold(self, bill: Bill, today: time.Date) -> Hold? {
+  if @closed_cards.has(bill.card) { return :card_closed }
+  declines = try @declines.get(bill.period)
+  schedule_hold(declines.filter(decline => decline.card == bill.card), today)
 }
 
 // `declines` are those of one bill on one card, oldest first.

@@ -6,13 +6,13 @@
 import cli
 import clock
 import io
-import system
 import time
 import ./book { Bill, Book, Period }
 import ./collector { Outcome }
 import ./gateway { Gateway }
 import ./journal { Journal }
 import ./ledger { Ledger, Receipt }
+import ./messages { print_error }
 import ./overdue
 import ./reports
 
@@ -163,7 +163,7 @@ fn warn(outcome: Outcome, known: Ledger) -> Bool {
     print_error("{count} unconfirmed, and will be looked up by the next run")
   }
 
-  not outcome.troubles.is_empty() or not known.uncertain.is_empty()
+  not outcome.troubles.is_empty() or not known.uncertain.is_empty() or outcome.saw_second_payment
 }
 
 fn run(file: cli.File, folder: Path) -> u8 {
@@ -233,8 +233,6 @@ spec fn accounts_for(subscriptions: Book, today: time.Date, known: Ledger, bills
     }
   }
 }
-
-fn print_error(message: Str) { Log.line("chargerun: {system.unquoted_line(message)}") }
 
 fn report_error(exit_code: u8, message: Str) -> u8 {
   print_error(message)

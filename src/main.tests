@@ -936,10 +936,11 @@ test "whichever lookup finds them, several payments are all named, and one is no
       Peers.charges[Peers.charges.size - 1].status = status
       if status is :declined { continue }
       amount = pricing.amount_text(cents)
-      lines.push("chargerun: ann 2027-02: paid more than once: charge odd\\n{at} for {amount}\n")
+      lines.push("chargerun: ann 2027-02: paid more than once: charge odd\\x0a{at} for {amount}\n")
     }
 
-    wait(Peers.lookup_lag)
+    // By then lookups show them, and an uncertain charge can be settled.
+    wait(1h)
     run = charge_run()
     expect run.exit_code == if lines.size > 1 { 1 } else { 0 }
     expect run.stderr == if lines.size > 1 { lines.join("") } else { "" }

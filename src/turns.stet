@@ -34,10 +34,7 @@ pub fn in_order(
 
 fn turn_of(bill: Bill, known: Ledger, was_uncertain: Bool, today: time.Date) -> Turn {
   if known.uncertain.has(bill.period) { return :uncertain }
-  if known.hold(bill, today) is some(:card_closed | :retry_later(_, _) | :out_of_retries(_)) {
-    return :waiting
-  }
-
+  if known.decline_hold(bill, today) is not none { return :waiting }
   if known.setbacks_of(bill.period).count >= max_setbacks { return :failing }
   if was_uncertain { :uncertain } else { :ordinary }
 }

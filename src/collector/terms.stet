@@ -65,6 +65,11 @@ spec fn says_closed(charge: Charge) -> Bool {
   charge.status is :declined and charge.reason == "card_closed"
 }
 
+// Whether this answer to a request of ours closes the card that was sent, under another name.
+spec fn closes_sent_card(charge: Charge, known: Ledger) -> Bool {
+  says_closed(charge) and not known.cards_in_file.has(charge.card)
+}
+
 // Whether neither the ledger at the start nor any answer since has shown this bill paid or its card
 // closed.
 spec fn may_charge(bill: Bill, at_start: Ledger) -> Bool {
@@ -75,6 +80,7 @@ spec fn may_charge(bill: Bill, at_start: Ledger) -> Bool {
     })
     and every Gateway.charge(_, sent, _) returned charge {
       not rules_out(charge, sent.period, bill)
+        and not (closes_sent_card(charge, at_start) and sent.card == bill.card)
     }
 }
 
@@ -87,7 +93,11 @@ spec fn rules_out(charge: Charge, period: Period, bill: Bill) -> Bool {
 spec fn has_every_answer(known: Ledger) -> Bool {
   (every Gateway.look_up(_, period, _) returned charges {
     every charge in charges { has_answer(known, period, charge) }
-  }) and every Gateway.charge(_, sent, _) returned charge { has_answer(known, sent.period, charge) }
+  })
+    and every Gateway.charge(_, sent, _) returned charge {
+      has_answer(known, sent.period, charge)
+        and if closes_sent_card(charge, known) { known.closed_cards.has(sent.card) }
+    }
 }
 
 spec fn has_answer(known: Ledger, period: Period, charge: Charge) -> Bool {
@@ -101,9 +111,19 @@ spec fn has_closed_cards(known: Ledger, charges: [Charge]) -> Bool {
   }
 }
 
-// Whether no payment or closed card has been forgotten.
+// Whether each masked closure whose request `was` had has closed the card that was sent.
+spec fn has_masked_closures(known: Ledger, was: Ledger, period: Period, charges: [Charge]) -> Bool {
+  every charge in charges {
+    if says_closed(charge) and masked_card(charge, period, was) is some(card) {
+      known.closed_cards.has(card)
+    }
+  }
+}
+
+// Whether no payment or closed card has been forgotten, and the file's cards are the same.
 spec fn keeps(known: Ledger, was: Ledger) -> Bool {
-  (every period, _ in was.receipts { known.receipts.has(period) })
+  identical(known.cards_in_file, was.cards_in_file)
+    and (every period, _ in was.receipts { known.receipts.has(period) })
     and every card in was.closed_cards { known.closed_cards.has(card) }
 }
 
