@@ -52,6 +52,7 @@ fn Outcome.note(edit self, period: Period, trouble: Trouble?) {
 pub fn collect(server: Gateway, edit journal: Journal, bills: [Bill], today: time.Date) -> Outcome {
   // Once the server has said that a month is paid or a card is closed, nothing more is sent for it.
   claim before send(_, _, bill, _) { may_charge(bill, old journal.ledger) }
+  claim before send(_, _, bill, _) { has_no_masked_closure(bill.card, old journal.ledger) }
   claim before send(_, _, bill, day) { bills.has(bill) and day == today }
 
   // Unless it gives up, it passes over no bill without a reason.
@@ -111,7 +112,7 @@ pub fn collect(server: Gateway, edit journal: Journal, bills: [Bill], today: tim
     // The ledger has every answer so far, so it can speak for them. This keeps the proof quick.
     prove if not journal.ledger.receipts.has(bill.period)
         and not journal.ledger.closed_cards.has(bill.card) {
-      may_charge(bill, old journal.ledger)
+      may_charge(bill, old journal.ledger) and has_no_masked_closure(bill.card, old journal.ledger)
     }
 
     was_sent = collect_bill(
@@ -238,6 +239,7 @@ fn collect_bill(
   claim if fails Trouble(_) { went_wrong(bill.period) }
   claim before send(_, _, sent, day) { sent == bill and day == today }
   claim before send(_, _, sent, _) { may_charge(sent, old journal.ledger) }
+  claim before send(_, _, sent, _) { has_no_masked_closure(sent.card, old journal.ledger) }
   claim keeps(journal.ledger, old journal.ledger)
   claim if succeeds or fails Trouble(_) { has_every_answer(journal.ledger) }
 
@@ -273,6 +275,7 @@ fn try_bill(
   claim if succeeds { is_looked_up(bill.period) and is_sent_or_held(bill, today) }
   claim if fails Trouble(_) { went_wrong(bill.period) }
   claim before send(_, _, sent, _) { may_charge(sent, old journal.ledger) }
+  claim before send(_, _, sent, _) { has_no_masked_closure(sent.card, old journal.ledger) }
   claim keeps(journal.ledger, old journal.ledger)
   claim if succeeds or fails Trouble(_) { has_every_answer(journal.ledger) }
   claim if succeeds or fails Trouble(_) {

@@ -80,8 +80,14 @@ spec fn may_charge(bill: Bill, at_start: Ledger) -> Bool {
     })
     and every Gateway.charge(_, sent, _) returned charge {
       not rules_out(charge, sent.period, bill)
-        and not (closes_sent_card(charge, at_start) and sent.card == bill.card)
     }
+}
+
+// Whether no charge on this card has been answered with a masked closure.
+spec fn has_no_masked_closure(card: Text, known: Ledger) -> Bool {
+  every Gateway.charge(_, sent, _) returned charge {
+    not (sent.card == card and closes_sent_card(charge, known))
+  }
 }
 
 spec fn rules_out(charge: Charge, period: Period, bill: Bill) -> Bool {
