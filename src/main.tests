@@ -1185,6 +1185,38 @@ test "months whose charges never get an answer don't keep their card from the ne
   })
 }
 
+test "runs that keep giving up on unanswered charges still reach every good bill" {
+  with_book_in_january("{year_of_five("c").replace("2026-01", "2026-10")}\n{zoe}", () => {
+    for i in 0..5 {
+      for month in ["10", "11"] { Peers.charge_errors["a{i}.2026-{month}"] = 503 }
+    }
+
+    var paid = List<Int>()
+    for _ in 0..5 {
+      expect charge_run().exit_code == 1
+      paid.push(Peers.charges.size)
+      wait(24h)
+    }
+
+    // Zoe pays in the second run. Each December waits for two runs of each month before it.
+    expect paid == [0, 1, 1, 1, 6]
+  })
+}
+
+test "an uncertain charge holds its own card, and no other, for as long as its lookup gets a 403" {
+  events = "2027-01-01 bob subscribe basic closed"
+  with_book(events, () => {
+    run_losing(:replies)
+    Peers.lookup_errors["bob.2027-01"] = 403
+    write_file("book", book_text("{events}\n{ann}"))
+    for _ in 0..4 {
+      wait(24h)
+      expect charge_run().exit_code == 1
+      expect history() == ["bob.2027-01.1 closed 900 declined", ann_paid]
+    }
+  })
+}
+
 test "bills that keep getting a 403 don't use up every day's requests" {
   with_book_in_january("{year_of_five("c")}\n{zoe}", () => {
     for i in 0..5 { Peers.lookup_errors["a{i}"] = 403 }
