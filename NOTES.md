@@ -1,17 +1,9 @@
 # Notes
 
 ## Open questions about the spec
-- **Which payment server?** The spec names none, so the program has a small API of its own, which
-  README.md gives. A real provider has to offer a lookup by reference that outlives its keys.
-- **What is a period?** Taken to be a calendar month in UTC, charged once it has ended, since only
-  then are its days known. The first run charges every ended month in the file, however old.
-- **Which retry schedule?** Taken to be 1, 3 and then 7 days after each temporary decline.
-- **How old is an "older" uncertain charge?** Any age: every charge is looked up just before it's
-  sent. Judging a key's age would trust this machine's clock with somebody's money.
-- **What if a month that's been paid is corrected in the file?** Nothing more is charged, and nothing
-  is refunded.
-- **Is the retry schedule for each bill, or for each card?** Taken to be each bill, so twelve unpaid
-  months can mean twelve declines in one run. The alternative is that one decline holds them all.
+- **What if an uncertain charge's lookup always gets a 403?** Rules 3 and 7 then clash, since that
+  charge may have found its card closed. Rule 3 wins: the other bills on that card wait until the
+  lookup works, or they get a new card. The alternative is to risk one more try of a closed card.
 
 ## Rules that must always hold
 1. Nobody pays twice for one month, even after a key has expired, a reply is lost, or a run is killed
@@ -23,9 +15,15 @@
 5. After a temporary decline, that bill is tried again on that card on the schedule, and no sooner.
 6. Every month that's owed ends up with either a receipt or a row in the overdue list.
 7. Bills that keep getting a 403 or no answer to their charge, or that are waiting, never keep another
-   bill from being collected for good.
+   bill from being collected for good. README.md's limits have the exceptions.
 
 ## Other rules
+- The payment server has the program's own API, which README.md gives.
+- A period is a calendar month in UTC, charged once it has ended. The first run charges every ended
+  month in the file, however old.
+- Every charge is looked up just before it's sent, whatever its key's age.
+- A temporary decline is retried after 1, 3 and then 7 days, for each bill on each card.
+- Correcting a paid month in the file charges and refunds nothing.
 - Events may be in any order in the file. One day's events apply in the file's order, and the day is
   priced as the last one leaves it.
 - A line ends with LF, CR LF or CR.
@@ -51,8 +49,8 @@
   bill waits until the charge is found, or is still missing an hour after its latest request.
 - A lookup fails if its `Date` header is more than ten minutes from this machine's clock, so nothing
   is charged or forgotten. The overdue list of such a run still goes by the wrong date.
-- Any successful charge with a month's reference pays that month, whatever its amount. Every run looks
-  up every unpaid month, even one that it can't charge.
+- Any successful charge with a month's reference pays that month, whatever its amount. Unless it gives
+  up, a run looks up every unpaid month, even one that it can't charge.
 - If a lookup lists several successful charges, the first gives the receipt. Standard error names the
   subscriber, the month, and each one's id and amount. The run goes on, and exits with 1. A paid month
   isn't looked up again, so later runs don't repeat it.

@@ -75,6 +75,18 @@ A lookup's answer should have HTTP's usual `Date` header, which keeps a run from
 clock. Without one, a wrong clock still charges nobody twice, but it can charge months that haven't
 ended, move a retry, or give a closed card one more try.
 
+## Limits
+
+- An old backup of the ledger, or a new data folder, isn't noticed.
+- A masked decline whose request the ledger lacks holds no card.
+- Others' charges are only seen while the month is unpaid. Their payment also ends the wait for our
+  own uncertain charge, so a second payment or a closure that isn't in lookups by then is missed.
+- An uncertain charge keeps other bills off its card until a lookup settles it. If the charge never
+  gets an answer, that takes a lookup that works, and runs that are more than an hour apart.
+- If the server limits requests, there have to be enough to look up the uncertain charges and the
+  bills that they hold. The last of the waiting bills may not be looked up, so a payment that's made
+  for one in another way can go unnoticed.
+
 ## What's proved, and what's tested
 
 The proofs are about one run. They start from the events that were read from the file, the ledger as
@@ -98,6 +110,9 @@ it was read, this machine's clock and whatever the server answers.
 - Nothing is sent for a month that's paid or to a card that's closed, whether it was the ledger that
   said so or any answer in this run. Nor is anything sent while another bill's charge on that card is
   uncertain, or if the file lacks a subscriber whose charge is paid or uncertain.
+- If an answer says that a card is closed, names no card in the file, and is for a month's current key,
+  the card that the ledger has as sent with that key is closed too, before anything more is sent. Any
+  decline of that kind is recorded against the card that was sent.
 - A key only changes when the server has declined that very key. The bill then isn't sent to the same
   card before the schedule allows, counting from the day that the decline was heard.
 - An uncertain charge is only sent again unchanged. Unless it's declined or its month is paid, it's
@@ -111,8 +126,8 @@ it was read, this machine's clock and whatever the server answers.
   lookup is only refused over the clock.
 
 **Proved, of what comes out:**
-- The ledger only says that a month is paid or a card is closed if the server did. It never reopens a
-  card or forgets that a month was paid.
+- The ledger only says that a month is paid or a card is closed if the server did, of that card or
+  of a request that was sent to it. It never reopens a card or forgets that a month was paid.
 - Unless the run gave up or a request went wrong, a month is only left unpaid after a lookup.
 - A new receipt has the amount, card, id and date of the server's successful charge for that month.
   The amounts that it lays out add up to that, counting an adjustment if it wasn't the bill's total.
@@ -125,6 +140,9 @@ it was read, this machine's clock and whatever the server answers.
   run the whole program against a server that forgets keys, with lost and late requests, kills, power
   cuts, failed syncs, wrong clocks and overlapping runs.
 - Turning the file's lines into events, which files are refused, and that no month is listed twice.
+- Listing the file's cards, and reading the masked declines in an earlier release's ledger.
+- The order of the bills, and that those which keep failing don't block the rest.
+- Refusing a folder whose ledger is lost, and reporting a second payment.
 - When a run gives up, how often it repeats a request, and its exit code.
 - The spelling of references, keys, JSON fields and the lookup's address.
 - The names and final text of receipts, quotes and the overdue list, including how an amount is written
