@@ -113,8 +113,8 @@ it was read, this machine's clock and whatever the server answers.
 - If an answer says that a card is closed, names no card in the file, and is for a month's current key,
   the card that the ledger has as sent with that key is closed too, before anything more is sent. Any
   decline of that kind is recorded against the card that was sent.
-- A key only changes when the server has declined that very key. The bill then isn't sent to the same
-  card before the schedule allows, counting from the day that the decline was heard.
+- A key only changes when the server has declined that very key. The bill then isn't sent to the card
+  that the decline counts against before the schedule allows, from the day that it was heard.
 - An uncertain charge is only sent again unchanged. Unless it's declined or its month is paid, it's
   only forgotten if the server rejected its only request, or if it's missing from a lookup that began
   an hour after its latest was recorded.
