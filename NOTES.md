@@ -1,21 +1,26 @@
 # Notes
 
 ## Open questions about the spec
-- **What if an uncertain charge's lookup always gets a 403?** Rules 3 and 7 then clash, since that
-  charge may have found its card closed. Rule 3 wins: the other bills on that card wait until the
-  lookup works, or they get a new card. The alternative is to risk one more try of a closed card.
+- **What may other bills take, if the balance changes while a charge that carries it is uncertain?**
+  They only take what's there whether or not that charge was made. So if it carries 21.00 and the
+  correction is then undone, no bill gets a credit of 21.00 until the charge is found.
 
 ## Rules that must always hold
 1. Nobody pays twice for one month, even after a key has expired, a reply is lost, or a run is killed
    or gives up.
-2. A receipt's lines add up to its charge, in whole cents.
+2. A receipt's lines, with the balance, add up to its charge, in whole cents. No charge is for zero or
+   less.
 3. A card that was declined as closed is never tried again, for any month or subscriber, even when the
    server masks it.
 4. I pay for the days that I spent on each plan, and not for days when I was paused or had canceled.
 5. After a temporary decline, that bill is tried again on that card on the schedule, and no sooner.
 6. Every month that's owed ends up with either a receipt or a row in the overdue list.
 7. Bills that keep getting a 403 or no answer to their charge, or that are waiting, never keep another
-   bill from being collected for good. README.md's limits have the exceptions.
+   bill from being collected for good. README.md's limits have the exceptions. Where this clashes
+   with rule 3, as when an uncertain charge's lookup always gets a 403, rule 3 wins.
+8. No cent of a balance is collected or credited twice, or lost, even when a reply is lost, a key
+   expires or a run is killed.
+9. A settled month is never charged again, however it's corrected.
 
 ## Other rules
 - The payment server has the program's own API, which README.md gives.
@@ -23,7 +28,24 @@
   month in the file, however old.
 - Every charge is looked up just before it's sent, whatever its key's age.
 - A temporary decline is retried after 1, 3 and then 7 days, for each bill on each card.
-- Correcting a paid month in the file charges and refunds nothing.
+- A month is settled once it's paid, by card or from credit. Correcting it changes the subscriber's
+  balance, and never its receipt.
+- The balance is what the settled months cost now, less what the server collected for their receipts,
+  less credits, plus refunds. A plan that's on a month's receipt keeps the price shown there.
+- A credit or a refund counts from its date. It has to come after the subscriber's first `subscribe`,
+  which on the same day means further down the file. Its amount has digits on both sides of any point.
+- Unpaid bills take the balance, oldest first, each as much as keeps its total between 0.00 and the
+  largest price, going by all that the run has learned. A change in the total doesn't restart retries.
+- A bill that's waiting or uncertain takes its share too. No other bill takes what an uncertain charge
+  carries, even if that charge's month is no longer a bill, and so has no row in the overdue list.
+- A bill that comes to 0.00 is looked up and then settled from credit, unless its own charge is
+  uncertain. It doesn't count as waiting for a retry or a new card. Until it's settled, it's listed as
+  overdue for 0.00.
+- If someone owes a balance and has no unpaid bill, the month after their latest settled one (with
+  none, their first month) is a bill for that alone, once it has ended. If they get another unpaid
+  bill before it's paid, the balance moves to that one.
+- Unused credit waits. The program never sends a refund.
+- A statement takes no lock, so it works during a run. It counts an uncertain charge as unpaid.
 - Events may be in any order in the file. One day's events apply in the file's order, and the day is
   priced as the last one leaves it.
 - A line ends with LF, CR LF or CR.
@@ -34,7 +56,7 @@
 - A plan can be changed during a pause, a card after a cancellation, and a canceled subscriber can
   subscribe again.
 - Half a cent rounds up, once for the month. A line is within a cent of its exact price.
-- A month that costs nothing has no charge and no receipt.
+- A month that costs nothing has no charge and no receipt, unless it's a bill for a balance.
 - An unpaid month follows the file, so editing a plan's price changes it. To raise a price from a
   date, add a plan and move subscribers to it.
 - A bill goes to the subscriber's card as of today. The retry schedule counts calendar days, for each
@@ -45,18 +67,20 @@
   decline that names another card in the file, of any subscriber or date, counts against that card.
 - The masked declines in an earlier release's ledger count in the same way, going by today's file.
 - One run sends a charge that gets no clear answer up to three times.
-- An uncertain charge is only sent again unchanged. If its amount or card has changed in the file, the
+- An uncertain charge is only sent again unchanged. If its amount, share or card has changed, the
   bill waits until the charge is found, or is still missing an hour after its latest request.
 - A lookup fails if its `Date` header is more than ten minutes from this machine's clock, so nothing
   is charged or forgotten. The overdue list of such a run still goes by the wrong date.
-- Any successful charge with a month's reference pays that month, whatever its amount. Unless it gives
-  up, a run looks up every unpaid month, even one that it can't charge.
-- If a lookup lists several successful charges, the first gives the receipt. Standard error names the
-  subscriber, the month, and each one's id and amount. The run goes on, and exits with 1. A paid month
-  isn't looked up again, so later runs don't repeat it.
+- Any successful charge with a month's reference pays that month, whatever its amount, and any
+  difference goes to the balance. Unless it gives up, a run looks up every unpaid bill, even one that
+  it can't charge.
+- If a lookup lists several successful charges, the first gives the receipt, and only it counts
+  toward the balance. Standard error names the subscriber, the month, and each one's id and amount. The
+  run goes on, and exits with 1. A paid month isn't looked up again, so later runs don't repeat it.
 - A rejected charge is tried again by every run.
 - A run takes uncertain charges first, then the other bills, and last those that are waiting for a
-  retry or a new card. Within each of those, the oldest month goes first.
+  retry or a new card. Within each of those, the oldest month goes first. After them come any bills
+  that arose, or fell to 0.00, through what the run learned.
 - A bill has a setback when its lookup fails outside an outage, or its charge is rejected or turns out
   never to have been made. After two, it goes behind all but the waiting bills, and the one with the
   latest setback goes last. Its uncertain charge is still looked up first.
