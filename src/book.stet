@@ -2,7 +2,7 @@
 part book/meaning, book/proofs
 
 import time
-import ./pricing { Invoice, Plan }
+import ./pricing { Cents, Invoice, Plan }
 
 // It names a file, so it has to fit in one name, and has no capitals, which some disks confuse with
 // small letters.
@@ -29,6 +29,18 @@ type Action =
   | pause
   | resume
   | cancel
+  | transfer(TransferKind, Cents)
+
+// A credit is a payment that was made another way, or a write-off. A refund is money that was
+// returned by hand.
+pub type TransferKind = credit | refund
+
+pub data Transfer { date: time.Date, kind: TransferKind, cents: Cents }
+
+// What the subscriber has paid by it.
+pub fn Transfer.paid(self) -> Int {
+  if @kind is :credit { @cents } else { -@cents }
+}
 
 data Event { line_number: Int, date: time.Date, subscriber: SubscriberName, action: Action }
 
@@ -38,7 +50,11 @@ type Status = active | paused | canceled
 data Standing { since: time.Date, status: Status, plan: Plan, card: Card }
 
 // `events` are the file's, in order of date. One day's are in the file's order.
-pub type Book { histories: Map<SubscriberName, List<Standing>>, events: ProofOnly<List<Event>> }
+pub type Book {
+  histories: Map<SubscriberName, List<Standing>>,
+  transfers: Map<SubscriberName, List<Transfer>>,
+  events: ProofOnly<List<Event>>,
+}
   claim every _, history in @histories { not history.is_empty() and is_in_order(history) }
   claim every subscriber, _ in @histories {
     any event in @events { event.subscriber == subscriber }
@@ -52,12 +68,13 @@ pub data InvalidLine { line_number: Int, problem: Problem }
 pub table Problem    | message: Str {
   bad_plan           | "expected `plan NAME PRICE`"
   bad_price          | "expected a price such as 12.50, from 0 to 9999999999999.99"
+  bad_amount         | "expected an amount such as 12.50, from 0.01 to 9999999999999.99"
   repeated_plan      | "there's already a plan with this name"
   unknown_plan       | "there's no plan with this name"
   bad_date           | "expected `plan` or a date such as 2027-01-31"
   bad_subscriber     | "a subscriber's name is up to 200 of a-z, 0-9 and _-.@+, and starts with a-z or 0-9"
   bad_card           | "a card is made of letters, digits, _ and -"
-  bad_event          | "expected subscribe PLAN CARD, upgrade PLAN, downgrade PLAN, card CARD, pause, resume or cancel"
+  bad_event          | "expected subscribe PLAN CARD, upgrade PLAN, downgrade PLAN, card CARD, pause, resume, cancel, credit AMOUNT or refund AMOUNT"
   not_subscribed     | "this subscriber has no subscription on that date"
   already_subscribed | "this subscriber already has a subscription on that date"
   already_paused     | "this subscription is already paused on that date"
@@ -143,7 +160,17 @@ fn replay(events: [Event]) -> Book {
     history.push(standing)
   }
 
-  Book { histories, events: proof_only(events) }
+  Book { histories, transfers: list_transfers(events), events: proof_only(events) }
+}
+
+fn list_transfers(events: [Event]) -> Map<SubscriberName, List<Transfer>> {
+  var transfers = Map<SubscriberName, List<Transfer>>()
+  for event in events {
+    :transfer(kind, cents) = event.action else continue
+    transfers.get_or_insert(event.subscriber, []).push(Transfer { date: event.date, kind, cents })
+  }
+
+  transfers
 }
 
 fn words_of(line: Str) -> List<Str> { line.cut('#').0.words().list() }
@@ -167,6 +194,8 @@ fn parse_event(line_number: Int, words: [Str], plans: Map<Text, Plan>) -> Event 
     ["pause"] => :pause
     ["resume"] => :resume
     ["cancel"] => :cancel
+    ["credit", amount] => :transfer(:credit, parse_transfer_amount(amount))
+    ["refund", amount] => :transfer(:refund, parse_transfer_amount(amount))
     else => fail Problem.bad_event
   }
 
@@ -178,6 +207,12 @@ fn find_plan(plans: Map<Text, Plan>, name: Str) -> Plan {
 }
 
 fn parse_card(word: Str) -> Card { Card.of(word) else fail Problem.bad_card }
+
+fn parse_transfer_amount(word: Str) -> Cents {
+  cents = pricing.parse_plain_amount(word) else fail Problem.bad_amount
+  if cents == 0 { fail Problem.bad_amount }
+  cents
+}
 
 fn standing_after(before: Standing?, event: Event) -> Standing {
   since = event.date
@@ -191,6 +226,7 @@ fn standing_after(before: Standing?, event: Event) -> Standing {
     (:subscribe(_, _), _) => fail Problem.already_subscribed
     // Someone who has canceled may still need a new card, to pay what they owe.
     (:change_card(card), _) => Standing { ..was, since, card }
+    (:transfer(_, _), _) => Standing { ..was, since }
     (_, :canceled) => fail Problem.not_subscribed
     (:change_plan(plan), _) => Standing { ..was, since, plan }
     (:pause, :active) => Standing { ..was, since, status: :paused }
@@ -237,6 +273,12 @@ pub fn Book.cards(self) -> Set<Text> {
   }
 
   cards
+}
+
+// The credits and refunds that count today, by date and then in the file's order.
+pub fn Book.transfers_of(self, subscriber: SubscriberName, today: time.Date) -> List<Transfer> {
+  transfers = @transfers.get(subscriber) else return []
+  transfers.filter(transfer => transfer.date <= today)
 }
 
 // Returns a bill for each month that ended before today and costs something, oldest first and then

@@ -68,6 +68,40 @@ expect refusal("2026-11-05 ann pause\n2026-11-06 ann pause") == :already_paused
 expect refusal("2026-11-05 ann resume") == :not_paused
 expect refusal("2026-11-20 ann subscribe pro c1") is none
 
+test "a credit or a refund is allowed from the first subscription on, even after canceling" {
+  event = "ann {each("credit", "refund")}"
+  expect refusal("{each("2026-11-01", "2026-11-20", "2099-01-01")} {event} 1") is none
+  expect refusal("2026-10-31 {event} 1") == :not_subscribed
+  expect refusal("2026-11-05 {event.replace("ann", "bob")} 1") == :not_subscribed
+}
+
+test "the amount of a credit or a refund is plain digits, from 0.01 to the largest price" {
+  event = "2026-11-05 ann {each("credit", "refund")}"
+  for amount in ["0.01", "0.5", "12", "012.50", "9999999999999.99"] {
+    expect refusal("{event} {amount}") is none
+  }
+
+  for amount in "0 0.00 -1 +1 1e3 1.e3 .5 5. 1.500 1.005 1,000 1.2.3 10000000000000".words() {
+    expect refusal("{event} {amount}") == :bad_amount
+  }
+
+  expect refusal(event) == :bad_event and refusal("{event} 1 2") == :bad_event
+}
+
+test "credits and refunds count from their dates, in order, and change no month's price" {
+  events = """
+    2026-11-01 ann subscribe basic c1
+    2026-11-11 ann pause
+    2027-01-05 ann refund 20
+    2027-01-05 ann credit 0.5
+    2026-11-15 ann credit 3
+    """
+  paid_by = parse(plans + events)
+  expect paid_by.transfers_of("ann", day("2027-01-04")).map(one => one.paid()) == [300]
+  expect paid_by.transfers_of("ann", day("2027-01-05")).map(one => one.paid()) == [300, -2000, 50]
+  expect billed(events, "2027-03-01") == "2026-11 ann 300 c1"
+}
+
 table LineEnd | text: Str {
   lf          | "\n"
   cr_lf       | "\r\n"

@@ -41,7 +41,7 @@ spec fn is_active_on(events: [Event], subscriber: SubscriberName, date: time.Dat
   match event.action {
     :subscribe(_, _) | :resume => true
     :pause | :cancel => false
-    :change_plan(_) | :change_card(_) => earlier
+    :change_plan(_) | :change_card(_) | :transfer(_, _) => earlier
   }
 }
 
