@@ -265,6 +265,8 @@ pub fn Book.has_subscriber(self, name: Str) -> Bool {
   @histories.has(name)
 }
 
+pub fn Book.subscribers(self) -> List<SubscriberName> { @histories.keys() }
+
 // Every card that the file names, whoever's it is and whatever its date.
 pub fn Book.cards(self) -> Set<Text> {
   var cards = Set<Text>()
@@ -354,9 +356,22 @@ fn Book.invoice(self, period: Period) -> Invoice {
   require @histories.has(period.subscriber)
   claim result.is_for(@days_of(period))
 
+  pricing.price(@billed_plans(period))
+}
+
+// What a settled month costs by the file's events. The plans on its receipt keep their prices.
+pub fn Book.settled_cost(self, period: Period, receipted: Invoice) -> Cents {
+  require @histories.has(period.subscriber)
+
+  days = @billed_plans(period).map(day => day.map(plan => receipted.as_shown(plan)))
+  pricing.price(days).cents
+}
+
+fn Book.billed_plans(self, period: Period) -> List<Plan?> {
+  require @histories.has(period.subscriber)
+  claim result == @days_of(period)
+
   history = @histories[period.subscriber]
   (first, last) = (period.month.first_day(), period.month.last_day())
-  days = List.filled_by(last.day, at => billed_plan(history, first.with_day(at + 1)))
-  prove days == @days_of(period)
-  pricing.price(days)
+  List.filled_by(last.day, at => billed_plan(history, first.with_day(at + 1)))
 }

@@ -20,6 +20,11 @@ pub fn open(path: Path, cards_in_file: Set<Text>) -> Journal {
   Journal { log, ledger: replayed }
 }
 
+// Returns the ledger that `open` would, without writing anything or keeping a run out.
+pub fn read(path: Path, cards_in_file: Set<Text>) -> Ledger {
+  replay(io.read(path), cards_in_file).0
+}
+
 // An entry whose sync failed may still read back. No later sync saves it, and a power cut can lose
 // what's added after it too. Only a new copy of the file is safe from that.
 fn replace_with_copy(path: Path) {

@@ -1,5 +1,6 @@
 // chargerun quote FILE
 // chargerun run FILE --data FOLDER
+// chargerun statement FILE --data FOLDER
 //
 // Works out prorated subscription charges, and collects each once from the payment server at
 // PAY_URL. README.md describes the file and the server.
@@ -15,6 +16,7 @@ import ./ledger { Ledger, Receipt }
 import ./messages { print_error }
 import ./overdue
 import ./reports
+import ./statement
 
 // The only requests are lookups and the charges of `collector.send`.
 claim never uses network except [Gateway.look_up, collector.send]
@@ -32,7 +34,7 @@ claim never uses collector.send except [collector.collect]
 claim never uses collector.collect except [run]
 
 // The ledger only changes by an entry that's in its file.
-claim never uses Ledger.apply except [journal.open, Journal.record]
+claim never uses Ledger.apply except [journal.open, journal.read, Journal.record]
 
 // These two have claims that say when each kind of entry may be recorded.
 claim never uses Journal.record except [collector.settle, collector.try_bill]
@@ -42,6 +44,7 @@ type Command =
   | quote(file: cli.File, QuoteOptions)  // print what each ended month costs, and charge nothing
   // collect what's due from the server at PAY_URL, with PAY_TOKEN
   | run(file: cli.File, RunOptions)
+  | statement(file: cli.File, StatementOptions)  // print what each subscriber owes
 
 data QuoteOptions {
   month: time.YearMonth?,  // only this month, such as 2027-01
@@ -52,7 +55,12 @@ data RunOptions {
   folder: cli.File,
 }
 
+data StatementOptions {
+  folder: cli.File,  // where runs keep the ledger
+}
+
 Command is cli.Cli
+StatementOptions is cli.Cli { folder as "--data FOLDER" }
 RunOptions is cli.Cli { folder as "--data FOLDER" }
 QuoteOptions is cli.Cli
 
@@ -76,11 +84,36 @@ fn quote(file: cli.File, options: QuoteOptions) -> u8 {
   today = read_today()
   bills =
     read_book(file).bills(today, period => options.month is none or options.month == period.month)
-  io.write_stdout(bills.map(bill => reports.quote(bill)).join("\n")) catch e {
-    fail Failure.cannot_write("the output is incomplete: {e}")
-  }
-
+  print(bills.map(bill => reports.quote(bill)).join("\n"))
   0
+}
+
+fn print(text: Str) {
+  io.write_stdout(text) catch e { fail Failure.cannot_write("the output is incomplete: {e}") }
+}
+
+fn print_statement(file: cli.File, options: StatementOptions) -> u8 {
+  claim never uses network
+  claim never uses files except [files.read]
+
+  subscriptions = read_book(file)
+  known = read_ledger(options.folder.path(), subscriptions)
+  require_same_subscribers(file, subscriptions, known)
+  print(statement.of_everyone(subscriptions, known, read_today()))
+  0
+}
+
+fn read_ledger(folder: Path, subscriptions: Book) -> Ledger {
+  journal.read("{folder}/ledger.jsonl", subscriptions.cards()) catch e {
+    fail Failure.cannot_start(match e {
+      io.Error(problem) => "{problem}"
+      journal.Damaged(at) => damage_message(at)
+    })
+  }
+}
+
+fn damage_message(at: journal.Damaged) -> Text {
+  "ledger.jsonl is damaged at line {at.line_number}: {at.reason}"
 }
 
 // The ledger is looked for last, since a first run that's going on now makes it before its results.
@@ -102,7 +135,7 @@ fn open_journal(folder: Path, subscriptions: Book) -> Journal {
     fail Failure.cannot_start(match e {
       io.Error { reason: :busy, .. } => "another run is using this data folder"
       io.Error(problem) => "{problem}"
-      journal.Damaged(at) => "ledger.jsonl is damaged at line {at.line_number}: {at.reason}"
+      journal.Damaged(at) => damage_message(at)
     })
   }
 }
@@ -244,6 +277,7 @@ fn main() -> u8 {
   match command {
     :quote(file, options) => quote(file, options)
     :run(file, options) => run(file, options.folder.path())
+    :statement(file, options) => print_statement(file, options)
   } catch failure {
     match failure {
       :cannot_start(message) => report_error(2, message)

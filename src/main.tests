@@ -1252,6 +1252,148 @@ test "uncertain charges come first, and waiting bills are looked up last" {
   })
 }
 
+// ## Statements
+
+fn statement_of(options: Str = "") -> CommandResult {
+  run_command("statement book --data data {options}".trim())
+}
+
+// The rows of the statement for everyone.
+fn owed() -> List<Text> {
+  printed = statement_of()
+  expect printed.exit_code == 0 and printed.stdout.lines()[0] == "subscriber,owed"
+  printed.stdout.lines()[1..].map(line => copy line)
+}
+
+// A whole month's entries, as the release before balances wrote them.
+const old_bill = `"period":{"subscriber":"NAME","month":"MONTH"},"invoice":{"lines":[{"plan":`
+  + `{"name":"PLAN","monthly_cents":CENTS},"first_day":1,"last_day":DAYS,"cents":CENTS}],`
+  + `"cents":CENTS}`
+
+const old_sending = `{"sending":{"bill":{BILL,"card":"CARD"},"sent_at":"2027-01-01T20:43:04Z"}}`
+
+const old_payment = `{"paid":{BILL,"adjustment":0,"payment":{"charge_id":"ID","card":"CARD",`
+  + `"date":"2027-01-01","cents":CENTS}}}`
+
+const old_closure = `{"card_closed":"CARD"}`
+  + "\n"
+  + `{"declined":{"period":{"subscriber":"NAME","month":"MONTH"},"card":"CARD",`
+  + `"date":"2027-01-01","reason":"card_closed","named_card":"CARD"}}`
+
+fn ledger_before_balances() -> Text {
+  charges: [(Str, Str, Str, Str)] = [
+    ("ann", "2026-10", "pro", "card_ann"),
+    ("bob", "2026-10", "basic", "card_bob"),
+    ("ann", "2026-11", "pro", "card_ann"),
+    ("bob", "2026-11", "basic", "card_bob"),
+    ("cy", "2026-11", "basic", "closed_cy"),
+    ("ann", "2026-12", "pro", "card_ann"),
+    ("dee", "2026-12", "basic", "card_dee"),
+  ]
+
+  var text = ""
+  for at, (name, month, plan, card) in charges {
+    outcome = if card == "closed_cy" { old_closure } else { old_payment }
+    text += "{old_sending}\n{outcome}\n"
+      .replace("BILL", old_bill)
+      .replace("NAME", name)
+      .replace("MONTH", month)
+      .replace("DAYS", if month == "2026-11" { "30" } else { "31" })
+      .replace("PLAN", plan)
+      .replace("CENTS", if plan == "pro" { "3000" } else { "900" })
+      .replace("CARD", card)
+      .replace("ID", "ch_{at + 1}")
+  }
+
+  text
+}
+
+const corrected_book = """
+  plan basic 12.00  # it was 9.00 when the receipts were written
+  plan pro 30.00
+  2026-10-01 ann subscribe pro card_ann
+  2026-11-10 ann cancel
+  2027-01-05 ann refund 20
+  2027-01-05 ann credit 0.5
+  2026-10-01 bob subscribe basic card_bob
+  2026-11-11 bob upgrade pro
+  2026-12-16 bob cancel
+  2026-11-01 bob credit 5.00
+  2026-11-01 cy subscribe basic closed_cy
+  2027-01-01 cy cancel
+  2099-01-01 cy credit 10.00
+  2026-12-01 dee subscribe basic card_dee
+  2027-01-01 dee cancel
+  """
+
+fn with_corrected_book(scene: fn()) {
+  with_book_in_january("", () => {
+    write_file("book", corrected_book)
+    write_file("data/ledger.jsonl", ledger_before_balances())
+    scene()
+  })
+}
+
+test "a statement counts corrections, credits, refunds and unpaid months" {
+  with_corrected_book(() => {
+    expect statement_of()
+      == CommandResult { stdout: "subscriber,owed\nann,-31.50\nbob,23.52\ncy,24.00\n" }
+  })
+}
+
+test "a statement needs no server and writes nothing, even if the ledger's last line is torn" {
+  with_corrected_book(() => {
+    write_file("data/ledger.jsonl", ledger_before_balances() + `{"paid":{"per`)
+    (before, since) = (whole_disk(), checkpoint())
+    expect run_command("PAY_URL=nowhere statement book --data data").stdout.contains("bob,23.52")
+    expect since.outgoing_calls("").is_empty() and whole_disk() == before
+  })
+}
+
+fn expect_statement_refused(problem: Str, options: Str = "") {
+  before = whole_disk()
+  printed = statement_of(options)
+  expect printed.exit_code == 2 and printed.stdout.is_empty() and printed.stderr.contains(problem)
+  expect whole_disk() == before
+}
+
+test "a statement is refused without a ledger, or with a file or ledger that a run would refuse" {
+  with_book_in_january(ann, () => {
+    expect_statement_refused("no such file or folder")
+    write_file("data/ledger.jsonl", "oops\noops\n")
+    expect_statement_refused("ledger.jsonl is damaged at line 1")
+    write_file("data/ledger.jsonl", ledger_before_balances())
+    expect_statement_refused("bob is in the ledger but not in book")
+
+    write_file("data/ledger.jsonl", "")
+    events = "2026-12-01 ann subscribe basic card_ann\n2027-01-04 ann credit 9"
+    write_file("book", "plan basic 9.00\n{events}\n2027-01-05 ann refund 1e3\n")
+    expect_statement_refused("line 4")
+  })
+}
+
+test "a statement is exact, however much the amounts add up to" {
+  with_book(ann + "\n2027-02-01 ann credit 9999999999999.99".repeat(10_000), () => {
+    write_file("data/ledger.jsonl", "")
+    expect owed() == ["ann,-99999999999999891.00"]
+  })
+}
+
+test "statements during a run neither stop it nor show part of a payment" {
+  with_book("2027-01-01 ann subscribe basic c1", () => {
+    write_file("data/ledger.jsonl", "")
+    set_peer("bank", :slow(1s))
+    (run, seen) = tasks.all(
+      () => charge_run(),
+      () => List.filled_by(20, _ => {
+        wait(300ms)
+        owed().join("")
+      }),
+    )
+    expect run.exit_code == 0 and Set.of(seen).keys() == ["ann,18.00", "ann,9.00", ""]
+  })
+}
+
 // ## Faults
 //
 // The fake server checks at every charge that nobody pays twice, no closed card is tried again and

@@ -19,6 +19,15 @@ pub spec fn monthly_cents(day: Plan?) -> Int {
   if day is some(plan) { plan.monthly_cents } else { 0 }
 }
 
+// Returns the plan at the price that this invoice shows for it, or as it is if it isn't shown.
+pub fn Invoice.as_shown(self, plan: Plan) -> Plan {
+  if @lines.first_where(line => line.plan.name == plan.name) is some(line) {
+    line.plan
+  } else {
+    plan
+  }
+}
+
 // Whether this is the right invoice for a month with these days.
 pub spec fn Invoice.is_for(self, days: [Plan?]) -> Bool {
   // The charge is the exact price to the nearest cent, with a half rounded up.
@@ -101,7 +110,10 @@ pub proof fn whole_month_costs_the_plan(days: [Plan?], plan: Plan) {
 }
 
 // Returns an amount as people write it, such as 12.50.
-pub fn amount_text(cents: Int) -> Text { Amount.units(cents).text() }
+pub fn amount_text(cents: i128) -> Text {
+  sign = if cents < 0 { "-" } else { "" }
+  "{sign}{(cents / 100).abs()}.{Int(cents % 100).abs().zero_pad(2)}"
+}
 
 type Amount = Decimal(2)
 

@@ -54,4 +54,5 @@ test "amounts are whole cents" {
   expect parse_amount("12.5") == 1250 and parse_amount("12") == 1200 and parse_amount("0") == 0
   expect parse_amount(each("", "-1", "0.001", "1,000", "$5", "10000000000000")) is none
   expect amount_text(5) == "0.05" and amount_text(-1250) == "-12.50"
+  expect amount_text(0) == "0.00" and amount_text(-5) == "-0.05"
 }
