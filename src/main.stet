@@ -8,7 +8,7 @@ import cli
 import clock
 import io
 import time
-import ./book { Bill, Book, Period }
+import ./book { Bill, Book, Period, SubscriberName }
 import ./collector { Outcome }
 import ./gateway { Gateway }
 import ./journal { Journal }
@@ -56,11 +56,12 @@ data RunOptions {
 }
 
 data StatementOptions {
-  folder: cli.File,  // where runs keep the ledger
+  folder: cli.File,   // where runs keep the ledger
+  subscriber: Text?,  // list this subscriber's months, credits and refunds
 }
 
 Command is cli.Cli
-StatementOptions is cli.Cli { folder as "--data FOLDER" }
+StatementOptions is cli.Cli { folder as "--data FOLDER", subscriber as "--subscriber NAME" }
 RunOptions is cli.Cli { folder as "--data FOLDER" }
 QuoteOptions is cli.Cli
 
@@ -99,8 +100,23 @@ fn print_statement(file: cli.File, options: StatementOptions) -> u8 {
   subscriptions = read_book(file)
   known = read_ledger(options.folder.path(), subscriptions)
   require_same_subscribers(file, subscriptions, known)
-  print(statement.of_everyone(subscriptions, known, read_today()))
+  today = read_today()
+  print(match options.subscriber {
+    none => statement.of_everyone(subscriptions, known, today)
+    some(name) => statement.of_subscriber(
+      subscriptions,
+      known,
+      find_subscriber(file, subscriptions, name),
+      today,
+    )
+  })
+
   0
+}
+
+fn find_subscriber(file: cli.File, subscriptions: Book, name: Str) -> SubscriberName {
+  if SubscriberName.of(name) is some(found) and subscriptions.has_subscriber(found) { return found }
+  fail Failure.cannot_start("{name} isn't a subscriber in {file.text()}")
 }
 
 fn read_ledger(folder: Path, subscriptions: Book) -> Ledger {

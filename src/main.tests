@@ -1341,6 +1341,52 @@ test "a statement counts corrections, credits, refunds and unpaid months" {
   })
 }
 
+test "one subscriber's statement has a row for each month, credit and refund" {
+  of_ann = """
+    date,item,cost,paid,owed
+    2026-10,settled,30.00,30.00,0.00
+    2026-11,settled,9.00,30.00,-21.00
+    2026-12,settled,0.00,30.00,-51.00
+    2027-01-05,refund,0.00,-20.00,-31.00
+    2027-01-05,credit,0.00,0.50,-31.50
+
+    """
+  of_bob = """
+    date,item,cost,paid,owed
+    2026-10,settled,9.00,9.00,0.00
+    2026-11,settled,23.00,9.00,14.00
+    2026-11-01,credit,0.00,5.00,9.00
+    2026-12,unpaid,14.52,0.00,23.52
+
+    """
+  with_corrected_book(() => {
+    expect statement_of("--subscriber ann") == CommandResult { stdout: of_ann }
+    expect statement_of("--subscriber bob") == CommandResult { stdout: of_bob }
+    expect_statement_refused("isn't a subscriber in book", "--subscriber {each("eve", "Ann")}")
+  })
+}
+
+test "a credit has its place in a month that has no row, and a future subscriber has no rows" {
+  events = """
+    2026-10-01 ann subscribe basic c1
+    2026-11-01 ann pause
+    2026-11-30 ann credit 1
+    2026-12-01 ann resume
+    2027-02-01 bob subscribe basic c2
+    """
+  with_book_in_january(events, () => {
+    write_file("data/ledger.jsonl", "")
+    expect statement_of("--subscriber ann").stdout.lines()[1..] == [
+      "2026-10,unpaid,9.00,0.00,9.00",
+      "2026-11-30,credit,0.00,1.00,8.00",
+      "2026-12,unpaid,9.00,0.00,17.00",
+    ]
+
+    expect statement_of("--subscriber bob")
+      == CommandResult { stdout: "date,item,cost,paid,owed\n" }
+  })
+}
+
 test "a statement needs no server and writes nothing, even if the ledger's last line is torn" {
   with_corrected_book(() => {
     write_file("data/ledger.jsonl", ledger_before_balances() + `{"paid":{"per`)
@@ -1376,6 +1422,7 @@ test "a statement is exact, however much the amounts add up to" {
   with_book(ann + "\n2027-02-01 ann credit 9999999999999.99".repeat(10_000), () => {
     write_file("data/ledger.jsonl", "")
     expect owed() == ["ann,-99999999999999891.00"]
+    expect statement_of("--subscriber ann").stdout.ends_with(",-99999999999999891.00\n")
   })
 }
 
