@@ -22,5 +22,5 @@ pub fn balances(subscriptions: Book, known: Ledger, today: time.Date) -> Map<Sub
 
 // What a settled month costs now, less what the server collected for it.
 fn shortfall(subscriptions: Book, receipt: Receipt) -> Int {
-  subscriptions.settled_cost(receipt.period, receipt.invoice) - receipt.payment.cents
+  subscriptions.settled_cost(receipt.period, receipt.invoice) - receipt.settlement.collected()
 }

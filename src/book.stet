@@ -2,7 +2,7 @@
 part book/meaning, book/proofs
 
 import time
-import ./pricing { Cents, Invoice, Plan }
+import ./pricing { Cents, Invoice, Plan, Share }
 
 // It names a file, so it has to fit in one name, and has no capitals, which some disks confuse with
 // small letters.
@@ -254,8 +254,12 @@ fn billed_plan(history: [Standing], date: time.Date) -> Plan? {
 // One subscriber's month, which is paid at most once.
 pub data Period { subscriber: SubscriberName, month: time.YearMonth }
 
-// What the file says to charge for a period, and the card to charge today.
-pub data Bill { period: Period, invoice: Invoice, card: Card }
+// What the file says that a period costs, the card to charge today, and the bill's share of the
+// subscriber's balance.
+pub data Bill { period: Period, invoice: Invoice, card: Card, share: Share = 0 }
+  where 0 <= invoice.cents + share <= 999_999_999_999_999
+
+pub fn Bill.total(self) -> Cents { @invoice.cents + @share }
 
 pub fn Book.has_subscriber(self, name: Str) -> Bool {
   claim if result {

@@ -213,8 +213,7 @@ fn settle(server: Gateway, edit journal: Journal, attempt: Attempt, edit saw_sec
               and charge.key != gateway.idempotency_key(asked, saved.ledger.try_number(asked))
           }
       }
-      :paid(receipt) =>
-        receipt.period == attempt.bill.period and receipt.invoice == attempt.bill.invoice
+      :paid(receipt) => receipt.is_for(attempt.bill) and receipt.settlement is :by_card(_)
       :sending(_) | :lookup_failed(_) => false
       :declined(_) | :card_closed(_) => true
     }
@@ -307,7 +306,7 @@ fn try_bill(
           and (not was.uncertain.has(withdrawn)
             or was.try_number(withdrawn) < saved.ledger.try_number(withdrawn))
       }
-      :paid(receipt) => receipt.period == bill.period and receipt.invoice == bill.invoice
+      :paid(receipt) => receipt.is_for(bill)
       :lookup_failed(period) => period == bill.period
       :declined(_) | :card_closed(_) => true
     }
@@ -475,7 +474,7 @@ fn close_card(edit journal: Journal, card: Text) {
 fn record_payment(edit journal: Journal, bill: Bill, paid: Charge) {
   date = time.date(paid.created)
   payment = Payment { charge_id: paid.id, card: paid.card, date, cents: paid.cents }
-  journal.record(:paid(Receipt(bill, payment)))
+  journal.record(:paid(Receipt(bill, :by_card(payment))))
   announce(bill.period, "paid {amount_text(paid.cents)}")
 }
 

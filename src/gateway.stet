@@ -166,7 +166,7 @@ pub fn Gateway.charge(self, bill: Bill, try_number: Int) -> Charge {
         json.spells(text, sent)
           and sent.reference == reference(bill.period)
           and sent.card == bill.card
-          and sent.cents == bill.invoice.cents
+          and sent.cents == bill.invoice.cents + bill.share
       }
   }
 
@@ -195,11 +195,7 @@ pub fn Gateway.charge(self, bill: Bill, try_number: Int) -> Charge {
   }
 
   key = idempotency_key(bill.period, try_number)
-  asked = NewCharge {
-    reference: reference(bill.period),
-    card: bill.card,
-    cents: bill.invoice.cents,
-  }
+  asked = NewCharge { reference: reference(bill.period), card: bill.card, cents: bill.total() }
 
   body = json.encode(asked)
   headers: [(Str, Str)] = [("idempotency-key", key)]

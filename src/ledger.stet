@@ -3,7 +3,7 @@
 import json { Json }
 import time
 import ./book { Bill, Card, Period }
-import ./pricing { Cents, Invoice }
+import ./pricing { Cents, Invoice, Share }
 
 // The days to wait after the first, second and third decline of a bill on one card. After the
 // fourth, the bill waits for another card.
@@ -26,24 +26,55 @@ pub data Decline {
 // What the server says that it collected.
 pub data Payment { charge_id: Text, card: Text, date: time.Date, cents: Cents }
 
+// How a month was paid.
+pub type Settlement = by_card(Payment) | from_credit(time.Date)
+
 // `adjustment` is 0 unless the server turns out to have collected another amount than the bill's,
 // as when the file was corrected and the ledger was lost.
 pub type Receipt {
   pub readonly period: Period,
   pub readonly invoice: Invoice,
+  pub readonly share: Share,
   pub readonly adjustment: Int,
-  pub readonly payment: Payment,
+  pub readonly settlement: Settlement,
 }
+  claim @invoice.lines.sum(line => line.cents) + @share + @adjustment
+    == if @settlement is :by_card(payment) { payment.cents } else { 0 }
+
+pub Receipt is Json {
+  version = 2
+
+  fn upgrade(take old: ReceiptV1) -> Receipt {
+    Receipt {
+      period: old.period,
+      invoice: old.invoice,
+      share: 0,
+      adjustment: old.adjustment,
+      settlement: :by_card(old.payment),
+    }
+  }
+}
+
+// A receipt from before there were balances.
+type ReceiptV1 { period: Period, invoice: Invoice, adjustment: Int, payment: Payment }
   claim @invoice.lines.sum(line => line.cents) + @adjustment == @payment.cents
 
-pub Receipt is Json
+pub ReceiptV1 is Json
 
-pub fn Receipt.new(bill: Bill, payment: Payment) -> Receipt {
-  claim result.period == bill.period and result.invoice == bill.invoice
-  claim result.payment == payment
+pub fn Receipt.new(bill: Bill, settlement: Settlement) -> Receipt {
+  claim result.is_for(bill) and result.settlement == settlement
 
-  adjustment = payment.cents - bill.invoice.cents
-  Receipt { period: bill.period, invoice: bill.invoice, adjustment, payment }
+  adjustment = settlement.collected() - bill.total()
+  Receipt { period: bill.period, invoice: bill.invoice, share: bill.share, adjustment, settlement }
+}
+
+pub spec fn Receipt.is_for(self, bill: Bill) -> Bool {
+  @period == bill.period and @invoice == bill.invoice and @share == bill.share
+}
+
+// What the server collected.
+pub fn Settlement.collected(self) -> Cents {
+  if self is :by_card(payment) { payment.cents } else { 0 }
 }
 
 pub type Entry =
@@ -224,6 +255,7 @@ pub fn Ledger.upgraded(self, take entry: Entry) -> List<Entry> {
 // A reason not to send a bill.
 pub type Hold =
   | paid
+  | covered  // It comes to 0.00, so it's settled from credit.
   | card_closed
   | bill_changed   // A charge for another amount or card is still uncertain.
   | card_in_doubt  // Another bill's charge is uncertain, and may be finding this card closed.
@@ -233,10 +265,15 @@ pub type Hold =
 // Returns why this bill can't be sent today, or none if it can.
 pub fn Ledger.hold(self, bill: Bill, today: time.Date) -> Hold? {
   claim (result == :paid) == @receipts.has(bill.period)
+  claim (result == :covered)
+    == (bill.invoice.cents + bill.share == 0
+      and not @receipts.has(bill.period)
+      and not @uncertain.has(bill.period))
 
   // These are the only reasons to hold a bill, so one that's due is never kept back.
   claim (result is none)
     == (not @receipts.has(bill.period)
+      and bill.invoice.cents + bill.share > 0
       and not @closed_cards.has(bill.card)
       and is_due(@declines_of(bill.period).filter(decline => decline.card == bill.card), today)
       and every period, attempt in @uncertain {
@@ -244,6 +281,10 @@ pub fn Ledger.hold(self, bill: Bill, today: time.Date) -> Hold? {
       })
 
   if @receipts.has(bill.period) { return :paid }
+  if bill.total() == 0 {
+    return if @uncertain.has(bill.period) { :bill_changed } else { :covered }
+  }
+
   if @uncertain.get(bill.period) is some(attempt) and attempt.bill != bill { return :bill_changed }
   if @decline_hold(bill, today) is some(hold) { return hold }
 
@@ -256,6 +297,7 @@ pub fn Ledger.hold(self, bill: Bill, today: time.Date) -> Hold? {
 
 // Returns why this bill is waiting for a retry or a new card, or none if it isn't.
 pub fn Ledger.decline_hold(self, bill: Bill, today: time.Date) -> Hold? {
+  if bill.total() == 0 { return none }
   if @closed_cards.has(bill.card) { return :card_closed }
   declines = try @declines.get(bill.period)
   schedule_hold(declines.filter(decline => decline.card == bill.card), today)

@@ -16,7 +16,7 @@ fn declined(bill: Bill, day: Int) -> Entry {
 }
 
 fn receipt_for(bill: Bill, cents: Cents) -> Receipt {
-  Receipt(bill, Payment { charge_id: "ch_1", card: bill.card, date: march(1), cents })
+  Receipt(bill, :by_card(Payment { charge_id: "ch_1", card: bill.card, date: march(1), cents }))
 }
 
 test "a declined bill is due after 1, 3 and 7 days, and then waits for a new card" {
@@ -65,4 +65,22 @@ test "a receipt whose lines don't add up can't be read" {
   saved = json.encode(Entry.paid(receipt_for(bills()[0], 800)))
   expect json.decode_saved<Entry>(saved) is :paid(receipt) and receipt.adjustment == -100
   expect json.try_decode<Entry>(saved.replace("-100", "0")) is none
+}
+
+test "a change in a bill's share doesn't restart its retries" {
+  bill = bills()[0]
+  var ledger = Ledger(Set())
+  ledger.apply(declined(bill, 1))
+  expect ledger.hold(Bill { ..bill, share: each(-899, 100) }, march(1)) is some(:retry_later(_, 1))
+}
+
+test "a bill for 0.00 is covered whatever its card, unless its own charge is uncertain" {
+  [january, february, _] = bills() else panic("there are three")
+  free = Bill { ..january, share: -900 }
+  var ledger = Ledger(Set())
+  ledger.apply(each(Entry.card_closed("c1"), declined(january, 1), sending(february)))
+  expect ledger.hold(free, march(1)) == :covered
+
+  ledger.apply(sending(january))
+  expect ledger.hold(free, march(1)) == :bill_changed
 }

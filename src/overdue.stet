@@ -28,7 +28,7 @@ pub fn to_csv(
       row.size == 6
         and row[0] == bill.period.subscriber
         and row[1] == bill.period.month.text()
-        and row[2] == amount_text(bill.invoice.cents)
+        and row[2] == amount_text(bill.invoice.cents + bill.share)
     }
   }
 
@@ -40,7 +40,7 @@ pub fn to_csv(
     // A bill is due on the day after its month ends.
     days_overdue = time.days_between(period.month.last_day(), today) - 1
     (status, next_try) = explain(bill, known, troubles.get(period), today)
-    amount = amount_text(bill.invoice.cents)
+    amount = amount_text(bill.total())
     out.write_row([period.subscriber, "{period.month}", amount, "{days_overdue}", status, next_try])
   }
 
@@ -57,7 +57,7 @@ fn explain(bill: Bill, known: Ledger, trouble: Trouble?, today: time.Date) -> (T
     some(:retry_later(last, days)) => {
       (declined(last), "{last.date.plus_days(days) else panic("the clock is in the year 9999")}")
     }
-    some(:card_in_doubt) | none => {
+    some(:card_in_doubt | :covered) | none => {
       (if trouble?.kind is some(:rejected) { "rejected" } else { "not tried" }, "next run")
     }
   }

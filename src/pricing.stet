@@ -5,6 +5,11 @@ import time
 // Up to 15 digits, which is as many as every reader of JSON keeps exactly.
 pub type Cents = Int where 0 <= it <= 999_999_999_999_999
 
+pub const largest_price: Cents = 999_999_999_999_999
+
+// The part of a subscriber's balance that one bill takes. It's negative for a credit.
+pub type Share = Int where -999_999_999_999_999 <= it <= 999_999_999_999_999
+
 pub data Plan { name: Text, monthly_cents: Cents }
 
 // A run of days on one plan, which includes its first and last.

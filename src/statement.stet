@@ -57,7 +57,7 @@ fn rows_of(
   for period, receipt in known.receipts {
     if period.subscriber != subscriber { continue }
     cost = subscriptions.settled_cost(period, receipt.invoice)
-    rows.push(month_row(period.month, "settled", cost, receipt.payment.cents))
+    rows.push(month_row(period.month, "settled", cost, receipt.settlement.collected()))
   }
 
   unpaid = subscriptions.bills(

@@ -26,8 +26,8 @@ spec fn is_reported(entry: Entry, known: Ledger) -> Bool {
 spec fn is_record_of(entry: Entry, charge: Charge, known: Ledger) -> Bool {
   match entry {
     :paid(receipt) => {
-      payment = receipt.payment
-      charge.status is :succeeded
+      receipt.settlement is :by_card(payment)
+        and charge.status is :succeeded
         and charge.reference == gateway.reference(receipt.period)
         and payment.cents == charge.cents
         and payment.charge_id == charge.id
