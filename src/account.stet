@@ -1,8 +1,10 @@
-// Each subscriber's balance. It's never saved, but worked out from the receipts and the file, so no
-// crash can count a cent of it twice. Nothing here uses a port.
+// Each subscriber's balance, and the bills that carry it. A balance is never saved, but worked out
+// from the receipts and the file, so no crash can count a cent of it twice. Nothing here uses a
+// port.
 import time
-import ./book { Book, SubscriberName }
+import ./book { Bill, Book, Period, SubscriberName }
 import ./ledger { Ledger, Receipt }
+import ./shares { Carried, Unpaid }
 
 // Returns what each subscriber in the file owes apart from unpaid months, or is owed if it's
 // negative. Enough large amounts would overflow an Int.
@@ -23,4 +25,80 @@ pub fn balances(subscriptions: Book, known: Ledger, today: time.Date) -> Map<Sub
 // What a settled month costs now, less what the server collected for it.
 fn shortfall(subscriptions: Book, receipt: Receipt) -> Int {
   subscriptions.settled_cost(receipt.period, receipt.invoice) - receipt.settlement.collected()
+}
+
+// What the shares depend on, kept so that a run needn't price every settled month again for each
+// bill. Each subscriber's unpaid months are in order.
+pub type Accounts { balances: Map<SubscriberName, i128>, unpaid: Map<SubscriberName, List<Unpaid>> }
+
+// Returns the accounts, and every unpaid bill with its share, oldest first and then by subscriber.
+pub fn open(subscriptions: Book, known: Ledger, today: time.Date) -> (Accounts, List<Bill>) {
+  monthly = subscriptions.bills(today, period => not known.receipts.has(period))
+  accounts = Accounts {
+    balances: balances(subscriptions, known, today),
+    unpaid: by_subscriber(monthly),
+  }
+
+  bills = monthly.map(bill => accounts.with_share(bill, known))
+  (accounts, bills)
+}
+
+// Whether the file calls for these bills, none is paid, and no month that's owed is left out.
+pub spec fn lists_unpaid(
+  bills: [Bill],
+  subscriptions: Book,
+  known: Ledger,
+  today: time.Date,
+) -> Bool {
+  (every bill in bills {
+    subscriptions.calls_for(bill, today) and not known.receipts.has(bill.period)
+  })
+    and every period: Period {
+      if subscriptions.is_owed(period, today) {
+        known.receipts.has(period) or any bill in bills { bill.period == period }
+      }
+    }
+}
+
+fn by_subscriber(bills: [Bill]) -> Map<SubscriberName, List<Unpaid>> {
+  var unpaid = Map<SubscriberName, List<Unpaid>>()
+  for bill in bills {
+    unpaid.get_or_insert(bill.period.subscriber, []).push(as_unpaid(bill))
+  }
+
+  unpaid
+}
+
+fn as_unpaid(bill: Bill) -> Unpaid {
+  Unpaid { month: bill.period.month, cents: bill.invoice.cents }
+}
+
+// Returns the bill with the share that it takes now.
+pub fn Accounts.with_share(self, bill: Bill, known: Ledger) -> Bill {
+  subscriber = bill.period.subscriber
+  balance = @balances[subscriber]
+  if balance == 0 { return Bill { ..bill, share: 0 } }
+
+  unpaid: [Unpaid] = if @unpaid.get(subscriber) is some(months) { months } else { [] }
+  older = unpaid[..unpaid.partition_point(other => other.month < bill.period.month)]
+  share = shares.share_of(balance, carried_for(subscriber, known), older, as_unpaid(bill))
+  Bill { ..bill, share }
+}
+
+fn carried_for(subscriber: SubscriberName, known: Ledger) -> Carried {
+  var carried: Carried = Map()
+  for period, attempt in known.uncertain {
+    if period.subscriber == subscriber { carried[period.month] = attempt.bill.share }
+  }
+
+  carried
+}
+
+// Counts a month that has been settled since the accounts were opened. Call it once for each.
+pub fn Accounts.add_receipt(edit self, subscriptions: Book, receipt: Receipt) {
+  period = receipt.period
+  @balances[period.subscriber] += shortfall(subscriptions, receipt)
+  if edit @unpaid.get(period.subscriber) is some(unpaid) {
+    unpaid.retain(other => other.month != period.month)
+  }
 }

@@ -9,7 +9,8 @@ import clock
 import printf
 import tasks
 import time
-import ./book { Bill, Period }
+import ./account
+import ./book { Bill, Book, Period }
 import ./gateway { Charge, Gateway, Trouble }
 import ./journal { Journal }
 import ./ledger { Attempt, Decline, Entry, Ledger, Payment, Receipt }
@@ -49,29 +50,38 @@ fn Outcome.note(edit self, period: Period, trouble: Trouble?) {
   if trouble is some(problem) { @troubles[period] = problem }
 }
 
-pub fn collect(server: Gateway, edit journal: Journal, bills: [Bill], today: time.Date) -> Outcome {
+// Also returns the bills that are left unpaid.
+pub fn collect(
+  server: Gateway,
+  edit journal: Journal,
+  subscriptions: Book,
+  today: time.Date,
+) -> (Outcome, List<Bill>) {
   // Once the server has said that a month is paid or a card is closed, nothing more is sent for it.
   claim before send(_, _, bill, _) { may_charge(bill, old journal.ledger) }
   claim before send(_, _, bill, _) { has_no_masked_closure(bill.card, old journal.ledger) }
-  claim before send(_, _, bill, day) { bills.has(bill) and day == today }
+  claim before send(_, _, bill, day) { subscriptions.calls_for(bill, today) and day == today }
+
+  // The bills that are left are what the file calls for, and leave out no month that's owed.
+  claim if succeeds {
+    account.lists_unpaid(result.1, subscriptions, journal.ledger, today)
+  }
 
   // Unless it gives up, it passes over no bill without a reason.
-  claim if succeeds and not result.gave_up() {
-    every bill in bills {
-      result.troubles.has(bill.period) or is_sent_or_held(bill, today)
+  claim if succeeds and not result.0.gave_up() {
+    every bill in result.1 {
+      result.0.troubles.has(bill.period) or is_sent_or_held(bill, today)
     }
   }
 
   claim if succeeds {
-    every period, _ in result.troubles { went_wrong(period) }
+    every period, _ in result.0.troubles { went_wrong(period) }
   }
 
   // Nor does it leave a month unpaid without asking the server whether it has been paid.
-  claim if succeeds and not result.gave_up() {
-    every bill in bills {
-      journal.ledger.receipts.has(bill.period)
-        or result.troubles.has(bill.period)
-        or is_looked_up(bill.period)
+  claim if succeeds and not result.0.gave_up() {
+    every bill in result.1 {
+      result.0.troubles.has(bill.period) or is_looked_up(bill.period)
     }
   }
 
@@ -82,61 +92,54 @@ pub fn collect(server: Gateway, edit journal: Journal, bills: [Bill], today: tim
 
   was_uncertain = copy journal.ledger.uncertain
   var outcome = settle_all(server, edit journal)
-  queue = turns.in_order(bills, journal.ledger, was_uncertain, today)
-  for at, bill in queue {
-    invariant every done in queue[..at] {
-      outcome.troubles.has(done.period) or is_sent_or_held(done, today)
-    }
-
-    invariant every done in queue[..at] {
-      journal.ledger.receipts.has(done.period)
-        or outcome.troubles.has(done.period)
-        or is_looked_up(done.period)
-    }
-
-    invariant every period, _ in outcome.troubles { went_wrong(period) }
-    invariant outcome.gave_up()
-      or every period, _ in was_uncertain { outcome.troubles.has(period) or is_looked_up(period) }
-
-    invariant has_every_answer(journal.ledger) and keeps(journal.ledger, old journal.ledger)
-
+  var (accounts, bills) = account.open(subscriptions, journal.ledger, today)
+  for listed in turns.in_order(bills, journal.ledger, was_uncertain, today) {
     if outcome.gave_up() { break }
-    if outcome.troubles.has(bill.period) { continue }
+    if outcome.troubles.has(listed.period) { continue }
 
-    // Any other held bill is still looked up, in case it has been paid some other way.
-    if journal.ledger.hold(bill, today) is some(hold)
-        and (hold is :paid or was_uncertain.has(bill.period)) {
-      continue
+    // The turns before this one may have changed the balance.
+    bill = accounts.with_share(listed, journal.ledger)
+    take_turn(server, edit journal, bill, today, was_uncertain.has(bill.period), edit outcome)
+    if journal.ledger.receipts.get(bill.period) is some(receipt) {
+      accounts.add_receipt(subscriptions, receipt)
     }
-
-    // The ledger has every answer so far, so it can speak for them. This keeps the proof quick.
-    prove if not journal.ledger.receipts.has(bill.period)
-        and not journal.ledger.closed_cards.has(bill.card) {
-      may_charge(bill, old journal.ledger) and has_no_masked_closure(bill.card, old journal.ledger)
-    }
-
-    was_sent = collect_bill(
-      server,
-      edit journal,
-      bill,
-      today,
-      edit outcome.saw_second_payment,
-    ) catch Trouble(trouble) {
-      outcome.note(bill.period, trouble)
-      if trouble.kind is :rejected { outcome.unconfirmed_in_a_row = 0 }
-
-      // If an earlier run's counted too, the same five could stop every run.
-      is_newly_uncertain =
-        journal.ledger.uncertain.has(bill.period) and not was_uncertain.has(bill.period)
-      if is_newly_uncertain and trouble.kind is not :forbidden { outcome.unconfirmed_in_a_row += 1 }
-      continue
-    }
-
-    outcome.note(bill.period, none)
-    if was_sent { outcome.unconfirmed_in_a_row = 0 }
   }
 
-  outcome
+  (outcome, account.open(subscriptions, journal.ledger, today).1)
+}
+
+// `was_uncertain` is whether its charge was when the run began, and so has been looked up already.
+fn take_turn(
+  server: Gateway,
+  edit journal: Journal,
+  bill: Bill,
+  today: time.Date,
+  was_uncertain: Bool,
+  edit outcome: Outcome,
+) {
+  // Any other held bill is still looked up, in case it has been paid some other way.
+  if journal.ledger.hold(bill, today) is some(hold) and hold is not :covered and was_uncertain {
+    return
+  }
+
+  was_sent = collect_bill(
+    server,
+    edit journal,
+    bill,
+    today,
+    edit outcome.saw_second_payment,
+  ) catch Trouble(trouble) {
+    outcome.note(bill.period, trouble)
+    if trouble.kind is :rejected { outcome.unconfirmed_in_a_row = 0 }
+
+    // If an earlier run's counted too, the same five could stop every run.
+    is_newly_uncertain = journal.ledger.uncertain.has(bill.period) and not was_uncertain
+    if is_newly_uncertain and trouble.kind is not :forbidden { outcome.unconfirmed_in_a_row += 1 }
+    return
+  }
+
+  outcome.note(bill.period, none)
+  if was_sent { outcome.unconfirmed_in_a_row = 0 }
 }
 
 fn settle_all(server: Gateway, edit journal: Journal) -> Outcome {
@@ -337,7 +340,10 @@ fn try_bill(
   }
 
   learn(edit journal, bill, found, edit saw_second_payment)
-  if journal.ledger.hold(bill, today) is not none { return false }
+  if journal.ledger.hold(bill, today) is some(hold) {
+    if hold is :covered { record_credit(edit journal, bill) }
+    return false
+  }
 
   is_repeat = journal.ledger.uncertain.has(bill.period)
   journal.record(:sending(Attempt { bill, sent_at: read_clock() }))
@@ -476,6 +482,11 @@ fn record_payment(edit journal: Journal, bill: Bill, paid: Charge) {
   payment = Payment { charge_id: paid.id, card: paid.card, date, cents: paid.cents }
   journal.record(:paid(Receipt(bill, :by_card(payment))))
   announce(bill.period, "paid {amount_text(paid.cents)}")
+}
+
+fn record_credit(edit journal: Journal, bill: Bill) {
+  journal.record(:paid(Receipt(bill, :from_credit(time.date(read_clock())))))
+  announce(bill.period, "paid from credit")
 }
 
 // None of these charges succeeded. There's more than one new decline only if the ledger was lost.

@@ -8,7 +8,8 @@ import cli
 import clock
 import io
 import time
-import ./book { Bill, Book, Period, SubscriberName }
+import ./account
+import ./book { Book, SubscriberName }
 import ./collector { Outcome }
 import ./gateway { Gateway }
 import ./journal { Journal }
@@ -216,12 +217,12 @@ fn warn(outcome: Outcome, known: Ledger) -> Bool {
 }
 
 fn run(file: cli.File, folder: Path) -> u8 {
-  // It only collects what the file calls for, and leaves out nothing that's owed and unpaid.
-  claim before collector.collect(_, opened, to_collect, date) {
+  // It collects by the file that it read, and by today's date.
+  claim before collector.collect(_, _, to_collect, date) {
     last read_book returned found
-      and (last read_today returned day and day == date)
-      and (every bill in to_collect { found.calls_for(bill, date) })
-      and accounts_for(found, date, opened.ledger, to_collect)
+      and identical(found, to_collect)
+      and last read_today returned day
+      and day == date
   }
 
   // It doesn't collect under a new name what was charged under an old one.
@@ -237,10 +238,7 @@ fn run(file: cli.File, folder: Path) -> u8 {
       and last read_today returned date
       and last write_receipts(_, receipted) returned _
       and last overdue.to_csv(listed, _, _, _) returned text
-      and accounts_for(found, date, receipted, listed)
-      and (every bill in listed {
-        not receipted.receipts.has(bill.period) and found.calls_for(bill, date)
-      })
+      and account.lists_unpaid(listed, found, receipted, date)
       and last io.save(_, written, _) returned _
       and written == text.bytes
   }
@@ -251,8 +249,7 @@ fn run(file: cli.File, folder: Path) -> u8 {
   require_same_subscribers(file, subscriptions, saved.ledger)
 
   today = read_today()
-  bills = subscriptions.bills(today, period => not saved.ledger.receipts.has(period))
-  outcome = collector.collect(server, edit saved, bills, today) catch e {
+  (outcome, unpaid) = collector.collect(server, edit saved, subscriptions, today) catch e {
     fail Failure.cannot_write("stopped, since the ledger can't be written: {e}")
   }
 
@@ -261,8 +258,7 @@ fn run(file: cli.File, folder: Path) -> u8 {
     fail Failure.cannot_write("a receipt can't be written: {e}")
   }
 
-  unpaid = overdue.unpaid(bills, saved.ledger)
-  list = overdue.to_csv(unpaid, saved.ledger, outcome.troubles, today)
+  list = overdue.to_csv(overdue.in_order(unpaid), saved.ledger, outcome.troubles, today)
   io.save("{folder}/overdue.csv", list) catch e {
     fail Failure.cannot_write("the overdue list can't be written: {e}")
   }
@@ -272,15 +268,6 @@ fn run(file: cli.File, folder: Path) -> u8 {
   }
 
   if has_warned { 1 } else { 0 }
-}
-
-// Whether each month that's owed is either paid or among these bills.
-spec fn accounts_for(subscriptions: Book, today: time.Date, known: Ledger, bills: [Bill]) -> Bool {
-  every period: Period {
-    if subscriptions.is_owed(period, today) {
-      known.receipts.has(period) or any bill in bills { bill.period == period }
-    }
-  }
 }
 
 fn report_error(exit_code: u8, message: Str) -> u8 {

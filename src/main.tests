@@ -1441,6 +1441,142 @@ test "statements during a run neither stop it nor show part of a payment" {
   })
 }
 
+// ## Balances
+
+fn correct_book(events: Str) { write_file("book", book_text(events)) }
+
+// The last word of each line below a receipt's heading.
+fn amounts_on(subscriber: Str, month: Str) -> List<Text> {
+  text = receipt(subscriber, month) else return []
+  text.lines()[3..]
+    .map(line => copy (line.words().last() else panic("a line ends with its amount")))
+}
+
+fn is_paid_from_credit(subscriber: Str, month: Str) -> Bool {
+  receipt(subscriber, month) is some(text) and text.lines()[1] == "Paid from credit on 2027-01-06"
+}
+
+fn run_without_charging() -> CommandResult {
+  since = checkpoint()
+  run = charge_run()
+  expect since.outgoing_calls("POST").is_empty()
+  run
+}
+
+test "an overpayment goes to the next bills, and an emptied ledger comes to the same" {
+  with_book_in_january("2026-10-01 ann subscribe pro c1\n2026-11-01 ann cancel", () => {
+    _ = charge_run()
+    october = receipt("ann", "2026-10")
+    correct_book("2026-10-01 ann subscribe basic c1\n2026-12-01 ann upgrade pro")
+    expect charge_run()
+      == CommandResult { stdout: "ann 2026-11: paid from credit\nann 2026-12: paid 18.00\n" }
+    expect history() == ["ann.2026-10.1 c1 3000 succeeded", "ann.2026-12.1 c1 1800 succeeded"]
+    expect receipt("ann", "2026-10") == october and is_paid_from_credit("ann", "2026-11")
+    expect amounts_on("ann", "2026-11") == ["9.00", "-9.00", "0.00"]
+    expect amounts_on("ann", "2026-12") == ["30.00", "-12.00", "18.00"]
+
+    write_file("data/ledger.jsonl", "")
+    expect run_without_charging().exit_code == 0 and overdue_rows().is_empty() and owed().is_empty()
+  })
+}
+
+test "credit settles a month on a closed card, and the rest of it lowers the next" {
+  events = "2026-11-01 cy subscribe basic closed"
+  with_book_in_january(events, () => {
+    _ = charge_run()
+    correct_book("{events}\n2027-01-05 cy credit 12.00")
+    for _ in 0..2 {
+      expect run_without_charging().exit_code == 0 and is_paid_from_credit("cy", "2026-11")
+      expect overdue_rows() == ["cy,2026-12,6.00,5,card closed,with a new card"]
+    }
+
+    correct_book("{events}\n2027-01-05 cy credit 12.00\n2027-01-06 cy card c2")
+    expect charge_run().exit_code == 0 and history()[1..] == ["cy.2026-12.1 c2 600 succeeded"]
+  })
+}
+
+const dee = "2026-12-01 dee subscribe basic c1"
+
+test "credit doesn't settle a month while its charge is uncertain" {
+  with_book_in_january(dee, () => {
+    Peers.charge_errors["dee"] = 503
+    _ = charge_run()
+    Peers.charge_errors = Map()
+    correct_book("{dee}\n2027-01-06 dee credit 9.00")
+    wait(10m)
+    expect run_without_charging().exit_code == 1 and receipt("dee", "2026-12") is none
+    expect overdue_rows() == ["dee,2026-12,0.00,5,unconfirmed,next run"]
+    wait(2h)
+    expect run_without_charging().exit_code == 0 and is_paid_from_credit("dee", "2026-12")
+  })
+}
+
+test "credit settles a month in the run that hears its uncertain charge was declined" {
+  events = dee.replace("c1", each("empty", "closed"))
+  with_book_in_january(events, () => {
+    run_losing(:replies)
+    correct_book("{events}\n2027-01-06 dee credit 9.00")
+    wait(20m)
+    expect run_without_charging().exit_code == 0 and is_paid_from_credit("dee", "2026-12")
+  })
+}
+
+test "a bill for 0.00 is looked up first, and the credit waits if it has been paid" {
+  with_book_in_january("{dee}\n2027-01-06 dee credit 9.00", () => {
+    Peers.lookup_errors["dee"] = 403
+    expect charge_run().exit_code == 1
+      and overdue_rows() == ["dee,2026-12,0.00,5,not tried,next run"]
+
+    Peers.lookup_errors = Map()
+    pay_by_phone("dee.2026-12")
+    expect run_without_charging() == CommandResult { stdout: "dee 2026-12: paid 9.00\n" }
+    expect owed() == ["dee,-9.00"]
+  })
+}
+
+test "a bill takes what a lookup earlier in the run added to the balance" {
+  with_book_in_january("2026-11-01 ann subscribe basic c1", () => {
+    pay_by_phone("ann.2026-11", cents: 400)
+    expect charge_run().exit_code == 0 and history()[1..] == ["ann.2026-12.1 c1 1400 succeeded"]
+  })
+}
+
+test "a change in a bill's total doesn't restart its retries" {
+  events = dee.replace("c1", "empty")
+  with_book_in_january(events, () => {
+    _ = charge_run()
+    correct_book("{events}\n2027-01-06 dee refund 2\n2027-01-07 dee credit 5")
+    expect run_without_charging().exit_code == 0
+    expect overdue_rows() == ["dee,2026-12,11.00,5,declined (insufficient_funds),2027-01-07"]
+    wait(24h)
+    expect charge_run().exit_code == 0 and history()[1..] == ["dee.2026-12.2 empty 600 declined"]
+    expect overdue_rows() == ["dee,2026-12,6.00,6,declined (insufficient_funds),2027-01-10"]
+  })
+}
+
+test "an older month doesn't take the balance that an uncertain charge carries" {
+  events = "{dee}\n2027-01-06 dee {each("credit", "refund")} 5"
+  with_book_in_january(events, () => {
+    run_losing(each(Loss.replies, Loss.requests))
+    Peers.lookup_errors["dee.2026-12"] = 403
+    correct_book("{events.replace("12-01", "11-01")}\n2027-01-06 dee card c2")
+    expect charge_run().exit_code == 1 and history().last() == "dee.2026-11.1 c2 900 succeeded"
+
+    Peers.lookup_errors = Map()
+    wait(2h)
+    expect charge_run().exit_code == 0 and owed().is_empty() and Peers.charges.size == 2
+  })
+}
+
+test "a bill that credit covers doesn't wait behind the bills on closed cards" {
+  with_book_in_january("{year_of_five("closed")}\n{dee.replace("c1", "closed")}", () => {
+    _ = charge_run()
+    correct_book("{year_of_five("closed")}\n{dee.replace("c1", "closed")}\n2027-01-06 dee credit 9")
+    Peers.requests_left = 50
+    expect charge_run().exit_code == 1 and is_paid_from_credit("dee", "2026-12")
+  })
+}
+
 // ## Faults
 //
 // The fake server checks at every charge that nobody pays twice, no closed card is tried again and

@@ -7,14 +7,11 @@ import ./gateway { Trouble }
 import ./ledger { Decline, Ledger }
 import ./pricing { amount_text }
 
-// Returns the bills that have no receipt, by subscriber and then by month.
-pub fn unpaid(bills: [Bill], known: Ledger) -> List<Bill> {
-  claim every bill in bills { result.has(bill) or known.receipts.has(bill.period) }
-  claim every bill in result { bills.has(bill) and not known.receipts.has(bill.period) }
+// Returns the bills by subscriber and then by month.
+pub fn in_order(bills: [Bill]) -> List<Bill> {
+  claim is_permutation(result, bills)
 
-  var found = bills.filter(bill => not known.receipts.has(bill.period))
-  found.sort_by(bill => (bill.period.subscriber[..], bill.period.month))
-  found
+  bills.sorted_by(bill => (bill.period.subscriber[..], bill.period.month))
 }
 
 pub fn to_csv(
