@@ -39,11 +39,49 @@ pub fn open(subscriptions: Book, known: Ledger, today: time.Date) -> (Accounts, 
     unpaid: by_subscriber(monthly),
   }
 
-  bills = monthly.map(bill => accounts.with_share(bill, known))
+  var bills = monthly.map(bill => accounts.with_share(bill, known))
+  latest_settled = latest_settled_months(known)
+  for subscriber, balance in accounts.balances {
+    if balance <= 0 or accounts.unpaid.has(subscriber) { continue }
+    empty =
+      next_bill(subscriptions, subscriber, latest_settled.get(subscriber), today) else continue
+
+    // It takes nothing if another month's uncertain charge carries the whole balance.
+    bill = accounts.with_share(empty, known)
+    if bill.share > 0 { bills.push(bill) }
+  }
+
+  bills.sort_by(bill => (bill.period.month, bill.period.subscriber[..]))
   (accounts, bills)
 }
 
-// Whether the file calls for these bills, none is paid, and no month that's owed is left out.
+fn latest_settled_months(known: Ledger) -> Map<SubscriberName, time.YearMonth> {
+  var latest = Map<SubscriberName, time.YearMonth>()
+  for period, _ in known.receipts {
+    edit month = latest.get_or_insert(period.subscriber, period.month)
+    if month < period.month { month = period.month }
+  }
+
+  latest
+}
+
+// Returns the bill that a balance goes on if there's no other, or none until its month has ended.
+fn next_bill(
+  subscriptions: Book,
+  subscriber: SubscriberName,
+  latest_settled: time.YearMonth?,
+  today: time.Date,
+) -> Bill? {
+  month = match latest_settled {
+    some(settled) => try settled.plus_months(1)
+    none => subscriptions.first_month(subscriber)
+  }
+
+  subscriptions.bill_for(Period { subscriber, month }, today)
+}
+
+// Whether each bill is for an unpaid month that's owed or that carries a debt, and no month that's
+// owed is left out.
 pub spec fn lists_unpaid(
   bills: [Bill],
   subscriptions: Book,
@@ -51,7 +89,9 @@ pub spec fn lists_unpaid(
   today: time.Date,
 ) -> Bool {
   (every bill in bills {
-    subscriptions.calls_for(bill, today) and not known.receipts.has(bill.period)
+    (subscriptions.is_owed(bill.period, today) or bill.share > 0)
+      and subscriptions.describes(bill, today)
+      and not known.receipts.has(bill.period)
   })
     and every period: Period {
       if subscriptions.is_owed(period, today) {

@@ -344,6 +344,24 @@ pub fn Book.bills(self, today: time.Date, is_wanted: fn(Period) -> Bool) -> List
   bills
 }
 
+// Returns the bill for a month that has ended, even if it costs nothing. It's none if the
+// subscriber has no card yet.
+pub fn Book.bill_for(self, period: Period, today: time.Date) -> Bill? {
+  claim if result is some(bill) {
+    bill.period == period and bill.share == 0 and @describes(bill, today)
+  }
+
+  if period.month >= today.year_month() { return none }
+  current = try standing_on(try @histories.get(period.subscriber), today)
+  Bill { period, invoice: @invoice(period), card: current.card }
+}
+
+pub fn Book.first_month(self, subscriber: SubscriberName) -> time.YearMonth {
+  require @histories.has(subscriber)
+
+  @histories[subscriber][0].since.year_month()
+}
+
 // std's function has no claim of its own to say that it skips no month.
 fn months_through(first: time.YearMonth, last: time.YearMonth) -> List<time.YearMonth> {
   claim every month: time.YearMonth { result.has(month) == (first <= month <= last) }

@@ -60,7 +60,7 @@ pub fn collect(
   // Once the server has said that a month is paid or a card is closed, nothing more is sent for it.
   claim before send(_, _, bill, _) { may_charge(bill, old journal.ledger) }
   claim before send(_, _, bill, _) { has_no_masked_closure(bill.card, old journal.ledger) }
-  claim before send(_, _, bill, day) { subscriptions.calls_for(bill, today) and day == today }
+  claim before send(_, _, bill, day) { subscriptions.describes(bill, today) and day == today }
 
   // The bills that are left are what the file calls for, and leave out no month that's owed.
   claim if succeeds {
@@ -92,20 +92,29 @@ pub fn collect(
 
   was_uncertain = copy journal.ledger.uncertain
   var outcome = settle_all(server, edit journal)
-  var (accounts, bills) = account.open(subscriptions, journal.ledger, today)
-  for listed in turns.in_order(bills, journal.ledger, was_uncertain, today) {
-    if outcome.gave_up() { break }
-    if outcome.troubles.has(listed.period) { continue }
+  var had_turn = Set<Period>()
 
-    // The turns before this one may have changed the balance.
-    bill = accounts.with_share(listed, journal.ledger)
-    take_turn(server, edit journal, bill, today, was_uncertain.has(bill.period), edit outcome)
-    if journal.ledger.receipts.get(bill.period) is some(receipt) {
-      accounts.add_receipt(subscriptions, receipt)
+  // What one round learns can make a new bill of a balance, or bring a bill down to 0.00.
+  loop {
+    var (accounts, unpaid) = account.open(subscriptions, journal.ledger, today)
+    due = unpaid.filter(bill => {
+      not outcome.troubles.has(bill.period)
+        and (not had_turn.has(bill.period) or journal.ledger.is_covered(bill))
+    })
+
+    if outcome.gave_up() or due.is_empty() { return (outcome, unpaid) }
+    for listed in turns.in_order(due, journal.ledger, was_uncertain, today) {
+      if outcome.gave_up() { break }
+
+      // The turns before this one may have changed the balance.
+      bill = accounts.with_share(listed, journal.ledger)
+      take_turn(server, edit journal, bill, today, was_uncertain.has(bill.period), edit outcome)
+      had_turn.add(bill.period)
+      if journal.ledger.receipts.get(bill.period) is some(receipt) {
+        accounts.add_receipt(subscriptions, receipt)
+      }
     }
   }
-
-  (outcome, account.open(subscriptions, journal.ledger, today).1)
 }
 
 // `was_uncertain` is whether its charge was when the run began, and so has been looked up already.

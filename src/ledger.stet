@@ -281,10 +281,8 @@ pub fn Ledger.hold(self, bill: Bill, today: time.Date) -> Hold? {
       })
 
   if @receipts.has(bill.period) { return :paid }
-  if bill.total() == 0 {
-    return if @uncertain.has(bill.period) { :bill_changed } else { :covered }
-  }
-
+  if @is_covered(bill) { return :covered }
+  if bill.total() == 0 { return :bill_changed }
   if @uncertain.get(bill.period) is some(attempt) and attempt.bill != bill { return :bill_changed }
   if @decline_hold(bill, today) is some(hold) { return hold }
 
@@ -293,6 +291,11 @@ pub fn Ledger.hold(self, bill: Bill, today: time.Date) -> Hold? {
   })
 
   if is_in_doubt { :card_in_doubt } else { none }
+}
+
+// Whether credit settles this bill. It can't while the bill's own charge may have been made.
+pub fn Ledger.is_covered(self, bill: Bill) -> Bool {
+  bill.total() == 0 and not @uncertain.has(bill.period)
 }
 
 // Returns why this bill is waiting for a retry or a new card, or none if it isn't.

@@ -1577,6 +1577,116 @@ test "a bill that credit covers doesn't wait behind the bills on closed cards" {
   })
 }
 
+test "a bill that a later lookup brings down to 0.00 is settled by the same run" {
+  with_book_in_january("2026-11-01 ann subscribe basic closed", () => {
+    pay_by_phone("ann.2026-12", cents: 1800)
+    expect charge_run().exit_code == 0 and is_paid_from_credit("ann", "2026-11")
+    expect overdue_rows().is_empty() and owed().is_empty()
+  })
+}
+
+// ## Bills for a balance alone
+
+const bob_on_pro = "2026-10-01 bob subscribe pro c1\n2026-11-01 bob cancel"
+
+// Bob pays for October on basic, and then turns out to have been on pro.
+fn with_bob_corrected(scene: fn()) {
+  with_book_in_january(bob_on_pro.replace("pro", "basic"), () => {
+    expect charge_run().exit_code == 0
+    correct_book(bob_on_pro)
+    scene()
+  })
+}
+
+test "a balance that a killed run collected isn't collected again, though it has changed since" {
+  with_bob_corrected(() => {
+    Peers.loses = :replies
+    _ = scenarios.start_command("run book --data data")
+    expect scenarios.becomes_true(1s, () => Peers.charges.size == 2)
+    scenarios.kill()
+    expect history()[1] == "bob.2026-11.1 c1 2100 succeeded" and owed() == ["bob,21.00"]
+
+    correct_book("{bob_on_pro}\n2027-01-06 bob credit 5.00")
+    wait(2h)
+    expect run_without_charging().exit_code == 0
+    expect amounts_on("bob", "2026-11") == ["21.00", "21.00"] and owed() == ["bob,-5.00"]
+  })
+}
+
+test "a bill for a balance is sent again unchanged while it's uncertain" {
+  with_bob_corrected(() => {
+    run_losing(each(Loss.replies, Loss.requests))
+    expect overdue_rows() == ["bob,2026-11,21.00,36,unconfirmed,next run"]
+    expect charge_run() == CommandResult { stdout: "bob 2026-11: paid 21.00\n" }
+    expect Peers.charges.size == 2 and owed().is_empty()
+  })
+}
+
+test "a declined bill for a balance hands it on to a month that costs something" {
+  with_bob_corrected(() => {
+    correct_book("{bob_on_pro}\n2027-01-06 bob card closed")
+    expect charge_run().exit_code == 0
+    expect overdue_rows() == ["bob,2026-11,21.00,36,card closed,with a new card"]
+    correct_book("{bob_on_pro}\n2026-12-01 bob subscribe basic c2")
+    expect charge_run() == CommandResult { stdout: "bob 2026-12: paid 30.00\n" }
+  })
+}
+
+test "a balance that an uncertain charge carries makes no other bill" {
+  with_bob_corrected(() => {
+    correct_book("{bob_on_pro}\n2026-12-01 bob subscribe basic c1")
+    run_losing(:replies)
+    correct_book("{bob_on_pro}\n2027-01-06 bob card c2")
+    expect run_without_charging().exit_code == 1 and receipt("bob", "2026-11") is none
+    wait(2h)
+    expect run_without_charging().exit_code == 0 and owed() == ["bob,-9.00"]
+  })
+}
+
+test "an emptied ledger finds the bill for a balance again" {
+  with_bob_corrected(() => {
+    _ = charge_run()
+    write_file("data/ledger.jsonl", "")
+    expect run_without_charging()
+      == CommandResult { stdout: "bob 2026-10: paid 9.00\nbob 2026-11: paid 21.00\n" }
+    expect owed().is_empty()
+  })
+}
+
+test "a balance waits until the month after the latest settled one has ended" {
+  events = "{dee}\n2027-01-01 dee cancel"
+  with_book_in_january(events, () => {
+    _ = charge_run()
+    correct_book("{events}\n2027-01-06 dee refund 4")
+    wait(24h * 25)
+    expect charge_run() == CommandResult {} and owed() == ["dee,4.00"]
+    wait(24h)
+    expect charge_run() == CommandResult { stdout: "dee 2027-01: paid 4.00\n" }
+  })
+}
+
+test "with no settled month, a balance goes on the first, and on the next if it's too large" {
+  events = """
+    2026-10-15 ann subscribe basic c1
+    2026-10-15 ann cancel
+    2027-01-02 ann refund 9999999999999.99
+    2027-01-02 ann refund 0.02
+    """
+  with_book_in_january(events, () => {
+    expect charge_run()
+      == CommandResult { stdout: "ann 2026-10: paid 9999999999999.99\nann 2026-11: paid 0.02\n" }
+  })
+}
+
+test "unused credit waits, and a quote knows nothing of it" {
+  with_book_in_january("{dee}\n2027-01-01 dee cancel\n2027-01-02 dee credit 20", () => {
+    expect run_without_charging().exit_code == 0 and owed() == ["dee,-11.00"]
+    expect run_command("quote book").stdout.ends_with(" 9.00\n")
+    wait(24h * 60)
+    expect charge_run() == CommandResult {} and owed() == ["dee,-11.00"]
+  })
+}
+
 // ## Faults
 //
 // The fake server checks at every charge that nobody pays twice, no closed card is tried again and

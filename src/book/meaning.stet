@@ -4,9 +4,14 @@ part of book
 
 // ## What's owed
 
-// Whether this is the bill for a month that's owed, to go to the card that's current today.
+// Whether this is the bill for a month that's owed.
 pub spec fn Book.calls_for(self, bill: Bill, today: time.Date) -> Bool {
-  @is_owed(bill.period, today)
+  @is_owed(bill.period, today) and @describes(bill, today)
+}
+
+// Whether the bill is for an ended month at its price, to go to the card that's current today.
+pub spec fn Book.describes(self, bill: Bill, today: time.Date) -> Bool {
+  bill.period.month < today.year_month()
     and bill.invoice.is_for(@days_of(bill.period))
     and bill.card == card_on(@events, bill.period.subscriber, today)
 }
