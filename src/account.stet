@@ -2,28 +2,86 @@
 // from the receipts and the file, so no crash can count a cent of it twice. Nothing here uses a
 // port.
 import time
-import ./book { Bill, Book, Period, SubscriberName }
+import ./book { Bill, Book, Period, SubscriberName, Transfer }
 import ./ledger { Ledger, Receipt }
 import ./shares { Carried, Unpaid }
 
 // Returns what each subscriber in the file owes apart from unpaid months, or is owed if it's
 // negative. Enough large amounts would overflow an Int.
 pub fn balances(subscriptions: Book, known: Ledger, today: time.Date) -> Map<SubscriberName, i128> {
-  var owed = Map<SubscriberName, i128>()
-  for subscriber in subscriptions.subscribers() {
-    owed[subscriber] =
-      -subscriptions.transfers_of(subscriber, today).sum(transfer => i128(transfer.paid()))
+  claim every subscriber, owed in result {
+    owed == balance_of(subscriber, subscriptions, known, today)
   }
 
-  for period, receipt in known.receipts {
-    owed[period.subscriber] += shortfall(subscriptions, receipt)
+  var owed = Map<SubscriberName, i128>()
+  for subscriber in subscriptions.subscribers() {
+    invariant every name, cents in owed {
+      cents == -credited(subscriptions.counted_transfers(name, today))
+    }
+
+    owed[subscriber] = -net_credit(subscriptions.transfers_of(subscriber, today))
+  }
+
+  settled = known.receipts.keys()
+  for at, period in settled {
+    invariant every name, cents in owed {
+      cents
+        == uncollected_from(name, subscriptions, known, settled[..at])
+          - credited(subscriptions.counted_transfers(name, today))
+    }
+
+    owed[period.subscriber] += shortfall(subscriptions, known.receipts[period])
   }
 
   owed
 }
 
+fn net_credit(transfers: [Transfer]) -> i128 {
+  claim result == credited(transfers)
+
+  transfers.sum(transfer => i128(transfer.paid()))
+}
+
+// What the settled months cost now, less what was collected for them, less credits, plus refunds.
+spec fn balance_of(
+  subscriber: SubscriberName,
+  subscriptions: Book,
+  known: Ledger,
+  today: time.Date,
+) -> Int {
+  uncollected_from(subscriber, subscriptions, known, known.receipts.keys())
+    - credited(subscriptions.counted_transfers(subscriber, today))
+}
+
+spec fn credited(transfers: [Transfer]) -> Int {
+  transfers.sum(transfer => if transfer.kind is :credit { transfer.cents } else { -transfer.cents })
+}
+
+spec fn uncollected_from(
+  subscriber: SubscriberName,
+  subscriptions: Book,
+  known: Ledger,
+  periods: [Period],
+) -> Int {
+  periods.sum(period => {
+    if period.subscriber == subscriber and known.receipts.get(period) is some(receipt) {
+      uncollected(subscriptions, receipt)
+    } else {
+      0
+    }
+  })
+}
+
+spec fn uncollected(subscriptions: Book, receipt: Receipt) -> Int {
+  opaque
+  subscriptions.cost_now(receipt.period, receipt.invoice)
+    - if receipt.settlement is :by_card(payment) { payment.cents } else { 0 }
+}
+
 // What a settled month costs now, less what the server collected for it.
 fn shortfall(subscriptions: Book, receipt: Receipt) -> Int {
+  claim result == uncollected(subscriptions, receipt)
+
   subscriptions.settled_cost(receipt.period, receipt.invoice) - receipt.settlement.collected()
 }
 
@@ -33,6 +91,8 @@ pub type Accounts { balances: Map<SubscriberName, i128>, unpaid: Map<SubscriberN
 
 // Returns the accounts, and every unpaid bill with its share, oldest first and then by subscriber.
 pub fn open(subscriptions: Book, known: Ledger, today: time.Date) -> (Accounts, List<Bill>) {
+  claim lists_unpaid(result.1, subscriptions, known, today)
+
   monthly = subscriptions.bills(today, period => not known.receipts.has(period))
   accounts = Accounts {
     balances: balances(subscriptions, known, today),
@@ -40,24 +100,55 @@ pub fn open(subscriptions: Book, known: Ledger, today: time.Date) -> (Accounts, 
   }
 
   var bills = monthly.map(bill => accounts.with_share(bill, known))
-  latest_settled = latest_settled_months(known)
-  for subscriber, balance in accounts.balances {
-    if balance <= 0 or accounts.unpaid.has(subscriber) { continue }
-    empty =
-      next_bill(subscriptions, subscriber, latest_settled.get(subscriber), today) else continue
-
-    // It takes nothing if another month's uncertain charge carries the whole balance.
-    bill = accounts.with_share(empty, known)
-    if bill.share > 0 { bills.push(bill) }
-  }
-
+  prove every at, bill in monthly { bills[at].period == bill.period }
+  prove lists_unpaid(bills, subscriptions, known, today)
+  bills += accounts.balance_bills(subscriptions, known, today)
+  prove lists_unpaid(bills, subscriptions, known, today)
   bills.sort_by(bill => (bill.period.month, bill.period.subscriber[..]))
   (accounts, bills)
 }
 
+// Returns a bill for the balance alone, for each subscriber who owes one and has no other bill.
+fn Accounts.balance_bills(
+  self,
+  subscriptions: Book,
+  known: Ledger,
+  today: time.Date,
+) -> List<Bill> {
+  claim every bill in result {
+    bill.share > 0 and is_open(bill, subscriptions, known, today)
+  }
+
+  var bills = List<Bill>()
+  latest_settled = latest_settled_months(known)
+  for subscriber, balance in @balances {
+    invariant every bill in bills {
+      bill.share > 0 and is_open(bill, subscriptions, known, today)
+    }
+
+    if balance <= 0 or @unpaid.has(subscriber) { continue }
+    empty =
+      next_bill(subscriptions, subscriber, latest_settled.get(subscriber), today) else continue
+
+    // It takes nothing if another month's uncertain charge carries the whole balance.
+    bill = @with_share(empty, known)
+    if bill.share > 0 { bills.push(bill) }
+  }
+
+  bills
+}
+
 fn latest_settled_months(known: Ledger) -> Map<SubscriberName, time.YearMonth> {
+  claim every period, _ in known.receipts {
+    result.get(period.subscriber) is some(month) and period.month <= month
+  }
+
   var latest = Map<SubscriberName, time.YearMonth>()
   for period, _ in known.receipts {
+    invariant every done, _ in known.receipts {
+      _rest.has(done) or latest.get(done.subscriber) is some(so_far) and done.month <= so_far
+    }
+
     edit month = latest.get_or_insert(period.subscriber, period.month)
     if month < period.month { month = period.month }
   }
@@ -90,14 +181,17 @@ pub spec fn lists_unpaid(
 ) -> Bool {
   (every bill in bills {
     (subscriptions.is_owed(bill.period, today) or bill.share > 0)
-      and subscriptions.describes(bill, today)
-      and not known.receipts.has(bill.period)
+      and is_open(bill, subscriptions, known, today)
   })
     and every period: Period {
       if subscriptions.is_owed(period, today) {
         known.receipts.has(period) or any bill in bills { bill.period == period }
       }
     }
+}
+
+spec fn is_open(bill: Bill, subscriptions: Book, known: Ledger, today: time.Date) -> Bool {
+  subscriptions.describes(bill, today) and not known.receipts.has(bill.period)
 }
 
 fn by_subscriber(bills: [Bill]) -> Map<SubscriberName, List<Unpaid>> {
@@ -115,6 +209,8 @@ fn as_unpaid(bill: Bill) -> Unpaid {
 
 // Returns the bill with the share that it takes now.
 pub fn Accounts.with_share(self, bill: Bill, known: Ledger) -> Bill {
+  claim result.period == bill.period and result.invoice == bill.invoice and result.card == bill.card
+
   subscriber = bill.period.subscriber
   balance = @balances[subscriber]
   if balance == 0 { return Bill { ..bill, share: 0 } }
@@ -126,8 +222,18 @@ pub fn Accounts.with_share(self, bill: Bill, known: Ledger) -> Bill {
 }
 
 fn carried_for(subscriber: SubscriberName, known: Ledger) -> Carried {
+  claim every month: time.YearMonth {
+    result.get(month) == known.uncertain.get(Period { subscriber, month })?.bill.share
+  }
+
   var carried: Carried = Map()
   for period, attempt in known.uncertain {
+    invariant every month: time.YearMonth {
+      done = Period { subscriber, month }
+      carried.get(month)
+        == if _rest.has(done) { none } else { known.uncertain.get(done)?.bill.share }
+    }
+
     if period.subscriber == subscriber { carried[period.month] = attempt.bill.share }
   }
 

@@ -62,6 +62,7 @@ pub type Book {
   claim every subscriber: SubscriberName, date: time.Date {
     agrees(history_of(@histories, subscriber), @events, subscriber, date)
   }
+  claim has_transfers(@transfers, @events)
 
 pub data InvalidLine { line_number: Int, problem: Problem }
 
@@ -164,8 +165,12 @@ fn replay(events: [Event]) -> Book {
 }
 
 fn list_transfers(events: [Event]) -> Map<SubscriberName, List<Transfer>> {
+  claim has_transfers(result, events)
+
   var transfers = Map<SubscriberName, List<Transfer>>()
-  for event in events {
+  for at, event in events {
+    invariant has_transfers(transfers, events[..at])
+
     :transfer(kind, cents) = event.action else continue
     transfers.get_or_insert(event.subscriber, []).push(Transfer { date: event.date, kind, cents })
   }
@@ -283,6 +288,8 @@ pub fn Book.cards(self) -> Set<Text> {
 
 // The credits and refunds that count today, by date and then in the file's order.
 pub fn Book.transfers_of(self, subscriber: SubscriberName, today: time.Date) -> List<Transfer> {
+  claim result == @counted_transfers(subscriber, today)
+
   transfers = @transfers.get(subscriber) else return []
   transfers.filter(transfer => transfer.date <= today)
 }
@@ -384,6 +391,7 @@ fn Book.invoice(self, period: Period) -> Invoice {
 // What a settled month costs by the file's events. The plans on its receipt keep their prices.
 pub fn Book.settled_cost(self, period: Period, receipted: Invoice) -> Cents {
   require @histories.has(period.subscriber)
+  claim result == @cost_now(period, receipted)
 
   days = @billed_plans(period).map(day => day.map(plan => receipted.as_shown(plan)))
   pricing.price(days).cents

@@ -70,7 +70,16 @@ pub fn collect(
   // Unless it gives up, it passes over no bill without a reason.
   claim if succeeds and not result.0.gave_up() {
     every bill in result.1 {
-      result.0.troubles.has(bill.period) or is_sent_or_held(bill, today)
+      result.0.troubles.has(bill.period) or is_tried(bill.period, subscriptions, today)
+    }
+  }
+
+  // And it leaves none that credit could settle.
+  claim if succeeds and not result.0.gave_up() {
+    every bill in result.1 {
+      result.0.troubles.has(bill.period)
+        or bill.total() > 0
+        or journal.ledger.uncertain.has(bill.period)
     }
   }
 
@@ -96,6 +105,11 @@ pub fn collect(
 
   // What one round learns can make a new bill of a balance, or bring a bill down to 0.00.
   loop {
+    invariant has_every_answer(journal.ledger) and keeps(journal.ledger, old journal.ledger)
+    invariant every period, _ in outcome.troubles { went_wrong(period) }
+    invariant outcome.gave_up() or has_looked_up(outcome, was_uncertain)
+    invariant has_tried(outcome, had_turn, subscriptions, today)
+
     var (accounts, unpaid) = account.open(subscriptions, journal.ledger, today)
     due = unpaid.filter(bill => {
       not outcome.troubles.has(bill.period)
@@ -103,11 +117,27 @@ pub fn collect(
     })
 
     if outcome.gave_up() or due.is_empty() { return (outcome, unpaid) }
-    for listed in turns.in_order(due, journal.ledger, was_uncertain, today) {
+    queue = turns.in_order(due, journal.ledger, was_uncertain, today)
+    prove every listed in queue { subscriptions.describes(listed, today) }
+    for listed in queue {
+      invariant has_every_answer(journal.ledger) and keeps(journal.ledger, old journal.ledger)
+      invariant every period, _ in outcome.troubles { went_wrong(period) }
+      invariant has_looked_up(outcome, was_uncertain)
+      invariant has_tried(outcome, had_turn, subscriptions, today)
+
       if outcome.gave_up() { break }
 
       // The turns before this one may have changed the balance.
       bill = accounts.with_share(listed, journal.ledger)
+      prove subscriptions.describes(bill, today)
+
+      // The ledger has every answer so far, so it can speak for them. This keeps the proof quick.
+      prove if not journal.ledger.receipts.has(bill.period)
+          and not journal.ledger.closed_cards.has(bill.card) {
+        may_charge(bill, old journal.ledger)
+          and has_no_masked_closure(bill.card, old journal.ledger)
+      }
+
       take_turn(server, edit journal, bill, today, was_uncertain.has(bill.period), edit outcome)
       had_turn.add(bill.period)
       if journal.ledger.receipts.get(bill.period) is some(receipt) {
@@ -126,6 +156,18 @@ fn take_turn(
   was_uncertain: Bool,
   edit outcome: Outcome,
 ) {
+  claim before send(_, _, sent, day) { sent == bill and day == today }
+  claim before send(_, _, sent, _) { may_charge(sent, old journal.ledger) }
+  claim before send(_, _, sent, _) { has_no_masked_closure(sent.card, old journal.ledger) }
+  claim if succeeds {
+    has_every_answer(journal.ledger) and keeps(journal.ledger, old journal.ledger)
+  }
+
+  claim if succeeds { adds_troubles(outcome, old outcome) }
+  claim if succeeds and not outcome.troubles.has(bill.period) {
+    is_sent_or_held(bill, today) and (was_uncertain or is_looked_up(bill.period))
+  }
+
   // Any other held bill is still looked up, in case it has been paid some other way.
   if journal.ledger.hold(bill, today) is some(hold) and hold is not :covered and was_uncertain {
     return
@@ -324,6 +366,17 @@ fn try_bill(
     }
   }
 
+  // Credit only settles a bill for 0.00, once a lookup has shown no payment and none is in doubt.
+  claim before record_credit(saved, settled) {
+    settled == bill
+      and bill.total() == 0
+      and not saved.ledger.receipts.has(bill.period)
+      and not saved.ledger.uncertain.has(bill.period)
+      and last Gateway.look_up(_, asked, _) returned charges
+      and asked == bill.period
+      and every charge in charges { charge.status is not :succeeded }
+  }
+
   // Even a repeat is recorded first, so that the hour counts from the latest request.
   claim before send(_, known, sent, day) {
     sent == bill
@@ -349,6 +402,7 @@ fn try_bill(
   }
 
   learn(edit journal, bill, found, edit saw_second_payment)
+  prove has_every_answer(journal.ledger)
   if journal.ledger.hold(bill, today) is some(hold) {
     if hold is :covered { record_credit(edit journal, bill) }
     return false
@@ -366,7 +420,16 @@ fn try_bill(
     fail trouble
   }
 
+  spec sent_with = journal.ledger
+  spec answer = charge
+  prove sent_with.sent_cards.get(bill.period) == bill.card
+  prove if closes_sent_card(charge, sent_with) {
+    masked_card(charge, bill.period, sent_with) == bill.card
+  }
+
   learn(edit journal, bill, [charge], edit saw_second_payment)
+  prove has_answer(journal.ledger, bill.period, answer)
+  prove if closes_sent_card(answer, journal.ledger) { journal.ledger.closed_cards.has(bill.card) }
   true
 }
 
@@ -385,6 +448,7 @@ pub fn send(server: Gateway, known: Ledger, bill: Bill, today: time.Date) -> Cha
   proved require not known.receipts.has(bill.period)
   proved require not known.closed_cards.has(bill.card)
   proved require known.uncertain.has(bill.period)
+  proved require bill.invoice.cents + bill.share > 0
   proved require known.hold(bill, today) is none
   claim never uses network except [Gateway.charge]
   claim Gateway.charge.calls.size <= 1
@@ -494,6 +558,8 @@ fn record_payment(edit journal: Journal, bill: Bill, paid: Charge) {
 }
 
 fn record_credit(edit journal: Journal, bill: Bill) {
+  claim keeps(journal.ledger, old journal.ledger)
+
   journal.record(:paid(Receipt(bill, :from_credit(time.date(read_clock())))))
   announce(bill.period, "paid from credit")
 }

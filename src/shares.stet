@@ -12,12 +12,21 @@ pub type Carried = Map<time.YearMonth, Share>
 
 // Returns the share of `bill`, which takes what the `older` unpaid bills leave.
 pub fn share_of(balance: i128, carried: Carried, older: [Unpaid], bill: Unpaid) -> Share {
+  claim result
+    == sign_of(balance) * size_taken(left_after(balance, carried, older), balance, carried, bill)
+  claim 0 <= bill.cents + result <= 999_999_999_999_999
+
+  // It takes nothing that isn't there, and leaves enough for the other uncertain charges.
+  claim result == 0
+    or 0 < sign_of(balance) * result <= spare(balance, carried) + kept_for(balance, carried, bill)
+
   // This much is there whether or not the uncertain charges were made. It's negative if the balance
   // has shrunk since they were sent.
   free = balance.abs() - carried.values().sum(share => i128(toward(balance, share)))
   wanted = older.sum(other => i128(max(room(balance, other) - held(balance, carried, other), 0)))
   left = free - wanted.clamp(0, max(free, 0))
 
+  proof takes_in_turn(balance, carried, older)
   size = Cents((left + held(balance, carried, bill)).clamp(0, room(balance, bill)))
   if balance < 0 { -size } else { size }
 }
@@ -35,4 +44,55 @@ fn held(balance: i128, carried: Carried, bill: Unpaid) -> Cents {
 // The size of a share, unless it's a credit where the balance is a debt, or the other way around.
 fn toward(balance: i128, share: Share) -> Cents {
   max(if balance < 0 { -share } else { share }, 0)
+}
+
+// ## The rule, a bill at a time
+//
+// This has to stay apart from the code that it checks.
+
+spec fn sign_of(balance: Int) -> Int {
+  if balance < 0 { -1 } else { 1 }
+}
+
+spec fn kept(balance: Int, share: Int) -> Int {
+  max(if balance < 0 { -share } else { share }, 0)
+}
+
+spec fn kept_for(balance: Int, carried: Carried, bill: Unpaid) -> Int {
+  kept(balance, carried.get(bill.month) else 0)
+}
+
+// How much of the balance no uncertain charge carries.
+spec fn spare(balance: Int, carried: Carried) -> Int {
+  max(balance, -balance) - carried.values().sum(share => kept(balance, share))
+}
+
+spec fn limit_for(balance: Int, bill: Unpaid) -> Int {
+  if balance < 0 { bill.cents } else { 999_999_999_999_999 - bill.cents }
+}
+
+// A bill takes what's left and what's kept for it, as far as its total allows.
+spec fn size_taken(left: Int, balance: Int, carried: Carried, bill: Unpaid) -> Int {
+  min(max(left + kept_for(balance, carried, bill), 0), limit_for(balance, bill))
+}
+
+// What's spare once these bills have taken their shares. One that takes less than was kept for it
+// frees nothing, since its charge may have been made.
+spec fn left_after(balance: Int, carried: Carried, bills: [Unpaid]) -> Int {
+  // Together they never take more than there is.
+  claim min(spare(balance, carried), 0) <= result <= spare(balance, carried)
+
+  last = bills.last() else return spare(balance, carried)
+  left = left_after(balance, carried, bills[..bills.size - 1])
+  left - max(size_taken(left, balance, carried, last) - kept_for(balance, carried, last), 0)
+}
+
+proof fn takes_in_turn(balance: Int, carried: Carried, bills: [Unpaid]) {
+  spec wanted =
+    bills.sum(bill => max(limit_for(balance, bill) - kept_for(balance, carried, bill), 0))
+  claim wanted >= 0
+  claim left_after(balance, carried, bills)
+    == spare(balance, carried) - min(wanted, max(spare(balance, carried), 0))
+
+  if not bills.is_empty() { takes_in_turn(balance, carried, bills[..bills.size - 1]) }
 }

@@ -22,6 +22,28 @@ pub spec fn Book.is_owed(self, period: Period, today: time.Date) -> Bool {
   period.month < today.year_month() and 2 * days.sum(day => pricing.monthly_cents(day)) >= days.size
 }
 
+// A settled month's exact price to the nearest cent, with its receipt's plans at the prices there.
+pub spec fn Book.cost_now(self, period: Period, receipted: Invoice) -> Int {
+  days = @days_of(period)
+  (2 * days.sum(day => settled_price(day, receipted)) + days.size) / (2 * days.size)
+}
+
+spec fn settled_price(day: Plan?, receipted: Invoice) -> Int {
+  plan = day else return 0
+  line = receipted.lines.first_where(shown => shown.plan.name == plan.name)
+    else return plan.monthly_cents
+  line.plan.monthly_cents
+}
+
+// The subscriber's credits and refunds whose dates have come.
+pub spec fn Book.counted_transfers(
+  self,
+  subscriber: SubscriberName,
+  today: time.Date,
+) -> [Transfer] {
+  transfers_in(@events, subscriber).filter(transfer => transfer.date <= today)
+}
+
 // The plan that's paid for on each day of the month.
 spec fn Book.days_of(self, period: Period) -> [Plan?] {
   month = period.month
@@ -62,6 +84,16 @@ spec fn card_on(events: [Event], subscriber: SubscriberName, date: time.Date) ->
   earlier = card_on(events[..events.size - 1], subscriber, date)
   if event.subscriber != subscriber or event.date > date { return earlier }
   if event.action is :subscribe(_, card) | :change_card(card) { card } else { earlier }
+}
+
+spec fn transfers_in(events: [Event], subscriber: SubscriberName) -> [Transfer] {
+  event = events.last() else return []
+  earlier = transfers_in(events[..events.size - 1], subscriber)
+  if event.subscriber == subscriber and event.action is :transfer(kind, cents) {
+    earlier + [Transfer { date: event.date, kind, cents }]
+  } else {
+    earlier
+  }
 }
 
 spec fn is_by_date_and_line(events: [Event]) -> Bool {

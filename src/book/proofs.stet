@@ -27,6 +27,15 @@ spec fn history_of(
   if histories.get(subscriber) is some(history) { history } else { [] }
 }
 
+spec fn has_transfers(transfers: Map<SubscriberName, List<Transfer>>, events: [Event]) -> Bool {
+  every subscriber: SubscriberName {
+    match transfers.get(subscriber) {
+      some(listed) => listed == transfers_in(events, subscriber)
+      none => transfers_in(events, subscriber).is_empty()
+    }
+  }
+}
+
 spec fn is_in_order(history: [Standing]) -> Bool {
   every j in 0..history.size {
     every i in 0..j { history[i].since <= history[j].since }

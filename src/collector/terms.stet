@@ -5,13 +5,23 @@ part of collector
 
 // The ledger only says that a charge was paid or declined, or a card closed, if the server did. And
 // since the waits count from an attempt's time and a decline's date, neither may be backdated.
+// Credit only pays a bill for 0.00 whose charge isn't uncertain.
 spec fn is_truthful(entry: Entry, known: Ledger) -> Bool {
   match entry {
     :sending(attempt) => last read_clock returned now and attempt.sent_at == now
     :declined(decline) => {
       is_reported(entry, known) and last read_clock returned now and decline.date == time.date(now)
     }
-    :paid(_) | :card_closed(_) => is_reported(entry, known)
+    :paid(receipt) => match receipt.settlement {
+      :by_card(_) => is_reported(entry, known)
+      :from_credit(date) => {
+        receipt.invoice.cents + receipt.share == 0
+          and not known.uncertain.has(receipt.period)
+          and last read_clock returned now
+          and date == time.date(now)
+      }
+    }
+    :card_closed(_) => is_reported(entry, known)
     :withdrawn(_) => true
     :lookup_failed(period) => any Gateway.look_up(_, asked, _) failed _ { asked == period }
   }
@@ -150,8 +160,33 @@ spec fn is_sent_or_held(bill: Bill, today: time.Date) -> Bool {
     or any Ledger.hold(_, held, day) returned some(_) { held == bill and day == today }
 }
 
+// The same, of this period's bill with whatever share it had at its turn.
+spec fn is_tried(period: Period, subscriptions: Book, today: time.Date) -> Bool {
+  (any send(_, _, sent, _) returned _ { sent.period == period })
+    or any Ledger.hold(_, held, day) returned some(_) {
+      held.period == period and subscriptions.describes(held, today) and day == today
+    }
+}
+
 spec fn is_looked_up(period: Period) -> Bool {
   any Gateway.look_up(_, asked, _) returned _ { asked == period }
+}
+
+// Whether each charge that was uncertain has been looked up, or has met with trouble.
+spec fn has_looked_up(outcome: Outcome, was_uncertain: Map<Period, Attempt>) -> Bool {
+  every period, _ in was_uncertain { outcome.troubles.has(period) or is_looked_up(period) }
+}
+
+// Whether each of these periods has been looked up and tried, or has met with trouble.
+spec fn has_tried(
+  outcome: Outcome,
+  periods: Set<Period>,
+  subscriptions: Book,
+  today: time.Date,
+) -> Bool {
+  every period in periods {
+    outcome.troubles.has(period) or is_looked_up(period) and is_tried(period, subscriptions, today)
+  }
 }
 
 // Whether a request about this period failed, or some lookup had become too old to charge on.
@@ -159,4 +194,10 @@ spec fn went_wrong(period: Period) -> Bool {
   (any Gateway.look_up(_, asked, _) failed _ { asked == period })
     or (any send(_, _, sent, _) failed _ { sent.period == period })
     or is_too_old returned true
+}
+
+// Whether no trouble has been forgotten, and each new one has a cause.
+spec fn adds_troubles(outcome: Outcome, was: Outcome) -> Bool {
+  (every period, _ in was.troubles { outcome.troubles.has(period) })
+    and every period, _ in outcome.troubles { was.troubles.has(period) or went_wrong(period) }
 }
