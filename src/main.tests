@@ -1655,6 +1655,22 @@ test "an emptied ledger finds the bill for a balance again" {
   })
 }
 
+test "an emptied ledger forgets a month that now costs nothing, and a receipt's prices" {
+  with_book_in_january("2026-11-01 ann subscribe basic c1", () => {
+    _ = charge_run()
+    write_file("book", "plan basic 10\n2026-11-01 ann subscribe basic c1\n2026-12-01 ann cancel")
+    expect owed() == ["ann,-9.00"]
+
+    // November now seems 1.00 short. December is only found since it's the bill for that.
+    write_file("data/ledger.jsonl", "")
+    expect run_without_charging().exit_code == 0 and owed() == ["ann,-8.00"]
+
+    correct_book("2026-11-01 ann subscribe basic c1\n2026-12-01 ann cancel")
+    write_file("data/ledger.jsonl", "")
+    expect run_without_charging().exit_code == 0 and owed().is_empty()
+  })
+}
+
 test "a balance waits until the month after the latest settled one has ended" {
   events = "{dee}\n2027-01-01 dee cancel"
   with_book_in_january(events, () => {

@@ -1,6 +1,7 @@
 #!/usr/bin/env python3
 # Runs the built program against the demo's server, over a real socket. The server forgets every key
 # at once, and the program is killed several times just as a charge is made.
+import collections
 import datetime
 import os
 import pathlib
@@ -31,12 +32,20 @@ server.handle_error = lambda *_: None  # A program that's killed breaks its conn
 settings = {"PAY_URL": f"http://127.0.0.1:{server.server_port}", "PAY_TOKEN": "placeholder-token"}
 server.after_charge = lambda _: len(server.charges) in (1, 2, 40, 333) and process.kill()
 
-exit_codes = []
-for _ in range(6):
+
+def run():
+    global process
     command = [os.environ["PROGRAM"], "run", "book", "--data", "data"]
     with server.lock:
         process = subprocess.Popen(command, env={**os.environ, **settings}, stdout=subprocess.DEVNULL)
-    exit_codes.append(process.wait())
+    return process.wait()
+
+
+def cents(amount):
+    return int(amount.replace(".", ""))
+
+
+exit_codes = [run() for _ in range(6)]
 assert exit_codes == [-9, -9, -9, -9, 0, 0], exit_codes
 
 paid = [charge for charge in server.charges if charge["status"] == "succeeded"]
@@ -49,8 +58,27 @@ assert sorted(closed) == sorted(f"closed_{i}" for i in range(0, subscribers, 50)
 for charge in paid:
     name, month = charge["reference"].split(".")
     rows = pathlib.Path(f"data/receipts/{month}/{name}.txt").read_text().splitlines()[3:]
-    *items, total = [int(row.split()[-1].replace(".", "")) for row in rows]
+    *items, total = [cents(row.split()[-1]) for row in rows]
     assert sum(items) == total == charge["cents"], charge
 
 overdue = [row.split(",")[:2] for row in pathlib.Path("data/overdue.csv").read_text().splitlines()]
 assert overdue[1:] == sorted([f"s{i}", m] for i in range(subscribers) if i % 50 in kinds for m in months)
+
+# Everyone is refunded by hand, which makes a bill of April for those who have nothing unpaid.
+lines += [f"2024-04-02 s{i} refund 1.50" for i in range(subscribers)]
+pathlib.Path("book").write_text("\n".join(lines))
+earlier = len(server.charges)
+server.after_charge = lambda _: len(server.charges) - earlier in (1, 40) and process.kill()
+exit_codes = [run() for _ in range(4)]
+assert exit_codes == [-9, -9, 0, 0], exit_codes
+
+collected = sorted((c["reference"], c["cents"]) for c in server.charges[earlier:] if c["status"] == "succeeded")
+assert collected == sorted((f"s{i}.2024-04", 150) for i in payers), collected
+
+statement = subprocess.check_output([os.environ["PROGRAM"], "statement", "book", "--data", "data"], text=True)
+owed = {name: cents(amount) for name, amount in (row.split(",") for row in statement.splitlines()[1:])}
+overdue = collections.Counter()
+for row in pathlib.Path("data/overdue.csv").read_text().splitlines()[1:]:
+    name, _, amount, *_ = row.split(",")
+    overdue[name] += cents(amount)
+assert owed == overdue, (owed, overdue)
