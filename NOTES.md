@@ -52,7 +52,8 @@
 - A file with any mistake is refused whole, including an event that makes no sense on its date.
 - A subscriber's name is up to 200 of a-z, 0-9 and `_-.@+`, since it names the receipt's file. A price
   is at most 9999999999999.99. There's one currency.
-- A file that lacks a subscriber who has been charged is refused, since a rename would charge again.
+- A file that lacks a subscriber with a settled month or an uncertain charge is refused, since a rename
+  would charge again.
 - A plan can be changed during a pause, a card after a cancellation, and a canceled subscriber can
   subscribe again.
 - Half a cent rounds up, once for the month. A line is within a cent of its exact price.

@@ -1,7 +1,8 @@
 # chargerun
 
 Works out prorated subscription charges from a file, and collects each one once from a payment
-server. It writes itemized receipts and a list of overdue subscribers. Run it every day.
+server. It writes itemized receipts and a list of overdue subscribers, and carries corrections to the
+next bill. Run it every day.
 
 ## Try it
 
@@ -12,9 +13,10 @@ server. It writes itemized receipts and a list of overdue subscribers. Run it ev
     sleep 1
     PAY_URL=http://127.0.0.1:8471 PAY_TOKEN=demo out/main run demo/subscriptions.txt --data data
     cat data/receipts/2026-11/ann.txt data/overdue.csv
+    out/main statement demo/subscriptions.txt --data data
 
-`quote` charges nothing. Without `--month`, it prints every month that has ended, which is just what
-a first `run` would charge. A receipt looks like this:
+`quote` charges nothing. It prints what each ended month costs at the file's prices, or just the
+`--month`, and knows nothing of balances. A receipt looks like this:
 
     Receipt for ann, 2026-11
     Paid on 2027-01-06 by card card_ann, charge ch_1
@@ -24,17 +26,18 @@ a first `run` would charge. A receipt looks like this:
     Total                                                           23.00
 
 Use the same `--data` folder every time, and back it up. Its ledger.jsonl is what remembers closed
-cards and declines. If the folder has overdue.csv or receipts but no ledger, a run is refused until
+cards, declines and what each month was settled for. If the folder has overdue.csv or receipts but no ledger, a run is refused until
 you restore ledger.jsonl or create an empty one. With one that's empty or out of date, a closed card
-may get one more try, and a paid month is listed as overdue until it has been looked up. Nobody pays
-twice, unless they've also been renamed in the file.
+may get one more try, and a paid month is listed as overdue until it has been looked up. No month is
+charged to a card twice, unless its subscriber has also been renamed in the file. But balances can
+come out wrong, as "Balances" explains.
 
 | Exit code | Meaning |
 |-|-|
 | 0 | The run finished. Declined cards are in overdue.csv. |
 | 1 | The server failed, rejected a charge or left one unconfirmed, the clock is wrong, or a month was found paid more than once. It's safe to run again. |
-| 2 | Nothing was done: the file, an option, a setting or the ledger is wrong, the ledger is lost, or another run is going. |
-| 3 | The ledger, a receipt, the overdue list or a quote couldn't be written. It's safe to run again. |
+| 2 | Nothing was done: the file, an option, a setting or the ledger is wrong, the ledger is lost, another run is going, or a statement's subscriber is unknown. |
+| 3 | The ledger, a receipt, the overdue list, a quote or a statement couldn't be written. It's safe to run again. |
 | 101, 141 | A run's standard output couldn't be written, or was closed, as by `head`. The run may have stopped partway, and it's safe to run again. |
 
 ## The file
@@ -47,10 +50,47 @@ twice, unless they've also been renamed in the file.
     2026-11-25 ann resume
     2026-12-03 ann card card_2
     2026-12-16 ann cancel
+    2027-01-05 ann credit 12.00              # paid another way, or written off
+    2027-01-09 ann refund 2.50               # returned by hand
 
 An event counts from the start of its day, in UTC. Each calendar month is charged after it has ended.
 A temporary decline is retried after 1, 3 and then 7 days, and after that the bill waits for a new
 card. NOTES.md has the finer rules.
+
+## Balances
+
+A month is settled once it's paid, by card or from credit, and is never charged again. To correct
+one, correct the file. A subscriber's balance is what their settled months cost now, less what the
+server collected for them, less credits, plus refunds. A plan that's on a month's receipt keeps the
+price shown there, and receipts never change.
+
+Unpaid bills take the balance, oldest first, and their receipts show it as `Balance brought forward`.
+A bill that comes to 0.00 is looked up, and then paid from credit. If someone owes a balance and has
+no unpaid bill, the month after their latest settled one becomes a bill for it, once that month has
+ended. Unused credit waits, and the program never sends a refund.
+
+`statement` needs no server and writes nothing. It lists what each subscriber owes, which is the
+balance and any unpaid months, or is negative if you owe them. With `--subscriber NAME`, it shows why:
+
+    date,item,cost,paid,owed
+    2026-10,settled,9.00,9.00,0.00
+    2026-11,settled,23.00,9.00,14.00
+    2026-11-01,credit,0.00,5.00,9.00
+    2026-12,unpaid,14.52,0.00,23.52
+
+**An emptied or outdated ledger can make a balance wrong.** A run learns the missing months again, but
+it only looks up those that are bills now, and the server only knows what it collected.
+- A paid month that now costs nothing may never be looked up. What was overpaid for it is then lost,
+  and if it was a bill for a balance alone, that balance can be collected a second time.
+- A month that was paid from credit is a bill again. It's charged if the credit no longer covers it,
+  though its old receipt stays.
+- A month that's learned again takes today's prices, so a price that has changed since it was paid
+  becomes a debt or a credit.
+- Until a month has been looked up, a statement has it as unpaid, and another bill can take a balance
+  that it had already carried. That's put right on a later bill, or waits as credit.
+
+So restore the latest backup if you can. Otherwise compare each statement with the receipts, and enter
+any difference as a credit or a refund.
 
 ## The payment server
 
@@ -78,6 +118,7 @@ ended, move a retry, or give a closed card one more try.
 ## Limits
 
 - An old backup of the ledger, or a new data folder, isn't noticed.
+- The release before balances can't read a ledger once this one has added a receipt to it.
 - A masked decline whose request the ledger lacks holds no card.
 - Others' charges are only seen while the month is unpaid. Their payment also ends the wait for our
   own uncertain charge, so a second payment or a closure that isn't in lookups by then is missed.
@@ -93,23 +134,30 @@ The proofs are about one run. They start from the events that were read from the
 it was read, this machine's clock and whatever the server answers.
 
 **Proved, of what's owed:**
-- Every ended month that costs at least half a cent gets a bill, unless the ledger has it as paid, and
-  no other month does. Each day is priced by the plan that the events give it, and is free if the
-  subscriber was paused or had canceled. The bill names today's card.
+- Every ended month that costs at least half a cent gets a bill, unless the ledger has it as settled.
+  Any other bill is for an ended month that isn't settled, and carries a debt. Each day is priced by
+  the plan that the events give it, and is free if the subscriber was paused or had canceled. The bill
+  names today's card.
 - A month costs its exact price to the nearest cent. It never costs more than its dearest plan, and a
   whole month on one plan costs just that plan's price.
-- A bill's lines add up to its total in whole cents. They list just the days on a plan, once each, and
-  each line is within a cent of its exact price.
+- A bill's lines add up to its month's cost in whole cents. They list just the days on a plan, once
+  each, and each line is within a cent of its exact price.
+- A balance, as it's worked out from the ledger and the file, is just what "Balances" says. Only the
+  credits and refunds whose dates have come count.
+- Given a balance, the older unpaid bills and what the uncertain charges carry, a bill takes what
+  those leave, as far as keeps its total between 0.00 and the largest price. It never takes what
+  another bill's uncertain charge carries. Giving it those three as a run goes on is only tested.
 
 **Proved, of what's sent:**
-- Only those bills are sent. A request has its bill's reference, card and amount, and the key of the
-  current try. No two months share a reference, and no two tries share a key.
+- A charge is for an ended month, at its price plus the bill's share, on today's card, and is never
+  for zero or less. It has that month's reference, and the key of the current try. No two months share
+  a reference, and no two tries share a key.
 - Every request for a charge is synced to the ledger first, and has a lookup of its own that showed no
   payment and was checked to be at most five minutes old. A lookup that fails is never taken for an
   empty one.
-- Nothing is sent for a month that's paid or to a card that's closed, whether it was the ledger that
+- Nothing is sent for a month that's settled or to a card that's closed, whether it was the ledger that
   said so or any answer in this run. Nor is anything sent while another bill's charge on that card is
-  uncertain, or if the file lacks a subscriber whose charge is paid or uncertain.
+  uncertain, or if the file lacks a subscriber who has a settled month or an uncertain charge.
 - If an answer says that a card is closed, names no card in the file, and is for a month's current key,
   the card that the ledger has as sent with that key is closed too, before anything more is sent. Any
   decline of that kind is recorded against the card that was sent.
@@ -121,24 +169,34 @@ it was read, this machine's clock and whatever the server answers.
 - If a lookup has a `Date`, a charge is only sent after it if the clock is within ten minutes of that,
   and only forgotten if the server agrees, to within ten minutes, that the hour is up. A jump of the
   clock between that answer and the entries that follow it isn't covered.
-- A bill is only passed over for those reasons, because a request about it failed, because the run gave
-  up on the server, or in a run where a lookup became too old to charge on. A well-formed answer to a
-  lookup is only refused over the clock.
+- A bill that's left unpaid was only passed over for those reasons, because it came to 0.00 at its
+  turn, because a request about it failed, because the run gave up on the server, or in a run where a
+  lookup became too old to charge on. A well-formed answer to a lookup is only refused over the clock.
 
 **Proved, of what comes out:**
-- The ledger only says that a month is paid or a card is closed if the server did, of that card or
-  of a request that was sent to it. It never reopens a card or forgets that a month was paid.
-- Unless the run gave up or a request went wrong, a month is only left unpaid after a lookup.
-- A new receipt has the amount, card, id and date of the server's successful charge for that month.
-  The amounts that it lays out add up to that, counting an adjustment if it wasn't the bill's total.
-- When a run ends with 0 or 1, each month that's owed is either paid in the ledger and has a receipt
-  file, or else has a row in the overdue list. A file that was already there isn't checked.
+- The ledger only says that a month is paid by card or a card is closed if the server did, of that card
+  or of a request that was sent to it. It never reopens a card or forgets that a month was settled.
+- A month is only paid from credit if its bill comes to 0.00, a lookup has just shown no payment, and
+  its own charge isn't uncertain.
+- Unless the run gave up or a request went wrong, a bill is only left unpaid after a lookup, and one
+  for 0.00 only if its charge is uncertain.
+- A new receipt for a card has the amount, card, id and date of the server's successful charge for that
+  month. The amounts that it lays out, with the balance, add up to that, counting an adjustment if it
+  wasn't the bill's total. Those on a receipt from credit add up to 0.00.
+- When a run ends with 0 or 1, each ended month that costs something is either settled in the ledger
+  and has a receipt file, or else has a row in the overdue list. A file that was already there isn't
+  checked.
+- A statement makes no request, and changes no file.
 
 **Only tested:**
 - That those rules add up, over many runs, to nobody paying twice, no closed card being tried again and
   every retry happening. That also rests on the server, the disk and reading the ledger back. The tests
   run the whole program against a server that forgets keys, with lost and late requests, kills, power
   cuts, failed syncs, wrong clocks and overlapping runs.
+- That no cent of a balance is collected or credited twice, or lost, over many runs. The tests compare
+  runs with a model, and correct the file between lost requests, kills and failing disks.
+- Keeping balances up to date during a run, and when a balance gets a bill of its own, for which month.
+- A statement's rows and totals.
 - Turning the file's lines into events, which files are refused, and that no month is listed twice.
 - Listing the file's cards, and reading the masked declines in an earlier release's ledger.
 - The order of the bills, and that those which keep failing don't block the rest.
@@ -148,6 +206,7 @@ it was read, this machine's clock and whatever the server answers.
 - The names and final text of receipts, quotes and the overdue list, including how an amount is written
   and each row's days overdue, status and next try.
 
-**Checked at run time:** a saved receipt's lines have to add up when the ledger is read.
+**Checked at run time:** a saved receipt's lines have to add up when the ledger is read, and every
+bill's total has to be from 0.00 to the largest price.
 
-Against the demo's server, 30,000 bills for 10,000 subscribers have taken from 30 to 75 seconds.
+Against the demo's server, 30,000 bills for 10,000 subscribers have taken from 20 to 75 seconds.
