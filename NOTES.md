@@ -1,13 +1,17 @@
 # Notes
 
 ## Open questions about the spec
-- **What may other bills take, if the balance changes while a charge that carries it is uncertain?**
-  They only take what's there whether or not that charge was made. So if it carries 21.00 and the
-  correction is then undone, no bill gets a credit of 21.00 until the charge is found.
+- **May an earlier `cancel` and `subscribe` under two names be rewritten as a rename?** Not once the
+  second name has a settled month or an uncertain charge. The file is then refused, since the server
+  has those months under that name, and they'd be charged again.
+- **Should a name be remembered after its rename has been deleted or respelled in the file?** It isn't.
+  A receipt under that name stays, and its month gets another under today's name. If the name then
+  goes to someone else, the old file is taken for their receipt of that month, until it's removed.
+  Correcting a name by a second rename avoids both.
 
 ## Rules that must always hold
-1. Nobody pays twice for one month, even after a key has expired, a reply is lost, or a run is killed
-   or gives up.
+1. Nobody pays twice for one month, even after a key has expired, a reply is lost, a run is killed or
+   gives up, or they're renamed.
 2. A receipt's lines, with the balance, add up to its charge, in whole cents. No charge is for zero or
    less.
 3. A card that was declined as closed is never tried again, for any month or subscriber, even when the
@@ -21,6 +25,9 @@
 8. No cent of a balance is collected or credited twice, or lost, even when a reply is lost, a key
    expires or a run is killed.
 9. A settled month is never charged again, however it's corrected.
+10. A rename never changes what a month costs.
+11. A name never stands for two subscribers.
+12. A file without renames gives the same results as it did before there were any.
 
 ## Other rules
 - The payment server has the program's own API, which README.md gives.
@@ -38,6 +45,8 @@
   largest price, going by all that the run has learned. A change in the total doesn't restart retries.
 - A bill that's waiting or uncertain takes its share too. No other bill takes what an uncertain charge
   carries, even if that charge's month is no longer a bill, and so has no row in the overdue list.
+- If the balance changes while a charge that carries it is uncertain, other bills only take what's
+  there whether or not that charge was made.
 - A bill that comes to 0.00 is looked up and then settled from credit, unless its own charge is
   uncertain. It doesn't count as waiting for a retry or a new card. Until it's settled, it's listed as
   overdue for 0.00.
@@ -52,8 +61,16 @@
 - A file with any mistake is refused whole, including an event that makes no sense on its date.
 - A subscriber's name is up to 200 of a-z, 0-9 and `_-.@+`, since it names the receipt's file. A price
   is at most 9999999999999.99. There's one currency.
-- A file that lacks a subscriber with a settled month or an uncertain charge is refused, since a rename
-  would charge again.
+- A rename keeps the subscriber's plan, card and account. It's allowed any time after their first
+  `subscribe`, to a name that nobody has or has had. Every later event has to use the new name.
+- Of several events that make no sense, the one that's named is the first by date and then by line. A
+  line that can't be read, as with a badly formed new name, is named before any of those.
+- Quotes, statements, the overdue list and a run's lines show today's name for every month, and sort
+  by it. `--subscriber` takes any of a subscriber's names, even one whose date hasn't come.
+- The ledger and the payment server know a subscriber by their original name, the one on their first
+  `subscribe`. So a rename changes no reference or key, and restarts no retries.
+- A file is refused unless everyone with a settled month or an uncertain charge is in it under the
+  same original name, since they'd be charged again.
 - A plan can be changed during a pause, a card after a cancellation, and a canceled subscriber can
   subscribe again.
 - Half a cent rounds up, once for the month. A line is within a cent of its exact price.
@@ -92,7 +109,8 @@
   the five, and nor does one whose charge ended in a 403. Finding an older payment changes nothing.
 - A bill is due on the day after its month ends. The overdue list has a row for every unpaid month,
   including those that are `unconfirmed` and may in fact have been paid.
-- A missing receipt is written again from the ledger. One that exists is left alone.
+- A missing receipt is written again from the ledger, with today's name. One that exists under any of
+  the subscriber's names is left alone, and gets no copy.
 - A run that finds overdue.csv or a receipts folder, even an empty one, but no ledger, sends and writes
   nothing. With an empty ledger, it learns again from the server, bill by bill.
 - Every run begins by replacing the ledger with a copy, so the disk needs room for two.
