@@ -30,6 +30,7 @@ type Action =
   | resume
   | cancel
   | transfer(TransferKind, Cents)
+  | rename(SubscriberName)
 
 // A credit is a payment that was made another way, or a write-off. A refund is money that was
 // returned by hand.
@@ -42,22 +43,27 @@ pub fn Transfer.paid(self) -> Int {
   if @kind is :credit { @cents } else { -@cents }
 }
 
-data Event { line_number: Int, date: time.Date, subscriber: SubscriberName, action: Action }
+// `name` is the one that the subscriber has just before it.
+data Event { line_number: Int, date: time.Date, name: SubscriberName, action: Action }
 
 type Status = active | paused | canceled
 
 // How a subscription stands from the start of a day until its next change.
-data Standing { since: time.Date, status: Status, plan: Plan, card: Card }
+data Standing { since: time.Date, name: SubscriberName, status: Status, plan: Plan, card: Card }
 
+// A `subscriber` is always an original name, the one on their first `subscribe`, so that no rename
+// changes what the ledger and the server know them by. `originals` has it for each later name.
+//
 // `events` are the file's, in order of date. One day's are in the file's order.
 pub type Book {
   histories: Map<SubscriberName, List<Standing>>,
   transfers: Map<SubscriberName, List<Transfer>>,
+  originals: Map<SubscriberName, SubscriberName>,
   events: ProofOnly<List<Event>>,
 }
   claim every _, history in @histories { not history.is_empty() and is_in_order(history) }
   claim every subscriber, _ in @histories {
-    any event in @events { event.subscriber == subscriber }
+    any event in @events { event.name == subscriber }
   }
   claim every subscriber: SubscriberName, date: time.Date {
     agrees(history_of(@histories, subscriber), @events, subscriber, date)
@@ -75,11 +81,13 @@ pub table Problem    | message: Str {
   bad_date           | "expected `plan` or a date such as 2027-01-31"
   bad_subscriber     | "a subscriber's name is up to 200 of a-z, 0-9 and _-.@+, and starts with a-z or 0-9"
   bad_card           | "a card is made of letters, digits, _ and -"
-  bad_event          | "expected subscribe PLAN CARD, upgrade PLAN, downgrade PLAN, card CARD, pause, resume, cancel, credit AMOUNT or refund AMOUNT"
+  bad_event          | "expected subscribe PLAN CARD, upgrade PLAN, downgrade PLAN, card CARD, pause, resume, cancel, credit AMOUNT, refund AMOUNT or rename NAME"
   not_subscribed     | "this subscriber has no subscription on that date"
   already_subscribed | "this subscriber already has a subscription on that date"
   already_paused     | "this subscription is already paused on that date"
   not_paused         | "this subscription isn't paused on that date"
+  name_taken         | "a subscriber already has this name on that date, or has had it"
+  old_name           | "this subscriber has been renamed by that date"
 }
 
 pub fn parse(text: Str) -> Book {
@@ -137,6 +145,8 @@ fn replay(events: [Event]) -> Book {
   claim if succeeds { result.events == events }
 
   var histories = Map<SubscriberName, List<Standing>>()
+  var transfers = Map<SubscriberName, List<Transfer>>()
+  var originals = Map<SubscriberName, SubscriberName>()
   for at, event in events {
     invariant every _, past in histories {
       at > 0
@@ -146,36 +156,36 @@ fn replay(events: [Event]) -> Book {
     }
 
     invariant every subscriber, _ in histories {
-      any named in events { named.subscriber == subscriber }
+      any named in events { named.name == subscriber }
     }
 
     invariant every subscriber: SubscriberName, date: time.Date {
       agrees(history_of(histories, subscriber), events[..at], subscriber, date)
     }
 
-    edit history = histories.get_or_insert(event.subscriber, [])
+    invariant has_transfers(transfers, events[..at])
+
+    subscriber = originals.get(event.name) else event.name
+    edit history = histories.get_or_insert(subscriber, [])
     standing = standing_after(history.last(), event) catch problem {
       fail InvalidLine { line_number: event.line_number, problem }
     }
 
     history.push(standing)
+    if event.action is :transfer(kind, cents) {
+      transfers.get_or_insert(subscriber, []).push(Transfer { date: event.date, kind, cents })
+    }
+
+    if event.action is :rename(name) {
+      if histories.has(name) or originals.has(name) {
+        fail InvalidLine { line_number: event.line_number, problem: :name_taken }
+      }
+
+      originals[name] = subscriber
+    }
   }
 
-  Book { histories, transfers: list_transfers(events), events: proof_only(events) }
-}
-
-fn list_transfers(events: [Event]) -> Map<SubscriberName, List<Transfer>> {
-  claim has_transfers(result, events)
-
-  var transfers = Map<SubscriberName, List<Transfer>>()
-  for at, event in events {
-    invariant has_transfers(transfers, events[..at])
-
-    :transfer(kind, cents) = event.action else continue
-    transfers.get_or_insert(event.subscriber, []).push(Transfer { date: event.date, kind, cents })
-  }
-
-  transfers
+  Book { histories, transfers, originals, events: proof_only(events) }
 }
 
 fn words_of(line: Str) -> List<Str> { line.cut('#').0.words().list() }
@@ -190,8 +200,8 @@ fn add_plan(edit plans: Map<Text, Plan>, words: [Str]) {
 
 fn parse_event(line_number: Int, words: [Str], plans: Map<Text, Plan>) -> Event {
   date = time.Date.parse(words[0]) else fail Problem.bad_date
-  [_, name, ..] = words else fail Problem.bad_event
-  subscriber = SubscriberName.of(name) else fail Problem.bad_subscriber
+  [_, who, ..] = words else fail Problem.bad_event
+  name = parse_name(who)
   action: Action = match words[2..] {
     ["subscribe", plan, card] => :subscribe(find_plan(plans, plan), parse_card(card))
     ["upgrade" | "downgrade", plan] => :change_plan(find_plan(plans, plan))
@@ -201,14 +211,19 @@ fn parse_event(line_number: Int, words: [Str], plans: Map<Text, Plan>) -> Event 
     ["cancel"] => :cancel
     ["credit", amount] => :transfer(:credit, parse_transfer_amount(amount))
     ["refund", amount] => :transfer(:refund, parse_transfer_amount(amount))
+    ["rename", new_name] => :rename(parse_name(new_name))
     else => fail Problem.bad_event
   }
 
-  Event { line_number, date, subscriber, action }
+  Event { line_number, date, name, action }
 }
 
 fn find_plan(plans: Map<Text, Plan>, name: Str) -> Plan {
   plans.get(name) else fail Problem.unknown_plan
+}
+
+fn parse_name(word: Str) -> SubscriberName {
+  SubscriberName.of(word) else fail Problem.bad_subscriber
 }
 
 fn parse_card(word: Str) -> Card { Card.of(word) else fail Problem.bad_card }
@@ -223,15 +238,23 @@ fn standing_after(before: Standing?, event: Event) -> Standing {
   since = event.date
   was = before else {
     :subscribe(plan, card) = event.action else fail Problem.not_subscribed
-    return Standing { since, status: :active, plan, card }
+    return Standing { since, name: event.name, status: :active, plan, card }
   }
 
+  if event.name != was.name { fail Problem.old_name }
   match (event.action, was.status) {
-    (:subscribe(plan, card), :canceled) => Standing { since, status: :active, plan, card }
+    (:subscribe(plan, card), :canceled) => Standing {
+      since,
+      name: was.name,
+      status: :active,
+      plan,
+      card,
+    }
     (:subscribe(_, _), _) => fail Problem.already_subscribed
     // Someone who has canceled may still need a new card, to pay what they owe.
     (:change_card(card), _) => Standing { ..was, since, card }
     (:transfer(_, _), _) => Standing { ..was, since }
+    (:rename(name), _) => Standing { ..was, since, name }
     (_, :canceled) => fail Problem.not_subscribed
     (:change_plan(plan), _) => Standing { ..was, since, plan }
     (:pause, :active) => Standing { ..was, since, status: :paused }
@@ -266,12 +289,18 @@ pub data Bill { period: Period, invoice: Invoice, card: Card, share: Share = 0 }
 
 pub fn Bill.total(self) -> Cents { @invoice.cents + @share }
 
+// Whether this is someone's original name.
 pub fn Book.has_subscriber(self, name: Str) -> Bool {
   claim if result {
-    any event in @events { event.subscriber == name }
+    any event in @events { event.name == name }
   }
 
   @histories.has(name)
+}
+
+// Returns the subscriber who has this name, has had it or will have it.
+pub fn Book.subscriber_named(self, name: Str) -> SubscriberName? {
+  if @histories.has(name) { SubscriberName.of(name) } else { @originals.get(name) }
 }
 
 pub fn Book.subscribers(self) -> List<SubscriberName> { @histories.keys() }

@@ -102,6 +102,61 @@ test "credits and refunds count from their dates, in order, and change no month'
   expect billed(events, "2027-03-01") == "2026-11 ann 300 c1"
 }
 
+test "a rename is allowed from the first subscription on, even while paused or after canceling" {
+  expect refusal("{each("2026-11-20", "2099-01-01")} ann rename zoe") is none
+  expect refusal(
+    "2026-11-20 ann rename zoe\n2026-11-20 zoe rename al\n2026-11-20 al subscribe pro c2"
+  ) is none
+  expect refusal("2026-10-31 ann rename zoe") == :not_subscribed
+  expect refusal("2026-11-05 bob rename {each("zoe", "ann", "bob")}") == :not_subscribed
+
+  events = """
+    2026-11-01 ann subscribe basic c1
+    2026-11-01 ann rename max
+    2026-11-11 max pause
+    2026-11-15 max rename zoe
+    2026-11-21 zoe resume
+    """
+  expect billed(events, "2026-12-01") == "2026-11 ann 600 c1"
+}
+
+test "a new name follows the rules for names, and is one that nobody has or has had" {
+  rename = "2026-12-01 ann rename"
+  expect refusal(rename) == :bad_event and refusal("{rename} zoe max") == :bad_event
+  for name in ["Zoe", "../zoe", ".zoe", "z".repeat(201)] {
+    expect refusal("{rename} {name}") == :bad_subscriber
+  }
+
+  expect refusal("{rename} ann") == :name_taken
+  expect refusal("{rename} zoe\n2026-12-02 zoe rename {each("ann", "zoe")}") == :name_taken
+  bob = "2026-11-01 bob subscribe pro c2\n2026-11-02 bob rename rob\n2026-11-03 rob rename bo"
+  expect refusal("{bob}\n{rename} {each("bob", "rob", "bo")}") == :name_taken
+}
+
+test "every event under an old name is a mistake" {
+  renames = "2026-12-01 ann rename max\n2026-12-01 max rename zoe"
+  action = each("subscribe pro c2", "card c2", "credit 1", "rename al", "cancel")
+  expect refusal("{renames}\n2026-12-01 {each("ann", "max")} {action}") == :old_name
+}
+
+test "a new name is no use before its rename, and can't be subscribed by someone else after it" {
+  text = "{plans}2026-11-01 ann subscribe basic c1\n"
+  expect parse("{text}2026-11-05 zoe pause\n2026-11-05 ann rename zoe") fails InvalidLine {
+    line_number: 4,
+    problem: :not_subscribed,
+  }
+
+  expect parse(
+    "{text}2026-11-06 zoe subscribe pro c2\n2026-11-05 ann rename zoe"
+  ) fails InvalidLine { line_number: 4, problem: :already_subscribed }
+}
+
+test "the earliest event that makes no sense is named, whether or not it's about a name" {
+  text = "{plans}2026-11-01 ann subscribe basic c1\n2026-11-09 ann rename ann\n"
+  expect parse("{text}2026-11-08 ann resume") fails InvalidLine { line_number: 5, .. }
+  expect parse("{text}2026-11-09 ann resume") fails InvalidLine { line_number: 4, .. }
+}
+
 table LineEnd | text: Str {
   lf          | "\n"
   cr_lf       | "\r\n"

@@ -116,8 +116,8 @@ fn print_statement(file: cli.File, options: StatementOptions) -> u8 {
 }
 
 fn find_subscriber(file: cli.File, subscriptions: Book, name: Str) -> SubscriberName {
-  if SubscriberName.of(name) is some(found) and subscriptions.has_subscriber(found) { return found }
-  fail Failure.cannot_start("{name} isn't a subscriber in {file.text()}")
+  subscriptions.subscriber_named(name)
+    else fail Failure.cannot_start("{name} isn't a subscriber in {file.text()}")
 }
 
 fn read_ledger(folder: Path, subscriptions: Book) -> Ledger {
@@ -140,8 +140,8 @@ fn is_ledger_lost(folder: Path) -> Bool {
 }
 
 const lost_ledger = "the data folder has an earlier run's results but no ledger, so a closed card "
-  + "could be tried again, or a renamed subscriber could pay twice. Either restore ledger.jsonl, "
-  + "or else create an empty one and accept that risk"
+  + "could be tried again, or a subscriber whose original name was edited could pay twice. "
+  + "Either restore ledger.jsonl, or else create an empty one and accept that risk"
 
 fn open_journal(folder: Path, subscriptions: Book) -> Journal {
   is_lost = is_ledger_lost(folder) catch e { fail Failure.cannot_start("{e}") }
@@ -184,7 +184,7 @@ fn write_receipt(folder: Path, receipt: Receipt) {
   if not io.exists(path) { io.save(path, reports.receipt(receipt)) }
 }
 
-// Under a new name, the same person would be charged for every month again.
+// Under another original name, the same person would be charged for every month again.
 fn require_same_subscribers(file: cli.File, subscriptions: Book, known: Ledger) {
   claim if succeeds {
     (every period, _ in known.receipts { subscriptions.has_subscriber(period.subscriber) })
@@ -193,8 +193,13 @@ fn require_same_subscribers(file: cli.File, subscriptions: Book, known: Ledger) 
 
   for period in known.charged_periods() {
     if subscriptions.has_subscriber(period.subscriber) { continue }
-    problem = "{period.subscriber} is in the ledger but not in {file.text()}"
-    fail Failure.cannot_start("{problem}. Cancel a subscriber, but never rename or remove one")
+    problem = match subscriptions.subscriber_named(period.subscriber) {
+      none => "not in {file.text()}"
+      some(original) => "is a later name of {original} in {file.text()}"
+    }
+
+    advice = "Add a cancel or a rename, but never remove a subscriber or edit their original name"
+    fail Failure.cannot_start("{period.subscriber} is in the ledger but {problem}. {advice}")
   }
 }
 
@@ -225,7 +230,7 @@ fn run(file: cli.File, folder: Path) -> u8 {
       and day == date
   }
 
-  // It doesn't collect under a new name what was charged under an old one.
+  // It doesn't collect under one original name what was charged under another.
   claim before collector.collect(_, opened, _, _) {
     last read_book returned found
       and (every period, _ in opened.ledger.receipts { found.has_subscriber(period.subscriber) })

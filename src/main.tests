@@ -251,7 +251,7 @@ test "a rejected charge is reported, and can be corrected at once" {
   })
 }
 
-test "a subscriber who has been renamed in the file isn't charged again" {
+test "a subscriber whose original name has been edited isn't charged again" {
   with_book(ann, () => {
     _ = charge_run()
     write_file("book", book_text(ann.replace("ann", "anne")))
@@ -300,7 +300,7 @@ test "a recent uncertain charge is sent again with the same key" {
   })
 }
 
-test "a subscriber whose charge is uncertain can't be renamed either" {
+test "nor can the original name be edited while a charge is uncertain" {
   with_book(ann, () => {
     run_losing(:replies)
     write_file("book", book_text(ann.replace("ann", "anne")))
@@ -1702,6 +1702,73 @@ test "unused credit waits, and a quote knows nothing of it" {
     expect run_command("quote book").stdout.ends_with(" 9.00\n")
     wait(24h * 60)
     expect charge_run() == CommandResult {} and owed() == ["dee,-11.00"]
+  })
+}
+
+// ## Renames
+
+test "a file is refused at an event under an old name, or a rename to a name that's taken" {
+  to_zoe = "2026-11-01 ann subscribe basic card_ann\n2026-11-11 ann rename zoe"
+  to_bob = """
+    2026-12-05 ann rename bob
+    2026-11-01 ann subscribe basic card_ann
+    2026-10-01 bob subscribe basic card_bob
+    2026-11-01 bob cancel
+    """
+  (events, line) = each(
+    ("{to_zoe}\n2026-11-11 ann upgrade pro", "line 5"),
+    (copy to_bob, "line 3"),
+    ("{to_zoe}\n2026-11-20 zoe cancel\n2026-12-01 ann subscribe pro card_2", "line 6"),
+  )
+  with_book_in_january(events, () => {
+    quoted = run_command("quote book")
+    expect quoted.exit_code == 2 and quoted.stdout.is_empty() and quoted.stderr.contains(line)
+  })
+}
+
+const ann_to_zoe = ann + "\n2027-02-11 ann rename zoe"
+
+test "adding, respelling or deleting a rename charges nothing again, even with an emptied ledger" {
+  versions: [Str] = [ann, ann_to_zoe, ann + "\n2027-02-11 ann rename zed"]
+  with_book(versions[each(0..3)], () => {
+    _ = charge_run()
+    wait(48h)
+    correct_book(versions[each(0..3)])
+    if each(false, true) { write_file("data/ledger.jsonl", "") }
+    expect run_without_charging().exit_code == 0 and history() == [ann_paid] and owed().is_empty()
+  })
+}
+
+test "a charge that's uncertain at a rename is finished as it was sent" {
+  with_book(ann, () => {
+    run_losing(each(Loss.replies, Loss.requests))
+    correct_book(ann_to_zoe)
+    wait(each(0s, 48h))
+    expect charge_run().exit_code == 0 and history() == [ann_paid]
+  })
+}
+
+test "a rename neither restarts retries nor reopens a card" {
+  events = ann.replace("c1", each("empty", "closed"))
+  with_book(events, () => {
+    _ = charge_run()
+    correct_book("{events}\n2027-03-01 ann rename zoe")
+    expect run_without_charging().exit_code == 0
+    wait(24h)
+    expect charge_run().exit_code == 0
+    expect history()[1..]
+      == if events.contains("empty") { ["ann.2027-02.2 empty 900 declined"] } else { [] }
+  })
+}
+
+test "a name that has been charged can't become someone's later name" {
+  with_book("2027-02-01 zoe subscribe basic c1", () => {
+    if each(false, true) { run_losing(:replies) } else { _ = charge_run() }
+    correct_book(ann_to_zoe)
+    problem = "zoe is in the ledger but is a later name of ann in book"
+    run = run_without_charging()
+    expect run.exit_code == 2 and run.stderr.contains(problem)
+    expect_statement_refused(problem)
   })
 }
 

@@ -57,6 +57,22 @@ spec fn Book.days_of(self, period: Period) -> [Plan?] {
   })
 }
 
+// ## Who an event is about
+
+spec fn subscriber_of_last(events: [Event]) -> SubscriberName? {
+  event = try events.last()
+  original_name(events[..events.size - 1], event.name)
+}
+
+// Follows a name back through the renames that led to it.
+spec fn original_name(events: [Event], name: SubscriberName) -> SubscriberName {
+  event = events.last() else return name
+  original_name(
+    events[..events.size - 1],
+    if event.action == :rename(name) { event.name } else { name },
+  )
+}
+
 // ## What the events say
 //
 // Each of these looks for the subscriber's last event, up to that date, that has a say in it.
@@ -64,32 +80,32 @@ spec fn Book.days_of(self, period: Period) -> [Plan?] {
 spec fn is_active_on(events: [Event], subscriber: SubscriberName, date: time.Date) -> Bool {
   event = events.last() else return false
   earlier = is_active_on(events[..events.size - 1], subscriber, date)
-  if event.subscriber != subscriber or event.date > date { return earlier }
+  if subscriber_of_last(events) != subscriber or event.date > date { return earlier }
   match event.action {
     :subscribe(_, _) | :resume => true
     :pause | :cancel => false
-    :change_plan(_) | :change_card(_) | :transfer(_, _) => earlier
+    :change_plan(_) | :change_card(_) | :transfer(_, _) | :rename(_) => earlier
   }
 }
 
 spec fn plan_on(events: [Event], subscriber: SubscriberName, date: time.Date) -> Plan? {
   event = try events.last()
   earlier = plan_on(events[..events.size - 1], subscriber, date)
-  if event.subscriber != subscriber or event.date > date { return earlier }
+  if subscriber_of_last(events) != subscriber or event.date > date { return earlier }
   if event.action is :subscribe(plan, _) | :change_plan(plan) { plan } else { earlier }
 }
 
 spec fn card_on(events: [Event], subscriber: SubscriberName, date: time.Date) -> Card? {
   event = try events.last()
   earlier = card_on(events[..events.size - 1], subscriber, date)
-  if event.subscriber != subscriber or event.date > date { return earlier }
+  if subscriber_of_last(events) != subscriber or event.date > date { return earlier }
   if event.action is :subscribe(_, card) | :change_card(card) { card } else { earlier }
 }
 
 spec fn transfers_in(events: [Event], subscriber: SubscriberName) -> [Transfer] {
   event = events.last() else return []
   earlier = transfers_in(events[..events.size - 1], subscriber)
-  if event.subscriber == subscriber and event.action is :transfer(kind, cents) {
+  if subscriber_of_last(events) == subscriber and event.action is :transfer(kind, cents) {
     earlier + [Transfer { date: event.date, kind, cents }]
   } else {
     earlier
