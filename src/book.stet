@@ -303,6 +303,15 @@ pub fn Book.subscriber_named(self, name: Str) -> SubscriberName? {
   if @histories.has(name) { SubscriberName.of(name) } else { @originals.get(name) }
 }
 
+// Until their first `subscribe`, it's the name that they'll start with.
+pub fn Book.name_on(self, subscriber: SubscriberName, date: time.Date) -> read SubscriberName {
+  from self
+  require @histories.has(subscriber)
+
+  history = @histories[subscriber]
+  if standing_on(history, date) is some(standing) { standing.name } else { history[0].name }
+}
+
 pub fn Book.subscribers(self) -> List<SubscriberName> { @histories.keys() }
 
 // Every card that the file names, whoever's it is and whatever its date.
@@ -324,7 +333,7 @@ pub fn Book.transfers_of(self, subscriber: SubscriberName, today: time.Date) -> 
 }
 
 // Returns a bill for each month that ended before today and costs something, oldest first and then
-// by subscriber. It leaves out the periods that `is_wanted` rejects.
+// by today's name. It leaves out the periods that `is_wanted` rejects.
 pub fn Book.bills(self, today: time.Date, is_wanted: fn(Period) -> Bool) -> List<Bill> {
   claim every bill in result { is_wanted(bill.period) and @calls_for(bill, today) }
   claim every period: Period {
@@ -376,8 +385,13 @@ pub fn Book.bills(self, today: time.Date, is_wanted: fn(Period) -> Bool) -> List
     }
   }
 
-  bills.sort_by(bill => (bill.period.month, bill.period.subscriber[..]))
+  @sort_bills(edit bills, today)
   bills
+}
+
+// Oldest first, and then by today's name.
+pub fn Book.sort_bills(self, edit bills: List<Bill>, today: time.Date) {
+  bills.sort_by(bill => (bill.period.month, @name_on(bill.period.subscriber, today)[..]))
 }
 
 // Returns the bill for a month that has ended, even if it costs nothing. It's none if the

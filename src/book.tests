@@ -120,6 +120,16 @@ test "a rename is allowed from the first subscription on, even while paused or a
   expect billed(events, "2026-12-01") == "2026-11 ann 600 c1"
 }
 
+test "a subscriber goes by their latest name whose date has come, and is found by any" {
+  renames = "2026-12-01 al rename zoe\n2026-11-11 ann rename max\n2026-11-11 max rename al"
+  renamed = parse("{plans}2026-11-01 ann subscribe basic c1\n{renames}")
+  dates = ["2026-10-31", "2026-11-10", "2026-11-11", "2026-11-30", "2026-12-01"]
+  expect dates.map(date => "{renamed.name_on("ann", day(date))}")
+    == ["ann", "ann", "al", "al", "zoe"]
+  expect renamed.subscriber_named(each("ann", "max", "al", "zoe")) == "ann"
+  expect renamed.subscriber_named("bob") is none
+}
+
 test "a new name follows the rules for names, and is one that nobody has or has had" {
   rename = "2026-12-01 ann rename"
   expect refusal(rename) == :bad_event and refusal("{rename} zoe max") == :bad_event

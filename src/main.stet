@@ -84,9 +84,12 @@ fn read_today() -> time.Date {
 
 fn quote(file: cli.File, options: QuoteOptions) -> u8 {
   today = read_today()
+  subscriptions = read_book(file)
   bills =
-    read_book(file).bills(today, period => options.month is none or options.month == period.month)
-  print(bills.map(bill => reports.quote(bill)).join("\n"))
+    subscriptions.bills(today, period => options.month is none or options.month == period.month)
+  quotes =
+    bills.map(bill => reports.quote(bill, subscriptions.name_on(bill.period.subscriber, today)))
+  print(quotes.join("\n"))
   0
 }
 

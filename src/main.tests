@@ -1707,6 +1707,70 @@ test "unused credit waits, and a quote knows nothing of it" {
 
 // ## Renames
 
+const zoe_and_bob = """
+  2026-11-01 ann subscribe basic card_ann
+  2026-11-11 ann rename zoe
+  2026-11-11 zoe upgrade pro
+  2026-12-16 zoe cancel
+  2026-11-01 bob subscribe basic card_bob
+  2026-12-01 bob cancel
+  """
+
+test "a quote has one bill for the month of a rename, and goes by today's names" {
+  expected = """
+    bob, 2026-11
+    2026-11-01 to 2026-11-30  basic at 9.00 a month  30 of 30 days  9.00
+    Total                                                           9.00
+
+    zoe, 2026-11
+    2026-11-01 to 2026-11-10  basic at 9.00 a month  10 of 30 days   3.00
+    2026-11-11 to 2026-11-30  pro at 30.00 a month   20 of 30 days  20.00
+    Total                                                           23.00
+
+    zoe, 2026-12
+    2026-12-01 to 2026-12-15  pro at 30.00 a month  15 of 31 days  14.52
+    Total                                                          14.52
+
+    """
+  with_book_in_january(zoe_and_bob, () => {
+    expect run_command("quote book") == CommandResult { stdout: expected }
+  })
+}
+
+test "a statement goes by today's names, takes any name, and has no row for a rename" {
+  events = """
+    2026-12-20 max rename al@example.com
+    2026-10-01 sam subscribe pro card_sam
+    2026-10-02 sam credit 5.00
+    2026-11-11 sam pause
+    2026-11-15 sam rename max
+    2026-11-21 max resume
+    2026-12-01 max cancel
+    2027-01-04 al@example.com credit 10.00
+    2026-11-01 bob subscribe basic card_bob
+    2026-12-01 bob cancel
+    2099-01-01 bob rename abe
+    """
+  of_sam = """
+    date,item,cost,paid,owed
+    2026-10,unpaid,30.00,0.00,30.00
+    2026-10-02,credit,0.00,5.00,25.00
+    2026-11,unpaid,20.00,0.00,45.00
+    2027-01-04,credit,0.00,10.00,35.00
+
+    """
+  with_book_in_january(events, () => {
+    write_file("data/ledger.jsonl", "")
+    expect statement_of()
+      == CommandResult { stdout: "subscriber,owed\nal@example.com,35.00\nbob,9.00\n" }
+    for name in ["sam", "max", "al@example.com"] {
+      expect statement_of("--subscriber {name}") == CommandResult { stdout: of_sam }
+    }
+
+    expect statement_of("--subscriber abe").stdout.ends_with("\n2026-11,unpaid,9.00,0.00,9.00\n")
+  })
+}
+
 test "a file is refused at an event under an old name, or a rename to a name that's taken" {
   to_zoe = "2026-11-01 ann subscribe basic card_ann\n2026-11-11 ann rename zoe"
   to_bob = """

@@ -6,10 +6,10 @@ import ./book { Bill }
 import ./ledger { Receipt, Settlement }
 import ./pricing { Line, amount_text }
 
-pub fn quote(bill: Bill) -> Text {
+pub fn quote(bill: Bill, name: Str) -> Text {
   var rows = bill.invoice.lines.map(line => item_row(bill.period.month, line))
   rows.push(amount_row("Total", bill.invoice.cents))
-  "{bill.period.subscriber}, {bill.period.month}\n{format_rows(rows)}"
+  "{name}, {bill.period.month}\n{format_rows(rows)}"
 }
 
 pub fn receipt(paid: Receipt) -> Text {

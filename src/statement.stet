@@ -6,7 +6,7 @@ import ./book { Book, SubscriberName }
 import ./ledger { Ledger }
 import ./pricing { amount_text }
 
-// Has a row for each subscriber who owes something or is owed something, in order of name.
+// Has a row for each subscriber who owes something or is owed something, by today's name.
 pub fn of_everyone(subscriptions: Book, known: Ledger, today: time.Date) -> Text {
   var owed = account.balances(subscriptions, known, today)
   for bill in subscriptions.bills(today, period => not known.receipts.has(period)) {
@@ -15,8 +15,9 @@ pub fn of_everyone(subscriptions: Book, known: Ledger, today: time.Date) -> Text
 
   var out = csv.Writer.for_programs(',', line_ending: :lf)
   out.write_row(["subscriber", "owed"])
-  for subscriber in owed.keys().sorted() {
-    if owed[subscriber] != 0 { out.write_row([subscriber, amount_text(owed[subscriber])]) }
+  rows = owed.map((subscriber, cents) => (subscriptions.name_on(subscriber, today)[..], cents))
+  for (name, cents) in rows.sorted() {
+    if cents != 0 { out.write_row([name, amount_text(cents)]) }
   }
 
   out.take_text()
