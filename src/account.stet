@@ -89,7 +89,7 @@ fn shortfall(subscriptions: Book, receipt: Receipt) -> Int {
 // bill. Each subscriber's unpaid months are in order.
 pub type Accounts { balances: Map<SubscriberName, i128>, unpaid: Map<SubscriberName, List<Unpaid>> }
 
-// Returns the accounts, and every unpaid bill with its share, oldest first and then by subscriber.
+// Returns the accounts, and every unpaid bill with its share, oldest first and then by name.
 pub fn open(subscriptions: Book, known: Ledger, today: time.Date) -> (Accounts, List<Bill>) {
   claim lists_unpaid(result.1, subscriptions, known, today)
 
@@ -104,7 +104,7 @@ pub fn open(subscriptions: Book, known: Ledger, today: time.Date) -> (Accounts, 
   prove lists_unpaid(bills, subscriptions, known, today)
   bills += accounts.balance_bills(subscriptions, known, today)
   prove lists_unpaid(bills, subscriptions, known, today)
-  bills.sort_by(bill => (bill.period.month, bill.period.subscriber[..]))
+  subscriptions.sort_bills(edit bills, today)
   (accounts, bills)
 }
 

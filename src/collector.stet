@@ -3,6 +3,8 @@
 // A charge is only sent straight after a lookup has found no payment, and a period's key only
 // changes after a decline. So an earlier request that was paid is either old enough for the lookup
 // to show it, or recent enough for the server to remember its key.
+//
+// A `name` here is the subscriber's today, and is only for what's printed.
 part collector/terms
 
 import clock
@@ -100,7 +102,7 @@ pub fn collect(
   }
 
   was_uncertain = copy journal.ledger.uncertain
-  var outcome = settle_all(server, edit journal)
+  var outcome = settle_all(server, edit journal, subscriptions, today)
   var had_turn = Set<Period>()
 
   // What one round learns can make a new bill of a balance, or bring a bill down to 0.00.
@@ -138,7 +140,16 @@ pub fn collect(
           and has_no_masked_closure(bill.card, old journal.ledger)
       }
 
-      take_turn(server, edit journal, bill, today, was_uncertain.has(bill.period), edit outcome)
+      name = subscriptions.name_on(bill.period.subscriber, today)
+      take_turn(
+        server,
+        edit journal,
+        bill,
+        name,
+        today,
+        was_uncertain.has(bill.period),
+        edit outcome,
+      )
       had_turn.add(bill.period)
       if journal.ledger.receipts.get(bill.period) is some(receipt) {
         accounts.add_receipt(subscriptions, receipt)
@@ -152,6 +163,7 @@ fn take_turn(
   server: Gateway,
   edit journal: Journal,
   bill: Bill,
+  name: Str,
   today: time.Date,
   was_uncertain: Bool,
   edit outcome: Outcome,
@@ -177,6 +189,7 @@ fn take_turn(
     server,
     edit journal,
     bill,
+    name,
     today,
     edit outcome.saw_second_payment,
   ) catch Trouble(trouble) {
@@ -193,7 +206,12 @@ fn take_turn(
   if was_sent { outcome.unconfirmed_in_a_row = 0 }
 }
 
-fn settle_all(server: Gateway, edit journal: Journal) -> Outcome {
+fn settle_all(
+  server: Gateway,
+  edit journal: Journal,
+  subscriptions: Book,
+  today: time.Date,
+) -> Outcome {
   claim if succeeds {
     has_every_answer(journal.ledger) and keeps(journal.ledger, old journal.ledger)
   }
@@ -222,7 +240,14 @@ fn settle_all(server: Gateway, edit journal: Journal) -> Outcome {
     }
 
     if outcome.gave_up() { break }
-    settle(server, edit journal, attempt, edit outcome.saw_second_payment) catch Trouble(trouble) {
+    name = subscriptions.name_on(period.subscriber, today)
+    settle(
+      server,
+      edit journal,
+      attempt,
+      name,
+      edit outcome.saw_second_payment,
+    ) catch Trouble(trouble) {
       outcome.note(period, trouble)
       continue
     }
@@ -234,7 +259,13 @@ fn settle_all(server: Gateway, edit journal: Journal) -> Outcome {
 }
 
 // Finds out what became of an earlier run's charge, even if the file no longer asks for it.
-fn settle(server: Gateway, edit journal: Journal, attempt: Attempt, edit saw_second_payment: Bool) {
+fn settle(
+  server: Gateway,
+  edit journal: Journal,
+  attempt: Attempt,
+  name: Str,
+  edit saw_second_payment: Bool,
+) {
   proved require journal.ledger.uncertain.get(attempt.bill.period) == attempt
   claim if succeeds { is_looked_up(attempt.bill.period) }
   claim if fails Trouble(_) { went_wrong(attempt.bill.period) }
@@ -276,7 +307,7 @@ fn settle(server: Gateway, edit journal: Journal, attempt: Attempt, edit saw_sec
   period = attempt.bill.period
   asked_at = read_clock()
   is_settled = asked_at - attempt.sent_at >= settling_time
-  learn(edit journal, attempt.bill, server.look_up(period, asked_at), edit saw_second_payment)
+  learn(edit journal, attempt.bill, name, server.look_up(period, asked_at), edit saw_second_payment)
   if is_settled and journal.ledger.uncertain.has(period) { journal.record(:withdrawn(period)) }
 }
 
@@ -285,6 +316,7 @@ fn collect_bill(
   server: Gateway,
   edit journal: Journal,
   bill: Bill,
+  name: Str,
   today: time.Date,
   edit saw_second_payment: Bool,
 ) -> Bool {
@@ -303,6 +335,7 @@ fn collect_bill(
       server,
       edit journal,
       bill,
+      name,
       today,
       edit saw_second_payment,
     ) catch Trouble(trouble) {
@@ -322,6 +355,7 @@ fn try_bill(
   server: Gateway,
   edit journal: Journal,
   bill: Bill,
+  name: Str,
   today: time.Date,
   edit saw_second_payment: Bool,
 ) -> Bool {
@@ -367,7 +401,7 @@ fn try_bill(
   }
 
   // Credit only settles a bill for 0.00, once a lookup has shown no payment and none is in doubt.
-  claim before record_credit(saved, settled) {
+  claim before record_credit(saved, settled, _) {
     settled == bill
       and bill.total() == 0
       and not saved.ledger.receipts.has(bill.period)
@@ -401,10 +435,10 @@ fn try_bill(
     fail trouble
   }
 
-  learn(edit journal, bill, found, edit saw_second_payment)
+  learn(edit journal, bill, name, found, edit saw_second_payment)
   prove has_every_answer(journal.ledger)
   if journal.ledger.hold(bill, today) is some(hold) {
-    if hold is :covered { record_credit(edit journal, bill) }
+    if hold is :covered { record_credit(edit journal, bill, name) }
     return false
   }
 
@@ -427,7 +461,7 @@ fn try_bill(
     masked_card(charge, bill.period, sent_with) == bill.card
   }
 
-  learn(edit journal, bill, [charge], edit saw_second_payment)
+  learn(edit journal, bill, name, [charge], edit saw_second_payment)
   prove has_answer(journal.ledger, bill.period, answer)
   prove if closes_sent_card(answer, journal.ledger) { journal.ledger.closed_cards.has(bill.card) }
   true
@@ -465,7 +499,13 @@ pub fn send(server: Gateway, known: Ledger, bill: Bill, today: time.Date) -> Cha
 }
 
 // Records whatever is new in the server's charges for this bill.
-fn learn(edit journal: Journal, bill: Bill, charges: [Charge], edit saw_second_payment: Bool) {
+fn learn(
+  edit journal: Journal,
+  bill: Bill,
+  name: Str,
+  charges: [Charge],
+  edit saw_second_payment: Bool,
+) {
   claim if succeeds {
     every charge in charges { has_answer(journal.ledger, bill.period, charge) }
   }
@@ -489,34 +529,34 @@ fn learn(edit journal: Journal, bill: Bill, charges: [Charge], edit saw_second_p
   }
 
   // Closed cards come first, so that no crash can leave the charge resolved and its card open.
-  claim before record_declines(saved, _, _) {
+  claim before record_declines(saved, _, _, _) {
     has_closed_cards(saved.ledger, charges)
       and has_masked_closures(saved.ledger, old journal.ledger, bill.period, charges)
   }
 
-  claim before record_payment(saved, _, _) {
+  claim before record_payment(saved, _, _, _) {
     has_closed_cards(saved.ledger, charges)
       and has_masked_closures(saved.ledger, old journal.ledger, bill.period, charges)
   }
 
   // A paid month isn't looked up again, so this can't wait until the payment has been recorded.
   if charges.count(charge => charge.status is :succeeded) > 1 {
-    report_payments(bill.period, charges)
+    report_payments(name, bill.period.month, charges)
     saw_second_payment = true
   }
 
   record_closed_cards(edit journal, bill.period, charges)
   match charges.first_where(charge => charge.status is :succeeded) {
-    some(paid) => record_payment(edit journal, bill, paid)
-    none => record_declines(edit journal, bill.period, charges)
+    some(paid) => record_payment(edit journal, bill, name, paid)
+    none => record_declines(edit journal, bill.period, name, charges)
   }
 }
 
-fn report_payments(period: Period, charges: [Charge]) {
+fn report_payments(name: Str, month: time.YearMonth, charges: [Charge]) {
   for charge in charges {
     if charge.status is not :succeeded { continue }
     payment = "charge {charge.id} for {amount_text(charge.cents)}"
-    print_error("{period.subscriber} {period.month}: paid more than once: {payment}")
+    print_error("{name} {month}: paid more than once: {payment}")
   }
 }
 
@@ -550,22 +590,22 @@ fn close_card(edit journal: Journal, card: Text) {
   if not journal.ledger.closed_cards.has(card) { journal.record(:card_closed(card)) }
 }
 
-fn record_payment(edit journal: Journal, bill: Bill, paid: Charge) {
+fn record_payment(edit journal: Journal, bill: Bill, name: Str, paid: Charge) {
   date = time.date(paid.created)
   payment = Payment { charge_id: paid.id, card: paid.card, date, cents: paid.cents }
   journal.record(:paid(Receipt(bill, :by_card(payment))))
-  announce(bill.period, "paid {amount_text(paid.cents)}")
+  announce(name, bill.period.month, "paid {amount_text(paid.cents)}")
 }
 
-fn record_credit(edit journal: Journal, bill: Bill) {
+fn record_credit(edit journal: Journal, bill: Bill, name: Str) {
   claim keeps(journal.ledger, old journal.ledger)
 
   journal.record(:paid(Receipt(bill, :from_credit(time.date(read_clock())))))
-  announce(bill.period, "paid from credit")
+  announce(name, bill.period.month, "paid from credit")
 }
 
 // None of these charges succeeded. There's more than one new decline only if the ledger was lost.
-fn record_declines(edit journal: Journal, period: Period, charges: [Charge]) {
+fn record_declines(edit journal: Journal, period: Period, name: Str, charges: [Charge]) {
   claim keeps(journal.ledger, old journal.ledger)
   claim only_resolves(journal.ledger, old journal.ledger, period)
   claim if succeeds and journal.ledger.uncertain.has(period) { read_clock never called }
@@ -587,7 +627,7 @@ fn record_declines(edit journal: Journal, period: Period, charges: [Charge]) {
     reason = declined.reason else "declined"
     card = journal.ledger.declined_card(period, declined.card)
     journal.record(:declined(Decline { period, card, date, reason, named_card: declined.card }))
-    announce(period, "declined ({reason})")
+    announce(name, period.month, "declined ({reason})")
   }
 }
 
@@ -598,6 +638,6 @@ fn read_clock() -> Moment {
   Clock.now()
 }
 
-fn announce(period: Period, news: Str) {
-  Console.print(printf.replace_control_chars("{period.subscriber} {period.month}: {news}"))
+fn announce(name: Str, month: time.YearMonth, news: Str) {
+  Console.print(printf.replace_control_chars("{name} {month}: {news}"))
 }

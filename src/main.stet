@@ -207,9 +207,10 @@ fn require_same_subscribers(file: cli.File, subscriptions: Book, known: Ledger) 
 }
 
 // Returns whether there was anything to warn about.
-fn warn(outcome: Outcome, known: Ledger) -> Bool {
+fn warn(outcome: Outcome, subscriptions: Book, known: Ledger, today: time.Date) -> Bool {
   for period, trouble in outcome.troubles {
-    print_error("{period.subscriber} {period.month}: {trouble.message}")
+    name = subscriptions.name_on(period.subscriber, today)
+    print_error("{name} {period.month}: {trouble.message}")
   }
 
   if outcome.gave_up() {
@@ -245,7 +246,7 @@ fn run(file: cli.File, folder: Path) -> u8 {
     last read_book returned found
       and last read_today returned date
       and last write_receipts(_, receipted) returned _
-      and last overdue.to_csv(listed, _, _, _) returned text
+      and last overdue.to_csv(listed, _, _, _, _) returned text
       and account.lists_unpaid(listed, found, receipted, date)
       and last io.save(_, written, _) returned _
       and written == text.bytes
@@ -261,12 +262,13 @@ fn run(file: cli.File, folder: Path) -> u8 {
     fail Failure.cannot_write("stopped, since the ledger can't be written: {e}")
   }
 
-  has_warned = warn(outcome, saved.ledger)
+  has_warned = warn(outcome, subscriptions, saved.ledger, today)
   write_receipts(folder, saved.ledger) catch e {
     fail Failure.cannot_write("a receipt can't be written: {e}")
   }
 
-  list = overdue.to_csv(overdue.in_order(unpaid), saved.ledger, outcome.troubles, today)
+  rows = overdue.in_order(unpaid, subscriptions, today)
+  list = overdue.to_csv(rows, subscriptions, saved.ledger, outcome.troubles, today)
   io.save("{folder}/overdue.csv", list) catch e {
     fail Failure.cannot_write("the overdue list can't be written: {e}")
   }

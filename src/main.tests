@@ -1808,7 +1808,8 @@ test "a charge that's uncertain at a rename is finished as it was sent" {
     run_losing(each(Loss.replies, Loss.requests))
     correct_book(ann_to_zoe)
     wait(each(0s, 48h))
-    expect charge_run().exit_code == 0 and history() == [ann_paid]
+    expect charge_run() == CommandResult { stdout: "zoe 2027-02: paid 9.00\n" }
+    expect history() == [ann_paid]
   })
 }
 
@@ -1822,6 +1823,54 @@ test "a rename neither restarts retries nor reopens a card" {
     expect charge_run().exit_code == 0
     expect history()[1..]
       == if events.contains("empty") { ["ann.2027-02.2 empty 900 declined"] } else { [] }
+  })
+}
+
+test "a run's lines and the overdue list go by today's names" {
+  events = """
+    2027-02-01 a subscribe basic c1
+    2027-02-01 b subscribe basic empty
+    2027-02-01 c subscribe basic unknown
+    2027-02-01 d subscribe basic c2
+    2027-02-01 e subscribe basic c3
+    2027-03-01 a rename z
+    2027-03-01 b rename y
+    2027-03-01 c rename x
+    2027-03-01 d rename w
+    2027-03-01 e rename v
+    2027-03-01 w credit 9
+    2027-03-02 y rename tomorrow
+    """
+  printed = """
+    v 2027-02: paid 9.00
+    w 2027-02: paid from credit
+    y 2027-02: declined (insufficient_funds)
+    z 2027-02: paid 9.00
+    2 bills are unpaid: see overdue.csv
+
+    """
+  warned = """
+    chargerun: v 2027-02: paid more than once: charge ch_1 for 9.00
+    chargerun: v 2027-02: paid more than once: charge ch_2 for 9.00
+    chargerun: x 2027-02: the server answered 400
+
+    """
+  with_book(events, () => {
+    for id in ["ch_1", "ch_2"] { pay_by_phone("e.2027-02", id) }
+    expect charge_run() == CommandResult { exit_code: 1, stdout: printed, stderr: warned }
+    expect overdue_rows() == [
+      "x,2027-02,9.00,0,rejected,next run",
+      "y,2027-02,9.00,0,declined (insufficient_funds),2027-03-02",
+    ]
+  })
+}
+
+test "a balance follows a rename, and its bill takes its turn by the new name" {
+  with_bob_corrected(() => {
+    cy = "2026-11-01 cy subscribe basic c2\n2026-12-01 cy cancel"
+    correct_book("{bob_on_pro}\n2027-01-02 bob rename rob\n2027-01-03 rob credit 1\n{cy}")
+    expect charge_run()
+      == CommandResult { stdout: "cy 2026-11: paid 9.00\nrob 2026-11: paid 20.00\n" }
   })
 }
 

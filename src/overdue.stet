@@ -2,20 +2,23 @@
 import csv
 import printf
 import time
-import ./book { Bill, Period }
+import ./book { Bill, Book, Period }
 import ./gateway { Trouble }
 import ./ledger { Decline, Ledger }
 import ./pricing { amount_text }
 
-// Returns the bills by subscriber and then by month.
-pub fn in_order(bills: [Bill]) -> List<Bill> {
+// Returns the bills by today's name and then by month.
+pub fn in_order(bills: [Bill], subscriptions: Book, today: time.Date) -> List<Bill> {
   claim is_permutation(result, bills)
 
-  bills.sorted_by(bill => (bill.period.subscriber[..], bill.period.month))
+  bills.sorted_by(
+    bill => (subscriptions.name_on(bill.period.subscriber, today)[..], bill.period.month)
+  )
 }
 
 pub fn to_csv(
   bills: [Bill],
+  subscriptions: Book,
   known: Ledger,
   troubles: Map<Period, Trouble>,
   today: time.Date,
@@ -23,7 +26,7 @@ pub fn to_csv(
   claim every bill in bills {
     any csv.Writer.write_row(_, row) returned _ {
       row.size == 6
-        and row[0] == bill.period.subscriber
+        and row[0] == subscriptions.name_on(bill.period.subscriber, today)
         and row[1] == bill.period.month.text()
         and row[2] == amount_text(bill.invoice.cents + bill.share)
     }
@@ -33,12 +36,13 @@ pub fn to_csv(
   out.write_row(["subscriber", "month", "amount", "days_overdue", "status", "next_try"])
   for bill in bills {
     period = bill.period
+    name = subscriptions.name_on(period.subscriber, today)
 
     // A bill is due on the day after its month ends.
     days_overdue = time.days_between(period.month.last_day(), today) - 1
     (status, next_try) = explain(bill, known, troubles.get(period), today)
     amount = amount_text(bill.total())
-    out.write_row([period.subscriber, "{period.month}", amount, "{days_overdue}", status, next_try])
+    out.write_row([name, "{period.month}", amount, "{days_overdue}", status, next_try])
   }
 
   out.take_text()
