@@ -312,6 +312,15 @@ pub fn Book.name_on(self, subscriber: SubscriberName, date: time.Date) -> read S
   if standing_on(history, date) is some(standing) { standing.name } else { history[0].name }
 }
 
+// Every name that the file gives this subscriber, whatever its date.
+pub fn Book.names_of(self, subscriber: SubscriberName) -> Set<SubscriberName> {
+  require @histories.has(subscriber)
+
+  var names = Set<SubscriberName>()
+  for standing in @histories[subscriber] { names.add(standing.name) }
+  names
+}
+
 pub fn Book.subscribers(self) -> List<SubscriberName> { @histories.keys() }
 
 // Every card that the file names, whoever's it is and whatever its date.

@@ -161,10 +161,10 @@ fn open_journal(folder: Path, subscriptions: Book) -> Journal {
 }
 
 // Writes every receipt that's missing, so that the next run makes up for one that was cut short.
-fn write_receipts(folder: Path, known: Ledger) {
+fn write_receipts(folder: Path, known: Ledger, subscriptions: Book, today: time.Date) {
   claim if succeeds {
     every _, receipt in known.receipts {
-      any write_receipt(_, written) returned _ { written == receipt }
+      any write_receipt(_, written, _, _) returned _ { written == receipt }
     }
   }
 
@@ -176,15 +176,26 @@ fn write_receipts(folder: Path, known: Ledger) {
     io.sync(month_folder)
   }
 
-  for _, receipt in known.receipts { write_receipt(folder, receipt) }
+  for _, receipt in known.receipts { write_receipt(folder, receipt, subscriptions, today) }
 }
 
-fn write_receipt(folder: Path, receipt: Receipt) {
+fn write_receipt(folder: Path, receipt: Receipt, subscriptions: Book, today: time.Date) {
   claim if succeeds { io.exists returned true or io.save returned _ }
-  claim before io.save(_, text, _) { text == reports.receipt(receipt).bytes }
+  claim before io.save(_, text, _) {
+    text == reports.receipt(receipt, subscriptions.name_on(receipt.period.subscriber, today)).bytes
+  }
 
-  path: Path = "{folder}/receipts/{receipt.period.month}/{receipt.period.subscriber}.txt"
-  if not io.exists(path) { io.save(path, reports.receipt(receipt)) }
+  period = receipt.period
+  for name in subscriptions.names_of(period.subscriber) {
+    if io.exists(receipt_path(folder, period.month, name)) { return }
+  }
+
+  name = subscriptions.name_on(period.subscriber, today)
+  io.save(receipt_path(folder, period.month, name), reports.receipt(receipt, name))
+}
+
+fn receipt_path(folder: Path, month: time.YearMonth, name: Str) -> Path {
+  "{folder}/receipts/{month}/{name}.txt"
 }
 
 // Under another original name, the same person would be charged for every month again.
@@ -245,7 +256,7 @@ fn run(file: cli.File, folder: Path) -> u8 {
   claim if succeeds {
     last read_book returned found
       and last read_today returned date
-      and last write_receipts(_, receipted) returned _
+      and last write_receipts(_, receipted, _, _) returned _
       and last overdue.to_csv(listed, _, _, _, _) returned text
       and account.lists_unpaid(listed, found, receipted, date)
       and last io.save(_, written, _) returned _
@@ -263,7 +274,7 @@ fn run(file: cli.File, folder: Path) -> u8 {
   }
 
   has_warned = warn(outcome, subscriptions, saved.ledger, today)
-  write_receipts(folder, saved.ledger) catch e {
+  write_receipts(folder, saved.ledger, subscriptions, today) catch e {
     fail Failure.cannot_write("a receipt can't be written: {e}")
   }
 

@@ -1874,6 +1874,59 @@ test "a balance follows a rename, and its bill takes its turn by the new name" {
   })
 }
 
+// Such as 2027-02/ann.txt.
+fn receipt_files() -> List<Text> {
+  paths = whole_disk().0.keys()
+  paths.filter_map(path => path.cut_text("data/receipts/").1.map(rest => copy rest)).sorted()
+}
+
+test "a new receipt has today's name, for every month" {
+  with_book_in_january(
+    "{zoe_and_bob.replace("card_bob", "closed_bob")}\n2026-12-20 bob rename rob",
+    () => {
+      expect charge_run().exit_code == 0
+      expect payments().map(charge => "{charge.card} {charge.cents}")
+        == ["card_ann 2300", "card_ann 1452"]
+      expect receipt_files() == ["2026-11/zoe.txt", "2026-12/zoe.txt"]
+      expect receipt("zoe", "2026-11") is some(text)
+        and text.starts_with("Receipt for zoe, 2026-11\n")
+      expect overdue_rows() == ["rob,2026-11,9.00,36,card closed,with a new card"]
+    },
+  )
+}
+
+test "a receipt under any earlier name stays and gets no copy, and a missing one gets today's" {
+  events = "2026-12-01 ann subscribe basic c1\n2027-01-07 ann rename max\n2027-02-20 max rename zoe"
+  with_book_in_january(events, () => {
+    _ = charge_run()
+    december = receipt("ann", "2026-12") else panic("the rename is tomorrow")
+    for _ in 0..2 {
+      wait(24h * 30)
+      if each(false, true) { write_file("data/ledger.jsonl", "") }
+      expect charge_run().exit_code == 0
+    }
+
+    expect receipt_files() == ["2026-12/ann.txt", "2027-01/max.txt", "2027-02/zoe.txt"]
+    expect receipt("ann", "2026-12") == december
+
+    remove_file("data/receipts/2026-12/ann.txt")
+    expect charge_run() == CommandResult {}
+    expect receipt_files() == ["2026-12/zoe.txt", "2027-01/max.txt", "2027-02/zoe.txt"]
+    expect receipt("zoe", "2026-12") == december.replace("ann", "zoe")
+  })
+}
+
+test "a receipt gets no copy if its rename is put off, but does if the file loses its name" {
+  with_book(ann_to_zoe, () => {
+    _ = charge_run()
+    correct_book("{ann}\n2027-04-01 ann rename zoe")
+    expect charge_run() == CommandResult {} and receipt_files() == ["2027-02/zoe.txt"]
+    correct_book(ann)
+    expect charge_run() == CommandResult {}
+    expect receipt_files() == ["2027-02/ann.txt", "2027-02/zoe.txt"]
+  })
+}
+
 test "a name that has been charged can't become someone's later name" {
   with_book("2027-02-01 zoe subscribe basic c1", () => {
     if each(false, true) { run_losing(:replies) } else { _ = charge_run() }

@@ -12,7 +12,7 @@ pub fn quote(bill: Bill, name: Str) -> Text {
   "{name}, {bill.period.month}\n{format_rows(rows)}"
 }
 
-pub fn receipt(paid: Receipt) -> Text {
+pub fn receipt(paid: Receipt, name: Str) -> Text {
   // The amounts that it lays out are the lines, any share of the balance, any adjustment, and last
   // what was collected.
   claim before format_rows(rows) {
@@ -34,7 +34,7 @@ pub fn receipt(paid: Receipt) -> Text {
   }
 
   rows.push(amount_row("Total", paid.settlement.collected()))
-  "Receipt for {period.subscriber}, {period.month}\n{describe(paid.settlement)}\n\n{format_rows(rows)}"
+  "Receipt for {name}, {period.month}\n{describe(paid.settlement)}\n\n{format_rows(rows)}"
 }
 
 fn describe(settlement: Settlement) -> Text {

@@ -17,7 +17,7 @@ test "a receipt has its share after the plans' lines, and before any adjustment"
 
     """
   payment = ledger.Payment { charge_id: "ch_1", card: "c1", date: january(6), cents: 2500 }
-  expect receipt(Receipt(bill_with(2100), :by_card(payment))) == expected
+  expect receipt(Receipt(bill_with(2100), :by_card(payment)), "ann") == expected
 }
 
 test "a receipt that's paid from credit says so, and comes to 0.00" {
@@ -30,5 +30,5 @@ test "a receipt that's paid from credit says so, and comes to 0.00" {
     Total                                                            0.00
 
     """
-  expect receipt(Receipt(bill_with(-900), :from_credit(january(6)))) == expected
+  expect receipt(Receipt(bill_with(-900), :from_credit(january(6))), "ann") == expected
 }
