@@ -304,6 +304,51 @@ test "several subscribers each get their own bills, from a file that has the lat
   expect billed(text, "{date}") == expected.sorted().join("; ")
 }
 
+type NameNumber = Int where 0 <= it <= 11
+
+// The model writes one file with renames, and one in which everyone keeps their original name.
+test "renames change no bill, and are refused just when the name has been used" (
+  steps: List<(Person, Change, NameNumber?)>,
+) {
+  var date = day("2027-12-20"), renamed = copy plans, plain = copy plans
+  var accounts = Person.all.map(_ => Account {})
+  var names = Person.all.map(person => "n{Int(person)}"), owners = Map<Text, Text>()
+  for at, (person, change, number) in steps {
+    (original, name) = ("n{Int(person)}", copy names[Int(person)])
+
+    // Someone else was renamed to this person's name before they could subscribe.
+    if owners.get(original) is some(owner) and owner != original { continue }
+    if change is :wait_ten_days { date = date.plus_days(10) else panic("that's a date") }
+    if accounts[Int(person)].change(change, "c{at}") is some(words) {
+      renamed.add("{date} {name} {words}\n")
+      plain.add("{date} {original} {words}\n")
+      owners[original] = original
+    }
+
+    new_name = "n{number else continue}"
+    line = "{date} {name} rename {new_name}\n"
+    if owners.has(original) and not owners.has(new_name) {
+      renamed.add(line)
+      owners[new_name] = original
+      names[Int(person)] = new_name
+    } else {
+      expect parse(renamed + line) fails InvalidLine { line_number, .. }
+        and line_number == renamed.lines().size + 1
+    }
+  }
+
+  today = date.plus_days(31) else panic("that's a date")
+  with_renames = parse(renamed)
+  for name, owner in owners { expect with_renames.subscriber_named(name) == owner }
+
+  var expected = parse(plain).bills(today, _ => true)
+  expected.sort_by(bill => {
+    (bill.period.month, names[bill.period.subscriber[1] - '0'][..])
+  })
+
+  expect with_renames.bills(today, _ => true) == expected
+}
+
 test "a month is billed once it costs half a cent" {
   events = "plan tiny 0.01\n2026-11-DAY ann subscribe tiny c1"
   expect billed(events.replace("DAY", "16"), "2026-12-01") == "2026-11 ann 1 c1"

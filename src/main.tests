@@ -1992,6 +1992,46 @@ test "whatever fails around a decline, its retry comes on the next day, and no s
   })
 }
 
+test "whatever fails just before a rename, the month has one payment and one receipt" {
+  set_time_limit(120s)
+  with_book(ann, () => {
+    set_peer_deadline("bank", 10m)
+    _ = simulate(() => charge_run())
+    name = if receipt("ann", "2027-02") is none { "zoe" } else { "ann" }
+    correct_book(ann_to_zoe)
+    wait(each(0s, 48h))
+    expect charge_run().exit_code == 0 and history() == [ann_paid]
+    expect receipt_files().filter(file => file.ends_with(".txt")) == ["2027-02/{name}.txt"]
+  })
+}
+
+test "however she's renamed between lost requests, each month has one payment and one receipt" (
+  days: [(Bool, Loss, Pause); 5],
+) {
+  set_time_limit(120s)
+  with_book("", () => {
+    var events = "2027-01-01 ann subscribe basic empty", name = "ann"
+    (Peers.lookup_lag, Peers.empty_declines) = (10m, 1)
+    for at, (is_renamed, loss, pause) in days[..] + [(false, Loss.nothing, Pause.days); 3] {
+      if is_renamed {
+        events.add("\n{time.date(Clock.now())} {name} rename ann{at}")
+        name = "ann{at}"
+      }
+
+      correct_book(events)
+      Peers.loses = loss
+      before = receipt_files()
+      expect charge_run().exit_code <= 1
+      expect receipt_files().all(file => before.has(file) or file.ends_with("/{name}.txt"))
+      expect overdue_rows().all(row => row.starts_with("{name},"))
+      wait(pause.length)
+    }
+
+    expect payments().map(charge => charge.reference).sorted() == ["ann.2027-01", "ann.2027-02"]
+    expect receipt_files().map(file => copy file[..7]) == ["2027-01", "2027-02"]
+  })
+}
+
 test "runs that overlap, on a flaky server, charge once" {
   set_time_limit(120s)
   with_book(ann_and_bob, () => {

@@ -2,6 +2,7 @@
 # Runs the built program against the demo's server, over a real socket. The server forgets every key
 # at once, and the program is killed several times just as a charge is made.
 import collections
+import csv
 import datetime
 import os
 import pathlib
@@ -64,8 +65,11 @@ for charge in paid:
 overdue = [row.split(",")[:2] for row in pathlib.Path("data/overdue.csv").read_text().splitlines()]
 assert overdue[1:] == sorted([f"s{i}", m] for i in range(subscribers) if i % 50 in kinds for m in months)
 
-# Everyone is refunded by hand, which makes a bill of April for those who have nothing unpaid.
+# Everyone is refunded by hand, which makes a bill of April for those who have nothing unpaid. Then
+# every other subscriber is renamed.
 lines += [f"2024-04-02 s{i} refund 1.50" for i in range(subscribers)]
+names = [f"r{i}@example.com" if i % 2 else f"s{i}" for i in range(subscribers)]
+lines += [f"2024-04-03 s{i} rename {names[i]}" for i in range(1, subscribers, 2)]
 pathlib.Path("book").write_text("\n".join(lines))
 earlier = len(server.charges)
 server.after_charge = lambda _: len(server.charges) - earlier in (1, 40) and process.kill()
@@ -75,10 +79,13 @@ assert exit_codes == [-9, -9, 0, 0], exit_codes
 collected = sorted((c["reference"], c["cents"]) for c in server.charges[earlier:] if c["status"] == "succeeded")
 assert collected == sorted((f"s{i}.2024-04", 150) for i in payers), collected
 
+receipts = sorted(f"{path.parent.name}/{path.stem}" for path in pathlib.Path("data/receipts").glob("*/*.txt"))
+assert receipts == sorted([f"{m}/s{i}" for i in payers for m in months] + [f"2024-04/{names[i]}" for i in payers])
+
 statement = subprocess.check_output([os.environ["PROGRAM"], "statement", "book", "--data", "data"], text=True)
 owed = {name: cents(amount) for name, amount in (row.split(",") for row in statement.splitlines()[1:])}
 overdue = collections.Counter()
-for row in pathlib.Path("data/overdue.csv").read_text().splitlines()[1:]:
-    name, _, amount, *_ = row.split(",")
+for name, _, amount, *_ in csv.reader(pathlib.Path("data/overdue.csv").read_text().splitlines()[1:]):
     overdue[name] += cents(amount)
 assert owed == overdue, (owed, overdue)
+assert list(owed) == list(overdue) == sorted(names[i] for i in range(subscribers) if i % 50 in kinds)
