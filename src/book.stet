@@ -63,8 +63,9 @@ pub type Book {
 }
   claim every _, history in @histories { not history.is_empty() and is_in_order(history) }
   claim every subscriber, _ in @histories {
-    any event in @events { event.name == subscriber }
+    not @originals.has(subscriber) and any event in @events { event.name == subscriber }
   }
+  claim has_originals(@originals, @events) and has_own_names(@histories, @originals)
   claim every subscriber: SubscriberName, date: time.Date {
     agrees(history_of(@histories, subscriber), @events, subscriber, date)
   }
@@ -156,8 +157,11 @@ fn replay(events: [Event]) -> Book {
     }
 
     invariant every subscriber, _ in histories {
-      any named in events { named.name == subscriber }
+      not originals.has(subscriber) and any named in events { named.name == subscriber }
     }
+
+    invariant every _, original in originals { histories.has(original) }
+    invariant has_originals(originals, events[..at]) and has_own_names(histories, originals)
 
     invariant every subscriber: SubscriberName, date: time.Date {
       agrees(history_of(histories, subscriber), events[..at], subscriber, date)
@@ -292,7 +296,9 @@ pub fn Bill.total(self) -> Cents { @invoice.cents + @share }
 // Whether this is someone's original name.
 pub fn Book.has_subscriber(self, name: Str) -> Bool {
   claim if result {
-    any event in @events { event.name == name }
+    any event in @events {
+      event.name == name and original_name(@events, event.name) == name
+    }
   }
 
   @histories.has(name)
@@ -300,6 +306,10 @@ pub fn Book.has_subscriber(self, name: Str) -> Bool {
 
 // Returns the subscriber who has this name, has had it or will have it.
 pub fn Book.subscriber_named(self, name: Str) -> SubscriberName? {
+  claim if result is some(found) and SubscriberName.of(name) is some(asked) {
+    found == original_name(@events, asked)
+  }
+
   if @histories.has(name) { SubscriberName.of(name) } else { @originals.get(name) }
 }
 
@@ -307,6 +317,8 @@ pub fn Book.subscriber_named(self, name: Str) -> SubscriberName? {
 pub fn Book.name_on(self, subscriber: SubscriberName, date: time.Date) -> read SubscriberName {
   from self
   require @histories.has(subscriber)
+  claim original_name(@events, result) == subscriber
+  claim if name_on(@events, subscriber, date) is some(name) { result == name }
 
   history = @histories[subscriber]
   if standing_on(history, date) is some(standing) { standing.name } else { history[0].name }
@@ -315,10 +327,34 @@ pub fn Book.name_on(self, subscriber: SubscriberName, date: time.Date) -> read S
 // Every name that the file gives this subscriber, whatever its date.
 pub fn Book.names_of(self, subscriber: SubscriberName) -> Set<SubscriberName> {
   require @histories.has(subscriber)
+  claim every name in result { original_name(@events, name) == subscriber }
 
   var names = Set<SubscriberName>()
   for standing in @histories[subscriber] { names.add(standing.name) }
   names
+}
+
+// A name never stands for two subscribers, even on different days.
+pub proof fn Book.names_differ(
+  self,
+  a: SubscriberName,
+  a_date: time.Date,
+  b: SubscriberName,
+  b_date: time.Date,
+) {
+  require @has_subscriber(a) and @has_subscriber(b) and a != b
+  claim @name_on(a, a_date) != @name_on(b, b_date)
+  claim not @names_of(b).has(@name_on(a, a_date))
+}
+
+// A month has the same days on the same plans, and so the same cost, as in a file without renames.
+pub proof fn Book.renames_change_no_cost(self, plain: Book, period: Period) {
+  require plain.events == without_renames(@events)
+  claim @days_of(period) == plain.days_of(period)
+
+  prove every date: time.Date { is_same_day(@events, plain.events, period.subscriber, date) } by {
+    renames_change_no_day(@events, period.subscriber, date)
+  }
 }
 
 pub fn Book.subscribers(self) -> List<SubscriberName> { @histories.keys() }

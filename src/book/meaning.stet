@@ -73,6 +73,16 @@ spec fn original_name(events: [Event], name: SubscriberName) -> SubscriberName {
   )
 }
 
+// The events of a file in which everyone keeps their original name.
+spec fn without_renames(events: [Event]) -> [Event] {
+  claim every event in result { event.action is not :rename(_) }
+
+  event = events.last() else return []
+  earlier = events[..events.size - 1]
+  if event.action is :rename(_) { return without_renames(earlier) }
+  without_renames(earlier) + [Event { ..event, name: original_name(earlier, event.name) }]
+}
+
 // ## What the events say
 //
 // Each of these looks for the subscriber's last event, up to that date, that has a say in it.
@@ -100,6 +110,13 @@ spec fn card_on(events: [Event], subscriber: SubscriberName, date: time.Date) ->
   earlier = card_on(events[..events.size - 1], subscriber, date)
   if subscriber_of_last(events) != subscriber or event.date > date { return earlier }
   if event.action is :subscribe(_, card) | :change_card(card) { card } else { earlier }
+}
+
+spec fn name_on(events: [Event], subscriber: SubscriberName, date: time.Date) -> SubscriberName? {
+  event = try events.last()
+  earlier = name_on(events[..events.size - 1], subscriber, date)
+  if subscriber_of_last(events) != subscriber or event.date > date { return earlier }
+  if event.action is :rename(name) { name } else { event.name }
 }
 
 spec fn transfers_in(events: [Event], subscriber: SubscriberName) -> [Transfer] {

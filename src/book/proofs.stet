@@ -7,10 +7,14 @@ spec fn agrees(
   subscriber: SubscriberName,
   date: time.Date,
 ) -> Bool {
-  standing = latest(history, date) else return not is_active_on(events, subscriber, date)
+  standing = latest(history, date)
+    else return not is_active_on(events, subscriber, date)
+      and name_on(events, subscriber, date) is none
+
   (standing.status is :active) == is_active_on(events, subscriber, date)
     and standing.plan == plan_on(events, subscriber, date)
     and standing.card == card_on(events, subscriber, date)
+    and standing.name == name_on(events, subscriber, date)
 }
 
 spec fn latest(history: [Standing], date: time.Date) -> Standing? {
@@ -32,6 +36,24 @@ spec fn has_transfers(transfers: Map<SubscriberName, List<Transfer>>, events: [E
     match transfers.get(subscriber) {
       some(listed) => listed == transfers_in(events, subscriber)
       none => transfers_in(events, subscriber).is_empty()
+    }
+  }
+}
+
+spec fn has_originals(originals: Map<SubscriberName, SubscriberName>, events: [Event]) -> Bool {
+  every name: SubscriberName {
+    original_name(events, name) == (originals.get(name) else name)
+  }
+}
+
+// Whether each name in a subscriber's history leads back to them.
+spec fn has_own_names(
+  histories: Map<SubscriberName, List<Standing>>,
+  originals: Map<SubscriberName, SubscriberName>,
+) -> Bool {
+  every subscriber, history in histories {
+    every standing in history {
+      (originals.get(standing.name) else standing.name) == subscriber
     }
   }
 }
@@ -60,4 +82,25 @@ proof fn Book.owes_within_history(self, period: Period, today: time.Date) {
   date = period.month.first_day().with_day(at + 1)
   history = history_of(@histories, period.subscriber)
   prove agrees(history, @events, period.subscriber, date)
+}
+
+spec fn is_same_day(a: [Event], b: [Event], subscriber: SubscriberName, date: time.Date) -> Bool {
+  is_active_on(a, subscriber, date) == is_active_on(b, subscriber, date)
+    and plan_on(a, subscriber, date) == plan_on(b, subscriber, date)
+}
+
+proof fn renames_change_no_day(events: [Event], subscriber: SubscriberName, date: time.Date) {
+  claim is_same_day(events, without_renames(events), subscriber, date)
+
+  event = events.last() else return
+  earlier = events[..events.size - 1]
+  renames_change_no_day(earlier, subscriber, date)
+  keeps_names(without_renames(earlier), original_name(earlier, event.name))
+}
+
+proof fn keeps_names(events: [Event], name: SubscriberName) {
+  require every event in events { event.action is not :rename(_) }
+  claim original_name(events, name) == name
+
+  if not events.is_empty() { keeps_names(events[..events.size - 1], name) }
 }
