@@ -29,8 +29,8 @@ Use the same `--data` folder every time, and back it up. Its ledger.jsonl is wha
 cards, declines and what each month was settled for. If the folder has overdue.csv or receipts but no ledger, a run is refused until
 you restore ledger.jsonl or create an empty one. With one that's empty or out of date, a closed card
 may get one more try, and a paid month is listed as overdue until it has been looked up. No month is
-charged to a card twice, unless its subscriber has also been renamed in the file. But balances can
-come out wrong, as "Balances" explains.
+charged to a card twice, unless its subscriber's original name has also been edited in the file. But
+balances can come out wrong, as "Balances" explains.
 
 | Exit code | Meaning |
 |-|-|
@@ -52,10 +52,25 @@ come out wrong, as "Balances" explains.
     2026-12-16 ann cancel
     2027-01-05 ann credit 12.00              # paid another way, or written off
     2027-01-09 ann refund 2.50               # returned by hand
+    2027-01-12 ann rename zoe                # her later events say zoe
 
 An event counts from the start of its day, in UTC. Each calendar month is charged after it has ended.
 A temporary decline is retried after 1, 3 and then 7 days, and after that the bill waits for a new
 card. NOTES.md has the finer rules.
+
+## Renames
+
+After a `rename`, she's the same subscriber, with the same plan, card and account. It's allowed any
+time after her first `subscribe`, to a name that nobody has or has had. Her later events have to use
+the new name.
+
+Quotes, statements, the overdue list, a run's lines and new receipts show the name that she has today,
+for every month. A receipt that's already there stays as it is, and gets no copy. `--subscriber` takes
+any of her names.
+
+The ledger and the payment server go on using her original name, the one on her first `subscribe`, so
+Zoe's references still look like `ann.2027-01`. Never edit that name once she has been charged. To
+correct a later name, add another rename, since a receipt is only recognized by the names in the file.
 
 ## Balances
 
@@ -140,6 +155,10 @@ it was read, this machine's clock and whatever the server answers.
   names today's card.
 - A month costs its exact price to the nearest cent. It never costs more than its dearest plan, and a
   whole month on one plan costs just that plan's price.
+- A rename never changes what a month costs: each day is on the same plan as it would be if everyone
+  had kept their original name.
+- In a file that's accepted, no name stands for two subscribers, even on different days. A subscriber's
+  name on a day is the latest that the events have given them by then.
 - A bill's lines add up to its month's cost in whole cents. They list just the days on a plan, once
   each, and each line is within a cent of its exact price.
 - A balance, as it's worked out from the ledger and the file, is just what "Balances" says. Only the
@@ -157,7 +176,8 @@ it was read, this machine's clock and whatever the server answers.
   empty one.
 - Nothing is sent for a month that's settled or to a card that's closed, whether it was the ledger that
   said so or any answer in this run. Nor is anything sent while another bill's charge on that card is
-  uncertain, or if the file lacks a subscriber who has a settled month or an uncertain charge.
+  uncertain, or if the ledger has a settled month or an uncertain charge under a name that's nobody's
+  original name in the file.
 - If an answer says that a card is closed, names no card in the file, and is for a month's current key,
   the card that the ledger has as sent with that key is closed too, before anything more is sent. Any
   decline of that kind is recorded against the card that was sent.
@@ -197,6 +217,8 @@ it was read, this machine's clock and whatever the server answers.
   runs with a model, and correct the file between lost requests, kills and failing disks.
 - Keeping balances up to date during a run, and when a balance gets a bill of its own, for which month.
 - A statement's rows and totals.
+- That a rename gets no month charged again and no receipt copied, over many runs. Showing and sorting
+  by today's name, and finding a subscriber by any of their names.
 - Turning the file's lines into events, which files are refused, and that no month is listed twice.
 - Listing the file's cards, and reading the masked declines in an earlier release's ledger.
 - The order of the bills, and that those which keep failing don't block the rest.
