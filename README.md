@@ -148,6 +148,10 @@ ended, move a retry, or give a closed card one more try.
 The proofs are about one run. They start from the events that were read from the file, the ledger as
 it was read, this machine's clock and whatever the server answers.
 
+A bill's total is its month's cost plus its share, which is the part of the balance that it takes. The
+rules for balances and shares are proved, but that a run applies them to the right amounts is only
+tested. So wherever a total is charged, listed or paid from credit below, its share is only tested.
+
 **Proved, of what's owed:**
 - Every ended month that costs at least half a cent gets a bill, unless the ledger has it as settled.
   Any other bill is for an ended month that isn't settled, and carries a debt. Each day is priced by
@@ -163,9 +167,9 @@ it was read, this machine's clock and whatever the server answers.
   each, and each line is within a cent of its exact price.
 - A balance, as it's worked out from the ledger and the file, is just what "Balances" says. Only the
   credits and refunds whose dates have come count.
-- Given a balance, the older unpaid bills and what the uncertain charges carry, a bill takes what
-  those leave, as far as keeps its total between 0.00 and the largest price. It never takes what
-  another bill's uncertain charge carries. Giving it those three as a run goes on is only tested.
+- The rule for shares gives a bill what the older unpaid bills leave of the balance, as far as keeps
+  its total between 0.00 and the largest price. It never gives it what another bill's uncertain charge
+  carries.
 
 **Proved, of what's sent:**
 - A charge is for an ended month, at its price plus the bill's share, on today's card, and is never
@@ -178,34 +182,38 @@ it was read, this machine's clock and whatever the server answers.
   said so or any answer in this run. Nor is anything sent while another bill's charge on that card is
   uncertain, or if the ledger has a settled month or an uncertain charge under a name that's nobody's
   original name in the file.
-- If an answer says that a card is closed, names no card in the file, and is for a month's current key,
-  the card that the ledger has as sent with that key is closed too, before anything more is sent. Any
-  decline of that kind is recorded against the card that was sent.
-- A key only changes when the server has declined that very key. The bill then isn't sent to the card
-  that the decline counts against before the schedule allows, from the day that it was heard.
+- A masked decline, which names no card in the file, counts against the card that was sent, if the
+  ledger has its request. If it says that the card is closed, that card is closed before anything more
+  is sent.
+- A key only changes when the server has declined that very key. Once a temporary decline is in the
+  ledger, the bill isn't sent to that card again before the schedule allows, counting from the day that
+  it was heard. That every temporary decline gets into the ledger is only tested.
 - An uncertain charge is only sent again unchanged. Unless it's declined or its month is paid, it's
   only forgotten if the server rejected its only request, or if it's missing from a lookup that began
   an hour after its latest was recorded.
-- If a lookup has a `Date`, a charge is only sent after it if the clock is within ten minutes of that,
-  and only forgotten if the server agrees, to within ten minutes, that the hour is up. A jump of the
-  clock between that answer and the entries that follow it isn't covered.
-- A bill that's left unpaid was only passed over for those reasons, because it came to 0.00 at its
-  turn, because a request about it failed, because the run gave up on the server, or in a run where a
-  lookup became too old to charge on. A well-formed answer to a lookup is only refused over the clock.
+- A charge is only sent if this machine's clock is within ten minutes of its lookup's `Date`. It's
+  only forgotten if that `Date` agrees, to within ten minutes, that the hour is up. This doesn't cover
+  a `Date` that's missing or isn't in HTTP's form, or a clock that jumps just after the lookup.
+- An unpaid bill is sent unless it's waiting for a retry, a new card or an uncertain charge, it came to
+  0.00 at its turn, or a request about it failed. This doesn't cover a run that gave up on the server,
+  or in which a lookup became too old to charge on.
+- A well-formed answer to a lookup is only refused over the clock.
 
 **Proved, of what comes out:**
-- The ledger only says that a month is paid by card or a card is closed if the server did, of that card
-  or of a request that was sent to it. It never reopens a card or forgets that a month was settled.
+- The ledger only has a month as paid by card, or a card as closed, if the server said so. It never
+  reopens a card or forgets that a month was settled.
 - A month is only paid from credit if its bill comes to 0.00, a lookup has just shown no payment, and
   its own charge isn't uncertain.
 - Unless the run gave up or a request went wrong, a bill is only left unpaid after a lookup, and one
-  for 0.00 only if its charge is uncertain.
-- A new receipt for a card has the amount, card, id and date of the server's successful charge for that
-  month. The amounts that it lays out, with the balance, add up to that, counting an adjustment if it
-  wasn't the bill's total. Those on a receipt from credit add up to 0.00.
+  for 0.00 only if its charge is uncertain. This doesn't cover a month that has stopped being a bill,
+  as when its balance moves to another. A payment made for it in another way is then missed, and can
+  be collected again (see REVIEWS.md).
+- A payment by card is recorded with the amount, card, id and date of the server's successful charge
+  for that month. Its receipt's lines add up to that amount, counting the share, and an adjustment if
+  the server collected more or less than the bill's total. A receipt from credit adds up to 0.00.
 - When a run ends with 0 or 1, each ended month that costs something is either settled in the ledger
-  and has a receipt file, or else has a row in the overdue list. A file that was already there isn't
-  checked.
+  or has a row in the overdue list. That each settled month gets its own receipt file is only tested,
+  and a file that's already there isn't checked.
 - A statement makes no request, and changes no file.
 
 **Only tested:**
@@ -215,7 +223,7 @@ it was read, this machine's clock and whatever the server answers.
   cuts, failed syncs, wrong clocks and overlapping runs.
 - That no cent of a balance is collected or credited twice, or lost, over many runs. The tests compare
   runs with a model, and correct the file between lost requests, kills and failing disks.
-- Keeping balances up to date during a run, and when a balance gets a bill of its own, for which month.
+- When a balance gets a bill of its own, and for which month.
 - A statement's rows and totals.
 - That a rename gets no month charged again and no receipt copied, over many runs. Showing and sorting
   by today's name, and finding a subscriber by any of their names.
