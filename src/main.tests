@@ -1705,6 +1705,64 @@ test "unused credit waits, and a quote knows nothing of it" {
   })
 }
 
+// ## Payments by phone, and corrections
+
+// The same as `with_book`, but it begins on 2027-01-07.
+fn with_book_on_the_7th(events: Str, scene: fn()) {
+  with_book_in_january(events, () => {
+    wait(24h)
+    scene()
+  })
+}
+
+const ann_on_pro = "2026-10-01 ann subscribe pro c1\n2026-11-01 ann cancel"
+
+// Ann pays for October on basic, so `ann_on_pro` leaves her a balance of 21.00.
+fn with_october_paid(scene: fn()) {
+  with_book_on_the_7th(ann_on_pro.replace("pro", "basic"), () => {
+    expect charge_run() == CommandResult { stdout: "ann 2026-10: paid 9.00\n" }
+    scene()
+  })
+}
+
+const ann_left = ann_on_pro + "\n2026-11-02 ann card closed1"
+const ann_is_back = ann_left + "\n2026-12-01 ann subscribe basic c2"
+const november_overdue = "ann,2026-11,21.00,37,card closed,with a new card"
+
+test "a balance that was paid by phone isn't charged again when its month stops being a bill" {
+  with_october_paid(() => {
+    // If the card is known to be closed, November is listed without being sent.
+    if each(false, true) {
+      known = read_file("data/ledger.jsonl") else panic("a run has written it")
+      write_file("data/ledger.jsonl", known + `{"card_closed":"closed1"}` + "\n")
+    }
+
+    correct_book(ann_left)
+    expect charge_run().exit_code == 0 and overdue_rows() == [november_overdue]
+    pay_by_phone("ann.2026-11", cents: 2100)
+
+    correct_book(ann_is_back)
+    since = checkpoint()
+    expect charge_run()
+      == CommandResult { stdout: "ann 2026-11: paid 21.00\nann 2026-12: paid 9.00\n" }
+    expect since.outgoing_calls("POST").size == 1 and owed().is_empty()
+    expect amounts_on("ann", "2026-11") == ["21.00", "21.00"]
+  })
+}
+
+const december_declined = "2026-12-01 ann subscribe basic closed1"
+const december_waived = december_declined + "\n2026-12-01 ann cancel"
+
+test "a payment by phone becomes credit if its month is corrected to cost nothing" {
+  with_book_on_the_7th(december_declined, () => {
+    _ = charge_run()
+    pay_by_phone("ann.2026-12")
+    write_file("book", each(book_text(december_waived), "plan basic 0\n{december_declined}"))
+    expect run_without_charging() == CommandResult { stdout: "ann 2026-12: paid 9.00\n" }
+    expect amounts_on("ann", "2026-12") == ["9.00", "9.00"] and owed() == ["ann,-9.00"]
+  })
+}
+
 // ## Renames
 
 const zoe_and_bob = """
