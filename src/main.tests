@@ -2371,3 +2371,43 @@ test "whatever fails, a balance is carried once" {
     expect_receipts_match_payments()
   })
 }
+
+// The month and the amount of each row in the overdue list.
+fn overdue_amounts() -> List<(Text, Int)> {
+  overdue_rows().map(row => {
+    cells = row.split(',').list()
+    (copy cells[1], cells[2].replace(".", "").to_int() else panic("it's an amount"))
+  })
+}
+
+type RowIndex = Int where 0 <= it <= 2
+
+// Ann pays a row of the overdue list, unless it's empty or that row is for 0.00.
+fn pay_row_by_phone(row: RowIndex) {
+  rows = overdue_amounts()
+  if rows.is_empty() { return }
+  (month, cents) = rows[row % rows.size]
+  if cents > 0 { pay_by_phone("ann.{month}", cents: cents) }
+}
+
+test "whatever is corrected after a payment by phone, the next run finds it and counts it" (
+  tiers: [Tier; 3],
+  days: [(RowIndex, [(MonthIndex, Tier); 3], Amount); 3],
+) {
+  set_time_limit(120s)
+  with_book_in_january("", () => {
+    var draft = Draft { tiers: [tiers[0], tiers[1], tiers[2], :away, :away, :away], card: "closed" }
+    draft.save()
+    _ = charge_run()
+    for (row, moves, refund) in days {
+      pay_row_by_phone(row)
+      for (at, tier) in moves { draft.correct(:move(at, tier)) }
+      draft.correct(:refund(refund))
+      draft.save()
+      expect charge_run().exit_code == 0
+      expect_receipts_match_payments()
+      due = draft.tiers.sum(tier => draft.price(tier)) - draft.transfers.sum()
+      expect owed() == owed_rows(due - payments().sum(charge => Int(charge.cents)))
+    }
+  })
+}
