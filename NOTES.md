@@ -92,6 +92,13 @@
 - Any successful charge with a month's reference pays that month, whatever its amount, and any
   difference goes to the balance. Unless it gives up, a run looks up every unpaid bill, even one that
   it can't charge.
+- A month that was sent or listed as overdue is looked up again when it stops being a bill, until one
+  such lookup works. A payment settles it. Its receipt follows the file like any unpaid month's, so what
+  was paid for a waived month shows as an adjustment, and becomes credit.
+- Those lookups come before any charge, unless the month's lookups have failed twice, and then they
+  come last. Once it has stopped being a bill, a failure in an outage counts too.
+- That goes for someone who has been removed from the file, too. If they turn out to have paid, the
+  run stops there with exit 2, as later ones do until they're back under their original name.
 - If a lookup lists several successful charges, the first gives the receipt, and only it counts
   toward the balance. Standard error names the subscriber, the month, and each one's id and amount. The
   run goes on, and exits with 1. A paid month isn't looked up again, so later runs don't repeat it.

@@ -3,7 +3,7 @@
 // port.
 import time
 import ./book { Bill, Book, Period, SubscriberName, Transfer }
-import ./ledger { Ledger, Receipt }
+import ./ledger { Demand, Ledger, Receipt }
 import ./shares { Carried, Unpaid }
 
 // Returns what each subscriber in the file owes apart from unpaid months, or is owed if it's
@@ -219,6 +219,21 @@ pub fn Accounts.with_share(self, bill: Bill, known: Ledger) -> Bill {
   older = unpaid[..unpaid.partition_point(other => other.month < bill.period.month)]
   share = shares.share_of(balance, carried_for(subscriber, known), older, as_unpaid(bill))
   Bill { ..bill, share }
+}
+
+// Returns the bill that a payment of this demand settles. Like any unpaid month's, it follows the
+// file, unless the file can't bill that month at all.
+pub fn Accounts.bill_for(
+  self,
+  demand: Demand,
+  subscriptions: Book,
+  known: Ledger,
+  today: time.Date,
+) -> Bill {
+  claim result.period == demand.bill.period
+
+  bill = subscriptions.bill_for(demand.bill.period, today) else return demand.bill
+  @with_share(bill, known)
 }
 
 fn carried_for(subscriber: SubscriberName, known: Ledger) -> Carried {

@@ -324,6 +324,11 @@ pub fn Book.name_on(self, subscriber: SubscriberName, date: time.Date) -> read S
   if standing_on(history, date) is some(standing) { standing.name } else { history[0].name }
 }
 
+// The same, but someone who's only in the ledger keeps the name that they have there.
+pub fn Book.shown_name(self, subscriber: SubscriberName, date: time.Date) -> SubscriberName {
+  if @histories.has(subscriber) { @name_on(subscriber, date) } else { subscriber }
+}
+
 // Every name that the file gives this subscriber, whatever its date.
 pub fn Book.names_of(self, subscriber: SubscriberName) -> Set<SubscriberName> {
   require @histories.has(subscriber)

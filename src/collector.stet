@@ -11,11 +11,11 @@ import clock
 import printf
 import tasks
 import time
-import ./account
+import ./account { Accounts }
 import ./book { Bill, Book, Period }
 import ./gateway { Charge, Gateway, Trouble }
 import ./journal { Journal }
-import ./ledger { Attempt, Decline, Entry, Ledger, Payment, Receipt }
+import ./ledger { Attempt, Decline, Demand, Entry, Ledger, Payment, Receipt }
 import ./messages { print_error }
 import ./pricing { amount_text }
 import ./turns
@@ -51,6 +51,10 @@ fn Outcome.note(edit self, period: Period, trouble: Trouble?) {
   @outages_in_a_row = if trouble?.kind is some(:outage) { @outages_in_a_row + 1 } else { 0 }
   if trouble is some(problem) { @troubles[period] = problem }
 }
+
+// A month has turned out to be paid, but its subscriber's original name isn't in the file. They may
+// be there under another, so nothing more can be charged.
+pub data UnknownPayer { period: Period }
 
 // Also returns the bills that are left unpaid.
 pub fn collect(
@@ -118,7 +122,17 @@ pub fn collect(
         and (not had_turn.has(bill.period) or journal.ledger.is_covered(bill))
     })
 
-    if outcome.gave_up() or due.is_empty() { return (outcome, unpaid) }
+    former =
+      turns.former_bills(unpaid, journal.ledger).filter(period => not outcome.troubles.has(period))
+    if outcome.gave_up() or due.is_empty() and former.is_empty() { return (outcome, unpaid) }
+
+    // What these lookups find can change which bills there are, so they have a round to themselves.
+    first = turns.before_bills(former, journal.ledger, not due.is_empty())
+    if not first.is_empty() {
+      recheck_all(server, edit journal, edit accounts, subscriptions, first, today, edit outcome)
+      continue
+    }
+
     queue = turns.in_order(due, journal.ledger, was_uncertain, today)
     prove every listed in queue { subscriptions.describes(listed, today) }
     for listed in queue {
@@ -156,6 +170,63 @@ pub fn collect(
       }
     }
   }
+}
+
+// Looks up months that have stopped being bills, in case they've been paid by phone.
+fn recheck_all(
+  server: Gateway,
+  edit journal: Journal,
+  edit accounts: Accounts,
+  subscriptions: Book,
+  periods: [Period],
+  today: time.Date,
+  edit outcome: Outcome,
+) {
+  for period in periods {
+    if outcome.gave_up() { break }
+    bill = accounts.bill_for(journal.ledger.demands[period], subscriptions, journal.ledger, today)
+    name = subscriptions.shown_name(period.subscriber, today)
+    recheck(
+      server,
+      edit journal,
+      bill,
+      name,
+      edit outcome.saw_second_payment,
+    ) catch Trouble(trouble) {
+      outcome.note(period, trouble)
+      continue
+    }
+
+    outcome.note(period, none)
+    receipt = journal.ledger.receipts.get(period) else continue
+    if not subscriptions.has_subscriber(period.subscriber) { fail UnknownPayer { period } }
+    accounts.add_receipt(subscriptions, receipt)
+  }
+}
+
+fn recheck(
+  server: Gateway,
+  edit journal: Journal,
+  bill: Bill,
+  name: Str,
+  edit saw_second_payment: Bool,
+) {
+  // Even an outage is a setback, since no edit of the file could take this month out of the way.
+  found = server.look_up(bill.period, read_clock()) catch trouble {
+    journal.record(:lookup_failed(bill.period))
+    fail trouble
+  }
+
+  learn(edit journal, bill, name, found, edit saw_second_payment)
+  if not journal.ledger.receipts.has(bill.period) { journal.record(:dropped(bill.period)) }
+}
+
+// Has the ledger remember these bills, before the overdue list asks for them.
+pub fn record_listed(edit journal: Journal, bills: [Bill]) {
+  changed = bills
+    .map(bill => Demand { bill })
+    .filter(demand => journal.ledger.demands.get(demand.bill.period) != demand)
+  if not changed.is_empty() { journal.record(:listed(changed)) }
 }
 
 // `was_uncertain` is whether its charge was when the run began, and so has been looked up already.
@@ -299,8 +370,8 @@ fn settle(
           }
       }
       :paid(receipt) => receipt.is_for(attempt.bill) and receipt.settlement is :by_card(_)
-      :sending(_) | :lookup_failed(_) => false
       :declined(_) | :card_closed(_) => true
+      else => false
     }
   }
 
@@ -397,6 +468,7 @@ fn try_bill(
       :paid(receipt) => receipt.is_for(bill)
       :lookup_failed(period) => period == bill.period
       :declined(_) | :card_closed(_) => true
+      else => false
     }
   }
 

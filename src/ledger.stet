@@ -77,25 +77,32 @@ pub fn Settlement.collected(self) -> Cents {
   if self is :by_card(payment) { payment.cents } else { 0 }
 }
 
+// What an unpaid month's subscriber was last asked for, by a charge or in the overdue list. They
+// may pay it by phone, even if the month has stopped being a bill by the next run.
+pub data Demand { bill: Bill }
+
 pub type Entry =
   | sending(Attempt)
   | withdrawn(Period)  // The uncertain attempt turned out not to have been made.
   | declined(Decline)
   | card_closed(Text)
   | paid(Receipt)
-  | lookup_failed(Period)  // It failed for this bill, and not in an outage.
+  | lookup_failed(Period)  // An outage only counts if the month has stopped being a bill.
+  | listed(List<Demand>)   // These rows of the overdue list are new, or have changed.
+  | dropped(Period)        // It has stopped being a bill, and a lookup has shown it unpaid.
 
 pub Entry is Json { is_saved = true }
 
 // How often a bill's turn has come to nothing, since its lookup failed or its charge was withdrawn.
 // `latest` is the last one's place among all the ledger's setbacks.
-pub data Setbacks { count: Int = 0, latest: Int = 0 }
+pub data Setbacks { count: Int = 0, failed_lookups: Int = 0, latest: Int = 0 }
 
 pub type Ledger {
   pub readonly receipts: Map<Period, Receipt> = Map(),
   pub readonly uncertain: Map<Period, Attempt> = Map(),
   pub readonly declines: Map<Period, List<Decline>> = Map(),
   pub readonly closed_cards: Set<Text> = Set(),
+  pub readonly demands: Map<Period, Demand> = Map(),
 
   // The card of the latest request under each period's current key, even if it was withdrawn.
   pub readonly sent_cards: Map<Period, Card> = Map(),
@@ -103,9 +110,10 @@ pub type Ledger {
   setbacks: Map<Period, Setbacks> = Map(),
   setback_count: Int = 0,
 }
-  // Each receipt and attempt is kept under its own period.
+  // Each receipt, attempt and demand is kept under its own period.
   claim every period, receipt in @receipts { receipt.period == period }
   claim every period, attempt in @uncertain { attempt.bill.period == period }
+  claim every period, demand in @demands { demand.bill.period == period }
 
   // The card of an uncertain charge is always known.
   claim every period, attempt in @uncertain { @sent_cards.get(period) == attempt.bill.card }
@@ -132,6 +140,7 @@ pub fn Ledger.apply(edit self, entry: Entry) {
     :sending(attempt) => {
       @uncertain[attempt.bill.period] = attempt
       @sent_cards[attempt.bill.period] = attempt.bill.card
+      @demands[attempt.bill.period] = Demand { bill: attempt.bill }
     }
     :withdrawn(period) => _ = @uncertain.swap_remove(period)
     :declined(decline) => {
@@ -143,14 +152,20 @@ pub fn Ledger.apply(edit self, entry: Entry) {
     :paid(receipt) => {
       _ = @uncertain.swap_remove(receipt.period)
       _ = @sent_cards.swap_remove(receipt.period)
+      _ = @demands.swap_remove(receipt.period)
       @receipts[receipt.period] = receipt
     }
     :lookup_failed(_) => {}
+    :listed(demands) => for demand in demands { @demands[demand.bill.period] = demand }
+    :dropped(period) => _ = @demands.swap_remove(period)
   }
 
   if entry is :withdrawn(period) | :lookup_failed(period) {
     @setback_count += 1
-    @setbacks[period] = Setbacks { count: @setbacks_of(period).count + 1, latest: @setback_count }
+    edit setbacks = @setbacks.get_or_insert(period, Setbacks {})
+    setbacks.count += 1
+    setbacks.latest = @setback_count
+    if entry is :lookup_failed(_) { setbacks.failed_lookups += 1 }
   }
 }
 
@@ -191,14 +206,14 @@ pub spec fn Ledger.follows(self, was: Ledger, entry: Entry) -> Bool {
     :withdrawn(period) => @only_changes_attempt(was, period, none)
     :declined(decline) => @only_changes_attempt(was, decline.period, none)
     :paid(receipt) => @only_changes_attempt(was, receipt.period, none)
-    :card_closed(_) | :lookup_failed(_) => identical(@uncertain, was.uncertain)
+    else => identical(@uncertain, was.uncertain)
   }
 
   has_cards = identical(@cards_in_file, was.cards_in_file) and match entry {
     :sending(attempt) => @only_changes_sent_card(was, attempt.bill.period, attempt.bill.card)
     :declined(decline) => @only_changes_sent_card(was, decline.period, none)
     :paid(receipt) => @only_changes_sent_card(was, receipt.period, none)
-    :withdrawn(_) | :card_closed(_) | :lookup_failed(_) => identical(@sent_cards, was.sent_cards)
+    else => identical(@sent_cards, was.sent_cards)
   }
 
   has_receipts and has_closed_cards and has_declines and has_uncertain and has_cards

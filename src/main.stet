@@ -37,8 +37,13 @@ claim never uses collector.collect except [run]
 // The ledger only changes by an entry that's in its file.
 claim never uses Ledger.apply except [journal.open, journal.read, Journal.record]
 
-// These two have claims that say when each kind of entry may be recorded.
-claim never uses Journal.record except [collector.settle, collector.try_bill]
+// These have claims that say when each kind of entry may be recorded.
+claim never uses Journal.record except [
+  collector.settle,
+  collector.try_bill,
+  collector.recheck,
+  collector.record_listed,
+]
 
 // Works out prorated subscription charges, and collects each once.
 type Command =
@@ -207,20 +212,24 @@ fn require_same_subscribers(file: cli.File, subscriptions: Book, known: Ledger) 
 
   for period in known.charged_periods() {
     if subscriptions.has_subscriber(period.subscriber) { continue }
-    problem = match subscriptions.subscriber_named(period.subscriber) {
-      none => "not in {file.text()}"
-      some(original) => "is a later name of {original} in {file.text()}"
-    }
-
-    advice = "Add a cancel or a rename, but never remove a subscriber or edit their original name"
-    fail Failure.cannot_start("{period.subscriber} is in the ledger but {problem}. {advice}")
+    fail Failure.cannot_start(missing_subscriber_message(file, subscriptions, period.subscriber))
   }
+}
+
+fn missing_subscriber_message(file: cli.File, subscriptions: Book, subscriber: Str) -> Text {
+  problem = match subscriptions.subscriber_named(subscriber) {
+    none => "not in {file.text()}"
+    some(original) => "is a later name of {original} in {file.text()}"
+  }
+
+  advice = "Add a cancel or a rename, but never remove a subscriber or edit their original name"
+  "{subscriber} is in the ledger but {problem}. {advice}"
 }
 
 // Returns whether there was anything to warn about.
 fn warn(outcome: Outcome, subscriptions: Book, known: Ledger, today: time.Date) -> Bool {
   for period, trouble in outcome.troubles {
-    name = subscriptions.name_on(period.subscriber, today)
+    name = subscriptions.shown_name(period.subscriber, today)
     print_error("{name} {period.month}: {trouble.message}")
   }
 
@@ -270,7 +279,14 @@ fn run(file: cli.File, folder: Path) -> u8 {
 
   today = read_today()
   (outcome, unpaid) = collector.collect(server, edit saved, subscriptions, today) catch e {
-    fail Failure.cannot_write("stopped, since the ledger can't be written: {e}")
+    fail match e {
+      io.Error(problem) => unwritable_ledger(problem)
+      collector.UnknownPayer(payer) => {
+        Failure.cannot_start(
+          missing_subscriber_message(file, subscriptions, payer.period.subscriber)
+        )
+      }
+    }
   }
 
   has_warned = warn(outcome, subscriptions, saved.ledger, today)
@@ -278,6 +294,7 @@ fn run(file: cli.File, folder: Path) -> u8 {
     fail Failure.cannot_write("a receipt can't be written: {e}")
   }
 
+  collector.record_listed(edit saved, unpaid) catch e { fail unwritable_ledger(e) }
   rows = overdue.in_order(unpaid, subscriptions, today)
   list = overdue.to_csv(rows, subscriptions, saved.ledger, outcome.troubles, today)
   io.save("{folder}/overdue.csv", list) catch e {
@@ -289,6 +306,10 @@ fn run(file: cli.File, folder: Path) -> u8 {
   }
 
   if has_warned { 1 } else { 0 }
+}
+
+fn unwritable_ledger(problem: io.Error) -> Failure {
+  :cannot_write("stopped, since the ledger can't be written: {problem}")
 }
 
 fn report_error(exit_code: u8, message: Str) -> u8 {

@@ -1757,9 +1757,74 @@ test "a payment by phone becomes credit if its month is corrected to cost nothin
   with_book_on_the_7th(december_declined, () => {
     _ = charge_run()
     pay_by_phone("ann.2026-12")
-    write_file("book", each(book_text(december_waived), "plan basic 0\n{december_declined}"))
+    is_free = each(false, true)
+    correct_book(december_waived)
+    if is_free { write_file("book", "plan basic 0\n{december_declined}") }
     expect run_without_charging() == CommandResult { stdout: "ann 2026-12: paid 9.00\n" }
-    expect amounts_on("ann", "2026-12") == ["9.00", "9.00"] and owed() == ["ann,-9.00"]
+    expect amounts_on("ann", "2026-12")
+      == if is_free { ["0.00", "9.00", "9.00"] } else { ["9.00", "9.00"] }
+    expect owed() == ["ann,-9.00"]
+  })
+}
+
+test "a month that stops being a bill is looked up until that works, and then no more" {
+  with_book_on_the_7th(december_declined, () => {
+    _ = charge_run()
+    correct_book(each(december_waived, "2027-12-01 ann subscribe basic closed1", ""))
+    Peers.lookup_errors["ann"] = 403
+    for _ in 0..3 {
+      expect charge_run() == CommandResult {
+        exit_code: 1,
+        stderr: "chargerun: ann 2026-12: the server answered 403\n",
+      }
+    }
+
+    Peers.lookup_errors = Map()
+    since = checkpoint()
+    for _ in 0..2 {
+      expect charge_run() == CommandResult {} and since.outgoing_calls("").size == 1
+    }
+  })
+}
+
+test "a payment for a month that's no longer a bill is counted before the others are charged" {
+  with_book_on_the_7th(december_declined.replace("closed1", each("closed1", "unknown")), () => {
+    for _ in 0..3 { _ = charge_run() }
+    pay_by_phone("ann.2026-12")
+    correct_book("2026-11-01 ann subscribe basic c2\n2026-12-01 ann cancel")
+    expect run_without_charging()
+      == CommandResult { stdout: "ann 2026-12: paid 9.00\nann 2026-11: paid from credit\n" }
+  })
+}
+
+test "someone who paid by phone isn't charged again once their original name is edited" {
+  with_book_on_the_7th(december_declined, () => {
+    _ = charge_run()
+    pay_by_phone("ann.2026-12")
+    correct_book("2026-12-01 anne subscribe basic c2")
+    for _ in 0..2 {
+      run = run_without_charging()
+      expect run.exit_code == 2 and run.stderr.contains("ann is in the ledger but not in book")
+    }
+
+    correct_book("2026-12-01 ann subscribe basic c2\n2026-12-01 ann rename anne")
+    expect run_without_charging() == CommandResult {} and owed().is_empty()
+    expect amounts_on("anne", "2026-12") == ["9.00", "9.00"]
+  })
+}
+
+test "former bills whose lookups keep failing don't keep a good bill from being collected" {
+  with_book_in_january(year_of_five("closed").replace("2026-01", "2026-11"), () => {
+    _ = charge_run()
+    correct_book(zoe)
+    status = each(403, 502)
+    for i in 0..5 { Peers.lookup_errors["a{i}"] = status }
+    for _ in 0..5 {
+      Peers.requests_left = 8
+      expect charge_run().exit_code == 1
+    }
+
+    expect history()[5..] == ["zoe.2026-12.1 c_zoe 900 succeeded"]
   })
 }
 

@@ -32,6 +32,21 @@ pub fn in_order(
   })
 }
 
+// Returns the months that were sent or listed, and are neither settled nor among the `unpaid`
+// bills.
+pub fn former_bills(unpaid: [Bill], known: Ledger) -> List<Period> {
+  periods = Set.of(unpaid.map(bill => bill.period))
+  known.demands.keys().filter(period => not periods.has(period) and not known.receipts.has(period))
+}
+
+// Returns the former bills to look up now. They go before the bills that are due, since a payment
+// changes the balance. Those whose lookups keep failing wait until there's nothing else to do.
+pub fn before_bills(former: [Period], known: Ledger, are_bills_due: Bool) -> List<Period> {
+  former
+    .filter(period => not are_bills_due or known.setbacks_of(period).failed_lookups < max_setbacks)
+    .sorted_by(period => (known.setbacks_of(period).latest, period.month))
+}
+
 fn turn_of(bill: Bill, known: Ledger, was_uncertain: Bool, today: time.Date) -> Turn {
   if known.uncertain.has(bill.period) { return :uncertain }
   if known.decline_hold(bill, today) is not none { return :waiting }

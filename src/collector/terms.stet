@@ -22,7 +22,7 @@ spec fn is_truthful(entry: Entry, known: Ledger) -> Bool {
       }
     }
     :card_closed(_) => is_reported(entry, known)
-    :withdrawn(_) => true
+    :withdrawn(_) | :listed(_) | :dropped(_) => true
     :lookup_failed(period) => any Gateway.look_up(_, asked, _) failed _ { asked == period }
   }
 }
@@ -56,7 +56,7 @@ spec fn is_record_of(entry: Entry, charge: Charge, known: Ledger) -> Bool {
         and (charge.card == card
           or any period, _ in known.sent_cards { masked_card(charge, period, known) == card })
     }
-    :sending(_) | :withdrawn(_) | :lookup_failed(_) => false
+    else => false
   }
 }
 
