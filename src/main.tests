@@ -1828,6 +1828,53 @@ test "former bills whose lookups keep failing don't keep a good bill from being 
   })
 }
 
+const ann_in_december = ann_on_pro + "\n" + december_declined
+
+const ann_since_november =
+  ann_on_pro + "\n2026-11-01 ann subscribe basic closed1\n2027-01-07 ann card c2"
+
+// December is listed with the balance, and then November turns out to be a bill too.
+fn with_november_added(scene: fn()) {
+  with_october_paid(() => {
+    correct_book(ann_in_december)
+    expect charge_run().exit_code == 0
+    expect overdue_rows() == ["ann,2026-12,30.00,6,card closed,with a new card"]
+    correct_book(ann_since_november)
+    scene()
+  })
+}
+
+test "a balance that was paid by phone isn't charged again on an older month" {
+  with_november_added(() => {
+    pay_by_phone("ann.2026-12", cents: 3000)
+    if each(false, true) {
+      Peers.lookup_errors["ann.2026-12"] = 403
+      expect charge_run().exit_code == 1 and history()[3..] == ["ann.2026-11.1 c2 900 succeeded"]
+      Peers.lookup_errors = Map()
+    }
+
+    expect charge_run().exit_code == 0 and history()[3..] == ["ann.2026-11.1 c2 900 succeeded"]
+    expect amounts_on("ann", "2026-12") == ["9.00", "21.00", "30.00"] and owed().is_empty()
+  })
+}
+
+test "a balance stays with a month that has stopped being a bill, while its lookup fails" {
+  with_october_paid(() => {
+    correct_book(ann_left)
+    _ = charge_run()
+    is_paid = each(false, true)
+    if is_paid { pay_by_phone("ann.2026-11", cents: 2100) }
+    correct_book("{ann_is_back}\n2027-01-07 ann refund 5")
+    Peers.lookup_errors["ann.2026-11"] = 403
+    expect charge_run().exit_code == 1 and history().last() == "ann.2026-12.1 c2 1400 succeeded"
+
+    Peers.lookup_errors = Map()
+    wait(24h * 25)
+    expect charge_run().exit_code == 0 and owed().is_empty()
+    expect history().last() == "ann.2027-01.1 c2 {if is_paid { 900 } else { 3000 }} succeeded"
+  })
+}
+
 // ## Renames
 
 const zoe_and_bob = """
