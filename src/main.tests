@@ -2523,3 +2523,73 @@ test "whatever is corrected after a payment by phone, the next run finds it and 
     }
   })
 }
+
+// Between two runs, Ann may pay a row by phone, another month gets a plan, and there's a refund or
+// a credit. The next run may have a good card, and may get a 403 for that row's month.
+data PhoneDay {
+  row: RowIndex,
+  pays: Bool,
+  is_blocked: Bool,
+  moved: (MonthIndex, Tier),
+  transfer: (Bool, Amount)?,
+  is_card_good: Bool,
+}
+
+test "whatever is paid by phone, no bill takes a debt or a credit that's already been used" (
+  start: (MonthIndex, Bool, Amount),
+  days: [PhoneDay; 4],
+) {
+  set_time_limit(120s)
+  with_book_in_january("", () => {
+    (first, is_credit, amount) = start
+    var draft = Draft { tiers: [:away; 6], card: "closed" }
+    draft.correct(:move(5 - first, :pro))
+    draft.correct(if is_credit { :credit(amount) } else { :refund(amount) })
+    draft.save()
+    _ = charge_run()
+    for day in days {
+      rows = overdue_amounts()
+      listed = rows.get(day.row % max(rows.size, 1))?.0
+      Peers.lookup_errors = Map()
+      if listed is some(month) and not is_paid(month) {
+        if day.pays { pay_row_by_phone(day.row) }
+        if day.is_blocked { Peers.lookup_errors["ann.{month}"] = 403 }
+      }
+
+      // A payment that hasn't been seen can't be expected to make up for its own month's
+      // correction.
+      (at, tier) = day.moved
+      if not is_paid(month_at(at)) or is_settled(at) { draft.correct(:move(at, tier)) }
+      if day.transfer is some((is_another_credit, more)) {
+        draft.correct(if is_another_credit { :credit(more) } else { :refund(more) })
+      }
+
+      draft.correct(:new_card(day.is_card_good))
+      draft.save()
+      expect_shares_within_balance(draft)
+    }
+  })
+}
+
+fn is_paid(month: Str) -> Bool { payments().any(charge => charge.reference == "ann.{month}") }
+
+fn is_settled(at: Int) -> Bool { receipt("ann", month_at(at)) is not none }
+
+// Runs, and judges what was charged or paid from credit by all of the server's payments.
+fn expect_shares_within_balance(draft: Draft) {
+  was_unpaid = List.filled_by(6, at => not is_paid(month_at(at)) and not is_settled(at))
+  expect charge_run().exit_code <= 1
+
+  var balance = -draft.transfers.sum(), shares = List<Int>()
+  for at, tier in draft.tiers {
+    if not is_paid(month_at(at)) and not is_settled(at) { continue }
+    collected = payments()
+      .filter(charge => charge.reference == "ann.{month_at(at)}")
+      .sum(charge => Int(charge.cents))
+    balance += draft.price(tier) - collected
+    if was_unpaid[at] { shares.push(collected - draft.price(tier)) }
+  }
+
+  expect shares.all(share => share <= 0) or balance >= 0
+  expect shares.all(share => share >= 0) or balance <= 0
+}
