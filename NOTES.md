@@ -23,7 +23,7 @@
    bill from being collected for good. README.md's limits have the exceptions. Where this clashes
    with rule 3, as when an uncertain charge's lookup always gets a 403, rule 3 wins.
 8. No cent of a balance is collected or credited twice, or lost, even when a reply is lost, a key
-   expires or a run is killed.
+   expires, a run is killed, or it was paid by phone before a correction.
 9. A settled month is never charged again, however it's corrected.
 10. A rename never changes what a month costs.
 11. A name never stands for two subscribers.
@@ -47,12 +47,16 @@
   carries, even if that charge's month is no longer a bill, and so has no row in the overdue list.
 - If the balance changes while a charge that carries it is uncertain, other bills only take what's
   there whether or not that charge was made.
+- Nor does another bill take a debt or a credit that a month was sent or listed with, until a lookup in
+  the same run shows that month unpaid. If its share has changed since a lookup of it last worked, it
+  keeps the largest. If its lookup fails, the other bills are charged without that part.
+- A month whose share would shrink is looked up just before its subscriber's first bill in the run.
 - A bill that comes to 0.00 is looked up and then settled from credit, unless its own charge is
   uncertain. It doesn't count as waiting for a retry or a new card. Until it's settled, it's listed as
   overdue for 0.00.
 - If someone owes a balance and has no unpaid bill, the month after their latest settled one (with
   none, their first month) is a bill for that alone, once it has ended. If they get another unpaid
-  bill before it's paid, the balance moves to that one.
+  bill and a lookup shows this one unpaid, the balance moves to that one.
 - Unused credit waits. The program never sends a refund.
 - A statement takes no lock, so it works during a run. It counts an uncertain charge as unpaid.
 - Events may be in any order in the file. One day's events apply in the file's order, and the day is

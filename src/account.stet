@@ -4,6 +4,7 @@
 import time
 import ./book { Bill, Book, Period, SubscriberName, Transfer }
 import ./ledger { Demand, Ledger, Receipt }
+import ./pricing { Cents, Share }
 import ./shares { Carried, Unpaid }
 
 // Returns what each subscriber in the file owes apart from unpaid months, or is owed if it's
@@ -87,17 +88,33 @@ fn shortfall(subscriptions: Book, receipt: Receipt) -> Int {
 
 // What the shares depend on, kept so that a run needn't price every settled month again for each
 // bill. Each subscriber's unpaid months are in order.
-pub type Accounts { balances: Map<SubscriberName, i128>, unpaid: Map<SubscriberName, List<Unpaid>> }
+pub type Accounts {
+  balances: Map<SubscriberName, i128>,
+  unpaid: Map<SubscriberName, List<Unpaid>>,
+  reserves: Map<SubscriberName, List<Reserve>> = Map(),
+}
+
+// What a month was sent or listed with. No other bill takes that until a lookup shows it unpaid.
+// `is_moving` is whether the month would otherwise take less now.
+data Reserve { month: time.YearMonth, debt: Cents, credit: Cents, is_moving: Bool }
 
 // Returns the accounts, and every unpaid bill with its share, oldest first and then by name.
-pub fn open(subscriptions: Book, known: Ledger, today: time.Date) -> (Accounts, List<Bill>) {
+// `looked_up` has the months whose lookups have worked in this run.
+pub fn open(
+  subscriptions: Book,
+  known: Ledger,
+  looked_up: Set<Period>,
+  today: time.Date,
+) -> (Accounts, List<Bill>) {
   claim lists_unpaid(result.1, subscriptions, known, today)
 
   monthly = subscriptions.bills(today, period => not known.receipts.has(period))
-  accounts = Accounts {
+  var accounts = Accounts {
     balances: balances(subscriptions, known, today),
     unpaid: by_subscriber(monthly),
   }
+
+  accounts.reserves = accounts.reserves_in(known, looked_up)
 
   var bills = monthly.map(bill => accounts.with_share(bill, known))
   prove every at, bill in monthly { bills[at].period == bill.period }
@@ -106,6 +123,26 @@ pub fn open(subscriptions: Book, known: Ledger, today: time.Date) -> (Accounts, 
   prove lists_unpaid(bills, subscriptions, known, today)
   subscriptions.sort_bills(edit bills, today)
   (accounts, bills)
+}
+
+// These accounts have no reserves yet, so their shares are where the balance would move to.
+fn Accounts.reserves_in(
+  self,
+  known: Ledger,
+  looked_up: Set<Period>,
+) -> Map<SubscriberName, List<Reserve>> {
+  var reserves = Map<SubscriberName, List<Reserve>>()
+  for period, demand in known.demands {
+    (debt, credit) = (demand.debt, demand.credit)
+    if debt == 0 and credit == 0 or looked_up.has(period) { continue }
+    bill = @unpaid_of(period.subscriber).first_where(other => other.month == period.month)
+    share = if bill is some(unpaid) { @share_of(period.subscriber, unpaid, known) } else { 0 }
+    is_moving = max(share, 0) < debt or max(-share, 0) < credit
+    reserves.get_or_insert(period.subscriber, [])
+      .push(Reserve { month: period.month, debt, credit, is_moving })
+  }
+
+  reserves
 }
 
 // Returns a bill for the balance alone, for each subscriber who owes one and has no other bill.
@@ -130,7 +167,7 @@ fn Accounts.balance_bills(
     empty =
       next_bill(subscriptions, subscriber, latest_settled.get(subscriber), today) else continue
 
-    // It takes nothing if another month's uncertain charge carries the whole balance.
+    // It takes nothing if another month may have been paid with the whole balance.
     bill = @with_share(empty, known)
     if bill.share > 0 { bills.push(bill) }
   }
@@ -211,14 +248,49 @@ fn as_unpaid(bill: Bill) -> Unpaid {
 pub fn Accounts.with_share(self, bill: Bill, known: Ledger) -> Bill {
   claim result.period == bill.period and result.invoice == bill.invoice and result.card == bill.card
 
-  subscriber = bill.period.subscriber
-  balance = @balances[subscriber]
-  if balance == 0 { return Bill { ..bill, share: 0 } }
+  Bill { ..bill, share: @share_of(bill.period.subscriber, as_unpaid(bill), known) }
+}
 
-  unpaid: [Unpaid] = if @unpaid.get(subscriber) is some(months) { months } else { [] }
-  older = unpaid[..unpaid.partition_point(other => other.month < bill.period.month)]
-  share = shares.share_of(balance, carried_for(subscriber, known), older, as_unpaid(bill))
-  Bill { ..bill, share }
+fn Accounts.share_of(self, subscriber: SubscriberName, bill: Unpaid, known: Ledger) -> Share {
+  balance = @balances[subscriber]
+  if balance == 0 { return 0 }
+
+  var carried = carried_for(subscriber, known)
+  for reserve in @reserves_of(subscriber) {
+    edit share = carried.get_or_insert(reserve.month, 0)
+    share = if balance < 0 { min(share, -reserve.credit) } else { max(share, reserve.debt) }
+  }
+
+  shares.share_of(balance, carried, @older_than(subscriber, bill.month), bill)
+}
+
+fn Accounts.unpaid_of(self, subscriber: SubscriberName) -> [Unpaid] {
+  from self
+
+  if @unpaid.get(subscriber) is some(months) { months } else { [] }
+}
+
+fn Accounts.older_than(self, subscriber: SubscriberName, month: time.YearMonth) -> [Unpaid] {
+  from self
+
+  unpaid = @unpaid_of(subscriber)
+  unpaid[..unpaid.partition_point(other => other.month < month)]
+}
+
+fn Accounts.reserves_of(self, subscriber: SubscriberName) -> [Reserve] {
+  from self
+
+  if @reserves.get(subscriber) is some(reserves) { reserves } else { [] }
+}
+
+// Returns the months to look up before this bill's turn, so that the balance can move off them. The
+// bill's own is only among them if an older bill could take its share.
+pub fn Accounts.losing_shares(self, bill: Period) -> List<Period> {
+  subscriber = bill.subscriber
+  is_oldest = @older_than(subscriber, bill.month).is_empty()
+  @reserves_of(subscriber)
+    .filter(reserve => reserve.is_moving and not (is_oldest and reserve.month == bill.month))
+    .map(reserve => Period { subscriber, month: reserve.month })
 }
 
 // Returns the bill that a payment of this demand settles. Like any unpaid month's, it follows the
@@ -255,9 +327,14 @@ fn carried_for(subscriber: SubscriberName, known: Ledger) -> Carried {
   carried
 }
 
-// Counts a month that has been settled since the accounts were opened. Call it once for each.
-pub fn Accounts.add_receipt(edit self, subscriptions: Book, receipt: Receipt) {
-  period = receipt.period
+// Takes in what a lookup that worked has shown, or what followed it. Call it just once after the
+// month is settled.
+pub fn Accounts.update(edit self, period: Period, subscriptions: Book, known: Ledger) {
+  if edit @reserves.get(period.subscriber) is some(reserves) {
+    reserves.retain(reserve => reserve.month != period.month)
+  }
+
+  receipt = known.receipts.get(period) else return
   @balances[period.subscriber] += shortfall(subscriptions, receipt)
   if edit @unpaid.get(period.subscriber) is some(unpaid) {
     unpaid.retain(other => other.month != period.month)

@@ -35,10 +35,12 @@ const max_outages = 5
 // So they are after this many have been left unconfirmed, with no charge answered in between.
 const max_unconfirmed = 5
 
-// `troubles` has what went wrong for each period that the server gave no clear answer about.
+// `troubles` has what went wrong for each period that the server gave no clear answer about, and
+// `looked_up` has those that it did give one about.
 pub type Outcome {
   pub readonly troubles: Map<Period, Trouble> = Map(),
   pub readonly saw_second_payment: Bool = false,
+  looked_up: Set<Period> = Set(),
   outages_in_a_row: Int = 0,
   unconfirmed_in_a_row: Int = 0,
 }
@@ -49,7 +51,10 @@ pub fn Outcome.gave_up(self) -> Bool {
 
 fn Outcome.note(edit self, period: Period, trouble: Trouble?) {
   @outages_in_a_row = if trouble?.kind is some(:outage) { @outages_in_a_row + 1 } else { 0 }
-  if trouble is some(problem) { @troubles[period] = problem }
+  match trouble {
+    some(problem) => @troubles[period] = problem
+    none => _ = @looked_up.add(period)
+  }
 }
 
 // A month has turned out to be paid, but its subscriber's original name isn't in the file. They may
@@ -116,7 +121,7 @@ pub fn collect(
     invariant outcome.gave_up() or has_looked_up(outcome, was_uncertain)
     invariant has_tried(outcome, had_turn, subscriptions, today)
 
-    var (accounts, unpaid) = account.open(subscriptions, journal.ledger, today)
+    var (accounts, unpaid) = account.open(subscriptions, journal.ledger, outcome.looked_up, today)
     due = unpaid.filter(bill => {
       not outcome.troubles.has(bill.period)
         and (not had_turn.has(bill.period) or journal.ledger.is_covered(bill))
@@ -129,7 +134,16 @@ pub fn collect(
     // What these lookups find can change which bills there are, so they have a round to themselves.
     first = turns.before_bills(former, journal.ledger, not due.is_empty())
     if not first.is_empty() {
-      recheck_all(server, edit journal, edit accounts, subscriptions, first, today, edit outcome)
+      recheck_all(
+        server,
+        edit journal,
+        edit accounts,
+        subscriptions,
+        first,
+        :drop,
+        today,
+        edit outcome,
+      )
       continue
     }
 
@@ -141,7 +155,25 @@ pub fn collect(
       invariant has_looked_up(outcome, was_uncertain)
       invariant has_tried(outcome, had_turn, subscriptions, today)
 
+      settled_count = journal.ledger.receipts.size
+      losing = accounts.losing_shares(listed.period)
+      recheck_all(
+        server,
+        edit journal,
+        edit accounts,
+        subscriptions,
+        losing,
+        :keep,
+        today,
+        edit outcome,
+      )
       if outcome.gave_up() { break }
+      if outcome.troubles.has(listed.period) or journal.ledger.receipts.has(listed.period) {
+        continue
+      }
+
+      // After a payment, the next round decides whether there's still a bill for the balance alone.
+      if listed.invoice.cents == 0 and journal.ledger.receipts.size > settled_count { continue }
 
       // The turns before this one may have changed the balance.
       bill = accounts.with_share(listed, journal.ledger)
@@ -165,25 +197,30 @@ pub fn collect(
         edit outcome,
       )
       had_turn.add(bill.period)
-      if journal.ledger.receipts.get(bill.period) is some(receipt) {
-        accounts.add_receipt(subscriptions, receipt)
+      if not outcome.troubles.has(bill.period) {
+        accounts.update(bill.period, subscriptions, journal.ledger)
       }
     }
   }
 }
 
-// Looks up months that have stopped being bills, in case they've been paid by phone.
+// What becomes of a month that's found unpaid. It's dropped if it has stopped being a bill.
+type IfUnpaid = keep | drop
+
+// Looks up months that were sent or listed, in case they've been paid by phone.
 fn recheck_all(
   server: Gateway,
   edit journal: Journal,
   edit accounts: Accounts,
   subscriptions: Book,
   periods: [Period],
+  if_unpaid: IfUnpaid,
   today: time.Date,
   edit outcome: Outcome,
 ) {
   for period in periods {
     if outcome.gave_up() { break }
+    if outcome.troubles.has(period) { continue }
     bill = accounts.bill_for(journal.ledger.demands[period], subscriptions, journal.ledger, today)
     name = subscriptions.shown_name(period.subscriber, today)
     recheck(
@@ -191,16 +228,19 @@ fn recheck_all(
       edit journal,
       bill,
       name,
+      if_unpaid,
       edit outcome.saw_second_payment,
     ) catch Trouble(trouble) {
       outcome.note(period, trouble)
       continue
     }
 
+    if journal.ledger.receipts.has(period) and not subscriptions.has_subscriber(period.subscriber) {
+      fail UnknownPayer { period }
+    }
+
     outcome.note(period, none)
-    receipt = journal.ledger.receipts.get(period) else continue
-    if not subscriptions.has_subscriber(period.subscriber) { fail UnknownPayer { period } }
-    accounts.add_receipt(subscriptions, receipt)
+    accounts.update(period, subscriptions, journal.ledger)
   }
 }
 
@@ -209,23 +249,37 @@ fn recheck(
   edit journal: Journal,
   bill: Bill,
   name: Str,
+  if_unpaid: IfUnpaid,
   edit saw_second_payment: Bool,
 ) {
-  // Even an outage is a setback, since no edit of the file could take this month out of the way.
   found = server.look_up(bill.period, read_clock()) catch trouble {
-    journal.record(:lookup_failed(bill.period))
+    // No edit of the file can take a former bill out of the way, so even an outage sets it back.
+    if trouble.kind is not :outage or if_unpaid is :drop {
+      journal.record(:lookup_failed(bill.period))
+    }
+
     fail trouble
   }
 
   learn(edit journal, bill, name, found, edit saw_second_payment)
-  if not journal.ledger.receipts.has(bill.period) { journal.record(:dropped(bill.period)) }
+  if if_unpaid is :drop and not journal.ledger.receipts.has(bill.period) {
+    journal.record(:dropped(bill.period))
+  }
 }
 
 // Has the ledger remember these bills, before the overdue list asks for them.
-pub fn record_listed(edit journal: Journal, bills: [Bill]) {
-  changed = bills
-    .map(bill => Demand { bill })
-    .filter(demand => journal.ledger.demands.get(demand.bill.period) != demand)
+pub fn record_listed(edit journal: Journal, bills: [Bill], outcome: Outcome) {
+  changed = bills.filter_map(bill => {
+    earlier = journal.ledger.demands.get(bill.period) else return Demand(bill)
+    demand = if outcome.looked_up.has(bill.period) {
+      Demand(bill)
+    } else {
+      earlier.followed_by(bill)
+    }
+
+    if demand == earlier { none } else { demand }
+  })
+
   if not changed.is_empty() { journal.record(:listed(changed)) }
 }
 

@@ -79,7 +79,19 @@ pub fn Settlement.collected(self) -> Cents {
 
 // What an unpaid month's subscriber was last asked for, by a charge or in the overdue list. They
 // may pay it by phone, even if the month has stopped being a bill by the next run.
-pub data Demand { bill: Bill }
+//
+// They may have paid an earlier one, too. `debt` and `credit` are the most of each that the month
+// has been sent or listed with, since a lookup last showed it unpaid.
+pub data Demand { bill: Bill, debt: Cents, credit: Cents }
+
+pub fn Demand.new(bill: Bill) -> Demand {
+  Demand { bill, debt: max(bill.share, 0), credit: max(-bill.share, 0) }
+}
+
+// Returns the demand for `bill`, when no lookup has shown that this one went unpaid.
+pub fn Demand.followed_by(self, bill: Bill) -> Demand {
+  Demand { bill, debt: max(@debt, bill.share), credit: max(@credit, -bill.share) }
+}
 
 pub type Entry =
   | sending(Attempt)
@@ -140,7 +152,7 @@ pub fn Ledger.apply(edit self, entry: Entry) {
     :sending(attempt) => {
       @uncertain[attempt.bill.period] = attempt
       @sent_cards[attempt.bill.period] = attempt.bill.card
-      @demands[attempt.bill.period] = Demand { bill: attempt.bill }
+      @demands[attempt.bill.period] = Demand(attempt.bill)
     }
     :withdrawn(period) => _ = @uncertain.swap_remove(period)
     :declined(decline) => {

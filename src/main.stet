@@ -294,7 +294,7 @@ fn run(file: cli.File, folder: Path) -> u8 {
     fail Failure.cannot_write("a receipt can't be written: {e}")
   }
 
-  collector.record_listed(edit saved, unpaid) catch e { fail unwritable_ledger(e) }
+  collector.record_listed(edit saved, unpaid, outcome) catch e { fail unwritable_ledger(e) }
   rows = overdue.in_order(unpaid, subscriptions, today)
   list = overdue.to_csv(rows, subscriptions, saved.ledger, outcome.troubles, today)
   io.save("{folder}/overdue.csv", list) catch e {

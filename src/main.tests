@@ -1875,6 +1875,62 @@ test "a balance stays with a month that has stopped being a bill, while its look
   })
 }
 
+test "a balance moves to an older month once a lookup shows the newer one unpaid" {
+  with_november_added(() => {
+    expect charge_run()
+      == CommandResult { stdout: "ann 2026-11: paid 30.00\nann 2026-12: paid 9.00\n" }
+  })
+}
+
+test "a balance moves to an older month that's waiting, though the newer one has its turn first" {
+  events = "2026-11-01 ann subscribe basic empty\n2026-12-01 ann cancel"
+  december = "2026-12-01 ann subscribe basic empty\n2027-01-07 ann refund 5"
+  with_book_on_the_7th(events, () => {
+    _ = charge_run()
+    correct_book(december)
+    Peers.charge_errors["ann"] = 400
+    _ = charge_run()
+    Peers.charge_errors = Map()
+    correct_book("{events}\n{december}")
+    expect charge_run().exit_code == 0 and history()[1..] == ["ann.2026-12.1 empty 900 declined"]
+    expect overdue_amounts() == [("2026-11", 1400), ("2026-12", 900)]
+  })
+}
+
+test "a month keeps the most that it was listed with, until a lookup of it works" {
+  with_november_added(() => {
+    pay_by_phone("ann.2026-12", cents: 3000)
+    Peers.lookup_errors["ann.2026-12"] = 403
+    correct_book(ann_in_december.replace("pro", "basic"))
+    expect charge_run().exit_code == 1 and overdue_amounts() == [("2026-12", 900)]
+    correct_book(ann_since_november)
+    expect charge_run().exit_code == 1 and history()[3..] == ["ann.2026-11.1 c2 900 succeeded"]
+  })
+}
+
+test "a bill for a balance isn't settled for 0.00 if a payment that's found takes it away" {
+  with_november_added(() => {
+    Peers.lookup_errors["ann.2026-12"] = 403
+    correct_book(ann_on_pro)
+    for _ in 0..2 { expect run_without_charging().exit_code == 1 }
+
+    Peers.lookup_errors = Map()
+    pay_by_phone("ann.2026-12", cents: 3000)
+    correct_book("{ann_on_pro}\n2027-01-07 ann refund 5")
+    expect charge_run() == CommandResult { stdout: "ann 2026-12: paid 30.00\n" }
+    expect owed() == ["ann,-4.00"]
+  })
+}
+
+test "listed months whose shares stay as they were need no more requests than before" {
+  with_book_on_the_7th("2026-01-01 ann subscribe basic c1\n2027-01-01 ann credit 108", () => {
+    for left in [8, 4, 0] {
+      Peers.requests_left = 4
+      expect charge_run().exit_code <= 1 and overdue_rows().size == left
+    }
+  })
+}
+
 // ## Renames
 
 const zoe_and_bob = """

@@ -7,7 +7,7 @@ import ./pricing { Cents, Share, largest_price }
 // A month that has a bill, and what it costs before any share.
 pub data Unpaid { month: time.YearMonth, cents: Cents }
 
-// The shares that the subscriber's uncertain charges were sent with.
+// The shares that may have been paid already, by an uncertain charge or by phone.
 pub type Carried = Map<time.YearMonth, Share>
 
 // Returns the share of `bill`, which takes what the `older` unpaid bills leave.
@@ -16,12 +16,12 @@ pub fn share_of(balance: i128, carried: Carried, older: [Unpaid], bill: Unpaid) 
     == sign_of(balance) * size_taken(left_after(balance, carried, older), balance, carried, bill)
   claim 0 <= bill.cents + result <= 999_999_999_999_999
 
-  // It takes nothing that isn't there, and leaves enough for the other uncertain charges.
+  // It takes nothing that isn't there, and leaves enough for what the other months carry.
   claim result == 0
     or 0 < sign_of(balance) * result <= spare(balance, carried) + kept_for(balance, carried, bill)
 
-  // This much is there whether or not the uncertain charges were made. It's negative if the balance
-  // has shrunk since they were sent.
+  // This much is there whether or not those months were paid. It's negative if the balance has
+  // shrunk since they were sent or listed.
   free = balance.abs() - carried.values().sum(share => i128(toward(balance, share)))
   wanted = older.sum(other => i128(max(room(balance, other) - held(balance, carried, other), 0)))
   left = free - wanted.clamp(0, max(free, 0))
@@ -36,7 +36,7 @@ fn room(balance: i128, bill: Unpaid) -> Cents {
   if balance < 0 { bill.cents } else { largest_price - bill.cents }
 }
 
-// How much of the balance is kept for this bill, since its uncertain charge carries it.
+// How much of the balance is kept for this bill, since it may have been paid with it.
 fn held(balance: i128, carried: Carried, bill: Unpaid) -> Cents {
   if carried.get(bill.month) is some(share) { toward(balance, share) } else { 0 }
 }
@@ -62,7 +62,7 @@ spec fn kept_for(balance: Int, carried: Carried, bill: Unpaid) -> Int {
   kept(balance, carried.get(bill.month) else 0)
 }
 
-// How much of the balance no uncertain charge carries.
+// How much of the balance no month carries.
 spec fn spare(balance: Int, carried: Carried) -> Int {
   max(balance, -balance) - carried.values().sum(share => kept(balance, share))
 }
@@ -77,7 +77,7 @@ spec fn size_taken(left: Int, balance: Int, carried: Carried, bill: Unpaid) -> I
 }
 
 // What's spare once these bills have taken their shares. One that takes less than was kept for it
-// frees nothing, since its charge may have been made.
+// frees nothing, since it may have been paid.
 spec fn left_after(balance: Int, carried: Carried, bills: [Unpaid]) -> Int {
   // Together they never take more than there is.
   claim min(spare(balance, carried), 0) <= result <= spare(balance, carried)
