@@ -103,6 +103,8 @@
   come last. Once it has stopped being a bill, a failure in an outage counts too.
 - That goes for someone who has been removed from the file, too. If they turn out to have paid, the
   run stops there with exit 2, as later ones do until they're back under their original name.
+- A row in the last overdue.csv counts as listed even if the ledger lacks it, as an earlier release's
+  does, so long as the file can bill its month. Its share is its amount less what the month costs now.
 - If a lookup lists several successful charges, the first gives the receipt, and only it counts
   toward the balance. Standard error names the subscriber, the month, and each one's id and amount. The
   run goes on, and exits with 1. A paid month isn't looked up again, so later runs don't repeat it.

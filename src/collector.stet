@@ -15,7 +15,7 @@ import ./account { Accounts }
 import ./book { Bill, Book, Period }
 import ./gateway { Charge, Gateway, Trouble }
 import ./journal { Journal }
-import ./ledger { Attempt, Decline, Demand, Entry, Ledger, Payment, Receipt }
+import ./ledger { Attempt, Decline, Entry, Ledger, Payment, Receipt }
 import ./messages { print_error }
 import ./pricing { amount_text }
 import ./turns
@@ -40,7 +40,7 @@ const max_unconfirmed = 5
 pub type Outcome {
   pub readonly troubles: Map<Period, Trouble> = Map(),
   pub readonly saw_second_payment: Bool = false,
-  looked_up: Set<Period> = Set(),
+  pub readonly looked_up: Set<Period> = Set(),
   outages_in_a_row: Int = 0,
   unconfirmed_in_a_row: Int = 0,
 }
@@ -265,22 +265,6 @@ fn recheck(
   if if_unpaid is :drop and not journal.ledger.receipts.has(bill.period) {
     journal.record(:dropped(bill.period))
   }
-}
-
-// Has the ledger remember these bills, before the overdue list asks for them.
-pub fn record_listed(edit journal: Journal, bills: [Bill], outcome: Outcome) {
-  changed = bills.filter_map(bill => {
-    earlier = journal.ledger.demands.get(bill.period) else return Demand(bill)
-    demand = if outcome.looked_up.has(bill.period) {
-      Demand(bill)
-    } else {
-      earlier.followed_by(bill)
-    }
-
-    if demand == earlier { none } else { demand }
-  })
-
-  if not changed.is_empty() { journal.record(:listed(changed)) }
 }
 
 // `was_uncertain` is whether its charge was when the run began, and so has been looked up already.

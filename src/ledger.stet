@@ -88,11 +88,6 @@ pub fn Demand.new(bill: Bill) -> Demand {
   Demand { bill, debt: max(bill.share, 0), credit: max(-bill.share, 0) }
 }
 
-// Returns the demand for `bill`, when no lookup has shown that this one went unpaid.
-pub fn Demand.followed_by(self, bill: Bill) -> Demand {
-  Demand { bill, debt: max(@debt, bill.share), credit: max(@credit, -bill.share) }
-}
-
 pub type Entry =
   | sending(Attempt)
   | withdrawn(Period)  // The uncertain attempt turned out not to have been made.
@@ -249,6 +244,13 @@ spec fn Ledger.declines_of(self, period: Period) -> [Decline] {
 
 pub fn Ledger.setbacks_of(self, period: Period) -> Setbacks {
   @setbacks.get(period) else Setbacks {}
+}
+
+// Returns the demand for `bill`, when no lookup has shown that its month's earlier ones went
+// unpaid.
+pub fn Ledger.demand_with(self, bill: Bill) -> Demand {
+  earlier = @demands.get(bill.period) else return Demand(bill)
+  Demand { bill, debt: max(earlier.debt, bill.share), credit: max(earlier.credit, -bill.share) }
 }
 
 // The periods that have been paid, or may have been.

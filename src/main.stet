@@ -13,7 +13,7 @@ import ./book { Book, SubscriberName }
 import ./collector { Outcome }
 import ./gateway { Gateway }
 import ./journal { Journal }
-import ./ledger { Ledger, Receipt }
+import ./ledger { Demand, Ledger, Receipt }
 import ./messages { print_error }
 import ./overdue
 import ./reports
@@ -42,7 +42,7 @@ claim never uses Journal.record except [
   collector.settle,
   collector.try_bill,
   collector.recheck,
-  collector.record_listed,
+  record_demands,
 ]
 
 // Works out prorated subscription charges, and collects each once.
@@ -165,6 +165,18 @@ fn open_journal(folder: Path, subscriptions: Book) -> Journal {
   }
 }
 
+// It's empty if no run has saved one.
+fn read_overdue_list(folder: Path) -> Text {
+  path: Path = "{folder}/overdue.csv"
+  if io.stat(path)?.kind is some(:file) { io.read(path).utf8_lossy() } else { "" }
+}
+
+fn record_demands(edit saved: Journal, demands: List<Demand>) {
+  if not demands.is_empty() {
+    saved.record(:listed(demands)) catch e { fail unwritable_ledger(e) }
+  }
+}
+
 // Writes every receipt that's missing, so that the next run makes up for one that was cut short.
 fn write_receipts(folder: Path, known: Ledger, subscriptions: Book, today: time.Date) {
   claim if succeeds {
@@ -278,6 +290,11 @@ fn run(file: cli.File, folder: Path) -> u8 {
   require_same_subscribers(file, subscriptions, saved.ledger)
 
   today = read_today()
+  last_list = read_overdue_list(folder) catch e { fail Failure.cannot_start("{e}") }
+  record_demands(
+    edit saved,
+    overdue.unrecorded_demands(last_list, subscriptions, saved.ledger, today),
+  )
   (outcome, unpaid) = collector.collect(server, edit saved, subscriptions, today) catch e {
     fail match e {
       io.Error(problem) => unwritable_ledger(problem)
@@ -294,7 +311,7 @@ fn run(file: cli.File, folder: Path) -> u8 {
     fail Failure.cannot_write("a receipt can't be written: {e}")
   }
 
-  collector.record_listed(edit saved, unpaid, outcome) catch e { fail unwritable_ledger(e) }
+  record_demands(edit saved, overdue.new_demands(unpaid, saved.ledger, outcome.looked_up))
   rows = overdue.in_order(unpaid, subscriptions, today)
   list = overdue.to_csv(rows, subscriptions, saved.ledger, outcome.troubles, today)
   io.save("{folder}/overdue.csv", list) catch e {

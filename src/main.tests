@@ -1931,6 +1931,52 @@ test "listed months whose shares stay as they were need no more requests than be
   })
 }
 
+// Leaves the ledger as an earlier release would have, with nothing about what was only listed.
+fn forget_listings() {
+  known = read_file("data/ledger.jsonl") else panic("a run has written it")
+  kept = known.lines().filter(line => not line.starts_with(`{"listed"`))
+  write_file("data/ledger.jsonl", "{kept.join("\n")}\n")
+}
+
+test "a month that an earlier release only listed is looked up, and keeps its share" {
+  with_october_paid(() => {
+    // December finds the card closed, so that November is listed with the balance but never sent.
+    renamed = "2027-01-02 ann rename a@b"
+    correct_book("{ann_in_december}\n{renamed}")
+    _ = charge_run()
+    correct_book("{ann_left}\n{renamed}")
+    expect charge_run().exit_code == 0 and overdue_rows()[0].contains("21.00")
+    forget_listings()
+
+    pay_by_phone("ann.2026-11", cents: 2100)
+    correct_book("{ann_is_back}\n{renamed}")
+    if each(false, true) {
+      Peers.lookup_errors["ann.2026-11"] = 403
+      expect charge_run().exit_code == 1
+      Peers.lookup_errors = Map()
+    }
+
+    expect charge_run().exit_code == 0 and history()[3..] == ["ann.2026-12.2 c2 900 succeeded"]
+    expect amounts_on("a@b", "2026-11") == ["21.00", "21.00"] and owed().is_empty()
+  })
+}
+
+test "an overdue list that someone has edited or removed doesn't change a run" {
+  with_november_added(() => {
+    edited =
+      each("", "\"", "eve,2026-12,9.00\nann,2026-10,5\nann,2099-01,5\nann,x,5\nann,2026-11,x")
+    if edited == "" {
+      remove_file("data/overdue.csv")
+    } else {
+      write_file("data/overdue.csv", edited)
+    }
+
+    pay_by_phone("ann.2026-12", cents: 3000)
+    expect charge_run()
+      == CommandResult { stdout: "ann 2026-12: paid 30.00\nann 2026-11: paid 9.00\n" }
+  })
+}
+
 // ## Renames
 
 const zoe_and_bob = """

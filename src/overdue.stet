@@ -4,8 +4,8 @@ import printf
 import time
 import ./book { Bill, Book, Period }
 import ./gateway { Trouble }
-import ./ledger { Decline, Ledger }
-import ./pricing { amount_text }
+import ./ledger { Decline, Demand, Ledger }
+import ./pricing { Cents, amount_text }
 
 // Returns the bills by today's name and then by month.
 pub fn in_order(bills: [Bill], subscriptions: Book, today: time.Date) -> List<Bill> {
@@ -46,6 +46,44 @@ pub fn to_csv(
   }
 
   out.take_text()
+}
+
+// Returns what the ledger has to learn before these bills are listed. `looked_up` has the months
+// whose lookups have worked in this run.
+pub fn new_demands(bills: [Bill], known: Ledger, looked_up: Set<Period>) -> List<Demand> {
+  bills
+    .map(bill => if looked_up.has(bill.period) { Demand(bill) } else { known.demand_with(bill) })
+    .filter(demand => known.demands.get(demand.bill.period) != demand)
+}
+
+// Returns what the ledger lacks of a saved list, as it does if an earlier release wrote them. A
+// row's share is taken to be whatever it asked for beyond what its month costs now.
+pub fn unrecorded_demands(
+  text: Str,
+  subscriptions: Book,
+  known: Ledger,
+  today: time.Date,
+) -> List<Demand> {
+  // The list is there for people, who may have edited it, so what can't be read is passed over.
+  rows = csv.rows(text, ',') catch _ { return [] }
+  rows.filter_map(row => {
+    (period, cents) = try read_row(row, subscriptions)
+    if known.receipts.has(period) or known.demands.get(period)?.bill.total() == cents {
+      return none
+    }
+
+    bill = try subscriptions.bill_for(period, today)
+    known.demand_with(Bill { ..bill, share: cents - bill.invoice.cents })
+  })
+}
+
+fn read_row(row: [Text], subscriptions: Book) -> (Period, Cents)? {
+  [name, month, amount, ..] = row else return none
+  subscriber = try subscriptions.subscriber_named(name)
+  (
+    Period { subscriber, month: try time.YearMonth.parse(month) },
+    try pricing.parse_plain_amount(amount),
+  )
 }
 
 // Returns why a bill is unpaid, and when it will be tried.
