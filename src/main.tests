@@ -2210,6 +2210,47 @@ test "a name that has been charged can't become someone's later name" {
   })
 }
 
+// `file` is one that the run has to name, such as 2026-12/zoe.txt.
+fn expect_stray_receipt_refused(file: Str) {
+  (before, since) = (whole_disk(), checkpoint())
+  run = charge_run()
+  expect run.exit_code == 2
+    and run.stdout.is_empty()
+    and run.stderr.contains("data/receipts/{file}")
+  expect run.stderr.contains("restore the rename or remove the receipt")
+  expect since.outgoing_calls("").is_empty() and whole_disk() == before
+}
+
+test "a rename that's moved to someone else doesn't give them the first one's receipt" {
+  events = "2026-12-01 ann subscribe basic c1\n2026-12-01 bob subscribe pro closed1"
+  with_book_on_the_7th("{events}\n2027-01-02 ann rename zoe", () => {
+    expect charge_run().exit_code == 0 and receipt_files() == ["2026-12/zoe.txt"]
+    correct_book("{events}\n2027-01-02 bob rename zoe\n2027-01-07 zoe card c2")
+    for _ in 0..2 { expect_stray_receipt_refused("2026-12/zoe.txt") }
+    expect owed() == ["zoe,30.00"] and run_command("quote book").exit_code == 0
+
+    remove_file("data/receipts/2026-12/zoe.txt")
+    expect charge_run().exit_code == 0 and history()[2..] == ["bob.2026-12.2 c2 3000 succeeded"]
+    expect amounts_on("ann", "2026-12") == ["9.00", "9.00"]
+    expect amounts_on("zoe", "2026-12") == ["30.00", "30.00"]
+    expect charge_run() == CommandResult {}
+  })
+}
+
+test "a run is refused while a rename with receipts is deleted, respelled or replaced" {
+  events = "2026-10-01 ann subscribe basic c1"
+  with_book_on_the_7th("{events}\n2026-11-11 ann rename zoe", () => {
+    expect charge_run().exit_code == 0 and history().size == 3
+    files = receipt_files()
+    replaced = "2026-11-11 ann cancel\n2026-11-11 zoe subscribe basic c1"
+    correct_book("{events}\n{each("", "2026-11-11 ann rename zoey", replaced)}")
+    expect_stray_receipt_refused("2026-10/zoe.txt")
+
+    correct_book("{events}\n{each("2026-11-11", "2099-01-01")} ann rename zoe")
+    expect run_without_charging() == CommandResult {} and receipt_files() == files
+  })
+}
+
 // ## Faults
 //
 // The fake server checks at every charge that nobody pays twice, no closed card is tried again and
