@@ -2345,6 +2345,63 @@ test "however she's renamed between lost requests, each month has one payment an
   })
 }
 
+type Holder = nobody | ann | bob
+
+// A version of the file, which gives the names max and zoe to anyone, from now or from 2099.
+data Renaming { of_max: Holder, of_zoe: Holder, is_zoe_put_off: Bool }
+
+fn Renaming.events(self) -> Text {
+  var events = "2027-01-01 ann subscribe basic c_ann\n2027-02-01 bob subscribe pro c_bob"
+  if @of_max is not :nobody { events.add("\n2027-02-02 {@of_max.name} rename max") }
+  if @of_zoe is not :nobody {
+    date = if @is_zoe_put_off { "2099-01-01" } else { "2027-02-03" }
+    events.add("\n{date} {if @of_zoe == @of_max { "max" } else { @of_zoe.name }} rename zoe")
+  }
+
+  events
+}
+
+// Whose payment a receipt shows, going by its card.
+fn payer_of(file: Str) -> Holder {
+  text = read_file("data/receipts/{file}") else panic("it was listed")
+  if text.contains("c_ann") { :ann } else { :bob }
+}
+
+// The receipts that show one subscriber's payment under a name that isn't theirs.
+fn Renaming.misplaced(self) -> List<Text> {
+  holders = Map.of_pairs([("ann", Holder.ann), ("bob", :bob), ("max", @of_max), ("zoe", @of_zoe)])
+  receipt_files().filter(file => holders.get(file[8..11]) != payer_of(file))
+}
+
+test "however renames are edited, a run is refused or each payment has one receipt, its payer's" (
+  versions: [(Renaming, Bool); 4],
+) {
+  set_time_limit(120s)
+  with_book("", () => {
+    for (version, removes) in versions {
+      correct_book(version.events())
+      while removes and version.misplaced().first() is some(file) {
+        expect charge_run().exit_code == 2
+        remove_file("data/receipts/{file}")
+      }
+
+      is_refused = not version.misplaced().is_empty()
+      since = checkpoint()
+      run = charge_run()
+      if is_refused {
+        expect run.exit_code == 2 and since.outgoing_calls("").is_empty()
+        expect version.misplaced().any(file => run.stderr.contains(file))
+      } else {
+        expect run.exit_code == 0 and version.misplaced().is_empty()
+        expect receipt_files().map(file => "{payer_of(file).name}.{file[..7]}").sorted()
+          == payments().map(charge => charge.reference).sorted()
+      }
+
+      wait(24h * 20)
+    }
+  })
+}
+
 test "runs that overlap, on a flaky server, charge once" {
   set_time_limit(120s)
   with_book(ann_and_bob, () => {
