@@ -1,13 +1,7 @@
 # Notes
 
 ## Open questions about the spec
-- **May an earlier `cancel` and `subscribe` under two names be rewritten as a rename?** Not once the
-  second name has a settled month or an uncertain charge. The file is then refused, since the server
-  has those months under that name, and they'd be charged again.
-- **Should a name be remembered after its rename has been deleted or respelled in the file?** It isn't.
-  A receipt under that name stays, and its month gets another under today's name. If the name then
-  goes to someone else, the old file is taken for their receipt of that month, until it's removed.
-  Correcting a name by a second rename avoids both.
+None.
 
 ## Rules that must always hold
 1. Nobody pays twice for one month, even after a key has expired, a reply is lost, a run is killed or
@@ -27,7 +21,7 @@
 9. A settled month is never charged again, however it's corrected.
 10. A rename never changes what a month costs.
 11. A name never stands for two subscribers.
-12. A file without renames gives the same results as it did before there were any.
+12. Nobody is given someone else's receipt. README.md's "Renames" has the limits.
 
 ## Other rules
 - The payment server has the program's own API, which README.md gives.
@@ -74,7 +68,11 @@
 - The ledger and the payment server know a subscriber by their original name, the one on their first
   `subscribe`. So a rename changes no reference or key, and restarts no retries.
 - A file is refused unless everyone with a settled month or an uncertain charge is in it under the
-  same original name, since they'd be charged again.
+  same original name, since they'd be charged again. So a `cancel` and a `subscribe` under two names
+  can't be rewritten as a rename once the second has been charged.
+- A run is refused while a settled month has a receipt under a name that the file no longer gives its
+  subscriber, on any date. It names the first one that it finds. The ledger learns the file's names at
+  the start of every run that isn't refused.
 - A plan can be changed during a pause, a card after a cancellation, and a canceled subscriber can
   subscribe again.
 - Half a cent rounds up, once for the month. A line is within a cent of its exact price.

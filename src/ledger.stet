@@ -2,7 +2,7 @@
 // port.
 import json { Json }
 import time
-import ./book { Bill, Card, Period }
+import ./book { Bill, Card, Period, SubscriberName }
 import ./pricing { Cents, Invoice, Share }
 
 // The days to wait after the first, second and third decline of a bill on one card. After the
@@ -88,6 +88,9 @@ pub fn Demand.new(bill: Bill) -> Demand {
   Demand { bill, debt: max(bill.share, 0), credit: max(-bill.share, 0) }
 }
 
+// A name that the file has given a subscriber, and that their receipts may be under.
+pub data Alias { name: SubscriberName, subscriber: SubscriberName }
+
 pub type Entry =
   | sending(Attempt)
   | withdrawn(Period)  // The uncertain attempt turned out not to have been made.
@@ -97,6 +100,7 @@ pub type Entry =
   | lookup_failed(Period)  // An outage only counts if the month has stopped being a bill.
   | listed(List<Demand>)   // These rows of the overdue list are new, or have changed.
   | dropped(Period)        // It has stopped being a bill, and a lookup has shown it unpaid.
+  | named(List<Alias>)
 
 pub Entry is Json { is_saved = true }
 
@@ -110,6 +114,9 @@ pub type Ledger {
   pub readonly declines: Map<Period, List<Decline>> = Map(),
   pub readonly closed_cards: Set<Text> = Set(),
   pub readonly demands: Map<Period, Demand> = Map(),
+
+  // The subscriber that each alias was last given to.
+  pub readonly holders: Map<SubscriberName, SubscriberName> = Map(),
 
   // The card of the latest request under each period's current key, even if it was withdrawn.
   pub readonly sent_cards: Map<Period, Card> = Map(),
@@ -165,6 +172,7 @@ pub fn Ledger.apply(edit self, entry: Entry) {
     :lookup_failed(_) => {}
     :listed(demands) => for demand in demands { @demands[demand.bill.period] = demand }
     :dropped(period) => _ = @demands.swap_remove(period)
+    :named(aliases) => for alias in aliases { @holders[alias.name] = alias.subscriber }
   }
 
   if entry is :withdrawn(period) | :lookup_failed(period) {
@@ -251,6 +259,12 @@ pub fn Ledger.setbacks_of(self, period: Period) -> Setbacks {
 pub fn Ledger.demand_with(self, bill: Bill) -> Demand {
   earlier = @demands.get(bill.period) else return Demand(bill)
   Demand { bill, debt: max(earlier.debt, bill.share), credit: max(earlier.credit, -bill.share) }
+}
+
+// Returns whose the receipts under this name are. An original name needs no entry, unless it used
+// to be someone's alias.
+pub fn Ledger.holder_of(self, name: SubscriberName) -> SubscriberName {
+  @holders.get(name) else name
 }
 
 // The periods that have been paid, or may have been.

@@ -9,6 +9,7 @@ import clock
 import io
 import time
 import ./account
+import ./aliases
 import ./book { Book, SubscriberName }
 import ./collector { Outcome }
 import ./gateway { Gateway }
@@ -43,6 +44,7 @@ claim never uses Journal.record except [
   collector.try_bill,
   collector.recheck,
   record_demands,
+  record_aliases,
 ]
 
 // Works out prorated subscription charges, and collects each once.
@@ -177,6 +179,13 @@ fn record_demands(edit saved: Journal, demands: List<Demand>) {
   }
 }
 
+fn record_aliases(edit saved: Journal, subscriptions: Book) {
+  named = aliases.unrecorded(subscriptions, saved.ledger)
+  if not named.is_empty() {
+    saved.record(:named(named)) catch e { fail unwritable_ledger(e) }
+  }
+}
+
 // Writes every receipt that's missing, so that the next run makes up for one that was cut short.
 fn write_receipts(folder: Path, known: Ledger, subscriptions: Book, today: time.Date) {
   claim if succeeds {
@@ -238,6 +247,19 @@ fn missing_subscriber_message(file: cli.File, subscriptions: Book, subscriber: S
   "{subscriber} is in the ledger but {problem}. {advice}"
 }
 
+// Such a receipt would be taken for someone else's, or get a copy under today's name.
+fn require_same_names(file: cli.File, folder: Path, subscriptions: Book, known: Ledger) {
+  for (period, name) in aliases.lost(subscriptions, known) {
+    path = receipt_path(folder, period.month, name)
+    is_there = io.exists(path) catch e { fail Failure.cannot_start("{e}") }
+    if not is_there { continue }
+    problem =
+      "was written for {period.subscriber}, but {file.text()} no longer gives them that name"
+    advice = "Either restore the rename or remove the receipt"
+    fail Failure.cannot_start("{path} {problem}. {advice}")
+  }
+}
+
 // Returns whether there was anything to warn about.
 fn warn(outcome: Outcome, subscriptions: Book, known: Ledger, today: time.Date) -> Bool {
   for period, trouble in outcome.troubles {
@@ -288,6 +310,8 @@ fn run(file: cli.File, folder: Path) -> u8 {
   subscriptions = read_book(file)
   var saved = open_journal(folder, subscriptions)
   require_same_subscribers(file, subscriptions, saved.ledger)
+  require_same_names(file, folder, subscriptions, saved.ledger)
+  record_aliases(edit saved, subscriptions)
 
   today = read_today()
   last_list = read_overdue_list(folder) catch e { fail Failure.cannot_start("{e}") }

@@ -1931,10 +1931,10 @@ test "listed months whose shares stay as they were need no more requests than be
   })
 }
 
-// Leaves the ledger as an earlier release would have, with nothing about what was only listed.
-fn forget_listings() {
+// Leaves the ledger as an earlier release would have, which had no entries of this kind.
+fn forget_entries(kind: Str) {
   known = read_file("data/ledger.jsonl") else panic("a run has written it")
-  kept = known.lines().filter(line => not line.starts_with(`{"listed"`))
+  kept = known.lines().filter(line => not line.starts_with("\{\"{kind}\""))
   write_file("data/ledger.jsonl", "{kept.join("\n")}\n")
 }
 
@@ -1946,7 +1946,7 @@ test "a month that an earlier release only listed is looked up, and keeps its sh
     _ = charge_run()
     correct_book("{ann_left}\n{renamed}")
     expect charge_run().exit_code == 0 and overdue_rows()[0].contains("21.00")
-    forget_listings()
+    forget_entries("listed")
 
     pay_by_phone("ann.2026-11", cents: 2100)
     correct_book("{ann_is_back}\n{renamed}")
@@ -2066,11 +2066,19 @@ const ann_to_zoe = ann + "\n2027-02-11 ann rename zoe"
 
 test "adding, respelling or deleting a rename charges nothing again, even with an emptied ledger" {
   versions: [Str] = [ann, ann_to_zoe, ann + "\n2027-02-11 ann rename zed"]
-  with_book(versions[each(0..3)], () => {
+  (first, second, is_emptied) = (each(0..3), each(0..3), each(false, true))
+  with_book(versions[first], () => {
     _ = charge_run()
     wait(48h)
-    correct_book(versions[each(0..3)])
-    if each(false, true) { write_file("data/ledger.jsonl", "") }
+    correct_book(versions[second])
+    if is_emptied {
+      write_file("data/ledger.jsonl", "")
+    } else if first > 0 and second != first {
+      file = copy receipt_files()[0]
+      expect_stray_receipt_refused(file)
+      remove_file("data/receipts/{file}")
+    }
+
     expect run_without_charging().exit_code == 0 and history() == [ann_paid] and owed().is_empty()
   })
 }
@@ -2188,14 +2196,13 @@ test "a receipt under any earlier name stays and gets no copy, and a missing one
   })
 }
 
-test "a receipt gets no copy if its rename is put off, but does if the file loses its name" {
+test "a receipt gets no copy if its rename is put off, or if the file loses its name" {
   with_book(ann_to_zoe, () => {
     _ = charge_run()
     correct_book("{ann}\n2027-04-01 ann rename zoe")
     expect charge_run() == CommandResult {} and receipt_files() == ["2027-02/zoe.txt"]
     correct_book(ann)
-    expect charge_run() == CommandResult {}
-    expect receipt_files() == ["2027-02/ann.txt", "2027-02/zoe.txt"]
+    expect_stray_receipt_refused("2027-02/zoe.txt")
   })
 }
 
@@ -2248,6 +2255,26 @@ test "a run is refused while a rename with receipts is deleted, respelled or rep
 
     correct_book("{events}\n{each("2026-11-11", "2099-01-01")} ann rename zoe")
     expect run_without_charging() == CommandResult {} and receipt_files() == files
+  })
+}
+
+test "a name is free again once its receipts are gone, even as a newcomer's original name" {
+  with_book(ann_to_zoe, () => {
+    _ = charge_run()
+    correct_book("{ann}\n2027-02-01 zoe subscribe pro c2")
+    remove_file("data/receipts/2027-02/zoe.txt")
+    expect charge_run() == CommandResult { stdout: "zoe 2027-02: paid 30.00\n" }
+    expect charge_run() == CommandResult {} and amounts_on("ann", "2027-02") == ["9.00", "9.00"]
+  })
+}
+
+test "the first run on an earlier release's ledger learns whose its receipts are" {
+  with_book(ann_to_zoe, () => {
+    _ = charge_run()
+    forget_entries("named")
+    expect charge_run() == CommandResult {}
+    correct_book(ann)
+    expect_stray_receipt_refused("2027-02/zoe.txt")
   })
 }
 
@@ -2315,6 +2342,18 @@ test "whatever fails just before a rename, the month has one payment and one rec
     wait(each(0s, 48h))
     expect charge_run().exit_code == 0 and history() == [ann_paid]
     expect receipt_files().filter(file => file.ends_with(".txt")) == ["2027-02/{name}.txt"]
+  })
+}
+
+test "whatever fails, a receipt that was written keeps its rename from being deleted" {
+  set_time_limit(120s)
+  with_book(ann_to_zoe, () => {
+    set_peer_deadline("bank", 10m)
+    _ = simulate(() => charge_run())
+    is_written = receipt("zoe", "2027-02") is not none
+    correct_book(ann)
+    expect charge_run().exit_code == if is_written { 2 } else { 0 }
+    expect (receipt("ann", "2027-02") is none) == is_written
   })
 }
 

@@ -22,7 +22,7 @@ spec fn is_truthful(entry: Entry, known: Ledger) -> Bool {
       }
     }
     :card_closed(_) => is_reported(entry, known)
-    :withdrawn(_) | :listed(_) | :dropped(_) => true
+    :withdrawn(_) | :listed(_) | :dropped(_) | :named(_) => true
     :lookup_failed(period) => any Gateway.look_up(_, asked, _) failed _ { asked == period }
   }
 }
