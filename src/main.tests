@@ -202,6 +202,40 @@ test "a file that's missing or has a mistake is refused" {
   })
 }
 
+test "a mistyped price is a mistake in the file, even in a plan that nobody is on" {
+  on_p = "2026-11-01 ann subscribe p card_ann\n2026-12-01 ann cancel\n"
+  (text, command, line) = each(
+    ("plan basic 9.00\nplan p 1.200\n{on_p}", "quote book", "line 2"),
+    ("plan p 1e3\n{on_p}", "statement book --data data", "line 1"),
+    ("plan p 9.00\n{on_p}plan unused .5\n", "quote book --month 2026-11", "line 4"),
+    ("plan p 1.200\n{on_p}", "run book --data data", "line 1"),
+  )
+  with_book("", () => {
+    write_file("book", text)
+    write_file("data/ledger.jsonl", "")
+    result = run_command(command)
+    expect result.exit_code == 2 and result.stdout.is_empty() and result.stderr.contains(line)
+  })
+}
+
+test "a price may be zero, padded or the largest, and have up to two decimals" {
+  prices: [(Str, Str)] = [
+    ("ann", "0"),
+    ("bob", "9"),
+    ("cy", "9.5"),
+    ("dee", "012.05"),
+    ("eve", "9999999999999.99"),
+  ]
+  events = prices.map(((name, price)) => {
+    "plan {name} {price}\n2026-11-01 {name} subscribe {name} c\n2026-12-01 {name} cancel"
+  })
+
+  with_book(events.join("\n"), () => {
+    write_file("data/ledger.jsonl", "")
+    expect owed() == ["bob,9.00", "cy,9.50", "dee,12.05", "eve,9999999999999.99"]
+  })
+}
+
 // ## Collecting
 
 test "each month is collected once, after it has ended" {
