@@ -88,6 +88,29 @@ test "the amount of a credit or a refund is plain digits, from 0.01 to the large
   expect refusal(event) == :bad_event and refusal("{event} 1 2") == :bad_event
 }
 
+// Every word of up to five of these characters.
+fn short_words() -> List<Text> {
+  var words: List<Text> = [], latest: List<Text> = [""]
+  for _ in 0..5 {
+    latest =
+      latest.flat_map(word => ["0", "7", ".", "e", "+", "-", ","].map(last => "{word}{last}"))
+    words.extend(latest)
+  }
+
+  words
+}
+
+test "wherever the file has money, it's digits and then perhaps a point and one or two more" {
+  shapes = Set.of("0 00 000 0000 00000 0.0 00.0 000.0 0.00 00.00".words().map(shape => copy shape))
+  for word in short_words() {
+    is_plain = shapes.has(word.replace("7", "0"))
+    expect (refusal("plan gold {word}") is none) == is_plain
+    for kind in ["credit", "refund"] {
+      expect (refusal("2026-11-05 ann {kind} {word}") is none) == (is_plain and word.contains("7"))
+    }
+  }
+}
+
 test "credits and refunds count from their dates, in order, and change no month's price" {
   events = """
     2026-11-01 ann subscribe basic c1
