@@ -34,7 +34,7 @@ None.
 - The balance is what the settled months cost now, less what the server collected for their receipts,
   less credits, plus refunds. A plan that's on a month's receipt keeps the price shown there.
 - A credit or a refund counts from its date. It has to come after the subscriber's first `subscribe`,
-  which on the same day means further down the file. Its amount has digits on both sides of any point.
+  which on the same day means further down the file.
 - Unpaid bills take the balance, oldest first, each as much as keeps its total between 0.00 and the
   largest price, going by all that the run has learned. A change in the total doesn't restart retries.
 - A bill that's waiting or uncertain takes its share too. No other bill takes what an uncertain charge

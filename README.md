@@ -54,6 +54,8 @@ balances can come out wrong, as "Balances" explains.
     2027-01-09 ann refund 2.50               # returned by hand
     2027-01-12 ann rename zoe                # her later events say zoe
 
+A price or an amount is digits, and then perhaps a point and one or two more. Only a price may be zero.
+
 An event counts from the start of its day, in UTC. Each calendar month is charged after it has ended.
 A temporary decline is retried after 1, 3 and then 7 days, and after that the bill waits for a new
 card. NOTES.md has the finer rules.

@@ -233,7 +233,7 @@ fn parse_name(word: Str) -> SubscriberName {
 fn parse_card(word: Str) -> Card { Card.of(word) else fail Problem.bad_card }
 
 fn parse_transfer_amount(word: Str) -> Cents {
-  cents = pricing.parse_plain_amount(word) else fail Problem.bad_amount
+  cents = pricing.parse_amount(word) else fail Problem.bad_amount
   if cents == 0 { fail Problem.bad_amount }
   cents
 }

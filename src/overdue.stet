@@ -80,10 +80,7 @@ pub fn unrecorded_demands(
 fn read_row(row: [Text], subscriptions: Book) -> (Period, Cents)? {
   [name, month, amount, ..] = row else return none
   subscriber = try subscriptions.subscriber_named(name)
-  (
-    Period { subscriber, month: try time.YearMonth.parse(month) },
-    try pricing.parse_plain_amount(amount),
-  )
+  (Period { subscriber, month: try time.YearMonth.parse(month) }, try pricing.parse_amount(amount))
 }
 
 // Returns why a bill is unpaid, and when it will be tried.

@@ -122,15 +122,12 @@ pub fn amount_text(cents: i128) -> Text {
 
 type Amount = Decimal(2)
 
-// Reads an amount such as 12.50 or 12.
-pub fn parse_amount(text: Str) -> Cents? { Cents.of((try Amount.read(text)).units) }
-
-// The same, but it only takes digits with at most two decimals, and not 1e3, +5, .5 or 1.500.
-pub fn parse_plain_amount(text: Str) -> Cents? {
+// Reads an amount such as 12.50 or 12. `Amount.read` alone would take 1e3, +5, .5 and 1.500 too.
+pub fn parse_amount(text: Str) -> Cents? {
   (whole, decimals) = text.cut('.')
   is_plain = is_digits(whole)
     and if decimals is some(part) { is_digits(part) and part.size <= 2 } else { true }
-  if is_plain { parse_amount(text) } else { none }
+  if is_plain { Cents.of((try Amount.read(text)).units) } else { none }
 }
 
 fn is_digits(text: Str) -> Bool {
