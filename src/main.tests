@@ -34,6 +34,10 @@ shared type Bank {
   // The error that lookups or charges get, by subscriber or by reference.
   lookup_errors: Map<Text, Int> = Map(),
   charge_errors: Map<Text, Int> = Map(),
+
+  // The errors that a reference's next requests get, of either kind. None lets one through, and the
+  // last is repeated.
+  scripts: Map<Text, List<Int?>> = Map(),
 }
 
 // What gets lost when a charge is sent. Lookups always get through.
@@ -52,6 +56,7 @@ Bank is Peers {
     match request.route {
       ["GET", "charges"] => {
         reference = request.query.get("reference") else panic("every lookup has one")
+        if @scripted_error(reference) is some(status) { return FakeResponse { status } }
         if error_for(@lookup_errors, reference) is some(status) { return FakeResponse { status } }
         found = @charges.filter(charge => {
           reference == charge.reference
@@ -77,10 +82,16 @@ fn error_for(errors: Map<Text, Int>, reference: Str) -> Int? {
   errors.get(reference) else errors.get(reference.cut('.').0)
 }
 
+fn Bank.scripted_error(edit self, reference: Str) -> Int? {
+  edit script = @scripts.get(reference) else return none
+  if script.size > 1 { script.remove(0) } else { script[0] }
+}
+
 fn Bank.charge(edit self, request: PeerRequest) -> FakeResponse {
   key = request.header("idempotency-key") else panic("every charge has a key")
   (reference, card) = (request.text_at("reference"), request.text_at("card"))
   cents = pricing.Cents.of(request.int_at("cents")) else panic("the amount is out of range")
+  if @scripted_error(reference) is some(status) { return FakeResponse { status } }
   if error_for(@charge_errors, reference) is some(status) { return FakeResponse { status } }
   if @charges.last_where(charge => charge.key == key) is some(first)
       and request.at - first.created < key_lifetime {
@@ -1157,6 +1168,14 @@ test "a 403 fails only its own bill" {
     for name in twenty_names()[..5] { Peers.lookup_errors[name] = 403 }
     expect charge_run().exit_code == 1 and Peers.charges.size == 15
     expect overdue_rows() == december_rows(twenty_names()[..5], "not tried")
+  })
+}
+
+test "five accounts that are blocked from their charge on don't stop the others" {
+  with_book_in_january(twenty_subscribers(), () => {
+    for name in twenty_names()[..5] { Peers.scripts["{name}.2026-12"] = [none, 403] }
+    expect charge_run().exit_code == 1 and Peers.charges.size == 15
+    expect overdue_rows() == december_rows(twenty_names()[..5], "unconfirmed")
   })
 }
 
