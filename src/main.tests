@@ -1179,6 +1179,29 @@ test "five accounts that are blocked from their charge on don't stop the others"
   })
 }
 
+table Answer | status: Int? {
+  usual      | none
+  forbidden  | 403
+  broken     | 500
+}
+
+test "whenever accounts come to be blocked, everyone else pays in that run" (
+  before_block: [Answer; 4],
+) {
+  set_time_limit(120s)
+  with_book(eight_subscribers(), () => {
+    for i in 0..5 {
+      Peers.scripts["s{i}.2027-02"] = before_block.map(answer => answer.status) + [some(403)]
+    }
+
+    for _ in 0..2 {
+      run = charge_run()
+      expect run.exit_code <= 1 and not run.stderr.contains("weren't tried")
+      expect ["s5", "s6", "s7"].all(name => receipt(name, "2027-02") is not none)
+    }
+  })
+}
+
 type Obstacle = closed | empty | unknown | forbidden | unanswered
 type FirstMonth = Int where 7 <= it <= 12
 
