@@ -22,6 +22,7 @@ None.
 10. A rename never changes what a month costs.
 11. A name never stands for two subscribers.
 12. Nobody is given someone else's receipt. README.md's "Renames" has the limits.
+13. A 403 fails only its own bill. Rule 3 wins here too, so an uncertain charge still holds its card.
 
 ## Other rules
 - The payment server has the program's own API, which README.md gives.
@@ -114,10 +115,11 @@ None.
   never to have been made. After two, it goes behind all but the waiting bills, and the one with the
   latest setback goes last. Its uncertain charge is still looked up first.
 - A run stops asking once five bills' lookups in a row get no answer, 401, 429 or 502 to 504, or
-  show that the clock is wrong. A 403 fails only its own bill.
+  show that the clock is wrong.
 - A run also stops once five bills have been sent and left unconfirmed, with none of its charges paid,
   declined or rejected in between. A bill that was unconfirmed when the run began doesn't count toward
-  the five, and nor does one whose charge ended in a 403. Finding an older payment changes nothing.
+  the five, and nor does one whose latest charge, or a lookup since, got a 403. Finding an older payment
+  changes nothing.
 - A bill is due on the day after its month ends. The overdue list has a row for every unpaid month,
   including those that are `unconfirmed` and may in fact have been paid.
 - A missing receipt is written again from the ledger, with today's name. One that exists under any of

@@ -294,12 +294,14 @@ fn take_turn(
     return
   }
 
+  var is_blocked = false
   was_sent = collect_bill(
     server,
     edit journal,
     bill,
     name,
     today,
+    edit is_blocked,
     edit outcome.saw_second_payment,
   ) catch Trouble(trouble) {
     outcome.note(bill.period, trouble)
@@ -307,7 +309,7 @@ fn take_turn(
 
     // If an earlier run's counted too, the same five could stop every run.
     is_newly_uncertain = journal.ledger.uncertain.has(bill.period) and not was_uncertain
-    if is_newly_uncertain and trouble.kind is not :forbidden { outcome.unconfirmed_in_a_row += 1 }
+    if is_newly_uncertain and not is_blocked { outcome.unconfirmed_in_a_row += 1 }
     return
   }
 
@@ -420,13 +422,15 @@ fn settle(
   if is_settled and journal.ledger.uncertain.has(period) { journal.record(:withdrawn(period)) }
 }
 
-// Returns whether it sent a charge.
+// Returns whether it sent a charge. If it fails, `is_blocked` is whether its latest charge, or a
+// lookup since, got a 403.
 fn collect_bill(
   server: Gateway,
   edit journal: Journal,
   bill: Bill,
   name: Str,
   today: time.Date,
+  edit is_blocked: Bool,
   edit saw_second_payment: Bool,
 ) -> Bool {
   claim if succeeds { is_looked_up(bill.period) and is_sent_or_held(bill, today) }
@@ -448,6 +452,8 @@ fn collect_bill(
       today,
       edit saw_second_payment,
     ) catch Trouble(trouble) {
+      if trouble.kind is :forbidden | :lookup_forbidden { is_blocked = true }
+      if trouble.kind is :unconfirmed | :rejected { is_blocked = false }
       if trouble.kind is not :unconfirmed | :forbidden or count == max_sends { fail trouble }
       _ = tasks.sleep(1s * count)
       continue
@@ -541,7 +547,7 @@ fn try_bill(
 
   // `today` was read when the run began, and the clock may have been corrected since.
   found = server.look_up(bill.period, max(asked_at, today.start_of_day())) catch trouble {
-    if trouble.kind is :lookup_failed { journal.record(:lookup_failed(bill.period)) }
+    if trouble.kind is not :outage { journal.record(:lookup_failed(bill.period)) }
     fail trouble
   }
 

@@ -38,9 +38,10 @@ NewCharge is Json
 pub type TroubleKind =
   | outage  // A lookup failed in a way that every other would too.
   | lookup_failed
+  | lookup_forbidden  // It got a 403.
   | unconfirmed  // A charge got no clear answer, and may or may not have been made.
-  | forbidden    // The same, but by a 403, which says nothing about other bills.
-  | rejected     // The server will never carry out this charge, as when it doesn't know the card.
+  | forbidden  // The same, but by a 403, which says nothing about other bills.
+  | rejected  // The server will never carry out this charge, as when it doesn't know the card.
 
 pub data Trouble { kind: TroubleKind, message: Text }
 
@@ -105,6 +106,7 @@ pub fn Gateway.look_up(self, period: Period, reached: Moment) -> List<Charge> {
   response = require_response(api.send(lookup_path(period), web.Request {}), :outage)
 
   if response.status is 401 | 429 | 502..=504 { fail status_trouble(:outage, response.status) }
+  if response.status == 403 { fail status_trouble(:lookup_forbidden, response.status) }
 
   // Even a 404 isn't taken to mean that there are none, since it's what a wrong address gives.
   if response.status != 200 { fail status_trouble(:lookup_failed, response.status) }

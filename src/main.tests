@@ -1179,6 +1179,23 @@ test "five accounts that are blocked from their charge on don't stop the others"
   })
 }
 
+test "a bill counts toward giving up unless its latest charge, or a lookup since, got a 403" {
+  (charges, lookup, gives_up) = each(
+    ((403, 403), 500, false),
+    ((503, 403), 500, false),
+    ((403, 503), 500, true),
+    ((503, 503), 500, true),
+    ((503, 503), 403, false),
+  )
+  with_book(eight_subscribers(), () => {
+    for i in 0..5 {
+      Peers.scripts["s{i}.2027-02"] = [none, charges.0, none, charges.1, lookup]
+    }
+
+    expect charge_run().exit_code == 1 and Peers.charges.size == if gives_up { 0 } else { 3 }
+  })
+}
+
 table Answer | status: Int? {
   usual      | none
   forbidden  | 403
