@@ -105,6 +105,15 @@ pub fn collect(
     }
   }
 
+  // A month that was sent or listed, and that no lookup has ended, is still a bill.
+  claim if succeeds and not result.0.gave_up() {
+    every period, _ in journal.ledger.demands {
+      result.0.troubles.has(period)
+        or journal.ledger.receipts.has(period)
+        or any bill in result.1 { bill.period == period }
+    }
+  }
+
   // The ledger is left with every payment and closed card that was reported, for the next run.
   claim if succeeds {
     has_every_answer(journal.ledger) and keeps(journal.ledger, old journal.ledger)
@@ -149,59 +158,110 @@ pub fn collect(
 
     queue = turns.in_order(due, journal.ledger, was_uncertain, today)
     prove every listed in queue { subscriptions.describes(listed, today) }
-    for listed in queue {
-      invariant has_every_answer(journal.ledger) and keeps(journal.ledger, old journal.ledger)
-      invariant every period, _ in outcome.troubles { went_wrong(period) }
-      invariant has_looked_up(outcome, was_uncertain)
-      invariant has_tried(outcome, had_turn, subscriptions, today)
+    prove speaks_for_answers(journal.ledger, old journal.ledger)
+    take_turns(
+      server,
+      edit journal,
+      edit accounts,
+      subscriptions,
+      queue,
+      today,
+      was_uncertain,
+      edit had_turn,
+      edit outcome,
+    )
+  }
+}
 
-      settled_count = journal.ledger.receipts.size
-      losing = accounts.losing_shares(listed.period)
-      recheck_all(
-        server,
-        edit journal,
-        edit accounts,
-        subscriptions,
-        losing,
-        :keep,
-        today,
-        edit outcome,
-      )
-      if outcome.gave_up() { break }
-      if outcome.troubles.has(listed.period) or journal.ledger.receipts.has(listed.period) {
-        continue
-      }
+// Gives each bill its turn, with the share that it takes by then.
+fn take_turns(
+  server: Gateway,
+  edit journal: Journal,
+  edit accounts: Accounts,
+  subscriptions: Book,
+  queue: [Bill],
+  today: time.Date,
+  was_uncertain: Map<Period, Attempt>,
+  edit had_turn: Set<Period>,
+  edit outcome: Outcome,
+) {
+  proved require every listed in queue { subscriptions.describes(listed, today) }
+  claim before send(_, _, bill, _) { may_charge(bill, old journal.ledger) }
+  claim before send(_, _, bill, _) { has_no_masked_closure(bill.card, old journal.ledger) }
+  claim before send(_, _, bill, day) { subscriptions.describes(bill, today) and day == today }
+  claim if succeeds {
+    has_every_answer(journal.ledger) and keeps(journal.ledger, old journal.ledger)
+  }
 
-      // After a payment, the next round decides whether there's still a bill for the balance alone.
-      if listed.invoice.cents == 0 and journal.ledger.receipts.size > settled_count { continue }
+  claim if succeeds { adds_troubles(outcome, old outcome) }
+  claim if succeeds {
+    adds_turns(had_turn, old had_turn, outcome, was_uncertain, subscriptions, today)
+  }
 
-      // The turns before this one may have changed the balance.
-      bill = accounts.with_share(listed, journal.ledger)
-      prove subscriptions.describes(bill, today)
+  for listed in queue {
+    invariant has_every_answer(journal.ledger) and keeps(journal.ledger, old journal.ledger)
+    invariant adds_troubles(outcome, old outcome)
+    invariant adds_turns(had_turn, old had_turn, outcome, was_uncertain, subscriptions, today)
 
-      // The ledger has every answer so far, so it can speak for them. This keeps the proof quick.
-      prove if not journal.ledger.receipts.has(bill.period)
-          and not journal.ledger.closed_cards.has(bill.card) {
-        may_charge(bill, old journal.ledger)
-          and has_no_masked_closure(bill.card, old journal.ledger)
-      }
+    if not make_way(
+      server,
+      edit journal,
+      edit accounts,
+      subscriptions,
+      listed,
+      today,
+      edit outcome,
+    ) {
+      continue
+    }
 
-      name = subscriptions.name_on(bill.period.subscriber, today)
-      take_turn(
-        server,
-        edit journal,
-        bill,
-        name,
-        today,
-        was_uncertain.has(bill.period),
-        edit outcome,
-      )
-      had_turn.add(bill.period)
-      if not outcome.troubles.has(bill.period) {
-        accounts.update(bill.period, subscriptions, journal.ledger)
-      }
+    bill = accounts.with_share(listed, journal.ledger)
+    prove subscriptions.describes(bill, today)
+    prove speaks_for_answers(journal.ledger, old journal.ledger)
+
+    name = subscriptions.name_on(bill.period.subscriber, today)
+    take_turn(server, edit journal, bill, name, today, was_uncertain.has(bill.period), edit outcome)
+    had_turn.add(bill.period)
+    if not outcome.troubles.has(bill.period) {
+      accounts.update(bill.period, subscriptions, journal.ledger)
     }
   }
+}
+
+// Looks up the subscriber's months that the balance would move off. Returns whether the bill still
+// has its turn in this round.
+fn make_way(
+  server: Gateway,
+  edit journal: Journal,
+  edit accounts: Accounts,
+  subscriptions: Book,
+  bill: Bill,
+  today: time.Date,
+  edit outcome: Outcome,
+) -> Bool {
+  claim if succeeds {
+    has_every_answer(journal.ledger) and keeps(journal.ledger, old journal.ledger)
+  }
+
+  claim if succeeds { adds_troubles(outcome, old outcome) }
+
+  settled_count = journal.ledger.receipts.size
+  losing = accounts.losing_shares(bill.period)
+  recheck_all(
+    server,
+    edit journal,
+    edit accounts,
+    subscriptions,
+    losing,
+    :keep,
+    today,
+    edit outcome,
+  )
+  if outcome.gave_up() or outcome.troubles.has(bill.period) { return false }
+  if journal.ledger.receipts.has(bill.period) { return false }
+
+  // After a payment, the next round decides whether there's still a bill for the balance alone.
+  bill.invoice.cents > 0 or journal.ledger.receipts.size == settled_count
 }
 
 // What becomes of a month that's found unpaid. It's dropped if it has stopped being a bill.
@@ -218,7 +278,16 @@ fn recheck_all(
   today: time.Date,
   edit outcome: Outcome,
 ) {
+  claim if succeeds {
+    has_every_answer(journal.ledger) and keeps(journal.ledger, old journal.ledger)
+  }
+
+  claim if succeeds { adds_troubles(outcome, old outcome) }
+
   for period in periods {
+    invariant has_every_answer(journal.ledger) and keeps(journal.ledger, old journal.ledger)
+    invariant adds_troubles(outcome, old outcome)
+
     if outcome.gave_up() { break }
     if outcome.troubles.has(period) { continue }
     bill = accounts.bill_for(journal.ledger.demands[period], subscriptions, journal.ledger, today)
@@ -252,6 +321,25 @@ fn recheck(
   if_unpaid: IfUnpaid,
   edit saw_second_payment: Bool,
 ) {
+  claim if fails Trouble(_) { went_wrong(bill.period) }
+  claim keeps(journal.ledger, old journal.ledger)
+  claim if succeeds or fails Trouble(_) { has_every_answer(journal.ledger) }
+  claim if succeeds {
+    every Gateway.look_up(_, asked, _) returned charges {
+      has_masked_closures(journal.ledger, old journal.ledger, asked, charges)
+    }
+  }
+
+  claim before Journal.record(saved, entry) { is_truthful(entry, saved.ledger) }
+  claim before Journal.record(_, entry) {
+    match entry {
+      :paid(receipt) => receipt.is_for(bill) and receipt.settlement is :by_card(_)
+      :dropped(period) => period == bill.period and if_unpaid is :drop
+      :lookup_failed(_) | :declined(_) | :card_closed(_) => true
+      else => false
+    }
+  }
+
   found = server.look_up(bill.period, read_clock()) catch trouble {
     // No edit of the file can take a former bill out of the way, so even an outage sets it back.
     if trouble.kind is not :outage or if_unpaid is :drop {

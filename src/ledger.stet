@@ -231,7 +231,21 @@ pub spec fn Ledger.follows(self, was: Ledger, entry: Entry) -> Bool {
     else => identical(@sent_cards, was.sent_cards)
   }
 
-  has_receipts and has_closed_cards and has_declines and has_uncertain and has_cards
+  has_demands = match entry {
+    :sending(attempt) => @demands.has(attempt.bill.period) and @keeps_demands(was, none)
+    :listed(demands) => {
+      (every demand in demands { @demands.has(demand.bill.period) }) and @keeps_demands(was, none)
+    }
+    :paid(receipt) => @keeps_demands(was, receipt.period)
+    :dropped(period) => @keeps_demands(was, period)
+    else => identical(@demands, was.demands)
+  }
+
+  has_receipts and has_closed_cards and has_declines and has_uncertain and has_cards and has_demands
+}
+
+spec fn Ledger.keeps_demands(self, was: Ledger, ended: Period?) -> Bool {
+  every period, _ in was.demands { period == ended or @demands.has(period) }
 }
 
 spec fn Ledger.only_changes_attempt(self, was: Ledger, changed: Period, attempt: Attempt?) -> Bool {

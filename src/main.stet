@@ -174,12 +174,16 @@ fn read_overdue_list(folder: Path) -> Text {
 }
 
 fn record_demands(edit saved: Journal, demands: List<Demand>) {
+  claim before Journal.record(_, entry) { entry is :listed(_) }
+
   if not demands.is_empty() {
     saved.record(:listed(demands)) catch e { fail unwritable_ledger(e) }
   }
 }
 
 fn record_aliases(edit saved: Journal, subscriptions: Book) {
+  claim before Journal.record(_, entry) { entry is :named(_) }
+
   named = aliases.unrecorded(subscriptions, saved.ledger)
   if not named.is_empty() {
     saved.record(:named(named)) catch e { fail unwritable_ledger(e) }
@@ -293,6 +297,11 @@ fn run(file: cli.File, folder: Path) -> u8 {
     last read_book returned found
       and (every period, _ in opened.ledger.receipts { found.has_subscriber(period.subscriber) })
       and every period, _ in opened.ledger.uncertain { found.has_subscriber(period.subscriber) }
+  }
+
+  // No month is listed as overdue until the ledger knows to look it up again.
+  claim before overdue.to_csv(listed, _, known, _, _) {
+    every bill in listed { known.demands.has(bill.period) }
   }
 
   // When it finishes, each month that's owed has a receipt or is in the list that it saved.

@@ -51,6 +51,10 @@ pub fn to_csv(
 // Returns what the ledger has to learn before these bills are listed. `looked_up` has the months
 // whose lookups have worked in this run.
 pub fn new_demands(bills: [Bill], known: Ledger, looked_up: Set<Period>) -> List<Demand> {
+  claim every bill in bills {
+    known.demands.has(bill.period) or any demand in result { demand.bill == bill }
+  }
+
   bills
     .map(bill => if looked_up.has(bill.period) { Demand(bill) } else { known.demand_with(bill) })
     .filter(demand => known.demands.get(demand.bill.period) != demand)

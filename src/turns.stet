@@ -35,6 +35,11 @@ pub fn in_order(
 // Returns the months that were sent or listed, and are neither settled nor among the `unpaid`
 // bills.
 pub fn former_bills(unpaid: [Bill], known: Ledger) -> List<Period> {
+  claim every period, _ in known.demands {
+    result.has(period)
+      != (known.receipts.has(period) or any bill in unpaid { bill.period == period })
+  }
+
   periods = Set.of(unpaid.map(bill => bill.period))
   known.demands.keys().filter(period => not periods.has(period) and not known.receipts.has(period))
 }

@@ -5,7 +5,8 @@ part of collector
 
 // The ledger only says that a charge was paid or declined, or a card closed, if the server did. And
 // since the waits count from an attempt's time and a decline's date, neither may be backdated.
-// Credit only pays a bill for 0.00 whose charge isn't uncertain.
+// Credit only pays a bill for 0.00 whose charge isn't uncertain. A month is only dropped once a
+// lookup has shown it unpaid.
 spec fn is_truthful(entry: Entry, known: Ledger) -> Bool {
   match entry {
     :sending(attempt) => last read_clock returned now and attempt.sent_at == now
@@ -22,7 +23,13 @@ spec fn is_truthful(entry: Entry, known: Ledger) -> Bool {
       }
     }
     :card_closed(_) => is_reported(entry, known)
-    :withdrawn(_) | :listed(_) | :dropped(_) | :named(_) => true
+    :withdrawn(_) => true
+    :dropped(period) => {
+      last Gateway.look_up(_, asked, _) returned charges
+        and asked == period
+        and every charge in charges { charge.status is not :succeeded }
+    }
+    :listed(_) | :named(_) => false
     :lookup_failed(period) => any Gateway.look_up(_, asked, _) failed _ { asked == period }
   }
 }
@@ -97,6 +104,16 @@ spec fn may_charge(bill: Bill, at_start: Ledger) -> Bool {
 spec fn has_no_masked_closure(card: Text, known: Ledger) -> Bool {
   every Gateway.charge(_, sent, _) returned charge {
     not (sent.card == card and closes_sent_card(charge, known))
+  }
+}
+
+// Whether the ledger alone rules out every bill that the answers so far do. It does if it has them
+// all, and saying so keeps a proof quick.
+spec fn speaks_for_answers(known: Ledger, at_start: Ledger) -> Bool {
+  every bill: Bill {
+    if not known.receipts.has(bill.period) and not known.closed_cards.has(bill.card) {
+      may_charge(bill, at_start) and has_no_masked_closure(bill.card, at_start)
+    }
   }
 }
 
@@ -186,6 +203,23 @@ spec fn has_tried(
 ) -> Bool {
   every period in periods {
     outcome.troubles.has(period) or is_looked_up(period) and is_tried(period, subscriptions, today)
+  }
+}
+
+// The same, of the periods that `was` lacks. An uncertain charge's lookup came before its turn.
+spec fn adds_turns(
+  periods: Set<Period>,
+  was: Set<Period>,
+  outcome: Outcome,
+  was_uncertain: Map<Period, Attempt>,
+  subscriptions: Book,
+  today: time.Date,
+) -> Bool {
+  every period in periods {
+    was.has(period)
+      or outcome.troubles.has(period)
+      or (was_uncertain.has(period) or is_looked_up(period))
+        and is_tried(period, subscriptions, today)
   }
 }
 
