@@ -108,7 +108,7 @@ None.
   toward the balance. Standard error names the subscriber, the month, and each one's id and amount. The
   run goes on, and exits with 1. A paid month isn't looked up again, so later runs don't repeat it.
 - A rejected charge is tried again by every run.
-- A run takes uncertain charges first, then the other bills, and last those that are waiting for a
+- Of its bills, a run takes uncertain charges first, then the other bills, and last those that are waiting for a
   retry or a new card. Within each of those, the oldest month goes first. After them come any bills
   that arose, or fell to 0.00, through what the run learned.
 - A bill has a setback when its lookup fails outside an outage, or its charge is rejected or turns out

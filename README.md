@@ -26,17 +26,18 @@ next bill. Run it every day.
     Total                                                           23.00
 
 Use the same `--data` folder every time, and back it up. Its ledger.jsonl is what remembers closed
-cards, declines and what each month was settled for. If the folder has overdue.csv or receipts but no ledger, a run is refused until
-you restore ledger.jsonl or create an empty one. With one that's empty or out of date, a closed card
-may get one more try, and a paid month is listed as overdue until it has been looked up. No month is
-charged to a card twice, unless its subscriber's original name has also been edited in the file. But
-balances can come out wrong, as "Balances" explains.
+cards, declines, names, and what each month was listed or settled for. If the folder has overdue.csv or
+receipts but no ledger, a run is refused until you restore ledger.jsonl or create an empty one. With
+one that's empty or out of date, a closed card may get one more try, and a paid month is listed as
+overdue until it has been looked up. No month is charged to a card twice, unless its subscriber's
+original name has also been edited in the file. But balances and receipts can come out wrong, as
+"Balances" and "Renames" explain.
 
 | Exit code | Meaning |
 |-|-|
 | 0 | The run finished. Declined cards are in overdue.csv. |
 | 1 | The server failed, rejected a charge or left one unconfirmed, the clock is wrong, or a month was found paid more than once. It's safe to run again. |
-| 2 | Nothing was done: the file, an option, a setting or the ledger is wrong, the ledger is lost, another run is going, or a statement's subscriber is unknown. |
+| 2 | Nothing was done: the file, an option, a setting or the ledger is wrong, the ledger is lost, a receipt's rename has been edited, another run is going, or a statement's subscriber is unknown. Or the run stopped partway, on finding a payment by someone who has been removed from the file. |
 | 3 | The ledger, a receipt, the overdue list, a quote or a statement couldn't be written. It's safe to run again. |
 | 101, 141 | A run's standard output couldn't be written, or was closed, as by `head`. The run may have stopped partway, and it's safe to run again. |
 
@@ -72,7 +73,30 @@ any of her names.
 
 The ledger and the payment server go on using her original name, the one on her first `subscribe`, so
 Zoe's references still look like `ann.2027-01`. Never edit that name once she has been charged. To
-correct a later name, add another rename, since a receipt is only recognized by the names in the file.
+correct a later name, add another rename.
+
+If you delete or respell a rename, or move it to someone else, runs are refused for as long as a
+receipt of hers is under the name that she has lost. The message names one. Restore the rename, or
+remove those receipts, and they're written again under today's name. Adding a rename or changing its
+date is always fine, and quotes and statements aren't affected. This check has limits:
+- It goes by the ledger, which learns the file's names at each run. It misses a rename that was edited
+  before this release's first run, or that an emptied or outdated ledger hasn't seen, or whose months
+  such a ledger lacks. A month may then get a second receipt, or someone else's may be taken for its own.
+- It only looks at the names of the files that are in the folder. If you replace a rename by a `cancel`
+  and a `subscribe`, and no receipt is left under the new name, that's a new subscriber. Their months
+  are charged again, and what was paid for them becomes credit under the old name.
+
+## Payments by phone
+
+Any successful charge at the server under a month's reference pays that month. Each run looks up every
+unpaid bill. A month that was sent or listed as overdue is also looked up when it stops being a bill,
+until one such lookup works. A payment gives it a receipt, and counts toward the balance. **A still
+later payment for that month isn't seen,** and nor is one that lookups didn't show yet, so enter it as
+a `credit`.
+
+A balance only moves off a month that was sent or listed with it once a lookup shows that month unpaid.
+If the lookup fails, the other bills are charged without that part, and the run exits with 1. Once it
+has moved, paying the old amount by phone pays it again, which leaves credit if the month is still a bill.
 
 ## Balances
 
@@ -96,7 +120,7 @@ balance and any unpaid months, or is negative if you owe them. With `--subscribe
     2026-12,unpaid,14.52,0.00,23.52
 
 **An emptied or outdated ledger can make a balance wrong.** A run learns the missing months again, but
-it only looks up those that are bills now, and the server only knows what it collected.
+it only looks up those that are bills now or in overdue.csv, and the server only knows what it collected.
 - A paid month that now costs nothing may never be looked up. What was overpaid for it is then lost,
   and if it was a bill for a balance alone, that balance can be collected a second time.
 - A month that was paid from credit is a bill again. It's charged if the credit no longer covers it,
@@ -135,7 +159,9 @@ ended, move a retry, or give a closed card one more try.
 ## Limits
 
 - An old backup of the ledger, or a new data folder, isn't noticed.
-- The release before balances can't read a ledger once this one has added a receipt to it.
+- Earlier releases may not be able to read a ledger once this one has run on it.
+- Of the months that an earlier release listed but never sent, only those in its last overdue.csv are
+  looked up again, and only if the file still has their subscriber.
 - A masked decline whose request the ledger lacks holds no card.
 - Others' charges are only seen while the month is unpaid. Their payment also ends the wait for our
   own uncertain charge, so a second payment or a closure that isn't in lookups by then is missed.
@@ -143,7 +169,8 @@ ended, move a retry, or give a closed card one more try.
   gets an answer, that takes a lookup that works, and runs that are more than an hour apart.
 - If the server limits requests, there have to be enough to look up the uncertain charges and the
   bills that they hold. The last of the waiting bills may not be looked up, so a payment that's made
-  for one in another way can go unnoticed.
+  for one in another way can go unnoticed. So can one for a month that has stopped being a bill, once
+  its lookups have failed twice.
 
 ## What's proved, and what's tested
 
@@ -170,8 +197,8 @@ tested. So wherever a total is charged, listed or paid from credit below, its sh
 - A balance, as it's worked out from the ledger and the file, is just what "Balances" says. Only the
   credits and refunds whose dates have come count.
 - The rule for shares gives a bill what the older unpaid bills leave of the balance, as far as keeps
-  its total between 0.00 and the largest price. It never gives it what another bill's uncertain charge
-  carries.
+  its total between 0.00 and the largest price. It never gives it what another month is said to
+  carry. Telling it what uncertain charges and listed months carry is only tested.
 
 **Proved, of what's sent:**
 - A charge is for an ended month, at its price plus the bill's share, on today's card, and is never
@@ -182,8 +209,8 @@ tested. So wherever a total is charged, listed or paid from credit below, its sh
   empty one.
 - Nothing is sent for a month that's settled or to a card that's closed, whether it was the ledger that
   said so or any answer in this run. Nor is anything sent while another bill's charge on that card is
-  uncertain, or if the ledger has a settled month or an uncertain charge under a name that's nobody's
-  original name in the file.
+  uncertain, or if the ledger that was read has a settled month or an uncertain charge under a name
+  that's nobody's original name in the file.
 - A masked decline, which names no card in the file, counts against the card that was sent, if the
   ledger has its request. If it says that the card is closed, that card is closed before anything more
   is sent.
@@ -207,9 +234,10 @@ tested. So wherever a total is charged, listed or paid from credit below, its sh
 - A month is only paid from credit if its bill comes to 0.00, a lookup has just shown no payment, and
   its own charge isn't uncertain.
 - Unless the run gave up or a request went wrong, a bill is only left unpaid after a lookup, and one
-  for 0.00 only if its charge is uncertain. This doesn't cover a month that has stopped being a bill,
-  as when its balance moves to another. A payment made for it in another way is then missed, and can
-  be collected again (see REVIEWS.md).
+  for 0.00 only if its charge is uncertain.
+- The ledger has each month before it's sent or listed as overdue, and keeps it until it's settled or a
+  lookup has just shown it unpaid. Unless the run gave up, each month that it still has is an unpaid
+  bill, or a request about it went wrong. That one is never dropped while it's a bill is only tested.
 - A payment by card is recorded with the amount, card, id and date of the server's successful charge
   for that month. Its receipt's lines add up to that amount, counting the share, and an adjustment if
   the server collected more or less than the bill's total. A receipt from credit adds up to 0.00.
@@ -224,14 +252,17 @@ tested. So wherever a total is charged, listed or paid from credit below, its sh
   run the whole program against a server that forgets keys, with lost and late requests, kills, power
   cuts, failed syncs, wrong clocks and overlapping runs.
 - That no cent of a balance is collected or credited twice, or lost, over many runs. The tests compare
-  runs with a model, and correct the file between lost requests, kills and failing disks.
+  runs with a model, and correct the file between lost requests, kills, failing disks and payments by phone.
+- That a balance only moves off a month after a lookup, and reading an earlier release's overdue list.
 - When a balance gets a bill of its own, and for which month.
 - A statement's rows and totals.
 - That a rename gets no month charged again and no receipt copied, over many runs. Showing and sorting
   by today's name, and finding a subscriber by any of their names.
+- That nobody is given someone else's receipt, and when an edited rename gets a run refused.
+- Stopping on a payment by someone who has been removed from the file.
 - Turning the file's lines into events, which files are refused, and that no month is listed twice.
 - Listing the file's cards, and reading the masked declines in an earlier release's ledger.
-- The order of the bills, and that those which keep failing don't block the rest.
+- The order of the bills, and that those which keep failing or get a 403 don't block the rest.
 - Refusing a folder whose ledger is lost, and reporting a second payment.
 - When a run gives up, how often it repeats a request, and its exit code.
 - The spelling of references, keys, JSON fields and the lookup's address.
