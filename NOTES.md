@@ -1,7 +1,9 @@
 # Notes
 
 ## Open questions about the spec
-None.
+- **Should a run go on if someone who has been removed from the file turns out to have paid by phone?**
+  It doesn't, since they may be there under an edited name and would pay twice. It records the payment
+  and stops with exit 2, as later runs do. They get their receipt once their original name is back.
 
 ## Rules that must always hold
 1. Nobody pays twice for one month, even after a key has expired, a reply is lost, a run is killed or
@@ -100,17 +102,16 @@ None.
   was paid for a waived month shows as an adjustment, and becomes credit.
 - Those lookups come before any charge, unless the month's lookups have failed twice, and then they
   come last. Once it has stopped being a bill, a failure in an outage counts too.
-- That goes for someone who has been removed from the file, too. If they turn out to have paid, the
-  run stops there with exit 2, as later ones do until they're back under their original name.
+- The months of someone who has been removed from the file are looked up in the same way.
 - A row in the last overdue.csv counts as listed even if the ledger lacks it, as an earlier release's
   does, so long as the file can bill its month. Its share is its amount less what the month costs now.
 - If a lookup lists several successful charges, the first gives the receipt, and only it counts
   toward the balance. Standard error names the subscriber, the month, and each one's id and amount. The
   run goes on, and exits with 1. A paid month isn't looked up again, so later runs don't repeat it.
 - A rejected charge is tried again by every run.
-- Of its bills, a run takes uncertain charges first, then the other bills, and last those that are waiting for a
-  retry or a new card. Within each of those, the oldest month goes first. After them come any bills
-  that arose, or fell to 0.00, through what the run learned.
+- Of its bills, a run takes uncertain charges first, then the other bills, and last those that are
+  waiting for a retry or a new card. Within each of those, the oldest month goes first. After them come
+  any bills that arose, or fell to 0.00, through what the run learned.
 - A bill has a setback when its lookup fails outside an outage, or its charge is rejected or turns out
   never to have been made. After two, it goes behind all but the waiting bills, and the one with the
   latest setback goes last. Its uncertain charge is still looked up first.
