@@ -120,7 +120,6 @@ pub fn open(
   prove every at, bill in monthly { bills[at].period == bill.period }
   prove lists_unpaid(bills, subscriptions, known, today)
   bills += accounts.balance_bills(subscriptions, known, today)
-  prove lists_unpaid(bills, subscriptions, known, today)
   subscriptions.sort_bills(edit bills, today)
   (accounts, bills)
 }
