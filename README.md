@@ -158,6 +158,15 @@ ended, move a retry, or give a closed card one more try.
 
 ## Limits
 
+- The first run charges all of history, even from a mistyped year, so read a quote first. Giving a
+  free plan a price reaches back too, and so does respelling a plan whose price has changed. To raise a
+  price from a date, add a plan and move its subscribers to it.
+- A `refund` alone is charged back, so a goodwill refund needs a `credit` too.
+- A data folder belongs to one server. Two files that share a subscriber's name can't share a server,
+  since each would take the other's payments for its own.
+- If the server's mask for a closed card equals another card in the file, that other card is closed,
+  and the closed one is tried again.
+- A ledger that can't be opened or copied, as on a full disk, gives exit 2 and not 3.
 - An old backup of the ledger, or a new data folder, isn't noticed.
 - Earlier releases may not be able to read a ledger once this one has run on it.
 - Of the months that an earlier release listed but never sent, only those in its last overdue.csv are
