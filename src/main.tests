@@ -165,6 +165,10 @@ fn skew_clock(by: Duration) {
   Peers.clock_error += by
 }
 
+fn correct_book(events: Str) { write_file("book", book_text(events)) }
+
+fn empty_ledger() { write_file("data/ledger.jsonl", "") }
+
 fn charge_run() -> CommandResult { run_command("run book --data data") }
 
 const one_unpaid = "1 bill is unpaid: see overdue.csv\n"
@@ -223,7 +227,7 @@ test "a mistyped price is a mistake in the file, even in a plan that nobody is o
   )
   with_book("", () => {
     write_file("book", text)
-    write_file("data/ledger.jsonl", "")
+    empty_ledger()
     result = run_command(command)
     expect result.exit_code == 2 and result.stdout.is_empty() and result.stderr.contains(line)
   })
@@ -242,7 +246,7 @@ test "a price may be zero, padded or the largest, and have up to two decimals" {
   })
 
   with_book(events.join("\n"), () => {
-    write_file("data/ledger.jsonl", "")
+    empty_ledger()
     expect owed() == ["bob,9.00", "cy,9.50", "dee,12.05", "eve,9999999999999.99"]
   })
 }
@@ -281,7 +285,7 @@ test "a closed card isn't tried for any other month or subscriber, but a new car
     expect charge_run() == CommandResult { stdout: "ann 2027-01: declined (card_closed)\n{unpaid}" }
     wait(24h * 20)
     expect charge_run() == CommandResult { stdout: unpaid }
-    write_file("book", book_text("{events}\n2027-03-10 ann card c2"))
+    correct_book("{events}\n2027-03-10 ann card c2")
     expect charge_run().stdout == "ann 2027-01: paid 9.00\nann 2027-02: paid 9.00\n{one_unpaid}"
     expect history()[1] == "ann.2027-01.2 c2 900 succeeded"
   })
@@ -291,7 +295,7 @@ test "a rejected charge is reported, and can be corrected at once" {
   with_book("2027-02-01 ann subscribe basic unknown", () => {
     rejected = "chargerun: ann 2027-02: the server answered 400\n"
     expect charge_run() == CommandResult { exit_code: 1, stdout: one_unpaid, stderr: rejected }
-    write_file("book", book_text("2027-02-01 ann subscribe basic c1"))
+    correct_book("2027-02-01 ann subscribe basic c1")
     expect charge_run() == CommandResult { stdout: "ann 2027-02: paid 9.00\n" }
   })
 }
@@ -299,7 +303,7 @@ test "a rejected charge is reported, and can be corrected at once" {
 test "a subscriber whose original name has been edited isn't charged again" {
   with_book(ann, () => {
     _ = charge_run()
-    write_file("book", book_text(ann.replace("ann", "anne")))
+    correct_book(ann.replace("ann", "anne"))
     run = charge_run()
     expect run.exit_code == 2 and run.stderr.contains("ann is in the ledger but not in book")
     expect history() == [ann_paid]
@@ -348,7 +352,7 @@ test "a recent uncertain charge is sent again with the same key" {
 test "nor can the original name be edited while a charge is uncertain" {
   with_book(ann, () => {
     run_losing(:replies)
-    write_file("book", book_text(ann.replace("ann", "anne")))
+    correct_book(ann.replace("ann", "anne"))
     expect charge_run().exit_code == 2 and history() == [ann_paid]
   })
 }
@@ -387,7 +391,7 @@ test "a corrected bill waits for the uncertain charge, which stands if it was ma
   with_book(ann, () => {
     loss = each(Loss.replies, Loss.requests)
     run_losing(loss)
-    write_file("book", book_text("2027-02-15 ann subscribe basic c2"))
+    correct_book("2027-02-15 ann subscribe basic c2")
     waiting = "chargerun: 1 charge is unconfirmed, and will be looked up by the next run\n"
     expect charge_run() == CommandResult { exit_code: 1, stdout: one_unpaid, stderr: waiting }
     wait(2h)
@@ -401,7 +405,7 @@ test "an uncertain charge is kept for a whole hour after its latest request" {
     run_losing(:requests)
     wait(50m)
     run_losing(:requests)
-    write_file("book", book_text("2027-02-15 ann subscribe basic c2"))
+    correct_book("2027-02-15 ann subscribe basic c2")
     wait(59m)
     expect charge_run().exit_code == 1 and history().is_empty()
     wait(1m)
@@ -422,7 +426,7 @@ test "a charge that the file no longer asks for gets its receipt if it was made"
   with_book(ann, () => {
     loss = each(Loss.replies, Loss.requests)
     run_losing(loss)
-    write_file("book", book_text("{ann}\n2027-02-01 ann cancel"))
+    correct_book("{ann}\n2027-02-01 ann cancel")
     wait(2h)
     expect charge_run().exit_code == 0 and overdue_rows().is_empty()
     expect history() == if loss is :replies { [ann_paid] } else { [] }
@@ -487,7 +491,7 @@ test "a clock that jumps ahead and ends the hour early doesn't get a corrected b
   with_book(ann, () => {
     Peers.tells_time = false
     run_losing(:replies)
-    write_file("book", book_text("2027-02-15 ann subscribe basic c2"))
+    correct_book("2027-02-15 ann subscribe basic c2")
     skew_clock(2h)
     expect charge_run().stderr == "chargerun: ann 2027-02: the server answered 422\n"
     wait(24h)
@@ -506,13 +510,15 @@ test "one run sends a charge that gets no answer three times, with a lookup befo
 
 // ## A lost ledger
 
+const ledger_advice: [Str; 2] = ["restore ledger.jsonl", "create an empty one"]
+
 test "a run is refused until a deleted ledger is replaced" {
   with_book_in_january("2026-12-01 ann subscribe basic c1", () => {
     _ = charge_run()
     remove_file("data/ledger.jsonl")
-    for _ in 0..2 { expect_lost_ledger_refused() }
+    for _ in 0..2 { expect_run_refused(ledger_advice) }
 
-    write_file("data/ledger.jsonl", "")
+    empty_ledger()
     since = checkpoint()
     expect charge_run() == CommandResult { stdout: "ann 2026-12: paid 9.00\n" }
     expect since.outgoing_calls("POST").is_empty() and overdue_rows().is_empty()
@@ -523,13 +529,13 @@ test "whichever files are left, a run is refused just if there are results and n
   (has_ledger, has_list, has_receipt) = (each(false, true), each(false, true), each(false, true))
   with_book(ann, () => {
     write_file("data/notes.txt", "not one of ours")
-    if has_ledger { write_file("data/ledger.jsonl", "") }
+    if has_ledger { empty_ledger() }
     if has_list { write_file("data/overdue.csv", "") }
     if has_receipt { write_file("data/receipts/2020-01/gone.txt", "") }
     if has_ledger or not (has_list or has_receipt) {
       expect charge_run().exit_code == 0 and history() == [ann_paid]
     } else {
-      expect_lost_ledger_refused()
+      expect_run_refused(ledger_advice)
     }
   })
 }
@@ -538,11 +544,12 @@ fn whole_disk() -> (Map<Text, List<u8>>, Map<Text, Bool>) {
   scenarios.main_host().edit_disk(disk => (copy disk.files, copy disk.folders))
 }
 
-fn expect_lost_ledger_refused() {
+// The run has to say all of these, and send and change nothing.
+fn expect_run_refused(phrases: [Str]) {
   (before, since) = (whole_disk(), checkpoint())
   run = charge_run()
   expect run.exit_code == 2 and run.stdout.is_empty()
-  expect run.stderr.contains("restore ledger.jsonl") and run.stderr.contains("create an empty one")
+  for phrase in phrases { expect run.stderr.contains(phrase) }
   expect since.outgoing_calls("").is_empty() and whole_disk() == before
 }
 
@@ -553,7 +560,7 @@ test "a lost ledger is rebuilt from the server, without charging again" {
     wait(24h)
     _ = charge_run()
     wait(24h)
-    write_file("data/ledger.jsonl", "")
+    empty_ledger()
     expect charge_run().stdout
       == "ann 2027-02: paid 9.00\nbob 2027-02: declined (card_closed)\n{one_unpaid}"
     expect Peers.charges.size == 3
@@ -585,7 +592,7 @@ test "a closed card that the server masks is tried once, and a new card with the
     }
 
     expect since.outgoing_calls("POST").size == 1
-    write_file("book", book_text("{events}\n2027-01-09 ann card c2"))
+    correct_book("{events}\n2027-01-09 ann card c2")
     expect charge_run().exit_code == 0
     expect history() == [
       "ann.2026-11.1 closed 900 declined",
@@ -619,11 +626,11 @@ test "a decline counts against the card that was sent, even if it shows up after
     // With the month waived, the charge is given up for lost and isn't sent again.
     Peers.lookup_lag = 3h
     wait(2h)
-    write_file("book", book_text("2027-03-01 ann subscribe basic closed"))
+    correct_book("2027-03-01 ann subscribe basic closed")
     expect charge_run() == CommandResult {}
 
     wait(2h)
-    write_file("book", book_text("2027-01-01 ann subscribe basic closed"))
+    correct_book("2027-01-01 ann subscribe basic closed")
     expect charge_run().exit_code == 0 and Peers.charges.size == 1
   })
 }
@@ -634,7 +641,7 @@ test "a decline counts against the card that was sent, and not the one that has 
     Peers.mask = each(Naming.all).mask
     run_losing(:replies)
     if each(false, true) { pay_by_phone("ann.2027-02") }
-    write_file("book", book_text("{events}\n2027-03-01 ann card c2"))
+    correct_book("{events}\n2027-03-01 ann card c2")
     wait(24h)
     expect charge_run().exit_code == 0
     expect overdue_rows() == ["bob,2027-02,9.00,1,card closed,with a new card"]
@@ -651,7 +658,7 @@ test "a decline that names another card in the file counts against that card, fo
 
     // It really was c2 that the bank declined, and the file no longer has that card.
     (Peers.charges[0].card, Peers.mask, Peers.empty_declines) = ("c2", none, 0)
-    write_file("book", book_text(events))
+    correct_book(events)
     expect charge_run() == CommandResult { stdout: "ann 2027-02: paid 9.00\n" }
   })
 }
@@ -697,7 +704,7 @@ test "a clock that jumps ahead after a lost reply doesn't get a closed card trie
     run_losing(:replies)
 
     // January is waived, so only its uncertain charge keeps February off the card.
-    write_file("book", book_text("2027-02-01 ann subscribe basic closed"))
+    correct_book("2027-02-01 ann subscribe basic closed")
     skew_clock(2h)
     _ = charge_run()
     skew_clock(-2h)
@@ -798,7 +805,7 @@ test "a receipt itemizes the charge, and is written again as it was if it goes m
     expect receipt("ann", "2027-02") == expected and receipt("bob", "2027-02") is none
 
     remove_file("data/receipts/2027-02/ann.txt")
-    write_file("book", book_text("{ann}\n2027-02-01 bob subscribe pro empty"))
+    correct_book("{ann}\n2027-02-01 bob subscribe pro empty")
     expect charge_run() == CommandResult { stdout: one_unpaid }
       and receipt("ann", "2027-02") == expected
   })
@@ -816,9 +823,9 @@ test "a receipt adds up to what was collected, even if the ledger is lost and th
     """
   with_book(ann, () => {
     _ = charge_run()
-    write_file("data/ledger.jsonl", "")
+    empty_ledger()
     remove_file("data/receipts/2027-02/ann.txt")
-    write_file("book", book_text("2027-02-01 ann subscribe pro c1"))
+    correct_book("2027-02-01 ann subscribe pro c1")
     expect charge_run().exit_code == 0 and receipt("ann", "2027-02") == expected
   })
 }
@@ -882,7 +889,7 @@ test "the overdue list says who owes what, and why" {
     expect overdue_rows()[0] == "bob,2027-02,30.00,21,declined (insufficient_funds),with a new card"
 
     new_cards = ["bob", "cy", "dee"].map(name => "2027-03-20 {name} card new").join("\n")
-    write_file("book", book_text("{events}\n{new_cards}"))
+    correct_book("{events}\n{new_cards}")
     expect charge_run().exit_code == 0 and overdue_rows().is_empty()
   })
 }
@@ -930,7 +937,7 @@ test "a month that's paid some other way, after its card was closed, is no longe
 test "a declined bill follows the file when it's corrected" {
   with_book("2027-02-01 ann subscribe basic empty", () => {
     _ = charge_run()
-    write_file("book", book_text("2027-02-01 ann subscribe basic empty\n2027-02-01 ann cancel"))
+    correct_book("2027-02-01 ann subscribe basic empty\n2027-02-01 ann cancel")
     wait(24h)
     expect charge_run() == CommandResult {} and overdue_rows().is_empty()
     expect Peers.charges.size == 1
@@ -973,9 +980,7 @@ test "whichever lookup finds them, several payments are all named, and one is no
   with_book(if state is :waiting { ann.replace("c1", "closed") } else { ann }, () => {
     if state is :waiting { _ = charge_run() }
     if state is :uncertain | :uncertain_and_waived { run_losing(:requests) }
-    if state is :uncertain_and_waived {
-      write_file("book", book_text("{ann}\n2027-02-01 ann cancel"))
-    }
+    if state is :uncertain_and_waived { correct_book("{ann}\n2027-02-01 ann cancel") }
 
     var lines = List<Text>()
     for at, (cents, status) in others {
@@ -1096,7 +1101,7 @@ test "a run gives up just when five new bills are unconfirmed, with no answer in
       }
     }
 
-    write_file("book", book_text(earlier_events))
+    correct_book(earlier_events)
     _ = charge_run()
     if is_next_day { wait(24h) }
 
@@ -1112,7 +1117,7 @@ test "a run gives up just when five new bills are unconfirmed, with no answer in
       if fate.is_answered { streak = 0 } else if fate is :unconfirmed { streak += 1 }
     }
 
-    write_file("book", book_text(events))
+    correct_book(events)
     run = charge_run()
     expect run.exit_code == 1 and run.stderr.contains("weren't tried") == (streak == 5)
     expect overdue_rows().map(row => "{row[..3]} {row.split(',').list()[4]}") == expected
@@ -1154,7 +1159,7 @@ fn december_rows(names: [Text], status: Str) -> List<Text> {
 test "bills on closed cards don't use up the requests that a new subscriber needs" {
   with_book_in_january(year_of_five("closed"), () => {
     expect charge_run().exit_code == 0
-    write_file("book", book_text("{year_of_five("closed")}\n{zoe}"))
+    correct_book("{year_of_five("closed")}\n{zoe}")
     Peers.requests_left = 50
     expect charge_run().exit_code == 1
     expect history()[5..] == ["zoe.2026-12.1 c_zoe 900 succeeded"]
@@ -1244,7 +1249,7 @@ test "whatever is wrong with the other bills, a good one is collected in the end
       events.add("\n2027-01-01 {name} cancel")
     }
 
-    write_file("book", book_text(events))
+    correct_book(events)
 
     // Each bill that's in the way may cost her two runs.
     for _ in 0..=2 * debtors.sum(debtor => 13 - debtor.since) {
@@ -1303,7 +1308,7 @@ test "an uncertain charge holds its own card, and no other, for as long as its l
   with_book(events, () => {
     run_losing(:replies)
     Peers.lookup_errors["bob.2027-01"] = 403
-    write_file("book", book_text("{events}\n{ann}"))
+    correct_book("{events}\n{ann}")
     for _ in 0..4 {
       wait(24h)
       expect charge_run().exit_code == 1
@@ -1335,7 +1340,7 @@ test "uncertain charges come first, and waiting bills are looked up last" {
     Peers.charge_errors["zed"] = 503
     expect charge_run().exit_code == 1
     Peers.charge_errors = Map()
-    write_file("book", book_text("{events}\n2027-02-01 cy subscribe basic c2"))
+    correct_book("{events}\n2027-02-01 cy subscribe basic c2")
     wait(each(0s, 2h))
     since = checkpoint()
     expect charge_run().exit_code == 0
@@ -1470,7 +1475,7 @@ test "a credit has its place in a month that has no row, and a future subscriber
     2027-02-01 bob subscribe basic c2
     """
   with_book_in_january(events, () => {
-    write_file("data/ledger.jsonl", "")
+    empty_ledger()
     expect statement_of("--subscriber ann").stdout.lines()[1..] == [
       "2026-10,unpaid,9.00,0.00,9.00",
       "2026-11-30,credit,0.00,1.00,8.00",
@@ -1506,7 +1511,7 @@ test "a statement is refused without a ledger, or with a file or ledger that a r
     write_file("data/ledger.jsonl", ledger_before_balances())
     expect_statement_refused("bob is in the ledger but not in book")
 
-    write_file("data/ledger.jsonl", "")
+    empty_ledger()
     events = "2026-12-01 ann subscribe basic card_ann\n2027-01-04 ann credit 9"
     write_file("book", "plan basic 9.00\n{events}\n2027-01-05 ann refund 1e3\n")
     expect_statement_refused("line 4")
@@ -1515,7 +1520,7 @@ test "a statement is refused without a ledger, or with a file or ledger that a r
 
 test "a statement is exact, however much the amounts add up to" {
   with_book(ann + "\n2027-02-01 ann credit 9999999999999.99".repeat(10_000), () => {
-    write_file("data/ledger.jsonl", "")
+    empty_ledger()
     expect owed() == ["ann,-99999999999999891.00"]
     expect statement_of("--subscriber ann").stdout.ends_with(",-99999999999999891.00\n")
   })
@@ -1523,7 +1528,7 @@ test "a statement is exact, however much the amounts add up to" {
 
 test "statements during a run neither stop it nor show part of a payment" {
   with_book("2027-01-01 ann subscribe basic c1", () => {
-    write_file("data/ledger.jsonl", "")
+    empty_ledger()
     set_peer("bank", :slow(1s))
     (run, seen) = tasks.all(
       () => charge_run(),
@@ -1537,8 +1542,6 @@ test "statements during a run neither stop it nor show part of a payment" {
 }
 
 // ## Balances
-
-fn correct_book(events: Str) { write_file("book", book_text(events)) }
 
 // The last word of each line below a receipt's heading.
 fn amounts_on(subscriber: Str, month: Str) -> List<Text> {
@@ -1570,7 +1573,7 @@ test "an overpayment goes to the next bills, and an emptied ledger comes to the 
     expect amounts_on("ann", "2026-11") == ["9.00", "-9.00", "0.00"]
     expect amounts_on("ann", "2026-12") == ["30.00", "-12.00", "18.00"]
 
-    write_file("data/ledger.jsonl", "")
+    empty_ledger()
     expect run_without_charging().exit_code == 0 and overdue_rows().is_empty() and owed().is_empty()
   })
 }
@@ -1682,68 +1685,57 @@ test "a bill that a later lookup brings down to 0.00 is settled by the same run"
 
 // ## Bills for a balance alone
 
-const bob_on_pro = "2026-10-01 bob subscribe pro c1\n2026-11-01 bob cancel"
-
-// Bob pays for October on basic, and then turns out to have been on pro.
-fn with_bob_corrected(scene: fn()) {
-  with_book_in_january(bob_on_pro.replace("pro", "basic"), () => {
-    expect charge_run().exit_code == 0
-    correct_book(bob_on_pro)
-    scene()
-  })
-}
-
 test "a balance that a killed run collected isn't collected again, though it has changed since" {
-  with_bob_corrected(() => {
+  with_october_corrected(() => {
     Peers.loses = :replies
     _ = scenarios.start_command("run book --data data")
     expect scenarios.becomes_true(1s, () => Peers.charges.size == 2)
     scenarios.kill()
-    expect history()[1] == "bob.2026-11.1 c1 2100 succeeded" and owed() == ["bob,21.00"]
+    expect history()[1] == "ann.2026-11.1 c1 2100 succeeded" and owed() == ["ann,21.00"]
 
-    correct_book("{bob_on_pro}\n2027-01-06 bob credit 5.00")
+    correct_book("{ann_on_pro}\n2027-01-06 ann credit 5.00")
     wait(2h)
     expect run_without_charging().exit_code == 0
-    expect amounts_on("bob", "2026-11") == ["21.00", "21.00"] and owed() == ["bob,-5.00"]
+    expect amounts_on("ann", "2026-11") == ["21.00", "21.00"] and owed() == ["ann,-5.00"]
   })
 }
 
 test "a bill for a balance is sent again unchanged while it's uncertain" {
-  with_bob_corrected(() => {
+  with_october_corrected(() => {
     run_losing(each(Loss.replies, Loss.requests))
-    expect overdue_rows() == ["bob,2026-11,21.00,36,unconfirmed,next run"]
-    expect charge_run() == CommandResult { stdout: "bob 2026-11: paid 21.00\n" }
+    expect overdue_rows() == ["ann,2026-11,21.00,36,unconfirmed,next run"]
+    expect charge_run() == CommandResult { stdout: "ann 2026-11: paid 21.00\n" }
     expect Peers.charges.size == 2 and owed().is_empty()
   })
 }
 
 test "a declined bill for a balance hands it on to a month that costs something" {
-  with_bob_corrected(() => {
-    correct_book("{bob_on_pro}\n2027-01-06 bob card closed")
+  with_october_corrected(() => {
+    correct_book("{ann_on_pro}\n2027-01-06 ann card closed")
     expect charge_run().exit_code == 0
-    expect overdue_rows() == ["bob,2026-11,21.00,36,card closed,with a new card"]
-    correct_book("{bob_on_pro}\n2026-12-01 bob subscribe basic c2")
-    expect charge_run() == CommandResult { stdout: "bob 2026-12: paid 30.00\n" }
+    expect overdue_rows() == ["ann,2026-11,21.00,36,card closed,with a new card"]
+    correct_book("{ann_on_pro}\n2026-12-01 ann subscribe basic c2")
+    expect charge_run() == CommandResult { stdout: "ann 2026-12: paid 30.00\n" }
   })
 }
 
 test "a balance that an uncertain charge carries makes no other bill" {
-  with_bob_corrected(() => {
-    correct_book("{bob_on_pro}\n2026-12-01 bob subscribe basic c1")
+  with_october_corrected(() => {
+    correct_book("{ann_on_pro}\n2026-12-01 ann subscribe basic c1")
     run_losing(:replies)
-    correct_book("{bob_on_pro}\n2027-01-06 bob card c2")
-    expect run_without_charging().exit_code == 1 and receipt("bob", "2026-11") is none
+    correct_book("{ann_on_pro}\n2027-01-06 ann card c2")
+    expect run_without_charging().exit_code == 1 and receipt("ann", "2026-11") is none
     wait(2h)
-    expect run_without_charging().exit_code == 0 and owed() == ["bob,-9.00"]
+    expect run_without_charging().exit_code == 0 and owed() == ["ann,-9.00"]
   })
 }
 
 test "an emptied ledger finds the bill for a balance again" {
-  with_bob_corrected(() => {
+  with_october_corrected(() => {
     _ = charge_run()
-    write_file("data/ledger.jsonl", "")
+    empty_ledger()
     expect run_without_charging()
-      == CommandResult { stdout: "bob 2026-10: paid 9.00\nbob 2026-11: paid 21.00\n" }
+      == CommandResult { stdout: "ann 2026-10: paid 9.00\nann 2026-11: paid 21.00\n" }
     expect owed().is_empty()
   })
 }
@@ -1755,11 +1747,11 @@ test "an emptied ledger forgets a month that now costs nothing, and a receipt's 
     expect owed() == ["ann,-9.00"]
 
     // November now seems 1.00 short. December is only found since it's the bill for that.
-    write_file("data/ledger.jsonl", "")
+    empty_ledger()
     expect run_without_charging().exit_code == 0 and owed() == ["ann,-8.00"]
 
     correct_book("2026-11-01 ann subscribe basic c1\n2026-12-01 ann cancel")
-    write_file("data/ledger.jsonl", "")
+    empty_ledger()
     expect run_without_charging().exit_code == 0 and owed().is_empty()
   })
 }
@@ -1800,30 +1792,23 @@ test "unused credit waits, and a quote knows nothing of it" {
 
 // ## Payments by phone, and corrections
 
-// The same as `with_book`, but it begins on 2027-01-07.
-fn with_book_on_the_7th(events: Str, scene: fn()) {
-  with_book_in_january(events, () => {
-    wait(24h)
-    scene()
-  })
-}
-
 const ann_on_pro = "2026-10-01 ann subscribe pro c1\n2026-11-01 ann cancel"
 
-// Ann pays for October on basic, so `ann_on_pro` leaves her a balance of 21.00.
-fn with_october_paid(scene: fn()) {
-  with_book_on_the_7th(ann_on_pro.replace("pro", "basic"), () => {
+// Ann pays for October on basic, and then turns out to have been on pro, so she owes 21.00.
+fn with_october_corrected(scene: fn()) {
+  with_book_in_january(ann_on_pro.replace("pro", "basic"), () => {
     expect charge_run() == CommandResult { stdout: "ann 2026-10: paid 9.00\n" }
+    correct_book(ann_on_pro)
     scene()
   })
 }
 
 const ann_left = ann_on_pro + "\n2026-11-02 ann card closed1"
 const ann_is_back = ann_left + "\n2026-12-01 ann subscribe basic c2"
-const november_overdue = "ann,2026-11,21.00,37,card closed,with a new card"
+const november_overdue = "ann,2026-11,21.00,36,card closed,with a new card"
 
 test "a balance that was paid by phone isn't charged again when its month stops being a bill" {
-  with_october_paid(() => {
+  with_october_corrected(() => {
     // If the card is known to be closed, November is listed without being sent.
     if each(false, true) {
       known = read_file("data/ledger.jsonl") else panic("a run has written it")
@@ -1847,7 +1832,7 @@ const december_declined = "2026-12-01 ann subscribe basic closed1"
 const december_waived = december_declined + "\n2026-12-01 ann cancel"
 
 test "a payment by phone becomes credit if its month is corrected to cost nothing" {
-  with_book_on_the_7th(december_declined, () => {
+  with_book_in_january(december_declined, () => {
     _ = charge_run()
     pay_by_phone("ann.2026-12")
     is_free = each(false, true)
@@ -1861,7 +1846,7 @@ test "a payment by phone becomes credit if its month is corrected to cost nothin
 }
 
 test "a month that stops being a bill is looked up until that works, and then no more" {
-  with_book_on_the_7th(december_declined, () => {
+  with_book_in_january(december_declined, () => {
     _ = charge_run()
     correct_book(each(december_waived, "2027-12-01 ann subscribe basic closed1", ""))
     Peers.lookup_errors["ann"] = 403
@@ -1881,7 +1866,7 @@ test "a month that stops being a bill is looked up until that works, and then no
 }
 
 test "a payment for a month that's no longer a bill is counted before the others are charged" {
-  with_book_on_the_7th(december_declined.replace("closed1", each("closed1", "unknown")), () => {
+  with_book_in_january(december_declined.replace("closed1", each("closed1", "unknown")), () => {
     for _ in 0..3 { _ = charge_run() }
     pay_by_phone("ann.2026-12")
     correct_book("2026-11-01 ann subscribe basic c2\n2026-12-01 ann cancel")
@@ -1891,7 +1876,7 @@ test "a payment for a month that's no longer a bill is counted before the others
 }
 
 test "someone who paid by phone isn't charged again once their original name is edited" {
-  with_book_on_the_7th(december_declined, () => {
+  with_book_in_january(december_declined, () => {
     _ = charge_run()
     pay_by_phone("ann.2026-12")
     correct_book("2026-12-01 anne subscribe basic c2")
@@ -1924,14 +1909,14 @@ test "former bills whose lookups keep failing don't keep a good bill from being 
 const ann_in_december = ann_on_pro + "\n" + december_declined
 
 const ann_since_november =
-  ann_on_pro + "\n2026-11-01 ann subscribe basic closed1\n2027-01-07 ann card c2"
+  ann_on_pro + "\n2026-11-01 ann subscribe basic closed1\n2027-01-06 ann card c2"
 
 // December is listed with the balance, and then November turns out to be a bill too.
 fn with_november_added(scene: fn()) {
-  with_october_paid(() => {
+  with_october_corrected(() => {
     correct_book(ann_in_december)
     expect charge_run().exit_code == 0
-    expect overdue_rows() == ["ann,2026-12,30.00,6,card closed,with a new card"]
+    expect overdue_rows() == ["ann,2026-12,30.00,5,card closed,with a new card"]
     correct_book(ann_since_november)
     scene()
   })
@@ -1952,17 +1937,17 @@ test "a balance that was paid by phone isn't charged again on an older month" {
 }
 
 test "a balance stays with a month that has stopped being a bill, while its lookup fails" {
-  with_october_paid(() => {
+  with_october_corrected(() => {
     correct_book(ann_left)
     _ = charge_run()
     is_paid = each(false, true)
     if is_paid { pay_by_phone("ann.2026-11", cents: 2100) }
-    correct_book("{ann_is_back}\n2027-01-07 ann refund 5")
+    correct_book("{ann_is_back}\n2027-01-06 ann refund 5")
     Peers.lookup_errors["ann.2026-11"] = 403
     expect charge_run().exit_code == 1 and history().last() == "ann.2026-12.1 c2 1400 succeeded"
 
     Peers.lookup_errors = Map()
-    wait(24h * 25)
+    wait(24h * 26)
     expect charge_run().exit_code == 0 and owed().is_empty()
     expect history().last() == "ann.2027-01.1 c2 {if is_paid { 900 } else { 3000 }} succeeded"
   })
@@ -1977,8 +1962,8 @@ test "a balance moves to an older month once a lookup shows the newer one unpaid
 
 test "a balance moves to an older month that's waiting, though the newer one has its turn first" {
   events = "2026-11-01 ann subscribe basic empty\n2026-12-01 ann cancel"
-  december = "2026-12-01 ann subscribe basic empty\n2027-01-07 ann refund 5"
-  with_book_on_the_7th(events, () => {
+  december = "2026-12-01 ann subscribe basic empty\n2027-01-06 ann refund 5"
+  with_book_in_january(events, () => {
     _ = charge_run()
     correct_book(december)
     Peers.charge_errors["ann"] = 400
@@ -2009,14 +1994,14 @@ test "a bill for a balance isn't settled for 0.00 if a payment that's found take
 
     Peers.lookup_errors = Map()
     pay_by_phone("ann.2026-12", cents: 3000)
-    correct_book("{ann_on_pro}\n2027-01-07 ann refund 5")
+    correct_book("{ann_on_pro}\n2027-01-06 ann refund 5")
     expect charge_run() == CommandResult { stdout: "ann 2026-12: paid 30.00\n" }
     expect owed() == ["ann,-4.00"]
   })
 }
 
 test "listed months whose shares stay as they were need no more requests than before" {
-  with_book_on_the_7th("2026-01-01 ann subscribe basic c1\n2027-01-01 ann credit 108", () => {
+  with_book_in_january("2026-01-01 ann subscribe basic c1\n2027-01-01 ann credit 108", () => {
     for left in [8, 4, 0] {
       Peers.requests_left = 4
       expect charge_run().exit_code <= 1 and overdue_rows().size == left
@@ -2032,7 +2017,7 @@ fn forget_entries(kind: Str) {
 }
 
 test "a month that an earlier release only listed is looked up, and keeps its share" {
-  with_october_paid(() => {
+  with_october_corrected(() => {
     // December finds the card closed, so that November is listed with the balance but never sent.
     renamed = "2027-01-02 ann rename a@b"
     correct_book("{ann_in_december}\n{renamed}")
@@ -2125,7 +2110,7 @@ test "a statement goes by today's names, takes any name, and has no row for a re
 
     """
   with_book_in_january(events, () => {
-    write_file("data/ledger.jsonl", "")
+    empty_ledger()
     expect statement_of()
       == CommandResult { stdout: "subscriber,owed\nal@example.com,35.00\nbob,9.00\n" }
     for name in ["sam", "max", "al@example.com"] {
@@ -2157,6 +2142,8 @@ test "a file is refused at an event under an old name, or a rename to a name tha
 
 const ann_to_zoe = ann + "\n2027-02-11 ann rename zoe"
 
+const rename_advice = "restore the rename or remove the receipt"
+
 test "adding, respelling or deleting a rename charges nothing again, even with an emptied ledger" {
   versions: [Str] = [ann, ann_to_zoe, ann + "\n2027-02-11 ann rename zed"]
   (first, second, is_emptied) = (each(0..3), each(0..3), each(false, true))
@@ -2165,10 +2152,10 @@ test "adding, respelling or deleting a rename charges nothing again, even with a
     wait(48h)
     correct_book(versions[second])
     if is_emptied {
-      write_file("data/ledger.jsonl", "")
+      empty_ledger()
     } else if first > 0 and second != first {
       file = copy receipt_files()[0]
-      expect_stray_receipt_refused(file)
+      expect_run_refused(["data/receipts/{file}", rename_advice])
       remove_file("data/receipts/{file}")
     }
 
@@ -2239,9 +2226,9 @@ test "a run's lines and the overdue list go by today's names" {
 }
 
 test "a balance follows a rename, and its bill takes its turn by the new name" {
-  with_bob_corrected(() => {
+  with_october_corrected(() => {
     cy = "2026-11-01 cy subscribe basic c2\n2026-12-01 cy cancel"
-    correct_book("{bob_on_pro}\n2027-01-02 bob rename rob\n2027-01-03 rob credit 1\n{cy}")
+    correct_book("{ann_on_pro}\n2027-01-02 ann rename rob\n2027-01-03 rob credit 1\n{cy}")
     expect charge_run()
       == CommandResult { stdout: "cy 2026-11: paid 9.00\nrob 2026-11: paid 20.00\n" }
   })
@@ -2275,7 +2262,7 @@ test "a receipt under any earlier name stays and gets no copy, and a missing one
     december = receipt("ann", "2026-12") else panic("the rename is tomorrow")
     for _ in 0..2 {
       wait(24h * 30)
-      if each(false, true) { write_file("data/ledger.jsonl", "") }
+      if each(false, true) { empty_ledger() }
       expect charge_run().exit_code == 0
     }
 
@@ -2295,7 +2282,7 @@ test "a receipt gets no copy if its rename is put off, or if the file loses its 
     correct_book("{ann}\n2027-04-01 ann rename zoe")
     expect charge_run() == CommandResult {} and receipt_files() == ["2027-02/zoe.txt"]
     correct_book(ann)
-    expect_stray_receipt_refused("2027-02/zoe.txt")
+    expect_run_refused(["data/receipts/2027-02/zoe.txt", rename_advice])
   })
 }
 
@@ -2310,23 +2297,15 @@ test "a name that has been charged can't become someone's later name" {
   })
 }
 
-// `file` is one that the run has to name, such as 2026-12/zoe.txt.
-fn expect_stray_receipt_refused(file: Str) {
-  (before, since) = (whole_disk(), checkpoint())
-  run = charge_run()
-  expect run.exit_code == 2
-    and run.stdout.is_empty()
-    and run.stderr.contains("data/receipts/{file}")
-  expect run.stderr.contains("restore the rename or remove the receipt")
-  expect since.outgoing_calls("").is_empty() and whole_disk() == before
-}
-
 test "a rename that's moved to someone else doesn't give them the first one's receipt" {
   events = "2026-12-01 ann subscribe basic c1\n2026-12-01 bob subscribe pro closed1"
-  with_book_on_the_7th("{events}\n2027-01-02 ann rename zoe", () => {
+  with_book_in_january("{events}\n2027-01-02 ann rename zoe", () => {
     expect charge_run().exit_code == 0 and receipt_files() == ["2026-12/zoe.txt"]
-    correct_book("{events}\n2027-01-02 bob rename zoe\n2027-01-07 zoe card c2")
-    for _ in 0..2 { expect_stray_receipt_refused("2026-12/zoe.txt") }
+    correct_book("{events}\n2027-01-02 bob rename zoe\n2027-01-06 zoe card c2")
+    for _ in 0..2 {
+      expect_run_refused(["data/receipts/2026-12/zoe.txt", rename_advice])
+    }
+
     expect owed() == ["zoe,30.00"] and run_command("quote book").exit_code == 0
 
     remove_file("data/receipts/2026-12/zoe.txt")
@@ -2339,12 +2318,12 @@ test "a rename that's moved to someone else doesn't give them the first one's re
 
 test "a run is refused while a rename with receipts is deleted, respelled or replaced" {
   events = "2026-10-01 ann subscribe basic c1"
-  with_book_on_the_7th("{events}\n2026-11-11 ann rename zoe", () => {
+  with_book_in_january("{events}\n2026-11-11 ann rename zoe", () => {
     expect charge_run().exit_code == 0 and history().size == 3
     files = receipt_files()
     replaced = "2026-11-11 ann cancel\n2026-11-11 zoe subscribe basic c1"
     correct_book("{events}\n{each("", "2026-11-11 ann rename zoey", replaced)}")
-    expect_stray_receipt_refused("2026-10/zoe.txt")
+    expect_run_refused(["data/receipts/2026-10/zoe.txt", rename_advice])
 
     correct_book("{events}\n{each("2026-11-11", "2099-01-01")} ann rename zoe")
     expect run_without_charging() == CommandResult {} and receipt_files() == files
@@ -2367,7 +2346,7 @@ test "the first run on an earlier release's ledger learns whose its receipts are
     forget_entries("named")
     expect charge_run() == CommandResult {}
     correct_book(ann)
-    expect_stray_receipt_refused("2027-02/zoe.txt")
+    expect_run_refused(["data/receipts/2027-02/zoe.txt", rename_advice])
   })
 }
 
@@ -2587,10 +2566,10 @@ test "whatever happens in between, each month ends up paid once" (
         }
       }
 
-      write_file("book", book_text(events))
+      correct_book(events)
     }
 
-    write_file("book", book_text("{events}\n2027-03-01 ann card c1\n2027-03-01 bob card c2"))
+    correct_book("{events}\n2027-03-01 ann card c1\n2027-03-01 bob card c2")
     Peers.loses = :nothing
     wait(2h)
     expect charge_run().exit_code == 0 and overdue_rows().is_empty()
