@@ -675,15 +675,6 @@ test "a masked decline whose request the ledger lacks holds no card" {
   })
 }
 
-// Earlier releases recorded a decline under the server's name for the card.
-const old_ledger = `{"sending":{"bill":{"period":{"subscriber":"ann","month":"2027-02"},`
-  + `"invoice":{"lines":[{"plan":{"name":"basic","monthly_cents":900},"first_day":1,`
-  + `"last_day":28,"cents":900}],"cents":900},"card":"c1"},"sent_at":"2027-03-01T08:00:00Z"}}`
-  + "\n"
-  + `{"declined":{"period":{"subscriber":"ann","month":"2027-02"},"card":"NAME",`
-  + `"date":"2027-03-01","reason":"REASON"}}`
-  + "\n"
-
 test "a masked decline in an earlier release's ledger counts against the card that was sent" {
   (reason, status) = each(
     ("card_closed", "card closed,with a new card"),
@@ -691,7 +682,8 @@ test "a masked decline in an earlier release's ledger counts against the card th
   )
   with_book(ann, () => {
     name = each("****4242", "xxxx4242")
-    write_file("data/ledger.jsonl", old_ledger.replace("NAME", name).replace("REASON", reason))
+    charge = OldCharge { name: "ann", month: "2027-02", card: "c1", date: "2027-03-01" }
+    write_file("data/ledger.jsonl", charge.sending() + charge.declined_as(name, reason))
     expect charge_run().exit_code == 0 and history().is_empty()
     expect overdue_rows() == ["ann,2027-02,9.00,0,{status}"]
   })
@@ -843,15 +835,12 @@ test "the amounts that a receipt prints add up to what the server collected" (
 
   with_book(events, () => {
     expect charge_run().exit_code == 0
-    text = receipt("ann", "2027-02") else {
+    if receipt("ann", "2027-02") is none {
       expect Peers.charges.is_empty() and price < 28
       return
     }
 
-    amounts = text.lines()[3..].map(line => {
-      line.words().last()?.replace(".", "").to_int() else panic("a line ends with its amount")
-    })
-
+    amounts = amounts_on("ann", "2027-02").map(cents_of)
     expect amounts.last() == Int(Peers.charges[0].cents)
     expect amounts[..amounts.size - 1].sum() == Peers.charges[0].cents
   })
@@ -1365,44 +1354,66 @@ fn owed() -> List<Text> {
   printed.stdout.lines()[1..].map(line => copy line)
 }
 
-// A whole month's entries, as the release before balances wrote them.
-const old_bill = `"period":{"subscriber":"NAME","month":"MONTH"},"invoice":{"lines":[{"plan":`
-  + `{"name":"PLAN","monthly_cents":CENTS},"first_day":1,"last_day":DAYS,"cents":CENTS}],`
-  + `"cents":CENTS}`
+// A whole month's charge, whose entries are spelled as the releases before balances wrote them.
+data OldCharge { name: Str, month: Str, card: Str, plan: Str = "basic", date: Str = "2027-01-01" }
 
-const old_sending = `{"sending":{"bill":{BILL,"card":"CARD"},"sent_at":"2027-01-01T20:43:04Z"}}`
+const old_period = `"period":{"subscriber":"NAME","month":"MONTH"}`
 
-const old_payment = `{"paid":{BILL,"adjustment":0,"payment":{"charge_id":"ID","card":"CARD",`
-  + `"date":"2027-01-01","cents":CENTS}}}`
+const old_invoice = `"invoice":{"lines":[{"plan":{"name":"PLAN","monthly_cents":CENTS},`
+  + `"first_day":1,"last_day":DAYS,"cents":CENTS}],"cents":CENTS}`
 
-const old_closure = `{"card_closed":"CARD"}`
-  + "\n"
-  + `{"declined":{"period":{"subscriber":"NAME","month":"MONTH"},"card":"CARD",`
-  + `"date":"2027-01-01","reason":"card_closed","named_card":"CARD"}}`
+fn OldCharge.entry(self, template: Str) -> Text {
+  month = time.YearMonth.parse(@month) else panic("that's a month")
+  "{template}\n"
+    .replace("PERIOD", old_period)
+    .replace("INVOICE", old_invoice)
+    .replace("NAME", @name)
+    .replace("MONTH", @month)
+    .replace("DAYS", "{month.last_day().day}")
+    .replace("PLAN", @plan)
+    .replace("CENTS", if @plan == "pro" { "3000" } else { "900" })
+    .replace("CARD", @card)
+    .replace("DATE", @date)
+}
+
+fn OldCharge.sending(self) -> Text {
+  @entry(`{"sending":{"bill":{PERIOD,INVOICE,"card":"CARD"},"sent_at":"DATET08:00:00Z"}}`)
+}
+
+fn OldCharge.paid(self, id: Str) -> Text {
+  template = `{"paid":{PERIOD,INVOICE,"adjustment":0,`
+    + `"payment":{"charge_id":"ID","card":"CARD","date":"DATE","cents":CENTS}}}`
+  @entry(template).replace("ID", id)
+}
+
+fn OldCharge.closed(self) -> Text {
+  template = `{"declined":{PERIOD,"card":"CARD","date":"DATE","reason":"card_closed",`
+    + `"named_card":"CARD"}}`
+  @entry(`{"card_closed":"CARD"}`) + @entry(template)
+}
+
+// The earliest releases recorded a decline under the server's name for the card.
+fn OldCharge.declined_as(self, mask: Str, reason: Str) -> Text {
+  @entry(`{"declined":{PERIOD,"card":"MASK","date":"DATE","reason":"REASON"}}`)
+    .replace("MASK", mask)
+    .replace("REASON", reason)
+}
 
 fn ledger_before_balances() -> Text {
-  charges: [(Str, Str, Str, Str)] = [
-    ("ann", "2026-10", "pro", "card_ann"),
-    ("bob", "2026-10", "basic", "card_bob"),
-    ("ann", "2026-11", "pro", "card_ann"),
-    ("bob", "2026-11", "basic", "card_bob"),
-    ("cy", "2026-11", "basic", "closed_cy"),
-    ("ann", "2026-12", "pro", "card_ann"),
-    ("dee", "2026-12", "basic", "card_dee"),
+  charges = [
+    OldCharge { name: "ann", month: "2026-10", card: "card_ann", plan: "pro" },
+    OldCharge { name: "bob", month: "2026-10", card: "card_bob" },
+    OldCharge { name: "ann", month: "2026-11", card: "card_ann", plan: "pro" },
+    OldCharge { name: "bob", month: "2026-11", card: "card_bob" },
+    OldCharge { name: "cy", month: "2026-11", card: "closed_cy" },
+    OldCharge { name: "ann", month: "2026-12", card: "card_ann", plan: "pro" },
+    OldCharge { name: "dee", month: "2026-12", card: "card_dee" },
   ]
 
   var text = ""
-  for at, (name, month, plan, card) in charges {
-    outcome = if card == "closed_cy" { old_closure } else { old_payment }
-    text += "{old_sending}\n{outcome}\n"
-      .replace("BILL", old_bill)
-      .replace("NAME", name)
-      .replace("MONTH", month)
-      .replace("DAYS", if month == "2026-11" { "30" } else { "31" })
-      .replace("PLAN", plan)
-      .replace("CENTS", if plan == "pro" { "3000" } else { "900" })
-      .replace("CARD", card)
-      .replace("ID", "ch_{at + 1}")
+  for at, charge in charges {
+    text += charge.sending()
+    text += if charge.card == "closed_cy" { charge.closed() } else { charge.paid("ch_{at + 1}") }
   }
 
   text
@@ -1548,6 +1559,11 @@ fn amounts_on(subscriber: Str, month: Str) -> List<Text> {
   text = receipt(subscriber, month) else return []
   text.lines()[3..]
     .map(line => copy (line.words().last() else panic("a line ends with its amount")))
+}
+
+// Reads an amount such as -12.50, without the program's own reader.
+fn cents_of(amount: Text) -> Int {
+  amount.replace(".", "").to_int() else panic("it's an amount")
 }
 
 fn is_paid_from_credit(subscriber: Str, month: Str) -> Bool {
@@ -2574,10 +2590,9 @@ test "whatever happens in between, each month ends up paid once" (
     wait(2h)
     expect charge_run().exit_code == 0 and overdue_rows().is_empty()
 
-    payments = Peers.charges.filter(charge => charge.status is :succeeded)
-    expect payments.map(charge => charge.reference).sorted()
+    expect payments().map(charge => charge.reference).sorted()
       == ["ann.2027-01", "ann.2027-02", "bob.2027-02"]
-    for charge in payments {
+    for charge in payments() {
       (subscriber, some(month)) = charge.reference.cut('.') else panic("it has a dot")
       text = receipt(subscriber, month) else panic("every payment has a receipt")
       expect text.ends_with(" {pricing.amount_text(charge.cents)}\n")
@@ -2641,7 +2656,8 @@ fn Draft.save(self) {
 // A month's receipt in the model.
 data Settled { tier: Tier, price: Int, collected: Int }
 
-// The ticket's rules, for a server that always answers.
+// The rules in README.md's "Balances", for a server that always answers. This has to stay apart
+// from the code that it checks.
 data Model { settled: Map<Int, Settled> = Map(), payments: List<Text> = [] }
 
 fn Model.balance(self, draft: Draft) -> Int {
@@ -2679,6 +2695,14 @@ fn Model.run(edit self, draft: Draft) {
 
 fn payments() -> List<Charge> { Peers.charges.filter(charge => charge.status is :succeeded) }
 
+fn total_collected() -> Int { payments().sum(charge => Int(charge.cents)) }
+
+fn collected_for(at: Int) -> Int {
+  payments()
+    .filter(charge => charge.reference == "ann.{month_at(at)}")
+    .sum(charge => Int(charge.cents))
+}
+
 fn owed_rows(cents: Int) -> List<Text> {
   if cents == 0 { [] } else { ["ann,{pricing.amount_text(cents)}"] }
 }
@@ -2714,13 +2738,8 @@ test "charges, overdue amounts and statements match a model, however the file is
 // Each receipt adds up to what the server collected for its month, or to 0.00 if that's nothing.
 fn expect_receipts_match_payments() {
   for at in 0..6 {
-    amounts = amounts_on("ann", month_at(at)).map(amount => {
-      amount.replace(".", "").to_int() else panic("it's an amount")
-    })
-
-    collected = payments()
-      .filter(charge => charge.reference == "ann.{month_at(at)}")
-      .sum(charge => Int(charge.cents))
+    amounts = amounts_on("ann", month_at(at)).map(cents_of)
+    collected = collected_for(at)
     expect (amounts.last() else 0) == collected and amounts.sum() == 2 * collected
   }
 }
@@ -2742,20 +2761,18 @@ test "whatever is lost between corrections, just what's owed is collected" (
       if draft.card != "closed" { draft.card = "good{at}" }
       draft.save()
       due = draft.tiers.sum(tier => draft.price(tier)) - draft.transfers.sum()
-      before = payments().sum(charge => Int(charge.cents))
+      before = total_collected()
       Peers.loses = loss
       run = charge_run()
       expect run.exit_code <= 1
 
       // While an earlier charge is in doubt, other bills can't count on it or take its credit.
-      expect is_in_doubt or payments().sum(charge => Int(charge.cents)) <= max(before, due)
+      expect is_in_doubt or total_collected() <= max(before, due)
       is_in_doubt = run.exit_code == 1 and pause.length < 1h
       wait(pause.length)
     }
 
-    left = draft.tiers.sum(tier => draft.price(tier))
-      - draft.transfers.sum()
-      - payments().sum(charge => Int(charge.cents))
+    left = draft.tiers.sum(tier => draft.price(tier)) - draft.transfers.sum() - total_collected()
     expect owed() == owed_rows(left) and overdue_rows().is_empty()
 
     // A debt is only left if its bill would be January's.
@@ -2799,7 +2816,7 @@ test "whatever fails, a balance is carried once" {
 fn overdue_amounts() -> List<(Text, Int)> {
   overdue_rows().map(row => {
     cells = row.split(',').list()
-    (copy cells[1], cells[2].replace(".", "").to_int() else panic("it's an amount"))
+    (copy cells[1], cents_of(cells[2]))
   })
 }
 
@@ -2830,7 +2847,7 @@ test "whatever is corrected after a payment by phone, the next run finds it and 
       expect charge_run().exit_code == 0
       expect_receipts_match_payments()
       due = draft.tiers.sum(tier => draft.price(tier)) - draft.transfers.sum()
-      expect owed() == owed_rows(due - payments().sum(charge => Int(charge.cents)))
+      expect owed() == owed_rows(due - total_collected())
     }
   })
 }
@@ -2894,9 +2911,7 @@ fn expect_shares_within_balance(draft: Draft) {
   var balance = -draft.transfers.sum(), shares = List<Int>()
   for at, tier in draft.tiers {
     if not is_paid(month_at(at)) and not is_settled(at) { continue }
-    collected = payments()
-      .filter(charge => charge.reference == "ann.{month_at(at)}")
-      .sum(charge => Int(charge.cents))
+    collected = collected_for(at)
     balance += draft.price(tier) - collected
     if was_unpaid[at] { shares.push(collected - draft.price(tier)) }
   }
