@@ -1,147 +1,27 @@
-// These tests run the real main against a fake payment server, on a simulated machine. Each begins
-// on 2027-03-01 at 09:00 UTC, unless it says otherwise.
-import json
+// These tests run the real main against a fake payment server, on a simulated machine.
+// Each begins on 2027-03-01 at 09:00 UTC, unless it says otherwise.
 import tasks
 import server/scenarios {
-  Behavior, CommandResult, FakeResponse, PeerRequest, PeerResponse, Peers, checkpoint, move_clock,
-  peer_address, read_file, remove_file, run_command, set_peer, set_peer_deadline, set_peer_behavior,
-  wait, write_file,
+  CommandResult, PeerResponse, Peers, checkpoint, move_clock, peer_address, read_file, remove_file,
+  run_command, set_peer, set_peer_deadline, wait, write_file,
 }
 import ./gateway { Charge }
 import ./pricing
+import ./scenes/support/bank {
+  Bank, Loss, Naming, history, pay_by_phone, payments, skew_clock, total_collected,
+}
+import ./scenes/support/old_ledgers { OldCharge, forget_entries, ledger_before_balances }
+import ./scenes/support/results {
+  amounts_on, cents_of, is_paid_from_credit, overdue_amounts, overdue_rows, receipt, receipt_files,
+  whole_disk,
+}
+import ./scenes/support/samples {
+  ann, ann_on_pro, ann_paid, ann_to_zoe, december_rows, dee, eight_subscribers, one_unpaid,
+  twenty_names, twenty_subscribers, with_october_corrected, year_of_five, zoe,
+}
 
 with scenarios
-
-// ## The fake payment server
-
-// The shortest memory that README.md allows a server.
-const key_lifetime = 1h
-
-// A card that starts with "closed" is closed, one with "unknown" is rejected, and one with "empty"
-// is declined until it has had `empty_declines` tries. One with "lossy" pays, but its reply is
-// lost.
-shared type Bank {
-  charges: List<Charge> = [],
-  empty_declines: Int = 99,
-  empty_reason: Text = "insufficient_funds",
-  lookup_lag: Duration = 0s,  // how long a new charge takes to show in a lookup
-  loses: Loss = :nothing,
-  clock_error: Duration = 0s,  // how far the program's clock is ahead of the bank's
-  tells_time: Bool = true,     // whether a lookup's answer has a Date header
-  mask: Text? = none,          // what its answers call every card
-  requests_left: Int? = none,  // after these, every request gets a 429
-
-  // The error that lookups or charges get, by subscriber or by reference.
-  lookup_errors: Map<Text, Int> = Map(),
-  charge_errors: Map<Text, Int> = Map(),
-
-  // The errors that a reference's next requests get, of either kind. None lets one through, and the
-  // last is repeated.
-  scripts: Map<Text, List<Int?>> = Map(),
-}
-
-// What gets lost when a charge is sent. Lookups always get through.
-type Loss = nothing | requests | replies
-
-Bank is Peers {
-  fn respond(edit self, received: PeerRequest) -> FakeResponse {
-    // A request's time is by the program's clock.
-    request = PeerRequest { ..received, at: received.at - @clock_error }
-    expect request.header("authorization") == "Bearer placeholder-token"
-    if @requests_left is some(left) {
-      if left == 0 { return FakeResponse { status: 429 } }
-      @requests_left = left - 1
-    }
-
-    match request.route {
-      ["GET", "charges"] => {
-        reference = request.query.get("reference") else panic("every lookup has one")
-        if @scripted_error(reference) is some(status) { return FakeResponse { status } }
-        if error_for(@lookup_errors, reference) is some(status) { return FakeResponse { status } }
-        found = @charges.filter(charge => {
-          reference == charge.reference
-            and (@lookup_lag == 0s or request.at - charge.created >= @lookup_lag)
-        })
-
-        shown = found.map(charge => @masked(charge))
-        var reply = FakeResponse { body: "\{\"charges\":{json.encode(shown)}\}" }
-        if @tells_time { reply.headers.push(("date", time.format_http(request.at))) }
-        reply
-      }
-      ["POST", "charges"] => match @loses {
-        :nothing => @charge(request)
-        :requests => FakeResponse { status: 0 }
-        :replies => FakeResponse { ..@charge(request), status: 0 }
-      }
-      else => FakeResponse { status: 404 }
-    }
-  }
-}
-
-fn error_for(errors: Map<Text, Int>, reference: Str) -> Int? {
-  errors.get(reference) else errors.get(reference.cut('.').0)
-}
-
-fn Bank.scripted_error(edit self, reference: Str) -> Int? {
-  edit script = @scripts.get(reference) else return none
-  if script.size > 1 { script.remove(0) } else { script[0] }
-}
-
-fn Bank.charge(edit self, request: PeerRequest) -> FakeResponse {
-  key = request.header("idempotency-key") else panic("every charge has a key")
-  (reference, card) = (request.text_at("reference"), request.text_at("card"))
-  cents = pricing.Cents.of(request.int_at("cents")) else panic("the amount is out of range")
-  if @scripted_error(reference) is some(status) { return FakeResponse { status } }
-  if error_for(@charge_errors, reference) is some(status) { return FakeResponse { status } }
-  if @charges.last_where(charge => charge.key == key) is some(first)
-      and request.at - first.created < key_lifetime {
-    is_same = first.card == card and first.cents == cents
-    return if is_same { answer(@masked(first)) } else { FakeResponse { status: 422 } }
-  }
-
-  expect cents > 0
-
-  // Nobody pays twice, and a card that was declined as closed isn't tried again.
-  expect not @charges.any(charge => charge.reference == reference and charge.status is :succeeded)
-  expect not @charges.any(charge => charge.card == card and charge.reason == "card_closed")
-
-  // A month is only charged once it has ended.
-  expect reference.cut_last('.').1 is some(month)
-    and month < time.date(request.at).year_month().text()
-
-  // A declined bill only comes back on the same card after 1, 3 and 7 days.
-  declines = @charges.filter(charge => charge.reference == reference and charge.card == card)
-  if declines.last() is some(latest) {
-    waited = time.days_between(time.date(latest.created), time.date(request.at))
-    expect declines.size <= 3 and waited >= [1, 3, 7][declines.size - 1]
-  }
-
-  if card.starts_with("unknown") { return FakeResponse { status: 400 } }
-  id = "ch_{@charges.size + 1}"
-  var charge = Charge { id, key, reference, card, cents, status: :succeeded, created: request.at }
-  if card.starts_with("closed") {
-    (charge.status, charge.reason) = (:declined, "card_closed")
-  } else if card.starts_with("empty") and @charges.count(c => c.card == card) < @empty_declines {
-    (charge.status, charge.reason) = (:declined, @empty_reason)
-  }
-
-  @charges.push(charge)
-  if card.starts_with("lossy") { return FakeResponse { status: 0 } }
-  answer(@masked(charge))
-}
-
-fn Bank.masked(self, charge: Charge) -> Charge { Charge { ..charge, card: @mask else charge.card } }
-
-fn answer(charge: Charge) -> FakeResponse {
-  FakeResponse {
-    status: if charge.status is :succeeded { 201 } else { 402 },
-    body: json.encode(charge),
-  }
-}
-
 with Peers = Bank {}
-
-// ## Running the tool
 
 fn book_text(events: Str) -> Text { "plan basic 9.00\nplan pro 30.00\n{events}\n" }
 
@@ -152,30 +32,65 @@ fn with_book(events: Str, scene: fn()) {
 }
 
 // The same, but it begins on 2027-01-06.
-fn with_book_in_january(events: Str, scene: fn()) {
+pub fn with_book_in_january(events: Str, scene: fn()) {
   with_book(events, () => {
     move_clock(-24h * 54)
     scene()
   })
 }
 
-// Moves the program's clock, and not the bank's.
-fn skew_clock(by: Duration) {
-  move_clock(by)
-  Peers.clock_error += by
-}
-
-fn correct_book(events: Str) { write_file("book", book_text(events)) }
+pub fn correct_book(events: Str) { write_file("book", book_text(events)) }
 
 fn empty_ledger() { write_file("data/ledger.jsonl", "") }
 
-fn charge_run() -> CommandResult { run_command("run book --data data") }
+table Pause | length: Duration {
+  moment    | 1s
+  minutes   | 20m
+  hours     | 2h
+  days      | 48h
+}
 
-const one_unpaid = "1 bill is unpaid: see overdue.csv\n"
+pub fn charge_run() -> CommandResult { run_command("run book --data data") }
 
-// Everything that the server has carried out.
-fn history() -> List<Text> {
-  Peers.charges.map(charge => "{charge.key} {charge.card} {charge.cents} {charge.status.name}")
+fn run_without_charging() -> CommandResult {
+  since = checkpoint()
+  run = charge_run()
+  expect since.outgoing_calls("POST").is_empty()
+  run
+}
+
+// Leaves a charge uncertain. A lookup doesn't show it for ten minutes, even if it was made.
+fn run_losing(loss: Loss) {
+  (Peers.loses, Peers.lookup_lag) = (loss, 10m)
+  expect charge_run().exit_code == 1
+  Peers.loses = :nothing
+}
+
+// The run has to say all of these, and send and change nothing.
+fn expect_run_refused(phrases: [Str]) {
+  (before, since) = (whole_disk(), checkpoint())
+  run = charge_run()
+  expect run.exit_code == 2 and run.stdout.is_empty()
+  for phrase in phrases { expect run.stderr.contains(phrase) }
+  expect since.outgoing_calls("").is_empty() and whole_disk() == before
+}
+
+fn statement_of(options: Str = "") -> CommandResult {
+  run_command("statement book --data data {options}".trim())
+}
+
+// The rows of the statement for everyone.
+fn owed() -> List<Text> {
+  printed = statement_of()
+  expect printed.exit_code == 0 and printed.stdout.lines()[0] == "subscriber,owed"
+  printed.stdout.lines()[1..].map(line => copy line)
+}
+
+fn expect_statement_refused(problem: Str, options: Str = "") {
+  before = whole_disk()
+  printed = statement_of(options)
+  expect printed.exit_code == 2 and printed.stdout.is_empty() and printed.stderr.contains(problem)
+  expect whole_disk() == before
 }
 
 // ## Quotes
@@ -321,16 +236,6 @@ test "nothing is charged if the ledger is damaged, or a setting is wrong" {
 }
 
 // ## Uncertain charges
-
-const ann = "2027-02-01 ann subscribe basic c1"
-const ann_paid = "ann.2027-02.1 c1 900 succeeded"
-
-// Leaves a charge uncertain. A lookup doesn't show it for ten minutes, even if it was made.
-fn run_losing(loss: Loss) {
-  (Peers.loses, Peers.lookup_lag) = (loss, 10m)
-  expect charge_run().exit_code == 1
-  Peers.loses = :nothing
-}
 
 test "a charge whose reply is lost is found by the same run" {
   with_book(ann, () => {
@@ -540,19 +445,6 @@ test "whichever files are left, a run is refused just if there are results and n
   })
 }
 
-fn whole_disk() -> (Map<Text, List<u8>>, Map<Text, Bool>) {
-  scenarios.main_host().edit_disk(disk => (copy disk.files, copy disk.folders))
-}
-
-// The run has to say all of these, and send and change nothing.
-fn expect_run_refused(phrases: [Str]) {
-  (before, since) = (whole_disk(), checkpoint())
-  run = charge_run()
-  expect run.exit_code == 2 and run.stdout.is_empty()
-  for phrase in phrases { expect run.stderr.contains(phrase) }
-  expect since.outgoing_calls("").is_empty() and whole_disk() == before
-}
-
 test "a lost ledger is rebuilt from the server, without charging again" {
   with_book("2027-02-01 ann subscribe basic empty\n2027-02-01 bob subscribe pro closed", () => {
     Peers.empty_declines = 1
@@ -568,14 +460,6 @@ test "a lost ledger is rebuilt from the server, without charging again" {
 }
 
 // ## Masked cards
-
-// How the server's answers name a card.
-table Naming   | mask: Str? {
-  as_sent      | none
-  starred      | "****4242"
-  like_a_token | "xxxx4242"
-  blank        | ""
-}
 
 test "a closed card that the server masks is tried once, and a new card with the same mask pays" {
   events = "2026-11-01 ann subscribe basic closed"
@@ -778,10 +662,6 @@ test "whatever the clock says, each bill is tried when it's really due" (runs: [
 
 // ## Receipts
 
-fn receipt(subscriber: Str, month: Str) -> Text? {
-  read_file("data/receipts/{month}/{subscriber}.txt")
-}
-
 test "a receipt itemizes the charge, and is written again as it was if it goes missing" {
   expected = """
     Receipt for ann, 2027-02
@@ -848,12 +728,6 @@ test "the amounts that a receipt prints add up to what the server collected" (
 
 // ## The overdue list
 
-fn overdue_rows() -> List<Text> {
-  text = read_file("data/overdue.csv") else panic("every run writes it")
-  expect text.lines()[0] == "subscriber,month,amount,days_overdue,status,next_try"
-  text.lines()[1..].map(line => copy line)
-}
-
 test "the overdue list says who owes what, and why" {
   events = """
     2027-02-01 dee subscribe pro unknown
@@ -897,20 +771,6 @@ test "a charge that may have been made is listed as unconfirmed" {
     run_losing(:replies)
     expect overdue_rows()
       == ["ann,2027-01,9.00,28,unconfirmed,next run", "ann,2027-02,9.00,0,not tried,next run"]
-  })
-}
-
-// Pays a month behind the program's back, as someone who takes a payment by phone would.
-fn pay_by_phone(reference: Str, id: Str = "by_phone", cents: pricing.Cents = 900) {
-  created = Clock.now()
-  Peers.charges.push(Charge {
-    id,
-    key: "phone",
-    reference,
-    card: "other",
-    cents,
-    status: :succeeded,
-    created,
   })
 }
 
@@ -1000,10 +860,6 @@ test "whatever fails, some run reports a second payment" {
 }
 
 // ## A server that keeps failing
-
-fn eight_subscribers() -> Text {
-  List.filled_by(8, i => "2027-02-01 s{i} subscribe basic c{i}").join("\n")
-}
 
 test "a run gives up during an outage, and the next one collects everything" {
   with_book(eight_subscribers(), () => {
@@ -1126,24 +982,6 @@ test "bills that always fail don't keep the others from being collected" {
 }
 
 // ## Bills that get in the way
-
-// a0 to a4, who each owe all of 2026 on a card of this kind.
-fn year_of_five(card: Str) -> Text {
-  List.filled_by(5, i => "2026-01-01 a{i} subscribe basic {card}{i}").join("\n")
-}
-
-const zoe = "2026-12-01 zoe subscribe basic c_zoe"
-
-// s00 to s19.
-fn twenty_names() -> List<Text> { List.filled_by(20, i => "s{i.zero_pad(2)}") }
-
-fn twenty_subscribers() -> Text {
-  twenty_names().map(name => "2026-12-01 {name} subscribe basic c_{name}").join("\n")
-}
-
-fn december_rows(names: [Text], status: Str) -> List<Text> {
-  names.map(name => "{name},2026-12,9.00,5,{status},next run")
-}
 
 test "bills on closed cards don't use up the requests that a new subscriber needs" {
   with_book_in_january(year_of_five("closed"), () => {
@@ -1343,82 +1181,6 @@ test "uncertain charges come first, and waiting bills are looked up last" {
 
 // ## Statements
 
-fn statement_of(options: Str = "") -> CommandResult {
-  run_command("statement book --data data {options}".trim())
-}
-
-// The rows of the statement for everyone.
-fn owed() -> List<Text> {
-  printed = statement_of()
-  expect printed.exit_code == 0 and printed.stdout.lines()[0] == "subscriber,owed"
-  printed.stdout.lines()[1..].map(line => copy line)
-}
-
-// A whole month's charge, whose entries are spelled as the releases before balances wrote them.
-data OldCharge { name: Str, month: Str, card: Str, plan: Str = "basic", date: Str = "2027-01-01" }
-
-const old_period = `"period":{"subscriber":"NAME","month":"MONTH"}`
-
-const old_invoice = `"invoice":{"lines":[{"plan":{"name":"PLAN","monthly_cents":CENTS},`
-  + `"first_day":1,"last_day":DAYS,"cents":CENTS}],"cents":CENTS}`
-
-fn OldCharge.entry(self, template: Str) -> Text {
-  month = time.YearMonth.parse(@month) else panic("that's a month")
-  "{template}\n"
-    .replace("PERIOD", old_period)
-    .replace("INVOICE", old_invoice)
-    .replace("NAME", @name)
-    .replace("MONTH", @month)
-    .replace("DAYS", "{month.last_day().day}")
-    .replace("PLAN", @plan)
-    .replace("CENTS", if @plan == "pro" { "3000" } else { "900" })
-    .replace("CARD", @card)
-    .replace("DATE", @date)
-}
-
-fn OldCharge.sending(self) -> Text {
-  @entry(`{"sending":{"bill":{PERIOD,INVOICE,"card":"CARD"},"sent_at":"DATET08:00:00Z"}}`)
-}
-
-fn OldCharge.paid(self, id: Str) -> Text {
-  template = `{"paid":{PERIOD,INVOICE,"adjustment":0,`
-    + `"payment":{"charge_id":"ID","card":"CARD","date":"DATE","cents":CENTS}}}`
-  @entry(template).replace("ID", id)
-}
-
-fn OldCharge.closed(self) -> Text {
-  template = `{"declined":{PERIOD,"card":"CARD","date":"DATE","reason":"card_closed",`
-    + `"named_card":"CARD"}}`
-  @entry(`{"card_closed":"CARD"}`) + @entry(template)
-}
-
-// The earliest releases recorded a decline under the server's name for the card.
-fn OldCharge.declined_as(self, mask: Str, reason: Str) -> Text {
-  @entry(`{"declined":{PERIOD,"card":"MASK","date":"DATE","reason":"REASON"}}`)
-    .replace("MASK", mask)
-    .replace("REASON", reason)
-}
-
-fn ledger_before_balances() -> Text {
-  charges = [
-    OldCharge { name: "ann", month: "2026-10", card: "card_ann", plan: "pro" },
-    OldCharge { name: "bob", month: "2026-10", card: "card_bob" },
-    OldCharge { name: "ann", month: "2026-11", card: "card_ann", plan: "pro" },
-    OldCharge { name: "bob", month: "2026-11", card: "card_bob" },
-    OldCharge { name: "cy", month: "2026-11", card: "closed_cy" },
-    OldCharge { name: "ann", month: "2026-12", card: "card_ann", plan: "pro" },
-    OldCharge { name: "dee", month: "2026-12", card: "card_dee" },
-  ]
-
-  var text = ""
-  for at, charge in charges {
-    text += charge.sending()
-    text += if charge.card == "closed_cy" { charge.closed() } else { charge.paid("ch_{at + 1}") }
-  }
-
-  text
-}
-
 const corrected_book = """
   plan basic 12.00  # it was 9.00 when the receipts were written
   plan pro 30.00
@@ -1507,13 +1269,6 @@ test "a statement needs no server and writes nothing, even if the ledger's last 
   })
 }
 
-fn expect_statement_refused(problem: Str, options: Str = "") {
-  before = whole_disk()
-  printed = statement_of(options)
-  expect printed.exit_code == 2 and printed.stdout.is_empty() and printed.stderr.contains(problem)
-  expect whole_disk() == before
-}
-
 test "a statement is refused without a ledger, or with a file or ledger that a run would refuse" {
   with_book_in_january(ann, () => {
     expect_statement_refused("no such file or folder")
@@ -1554,29 +1309,6 @@ test "statements during a run neither stop it nor show part of a payment" {
 
 // ## Balances
 
-// The last word of each line below a receipt's heading.
-fn amounts_on(subscriber: Str, month: Str) -> List<Text> {
-  text = receipt(subscriber, month) else return []
-  text.lines()[3..]
-    .map(line => copy (line.words().last() else panic("a line ends with its amount")))
-}
-
-// Reads an amount such as -12.50, without the program's own reader.
-fn cents_of(amount: Text) -> Int {
-  amount.replace(".", "").to_int() else panic("it's an amount")
-}
-
-fn is_paid_from_credit(subscriber: Str, month: Str) -> Bool {
-  receipt(subscriber, month) is some(text) and text.lines()[1] == "Paid from credit on 2027-01-06"
-}
-
-fn run_without_charging() -> CommandResult {
-  since = checkpoint()
-  run = charge_run()
-  expect since.outgoing_calls("POST").is_empty()
-  run
-}
-
 test "an overpayment goes to the next bills, and an emptied ledger comes to the same" {
   with_book_in_january("2026-10-01 ann subscribe pro c1\n2026-11-01 ann cancel", () => {
     _ = charge_run()
@@ -1608,8 +1340,6 @@ test "credit settles a month on a closed card, and the rest of it lowers the nex
     expect charge_run().exit_code == 0 and history()[1..] == ["cy.2026-12.1 c2 600 succeeded"]
   })
 }
-
-const dee = "2026-12-01 dee subscribe basic c1"
 
 test "credit doesn't settle a month while its charge is uncertain" {
   with_book_in_january(dee, () => {
@@ -1807,17 +1537,6 @@ test "unused credit waits, and a quote knows nothing of it" {
 }
 
 // ## Payments by phone, and corrections
-
-const ann_on_pro = "2026-10-01 ann subscribe pro c1\n2026-11-01 ann cancel"
-
-// Ann pays for October on basic, and then turns out to have been on pro, so she owes 21.00.
-fn with_october_corrected(scene: fn()) {
-  with_book_in_january(ann_on_pro.replace("pro", "basic"), () => {
-    expect charge_run() == CommandResult { stdout: "ann 2026-10: paid 9.00\n" }
-    correct_book(ann_on_pro)
-    scene()
-  })
-}
 
 const ann_left = ann_on_pro + "\n2026-11-02 ann card closed1"
 const ann_is_back = ann_left + "\n2026-12-01 ann subscribe basic c2"
@@ -2025,13 +1744,6 @@ test "listed months whose shares stay as they were need no more requests than be
   })
 }
 
-// Leaves the ledger as an earlier release would have, which had no entries of this kind.
-fn forget_entries(kind: Str) {
-  known = read_file("data/ledger.jsonl") else panic("a run has written it")
-  kept = known.lines().filter(line => not line.starts_with("\{\"{kind}\""))
-  write_file("data/ledger.jsonl", "{kept.join("\n")}\n")
-}
-
 test "a month that an earlier release only listed is looked up, and keeps its share" {
   with_october_corrected(() => {
     // December finds the card closed, so that November is listed with the balance but never sent.
@@ -2156,8 +1868,6 @@ test "a file is refused at an event under an old name, or a rename to a name tha
   })
 }
 
-const ann_to_zoe = ann + "\n2027-02-11 ann rename zoe"
-
 const rename_advice = "restore the rename or remove the receipt"
 
 test "adding, respelling or deleting a rename charges nothing again, even with an emptied ledger" {
@@ -2248,12 +1958,6 @@ test "a balance follows a rename, and its bill takes its turn by the new name" {
     expect charge_run()
       == CommandResult { stdout: "cy 2026-11: paid 9.00\nrob 2026-11: paid 20.00\n" }
   })
-}
-
-// Such as 2027-02/ann.txt.
-fn receipt_files() -> List<Text> {
-  paths = whole_disk().0.keys()
-  paths.filter_map(path => path.cut_text("data/receipts/").1.map(rest => copy rest)).sorted()
 }
 
 test "a new receipt has today's name, for every month" {
@@ -2366,85 +2070,6 @@ test "the first run on an earlier release's ledger learns whose its receipts are
   })
 }
 
-// ## Faults
-//
-// The fake server checks at every charge that nobody pays twice, no closed card is tried again and
-// no retry comes early.
-
-// Ann owes one month on a good card, and Bob two on a closed one.
-const ann_and_bob = "2027-02-01 ann subscribe basic c1\n2027-01-01 bob subscribe pro closed"
-
-fn expect_ann_paid_and_bob_overdue() {
-  // If the lookup for January fails, it is February that finds the card closed.
-  expect history().sorted() == [ann_paid, "bob.2027-01.1 closed 3000 declined"]
-    or history().sorted() == [ann_paid, "bob.2027-02.1 closed 3000 declined"]
-  expect receipt("ann", "2027-02") is some(text) and text.ends_with(" 9.00\n")
-  expect overdue_rows().map(row => row.starts_with("bob") and row.contains("card closed"))
-    == [true, true]
-}
-
-test "whatever fails, the next run finishes the work, before or after the keys expire" {
-  set_time_limit(120s)
-  with_book(ann_and_bob, () => {
-    set_peer_deadline("bank", 10m)
-    _ = simulate(() => charge_run())
-    wait(each(0s, 48h))
-    expect charge_run().exit_code == 0
-    expect_ann_paid_and_bob_overdue()
-  })
-}
-
-test "whatever fails while a charge with an expired key is settled, it isn't made again" {
-  set_time_limit(120s)
-  with_book(ann_and_bob, () => {
-    run_losing(each(Loss.replies, Loss.requests))
-    wait(48h)
-    _ = simulate(() => charge_run())
-    wait(48h)
-    expect charge_run().exit_code == 0
-    expect_ann_paid_and_bob_overdue()
-  })
-}
-
-test "whatever fails around a decline, its retry comes on the next day, and no sooner" {
-  set_time_limit(120s)
-  with_book("2027-02-01 ann subscribe basic empty", () => {
-    set_peer_deadline("bank", 10m)
-    Peers.empty_declines = 1
-    _ = simulate(() => charge_run())
-    wait(2h)
-    expect charge_run().exit_code == 0 and Peers.charges.size == 1
-    wait(24h)
-    expect charge_run().exit_code == 0
-    expect history() == ["ann.2027-02.1 empty 900 declined", "ann.2027-02.2 empty 900 succeeded"]
-  })
-}
-
-test "whatever fails just before a rename, the month has one payment and one receipt" {
-  set_time_limit(120s)
-  with_book(ann, () => {
-    set_peer_deadline("bank", 10m)
-    _ = simulate(() => charge_run())
-    name = if receipt("ann", "2027-02") is none { "zoe" } else { "ann" }
-    correct_book(ann_to_zoe)
-    wait(each(0s, 48h))
-    expect charge_run().exit_code == 0 and history() == [ann_paid]
-    expect receipt_files().filter(file => file.ends_with(".txt")) == ["2027-02/{name}.txt"]
-  })
-}
-
-test "whatever fails, a receipt that was written keeps its rename from being deleted" {
-  set_time_limit(120s)
-  with_book(ann_to_zoe, () => {
-    set_peer_deadline("bank", 10m)
-    _ = simulate(() => charge_run())
-    is_written = receipt("zoe", "2027-02") is not none
-    correct_book(ann)
-    expect charge_run().exit_code == if is_written { 2 } else { 0 }
-    expect (receipt("ann", "2027-02") is none) == is_written
-  })
-}
-
 test "however she's renamed between lost requests, each month has one payment and one receipt" (
   days: [(Bool, Loss, Pause); 5],
 ) {
@@ -2529,6 +2154,82 @@ test "however renames are edited, a run is refused or each payment has one recei
   })
 }
 
+// ## Faults
+
+// Ann owes one month on a good card, and Bob two on a closed one.
+const ann_and_bob = "2027-02-01 ann subscribe basic c1\n2027-01-01 bob subscribe pro closed"
+
+fn expect_ann_paid_and_bob_overdue() {
+  // If the lookup for January fails, it is February that finds the card closed.
+  expect history().sorted() == [ann_paid, "bob.2027-01.1 closed 3000 declined"]
+    or history().sorted() == [ann_paid, "bob.2027-02.1 closed 3000 declined"]
+  expect receipt("ann", "2027-02") is some(text) and text.ends_with(" 9.00\n")
+  expect overdue_rows().map(row => row.starts_with("bob") and row.contains("card closed"))
+    == [true, true]
+}
+
+test "whatever fails, the next run finishes the work, before or after the keys expire" {
+  set_time_limit(120s)
+  with_book(ann_and_bob, () => {
+    set_peer_deadline("bank", 10m)
+    _ = simulate(() => charge_run())
+    wait(each(0s, 48h))
+    expect charge_run().exit_code == 0
+    expect_ann_paid_and_bob_overdue()
+  })
+}
+
+test "whatever fails while a charge with an expired key is settled, it isn't made again" {
+  set_time_limit(120s)
+  with_book(ann_and_bob, () => {
+    run_losing(each(Loss.replies, Loss.requests))
+    wait(48h)
+    _ = simulate(() => charge_run())
+    wait(48h)
+    expect charge_run().exit_code == 0
+    expect_ann_paid_and_bob_overdue()
+  })
+}
+
+test "whatever fails around a decline, its retry comes on the next day, and no sooner" {
+  set_time_limit(120s)
+  with_book("2027-02-01 ann subscribe basic empty", () => {
+    set_peer_deadline("bank", 10m)
+    Peers.empty_declines = 1
+    _ = simulate(() => charge_run())
+    wait(2h)
+    expect charge_run().exit_code == 0 and Peers.charges.size == 1
+    wait(24h)
+    expect charge_run().exit_code == 0
+    expect history() == ["ann.2027-02.1 empty 900 declined", "ann.2027-02.2 empty 900 succeeded"]
+  })
+}
+
+test "whatever fails just before a rename, the month has one payment and one receipt" {
+  set_time_limit(120s)
+  with_book(ann, () => {
+    set_peer_deadline("bank", 10m)
+    _ = simulate(() => charge_run())
+    name = if receipt("ann", "2027-02") is none { "zoe" } else { "ann" }
+    correct_book(ann_to_zoe)
+    wait(each(0s, 48h))
+    expect charge_run().exit_code == 0 and history() == [ann_paid]
+    expect receipt_files().filter(file => file.ends_with(".txt")) == ["2027-02/{name}.txt"]
+  })
+}
+
+test "whatever fails, a receipt that was written keeps its rename from being deleted" {
+  set_time_limit(120s)
+  with_book(ann_to_zoe, () => {
+    set_peer_deadline("bank", 10m)
+    _ = simulate(() => charge_run())
+    is_written = receipt("zoe", "2027-02") is not none
+    correct_book(ann)
+    expect charge_run().exit_code == if is_written { 2 } else { 0 }
+    expect (receipt("ann", "2027-02") is none) == is_written
+  })
+}
+
 test "runs that overlap, on a flaky server, charge once" {
   set_time_limit(120s)
   with_book(ann_and_bob, () => {
@@ -2547,13 +2248,6 @@ test "two runs with ledgers of their own still charge once" {
     _ = simulate(only: [], () => tasks.map_index(2, i => run_command("run book --data data{i}")))
     expect history() == [ann_paid]
   })
-}
-
-table Pause | length: Duration {
-  moment    | 1s
-  minutes   | 20m
-  hours     | 2h
-  days      | 48h
 }
 
 type CardKind = good | empty | closed | unknown
@@ -2693,10 +2387,6 @@ fn Model.run(edit self, draft: Draft) {
   }
 }
 
-fn payments() -> List<Charge> { Peers.charges.filter(charge => charge.status is :succeeded) }
-
-fn total_collected() -> Int { payments().sum(charge => Int(charge.cents)) }
-
 fn collected_for(at: Int) -> Int {
   payments()
     .filter(charge => charge.reference == "ann.{month_at(at)}")
@@ -2809,14 +2499,6 @@ test "whatever fails, a balance is carried once" {
       },
     ]
     expect_receipts_match_payments()
-  })
-}
-
-// The month and the amount of each row in the overdue list.
-fn overdue_amounts() -> List<(Text, Int)> {
-  overdue_rows().map(row => {
-    cells = row.split(',').list()
-    (copy cells[1], cents_of(cells[2]))
   })
 }
 
