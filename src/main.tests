@@ -5,12 +5,12 @@ import server/scenarios {
   CommandResult, PeerResponse, Peers, checkpoint, move_clock, peer_address, read_file, remove_file,
   run_command, set_peer, set_peer_deadline, wait, write_file,
 }
-import ./gateway { Charge }
+import ./gateway
 import ./pricing
 import ./scenes/support/bank {
-  Bank, Loss, Naming, history, pay_by_phone, payments, skew_clock, total_collected,
+  Bank, Loss, Naming, history, pay_by_phone, payments, total_collected,
 }
-import ./scenes/support/old_ledgers { OldCharge, forget_entries, ledger_before_balances }
+import ./scenes/support/old_ledgers { forget_entries, ledger_before_balances }
 import ./scenes/support/results {
   amounts_on, cents_of, is_paid_from_credit, overdue_amounts, overdue_rows, receipt, receipt_files,
   whole_disk,
@@ -25,7 +25,7 @@ with Peers = Bank {}
 
 fn book_text(events: Str) -> Text { "plan basic 9.00\nplan pro 30.00\n{events}\n" }
 
-fn with_book(events: Str, scene: fn()) {
+pub fn with_book(events: Str, scene: fn()) {
   settings: [Str] = ["PAY_URL={peer_address("bank")}", "PAY_TOKEN=placeholder-token"]
   files: [(Str, [u8])] = [("book", book_text(events))]
   scenarios.run(main, autostart: false, settings: settings, files: files, scene)
@@ -41,7 +41,7 @@ pub fn with_book_in_january(events: Str, scene: fn()) {
 
 pub fn correct_book(events: Str) { write_file("book", book_text(events)) }
 
-fn empty_ledger() { write_file("data/ledger.jsonl", "") }
+pub fn empty_ledger() { write_file("data/ledger.jsonl", "") }
 
 table Pause | length: Duration {
   moment    | 1s
@@ -60,14 +60,14 @@ fn run_without_charging() -> CommandResult {
 }
 
 // Leaves a charge uncertain. A lookup doesn't show it for ten minutes, even if it was made.
-fn run_losing(loss: Loss) {
+pub fn run_losing(loss: Loss) {
   (Peers.loses, Peers.lookup_lag) = (loss, 10m)
   expect charge_run().exit_code == 1
   Peers.loses = :nothing
 }
 
 // The run has to say all of these, and send and change nothing.
-fn expect_run_refused(phrases: [Str]) {
+pub fn expect_run_refused(phrases: [Str]) {
   (before, since) = (whole_disk(), checkpoint())
   run = charge_run()
   expect run.exit_code == 2 and run.stdout.is_empty()
@@ -80,7 +80,7 @@ fn statement_of(options: Str = "") -> CommandResult {
 }
 
 // The rows of the statement for everyone.
-fn owed() -> List<Text> {
+pub fn owed() -> List<Text> {
   printed = statement_of()
   expect printed.exit_code == 0 and printed.stdout.lines()[0] == "subscriber,owed"
   printed.stdout.lines()[1..].map(line => copy line)
@@ -91,573 +91,6 @@ fn expect_statement_refused(problem: Str, options: Str = "") {
   printed = statement_of(options)
   expect printed.exit_code == 2 and printed.stdout.is_empty() and printed.stderr.contains(problem)
   expect whole_disk() == before
-}
-
-// ## Quotes
-
-test "a quote itemizes each ended month" {
-  events = """
-    2027-01-22 ann subscribe basic c1
-    2027-02-11 ann upgrade pro
-    2027-02-20 ann pause
-    2027-02-25 ann resume
-    """
-  january = """
-    ann, 2027-01
-    2027-01-22 to 2027-01-31  basic at 9.00 a month  10 of 31 days  2.90
-    Total                                                           2.90
-
-    """
-  february = """
-    ann, 2027-02
-    2027-02-01 to 2027-02-10  basic at 9.00 a month  10 of 28 days   3.21
-    2027-02-11 to 2027-02-19  pro at 30.00 a month    9 of 28 days   9.65
-    2027-02-25 to 2027-02-28  pro at 30.00 a month    4 of 28 days   4.28
-    Total                                                           17.14
-
-    """
-  with_book(events, () => {
-    expect run_command("quote book") == CommandResult { stdout: "{january}\n{february}" }
-    expect run_command("quote book --month 2027-02") == CommandResult { stdout: february }
-    expect run_command("quote book --month 2027-03") == CommandResult {}
-  })
-}
-
-test "a file that's missing or has a mistake is refused" {
-  with_book("2027-01-22 ann subscribe gold c1", () => {
-    mistake = "chargerun: book, line 3: there's no plan with this name\n"
-    expect run_command("quote book") == CommandResult { exit_code: 2, stderr: mistake }
-    expect run_command("quote x")
-      == CommandResult { exit_code: 2, stderr: "chargerun: \"x\": no such file or folder\n" }
-  })
-}
-
-test "a mistyped price is a mistake in the file, even in a plan that nobody is on" {
-  on_p = "2026-11-01 ann subscribe p card_ann\n2026-12-01 ann cancel\n"
-  (text, command, line) = each(
-    ("plan basic 9.00\nplan p 1.200\n{on_p}", "quote book", "line 2"),
-    ("plan p 1e3\n{on_p}", "statement book --data data", "line 1"),
-    ("plan p 9.00\n{on_p}plan unused .5\n", "quote book --month 2026-11", "line 4"),
-    ("plan p 1.200\n{on_p}", "run book --data data", "line 1"),
-  )
-  with_book("", () => {
-    write_file("book", text)
-    empty_ledger()
-    result = run_command(command)
-    expect result.exit_code == 2 and result.stdout.is_empty() and result.stderr.contains(line)
-  })
-}
-
-test "a price may be zero, padded or the largest, and have up to two decimals" {
-  prices: [(Str, Str)] = [
-    ("ann", "0"),
-    ("bob", "9"),
-    ("cy", "9.5"),
-    ("dee", "012.05"),
-    ("eve", "9999999999999.99"),
-  ]
-  events = prices.map(((name, price)) => {
-    "plan {name} {price}\n2026-11-01 {name} subscribe {name} c\n2026-12-01 {name} cancel"
-  })
-
-  with_book(events.join("\n"), () => {
-    empty_ledger()
-    expect owed() == ["bob,9.00", "cy,9.50", "dee,12.05", "eve,9999999999999.99"]
-  })
-}
-
-// ## Collecting
-
-test "each month is collected once, after it has ended" {
-  with_book("2027-01-22 ann subscribe basic c1\n2027-02-01 bob subscribe pro c2", () => {
-    paid = "ann 2027-01: paid 2.90\nann 2027-02: paid 9.00\nbob 2027-02: paid 30.00\n"
-    expect charge_run() == CommandResult { stdout: paid }
-    wait(24h * 30)
-    expect charge_run() == CommandResult {}
-    wait(24h)
-    expect charge_run().stdout == "ann 2027-03: paid 9.00\nbob 2027-03: paid 30.00\n"
-    expect Peers.charges.size == 5
-  })
-}
-
-test "a temporary decline is retried on the schedule, with a new key each time" {
-  with_book("2027-02-01 ann subscribe basic empty\n2027-03-01 ann cancel", () => {
-    Peers.empty_declines = 3
-    for _ in 0..14 {
-      expect charge_run().exit_code == 0
-      wait(24h)
-    }
-
-    expect Peers.charges.map(charge => Int(time.date(charge.created).day)) == [1, 2, 5, 12]
-    expect history()[3] == "ann.2027-02.4 empty 900 succeeded"
-  })
-}
-
-test "a closed card isn't tried for any other month or subscriber, but a new card is" {
-  events = "2027-01-01 ann subscribe basic closed\n2027-02-01 bob subscribe basic closed"
-  with_book(events, () => {
-    unpaid = "3 bills are unpaid: see overdue.csv\n"
-    expect charge_run() == CommandResult { stdout: "ann 2027-01: declined (card_closed)\n{unpaid}" }
-    wait(24h * 20)
-    expect charge_run() == CommandResult { stdout: unpaid }
-    correct_book("{events}\n2027-03-10 ann card c2")
-    expect charge_run().stdout == "ann 2027-01: paid 9.00\nann 2027-02: paid 9.00\n{one_unpaid}"
-    expect history()[1] == "ann.2027-01.2 c2 900 succeeded"
-  })
-}
-
-test "a rejected charge is reported, and can be corrected at once" {
-  with_book("2027-02-01 ann subscribe basic unknown", () => {
-    rejected = "chargerun: ann 2027-02: the server answered 400\n"
-    expect charge_run() == CommandResult { exit_code: 1, stdout: one_unpaid, stderr: rejected }
-    correct_book("2027-02-01 ann subscribe basic c1")
-    expect charge_run() == CommandResult { stdout: "ann 2027-02: paid 9.00\n" }
-  })
-}
-
-test "a subscriber whose original name has been edited isn't charged again" {
-  with_book(ann, () => {
-    _ = charge_run()
-    correct_book(ann.replace("ann", "anne"))
-    run = charge_run()
-    expect run.exit_code == 2 and run.stderr.contains("ann is in the ledger but not in book")
-    expect history() == [ann_paid]
-  })
-}
-
-test "nothing is charged if the ledger is damaged, or a setting is wrong" {
-  with_book(ann, () => {
-    expect run_command("PAY_URL=nowhere run book --data data").exit_code == 2
-    write_file("data/ledger.jsonl", "oops\noops\n")
-    run = charge_run()
-    expect run.exit_code == 2 and run.stderr.contains("ledger.jsonl is damaged at line 1")
-    expect history().is_empty()
-  })
-}
-
-// ## Uncertain charges
-
-test "a charge whose reply is lost is found by the same run" {
-  with_book(ann, () => {
-    Peers.loses = :replies
-    expect charge_run().stdout == "ann 2027-02: paid 9.00\n"
-    expect history() == [ann_paid]
-  })
-}
-
-test "a recent uncertain charge is sent again with the same key" {
-  with_book(ann, () => {
-    run_losing(each(Loss.replies, Loss.requests))
-    since = checkpoint()
-    expect charge_run() == CommandResult { stdout: "ann 2027-02: paid 9.00\n" }
-    expect since.outgoing_calls("POST").size == 1 and history() == [ann_paid]
-  })
-}
-
-test "nor can the original name be edited while a charge is uncertain" {
-  with_book(ann, () => {
-    run_losing(:replies)
-    correct_book(ann.replace("ann", "anne"))
-    expect charge_run().exit_code == 2 and history() == [ann_paid]
-  })
-}
-
-test "once its key has expired, a charge that was made isn't sent again, whatever the clock says" {
-  with_book(ann, () => {
-    Peers.tells_time = false
-    run_losing(:replies)
-    wait(24h * 3)
-    skew_clock(each(0s, -24h * 3 + 20m))
-    since = checkpoint()
-    expect charge_run() == CommandResult { stdout: "ann 2027-02: paid 9.00\n" }
-    expect since.outgoing_calls("POST").is_empty() and history() == [ann_paid]
-  })
-}
-
-test "once its key has expired, a charge that never arrived is collected" {
-  with_book(ann, () => {
-    run_losing(:requests)
-    wait(24h * 3)
-    expect charge_run().exit_code == 0 and history() == [ann_paid]
-  })
-}
-
-test "nothing is charged while lookups fail" {
-  with_book(ann, () => {
-    run_losing(:replies)
-    wait(24h * 3)
-    set_peer("bank", :status(each(401, 404, 500, 503)))
-    since = checkpoint()
-    expect charge_run().exit_code == 1 and since.outgoing_calls("POST").is_empty()
-  })
-}
-
-test "a corrected bill waits for the uncertain charge, which stands if it was made" {
-  with_book(ann, () => {
-    loss = each(Loss.replies, Loss.requests)
-    run_losing(loss)
-    correct_book("2027-02-15 ann subscribe basic c2")
-    waiting = "chargerun: 1 charge is unconfirmed, and will be looked up by the next run\n"
-    expect charge_run() == CommandResult { exit_code: 1, stdout: one_unpaid, stderr: waiting }
-    wait(2h)
-    expect charge_run().exit_code == 0
-    expect history() == [if loss is :replies { ann_paid } else { "ann.2027-02.1 c2 450 succeeded" }]
-  })
-}
-
-test "an uncertain charge is kept for a whole hour after its latest request" {
-  with_book(ann, () => {
-    run_losing(:requests)
-    wait(50m)
-    run_losing(:requests)
-    correct_book("2027-02-15 ann subscribe basic c2")
-    wait(59m)
-    expect charge_run().exit_code == 1 and history().is_empty()
-    wait(1m)
-    expect charge_run().exit_code == 0 and history() == ["ann.2027-02.1 c2 450 succeeded"]
-  })
-}
-
-test "an uncertain charge is kept while its lookup fails, however old it is" {
-  with_book(ann, () => {
-    run_losing(:replies)
-    wait(48h)
-    set_peer("bank", :status(each(404, 500, 503)))
-    expect charge_run().exit_code == 1 and overdue_rows()[0].contains("unconfirmed")
-  })
-}
-
-test "a charge that the file no longer asks for gets its receipt if it was made" {
-  with_book(ann, () => {
-    loss = each(Loss.replies, Loss.requests)
-    run_losing(loss)
-    correct_book("{ann}\n2027-02-01 ann cancel")
-    wait(2h)
-    expect charge_run().exit_code == 0 and overdue_rows().is_empty()
-    expect history() == if loss is :replies { [ann_paid] } else { [] }
-    expect (receipt("ann", "2027-02") is not none) == (loss is :replies)
-  })
-}
-
-test "a card isn't tried for another month while its closure may have gone unheard" {
-  with_book("2027-01-01 ann subscribe basic closed", () => {
-    run_losing(:replies)
-    wait(24h)
-    expect charge_run() == CommandResult {
-      stdout: "ann 2027-01: declined (card_closed)\n2 bills are unpaid: see overdue.csv\n",
-    }
-
-    expect Peers.charges.size == 1
-  })
-}
-
-test "a repeat that's rejected says nothing about the first request" {
-  with_book("2027-01-01 ann subscribe basic closed", () => {
-    run_losing(:replies)
-    Peers.charge_errors["ann.2027-01"] = 404
-    expect charge_run().exit_code == 1 and Peers.charges.size == 1
-    expect overdue_rows()[0].contains("unconfirmed")
-  })
-}
-
-test "a run that sleeps after a lookup looks again before it charges" {
-  with_book(ann, () => {
-    set_peer("bank", :slow(4s))
-    slept = each(5m, 48h)
-    since = checkpoint()
-    _ = tasks.all(
-      () => charge_run(),
-      () => {
-        wait(2s)
-        move_clock(slept)
-      },
-    )
-    expect since.outgoing_calls("GET").size == 2 and history() == [ann_paid]
-  })
-}
-
-test "a slow disk makes a lookup too old to charge on, even if the clock is set back" {
-  with_book(ann, () => {
-    Peers.tells_time = false
-    scenarios.set_disk_fault(:slow(6m))
-    (run, _) = tasks.all(
-      () => charge_run(),
-      () => for _ in 0..120 {
-        wait(1m)
-        skew_clock(-1m)
-      },
-    )
-    expect run.exit_code == 1 and run.stderr.contains("too much time passed after the lookup")
-    expect history().is_empty()
-  })
-}
-
-test "a clock that jumps ahead and ends the hour early doesn't get a corrected bill paid twice" {
-  with_book(ann, () => {
-    Peers.tells_time = false
-    run_losing(:replies)
-    correct_book("2027-02-15 ann subscribe basic c2")
-    skew_clock(2h)
-    expect charge_run().stderr == "chargerun: ann 2027-02: the server answered 422\n"
-    wait(24h)
-    expect charge_run().exit_code == 0 and history() == [ann_paid]
-    expect receipt("ann", "2027-02") is some(text) and text.ends_with(" 9.00\n")
-  })
-}
-
-test "one run sends a charge that gets no answer three times, with a lookup before each" {
-  with_book(ann, () => {
-    since = checkpoint()
-    run_losing(:requests)
-    expect since.outgoing_calls("POST").size == 3 and since.outgoing_calls("GET").size == 3
-  })
-}
-
-// ## A lost ledger
-
-const ledger_advice: [Str; 2] = ["restore ledger.jsonl", "create an empty one"]
-
-test "a run is refused until a deleted ledger is replaced" {
-  with_book_in_january("2026-12-01 ann subscribe basic c1", () => {
-    _ = charge_run()
-    remove_file("data/ledger.jsonl")
-    for _ in 0..2 { expect_run_refused(ledger_advice) }
-
-    empty_ledger()
-    since = checkpoint()
-    expect charge_run() == CommandResult { stdout: "ann 2026-12: paid 9.00\n" }
-    expect since.outgoing_calls("POST").is_empty() and overdue_rows().is_empty()
-  })
-}
-
-test "whichever files are left, a run is refused just if there are results and no ledger" {
-  (has_ledger, has_list, has_receipt) = (each(false, true), each(false, true), each(false, true))
-  with_book(ann, () => {
-    write_file("data/notes.txt", "not one of ours")
-    if has_ledger { empty_ledger() }
-    if has_list { write_file("data/overdue.csv", "") }
-    if has_receipt { write_file("data/receipts/2020-01/gone.txt", "") }
-    if has_ledger or not (has_list or has_receipt) {
-      expect charge_run().exit_code == 0 and history() == [ann_paid]
-    } else {
-      expect_run_refused(ledger_advice)
-    }
-  })
-}
-
-test "a lost ledger is rebuilt from the server, without charging again" {
-  with_book("2027-02-01 ann subscribe basic empty\n2027-02-01 bob subscribe pro closed", () => {
-    Peers.empty_declines = 1
-    _ = charge_run()
-    wait(24h)
-    _ = charge_run()
-    wait(24h)
-    empty_ledger()
-    expect charge_run().stdout
-      == "ann 2027-02: paid 9.00\nbob 2027-02: declined (card_closed)\n{one_unpaid}"
-    expect Peers.charges.size == 3
-  })
-}
-
-// ## Masked cards
-
-test "a closed card that the server masks is tried once, and a new card with the same mask pays" {
-  events = "2026-11-01 ann subscribe basic closed"
-  with_book_in_january(events, () => {
-    Peers.mask = "****4242"
-    since = checkpoint()
-    for day in 0..3 {
-      expect charge_run().exit_code == 0
-      expect overdue_rows() == [
-        "ann,2026-11,9.00,{36 + day},card closed,with a new card",
-        "ann,2026-12,9.00,{5 + day},card closed,with a new card",
-      ]
-      wait(24h)
-    }
-
-    expect since.outgoing_calls("POST").size == 1
-    correct_book("{events}\n2027-01-09 ann card c2")
-    expect charge_run().exit_code == 0
-    expect history() == [
-      "ann.2026-11.1 closed 900 declined",
-      "ann.2026-11.2 c2 900 succeeded",
-      "ann.2026-12.1 c2 900 succeeded",
-    ]
-  })
-}
-
-test "a masked decline that a killed run never heard still waits for its retry" {
-  with_book_in_january("2026-12-01 ann subscribe basic empty", () => {
-    (Peers.mask, Peers.loses) = ("****4242", :replies)
-    _ = scenarios.start_command("run book --data data")
-    expect scenarios.becomes_true(1s, () => Peers.charges.size == 1)
-    scenarios.kill()
-
-    Peers.loses = :nothing
-    since = checkpoint()
-    expect charge_run()
-      == CommandResult { stdout: "ann 2026-12: declined (insufficient_funds)\n{one_unpaid}" }
-    expect since.outgoing_calls("POST").is_empty()
-    expect overdue_rows() == ["ann,2026-12,9.00,5,declined (insufficient_funds),2027-01-07"]
-  })
-}
-
-test "a decline counts against the card that was sent, even if it shows up after the hour" {
-  with_book("2027-01-01 ann subscribe basic closed", () => {
-    Peers.mask = each(Naming.all).mask
-    run_losing(:replies)
-
-    // With the month waived, the charge is given up for lost and isn't sent again.
-    Peers.lookup_lag = 3h
-    wait(2h)
-    correct_book("2027-03-01 ann subscribe basic closed")
-    expect charge_run() == CommandResult {}
-
-    wait(2h)
-    correct_book("2027-01-01 ann subscribe basic closed")
-    expect charge_run().exit_code == 0 and Peers.charges.size == 1
-  })
-}
-
-test "a decline counts against the card that was sent, and not the one that has replaced it" {
-  events = "2027-02-01 ann subscribe basic closed\n2027-02-01 bob subscribe basic closed"
-  with_book(events, () => {
-    Peers.mask = each(Naming.all).mask
-    run_losing(:replies)
-    if each(false, true) { pay_by_phone("ann.2027-02") }
-    correct_book("{events}\n2027-03-01 ann card c2")
-    wait(24h)
-    expect charge_run().exit_code == 0
-    expect overdue_rows() == ["bob,2027-02,9.00,1,card closed,with a new card"]
-  })
-}
-
-test "a decline that names another card in the file counts against that card, for good" {
-  events = "2027-02-01 ann subscribe basic empty"
-  other = each("2027-02-01 bob subscribe basic c2", "2027-06-01 ann card c2")
-  with_book("{events}\n{other}", () => {
-    (Peers.mask, Peers.empty_reason) = ("c2", "card_closed")
-    expect charge_run().exit_code == 0 and Peers.charges.size == 1
-    expect overdue_rows()[0] == "ann,2027-02,9.00,0,not tried,next run"
-
-    // It really was c2 that the bank declined, and the file no longer has that card.
-    (Peers.charges[0].card, Peers.mask, Peers.empty_declines) = ("c2", none, 0)
-    correct_book(events)
-    expect charge_run() == CommandResult { stdout: "ann 2027-02: paid 9.00\n" }
-  })
-}
-
-test "a masked decline whose request the ledger lacks holds no card" {
-  with_book(ann, () => {
-    Peers.mask = "****4242"
-    key = each("phone", "ann.2027-02.1")
-    if key == "phone" { run_losing(:requests) }
-    pay_by_phone("ann.2027-02")
-    Peers.charges[0] = Charge { ..Peers.charges[0], key, status: :declined, reason: "card_closed" }
-    wait(20m)
-    expect charge_run().exit_code == 0 and overdue_rows().is_empty()
-  })
-}
-
-test "a masked decline in an earlier release's ledger counts against the card that was sent" {
-  (reason, status) = each(
-    ("card_closed", "card closed,with a new card"),
-    ("no_funds", "declined (no_funds),2027-03-02"),
-  )
-  with_book(ann, () => {
-    name = each("****4242", "xxxx4242")
-    charge = OldCharge { name: "ann", month: "2027-02", card: "c1", date: "2027-03-01" }
-    write_file("data/ledger.jsonl", charge.sending() + charge.declined_as(name, reason))
-    expect charge_run().exit_code == 0 and history().is_empty()
-    expect overdue_rows() == ["ann,2027-02,9.00,0,{status}"]
-  })
-}
-
-// ## Wrong clocks
-
-test "a clock that jumps ahead after a lost reply doesn't get a closed card tried again" {
-  with_book("2027-01-01 ann subscribe basic closed", () => {
-    run_losing(:replies)
-
-    // January is waived, so only its uncertain charge keeps February off the card.
-    correct_book("2027-02-01 ann subscribe basic closed")
-    skew_clock(2h)
-    _ = charge_run()
-    skew_clock(-2h)
-    wait(2h)
-    expect charge_run().exit_code == 0
-    expect history() == ["ann.2027-01.1 closed 900 declined"]
-  })
-}
-
-test "a clock that's a year ahead doesn't get months charged that haven't happened" {
-  with_book(ann, () => {
-    skew_clock(24h * 365)
-    run = charge_run()
-    expect history().is_empty()
-    expect run.exit_code == 1 and run.stderr.contains("this machine's clock")
-    skew_clock(-24h * 365)
-    expect charge_run() == CommandResult { stdout: "ann 2027-02: paid 9.00\n" }
-  })
-}
-
-test "a run with a wrong clock neither brings a retry forward nor puts it off" {
-  with_book("2027-01-01 ann subscribe basic empty\n2027-02-01 ann cancel", () => {
-    error = each(-24h * 20, 24h * 365)
-    skew_clock(error)
-    _ = charge_run()
-    skew_clock(-error)
-    for _ in 0..14 {
-      expect charge_run().exit_code == 0
-      wait(24h)
-    }
-
-    expect Peers.charges.map(charge => Int(time.date(charge.created).day)) == [1, 2, 5, 12]
-  })
-}
-
-table ClockError | ahead_by: Duration {
-  right          | 0s
-  hours_ahead    | 2h
-  days_ahead     | 24h * 3
-  months_ahead   | 24h * 70
-  hours_behind   | -2h
-  days_behind    | -24h * 3
-}
-
-// A run of the daily job. Its clock may be put right as it starts, as happens just after a boot.
-data ClockedRun { error: ClockError, is_corrected: Bool, loss: Loss }
-
-test "whatever the clock says, each bill is tried when it's really due" (runs: [ClockedRun; 4]) {
-  set_time_limit(120s)
-  events = "2027-01-01 ann subscribe basic closed\n2027-02-01 bob subscribe basic empty"
-  with_book(events, () => {
-    (Peers.lookup_lag, Peers.empty_declines) = (10m, 2)
-    set_peer("bank", :slow(2s))
-    for run in runs {
-      Peers.loses = run.loss
-      skew_clock(run.error.ahead_by)
-      (result, _) = tasks.all(
-        () => charge_run(),
-        () => if run.is_corrected {
-          wait(1s)
-          skew_clock(-Peers.clock_error)
-        },
-      )
-      expect result.exit_code <= 1
-      skew_clock(-Peers.clock_error)
-    }
-
-    // The bank checks that nothing came early. Nothing has been put off, either.
-    Peers.loses = :nothing
-    for pause in [2h, 24h, 72h] {
-      wait(pause)
-      expect charge_run().exit_code == 0
-    }
-
-    expect history().count(line => line.contains("closed")) == 1
-    expect history().last() == "bob.2027-02.3 empty 900 succeeded"
-  })
 }
 
 // ## Receipts
