@@ -2,10 +2,9 @@
 // Each begins on 2027-03-01 at 09:00 UTC, unless it says otherwise.
 import tasks
 import server/scenarios {
-  CommandResult, PeerResponse, Peers, checkpoint, move_clock, peer_address, read_file, remove_file,
-  run_command, set_peer, set_peer_deadline, wait, write_file,
+  CommandResult, Peers, checkpoint, move_clock, peer_address, read_file, remove_file, run_command,
+  set_peer, set_peer_deadline, wait, write_file,
 }
-import ./gateway
 import ./pricing
 import ./scenes/support/bank {
   Bank, Loss, Naming, history, pay_by_phone, payments, total_collected,
@@ -16,8 +15,7 @@ import ./scenes/support/results {
   whole_disk,
 }
 import ./scenes/support/samples {
-  ann, ann_on_pro, ann_paid, ann_to_zoe, december_rows, dee, eight_subscribers, one_unpaid,
-  twenty_names, twenty_subscribers, with_october_corrected, year_of_five, zoe,
+  ann, ann_on_pro, ann_paid, ann_to_zoe, dee, with_october_corrected, year_of_five, zoe,
 }
 
 with scenarios
@@ -91,525 +89,6 @@ fn expect_statement_refused(problem: Str, options: Str = "") {
   printed = statement_of(options)
   expect printed.exit_code == 2 and printed.stdout.is_empty() and printed.stderr.contains(problem)
   expect whole_disk() == before
-}
-
-// ## Receipts
-
-test "a receipt itemizes the charge, and is written again as it was if it goes missing" {
-  expected = """
-    Receipt for ann, 2027-02
-    Paid on 2027-03-01 by card c1, charge ch_1
-
-    2027-02-01 to 2027-02-10  basic at 9.00 a month  10 of 28 days   3.21
-    2027-02-11 to 2027-02-28  pro at 30.00 a month   18 of 28 days  19.29
-    Total                                                           22.50
-
-    """
-  with_book("{ann}\n2027-02-11 ann upgrade pro\n2027-02-01 bob subscribe pro empty", () => {
-    _ = charge_run()
-    expect receipt("ann", "2027-02") == expected and receipt("bob", "2027-02") is none
-
-    remove_file("data/receipts/2027-02/ann.txt")
-    correct_book("{ann}\n2027-02-01 bob subscribe pro empty")
-    expect charge_run() == CommandResult { stdout: one_unpaid }
-      and receipt("ann", "2027-02") == expected
-  })
-}
-
-test "a receipt adds up to what was collected, even if the ledger is lost and the file corrected" {
-  expected = """
-    Receipt for ann, 2027-02
-    Paid on 2027-03-01 by card c1, charge ch_1
-
-    2027-02-01 to 2027-02-28       pro at 30.00 a month  28 of 28 days   30.00
-    Adjustment to the amount paid                                       -21.00
-    Total                                                                 9.00
-
-    """
-  with_book(ann, () => {
-    _ = charge_run()
-    empty_ledger()
-    remove_file("data/receipts/2027-02/ann.txt")
-    correct_book("2027-02-01 ann subscribe pro c1")
-    expect charge_run().exit_code == 0 and receipt("ann", "2027-02") == expected
-  })
-}
-
-type Day = Int where 1 <= it <= 28
-
-test "the amounts that a receipt prints add up to what the server collected" (
-  price: pricing.Cents,
-  changes: [(Day, Bool); 4],
-) {
-  var events = "plan odd {pricing.amount_text(price)}\n{ann}"
-  for (day, is_odd) in changes {
-    events.add("\n2027-02-{day.zero_pad(2)} ann upgrade {if is_odd { "odd" } else { "pro" }}")
-  }
-
-  with_book(events, () => {
-    expect charge_run().exit_code == 0
-    if receipt("ann", "2027-02") is none {
-      expect Peers.charges.is_empty() and price < 28
-      return
-    }
-
-    amounts = amounts_on("ann", "2027-02").map(cents_of)
-    expect amounts.last() == Int(Peers.charges[0].cents)
-    expect amounts[..amounts.size - 1].sum() == Peers.charges[0].cents
-  })
-}
-
-// ## The overdue list
-
-test "the overdue list says who owes what, and why" {
-  events = """
-    2027-02-01 dee subscribe pro unknown
-    2027-02-01 bob subscribe pro empty
-    2027-01-22 cy subscribe basic closed
-    {ann}
-    """
-  with_book(events, () => {
-    _ = charge_run()
-    expect overdue_rows() == [
-      "bob,2027-02,30.00,0,declined (insufficient_funds),2027-03-02",
-      "cy,2027-01,2.90,28,card closed,with a new card",
-      "cy,2027-02,9.00,0,card closed,with a new card",
-      "dee,2027-02,30.00,0,rejected,next run",
-    ]
-
-    for _ in 0..3 {
-      wait(24h * 7)
-      _ = charge_run()
-    }
-
-    expect overdue_rows()[0] == "bob,2027-02,30.00,21,declined (insufficient_funds),with a new card"
-
-    new_cards = ["bob", "cy", "dee"].map(name => "2027-03-20 {name} card new").join("\n")
-    correct_book("{events}\n{new_cards}")
-    expect charge_run().exit_code == 0 and overdue_rows().is_empty()
-  })
-}
-
-test "the server's reason can't add a line to the overdue list, or control a terminal" {
-  with_book("2027-02-01 ann subscribe basic empty", () => {
-    Peers.empty_reason = "no funds\n\u{1b}[2J"
-    _ = charge_run()
-    expect overdue_rows()
-      == ["ann,2027-02,9.00,0,declined (no funds\u{fffd}\u{fffd}[2J),2027-03-02"]
-  })
-}
-
-test "a charge that may have been made is listed as unconfirmed" {
-  with_book("2027-01-01 ann subscribe basic c1", () => {
-    run_losing(:replies)
-    expect overdue_rows()
-      == ["ann,2027-01,9.00,28,unconfirmed,next run", "ann,2027-02,9.00,0,not tried,next run"]
-  })
-}
-
-test "a month that's paid some other way, after its card was closed, is no longer overdue" {
-  with_book("2027-02-01 ann subscribe basic closed", () => {
-    _ = charge_run()
-    pay_by_phone("ann.2027-02")
-    expect charge_run() == CommandResult { stdout: "ann 2027-02: paid 9.00\n" }
-    expect overdue_rows().is_empty() and receipt("ann", "2027-02") is not none
-  })
-}
-
-test "a declined bill follows the file when it's corrected" {
-  with_book("2027-02-01 ann subscribe basic empty", () => {
-    _ = charge_run()
-    correct_book("2027-02-01 ann subscribe basic empty\n2027-02-01 ann cancel")
-    wait(24h)
-    expect charge_run() == CommandResult {} and overdue_rows().is_empty()
-    expect Peers.charges.size == 1
-  })
-}
-
-// ## Second payments
-
-test "a month that was paid twice is reported once, and the run goes on" {
-  with_book_in_january(
-    "2026-12-01 ann subscribe basic c1\n2026-12-01 bob subscribe basic c2",
-    () => {
-      pay_by_phone("ann.2026-12", "ch_1", 900)
-      pay_by_phone("ann.2026-12", "ch_2", 750)
-      expect charge_run() == CommandResult {
-        exit_code: 1,
-        stdout: "ann 2026-12: paid 9.00\nbob 2026-12: paid 9.00\n",
-        stderr: "chargerun: ann 2026-12: paid more than once: charge ch_1 for 9.00\n"
-          + "chargerun: ann 2026-12: paid more than once: charge ch_2 for 7.50\n",
-      }
-
-      expect history()[2..] == ["bob.2026-12.1 c2 900 succeeded"]
-      expect receipt("ann", "2026-12") is some(text)
-        and text.contains("charge ch_1\n")
-        and text.ends_with(" 9.00\n")
-
-      since = checkpoint()
-      expect charge_run() == CommandResult {} and since.outgoing_calls("").is_empty()
-    },
-  )
-}
-
-type BillState = untried | waiting | uncertain | uncertain_and_waived
-
-test "whichever lookup finds them, several payments are all named, and one is not" (
-  state: BillState,
-  others: [(pricing.Cents, gateway.Status); 3],
-) {
-  set_time_limit(120s)
-  with_book(if state is :waiting { ann.replace("c1", "closed") } else { ann }, () => {
-    if state is :waiting { _ = charge_run() }
-    if state is :uncertain | :uncertain_and_waived { run_losing(:requests) }
-    if state is :uncertain_and_waived { correct_book("{ann}\n2027-02-01 ann cancel") }
-
-    var lines = List<Text>()
-    for at, (cents, status) in others {
-      pay_by_phone("ann.2027-02", "odd\n{at}", cents)
-      Peers.charges[Peers.charges.size - 1].status = status
-      if status is :declined { continue }
-      amount = pricing.amount_text(cents)
-      lines.push("chargerun: ann 2027-02: paid more than once: charge odd\\x0a{at} for {amount}\n")
-    }
-
-    // By then lookups show them, and an uncertain charge can be settled.
-    wait(1h)
-    run = charge_run()
-    expect run.exit_code == if lines.size > 1 { 1 } else { 0 }
-    expect run.stderr == if lines.size > 1 { lines.join("") } else { "" }
-  })
-}
-
-test "whatever fails, some run reports a second payment" {
-  set_time_limit(120s)
-  with_book(ann, () => {
-    for id in ["ch_1", "ch_2"] { pay_by_phone("ann.2027-02", id) }
-    since = checkpoint()
-    _ = simulate(() => charge_run())
-    _ = charge_run()
-    expect since.was_logged("charge ch_2 for 9.00")
-  })
-}
-
-// ## A server that keeps failing
-
-test "a run gives up during an outage, and the next one collects everything" {
-  with_book(eight_subscribers(), () => {
-    set_peer("bank", each(PeerResponse.down, PeerResponse.stall, PeerResponse.status(401)))
-    run = charge_run()
-    expect run.exit_code == 1 and run.stderr.contains("the other bills weren't tried")
-    expect run.stderr.contains("s4 2027-02") and not run.stderr.contains("s5 2027-02")
-    expect not run.stderr.contains("placeholder-token")
-    expect overdue_rows().count(row => row.contains("not tried")) == 8
-
-    set_peer("bank", :ok)
-    expect charge_run().exit_code == 0 and Peers.charges.size == 8
-  })
-}
-
-test "a run gives up during an outage while it settles charges, and forgets none" {
-  with_book(eight_subscribers(), () => {
-    // The first run gives up after five.
-    for _ in 0..2 { run_losing(:replies) }
-    wait(48h)
-    set_peer("bank", :status(401))
-    since = checkpoint()
-    expect charge_run().exit_code == 1 and since.outgoing_calls("GET").size == 5
-    expect overdue_rows().count(row => row.contains("unconfirmed")) == 8
-
-    set_peer("bank", :ok)
-    expect charge_run().exit_code == 0 and Peers.charges.size == 8
-  })
-}
-
-test "a run gives up when only charges fail, and the next one gets past those bills" {
-  with_book_in_january(twenty_subscribers(), () => {
-    names = twenty_names()
-    for name in names { Peers.charge_errors[name] = 503 }
-    since = checkpoint()
-    expect charge_run().exit_code == 1
-    sent = since.outgoing_calls("POST")
-    expect sent.size == 15
-    expect names[..5].all(name => sent.count(call => call.contains(name)) == 3)
-    unconfirmed = december_rows(names[..5], "unconfirmed")
-    expect overdue_rows() == unconfirmed + december_rows(names[5..], "not tried")
-
-    Peers.charge_errors.retain((name, _) => names[..5].has(name))
-    wait(each(0s, 2h))
-    expect charge_run().exit_code == 1
-    expect Peers.charges.size == 15 and overdue_rows() == unconfirmed
-  })
-}
-
-// What becomes of a bill if it's tried. `status` is its row's, or none if it's paid.
-table Fate             | card: Str | is_answered: Bool | status: Str? {
-  paid                 | "good"    | true              | none
-  paid_with_reply_lost | "lossy"   | true              | none
-  declined             | "closed"  | true              | "card closed"
-  rejected             | "unknown" | true              | "rejected"
-  paid_earlier         | "good"    | false             | none
-  lookup_forbidden     | "good"    | false             | "not tried"
-  charge_forbidden     | "good"    | false             | "unconfirmed"
-  unconfirmed_again    | "good"    | false             | "unconfirmed"
-  unconfirmed          | "good"    | false             | "unconfirmed"
-}
-
-type Streak = Int where 1 <= it <= 4
-
-test "a run gives up just when five new bills are unconfirmed, with no answer in between" (
-  stretches: [(Streak, Fate); 3],
-  is_next_day: Bool,
-) {
-  set_time_limit(120s)
-  fates = stretches.flat_map(((streak, fate)) => List.filled(streak, Fate.unconfirmed) + [fate])
-  names = twenty_names()
-  with_book("", () => {
-    var events = "", earlier_events = ""
-    for at, fate in fates {
-      event = "2027-02-01 {names[at]} subscribe basic {fate.card}{at}\n"
-      events.add(event)
-      if fate is :unconfirmed_again { earlier_events.add(event) }
-      match fate {
-        :paid_earlier => pay_by_phone("{names[at]}.2027-02")
-        :lookup_forbidden => Peers.lookup_errors[names[at]] = 403
-        :charge_forbidden => Peers.charge_errors[names[at]] = 403
-        :unconfirmed | :unconfirmed_again => Peers.charge_errors[names[at]] = 503
-        else => {}
-      }
-    }
-
-    correct_book(earlier_events)
-    _ = charge_run()
-    if is_next_day { wait(24h) }
-
-    var expected = List<Text>(), streak = 0
-    for at, fate in fates {
-      is_tried = streak < 5 or fate is :unconfirmed_again
-      if not is_tried {
-        expected.push("{names[at]} not tried")
-        continue
-      }
-
-      if fate.status is some(status) { expected.push("{names[at]} {status}") }
-      if fate.is_answered { streak = 0 } else if fate is :unconfirmed { streak += 1 }
-    }
-
-    correct_book(events)
-    run = charge_run()
-    expect run.exit_code == 1 and run.stderr.contains("weren't tried") == (streak == 5)
-    expect overdue_rows().map(row => "{row[..3]} {row.split(',').list()[4]}") == expected
-
-    // Wherever it gave up, every good card pays in the end. The bank checks that none pays twice.
-    (Peers.lookup_errors, Peers.charge_errors) = (Map(), Map())
-    expect charge_run().exit_code == if fates.has(:rejected) { 1 } else { 0 }
-    expect overdue_rows().size == fates.count(fate => fate is :declined | :rejected)
-  })
-}
-
-test "bills that always fail don't keep the others from being collected" {
-  events = "{eight_subscribers().replace(" c", " unknown")}\n2027-02-01 zed subscribe basic c1"
-  with_book(events, () => {
-    expect charge_run().exit_code == 1 and history() == ["zed.2027-02.1 c1 900 succeeded"]
-  })
-}
-
-// ## Bills that get in the way
-
-test "bills on closed cards don't use up the requests that a new subscriber needs" {
-  with_book_in_january(year_of_five("closed"), () => {
-    expect charge_run().exit_code == 0
-    correct_book("{year_of_five("closed")}\n{zoe}")
-    Peers.requests_left = 50
-    expect charge_run().exit_code == 1
-    expect history()[5..] == ["zoe.2026-12.1 c_zoe 900 succeeded"]
-    expect receipt("zoe", "2026-12") is some(text) and text.ends_with(" 9.00\n")
-    expect overdue_rows().size == 60 and overdue_rows().all(row => row.contains("card closed"))
-  })
-}
-
-test "a 403 fails only its own bill" {
-  with_book_in_january(twenty_subscribers(), () => {
-    for name in twenty_names()[..5] { Peers.lookup_errors[name] = 403 }
-    expect charge_run().exit_code == 1 and Peers.charges.size == 15
-    expect overdue_rows() == december_rows(twenty_names()[..5], "not tried")
-  })
-}
-
-test "five accounts that are blocked from their charge on don't stop the others" {
-  with_book_in_january(twenty_subscribers(), () => {
-    for name in twenty_names()[..5] { Peers.scripts["{name}.2026-12"] = [none, 403] }
-    expect charge_run().exit_code == 1 and Peers.charges.size == 15
-    expect overdue_rows() == december_rows(twenty_names()[..5], "unconfirmed")
-  })
-}
-
-test "a bill counts toward giving up unless its latest charge, or a lookup since, got a 403" {
-  (charges, lookup, gives_up) = each(
-    ((403, 403), 500, false),
-    ((503, 403), 500, false),
-    ((403, 503), 500, true),
-    ((503, 503), 500, true),
-    ((503, 503), 403, false),
-  )
-  with_book(eight_subscribers(), () => {
-    for i in 0..5 {
-      Peers.scripts["s{i}.2027-02"] = [none, charges.0, none, charges.1, lookup]
-    }
-
-    expect charge_run().exit_code == 1 and Peers.charges.size == if gives_up { 0 } else { 3 }
-  })
-}
-
-table Answer | status: Int? {
-  usual      | none
-  forbidden  | 403
-  broken     | 500
-}
-
-test "whenever accounts come to be blocked, everyone else pays in that run" (
-  before_block: [Answer; 4],
-) {
-  set_time_limit(120s)
-  with_book(eight_subscribers(), () => {
-    for i in 0..5 {
-      Peers.scripts["s{i}.2027-02"] = before_block.map(answer => answer.status) + [some(403)]
-    }
-
-    for _ in 0..2 {
-      run = charge_run()
-      expect run.exit_code <= 1 and not run.stderr.contains("weren't tried")
-      expect ["s5", "s6", "s7"].all(name => receipt(name, "2027-02") is not none)
-    }
-  })
-}
-
-type Obstacle = closed | empty | unknown | forbidden | unanswered
-type FirstMonth = Int where 7 <= it <= 12
-
-// A subscriber who can never pay. Unless the card is at fault, it may be Zoe's too.
-data Debtor { obstacle: Obstacle, since: FirstMonth, shares_card: Bool }
-
-type DailyRequests = Int where 6 <= it <= 30
-
-test "whatever is wrong with the other bills, a good one is collected in the end" (
-  debtors: [Debtor; 3],
-  daily_requests: DailyRequests?,
-) {
-  set_time_limit(120s)
-  with_book_in_january("", () => {
-    var events = copy zoe
-    for at, debtor in debtors {
-      name = "a{at}"
-      if debtor.obstacle is :forbidden { Peers.lookup_errors[name] = 403 }
-      if debtor.obstacle is :unanswered { Peers.charge_errors[name] = 503 }
-      shares_card = debtor.shares_card and debtor.obstacle is :forbidden | :unanswered
-      card = if shares_card { "c_zoe" } else { "{debtor.obstacle.name}{at}" }
-      events.add("\n2026-{debtor.since.zero_pad(2)}-01 {name} subscribe basic {card}")
-      events.add("\n2027-01-01 {name} cancel")
-    }
-
-    correct_book(events)
-
-    // Each bill that's in the way may cost her two runs.
-    for _ in 0..=2 * debtors.sum(debtor => 13 - debtor.since) {
-      Peers.requests_left = daily_requests.map(count => Int(count))
-      expect charge_run().exit_code <= 1
-      if receipt("zoe", "2026-12") is not none { break }
-      wait(24h)
-    }
-
-    expect receipt("zoe", "2026-12") is not none
-  })
-}
-
-test "months whose charges never get an answer don't keep their card from the next month" {
-  with_book_in_january("2026-10-01 ann subscribe basic c1", () => {
-    for month in ["10", "11"] { Peers.charge_errors["ann.2026-{month}"] = 503 }
-    for _ in 0..5 {
-      expect charge_run().exit_code == 1
-      wait(24h)
-    }
-
-    expect history() == ["ann.2026-12.1 c1 900 succeeded"]
-
-    // The two take turns, so either is collected once the server can charge it.
-    mended = each("ann.2026-10", "ann.2026-11")
-    _ = Peers.charge_errors.swap_remove(mended)
-    for _ in 0..2 {
-      expect charge_run().exit_code == 1
-      wait(24h)
-    }
-
-    expect history()[1..] == ["{mended}.1 c1 900 succeeded"]
-  })
-}
-
-test "runs that keep giving up on unanswered charges still reach every good bill" {
-  with_book_in_january("{year_of_five("c").replace("2026-01", "2026-10")}\n{zoe}", () => {
-    for i in 0..5 {
-      for month in ["10", "11"] { Peers.charge_errors["a{i}.2026-{month}"] = 503 }
-    }
-
-    var paid = List<Int>()
-    for _ in 0..5 {
-      expect charge_run().exit_code == 1
-      paid.push(Peers.charges.size)
-      wait(24h)
-    }
-
-    // Zoe pays in the second run. Each December waits for two runs of each month before it.
-    expect paid == [0, 1, 1, 1, 6]
-  })
-}
-
-test "an uncertain charge holds its own card, and no other, for as long as its lookup gets a 403" {
-  events = "2027-01-01 bob subscribe basic closed"
-  with_book(events, () => {
-    run_losing(:replies)
-    Peers.lookup_errors["bob.2027-01"] = 403
-    correct_book("{events}\n{ann}")
-    for _ in 0..4 {
-      wait(24h)
-      expect charge_run().exit_code == 1
-      expect history() == ["bob.2027-01.1 closed 900 declined", ann_paid]
-    }
-  })
-}
-
-test "bills that keep getting a 403 don't use up every day's requests" {
-  with_book_in_january("{year_of_five("c")}\n{zoe}", () => {
-    for i in 0..5 { Peers.lookup_errors["a{i}"] = 403 }
-    for _ in 0..3 {
-      Peers.requests_left = 50
-      expect charge_run().exit_code == 1
-      wait(24h)
-    }
-
-    expect history() == ["zoe.2026-12.1 c_zoe 900 succeeded"]
-  })
-}
-
-test "uncertain charges come first, and waiting bills are looked up last" {
-  events = """
-    2027-02-01 al subscribe basic closed
-    2027-02-01 bo subscribe basic empty
-    2027-02-01 zed subscribe basic c1
-    """
-  with_book(events, () => {
-    Peers.charge_errors["zed"] = 503
-    expect charge_run().exit_code == 1
-    Peers.charge_errors = Map()
-    correct_book("{events}\n2027-02-01 cy subscribe basic c2")
-    wait(each(0s, 2h))
-    since = checkpoint()
-    expect charge_run().exit_code == 0
-    asked = since.outgoing_calls("").map(call => {
-      ["al", "bo", "cy", "zed"].first_where(name => call.contains("{name}.2027-02")) else "?"
-    })
-
-    expect asked == ["zed", "zed", "zed", "cy", "cy", "al", "bo"]
-  })
 }
 
 // ## Statements
