@@ -9,14 +9,11 @@ import ./pricing
 import ./scenes/support/bank {
   Bank, Loss, Naming, history, pay_by_phone, payments, total_collected,
 }
-import ./scenes/support/old_ledgers { forget_entries, ledger_before_balances }
+import ./scenes/support/old_ledgers { forget_entries }
 import ./scenes/support/results {
-  amounts_on, cents_of, is_paid_from_credit, overdue_amounts, overdue_rows, receipt, receipt_files,
-  whole_disk,
+  amounts_on, cents_of, overdue_amounts, overdue_rows, receipt, receipt_files, whole_disk,
 }
-import ./scenes/support/samples {
-  ann, ann_on_pro, ann_paid, ann_to_zoe, dee, with_october_corrected, year_of_five, zoe,
-}
+import ./scenes/support/samples { ann, ann_on_pro, ann_paid, ann_to_zoe, with_october_corrected }
 
 with scenarios
 with Peers = Bank {}
@@ -50,7 +47,7 @@ table Pause | length: Duration {
 
 pub fn charge_run() -> CommandResult { run_command("run book --data data") }
 
-fn run_without_charging() -> CommandResult {
+pub fn run_without_charging() -> CommandResult {
   since = checkpoint()
   run = charge_run()
   expect since.outgoing_calls("POST").is_empty()
@@ -73,7 +70,7 @@ pub fn expect_run_refused(phrases: [Str]) {
   expect since.outgoing_calls("").is_empty() and whole_disk() == before
 }
 
-fn statement_of(options: Str = "") -> CommandResult {
+pub fn statement_of(options: Str = "") -> CommandResult {
   run_command("statement book --data data {options}".trim())
 }
 
@@ -84,615 +81,11 @@ pub fn owed() -> List<Text> {
   printed.stdout.lines()[1..].map(line => copy line)
 }
 
-fn expect_statement_refused(problem: Str, options: Str = "") {
+pub fn expect_statement_refused(problem: Str, options: Str = "") {
   before = whole_disk()
   printed = statement_of(options)
   expect printed.exit_code == 2 and printed.stdout.is_empty() and printed.stderr.contains(problem)
   expect whole_disk() == before
-}
-
-// ## Statements
-
-const corrected_book = """
-  plan basic 12.00  # it was 9.00 when the receipts were written
-  plan pro 30.00
-  2026-10-01 ann subscribe pro card_ann
-  2026-11-10 ann cancel
-  2027-01-05 ann refund 20
-  2027-01-05 ann credit 0.5
-  2026-10-01 bob subscribe basic card_bob
-  2026-11-11 bob upgrade pro
-  2026-12-16 bob cancel
-  2026-11-01 bob credit 5.00
-  2026-11-01 cy subscribe basic closed_cy
-  2027-01-01 cy cancel
-  2099-01-01 cy credit 10.00
-  2026-12-01 dee subscribe basic card_dee
-  2027-01-01 dee cancel
-  """
-
-fn with_corrected_book(scene: fn()) {
-  with_book_in_january("", () => {
-    write_file("book", corrected_book)
-    write_file("data/ledger.jsonl", ledger_before_balances())
-    scene()
-  })
-}
-
-test "a statement counts corrections, credits, refunds and unpaid months" {
-  with_corrected_book(() => {
-    expect statement_of()
-      == CommandResult { stdout: "subscriber,owed\nann,-31.50\nbob,23.52\ncy,24.00\n" }
-  })
-}
-
-test "one subscriber's statement has a row for each month, credit and refund" {
-  of_ann = """
-    date,item,cost,paid,owed
-    2026-10,settled,30.00,30.00,0.00
-    2026-11,settled,9.00,30.00,-21.00
-    2026-12,settled,0.00,30.00,-51.00
-    2027-01-05,refund,0.00,-20.00,-31.00
-    2027-01-05,credit,0.00,0.50,-31.50
-
-    """
-  of_bob = """
-    date,item,cost,paid,owed
-    2026-10,settled,9.00,9.00,0.00
-    2026-11,settled,23.00,9.00,14.00
-    2026-11-01,credit,0.00,5.00,9.00
-    2026-12,unpaid,14.52,0.00,23.52
-
-    """
-  with_corrected_book(() => {
-    expect statement_of("--subscriber ann") == CommandResult { stdout: of_ann }
-    expect statement_of("--subscriber bob") == CommandResult { stdout: of_bob }
-    expect_statement_refused("isn't a subscriber in book", "--subscriber {each("eve", "Ann")}")
-  })
-}
-
-test "a credit has its place in a month that has no row, and a future subscriber has no rows" {
-  events = """
-    2026-10-01 ann subscribe basic c1
-    2026-11-01 ann pause
-    2026-11-30 ann credit 1
-    2026-12-01 ann resume
-    2027-02-01 bob subscribe basic c2
-    """
-  with_book_in_january(events, () => {
-    empty_ledger()
-    expect statement_of("--subscriber ann").stdout.lines()[1..] == [
-      "2026-10,unpaid,9.00,0.00,9.00",
-      "2026-11-30,credit,0.00,1.00,8.00",
-      "2026-12,unpaid,9.00,0.00,17.00",
-    ]
-
-    expect statement_of("--subscriber bob")
-      == CommandResult { stdout: "date,item,cost,paid,owed\n" }
-  })
-}
-
-test "a statement needs no server and writes nothing, even if the ledger's last line is torn" {
-  with_corrected_book(() => {
-    write_file("data/ledger.jsonl", ledger_before_balances() + `{"paid":{"per`)
-    (before, since) = (whole_disk(), checkpoint())
-    expect run_command("PAY_URL=nowhere statement book --data data").stdout.contains("bob,23.52")
-    expect since.outgoing_calls("").is_empty() and whole_disk() == before
-  })
-}
-
-test "a statement is refused without a ledger, or with a file or ledger that a run would refuse" {
-  with_book_in_january(ann, () => {
-    expect_statement_refused("no such file or folder")
-    write_file("data/ledger.jsonl", "oops\noops\n")
-    expect_statement_refused("ledger.jsonl is damaged at line 1")
-    write_file("data/ledger.jsonl", ledger_before_balances())
-    expect_statement_refused("bob is in the ledger but not in book")
-
-    empty_ledger()
-    events = "2026-12-01 ann subscribe basic card_ann\n2027-01-04 ann credit 9"
-    write_file("book", "plan basic 9.00\n{events}\n2027-01-05 ann refund 1e3\n")
-    expect_statement_refused("line 4")
-  })
-}
-
-test "a statement is exact, however much the amounts add up to" {
-  with_book(ann + "\n2027-02-01 ann credit 9999999999999.99".repeat(10_000), () => {
-    empty_ledger()
-    expect owed() == ["ann,-99999999999999891.00"]
-    expect statement_of("--subscriber ann").stdout.ends_with(",-99999999999999891.00\n")
-  })
-}
-
-test "statements during a run neither stop it nor show part of a payment" {
-  with_book("2027-01-01 ann subscribe basic c1", () => {
-    empty_ledger()
-    set_peer("bank", :slow(1s))
-    (run, seen) = tasks.all(
-      () => charge_run(),
-      () => List.filled_by(20, _ => {
-        wait(300ms)
-        owed().join("")
-      }),
-    )
-    expect run.exit_code == 0 and Set.of(seen).keys() == ["ann,18.00", "ann,9.00", ""]
-  })
-}
-
-// ## Balances
-
-test "an overpayment goes to the next bills, and an emptied ledger comes to the same" {
-  with_book_in_january("2026-10-01 ann subscribe pro c1\n2026-11-01 ann cancel", () => {
-    _ = charge_run()
-    october = receipt("ann", "2026-10")
-    correct_book("2026-10-01 ann subscribe basic c1\n2026-12-01 ann upgrade pro")
-    expect charge_run()
-      == CommandResult { stdout: "ann 2026-11: paid from credit\nann 2026-12: paid 18.00\n" }
-    expect history() == ["ann.2026-10.1 c1 3000 succeeded", "ann.2026-12.1 c1 1800 succeeded"]
-    expect receipt("ann", "2026-10") == october and is_paid_from_credit("ann", "2026-11")
-    expect amounts_on("ann", "2026-11") == ["9.00", "-9.00", "0.00"]
-    expect amounts_on("ann", "2026-12") == ["30.00", "-12.00", "18.00"]
-
-    empty_ledger()
-    expect run_without_charging().exit_code == 0 and overdue_rows().is_empty() and owed().is_empty()
-  })
-}
-
-test "credit settles a month on a closed card, and the rest of it lowers the next" {
-  events = "2026-11-01 cy subscribe basic closed"
-  with_book_in_january(events, () => {
-    _ = charge_run()
-    correct_book("{events}\n2027-01-05 cy credit 12.00")
-    for _ in 0..2 {
-      expect run_without_charging().exit_code == 0 and is_paid_from_credit("cy", "2026-11")
-      expect overdue_rows() == ["cy,2026-12,6.00,5,card closed,with a new card"]
-    }
-
-    correct_book("{events}\n2027-01-05 cy credit 12.00\n2027-01-06 cy card c2")
-    expect charge_run().exit_code == 0 and history()[1..] == ["cy.2026-12.1 c2 600 succeeded"]
-  })
-}
-
-test "credit doesn't settle a month while its charge is uncertain" {
-  with_book_in_january(dee, () => {
-    Peers.charge_errors["dee"] = 503
-    _ = charge_run()
-    Peers.charge_errors = Map()
-    correct_book("{dee}\n2027-01-06 dee credit 9.00")
-    wait(10m)
-    expect run_without_charging().exit_code == 1 and receipt("dee", "2026-12") is none
-    expect overdue_rows() == ["dee,2026-12,0.00,5,unconfirmed,next run"]
-    wait(2h)
-    expect run_without_charging().exit_code == 0 and is_paid_from_credit("dee", "2026-12")
-  })
-}
-
-test "credit settles a month in the run that hears its uncertain charge was declined" {
-  events = dee.replace("c1", each("empty", "closed"))
-  with_book_in_january(events, () => {
-    run_losing(:replies)
-    correct_book("{events}\n2027-01-06 dee credit 9.00")
-    wait(20m)
-    expect run_without_charging().exit_code == 0 and is_paid_from_credit("dee", "2026-12")
-  })
-}
-
-test "a bill for 0.00 is looked up first, and the credit waits if it has been paid" {
-  with_book_in_january("{dee}\n2027-01-06 dee credit 9.00", () => {
-    Peers.lookup_errors["dee"] = 403
-    expect charge_run().exit_code == 1
-      and overdue_rows() == ["dee,2026-12,0.00,5,not tried,next run"]
-
-    Peers.lookup_errors = Map()
-    pay_by_phone("dee.2026-12")
-    expect run_without_charging() == CommandResult { stdout: "dee 2026-12: paid 9.00\n" }
-    expect owed() == ["dee,-9.00"]
-  })
-}
-
-test "a bill takes what a lookup earlier in the run added to the balance" {
-  with_book_in_january("2026-11-01 ann subscribe basic c1", () => {
-    pay_by_phone("ann.2026-11", cents: 400)
-    expect charge_run().exit_code == 0 and history()[1..] == ["ann.2026-12.1 c1 1400 succeeded"]
-  })
-}
-
-test "a change in a bill's total doesn't restart its retries" {
-  events = dee.replace("c1", "empty")
-  with_book_in_january(events, () => {
-    _ = charge_run()
-    correct_book("{events}\n2027-01-06 dee refund 2\n2027-01-07 dee credit 5")
-    expect run_without_charging().exit_code == 0
-    expect overdue_rows() == ["dee,2026-12,11.00,5,declined (insufficient_funds),2027-01-07"]
-    wait(24h)
-    expect charge_run().exit_code == 0 and history()[1..] == ["dee.2026-12.2 empty 600 declined"]
-    expect overdue_rows() == ["dee,2026-12,6.00,6,declined (insufficient_funds),2027-01-10"]
-  })
-}
-
-test "an older month doesn't take the balance that an uncertain charge carries" {
-  events = "{dee}\n2027-01-06 dee {each("credit", "refund")} 5"
-  with_book_in_january(events, () => {
-    run_losing(each(Loss.replies, Loss.requests))
-    Peers.lookup_errors["dee.2026-12"] = 403
-    correct_book("{events.replace("12-01", "11-01")}\n2027-01-06 dee card c2")
-    expect charge_run().exit_code == 1 and history().last() == "dee.2026-11.1 c2 900 succeeded"
-
-    Peers.lookup_errors = Map()
-    wait(2h)
-    expect charge_run().exit_code == 0 and owed().is_empty() and Peers.charges.size == 2
-  })
-}
-
-test "a bill that credit covers doesn't wait behind the bills on closed cards" {
-  with_book_in_january("{year_of_five("closed")}\n{dee.replace("c1", "closed")}", () => {
-    _ = charge_run()
-    correct_book("{year_of_five("closed")}\n{dee.replace("c1", "closed")}\n2027-01-06 dee credit 9")
-    Peers.requests_left = 50
-    expect charge_run().exit_code == 1 and is_paid_from_credit("dee", "2026-12")
-  })
-}
-
-test "a bill that a later lookup brings down to 0.00 is settled by the same run" {
-  with_book_in_january("2026-11-01 ann subscribe basic closed", () => {
-    pay_by_phone("ann.2026-12", cents: 1800)
-    expect charge_run().exit_code == 0 and is_paid_from_credit("ann", "2026-11")
-    expect overdue_rows().is_empty() and owed().is_empty()
-  })
-}
-
-// ## Bills for a balance alone
-
-test "a balance that a killed run collected isn't collected again, though it has changed since" {
-  with_october_corrected(() => {
-    Peers.loses = :replies
-    _ = scenarios.start_command("run book --data data")
-    expect scenarios.becomes_true(1s, () => Peers.charges.size == 2)
-    scenarios.kill()
-    expect history()[1] == "ann.2026-11.1 c1 2100 succeeded" and owed() == ["ann,21.00"]
-
-    correct_book("{ann_on_pro}\n2027-01-06 ann credit 5.00")
-    wait(2h)
-    expect run_without_charging().exit_code == 0
-    expect amounts_on("ann", "2026-11") == ["21.00", "21.00"] and owed() == ["ann,-5.00"]
-  })
-}
-
-test "a bill for a balance is sent again unchanged while it's uncertain" {
-  with_october_corrected(() => {
-    run_losing(each(Loss.replies, Loss.requests))
-    expect overdue_rows() == ["ann,2026-11,21.00,36,unconfirmed,next run"]
-    expect charge_run() == CommandResult { stdout: "ann 2026-11: paid 21.00\n" }
-    expect Peers.charges.size == 2 and owed().is_empty()
-  })
-}
-
-test "a declined bill for a balance hands it on to a month that costs something" {
-  with_october_corrected(() => {
-    correct_book("{ann_on_pro}\n2027-01-06 ann card closed")
-    expect charge_run().exit_code == 0
-    expect overdue_rows() == ["ann,2026-11,21.00,36,card closed,with a new card"]
-    correct_book("{ann_on_pro}\n2026-12-01 ann subscribe basic c2")
-    expect charge_run() == CommandResult { stdout: "ann 2026-12: paid 30.00\n" }
-  })
-}
-
-test "a balance that an uncertain charge carries makes no other bill" {
-  with_october_corrected(() => {
-    correct_book("{ann_on_pro}\n2026-12-01 ann subscribe basic c1")
-    run_losing(:replies)
-    correct_book("{ann_on_pro}\n2027-01-06 ann card c2")
-    expect run_without_charging().exit_code == 1 and receipt("ann", "2026-11") is none
-    wait(2h)
-    expect run_without_charging().exit_code == 0 and owed() == ["ann,-9.00"]
-  })
-}
-
-test "an emptied ledger finds the bill for a balance again" {
-  with_october_corrected(() => {
-    _ = charge_run()
-    empty_ledger()
-    expect run_without_charging()
-      == CommandResult { stdout: "ann 2026-10: paid 9.00\nann 2026-11: paid 21.00\n" }
-    expect owed().is_empty()
-  })
-}
-
-test "an emptied ledger forgets a month that now costs nothing, and a receipt's prices" {
-  with_book_in_january("2026-11-01 ann subscribe basic c1", () => {
-    _ = charge_run()
-    write_file("book", "plan basic 10\n2026-11-01 ann subscribe basic c1\n2026-12-01 ann cancel")
-    expect owed() == ["ann,-9.00"]
-
-    // November now seems 1.00 short. December is only found since it's the bill for that.
-    empty_ledger()
-    expect run_without_charging().exit_code == 0 and owed() == ["ann,-8.00"]
-
-    correct_book("2026-11-01 ann subscribe basic c1\n2026-12-01 ann cancel")
-    empty_ledger()
-    expect run_without_charging().exit_code == 0 and owed().is_empty()
-  })
-}
-
-test "a balance waits until the month after the latest settled one has ended" {
-  events = "{dee}\n2027-01-01 dee cancel"
-  with_book_in_january(events, () => {
-    _ = charge_run()
-    correct_book("{events}\n2027-01-06 dee refund 4")
-    wait(24h * 25)
-    expect charge_run() == CommandResult {} and owed() == ["dee,4.00"]
-    wait(24h)
-    expect charge_run() == CommandResult { stdout: "dee 2027-01: paid 4.00\n" }
-  })
-}
-
-test "with no settled month, a balance goes on the first, and on the next if it's too large" {
-  events = """
-    2026-10-15 ann subscribe basic c1
-    2026-10-15 ann cancel
-    2027-01-02 ann refund 9999999999999.99
-    2027-01-02 ann refund 0.02
-    """
-  with_book_in_january(events, () => {
-    expect charge_run()
-      == CommandResult { stdout: "ann 2026-10: paid 9999999999999.99\nann 2026-11: paid 0.02\n" }
-  })
-}
-
-test "unused credit waits, and a quote knows nothing of it" {
-  with_book_in_january("{dee}\n2027-01-01 dee cancel\n2027-01-02 dee credit 20", () => {
-    expect run_without_charging().exit_code == 0 and owed() == ["dee,-11.00"]
-    expect run_command("quote book").stdout.ends_with(" 9.00\n")
-    wait(24h * 60)
-    expect charge_run() == CommandResult {} and owed() == ["dee,-11.00"]
-  })
-}
-
-// ## Payments by phone, and corrections
-
-const ann_left = ann_on_pro + "\n2026-11-02 ann card closed1"
-const ann_is_back = ann_left + "\n2026-12-01 ann subscribe basic c2"
-const november_overdue = "ann,2026-11,21.00,36,card closed,with a new card"
-
-test "a balance that was paid by phone isn't charged again when its month stops being a bill" {
-  with_october_corrected(() => {
-    // If the card is known to be closed, November is listed without being sent.
-    if each(false, true) {
-      known = read_file("data/ledger.jsonl") else panic("a run has written it")
-      write_file("data/ledger.jsonl", known + `{"card_closed":"closed1"}` + "\n")
-    }
-
-    correct_book(ann_left)
-    expect charge_run().exit_code == 0 and overdue_rows() == [november_overdue]
-    pay_by_phone("ann.2026-11", cents: 2100)
-
-    correct_book(ann_is_back)
-    since = checkpoint()
-    expect charge_run()
-      == CommandResult { stdout: "ann 2026-11: paid 21.00\nann 2026-12: paid 9.00\n" }
-    expect since.outgoing_calls("POST").size == 1 and owed().is_empty()
-    expect amounts_on("ann", "2026-11") == ["21.00", "21.00"]
-  })
-}
-
-const december_declined = "2026-12-01 ann subscribe basic closed1"
-const december_waived = december_declined + "\n2026-12-01 ann cancel"
-
-test "a payment by phone becomes credit if its month is corrected to cost nothing" {
-  with_book_in_january(december_declined, () => {
-    _ = charge_run()
-    pay_by_phone("ann.2026-12")
-    is_free = each(false, true)
-    correct_book(december_waived)
-    if is_free { write_file("book", "plan basic 0\n{december_declined}") }
-    expect run_without_charging() == CommandResult { stdout: "ann 2026-12: paid 9.00\n" }
-    expect amounts_on("ann", "2026-12")
-      == if is_free { ["0.00", "9.00", "9.00"] } else { ["9.00", "9.00"] }
-    expect owed() == ["ann,-9.00"]
-  })
-}
-
-test "a month that stops being a bill is looked up until that works, and then no more" {
-  with_book_in_january(december_declined, () => {
-    _ = charge_run()
-    correct_book(each(december_waived, "2027-12-01 ann subscribe basic closed1", ""))
-    Peers.lookup_errors["ann"] = 403
-    for _ in 0..3 {
-      expect charge_run() == CommandResult {
-        exit_code: 1,
-        stderr: "chargerun: ann 2026-12: the server answered 403\n",
-      }
-    }
-
-    Peers.lookup_errors = Map()
-    since = checkpoint()
-    for _ in 0..2 {
-      expect charge_run() == CommandResult {} and since.outgoing_calls("").size == 1
-    }
-  })
-}
-
-test "a payment for a month that's no longer a bill is counted before the others are charged" {
-  with_book_in_january(december_declined.replace("closed1", each("closed1", "unknown")), () => {
-    for _ in 0..3 { _ = charge_run() }
-    pay_by_phone("ann.2026-12")
-    correct_book("2026-11-01 ann subscribe basic c2\n2026-12-01 ann cancel")
-    expect run_without_charging()
-      == CommandResult { stdout: "ann 2026-12: paid 9.00\nann 2026-11: paid from credit\n" }
-  })
-}
-
-test "someone who paid by phone isn't charged again once their original name is edited" {
-  with_book_in_january(december_declined, () => {
-    _ = charge_run()
-    pay_by_phone("ann.2026-12")
-    correct_book("2026-12-01 anne subscribe basic c2")
-    for _ in 0..2 {
-      run = run_without_charging()
-      expect run.exit_code == 2 and run.stderr.contains("ann is in the ledger but not in book")
-    }
-
-    correct_book("2026-12-01 ann subscribe basic c2\n2026-12-01 ann rename anne")
-    expect run_without_charging() == CommandResult {} and owed().is_empty()
-    expect amounts_on("anne", "2026-12") == ["9.00", "9.00"]
-  })
-}
-
-test "former bills whose lookups keep failing don't keep a good bill from being collected" {
-  with_book_in_january(year_of_five("closed").replace("2026-01", "2026-11"), () => {
-    _ = charge_run()
-    correct_book(zoe)
-    status = each(403, 502)
-    for i in 0..5 { Peers.lookup_errors["a{i}"] = status }
-    for _ in 0..5 {
-      Peers.requests_left = 8
-      expect charge_run().exit_code == 1
-    }
-
-    expect history()[5..] == ["zoe.2026-12.1 c_zoe 900 succeeded"]
-  })
-}
-
-const ann_in_december = ann_on_pro + "\n" + december_declined
-
-const ann_since_november =
-  ann_on_pro + "\n2026-11-01 ann subscribe basic closed1\n2027-01-06 ann card c2"
-
-// December is listed with the balance, and then November turns out to be a bill too.
-fn with_november_added(scene: fn()) {
-  with_october_corrected(() => {
-    correct_book(ann_in_december)
-    expect charge_run().exit_code == 0
-    expect overdue_rows() == ["ann,2026-12,30.00,5,card closed,with a new card"]
-    correct_book(ann_since_november)
-    scene()
-  })
-}
-
-test "a balance that was paid by phone isn't charged again on an older month" {
-  with_november_added(() => {
-    pay_by_phone("ann.2026-12", cents: 3000)
-    if each(false, true) {
-      Peers.lookup_errors["ann.2026-12"] = 403
-      expect charge_run().exit_code == 1 and history()[3..] == ["ann.2026-11.1 c2 900 succeeded"]
-      Peers.lookup_errors = Map()
-    }
-
-    expect charge_run().exit_code == 0 and history()[3..] == ["ann.2026-11.1 c2 900 succeeded"]
-    expect amounts_on("ann", "2026-12") == ["9.00", "21.00", "30.00"] and owed().is_empty()
-  })
-}
-
-test "a balance stays with a month that has stopped being a bill, while its lookup fails" {
-  with_october_corrected(() => {
-    correct_book(ann_left)
-    _ = charge_run()
-    is_paid = each(false, true)
-    if is_paid { pay_by_phone("ann.2026-11", cents: 2100) }
-    correct_book("{ann_is_back}\n2027-01-06 ann refund 5")
-    Peers.lookup_errors["ann.2026-11"] = 403
-    expect charge_run().exit_code == 1 and history().last() == "ann.2026-12.1 c2 1400 succeeded"
-
-    Peers.lookup_errors = Map()
-    wait(24h * 26)
-    expect charge_run().exit_code == 0 and owed().is_empty()
-    expect history().last() == "ann.2027-01.1 c2 {if is_paid { 900 } else { 3000 }} succeeded"
-  })
-}
-
-test "a balance moves to an older month once a lookup shows the newer one unpaid" {
-  with_november_added(() => {
-    expect charge_run()
-      == CommandResult { stdout: "ann 2026-11: paid 30.00\nann 2026-12: paid 9.00\n" }
-  })
-}
-
-test "a balance moves to an older month that's waiting, though the newer one has its turn first" {
-  events = "2026-11-01 ann subscribe basic empty\n2026-12-01 ann cancel"
-  december = "2026-12-01 ann subscribe basic empty\n2027-01-06 ann refund 5"
-  with_book_in_january(events, () => {
-    _ = charge_run()
-    correct_book(december)
-    Peers.charge_errors["ann"] = 400
-    _ = charge_run()
-    Peers.charge_errors = Map()
-    correct_book("{events}\n{december}")
-    expect charge_run().exit_code == 0 and history()[1..] == ["ann.2026-12.1 empty 900 declined"]
-    expect overdue_amounts() == [("2026-11", 1400), ("2026-12", 900)]
-  })
-}
-
-test "a month keeps the most that it was listed with, until a lookup of it works" {
-  with_november_added(() => {
-    pay_by_phone("ann.2026-12", cents: 3000)
-    Peers.lookup_errors["ann.2026-12"] = 403
-    correct_book(ann_in_december.replace("pro", "basic"))
-    expect charge_run().exit_code == 1 and overdue_amounts() == [("2026-12", 900)]
-    correct_book(ann_since_november)
-    expect charge_run().exit_code == 1 and history()[3..] == ["ann.2026-11.1 c2 900 succeeded"]
-  })
-}
-
-test "a bill for a balance isn't settled for 0.00 if a payment that's found takes it away" {
-  with_november_added(() => {
-    Peers.lookup_errors["ann.2026-12"] = 403
-    correct_book(ann_on_pro)
-    for _ in 0..2 { expect run_without_charging().exit_code == 1 }
-
-    Peers.lookup_errors = Map()
-    pay_by_phone("ann.2026-12", cents: 3000)
-    correct_book("{ann_on_pro}\n2027-01-06 ann refund 5")
-    expect charge_run() == CommandResult { stdout: "ann 2026-12: paid 30.00\n" }
-    expect owed() == ["ann,-4.00"]
-  })
-}
-
-test "listed months whose shares stay as they were need no more requests than before" {
-  with_book_in_january("2026-01-01 ann subscribe basic c1\n2027-01-01 ann credit 108", () => {
-    for left in [8, 4, 0] {
-      Peers.requests_left = 4
-      expect charge_run().exit_code <= 1 and overdue_rows().size == left
-    }
-  })
-}
-
-test "a month that an earlier release only listed is looked up, and keeps its share" {
-  with_october_corrected(() => {
-    // December finds the card closed, so that November is listed with the balance but never sent.
-    renamed = "2027-01-02 ann rename a@b"
-    correct_book("{ann_in_december}\n{renamed}")
-    _ = charge_run()
-    correct_book("{ann_left}\n{renamed}")
-    expect charge_run().exit_code == 0 and overdue_rows()[0].contains("21.00")
-    forget_entries("listed")
-
-    pay_by_phone("ann.2026-11", cents: 2100)
-    correct_book("{ann_is_back}\n{renamed}")
-    if each(false, true) {
-      Peers.lookup_errors["ann.2026-11"] = 403
-      expect charge_run().exit_code == 1
-      Peers.lookup_errors = Map()
-    }
-
-    expect charge_run().exit_code == 0 and history()[3..] == ["ann.2026-12.2 c2 900 succeeded"]
-    expect amounts_on("a@b", "2026-11") == ["21.00", "21.00"] and owed().is_empty()
-  })
-}
-
-test "an overdue list that someone has edited or removed doesn't change a run" {
-  with_november_added(() => {
-    edited =
-      each("", "\"", "eve,2026-12,9.00\nann,2026-10,5\nann,2099-01,5\nann,x,5\nann,2026-11,x")
-    if edited == "" {
-      remove_file("data/overdue.csv")
-    } else {
-      write_file("data/overdue.csv", edited)
-    }
-
-    pay_by_phone("ann.2026-12", cents: 3000)
-    expect charge_run()
-      == CommandResult { stdout: "ann 2026-12: paid 30.00\nann 2026-11: paid 9.00\n" }
-  })
 }
 
 // ## Renames
@@ -1493,7 +886,7 @@ test "whatever is paid by phone, no bill takes a debt or a credit that's already
   })
 }
 
-fn is_paid(month: Str) -> Bool { payments().any(charge => charge.reference == "ann.{month}") }
+pub fn is_paid(month: Str) -> Bool { payments().any(charge => charge.reference == "ann.{month}") }
 
 fn is_settled(at: Int) -> Bool { receipt("ann", month_at(at)) is not none }
 
