@@ -2,9 +2,7 @@
 import server/scenarios {
   CommandResult, Peers, checkpoint, read_file, remove_file, wait, write_file,
 }
-import /src/main {
-  charge_run, correct_book, is_paid, owed, run_without_charging, with_book_in_january,
-}
+import /src/main { charge_run, correct_book, owed, run_without_charging, with_book_in_january }
 import ./support/bank { Bank, history, pay_by_phone }
 import ./support/old_ledgers { forget_entries }
 import ./support/results { amounts_on, overdue_amounts, overdue_rows }

@@ -1,6 +1,7 @@
 // The subscribers that several files of tests use.
 import server/scenarios { CommandResult, Peers }
 import /src/main { charge_run, correct_book, with_book_in_january }
+import ./bank { Bank }
 
 pub const ann = "2027-02-01 ann subscribe basic c1"
 pub const ann_paid = "ann.2027-02.1 c1 900 succeeded"
