@@ -38,6 +38,63 @@ test "a quote itemizes each ended month" {
   })
 }
 
+test "a quote takes events in any order, with comments, a byte-order mark and CR LF" {
+  lines = """
+    \u{feff}2024-02-25 ann resume
+    2024-01-22 ann subscribe basic card_ann  # joined in January
+    2024-02-11 ann upgrade pro
+    2024-02-20 ann pause
+    2024-02-22 ann downgrade basic
+    2024-03-10 ann cancel
+    plan basic 9.00
+    plan pro 30.00
+
+    """
+  expected = """
+    ann, 2024-02
+    2024-02-01 to 2024-02-10  basic at 9.00 a month  10 of 29 days   3.10
+    2024-02-11 to 2024-02-19  pro at 30.00 a month    9 of 29 days   9.31
+    2024-02-25 to 2024-02-29  basic at 9.00 a month   5 of 29 days   1.56
+    Total                                                           13.97
+
+    """
+  with_book("", () => {
+    write_file("book", lines.replace("\n", "\r\n"))
+    expect run_command("quote book --month 2024-02") == CommandResult { stdout: expected }
+  })
+}
+
+test "a quote rounds half a cent up, once for the month" {
+  events = """
+    plan penny 0.01
+    plan one 1.00
+    plan uno 1.00
+    2026-11-16 ann subscribe penny card_ann
+    2026-12-01 ann cancel
+    2026-11-17 bob subscribe penny card_bob
+    2026-12-01 bob cancel
+    2026-11-01 cy subscribe one card_cy
+    2026-11-11 cy upgrade uno
+    2026-11-21 cy downgrade one
+    2026-12-01 cy cancel
+    """
+  expected = """
+    ann, 2026-11
+    2026-11-16 to 2026-11-30  penny at 0.01 a month  15 of 30 days  0.01
+    Total                                                           0.01
+
+    cy, 2026-11
+    2026-11-01 to 2026-11-10  one at 1.00 a month  10 of 30 days  0.33
+    2026-11-11 to 2026-11-20  uno at 1.00 a month  10 of 30 days  0.34
+    2026-11-21 to 2026-11-30  one at 1.00 a month  10 of 30 days  0.33
+    Total                                                         1.00
+
+    """
+  with_book(events, () => {
+    expect run_command("quote book") == CommandResult { stdout: expected }
+  })
+}
+
 test "a file that's missing or has a mistake is refused" {
   with_book("2027-01-22 ann subscribe gold c1", () => {
     mistake = "chargerun: book, line 3: there's no plan with this name\n"

@@ -4,11 +4,11 @@ import server/scenarios {
   CommandResult, Peers, checkpoint, run_command, set_peer, wait, write_file,
 }
 import /src/main {
-  charge_run, empty_ledger, expect_statement_refused, owed, statement_of, with_book,
+  correct_book, charge_run, empty_ledger, expect_statement_refused, owed, statement_of, with_book,
   with_book_in_january,
 }
 import ./support/bank { Bank }
-import ./support/old_ledgers { ledger_before_balances }
+import ./support/old_ledgers { every_entry, ledger_before_balances }
 import ./support/results { whole_disk }
 import ./support/samples { ann }
 
@@ -138,5 +138,59 @@ test "statements during a run neither stop it nor show part of a payment" {
       }),
     )
     expect run.exit_code == 0 and Set.of(seen).keys() == ["ann,18.00", "ann,9.00", ""]
+  })
+}
+
+// ## A ledger with every kind of entry
+
+const ann_and_bob = """
+  2026-10-01 ann subscribe basic card_ann
+  2026-12-01 ann cancel
+  2026-12-05 ann rename zoe
+  2026-11-01 bob subscribe basic closed_bob
+  2026-12-01 bob cancel
+  """
+
+fn with_every_entry(scene: fn()) {
+  events = "{ann_and_bob}\n2026-12-01 dee subscribe basic card_dee\n2027-01-01 dee cancel"
+  with_book_in_january(events, () => {
+    write_file("data/ledger.jsonl", every_entry)
+    scene()
+  })
+}
+
+test "a statement reads every kind of entry, and changes no file" {
+  of_ann = """
+    date,item,cost,paid,owed
+    2026-10,settled,9.00,30.00,-21.00
+    2026-11,settled,9.00,0.00,-12.00
+
+    """
+  with_every_entry(() => {
+    if each(false, true) {
+      write_file("data/ledger.jsonl", concat([every_entry, `{"paid":{"per`]))
+    }
+
+    before = whole_disk()
+    expect owed() == ["bob,5.00", "dee,9.00", "zoe,-12.00"]
+    expect statement_of("--subscriber ann") == CommandResult { stdout: of_ann }
+    expect whole_disk() == before
+  })
+}
+
+test "someone may leave the file once their charge is withdrawn, but not while it's uncertain" {
+  with_every_entry(() => {
+    expect_statement_refused("cy isn't a subscriber in book", "--subscriber cy")
+    correct_book(ann_and_bob)
+    expect_statement_refused("dee is in the ledger but not in book")
+  })
+}
+
+test "a statement names the ledger's damaged line" {
+  with_every_entry(() => {
+    var lines = every_entry.split('\n').list()
+    lines[2] = `{"sending":{"bill":{`
+    write_file("data/ledger.jsonl", lines.join("\n"))
+    expect_statement_refused("ledger.jsonl is damaged at line 3")
   })
 }

@@ -26,7 +26,7 @@ test "a recent uncertain charge is sent again with the same key" {
   })
 }
 
-test "nor can the original name be edited while a charge is uncertain" {
+test "the original name can't be edited while a charge is uncertain" {
   with_book(ann, () => {
     run_losing(:replies)
     correct_book(ann.replace("ann", "anne"))

@@ -73,6 +73,9 @@ pub fn ledger_before_balances() -> Text {
   text
 }
 
+// A real run wrote this, and it has every kind of entry.
+pub const every_entry: [u8] = embed "every_entry.jsonl"
+
 // Leaves the ledger as an earlier release would have, which had no entries of this kind.
 pub fn forget_entries(kind: Str) {
   known = read_file("data/ledger.jsonl") else panic("a run has written it")
