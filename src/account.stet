@@ -3,9 +3,11 @@
 // port.
 import time
 import ./book { Bill, Book, Period, SubscriberName, Transfer }
-import ./ledger { Demand, Ledger, Receipt }
-import ./pricing { Cents, Share }
-import ./shares { Carried, Unpaid }
+import ./ledger { Attempt, Demand, Ledger, Receipt }
+import ./pricing { Share }
+import ./shares { Carried, CarriedByMonth, Unpaid }
+
+// ## Balances
 
 // Returns what each subscriber in the file owes apart from unpaid months, or is owed if it's
 // negative. Enough large amounts would overflow an Int.
@@ -86,17 +88,11 @@ fn shortfall(subscriptions: Book, receipt: Receipt) -> Int {
   subscriptions.settled_cost(receipt.period, receipt.invoice) - receipt.settlement.collected()
 }
 
-// What the shares depend on, kept so that a run needn't price every settled month again for each
-// bill. Each subscriber's unpaid months are in order.
-pub type Accounts {
-  balances: Map<SubscriberName, i128>,
-  unpaid: Map<SubscriberName, List<Unpaid>>,
-  reserves: Map<SubscriberName, List<Reserve>> = Map(),
-}
+// ## A run's accounts
 
-// What a month was sent or listed with. No other bill takes that until a lookup shows it unpaid.
-// `is_moving` is whether the month would otherwise take less now.
-data Reserve { month: time.YearMonth, debt: Cents, credit: Cents, is_moving: Bool }
+// What the shares depend on, kept so that a run needn't price every settled month again for each
+// bill. The balances count the ledger's first `receipt_count` receipts.
+pub type Accounts { by_subscriber: Map<SubscriberName, Account>, receipt_count: Size }
 
 // Returns the accounts, and every unpaid bill with its share, oldest first and then by name.
 // `looked_up` has the months whose lookups have worked in this run.
@@ -109,13 +105,7 @@ pub fn open(
   claim lists_unpaid(result.1, subscriptions, known, today)
 
   monthly = subscriptions.bills(today, period => not known.receipts.has(period))
-  var accounts = Accounts {
-    balances: balances(subscriptions, known, today),
-    unpaid: by_subscriber(monthly),
-  }
-
-  accounts.reserves = accounts.reserves_in(known, looked_up)
-
+  accounts = Accounts(monthly, subscriptions, known, looked_up, today)
   var bills = monthly.map(bill => accounts.with_share(bill, known))
   prove every at, bill in monthly { bills[at].period == bill.period }
   prove lists_unpaid(bills, subscriptions, known, today)
@@ -124,24 +114,50 @@ pub fn open(
   (accounts, bills)
 }
 
-// These accounts have no reserves yet, so their shares are where the balance would move to.
-fn Accounts.reserves_in(
-  self,
+fn Accounts.new(
+  monthly: [Bill],
+  subscriptions: Book,
   known: Ledger,
   looked_up: Set<Period>,
-) -> Map<SubscriberName, List<Reserve>> {
-  var reserves = Map<SubscriberName, List<Reserve>>()
-  for period, demand in known.demands {
-    (debt, credit) = (demand.debt, demand.credit)
-    if debt == 0 and credit == 0 or looked_up.has(period) { continue }
-    bill = @unpaid_of(period.subscriber).first_where(other => other.month == period.month)
-    share = if bill is some(unpaid) { @share_of(period.subscriber, unpaid, known) } else { 0 }
-    is_moving = max(share, 0) < debt or max(-share, 0) < credit
-    reserves.get_or_insert(period.subscriber, [])
-      .push(Reserve { month: period.month, debt, credit, is_moving })
+  today: time.Date,
+) -> Accounts {
+  var unpaid = unpaid_months(monthly), reserved = reserved_shares(known, looked_up)
+  var by_subscriber = Map<SubscriberName, Account>()
+  for subscriber, balance in balances(subscriptions, known, today) {
+    by_subscriber[subscriber] = Account(
+      subscriber,
+      balance,
+      unpaid.swap_remove(subscriber) else [],
+      reserved.swap_remove(subscriber) else Map(),
+      known,
+    )
   }
 
-  reserves
+  Accounts { by_subscriber, receipt_count: known.receipts.size }
+}
+
+fn unpaid_months(bills: [Bill]) -> Map<SubscriberName, List<Unpaid>> {
+  var unpaid = Map<SubscriberName, List<Unpaid>>()
+  for bill in bills {
+    unpaid.get_or_insert(bill.period.subscriber, []).push(as_unpaid(bill))
+  }
+
+  unpaid
+}
+
+fn as_unpaid(bill: Bill) -> Unpaid {
+  Unpaid { month: bill.period.month, cents: bill.invoice.cents }
+}
+
+// Returns what months were sent or listed with, unless a lookup has shown them unpaid since.
+fn reserved_shares(known: Ledger, looked_up: Set<Period>) -> Map<SubscriberName, CarriedByMonth> {
+  var reserved = Map<SubscriberName, CarriedByMonth>()
+  for period, demand in known.demands {
+    if demand.carried() == Carried {} or looked_up.has(period) { continue }
+    reserved.get_or_insert(period.subscriber, Map())[period.month] = demand.carried()
+  }
+
+  reserved
 }
 
 // Returns a bill for the balance alone, for each subscriber who owes one and has no other bill.
@@ -157,12 +173,12 @@ fn Accounts.balance_bills(
 
   var bills = List<Bill>()
   latest_settled = latest_settled_months(known)
-  for subscriber, balance in @balances {
+  for subscriber, account in @by_subscriber {
     invariant every bill in bills {
       bill.share > 0 and is_open(bill, subscriptions, known, today)
     }
 
-    if balance <= 0 or @unpaid.has(subscriber) { continue }
+    if account.balance <= 0 or not account.unpaid.is_empty() { continue }
     empty =
       next_bill(subscriptions, subscriber, latest_settled.get(subscriber), today) else continue
 
@@ -230,66 +246,11 @@ spec fn is_open(bill: Bill, subscriptions: Book, known: Ledger, today: time.Date
   subscriptions.describes(bill, today) and not known.receipts.has(bill.period)
 }
 
-fn by_subscriber(bills: [Bill]) -> Map<SubscriberName, List<Unpaid>> {
-  var unpaid = Map<SubscriberName, List<Unpaid>>()
-  for bill in bills {
-    unpaid.get_or_insert(bill.period.subscriber, []).push(as_unpaid(bill))
-  }
-
-  unpaid
-}
-
-fn as_unpaid(bill: Bill) -> Unpaid {
-  Unpaid { month: bill.period.month, cents: bill.invoice.cents }
-}
-
 // Returns the bill with the share that it takes now.
 pub fn Accounts.with_share(self, bill: Bill, known: Ledger) -> Bill {
   claim result.period == bill.period and result.invoice == bill.invoice and result.card == bill.card
 
-  Bill { ..bill, share: @share_of(bill.period.subscriber, as_unpaid(bill), known) }
-}
-
-fn Accounts.share_of(self, subscriber: SubscriberName, bill: Unpaid, known: Ledger) -> Share {
-  balance = @balances[subscriber]
-  if balance == 0 { return 0 }
-
-  var carried = carried_for(subscriber, known)
-  for reserve in @reserves_of(subscriber) {
-    edit share = carried.get_or_insert(reserve.month, 0)
-    share = if balance < 0 { min(share, -reserve.credit) } else { max(share, reserve.debt) }
-  }
-
-  shares.share_of(balance, carried, @older_than(subscriber, bill.month), bill)
-}
-
-fn Accounts.unpaid_of(self, subscriber: SubscriberName) -> [Unpaid] {
-  from self
-
-  if @unpaid.get(subscriber) is some(months) { months } else { [] }
-}
-
-fn Accounts.older_than(self, subscriber: SubscriberName, month: time.YearMonth) -> [Unpaid] {
-  from self
-
-  unpaid = @unpaid_of(subscriber)
-  unpaid[..unpaid.partition_point(other => other.month < month)]
-}
-
-fn Accounts.reserves_of(self, subscriber: SubscriberName) -> [Reserve] {
-  from self
-
-  if @reserves.get(subscriber) is some(reserves) { reserves } else { [] }
-}
-
-// Returns the months to look up before this bill's turn, so that the balance can move off them. The
-// bill's own is only among them if an older bill could take its share.
-pub fn Accounts.losing_shares(self, bill: Period) -> List<Period> {
-  subscriber = bill.subscriber
-  is_oldest = @older_than(subscriber, bill.month).is_empty()
-  @reserves_of(subscriber)
-    .filter(reserve => reserve.is_moving and not (is_oldest and reserve.month == bill.month))
-    .map(reserve => Period { subscriber, month: reserve.month })
+  Bill { ..bill, share: @by_subscriber[bill.period.subscriber].share_of(as_unpaid(bill), known) }
 }
 
 // Returns the bill that a payment of this demand settles. Like any unpaid month's, it follows the
@@ -307,35 +268,124 @@ pub fn Accounts.bill_for(
   @with_share(bill, known)
 }
 
-fn carried_for(subscriber: SubscriberName, known: Ledger) -> Carried {
-  claim every month: time.YearMonth {
-    result.get(month) == known.uncertain.get(Period { subscriber, month })?.bill.share
+// Returns the months to look up before this bill's turn, so that the balance can move off them. The
+// bill's own is only among them if an older bill could take its share.
+pub fn Accounts.losing_shares(self, bill: Period) -> List<Period> {
+  account = @by_subscriber[bill.subscriber]
+  is_oldest = account.older_than(bill.month).is_empty()
+  account.moving
+    .filter(month => not (is_oldest and month == bill.month))
+    .map(month => Period { subscriber: bill.subscriber, month })
+}
+
+// Lets other bills take what this month was sent or listed with, now that a lookup has shown
+// whether it was paid.
+pub fn Accounts.release(edit self, period: Period) {
+  edit account = @by_subscriber.get(period.subscriber) else return
+  account.reserved.retain((month, _) => month != period.month)
+  account.moving.retain(month => month != period.month)
+}
+
+// A ledger only ever adds receipts, at the end, so this counts each once however often it's called.
+pub fn Accounts.count_new_receipts(edit self, subscriptions: Book, known: Ledger) {
+  for at in @receipt_count..known.receipts.size {
+    receipt = known.receipts.value_at(at)
+    edit account = @by_subscriber[receipt.period.subscriber]
+    account.balance += shortfall(subscriptions, receipt)
+    account.unpaid.retain(bill => bill.month != receipt.period.month)
   }
 
-  var carried: Carried = Map()
+  @receipt_count = known.receipts.size
+}
+
+// ## One subscriber's account
+
+type Account {
+  subscriber: SubscriberName,
+  balance: i128,
+  unpaid: List<Unpaid>,  // oldest first
+
+  // What months were sent or listed with. No other bill takes that until a lookup releases it.
+  reserved: CarriedByMonth,
+  moving: List<time.YearMonth>,  // the reserved months that would take less once they're released
+}
+
+fn Account.new(
+  subscriber: SubscriberName,
+  balance: i128,
+  take unpaid: List<Unpaid>,
+  take reserved: CarriedByMonth,
+  known: Ledger,
+) -> Account {
+  moving = if reserved.is_empty() {
+    []
+  } else {
+    moving_months(balance, unpaid, reserved, uncertain_shares(subscriber, known))
+  }
+
+  Account { subscriber, balance, unpaid, reserved, moving }
+}
+
+// Compares what's reserved for each month with the share that it would take if nothing were. One
+// that has stopped being a bill would take none.
+fn moving_months(
+  balance: i128,
+  unpaid: [Unpaid],
+  reserved: CarriedByMonth,
+  uncertain: CarriedByMonth,
+) -> List<time.YearMonth> {
+  reserved.filter_map((month, carried) => {
+    at = unpaid.find_where(bill => bill.month == month) else return month
+    share = shares.share_of(balance, uncertain, unpaid[..at], unpaid[at])
+    if Carried(share).covers(carried) { none } else { month }
+  })
+}
+
+fn Account.share_of(self, bill: Unpaid, known: Ledger) -> Share {
+  if @balance == 0 { return 0 }
+
+  // A month may have been paid by its uncertain charge, or by phone with what's reserved for it.
+  var carried = uncertain_shares(@subscriber, known)
+  for month, by_phone in @reserved {
+    edit either = carried.get_or_insert(month, Carried {})
+    either = either.merged(by_phone)
+  }
+
+  shares.share_of(@balance, carried, @older_than(bill.month), bill)
+}
+
+fn Account.older_than(self, month: time.YearMonth) -> [Unpaid] {
+  from self
+
+  @unpaid[..@unpaid.partition_point(bill => bill.month < month)]
+}
+
+// Unlike a reserve, these aren't released by a lookup, since a charge may not show in one yet.
+fn uncertain_shares(subscriber: SubscriberName, known: Ledger) -> CarriedByMonth {
+  claim every month: time.YearMonth {
+    is_carried_by(result.get(month), known.uncertain.get(Period { subscriber, month }))
+  }
+
+  var carried: CarriedByMonth = Map()
   for period, attempt in known.uncertain {
     invariant every month: time.YearMonth {
       done = Period { subscriber, month }
-      carried.get(month)
-        == if _rest.has(done) { none } else { known.uncertain.get(done)?.bill.share }
+      is_carried_by(
+        carried.get(month),
+        if _rest.has(done) { none } else { known.uncertain.get(done) },
+      )
     }
 
-    if period.subscriber == subscriber { carried[period.month] = attempt.bill.share }
+    if period.subscriber == subscriber { carried[period.month] = Carried(attempt.bill.share) }
   }
 
   carried
 }
 
-// Takes in what a lookup that worked has shown, or what followed it. Call it just once after the
-// month is settled.
-pub fn Accounts.update(edit self, period: Period, subscriptions: Book, known: Ledger) {
-  if edit @reserves.get(period.subscriber) is some(reserves) {
-    reserves.retain(reserve => reserve.month != period.month)
-  }
-
-  receipt = known.receipts.get(period) else return
-  @balances[period.subscriber] += shortfall(subscriptions, receipt)
-  if edit @unpaid.get(period.subscriber) is some(unpaid) {
-    unpaid.retain(other => other.month != period.month)
-  }
+// Whether this is just the share that the charge has, or none if there's no charge.
+spec fn is_carried_by(carried: Carried?, charge: Attempt?) -> Bool {
+  sent = charge else return carried is none
+  carried is some(found)
+    and found.debt == max(sent.bill.share, 0)
+    and found.credit == max(-sent.bill.share, 0)
 }

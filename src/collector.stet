@@ -223,7 +223,8 @@ fn take_turns(
     take_turn(server, edit journal, bill, name, today, was_uncertain.has(bill.period), edit outcome)
     had_turn.add(bill.period)
     if not outcome.troubles.has(bill.period) {
-      accounts.update(bill.period, subscriptions, journal.ledger)
+      accounts.release(bill.period)
+      accounts.count_new_receipts(subscriptions, journal.ledger)
     }
   }
 }
@@ -309,7 +310,8 @@ fn recheck_all(
     }
 
     outcome.note(period, none)
-    accounts.update(period, subscriptions, journal.ledger)
+    accounts.release(period)
+    accounts.count_new_receipts(subscriptions, journal.ledger)
   }
 }
 

@@ -4,6 +4,7 @@ import json { Json }
 import time
 import ./book { Bill, Card, Period, SubscriberName }
 import ./pricing { Cents, Invoice, Share }
+import ./shares { Carried }
 
 // The days to wait after the first, second and third decline of a bill on one card. After the
 // fourth, the bill waits for another card.
@@ -80,13 +81,17 @@ pub fn Settlement.collected(self) -> Cents {
 // What an unpaid month's subscriber was last asked for, by a charge or in the overdue list. They
 // may pay it by phone, even if the month has stopped being a bill by the next run.
 //
-// They may have paid an earlier one, too. `debt` and `credit` are the most of each that the month
-// has been sent or listed with, since a lookup last showed it unpaid.
+// They may have paid an earlier one, too. `debt` and `credit` are how the ledger's file spells what
+// the month carries: all that it has been sent or listed with, since a lookup last showed it
+// unpaid.
 pub data Demand { bill: Bill, debt: Cents, credit: Cents }
 
-pub fn Demand.new(bill: Bill) -> Demand {
-  Demand { bill, debt: max(bill.share, 0), credit: max(-bill.share, 0) }
+pub fn Demand.new(bill: Bill, earlier: Carried = Carried {}) -> Demand {
+  carried = Carried(bill.share).merged(earlier)
+  Demand { bill, debt: carried.debt, credit: carried.credit }
 }
+
+pub fn Demand.carried(self) -> Carried { Carried { debt: @debt, credit: @credit } }
 
 // A name that the file has given a subscriber, and that their receipts may be under.
 pub data Alias { name: SubscriberName, subscriber: SubscriberName }
@@ -272,7 +277,7 @@ pub fn Ledger.setbacks_of(self, period: Period) -> Setbacks {
 // unpaid.
 pub fn Ledger.demand_with(self, bill: Bill) -> Demand {
   earlier = @demands.get(bill.period) else return Demand(bill)
-  Demand { bill, debt: max(earlier.debt, bill.share), credit: max(earlier.credit, -bill.share) }
+  Demand(bill, earlier.carried())
 }
 
 // Returns whose the receipts under this name are. An original name needs no entry, unless it used

@@ -7,11 +7,28 @@ import ./pricing { Cents, Share, largest_price }
 // A month that has a bill, and what it costs before any share.
 pub data Unpaid { month: time.YearMonth, cents: Cents }
 
-// The shares that may have been paid already, by an uncertain charge or by phone.
-pub type Carried = Map<time.YearMonth, Share>
+// The share that a month may have been paid with already, by an uncertain charge or by phone. If
+// it has been asked for with several, this has the largest debt and the largest credit.
+pub data Carried { debt: Cents = 0, credit: Cents = 0 }
+
+pub type CarriedByMonth = Map<time.YearMonth, Carried>
+
+pub fn Carried.new(share: Share) -> Carried {
+  Carried { debt: max(share, 0), credit: max(-share, 0) }
+}
+
+// Returns what a month carries if it may have been paid with either. It's only paid once, so they
+// aren't added up.
+pub fn Carried.merged(self, other: Carried) -> Carried {
+  Carried { debt: max(@debt, other.debt), credit: max(@credit, other.credit) }
+}
+
+pub fn Carried.covers(self, other: Carried) -> Bool {
+  @debt >= other.debt and @credit >= other.credit
+}
 
 // Returns the share of `bill`, which takes what the `older` unpaid bills leave.
-pub fn share_of(balance: i128, carried: Carried, older: [Unpaid], bill: Unpaid) -> Share {
+pub fn share_of(balance: i128, carried: CarriedByMonth, older: [Unpaid], bill: Unpaid) -> Share {
   claim result
     == sign_of(balance) * size_taken(left_after(balance, carried, older), balance, carried, bill)
   claim 0 <= bill.cents + result <= 999_999_999_999_999
@@ -37,13 +54,13 @@ fn room(balance: i128, bill: Unpaid) -> Cents {
 }
 
 // How much of the balance is kept for this bill, since it may have been paid with it.
-fn held(balance: i128, carried: Carried, bill: Unpaid) -> Cents {
+fn held(balance: i128, carried: CarriedByMonth, bill: Unpaid) -> Cents {
   if carried.get(bill.month) is some(share) { toward(balance, share) } else { 0 }
 }
 
-// The size of a share, unless it's a credit where the balance is a debt, or the other way around.
-fn toward(balance: i128, share: Share) -> Cents {
-  max(if balance < 0 { -share } else { share }, 0)
+// A credit keeps none of a balance that's a debt, and the other way around.
+fn toward(balance: i128, share: Carried) -> Cents {
+  if balance < 0 { share.credit } else { share.debt }
 }
 
 // ## The rule, a bill at a time
@@ -54,16 +71,16 @@ spec fn sign_of(balance: Int) -> Int {
   if balance < 0 { -1 } else { 1 }
 }
 
-spec fn kept(balance: Int, share: Int) -> Int {
-  max(if balance < 0 { -share } else { share }, 0)
+spec fn kept(balance: Int, share: Carried) -> Int {
+  if balance < 0 { share.credit } else { share.debt }
 }
 
-spec fn kept_for(balance: Int, carried: Carried, bill: Unpaid) -> Int {
-  kept(balance, carried.get(bill.month) else 0)
+spec fn kept_for(balance: Int, carried: CarriedByMonth, bill: Unpaid) -> Int {
+  kept(balance, carried.get(bill.month) else Carried {})
 }
 
 // How much of the balance no month carries.
-spec fn spare(balance: Int, carried: Carried) -> Int {
+spec fn spare(balance: Int, carried: CarriedByMonth) -> Int {
   max(balance, -balance) - carried.values().sum(share => kept(balance, share))
 }
 
@@ -72,13 +89,13 @@ spec fn limit_for(balance: Int, bill: Unpaid) -> Int {
 }
 
 // A bill takes what's left and what's kept for it, as far as its total allows.
-spec fn size_taken(left: Int, balance: Int, carried: Carried, bill: Unpaid) -> Int {
+spec fn size_taken(left: Int, balance: Int, carried: CarriedByMonth, bill: Unpaid) -> Int {
   min(max(left + kept_for(balance, carried, bill), 0), limit_for(balance, bill))
 }
 
 // What's spare once these bills have taken their shares. One that takes less than was kept for it
 // frees nothing, since it may have been paid.
-spec fn left_after(balance: Int, carried: Carried, bills: [Unpaid]) -> Int {
+spec fn left_after(balance: Int, carried: CarriedByMonth, bills: [Unpaid]) -> Int {
   // Together they never take more than there is.
   claim min(spare(balance, carried), 0) <= result <= spare(balance, carried)
 
@@ -87,7 +104,7 @@ spec fn left_after(balance: Int, carried: Carried, bills: [Unpaid]) -> Int {
   left - max(size_taken(left, balance, carried, last) - kept_for(balance, carried, last), 0)
 }
 
-proof fn takes_in_turn(balance: Int, carried: Carried, bills: [Unpaid]) {
+proof fn takes_in_turn(balance: Int, carried: CarriedByMonth, bills: [Unpaid]) {
   spec wanted =
     bills.sum(bill => max(limit_for(balance, bill) - kept_for(balance, carried, bill), 0))
   claim wanted >= 0

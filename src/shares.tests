@@ -3,7 +3,7 @@ fn month(number: Int) -> time.YearMonth { time.YearMonth { year: 2026, month: nu
 // The shares of bills for January onward. `carried` has months by their numbers.
 fn shares(balance: i128, costs: [Cents], carried: [(Int, Share)] = []) -> List<Int> {
   bills = List.filled_by(costs.size, at => Unpaid { month: month(at + 1), cents: costs[at] })
-  by_month = Map.of(carried, ((number, share)) => (month(number), share))
+  by_month = Map.of(carried, ((number, share)) => (month(number), Carried(share)))
   List.filled_by(bills.size, at => Int(share_of(balance, by_month, bills[..at], bills[at])))
 }
 
@@ -32,6 +32,12 @@ test "an uncertain bill's own share follows the balance" {
 test "no bill takes what's only there if an uncertain charge was made" {
   expect shares(0, [900, 900], [(2, each(2100, -500))]) == [0, 0]
   expect shares(-300, [900, 900], [(2, 2100)]) == [-300, 0]
+}
+
+test "a month that was asked for with several shares keeps the largest on the balance's side" {
+  carried = Map.of_pairs([(month(2), Carried(500).merged(Carried(-300)).merged(Carried(200)))])
+  january = Unpaid { month: month(1), cents: 900 }
+  expect share_of(800, carried, [], january) == 300 and share_of(-800, carried, [], january) == -500
 }
 
 test "with nothing uncertain, the bills take the balance one after another" (
