@@ -3,7 +3,8 @@
 // port.
 import time
 import ./book { Bill, Book, Period, SubscriberName, Transfer }
-import ./ledger { Attempt, Demand, Ledger, Receipt }
+import ./demands { Demand }
+import ./ledger { Attempt, Ledger, Receipt }
 import ./pricing { Share }
 import ./shares { Carried, CarriedByMonth, Unpaid }
 
@@ -121,7 +122,7 @@ fn Accounts.new(
   looked_up: Set<Period>,
   today: time.Date,
 ) -> Accounts {
-  var unpaid = unpaid_months(monthly), reserved = reserved_shares(known, looked_up)
+  var unpaid = unpaid_months(monthly), reserved = demands.reserved_shares(known, looked_up)
   var by_subscriber = Map<SubscriberName, Account>()
   for subscriber, balance in balances(subscriptions, known, today) {
     by_subscriber[subscriber] = Account(
@@ -147,17 +148,6 @@ fn unpaid_months(bills: [Bill]) -> Map<SubscriberName, List<Unpaid>> {
 
 fn as_unpaid(bill: Bill) -> Unpaid {
   Unpaid { month: bill.period.month, cents: bill.invoice.cents }
-}
-
-// Returns what months were sent or listed with, unless a lookup has shown them unpaid since.
-fn reserved_shares(known: Ledger, looked_up: Set<Period>) -> Map<SubscriberName, CarriedByMonth> {
-  var reserved = Map<SubscriberName, CarriedByMonth>()
-  for period, demand in known.demands {
-    if demand.carried() == Carried {} or looked_up.has(period) { continue }
-    reserved.get_or_insert(period.subscriber, Map())[period.month] = demand.carried()
-  }
-
-  reserved
 }
 
 // Returns a bill for the balance alone, for each subscriber who owes one and has no other bill.

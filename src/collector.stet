@@ -13,6 +13,7 @@ import tasks
 import time
 import ./account { Accounts }
 import ./book { Bill, Book, Period }
+import ./demands
 import ./gateway { Charge, Gateway, Trouble }
 import ./journal { Journal }
 import ./ledger { Attempt, Decline, Entry, Ledger, Payment, Receipt }
@@ -136,8 +137,8 @@ pub fn collect(
         and (not had_turn.has(bill.period) or journal.ledger.is_covered(bill))
     })
 
-    former =
-      turns.former_bills(unpaid, journal.ledger).filter(period => not outcome.troubles.has(period))
+    former = demands.former_bills(unpaid, journal.ledger)
+      .filter(period => not outcome.troubles.has(period))
     if outcome.gave_up() or due.is_empty() and former.is_empty() { return (outcome, unpaid) }
 
     // What these lookups find can change which bills there are, so they have a round to themselves.

@@ -3,8 +3,8 @@
 import json { Json }
 import time
 import ./book { Bill, Card, Period, SubscriberName }
+import ./demands { Demand }
 import ./pricing { Cents, Invoice, Share }
-import ./shares { Carried }
 
 // The days to wait after the first, second and third decline of a bill on one card. After the
 // fourth, the bill waits for another card.
@@ -78,21 +78,6 @@ pub fn Settlement.collected(self) -> Cents {
   if self is :by_card(payment) { payment.cents } else { 0 }
 }
 
-// What an unpaid month's subscriber was last asked for, by a charge or in the overdue list. They
-// may pay it by phone, even if the month has stopped being a bill by the next run.
-//
-// They may have paid an earlier one, too. `debt` and `credit` are how the ledger's file spells what
-// the month carries: all that it has been sent or listed with, since a lookup last showed it
-// unpaid.
-pub data Demand { bill: Bill, debt: Cents, credit: Cents }
-
-pub fn Demand.new(bill: Bill, earlier: Carried = Carried {}) -> Demand {
-  carried = Carried(bill.share).merged(earlier)
-  Demand { bill, debt: carried.debt, credit: carried.credit }
-}
-
-pub fn Demand.carried(self) -> Carried { Carried { debt: @debt, credit: @credit } }
-
 // A name that the file has given a subscriber, and that their receipts may be under.
 pub data Alias { name: SubscriberName, subscriber: SubscriberName }
 
@@ -159,7 +144,6 @@ pub fn Ledger.apply(edit self, entry: Entry) {
     :sending(attempt) => {
       @uncertain[attempt.bill.period] = attempt
       @sent_cards[attempt.bill.period] = attempt.bill.card
-      @demands[attempt.bill.period] = Demand(attempt.bill)
     }
     :withdrawn(period) => _ = @uncertain.swap_remove(period)
     :declined(decline) => {
@@ -171,15 +155,13 @@ pub fn Ledger.apply(edit self, entry: Entry) {
     :paid(receipt) => {
       _ = @uncertain.swap_remove(receipt.period)
       _ = @sent_cards.swap_remove(receipt.period)
-      _ = @demands.swap_remove(receipt.period)
       @receipts[receipt.period] = receipt
     }
-    :lookup_failed(_) => {}
-    :listed(demands) => for demand in demands { @demands[demand.bill.period] = demand }
-    :dropped(period) => _ = @demands.swap_remove(period)
     :named(aliases) => for alias in aliases { @holders[alias.name] = alias.subscriber }
+    :lookup_failed(_) | :listed(_) | :dropped(_) => {}
   }
 
+  demands.apply(edit @demands, entry)
   if entry is :withdrawn(period) | :lookup_failed(period) {
     @setback_count += 1
     edit setbacks = @setbacks.get_or_insert(period, Setbacks {})
@@ -238,8 +220,8 @@ pub spec fn Ledger.follows(self, was: Ledger, entry: Entry) -> Bool {
 
   has_demands = match entry {
     :sending(attempt) => @demands.has(attempt.bill.period) and @keeps_demands(was, none)
-    :listed(demands) => {
-      (every demand in demands { @demands.has(demand.bill.period) }) and @keeps_demands(was, none)
+    :listed(rows) => {
+      (every demand in rows { @demands.has(demand.bill.period) }) and @keeps_demands(was, none)
     }
     :paid(receipt) => @keeps_demands(was, receipt.period)
     :dropped(period) => @keeps_demands(was, period)
@@ -271,13 +253,6 @@ spec fn Ledger.declines_of(self, period: Period) -> [Decline] {
 
 pub fn Ledger.setbacks_of(self, period: Period) -> Setbacks {
   @setbacks.get(period) else Setbacks {}
-}
-
-// Returns the demand for `bill`, when no lookup has shown that its month's earlier ones went
-// unpaid.
-pub fn Ledger.demand_with(self, bill: Bill) -> Demand {
-  earlier = @demands.get(bill.period) else return Demand(bill)
-  Demand(bill, earlier.carried())
 }
 
 // Returns whose the receipts under this name are. An original name needs no entry, unless it used

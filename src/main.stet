@@ -12,9 +12,10 @@ import ./account
 import ./aliases
 import ./book { Book, SubscriberName }
 import ./collector { Outcome }
+import ./demands { Demand }
 import ./gateway { Gateway }
 import ./journal { Journal }
-import ./ledger { Demand, Ledger, Receipt }
+import ./ledger { Ledger, Receipt }
 import ./messages { print_error }
 import ./overdue
 import ./reports
@@ -173,11 +174,11 @@ fn read_overdue_list(folder: Path) -> Text {
   if io.stat(path)?.kind is some(:file) { io.read(path).utf8_lossy() } else { "" }
 }
 
-fn record_demands(edit saved: Journal, demands: List<Demand>) {
+fn record_demands(edit saved: Journal, listed: List<Demand>) {
   claim before Journal.record(_, entry) { entry is :listed(_) }
 
-  if not demands.is_empty() {
-    saved.record(:listed(demands)) catch e { fail unwritable_ledger(e) }
+  if not listed.is_empty() {
+    saved.record(:listed(listed)) catch e { fail unwritable_ledger(e) }
   }
 }
 
@@ -326,7 +327,12 @@ fn run(file: cli.File, folder: Path) -> u8 {
   last_list = read_overdue_list(folder) catch e { fail Failure.cannot_start("{e}") }
   record_demands(
     edit saved,
-    overdue.unrecorded_demands(last_list, subscriptions, saved.ledger, today),
+    demands.from_old_list(
+      overdue.read_rows(last_list, subscriptions),
+      subscriptions,
+      saved.ledger,
+      today,
+    ),
   )
   (outcome, unpaid) = collector.collect(server, edit saved, subscriptions, today) catch e {
     fail match e {
@@ -344,7 +350,7 @@ fn run(file: cli.File, folder: Path) -> u8 {
     fail Failure.cannot_write("a receipt can't be written: {e}")
   }
 
-  record_demands(edit saved, overdue.new_demands(unpaid, saved.ledger, outcome.looked_up))
+  record_demands(edit saved, demands.for_new_list(unpaid, saved.ledger, outcome.looked_up))
   rows = overdue.in_order(unpaid, subscriptions, today)
   list = overdue.to_csv(rows, subscriptions, saved.ledger, outcome.troubles, today)
   io.save("{folder}/overdue.csv", list) catch e {

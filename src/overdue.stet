@@ -4,7 +4,7 @@ import printf
 import time
 import ./book { Bill, Book, Period }
 import ./gateway { Trouble }
-import ./ledger { Decline, Demand, Ledger }
+import ./ledger { Decline, Ledger }
 import ./pricing { Cents, amount_text }
 
 // Returns the bills by today's name and then by month.
@@ -48,37 +48,11 @@ pub fn to_csv(
   out.take_text()
 }
 
-// Returns what the ledger has to learn before these bills are listed. `looked_up` has the months
-// whose lookups have worked in this run.
-pub fn new_demands(bills: [Bill], known: Ledger, looked_up: Set<Period>) -> List<Demand> {
-  claim every bill in bills {
-    known.demands.has(bill.period) or any demand in result { demand.bill == bill }
-  }
-
-  bills
-    .map(bill => if looked_up.has(bill.period) { Demand(bill) } else { known.demand_with(bill) })
-    .filter(demand => known.demands.get(demand.bill.period) != demand)
-}
-
-// Returns what the ledger lacks of a saved list, as it does if an earlier release wrote them. A
-// row's share is taken to be whatever it asked for beyond what its month costs now.
-pub fn unrecorded_demands(
-  text: Str,
-  subscriptions: Book,
-  known: Ledger,
-  today: time.Date,
-) -> List<Demand> {
-  // The list is there for people, who may have edited it, so what can't be read is passed over.
+// Returns the month and the amount of each row in a saved list. It's there for people, who may have
+// edited it, so what can't be read is passed over.
+pub fn read_rows(text: Str, subscriptions: Book) -> List<(Period, Cents)> {
   rows = csv.rows(text, ',') catch _ { return [] }
-  rows.filter_map(row => {
-    (period, cents) = try read_row(row, subscriptions)
-    if known.receipts.has(period) or known.demands.get(period)?.bill.total() == cents {
-      return none
-    }
-
-    bill = try subscriptions.bill_for(period, today)
-    known.demand_with(Bill { ..bill, share: cents - bill.invoice.cents })
-  })
+  rows.filter_map(row => read_row(row, subscriptions))
 }
 
 fn read_row(row: [Text], subscriptions: Book) -> (Period, Cents)? {

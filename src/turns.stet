@@ -32,18 +32,6 @@ pub fn in_order(
   })
 }
 
-// Returns the months that were sent or listed, and are neither settled nor among the `unpaid`
-// bills.
-pub fn former_bills(unpaid: [Bill], known: Ledger) -> List<Period> {
-  claim every period, _ in known.demands {
-    result.has(period)
-      != (known.receipts.has(period) or any bill in unpaid { bill.period == period })
-  }
-
-  periods = Set.of(unpaid.map(bill => bill.period))
-  known.demands.keys().filter(period => not periods.has(period) and not known.receipts.has(period))
-}
-
 // Returns the former bills to look up now. They go before the bills that are due, since a payment
 // changes the balance. Those whose lookups keep failing wait until there's nothing else to do.
 pub fn before_bills(former: [Period], known: Ledger, are_bills_due: Bool) -> List<Period> {
