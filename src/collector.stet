@@ -18,6 +18,7 @@ import ./gateway { Charge, Gateway, Trouble }
 import ./journal { Journal }
 import ./ledger { Attempt, Decline, Entry, Ledger, Payment, Receipt }
 import ./messages { print_error }
+import ./outcome { Outcome }
 import ./pricing { amount_text }
 import ./turns
 
@@ -29,34 +30,6 @@ const lookup_lifetime = 5m
 
 // If the server has no record of a request this long after it was sent, it never will.
 const settling_time = 1h
-
-// After this many bills in a row have met an outage, the rest are left for the next run.
-const max_outages = 5
-
-// So they are after this many have been left unconfirmed, with no charge answered in between.
-const max_unconfirmed = 5
-
-// `troubles` has what went wrong for each period that the server gave no clear answer about, and
-// `looked_up` has those that it did give one about.
-pub type Outcome {
-  pub readonly troubles: Map<Period, Trouble> = Map(),
-  pub readonly saw_second_payment: Bool = false,
-  pub readonly looked_up: Set<Period> = Set(),
-  outages_in_a_row: Int = 0,
-  unconfirmed_in_a_row: Int = 0,
-}
-
-pub fn Outcome.gave_up(self) -> Bool {
-  @outages_in_a_row >= max_outages or @unconfirmed_in_a_row >= max_unconfirmed
-}
-
-fn Outcome.note(edit self, period: Period, trouble: Trouble?) {
-  @outages_in_a_row = if trouble?.kind is some(:outage) { @outages_in_a_row + 1 } else { 0 }
-  match trouble {
-    some(problem) => @troubles[period] = problem
-    none => _ = @looked_up.add(period)
-  }
-}
 
 // A month has turned out to be paid, but its subscriber's original name isn't in the file. They may
 // be there under another, so nothing more can be charged.
@@ -302,7 +275,7 @@ fn recheck_all(
       if_unpaid,
       edit outcome.saw_second_payment,
     ) catch Trouble(trouble) {
-      outcome.note(period, trouble)
+      outcome.note_trouble(period, trouble)
       continue
     }
 
@@ -310,7 +283,7 @@ fn recheck_all(
       fail UnknownPayer { period }
     }
 
-    outcome.note(period, none)
+    outcome.note_lookup(period)
     accounts.release(period)
     accounts.count_new_receipts(subscriptions, journal.ledger)
   }
@@ -345,7 +318,7 @@ fn recheck(
 
   found = server.look_up(bill.period, read_clock()) catch trouble {
     // No edit of the file can take a former bill out of the way, so even an outage sets it back.
-    if trouble.kind is not :outage or if_unpaid is :drop {
+    if trouble.cause is not :outage or if_unpaid is :drop {
       journal.record(:lookup_failed(bill.period))
     }
 
@@ -385,27 +358,47 @@ fn take_turn(
     return
   }
 
-  var is_blocked = false
-  was_sent = collect_bill(
-    server,
-    edit journal,
-    bill,
-    name,
-    today,
-    edit is_blocked,
-    edit outcome.saw_second_payment,
-  ) catch Trouble(trouble) {
-    outcome.note(bill.period, trouble)
-    if trouble.kind is :rejected { outcome.unconfirmed_in_a_row = 0 }
+  var troubles = List<Trouble>()
+  loop {
+    invariant has_every_answer(journal.ledger) and keeps(journal.ledger, old journal.ledger)
+    invariant identical(outcome.troubles, old outcome.troubles)
 
-    // If an earlier run's counted too, the same five could stop every run.
-    is_newly_uncertain = journal.ledger.uncertain.has(bill.period) and not was_uncertain
-    if is_newly_uncertain and not is_blocked { outcome.unconfirmed_in_a_row += 1 }
+    was_sent = try_bill(
+      server,
+      edit journal,
+      bill,
+      name,
+      today,
+      edit outcome.saw_second_payment,
+    ) catch Trouble(trouble) {
+      troubles.push(trouble)
+      if is_worth_repeating(trouble) and troubles.size < max_sends {
+        _ = tasks.sleep(1s * troubles.size)
+        continue
+      }
+
+      outcome.note_trouble(bill.period, trouble)
+      if journal.ledger.uncertain.has(bill.period) {
+        outcome.note_unconfirmed(troubles, was_uncertain)
+      }
+
+      return
+    }
+
+    // On a repeat, the lookup may be what answers the charge.
+    if was_sent or not troubles.is_empty() {
+      outcome.note_charge(bill.period)
+    } else {
+      outcome.note_lookup(bill.period)
+    }
+
     return
   }
+}
 
-  outcome.note(bill.period, none)
-  if was_sent { outcome.unconfirmed_in_a_row = 0 }
+// A lookup has had its repeats already, in the gateway.
+fn is_worth_repeating(trouble: Trouble) -> Bool {
+  trouble.request is :charge and trouble.cause is not :rejected
 }
 
 fn settle_all(
@@ -428,7 +421,7 @@ fn settle_all(
     every period, _ in result.troubles { went_wrong(period) }
   }
 
-  var outcome = Outcome {}
+  var outcome = Outcome()
   was_uncertain = copy journal.ledger.uncertain
   for period, attempt in was_uncertain {
     invariant has_every_answer(journal.ledger) and keeps(journal.ledger, old journal.ledger)
@@ -450,11 +443,11 @@ fn settle_all(
       name,
       edit outcome.saw_second_payment,
     ) catch Trouble(trouble) {
-      outcome.note(period, trouble)
+      outcome.note_trouble(period, trouble)
       continue
     }
 
-    outcome.note(period, none)
+    outcome.note_lookup(period)
   }
 
   outcome
@@ -513,49 +506,6 @@ fn settle(
   if is_settled and journal.ledger.uncertain.has(period) { journal.record(:withdrawn(period)) }
 }
 
-// Returns whether it sent a charge. If it fails, `is_blocked` is whether its latest charge, or a
-// lookup since, got a 403.
-fn collect_bill(
-  server: Gateway,
-  edit journal: Journal,
-  bill: Bill,
-  name: Str,
-  today: time.Date,
-  edit is_blocked: Bool,
-  edit saw_second_payment: Bool,
-) -> Bool {
-  claim if succeeds { is_looked_up(bill.period) and is_sent_or_held(bill, today) }
-  claim if fails Trouble(_) { went_wrong(bill.period) }
-  claim before send(_, _, sent, day) { sent == bill and day == today }
-  claim before send(_, _, sent, _) { may_charge(sent, old journal.ledger) }
-  claim before send(_, _, sent, _) { has_no_masked_closure(sent.card, old journal.ledger) }
-  claim keeps(journal.ledger, old journal.ledger)
-  claim if succeeds or fails Trouble(_) { has_every_answer(journal.ledger) }
-
-  for count in 1..=max_sends {
-    invariant has_every_answer(journal.ledger) and keeps(journal.ledger, old journal.ledger)
-
-    was_sent = try_bill(
-      server,
-      edit journal,
-      bill,
-      name,
-      today,
-      edit saw_second_payment,
-    ) catch Trouble(trouble) {
-      if trouble.kind is :forbidden | :lookup_forbidden { is_blocked = true }
-      if trouble.kind is :unconfirmed | :rejected { is_blocked = false }
-      if trouble.kind is not :unconfirmed | :forbidden or count == max_sends { fail trouble }
-      _ = tasks.sleep(1s * count)
-      continue
-    }
-
-    return was_sent or count > 1
-  }
-
-  panic("the last try returns or fails")
-}
-
 // Returns whether it sent a charge.
 fn try_bill(
   server: Gateway,
@@ -596,7 +546,7 @@ fn try_bill(
       :withdrawn(withdrawn) => {
         was = old journal.ledger
         withdrawn == bill.period
-          and (any send failed trouble { trouble.kind is :rejected })
+          and (any send failed trouble { trouble.cause is :rejected })
           and (not was.uncertain.has(withdrawn)
             or was.try_number(withdrawn) < saved.ledger.try_number(withdrawn))
       }
@@ -638,7 +588,7 @@ fn try_bill(
 
   // `today` was read when the run began, and the clock may have been corrected since.
   found = server.look_up(bill.period, max(asked_at, today.start_of_day())) catch trouble {
-    if trouble.kind is not :outage { journal.record(:lookup_failed(bill.period)) }
+    if trouble.cause is not :outage { journal.record(:lookup_failed(bill.period)) }
     fail trouble
   }
 
@@ -652,12 +602,16 @@ fn try_bill(
   is_repeat = journal.ledger.uncertain.has(bill.period)
   journal.record(:sending(Attempt { bill, sent_at: read_clock() }))
   if is_too_old(asked_at, asked_tick) {
-    fail Trouble { kind: :unconfirmed, message: "too much time passed after the lookup" }
+    fail Trouble {
+      request: :charge,
+      cause: :unclear,
+      message: "too much time passed after the lookup",
+    }
   }
 
   charge = send(server, journal.ledger, bill, today) catch trouble {
     // Rejecting a repeat doesn't undo the first request, which stays uncertain.
-    if trouble.kind is :rejected and not is_repeat { journal.record(:withdrawn(bill.period)) }
+    if trouble.cause is :rejected and not is_repeat { journal.record(:withdrawn(bill.period)) }
     fail trouble
   }
 

@@ -35,15 +35,16 @@ pub Charge is Json
 ChargeList is Json
 NewCharge is Json
 
-pub type TroubleKind =
-  | outage  // A lookup failed in a way that every other would too.
-  | lookup_failed
-  | lookup_forbidden  // It got a 403.
-  | unconfirmed  // A charge got no clear answer, and may or may not have been made.
-  | forbidden  // The same, but by a 403, which says nothing about other bills.
-  | rejected  // The server will never carry out this charge, as when it doesn't know the card.
+pub type Request = lookup | charge
 
-pub data Trouble { kind: TroubleKind, message: Text }
+// Why a request failed. Unless it was rejected, a charge that failed may still have been made.
+pub type Cause =
+  | outage     // A lookup failed in a way that every other would too.
+  | forbidden  // It got a 403, which says nothing about other bills.
+  | rejected   // The server will never carry out this charge, as when it doesn't know the card.
+  | unclear    // It got no clear answer, for any other reason.
+
+pub data Trouble { request: Request, cause: Cause, message: Text }
 
 // The server's records are found by these, so changing either would charge people again.
 pub fn reference(period: Period) -> Text { "{period.subscriber}.{period.month}" }
@@ -103,16 +104,19 @@ pub fn Gateway.look_up(self, period: Period, reached: Moment) -> List<Charge> {
 
   wanted = reference(period)
   api = web.Client { ..@api, retry: web.Retry { max_attempts: 3, statuses: retried_statuses } }
-  response = require_response(api.send(lookup_path(period), web.Request {}), :outage)
+  response = require_response(api.send(lookup_path(period), web.Request {}), :lookup, :outage)
 
-  if response.status is 401 | 429 | 502..=504 { fail status_trouble(:outage, response.status) }
-  if response.status == 403 { fail status_trouble(:lookup_forbidden, response.status) }
+  if response.status is 401 | 429 | 502..=504 {
+    fail status_trouble(:lookup, :outage, response.status)
+  }
+
+  if response.status == 403 { fail status_trouble(:lookup, :forbidden, response.status) }
 
   // Even a 404 isn't taken to mean that there are none, since it's what a wrong address gives.
-  if response.status != 200 { fail status_trouble(:lookup_failed, response.status) }
-  list = response.parse_json<ChargeList>() catch e { fail unreadable(:lookup_failed, "{e}") }
+  if response.status != 200 { fail status_trouble(:lookup, :unclear, response.status) }
+  list = response.parse_json<ChargeList>() catch e { fail unreadable(:lookup, "{e}") }
   if list.charges.any(charge => charge.reference != wanted) {
-    fail unreadable(:lookup_failed, "it lists another bill's charge")
+    fail unreadable(:lookup, "it lists another bill's charge")
   }
 
   require_same_time(response, reached)
@@ -135,7 +139,8 @@ fn require_same_time(response: web.Response, reached: Moment) {
   header = response.header("date") else return
   told = time.parse_http(header, reached) else return
   if reached - told > clock_tolerance or told - time_of_answer() > clock_tolerance {
-    fail Trouble { kind: :outage, message: "this machine's clock is wrong: the server says {told}" }
+    message = "this machine's clock is wrong: the server says {told}"
+    fail Trouble { request: :lookup, cause: :outage, message }
   }
 }
 
@@ -185,14 +190,16 @@ pub fn Gateway.charge(self, bill: Bill, try_number: Int) -> Charge {
       and result.key == idempotency_key(bill.period, try_number)
   }
 
+  claim if fails Trouble(trouble) { trouble.request is :charge }
+
   // A charge only counts as not made if the server said so.
   claim if fails Trouble(trouble) {
     if last web.Client.send returned :response(answer) and answer.status is 400 | 404 | 422 {
-      trouble.kind is :rejected
+      trouble.cause is :rejected
     } else if last web.Client.send returned :response(refusal) and refusal.status == 403 {
-      trouble.kind is :forbidden
+      trouble.cause is :forbidden
     } else {
-      trouble.kind is :unconfirmed
+      trouble.cause is :unclear
     }
   }
 
@@ -202,33 +209,33 @@ pub fn Gateway.charge(self, bill: Bill, try_number: Int) -> Charge {
   body = json.encode(asked)
   headers: [(Str, Str)] = [("idempotency-key", key)]
   call = web.Request { method: "POST", headers, body: :json(body), effect: :once }
-  response = require_response(@api.send("/charges", call), :unconfirmed)
+  response = require_response(@api.send("/charges", call), :charge, :unclear)
   match response.status {
     200 | 201 | 402 => {}
-    400 | 404 | 422 => fail status_trouble(:rejected, response.status)
-    403 => fail status_trouble(:forbidden, response.status)
-    else => fail status_trouble(:unconfirmed, response.status)
+    400 | 404 | 422 => fail status_trouble(:charge, :rejected, response.status)
+    403 => fail status_trouble(:charge, :forbidden, response.status)
+    else => fail status_trouble(:charge, :unclear, response.status)
   }
 
-  charge = response.parse_json<Charge>() catch e { fail unreadable(:unconfirmed, "{e}") }
+  charge = response.parse_json<Charge>() catch e { fail unreadable(:charge, "{e}") }
   if charge.key != key or charge.reference != asked.reference {
-    fail unreadable(:unconfirmed, "it's about another charge")
+    fail unreadable(:charge, "it's about another charge")
   }
 
   charge
 }
 
-fn require_response(take sent: web.SendResult, kind: TroubleKind) -> web.Response {
+fn require_response(take sent: web.SendResult, request: Request, cause: Cause) -> web.Response {
   match take sent {
     :response(response) => response
-    other => fail Trouble { kind, message: other.describe() }
+    other => fail Trouble { request, cause, message: other.describe() }
   }
 }
 
-fn status_trouble(kind: TroubleKind, status: u16) -> Trouble {
-  Trouble { kind, message: "the server answered {status}" }
+fn status_trouble(request: Request, cause: Cause, status: u16) -> Trouble {
+  Trouble { request, cause, message: "the server answered {status}" }
 }
 
-fn unreadable(kind: TroubleKind, why: Str) -> Trouble {
-  Trouble { kind, message: "the server's answer can't be used: {why}" }
+fn unreadable(request: Request, why: Str) -> Trouble {
+  Trouble { request, cause: :unclear, message: "the server's answer can't be used: {why}" }
 }

@@ -17,17 +17,18 @@ test "a charge is sent with its key" with Http = web.FakeHttp { replies: [web.re
 }
 
 test "a charge that isn't clearly answered is sent only once" with Http = web.FakeHttp {} {
-  (reply, kind) = each(
-    (web.SendResult.timed_out, TroubleKind.unconfirmed),
-    (web.reply(503), TroubleKind.unconfirmed),
-    (web.reply(409), TroubleKind.unconfirmed),
-    (web.reply(403), TroubleKind.forbidden),
-    (web.reply(201, "<html>"), TroubleKind.unconfirmed),
-    (web.reply(201, paid.replace("02.1", "02.2")), TroubleKind.unconfirmed),
-    (web.reply(422), TroubleKind.rejected),
+  (reply, cause) = each(
+    (web.SendResult.timed_out, Cause.unclear),
+    (web.reply(503), Cause.unclear),
+    (web.reply(409), Cause.unclear),
+    (web.reply(403), Cause.forbidden),
+    (web.reply(201, "<html>"), Cause.unclear),
+    (web.reply(201, paid.replace("02.1", "02.2")), Cause.unclear),
+    (web.reply(422), Cause.rejected),
   )
   Http.replies = [reply]
-  expect gateway().charge(bill(), 1) fails Trouble { kind: found, .. } and found == kind
+  expect gateway().charge(bill(), 1) fails Trouble { request: :charge, cause: found, .. }
+    and found == cause
   expect Http.sent.size == 1
 }
 
@@ -47,7 +48,11 @@ test "only an empty list means that there's no charge" with Http = web.FakeHttp 
       web.reply(200, "\{\"charges\":[{paid.replace("a+b", "bob")}]\}"),
     ),
   ]
-  expect gateway().look_up(bill().period, Clock.now()) fails Trouble { kind: :lookup_failed, .. }
+  expect gateway().look_up(bill().period, Clock.now()) fails Trouble {
+    request: :lookup,
+    cause: :unclear,
+    ..,
+  }
 }
 
 test "a payment is read whether its reason is missing or null" with Http = web.FakeHttp {} {
@@ -65,6 +70,10 @@ test "a lookup fails if the clock is over ten minutes from the server's"
   if is_accepted {
     expect gateway().look_up(bill().period, Clock.now()).is_empty()
   } else {
-    expect gateway().look_up(bill().period, Clock.now()) fails Trouble { kind: :outage, .. }
+    expect gateway().look_up(bill().period, Clock.now()) fails Trouble {
+      request: :lookup,
+      cause: :outage,
+      ..,
+    }
   }
 }

@@ -11,12 +11,13 @@ import time
 import ./account
 import ./aliases
 import ./book { Book, SubscriberName }
-import ./collector { Outcome }
+import ./collector
 import ./demands { Demand }
 import ./gateway { Gateway }
 import ./journal { Journal }
 import ./ledger { Ledger, Receipt }
 import ./messages { print_error }
+import ./outcome { Outcome }
 import ./overdue
 import ./reports
 import ./statement

@@ -72,7 +72,7 @@ fn explain(bill: Bill, known: Ledger, trouble: Trouble?, today: time.Date) -> (T
       (declined(last), "{last.date.plus_days(days) else panic("the clock is in the year 9999")}")
     }
     some(:card_in_doubt | :covered) | none => {
-      (if trouble?.kind is some(:rejected) { "rejected" } else { "not tried" }, "next run")
+      (if trouble?.cause is some(:rejected) { "rejected" } else { "not tried" }, "next run")
     }
   }
 }
