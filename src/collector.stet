@@ -20,6 +20,7 @@ import ./ledger { Attempt, Decline, Entry, Ledger, Payment, Receipt }
 import ./messages { print_error }
 import ./outcome { Outcome }
 import ./pricing { amount_text }
+import ./setbacks { Purpose }
 import ./turns
 
 // How many times one run sends a charge that gets no clear answer.
@@ -123,7 +124,7 @@ pub fn collect(
         edit accounts,
         subscriptions,
         first,
-        :drop,
+        :former_bill,
         today,
         edit outcome,
       )
@@ -228,7 +229,7 @@ fn make_way(
     edit accounts,
     subscriptions,
     losing,
-    :keep,
+    :moving_share,
     today,
     edit outcome,
   )
@@ -239,9 +240,6 @@ fn make_way(
   bill.invoice.cents > 0 or journal.ledger.receipts.size == settled_count
 }
 
-// What becomes of a month that's found unpaid. It's dropped if it has stopped being a bill.
-type IfUnpaid = keep | drop
-
 // Looks up months that were sent or listed, in case they've been paid by phone.
 fn recheck_all(
   server: Gateway,
@@ -249,7 +247,7 @@ fn recheck_all(
   edit accounts: Accounts,
   subscriptions: Book,
   periods: [Period],
-  if_unpaid: IfUnpaid,
+  purpose: Purpose,
   today: time.Date,
   edit outcome: Outcome,
 ) {
@@ -272,7 +270,7 @@ fn recheck_all(
       edit journal,
       bill,
       name,
-      if_unpaid,
+      purpose,
       edit outcome.saw_second_payment,
     ) catch Trouble(trouble) {
       outcome.note_trouble(period, trouble)
@@ -294,7 +292,7 @@ fn recheck(
   edit journal: Journal,
   bill: Bill,
   name: Str,
-  if_unpaid: IfUnpaid,
+  purpose: Purpose,
   edit saw_second_payment: Bool,
 ) {
   claim if fails Trouble(_) { went_wrong(bill.period) }
@@ -310,23 +308,15 @@ fn recheck(
   claim before Journal.record(_, entry) {
     match entry {
       :paid(receipt) => receipt.is_for(bill) and receipt.settlement is :by_card(_)
-      :dropped(period) => period == bill.period and if_unpaid is :drop
+      :dropped(period) => period == bill.period and purpose is :former_bill
       :lookup_failed(_) | :declined(_) | :card_closed(_) => true
       else => false
     }
   }
 
-  found = server.look_up(bill.period, read_clock()) catch trouble {
-    // No edit of the file can take a former bill out of the way, so even an outage sets it back.
-    if trouble.cause is not :outage or if_unpaid is :drop {
-      journal.record(:lookup_failed(bill.period))
-    }
-
-    fail trouble
-  }
-
+  found = look_up(server, edit journal, bill.period, purpose, read_clock())
   learn(edit journal, bill, name, found, edit saw_second_payment)
-  if if_unpaid is :drop and not journal.ledger.receipts.has(bill.period) {
+  if purpose is :former_bill and not journal.ledger.receipts.has(bill.period) {
     journal.record(:dropped(bill.period))
   }
 }
@@ -502,7 +492,8 @@ fn settle(
   period = attempt.bill.period
   asked_at = read_clock()
   is_settled = asked_at - attempt.sent_at >= settling_time
-  learn(edit journal, attempt.bill, name, server.look_up(period, asked_at), edit saw_second_payment)
+  found = look_up(server, edit journal, period, :uncertain_charge, asked_at)
+  learn(edit journal, attempt.bill, name, found, edit saw_second_payment)
   if is_settled and journal.ledger.uncertain.has(period) { journal.record(:withdrawn(period)) }
 }
 
@@ -587,11 +578,8 @@ fn try_bill(
   (asked_at, asked_tick) = (read_clock(), Clock.monotonic())
 
   // `today` was read when the run began, and the clock may have been corrected since.
-  found = server.look_up(bill.period, max(asked_at, today.start_of_day())) catch trouble {
-    if trouble.cause is not :outage { journal.record(:lookup_failed(bill.period)) }
-    fail trouble
-  }
-
+  found =
+    look_up(server, edit journal, bill.period, :bills_turn, max(asked_at, today.start_of_day()))
   learn(edit journal, bill, name, found, edit saw_second_payment)
   prove has_every_answer(journal.ledger)
   if journal.ledger.hold(bill, today) is some(hold) {
@@ -626,6 +614,20 @@ fn try_bill(
   prove has_answer(journal.ledger, bill.period, answer)
   prove if closes_sent_card(answer, journal.ledger) { journal.ledger.closed_cards.has(bill.card) }
   true
+}
+
+// Every lookup goes through here. `reached` is the latest time that the caller takes to have come.
+fn look_up(
+  server: Gateway,
+  edit journal: Journal,
+  period: Period,
+  purpose: Purpose,
+  reached: Moment,
+) -> List<Charge> {
+  server.look_up(period, reached) catch trouble {
+    if setbacks.is_setback(purpose, trouble.cause) { journal.record(:lookup_failed(period)) }
+    fail trouble
+  }
 }
 
 // The date can be set back, and the monotonic clock stops during sleep, so both are read.

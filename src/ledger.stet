@@ -5,6 +5,7 @@ import time
 import ./book { Bill, Card, Period, SubscriberName }
 import ./demands { Demand }
 import ./pricing { Cents, Invoice, Share }
+import ./setbacks { Setbacks }
 
 // The days to wait after the first, second and third decline of a bill on one card. After the
 // fourth, the bill waits for another card.
@@ -87,16 +88,12 @@ pub type Entry =
   | declined(Decline)
   | card_closed(Text)
   | paid(Receipt)
-  | lookup_failed(Period)  // An outage only counts if the month has stopped being a bill.
+  | lookup_failed(Period)  // It's only recorded if it's a setback.
   | listed(List<Demand>)   // These rows of the overdue list are new, or have changed.
   | dropped(Period)        // It has stopped being a bill, and a lookup has shown it unpaid.
   | named(List<Alias>)
 
 pub Entry is Json { is_saved = true }
-
-// How often a bill's turn has come to nothing, since its lookup failed or its charge was withdrawn.
-// `latest` is the last one's place among all the ledger's setbacks.
-pub data Setbacks { count: Int = 0, failed_lookups: Int = 0, latest: Int = 0 }
 
 pub type Ledger {
   pub readonly receipts: Map<Period, Receipt> = Map(),
@@ -111,8 +108,7 @@ pub type Ledger {
   // The card of the latest request under each period's current key, even if it was withdrawn.
   pub readonly sent_cards: Map<Period, Card> = Map(),
   pub readonly cards_in_file: Set<Text>,
-  setbacks: Map<Period, Setbacks> = Map(),
-  setback_count: Int = 0,
+  pub readonly setbacks: Setbacks = Setbacks(),
 }
   // Each receipt, attempt and demand is kept under its own period.
   claim every period, receipt in @receipts { receipt.period == period }
@@ -162,13 +158,7 @@ pub fn Ledger.apply(edit self, entry: Entry) {
   }
 
   demands.apply(edit @demands, entry)
-  if entry is :withdrawn(period) | :lookup_failed(period) {
-    @setback_count += 1
-    edit setbacks = @setbacks.get_or_insert(period, Setbacks {})
-    setbacks.count += 1
-    setbacks.latest = @setback_count
-    if entry is :lookup_failed(_) { setbacks.failed_lookups += 1 }
-  }
+  @setbacks.apply(entry)
 }
 
 // Whether this ledger differs from `was` by just what the entry says. So a charge stays uncertain
@@ -249,10 +239,6 @@ spec fn Ledger.only_changes_sent_card(self, was: Ledger, changed: Period, card: 
 
 spec fn Ledger.declines_of(self, period: Period) -> [Decline] {
   if @declines.get(period) is some(declines) { declines } else { [] }
-}
-
-pub fn Ledger.setbacks_of(self, period: Period) -> Setbacks {
-  @setbacks.get(period) else Setbacks {}
 }
 
 // Returns whose the receipts under this name are. An original name needs no entry, unless it used

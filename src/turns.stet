@@ -4,9 +4,6 @@ import time
 import ./book { Bill, Period }
 import ./ledger { Attempt, Ledger }
 
-// After this many setbacks, a bill lets the others go first.
-const max_setbacks = 2
-
 // Earliest first.
 type Turn =
   | uncertain  // These hold up the other bills on their cards.
@@ -28,7 +25,7 @@ pub fn in_order(
     turn = turn_of(bill, known, was_uncertain.has(bill.period), today)
 
     // Each setback sends a failing bill to the back, so none of them is always behind another.
-    (Int(turn), if turn is :failing { known.setbacks_of(bill.period).latest } else { 0 })
+    (Int(turn), if turn is :failing { known.setbacks.latest(bill.period) } else { 0 })
   })
 }
 
@@ -36,13 +33,13 @@ pub fn in_order(
 // changes the balance. Those whose lookups keep failing wait until there's nothing else to do.
 pub fn before_bills(former: [Period], known: Ledger, are_bills_due: Bool) -> List<Period> {
   former
-    .filter(period => not are_bills_due or known.setbacks_of(period).failed_lookups < max_setbacks)
-    .sorted_by(period => (known.setbacks_of(period).latest, period.month))
+    .filter(period => not are_bills_due or not known.setbacks.lookups_keep_failing(period))
+    .sorted_by(period => (known.setbacks.latest(period), period.month))
 }
 
 fn turn_of(bill: Bill, known: Ledger, was_uncertain: Bool, today: time.Date) -> Turn {
   if known.uncertain.has(bill.period) { return :uncertain }
   if known.decline_hold(bill, today) is not none { return :waiting }
-  if known.setbacks_of(bill.period).count >= max_setbacks { return :failing }
+  if known.setbacks.keeps_failing(bill.period) { return :failing }
   if was_uncertain { :uncertain } else { :ordinary }
 }
