@@ -124,7 +124,7 @@ pub fn Gateway.look_up(self, period: Period, reached: Moment) -> List<Charge> {
 }
 
 // Twice this, and the 25 minutes that a charge can take to be sent and show in a lookup, have to
-// fit in the collector's `settling_time`.
+// fit in the collector's `max_time_to_show`.
 const clock_tolerance = 10m
 
 // The clock decides which months have ended, which retries are due and when an uncertain charge is

@@ -26,7 +26,7 @@ import ./statement
 claim never uses network except [Gateway.look_up, collector.send]
 
 // Each charge that's sent has a lookup of its own, for its period, which showed no payment.
-claim before collector.send(_, _, bill, _) inside collector.try_bill {
+claim before collector.send(_, _, bill, _) inside collector.look_up_and_send {
   not collector.send called
     and last Gateway.look_up(_, period, _) returned charges
     and period == bill.period
@@ -42,8 +42,8 @@ claim never uses Ledger.apply except [journal.open, journal.read, Journal.record
 
 // These have claims that say when each kind of entry may be recorded.
 claim never uses Journal.record except [
-  collector.settle,
-  collector.try_bill,
+  collector.resolve_uncertain,
+  collector.look_up_and_send,
   collector.recheck,
   record_demands,
   record_aliases,

@@ -1,4 +1,4 @@
-// The terms that the claims in collector.stet use.
+// The terms that the collector's claims use.
 part of collector
 
 // ## What may be recorded
@@ -120,6 +120,12 @@ spec fn speaks_for_answers(known: Ledger, at_start: Ledger) -> Bool {
 spec fn rules_out(charge: Charge, period: Period, bill: Bill) -> Bool {
   (charge.status is :succeeded and period == bill.period)
     or (says_closed(charge) and charge.card == bill.card)
+}
+
+// Whether the ledger has all that the server has said of payments and closed cards, and all that it
+// had of them before.
+spec fn is_up_to_date(known: Ledger, was: Ledger) -> Bool {
+  has_every_answer(known) and keeps(known, was)
 }
 
 // Whether the ledger has every payment and closed card that the server has reported so far.

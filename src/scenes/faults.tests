@@ -34,7 +34,7 @@ test "whatever fails, the next run finishes the work, before or after the keys e
   })
 }
 
-test "whatever fails while a charge with an expired key is settled, it isn't made again" {
+test "whatever fails while a charge with an expired key is resolved, it isn't made again" {
   set_time_limit(120s)
   with_book(ann_and_bob, () => {
     run_losing(each(Loss.replies, Loss.requests))

@@ -27,7 +27,7 @@ test "a run gives up during an outage, and the next one collects everything" {
   })
 }
 
-test "a run gives up during an outage while it settles charges, and forgets none" {
+test "a run gives up during an outage while it resolves uncertain charges, and forgets none" {
   with_book(eight_subscribers(), () => {
     // The first run gives up after five.
     for _ in 0..2 { run_losing(:replies) }

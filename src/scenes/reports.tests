@@ -192,7 +192,7 @@ test "whichever lookup finds them, several payments are all named, and one is no
       lines.push("chargerun: ann 2027-02: paid more than once: charge odd\\x0a{at} for {amount}\n")
     }
 
-    // By then lookups show them, and an uncertain charge can be settled.
+    // By then lookups show them, and an uncertain charge can be resolved.
     wait(1h)
     run = charge_run()
     expect run.exit_code == if lines.size > 1 { 1 } else { 0 }
