@@ -26,7 +26,7 @@ import ./statement
 claim never uses network except [Gateway.look_up, collector.send]
 
 // Each charge that's sent has a lookup of its own, for its period, which showed no payment.
-claim before collector.send(_, _, bill, _) inside collector.look_up_and_send {
+claim before collector.send(_, _, bill, _) inside collector.Collector.look_up_and_send {
   not collector.send called
     and last Gateway.look_up(_, period, _) returned charges
     and period == bill.period
@@ -42,9 +42,9 @@ claim never uses Ledger.apply except [journal.open, journal.read, Journal.record
 
 // These have claims that say when each kind of entry may be recorded.
 claim never uses Journal.record except [
-  collector.resolve_uncertain,
-  collector.look_up_and_send,
-  collector.recheck,
+  collector.Collector.resolve_uncertain,
+  collector.Collector.look_up_and_send,
+  collector.Collector.recheck,
   record_demands,
   record_aliases,
 ]
@@ -335,7 +335,7 @@ fn run(file: cli.File, folder: Path) -> u8 {
       today,
     ),
   )
-  (outcome, unpaid) = collector.collect(server, edit saved, subscriptions, today) catch e {
+  collected = collector.collect(server, saved, subscriptions, today) catch e {
     fail match e {
       io.Error(problem) => unwritable_ledger(problem)
       collector.UnknownPayer(payer) => {
@@ -346,6 +346,8 @@ fn run(file: cli.File, folder: Path) -> u8 {
     }
   }
 
+  collector.Collected { journal: finished, outcome, unpaid } = take collected
+  saved = finished
   has_warned = warn(outcome, subscriptions, saved.ledger, today)
   write_receipts(folder, saved.ledger, subscriptions, today) catch e {
     fail Failure.cannot_write("a receipt can't be written: {e}")

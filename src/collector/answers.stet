@@ -2,30 +2,24 @@
 part of collector
 
 // Records whatever is new in the server's charges for this bill.
-fn learn(
-  edit journal: Journal,
-  bill: Bill,
-  name: Str,
-  charges: [Charge],
-  edit saw_second_payment: Bool,
-) {
+fn Collector.learn(edit self, bill: Bill, charges: [Charge]) {
   claim if succeeds {
-    every charge in charges { has_answer(journal.ledger, bill.period, charge) }
+    every charge in charges { has_answer(@journal.ledger, bill.period, charge) }
   }
 
-  claim keeps(journal.ledger, old journal.ledger)
+  claim keeps(@journal.ledger, old @journal.ledger)
   claim if succeeds {
-    has_masked_closures(journal.ledger, old journal.ledger, bill.period, charges)
+    has_masked_closures(@journal.ledger, old @journal.ledger, bill.period, charges)
   }
 
-  claim only_resolves(journal.ledger, old journal.ledger, bill.period)
-  claim if succeeds and journal.ledger.uncertain.has(bill.period) { read_clock never called }
+  claim only_resolves(@journal.ledger, old @journal.ledger, bill.period)
+  claim if succeeds and @journal.ledger.uncertain.has(bill.period) { read_clock never called }
 
   // A payment resolves the period. Without one, no decline of the key that's in use is missed.
   claim if succeeds {
-    key = gateway.idempotency_key(bill.period, journal.ledger.try_number(bill.period))
+    key = gateway.idempotency_key(bill.period, @journal.ledger.try_number(bill.period))
     if charges.any(charge => charge.status is :succeeded) {
-      not journal.ledger.uncertain.has(bill.period)
+      not @journal.ledger.uncertain.has(bill.period)
     } else {
       every charge in charges { charge.key != key }
     }
@@ -34,24 +28,26 @@ fn learn(
   // Closed cards come first, so that no crash can leave the charge resolved and its card open.
   claim before record_declines(saved, _, _, _) {
     has_closed_cards(saved.ledger, charges)
-      and has_masked_closures(saved.ledger, old journal.ledger, bill.period, charges)
+      and has_masked_closures(saved.ledger, old @journal.ledger, bill.period, charges)
   }
 
   claim before record_payment(saved, _, _, _) {
     has_closed_cards(saved.ledger, charges)
-      and has_masked_closures(saved.ledger, old journal.ledger, bill.period, charges)
+      and has_masked_closures(saved.ledger, old @journal.ledger, bill.period, charges)
   }
+
+  name = @name_of(bill.period)
 
   // A paid month isn't looked up again, so this can't wait until the payment has been recorded.
   if charges.count(charge => charge.status is :succeeded) > 1 {
     report_payments(name, bill.period.month, charges)
-    saw_second_payment = true
+    @outcome.saw_second_payment = true
   }
 
-  record_closed_cards(edit journal, bill.period, charges)
+  record_closed_cards(edit @journal, bill.period, charges)
   match charges.first_where(charge => charge.status is :succeeded) {
-    some(paid) => record_payment(edit journal, bill, name, paid)
-    none => record_declines(edit journal, bill.period, name, charges)
+    some(paid) => record_payment(edit @journal, bill, name, paid)
+    none => record_declines(edit @journal, bill.period, name, charges)
   }
 }
 
@@ -132,6 +128,11 @@ fn record_declines(edit journal: Journal, period: Period, name: Str, charges: [C
     journal.record(:declined(Decline { period, card, date, reason, named_card: declined.card }))
     announce(name, period.month, "declined ({reason})")
   }
+}
+
+// The subscriber's name today, which is only for what's printed.
+fn Collector.name_of(self, period: Period) -> Text {
+  @subscriptions.shown_name(period.subscriber, @today)
 }
 
 fn announce(name: Str, month: time.YearMonth, news: Str) {

@@ -12,28 +12,22 @@ const lookup_lifetime = 5m
 const max_time_to_show = 1h
 
 // Finds out what became of an earlier run's charge, even if the file no longer asks for it.
-fn resolve_uncertain(
-  server: Gateway,
-  edit journal: Journal,
-  attempt: Attempt,
-  name: Str,
-  edit saw_second_payment: Bool,
-) {
-  proved require journal.ledger.uncertain.get(attempt.bill.period) == attempt
+fn Collector.resolve_uncertain(edit self, attempt: Attempt) {
+  proved require @journal.ledger.uncertain.get(attempt.bill.period) == attempt
   claim if succeeds { is_looked_up(attempt.bill.period) }
   claim if fails Trouble(_) { went_wrong(attempt.bill.period) }
-  claim keeps(journal.ledger, old journal.ledger)
-  claim if succeeds or fails Trouble(_) { has_every_answer(journal.ledger) }
+  claim keeps(@journal.ledger, old @journal.ledger)
+  claim if succeeds or fails Trouble(_) { has_every_answer(@journal.ledger) }
   claim if succeeds {
     every Gateway.look_up(_, asked, _) returned charges {
-      has_masked_closures(journal.ledger, old journal.ledger, asked, charges)
+      has_masked_closures(@journal.ledger, old @journal.ledger, asked, charges)
     }
   }
 
   claim before Journal.record(saved, entry) { is_truthful(entry, saved.ledger) }
   claim every other: Period {
     other == attempt.bill.period
-      or journal.ledger.uncertain.get(other) == (old journal).ledger.uncertain.get(other)
+      or @journal.ledger.uncertain.get(other) == (old @journal).ledger.uncertain.get(other)
   }
 
   // It's only forgotten if a lookup that began an hour after it was sent didn't find it.
@@ -60,27 +54,21 @@ fn resolve_uncertain(
   period = attempt.bill.period
   asked_at = read_clock()
   would_have_shown = asked_at - attempt.sent_at >= max_time_to_show
-  found = look_up(server, edit journal, period, :uncertain_charge, asked_at)
-  learn(edit journal, attempt.bill, name, found, edit saw_second_payment)
-  if would_have_shown and journal.ledger.uncertain.has(period) {
-    journal.record(:withdrawn(period))
+  found = @look_up(period, :uncertain_charge, asked_at)
+  @learn(attempt.bill, found)
+  if would_have_shown and @journal.ledger.uncertain.has(period) {
+    @journal.record(:withdrawn(period))
   }
 }
 
-fn recheck(
-  server: Gateway,
-  edit journal: Journal,
-  bill: Bill,
-  name: Str,
-  purpose: Purpose,
-  edit saw_second_payment: Bool,
-) {
+// Looks up a month that was sent or listed. If it's a former bill and still unpaid, it's dropped.
+fn Collector.recheck(edit self, bill: Bill, purpose: Purpose) {
   claim if fails Trouble(_) { went_wrong(bill.period) }
-  claim keeps(journal.ledger, old journal.ledger)
-  claim if succeeds or fails Trouble(_) { has_every_answer(journal.ledger) }
+  claim keeps(@journal.ledger, old @journal.ledger)
+  claim if succeeds or fails Trouble(_) { has_every_answer(@journal.ledger) }
   claim if succeeds {
     every Gateway.look_up(_, asked, _) returned charges {
-      has_masked_closures(journal.ledger, old journal.ledger, asked, charges)
+      has_masked_closures(@journal.ledger, old @journal.ledger, asked, charges)
     }
   }
 
@@ -94,37 +82,31 @@ fn recheck(
     }
   }
 
-  found = look_up(server, edit journal, bill.period, purpose, read_clock())
-  learn(edit journal, bill, name, found, edit saw_second_payment)
-  if purpose is :former_bill and not journal.ledger.receipts.has(bill.period) {
-    journal.record(:dropped(bill.period))
+  found = @look_up(bill.period, purpose, read_clock())
+  @learn(bill, found)
+  if purpose is :former_bill and not @journal.ledger.receipts.has(bill.period) {
+    @journal.record(:dropped(bill.period))
   }
 }
 
+// One try at a bill. After the lookup, it's sent or paid from credit, unless something holds it.
 // Returns whether it sent a charge.
-fn look_up_and_send(
-  server: Gateway,
-  edit journal: Journal,
-  bill: Bill,
-  name: Str,
-  today: time.Date,
-  edit saw_second_payment: Bool,
-) -> Bool {
-  claim if succeeds { is_looked_up(bill.period) and is_sent_or_held(bill, today) }
+fn Collector.look_up_and_send(edit self, bill: Bill) -> Bool {
+  claim if succeeds { is_looked_up(bill.period) and is_sent_or_held(bill, @today) }
   claim if fails Trouble(_) { went_wrong(bill.period) }
-  claim before send(_, _, sent, _) { may_charge(sent, old journal.ledger) }
-  claim before send(_, _, sent, _) { has_no_masked_closure(sent.card, old journal.ledger) }
-  claim keeps(journal.ledger, old journal.ledger)
-  claim if succeeds or fails Trouble(_) { has_every_answer(journal.ledger) }
+  claim before send(_, _, sent, _) { may_charge(sent, old @journal.ledger) }
+  claim before send(_, _, sent, _) { has_no_masked_closure(sent.card, old @journal.ledger) }
+  claim keeps(@journal.ledger, old @journal.ledger)
+  claim if succeeds or fails Trouble(_) { has_every_answer(@journal.ledger) }
   claim if succeeds or fails Trouble(_) {
     every Gateway.look_up(_, asked, _) returned charges {
-      has_masked_closures(journal.ledger, old journal.ledger, asked, charges)
+      has_masked_closures(@journal.ledger, old @journal.ledger, asked, charges)
     }
   }
 
   claim before send(_, known, _, _) {
     every Gateway.look_up(_, asked, _) returned charges {
-      has_masked_closures(known, old journal.ledger, asked, charges)
+      has_masked_closures(known, old @journal.ledger, asked, charges)
     }
   }
 
@@ -139,7 +121,7 @@ fn look_up_and_send(
       // It's only forgotten if the server rejected it, and no earlier request with its key is in
       // doubt.
       :withdrawn(withdrawn) => {
-        was = old journal.ledger
+        was = old @journal.ledger
         withdrawn == bill.period
           and (any send failed trouble { trouble.cause is :rejected })
           and (not was.uncertain.has(withdrawn)
@@ -166,7 +148,7 @@ fn look_up_and_send(
   // Even a repeat is recorded first, so that the hour counts from the latest request.
   claim before send(_, known, sent, day) {
     sent == bill
-      and day == today
+      and day == old @today
       and last Journal.record(saved, entry) returned _
       and entry is :sending(_)
       and identical(saved.ledger, known)
@@ -182,17 +164,16 @@ fn look_up_and_send(
   (asked_at, asked_tick) = (read_clock(), Clock.monotonic())
 
   // `today` was read when the run began, and the clock may have been corrected since.
-  found =
-    look_up(server, edit journal, bill.period, :bills_turn, max(asked_at, today.start_of_day()))
-  learn(edit journal, bill, name, found, edit saw_second_payment)
-  prove has_every_answer(journal.ledger)
-  if journal.ledger.hold(bill, today) is some(hold) {
-    if hold is :covered { record_credit(edit journal, bill, name) }
+  found = @look_up(bill.period, :bills_turn, max(asked_at, @today.start_of_day()))
+  @learn(bill, found)
+  prove has_every_answer(@journal.ledger)
+  if @journal.ledger.hold(bill, @today) is some(hold) {
+    if hold is :covered { record_credit(edit @journal, bill, @name_of(bill.period)) }
     return false
   }
 
-  is_repeat = journal.ledger.uncertain.has(bill.period)
-  journal.record(:sending(Attempt { bill, sent_at: read_clock() }))
+  is_repeat = @journal.ledger.uncertain.has(bill.period)
+  @journal.record(:sending(Attempt { bill, sent_at: read_clock() }))
   if is_too_old(asked_at, asked_tick) {
     fail Trouble {
       request: :charge,
@@ -201,22 +182,22 @@ fn look_up_and_send(
     }
   }
 
-  charge = send(server, journal.ledger, bill, today) catch trouble {
+  charge = send(@server, @journal.ledger, bill, @today) catch trouble {
     // Rejecting a repeat doesn't undo the first request, which stays uncertain.
-    if trouble.cause is :rejected and not is_repeat { journal.record(:withdrawn(bill.period)) }
+    if trouble.cause is :rejected and not is_repeat { @journal.record(:withdrawn(bill.period)) }
     fail trouble
   }
 
-  spec sent_with = journal.ledger
+  spec sent_with = @journal.ledger
   spec answer = charge
   prove sent_with.sent_cards.get(bill.period) == bill.card
   prove if closes_sent_card(charge, sent_with) {
     masked_card(charge, bill.period, sent_with) == bill.card
   }
 
-  learn(edit journal, bill, name, [charge], edit saw_second_payment)
-  prove has_answer(journal.ledger, bill.period, answer)
-  prove if closes_sent_card(answer, journal.ledger) { journal.ledger.closed_cards.has(bill.card) }
+  @learn(bill, [charge])
+  prove has_answer(@journal.ledger, bill.period, answer)
+  prove if closes_sent_card(answer, @journal.ledger) { @journal.ledger.closed_cards.has(bill.card) }
   true
 }
 
@@ -231,15 +212,9 @@ fn is_too_old(asked_at: Moment, asked_tick: MonotonicTime) -> Bool {
 }
 
 // Every lookup goes through here. `reached` is the latest time that the caller takes to have come.
-fn look_up(
-  server: Gateway,
-  edit journal: Journal,
-  period: Period,
-  purpose: Purpose,
-  reached: Moment,
-) -> List<Charge> {
-  server.look_up(period, reached) catch trouble {
-    if setbacks.is_setback(purpose, trouble.cause) { journal.record(:lookup_failed(period)) }
+fn Collector.look_up(edit self, period: Period, purpose: Purpose, reached: Moment) -> List<Charge> {
+  @server.look_up(period, reached) catch trouble {
+    if setbacks.is_setback(purpose, trouble.cause) { @journal.record(:lookup_failed(period)) }
     fail trouble
   }
 }

@@ -212,20 +212,14 @@ spec fn has_tried(
   }
 }
 
-// The same, of the periods that `was` lacks. An uncertain charge's lookup came before its turn.
-spec fn adds_turns(
-  periods: Set<Period>,
-  was: Set<Period>,
-  outcome: Outcome,
-  was_uncertain: Map<Period, Attempt>,
-  subscriptions: Book,
-  today: time.Date,
-) -> Bool {
-  every period in periods {
+// The same, of the periods that have had their turns since `was`. An uncertain charge's lookup came
+// before its turn.
+spec fn adds_turns(run: Collector, was: Set<Period>) -> Bool {
+  every period in run.had_turn {
     was.has(period)
-      or outcome.troubles.has(period)
-      or (was_uncertain.has(period) or is_looked_up(period))
-        and is_tried(period, subscriptions, today)
+      or run.outcome.troubles.has(period)
+      or (run.was_uncertain.has(period) or is_looked_up(period))
+        and is_tried(period, run.subscriptions, run.today)
   }
 }
 
