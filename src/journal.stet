@@ -8,6 +8,10 @@ pub unique type Journal { log: io.Appender, pub readonly ledger: Ledger }
 
 pub data Damaged { line_number: Int, reason: Text }
 
+pub Damaged is Shown {
+  fn text(self) -> Text { "ledger.jsonl is damaged at line {@line_number}: {@reason}" }
+}
+
 // Fails with `busy` if another run has the file open.
 pub fn open(path: Path, cards_in_file: Set<Text>) -> Journal {
   replace_with_copy(path)

@@ -12,13 +12,16 @@ import ./account
 import ./aliases
 import ./book { Book, SubscriberName }
 import ./collector
+import ./data_folder
 import ./demands { Demand }
 import ./gateway { Gateway }
 import ./journal { Journal }
-import ./ledger { Ledger, Receipt }
-import ./messages { print_error }
+import ./ledger { Ledger }
+import ./messages { Failure, print_error }
 import ./outcome { Outcome }
 import ./overdue
+import ./payers
+import ./receipt_files
 import ./reports
 import ./statement
 
@@ -75,9 +78,6 @@ StatementOptions is cli.Cli { folder as "--data FOLDER", subscriber as "--subscr
 RunOptions is cli.Cli { folder as "--data FOLDER" }
 QuoteOptions is cli.Cli
 
-// The ways that a command can fail. Each one holds the message for the user.
-type Failure = cannot_start(Text) | cannot_write(Text)
-
 fn read_book(file: cli.File) -> Book {
   text = io.read_text(file.path()) catch e { fail Failure.cannot_start("{e}") }
   book.parse(text) catch e {
@@ -111,8 +111,8 @@ fn print_statement(file: cli.File, options: StatementOptions) -> u8 {
   claim never uses files except [files.read]
 
   subscriptions = read_book(file)
-  known = read_ledger(options.folder.path(), subscriptions)
-  require_same_subscribers(file, subscriptions, known)
+  known = data_folder.read_ledger(options.folder.path(), subscriptions)
+  payers.require_all_in_file(file.text(), subscriptions, known)
   today = read_today()
   print(match options.subscriber {
     none => statement.of_everyone(subscriptions, known, today)
@@ -132,49 +132,6 @@ fn find_subscriber(file: cli.File, subscriptions: Book, name: Str) -> Subscriber
     else fail Failure.cannot_start("{name} isn't a subscriber in {file.text()}")
 }
 
-fn read_ledger(folder: Path, subscriptions: Book) -> Ledger {
-  journal.read("{folder}/ledger.jsonl", subscriptions.cards()) catch e {
-    fail Failure.cannot_start(match e {
-      io.Error(problem) => "{problem}"
-      journal.Damaged(at) => damage_message(at)
-    })
-  }
-}
-
-fn damage_message(at: journal.Damaged) -> Text {
-  "ledger.jsonl is damaged at line {at.line_number}: {at.reason}"
-}
-
-// The ledger is looked for last, since a first run that's going on now makes it before its results.
-fn is_ledger_lost(folder: Path) -> Bool {
-  (io.exists("{folder}/overdue.csv") or io.exists("{folder}/receipts"))
-    and not io.exists("{folder}/ledger.jsonl")
-}
-
-const lost_ledger = "the data folder has an earlier run's results but no ledger, so a closed card "
-  + "could be tried again, or a subscriber whose original name was edited could pay twice. "
-  + "Either restore ledger.jsonl, or else create an empty one and accept that risk"
-
-fn open_journal(folder: Path, subscriptions: Book) -> Journal {
-  is_lost = is_ledger_lost(folder) catch e { fail Failure.cannot_start("{e}") }
-  if is_lost { fail Failure.cannot_start(lost_ledger) }
-
-  io.make_folders(folder) catch e { fail Failure.cannot_start("{e}") }
-  journal.open("{folder}/ledger.jsonl", subscriptions.cards()) catch e {
-    fail Failure.cannot_start(match e {
-      io.Error { reason: :busy, .. } => "another run is using this data folder"
-      io.Error(problem) => "{problem}"
-      journal.Damaged(at) => damage_message(at)
-    })
-  }
-}
-
-// It's empty if no run has saved one.
-fn read_overdue_list(folder: Path) -> Text {
-  path: Path = "{folder}/overdue.csv"
-  if io.stat(path)?.kind is some(:file) { io.read(path).utf8_lossy() } else { "" }
-}
-
 fn record_demands(edit saved: Journal, listed: List<Demand>) {
   claim before Journal.record(_, entry) { entry is :listed(_) }
 
@@ -189,80 +146,6 @@ fn record_aliases(edit saved: Journal, subscriptions: Book) {
   named = aliases.unrecorded(subscriptions, saved.ledger)
   if not named.is_empty() {
     saved.record(:named(named)) catch e { fail unwritable_ledger(e) }
-  }
-}
-
-// Writes every receipt that's missing, so that the next run makes up for one that was cut short.
-fn write_receipts(folder: Path, known: Ledger, subscriptions: Book, today: time.Date) {
-  claim if succeeds {
-    every _, receipt in known.receipts {
-      any write_receipt(_, written, _, _) returned _ { written == receipt }
-    }
-  }
-
-  for month in Set.of(known.receipts.map((period, _) => period.month)) {
-    month_folder: Path = "{folder}/receipts/{month}"
-    io.make_folders(month_folder)
-
-    // A run that was cut short may have left a receipt whose name isn't on the disk yet.
-    io.sync(month_folder)
-  }
-
-  for _, receipt in known.receipts { write_receipt(folder, receipt, subscriptions, today) }
-}
-
-fn write_receipt(folder: Path, receipt: Receipt, subscriptions: Book, today: time.Date) {
-  claim if succeeds { io.exists returned true or io.save returned _ }
-  claim before io.save(_, text, _) {
-    text == reports.receipt(receipt, subscriptions.name_on(receipt.period.subscriber, today)).bytes
-  }
-
-  period = receipt.period
-  for name in subscriptions.names_of(period.subscriber) {
-    if io.exists(receipt_path(folder, period.month, name)) { return }
-  }
-
-  name = subscriptions.name_on(period.subscriber, today)
-  io.save(receipt_path(folder, period.month, name), reports.receipt(receipt, name))
-}
-
-fn receipt_path(folder: Path, month: time.YearMonth, name: Str) -> Path {
-  "{folder}/receipts/{month}/{name}.txt"
-}
-
-// Under another original name, the same person would be charged for every month again.
-fn require_same_subscribers(file: cli.File, subscriptions: Book, known: Ledger) {
-  claim if succeeds {
-    (every period, _ in known.receipts { subscriptions.has_subscriber(period.subscriber) })
-      and every period, _ in known.uncertain { subscriptions.has_subscriber(period.subscriber) }
-  }
-
-  for period in known.charged_periods() {
-    if subscriptions.has_subscriber(period.subscriber) { continue }
-    fail Failure.cannot_start(missing_subscriber_message(file, subscriptions, period.subscriber))
-  }
-}
-
-fn missing_subscriber_message(file: cli.File, subscriptions: Book, subscriber: Str) -> Text {
-  problem = match subscriptions.subscriber_named(subscriber) {
-    none => "not in {file.text()}"
-    some(original) => "is a later name of {original} in {file.text()}"
-  }
-
-  advice = "Add a cancel or a rename, but never remove a subscriber or edit their original name"
-  "{subscriber} is in the ledger but {problem}. {advice}"
-}
-
-// Such a receipt would be taken for someone else's, or get a copy under today's name.
-fn require_same_names(file: cli.File, folder: Path, subscriptions: Book, known: Ledger) {
-  for (period, name) in aliases.lost(subscriptions, known) {
-    path = receipt_path(folder, period.month, name)
-    is_there = io.exists(path) catch e { fail Failure.cannot_start("{e}") }
-    if not is_there { continue }
-    problem =
-      "was written for {period.subscriber}, but {file.text()} no longer gives them that name"
-    advice = "Either restore the rename or remove the receipt"
-    fail Failure.cannot_start("{path} {problem}. {advice}")
   }
 }
 
@@ -310,7 +193,7 @@ fn run(file: cli.File, folder: Path) -> u8 {
   claim if succeeds {
     last read_book returned found
       and last read_today returned date
-      and last write_receipts(_, receipted, _, _) returned _
+      and last receipt_files.write_missing(_, receipted, _, _) returned _
       and last overdue.to_csv(listed, _, _, _, _) returned text
       and account.lists_unpaid(listed, found, receipted, date)
       and last io.save(_, written, _) returned _
@@ -319,13 +202,13 @@ fn run(file: cli.File, folder: Path) -> u8 {
 
   server = gateway.from_env() catch e { fail Failure.cannot_start("{e}") }
   subscriptions = read_book(file)
-  var saved = open_journal(folder, subscriptions)
-  require_same_subscribers(file, subscriptions, saved.ledger)
-  require_same_names(file, folder, subscriptions, saved.ledger)
+  var saved = data_folder.open_journal(folder, subscriptions)
+  payers.require_all_in_file(file.text(), subscriptions, saved.ledger)
+  receipt_files.require_no_strays(file.text(), folder, subscriptions, saved.ledger)
   record_aliases(edit saved, subscriptions)
 
   today = read_today()
-  last_list = read_overdue_list(folder) catch e { fail Failure.cannot_start("{e}") }
+  last_list = data_folder.read_overdue_list(folder) catch e { fail Failure.cannot_start("{e}") }
   record_demands(
     edit saved,
     demands.from_old_list(
@@ -338,25 +221,22 @@ fn run(file: cli.File, folder: Path) -> u8 {
   collected = collector.collect(server, saved, subscriptions, today) catch e {
     fail match e {
       io.Error(problem) => unwritable_ledger(problem)
-      collector.UnknownPayer(payer) => {
-        Failure.cannot_start(
-          missing_subscriber_message(file, subscriptions, payer.period.subscriber)
-        )
-      }
+      collector.UnknownPayer(payer) =>
+        payers.missing(file.text(), subscriptions, payer.period.subscriber)
     }
   }
 
   collector.Collected { journal: finished, outcome, unpaid } = take collected
   saved = finished
   has_warned = warn(outcome, subscriptions, saved.ledger, today)
-  write_receipts(folder, saved.ledger, subscriptions, today) catch e {
+  receipt_files.write_missing(folder, saved.ledger, subscriptions, today) catch e {
     fail Failure.cannot_write("a receipt can't be written: {e}")
   }
 
   record_demands(edit saved, demands.for_new_list(unpaid, saved.ledger, outcome.looked_up))
   rows = overdue.in_order(unpaid, subscriptions, today)
   list = overdue.to_csv(rows, subscriptions, saved.ledger, outcome.troubles, today)
-  io.save("{folder}/overdue.csv", list) catch e {
+  data_folder.save_overdue_list(folder, list) catch e {
     fail Failure.cannot_write("the overdue list can't be written: {e}")
   }
 
