@@ -9,16 +9,13 @@ import clock
 import io
 import time
 import ./account
-import ./aliases
 import ./book { Book, SubscriberName }
-import ./collector
+import ./collector { Collected }
 import ./data_folder
-import ./demands { Demand }
 import ./gateway { Gateway }
 import ./journal { Journal }
 import ./ledger { Ledger }
 import ./messages { Failure, print_error }
-import ./outcome { Outcome }
 import ./overdue
 import ./payers
 import ./receipt_files
@@ -48,8 +45,8 @@ claim never uses Journal.record except [
   collector.Collector.resolve_uncertain,
   collector.Collector.look_up_and_send,
   collector.Collector.recheck,
-  record_demands,
-  record_aliases,
+  data_folder.record_demands,
+  data_folder.record_aliases,
 ]
 
 // Works out prorated subscription charges, and collects each once.
@@ -132,42 +129,6 @@ fn find_subscriber(file: cli.File, subscriptions: Book, name: Str) -> Subscriber
     else fail Failure.cannot_start("{name} isn't a subscriber in {file.text()}")
 }
 
-fn record_demands(edit saved: Journal, listed: List<Demand>) {
-  claim before Journal.record(_, entry) { entry is :listed(_) }
-
-  if not listed.is_empty() {
-    saved.record(:listed(listed)) catch e { fail unwritable_ledger(e) }
-  }
-}
-
-fn record_aliases(edit saved: Journal, subscriptions: Book) {
-  claim before Journal.record(_, entry) { entry is :named(_) }
-
-  named = aliases.unrecorded(subscriptions, saved.ledger)
-  if not named.is_empty() {
-    saved.record(:named(named)) catch e { fail unwritable_ledger(e) }
-  }
-}
-
-// Returns whether there was anything to warn about.
-fn warn(outcome: Outcome, subscriptions: Book, known: Ledger, today: time.Date) -> Bool {
-  for period, trouble in outcome.troubles {
-    name = subscriptions.shown_name(period.subscriber, today)
-    print_error("{name} {period.month}: {trouble.message}")
-  }
-
-  if outcome.gave_up() {
-    print_error("the server keeps failing, so the other bills weren't tried")
-  }
-
-  if not known.uncertain.is_empty() {
-    count = known.uncertain.size.with_noun("charge is", "charges are")
-    print_error("{count} unconfirmed, and will be looked up by the next run")
-  }
-
-  not outcome.troubles.is_empty() or not known.uncertain.is_empty() or outcome.saw_second_payment
-}
-
 fn run(file: cli.File, folder: Path) -> u8 {
   // It collects by the file that it read, and by today's date.
   claim before collector.collect(_, _, to_collect, date) {
@@ -202,53 +163,50 @@ fn run(file: cli.File, folder: Path) -> u8 {
 
   server = gateway.from_env() catch e { fail Failure.cannot_start("{e}") }
   subscriptions = read_book(file)
-  var saved = data_folder.open_journal(folder, subscriptions)
-  payers.require_all_in_file(file.text(), subscriptions, saved.ledger)
-  receipt_files.require_no_strays(file.text(), folder, subscriptions, saved.ledger)
-  record_aliases(edit saved, subscriptions)
-
+  var saved = start_run(file, folder, subscriptions)
   today = read_today()
-  last_list = data_folder.read_overdue_list(folder) catch e { fail Failure.cannot_start("{e}") }
-  record_demands(
-    edit saved,
-    demands.from_old_list(
-      overdue.read_rows(last_list, subscriptions),
-      subscriptions,
-      saved.ledger,
-      today,
-    ),
-  )
+  data_folder.record_last_overdue_list(folder, edit saved, subscriptions, today)
   collected = collector.collect(server, saved, subscriptions, today) catch e {
     fail match e {
-      io.Error(problem) => unwritable_ledger(problem)
+      io.Error(problem) => messages.unwritable_ledger(problem)
       collector.UnknownPayer(payer) =>
         payers.missing(file.text(), subscriptions, payer.period.subscriber)
     }
   }
 
-  collector.Collected { journal: finished, outcome, unpaid } = take collected
-  saved = finished
-  has_warned = warn(outcome, subscriptions, saved.ledger, today)
+  finish_run(folder, collected, subscriptions, today)
+}
+
+// Opens the ledger, and refuses a file whose names no longer fit it or the receipts.
+fn start_run(file: cli.File, folder: Path, subscriptions: Book) -> Journal {
+  var saved = data_folder.open_journal(folder, subscriptions)
+  payers.require_all_in_file(file.text(), subscriptions, saved.ledger)
+  receipt_files.require_no_strays(file.text(), folder, subscriptions, saved.ledger)
+  data_folder.record_aliases(edit saved, subscriptions)
+  saved
+}
+
+// Says what went wrong, writes the receipts and the overdue list, and returns the exit code.
+fn finish_run(
+  folder: Path,
+  take collected: Collected,
+  subscriptions: Book,
+  today: time.Date,
+) -> u8 {
+  var saved = take collected.journal
+  outcome = collected.outcome
+  unpaid = collected.unpaid
+  has_warned = messages.warn(outcome, subscriptions, saved.ledger, today)
   receipt_files.write_missing(folder, saved.ledger, subscriptions, today) catch e {
     fail Failure.cannot_write("a receipt can't be written: {e}")
   }
 
-  record_demands(edit saved, demands.for_new_list(unpaid, saved.ledger, outcome.looked_up))
-  rows = overdue.in_order(unpaid, subscriptions, today)
-  list = overdue.to_csv(rows, subscriptions, saved.ledger, outcome.troubles, today)
-  data_folder.save_overdue_list(folder, list) catch e {
-    fail Failure.cannot_write("the overdue list can't be written: {e}")
-  }
-
+  data_folder.save_overdue_list(folder, edit saved, unpaid, outcome, subscriptions, today)
   if not unpaid.is_empty() {
     Console.print("{unpaid.size.with_noun("bill is", "bills are")} unpaid: see overdue.csv")
   }
 
   if has_warned { 1 } else { 0 }
-}
-
-fn unwritable_ledger(problem: io.Error) -> Failure {
-  :cannot_write("stopped, since the ledger can't be written: {problem}")
 }
 
 fn report_error(exit_code: u8, message: Str) -> u8 {
