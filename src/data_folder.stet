@@ -56,11 +56,16 @@ const lost_ledger = "the data folder has an earlier run's results but no ledger,
 // Has the ledger learn the file's names, so that a later run can tell if a rename has been edited.
 pub fn record_aliases(edit saved: Journal, subscriptions: Book) {
   claim before Journal.record(_, entry) { entry is :named(_) }
+  claim has_same_charges(saved.ledger, old saved.ledger)
 
   named = aliases.unrecorded(subscriptions, saved.ledger)
   if not named.is_empty() {
     saved.record(:named(named)) catch e { fail unwritable_ledger(e) }
   }
+}
+
+spec fn has_same_charges(known: Ledger, was: Ledger) -> Bool {
+  identical(known.receipts, was.receipts) and identical(known.uncertain, was.uncertain)
 }
 
 // ## The overdue list
@@ -74,6 +79,8 @@ pub fn record_last_overdue_list(
   subscriptions: Book,
   today: time.Date,
 ) {
+  claim has_same_charges(saved.ledger, old saved.ledger)
+
   text = read_overdue_list(folder) catch e { fail Failure.cannot_start("{e}") }
   rows = overdue.read_rows(text, subscriptions)
   record_demands(edit saved, demands.from_old_list(rows, subscriptions, saved.ledger, today))

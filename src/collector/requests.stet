@@ -190,6 +190,7 @@ fn Collector.look_up_and_send(edit self, bill: Bill) -> Bool {
 
   spec sent_with = @journal.ledger
   spec answer = charge
+  prove any Gateway.charge returned heard { identical(heard, answer) }
   prove sent_with.sent_cards.get(bill.period) == bill.card
   prove if closes_sent_card(charge, sent_with) {
     masked_card(charge, bill.period, sent_with) == bill.card
@@ -229,6 +230,7 @@ pub fn send(server: Gateway, known: Ledger, bill: Bill, today: time.Date) -> Cha
   claim never uses network except [Gateway.charge]
   claim Gateway.charge.calls.size <= 1
   claim if succeeds { last Gateway.charge returned charge and charge == result }
+  claim if fails { Gateway.charge never returned _ }
   claim if fails Trouble(trouble) {
     any Gateway.charge failed cause { cause == trouble }
   }
