@@ -1,10 +1,14 @@
 # chargerun
 
-Works out prorated subscription charges from a file, and collects each one once from a payment
-server. It writes itemized receipts and a list of overdue subscribers, and carries corrections to the
-next bill. Run it every day.
+chargerun bills a small company's subscribers. You keep a file of plans, upgrades, pauses and
+cancellations, and run it once a day. It prices each month that has ended by the days spent on each
+plan, and collects that once from your payment server. It writes an itemized receipt for each paid month
+and a list of the overdue ones. If you correct the file later, the difference goes on the next bill.
 
 ## Try it
+
+You need Stet and Python 3. Run these commands in this folder. The first builds the program, and takes
+several minutes since it also runs the proofs and the tests.
 
     stet release
     out/main quote demo/subscriptions.txt --month 2026-11
@@ -15,8 +19,16 @@ next bill. Run it every day.
     cat data/receipts/2026-11/ann.txt data/overdue.csv
     out/main statement demo/subscriptions.txt --data data
 
-`quote` charges nothing. It prints what each ended month costs at the file's prices, or just the
-`--month`, and knows nothing of balances. A receipt looks like this:
+The demo's payment server is a pretend one, which stops by itself after ten minutes. For real use, set
+`PAY_URL` and `PAY_TOKEN` to your own server's, and start with a new data folder.
+
+- `quote` prints what each ended month costs at the file's prices, or just the `--month`. It charges
+  nothing, and knows nothing of balances.
+- `run` is the daily job. It collects what's due, and writes the receipts and overdue.csv in the
+  `--data` folder.
+- `statement` prints what each subscriber owes.
+
+Ann's receipt looks like this, with the date on which you ran it:
 
     Receipt for ann, 2026-11
     Paid on 2027-01-06 by card card_ann, charge ch_1
@@ -25,23 +37,32 @@ next bill. Run it every day.
     2026-11-11 to 2026-11-30  pro at 30.00 a month   20 of 30 days  20.00
     Total                                                           23.00
 
-Use the same `--data` folder every time, and back it up. Its ledger.jsonl is what remembers closed
-cards, declines, names, and what each month was listed or settled for. If the folder has overdue.csv or
-receipts but no ledger, a run is refused until you restore ledger.jsonl or create an empty one. With
-one that's empty or out of date, a closed card may get one more try, and a paid month is listed as
-overdue until it has been looked up. No month is charged to a card twice, unless its subscriber's
-original name has also been edited in the file. But balances and receipts can come out wrong, as
-"Balances" and "Renames" explain.
+## Running it every day
+
+Use the same `--data` folder every time, and back it up. Its ledger.jsonl, the *ledger*, is what
+remembers closed cards, declines, names, and what each month was listed or settled for.
+
+Before each charge, a run makes a *lookup*, which asks the server what it already has for that month.
+A charge that gets no clear answer is *uncertain* until a later request shows what became of it, and
+overdue.csv lists it as `unconfirmed`.
+
+If the folder has overdue.csv or receipts but no ledger, a run is refused until you restore ledger.jsonl
+or create an empty one. With one that's empty or out of date, a closed card may get one more try, and a
+paid month is listed as overdue until it has been looked up. No month is charged to a card twice, unless
+its subscriber's original name has also been edited in the file. But balances and receipts can come out
+wrong, as "Balances" and "Renames" explain.
 
 | Exit code | Meaning |
 |-|-|
 | 0 | The run finished. Declined cards are in overdue.csv. |
 | 1 | The server failed, rejected a charge or left one unconfirmed, the clock is wrong, or a month was found paid more than once. It's safe to run again. |
-| 2 | Nothing was done: the file, an option, a setting or the ledger is wrong, the ledger is lost, a receipt's rename has been edited, another run is going, or a statement's subscriber is unknown. Or the run stopped partway, on finding a payment by someone who has been removed from the file. |
+| 2 | Nothing was done. The file, an option or a setting is wrong, the ledger is damaged, lost or can't be opened or copied, a receipt's rename has been edited, another run is going, or a statement's subscriber is unknown. A run also stops partway with 2 if it finds a payment by someone who has been removed from the file. |
 | 3 | The ledger, a receipt, the overdue list, a quote or a statement couldn't be written. It's safe to run again. |
 | 101, 141 | A run's standard output couldn't be written, or was closed, as by `head`. The run may have stopped partway, and it's safe to run again. |
 
 ## The file
+
+Each line is a plan, or an event in someone's subscription.
 
     plan basic 9.00                          # the price of a whole month
     plan pro 30.00
@@ -63,9 +84,9 @@ card. NOTES.md has the finer rules.
 
 ## Renames
 
-After a `rename`, she's the same subscriber, with the same plan, card and account. It's allowed any
-time after her first `subscribe`, to a name that nobody has or has had. Her later events have to use
-the new name.
+After a `rename`, Ann is the same subscriber, with the same plan, card, account and retries. It's
+allowed any time after her first `subscribe`, to a name that nobody has or has had. Her later events
+have to use the new name.
 
 Quotes, statements, the overdue list, a run's lines and new receipts show the name that she has today,
 for every month. A receipt that's already there stays as it is, and gets no copy. `--subscriber` takes
@@ -174,23 +195,38 @@ ended, move a retry, or give a closed card one more try.
 - A masked decline whose request the ledger lacks holds no card.
 - Others' charges are only seen while the month is unpaid. Their payment also ends the wait for our
   own uncertain charge, so a second payment or a closure that isn't in lookups by then is missed.
-- An uncertain charge keeps other bills off its card until a lookup settles it. If the charge never
+- An uncertain charge keeps other bills off its card until a lookup resolves it. If the charge never
   gets an answer, that takes a lookup that works, and runs that are more than an hour apart.
 - If the server limits requests, there have to be enough to look up the uncertain charges and the
   bills that they hold. The last of the waiting bills may not be looked up, so a payment that's made
   for one in another way can go unnoticed. So can one for a month that has stopped being a bill, once
   its lookups have failed twice.
+- Against the demo's server, 30,000 bills for 10,000 subscribers have taken from 20 to 75 seconds.
 
 ## What's proved, and what's tested
 
-The proofs are about one run. They start from the events that were read from the file, the ledger as
-it was read, this machine's clock and whatever the server answers.
+SPEC.md makes three promises.
+
+1. **Nobody pays twice for one month.** It's proved that a run only sends a charge straight after a
+   lookup has shown no payment, and that a month's key only changes after a decline. That this is enough
+   over many runs, with crashes and expired keys, is only tested. It needs a server that behaves as "The
+   payment server" says.
+2. **A receipt's lines add up to its charge, in whole cents.** This is proved for the amounts on every
+   receipt that a run writes. How an amount is spelled and laid out is only tested.
+3. **A closed card is never tried again.** It's proved that a run sends nothing to a card that its
+   ledger has as closed, or that the server has called closed during that run. That the next run still
+   knows is only tested. An emptied or outdated ledger, a wrong clock with no `Date` header, or a mask
+   that equals another card can break this promise, as the sections above explain.
+
+The rest of this section has the details. The proofs are about one run. They start from the events that
+were read from the file, the ledger as it was read, this machine's clock and whatever the server answers.
 
 A bill's total is its month's cost plus its share, which is the part of the balance that it takes. The
 rules for balances and shares are proved, but that a run applies them to the right amounts is only
 tested. So wherever a total is charged, listed or paid from credit below, its share is only tested.
 
-**Proved, of what's owed:**
+### What's proved about the amounts
+
 - Every ended month that costs at least half a cent gets a bill, unless the ledger has it as settled.
   Any other bill is for an ended month that isn't settled, and carries a debt. Each day is priced by
   the plan that the events give it, and is free if the subscriber was paused or had canceled. The bill
@@ -209,7 +245,8 @@ tested. So wherever a total is charged, listed or paid from credit below, its sh
   its total between 0.00 and the largest price. It never gives it what another month is said to
   carry. Telling it what uncertain charges and listed months carry is only tested.
 
-**Proved, of what's sent:**
+### What's proved about the requests
+
 - A charge is for an ended month, at its price plus the bill's share, on today's card, and is never
   for zero or less. It has that month's reference, and the key of the current try. No two months share
   a reference, and no two tries share a key.
@@ -237,7 +274,8 @@ tested. So wherever a total is charged, listed or paid from credit below, its sh
   or in which a lookup became too old to charge on.
 - A well-formed answer to a lookup is only refused over the clock.
 
-**Proved, of what comes out:**
+### What's proved about the results
+
 - The ledger only has a month as paid by card, or a card as closed, if the server said so. It never
   reopens a card or forgets that a month was settled.
 - A month is only paid from credit if its bill comes to 0.00, a lookup has just shown no payment, and
@@ -255,30 +293,41 @@ tested. So wherever a total is charged, listed or paid from credit below, its sh
   and a file that's already there isn't checked.
 - A statement makes no request, and changes no file.
 
-**Only tested:**
-- That those rules add up, over many runs, to nobody paying twice, no closed card being tried again and
-  every retry happening. That also rests on the server, the disk and reading the ledger back. The tests
-  run the whole program against a server that forgets keys, with lost and late requests, kills, power
-  cuts, failed syncs, wrong clocks and overlapping runs.
-- That no cent of a balance is collected or credited twice, or lost, over many runs. The tests compare
-  runs with a model, and correct the file between lost requests, kills, failing disks and payments by phone.
-- That a balance only moves off a month after a lookup, and reading an earlier release's overdue list.
-- When a balance gets a bill of its own, and for which month.
-- A statement's rows and totals.
-- That a rename gets no month charged again and no receipt copied, over many runs. Showing and sorting
-  by today's name, and finding a subscriber by any of their names.
-- That nobody is given someone else's receipt, and when an edited rename gets a run refused.
-- Stopping on a payment by someone who has been removed from the file.
-- Turning the file's lines into events, which files are refused, and that no month is listed twice.
-- Listing the file's cards, and reading the masked declines in an earlier release's ledger.
-- The order of the bills, and that those which keep failing or get a 403 don't block the rest.
-- Refusing a folder whose ledger is lost, and reporting a second payment.
-- When a run gives up, how often it repeats a request, and its exit code.
-- The spelling of references, keys, JSON fields and the lookup's address.
-- The names and final text of receipts, quotes and the overdue list, including how an amount is written
-  and each row's days overdue, status and next try.
+### What's only tested
 
-**Checked at run time:** a saved receipt's lines have to add up when the ledger is read, and every
-bill's total has to be from 0.00 to the largest price.
+The tests run the whole program against a server that forgets keys, with lost and late requests, kills,
+power cuts, failed syncs, wrong clocks and overlapping runs. They also compare runs with a model, and
+correct the file between lost requests, kills, failing disks and payments by phone. These things rest on
+the tests alone:
 
-Against the demo's server, 30,000 bills for 10,000 subscribers have taken from 20 to 75 seconds.
+- Over many runs, nobody pays twice, no closed card is tried again and every retry happens. That also
+  depends on the server, the disk and reading the ledger back.
+- No cent of a balance is collected or credited twice, or lost. A balance only moves off a month after a
+  lookup, and gets a bill of its own at the right time and for the right month.
+- A rename gets no month charged again and no receipt copied, and nobody is given someone else's
+  receipt. Subscribers are shown and sorted by today's name, and found by any of their names.
+- A run is refused if its ledger is lost or a receipt's rename has been edited. It reports a second
+  payment, and stops on a payment by someone who has been removed from the file.
+- The file's lines become the right events, all of its cards are found, a wrong file is refused, and no
+  month is listed twice.
+- An earlier release's overdue list and masked declines are read correctly.
+- Bills go in the right order, and those that keep failing or get a 403 don't block the rest. A run
+  repeats requests, gives up and chooses its exit code as described.
+- References, keys, JSON fields and the lookup's address are spelled as the server expects.
+- Receipts, quotes, statements and the overdue list have the right names and final text. That includes
+  how an amount is written, a statement's rows and totals, and each overdue row's days, status and next
+  try.
+
+Two things are checked as the program runs. A saved receipt's lines have to add up when the ledger is
+read, and every bill's total has to be from 0.00 to the largest price.
+
+## Changing the program
+
+Start at `run` in src/main.stet, which holds the three commands. The comment at the top of each module
+says what it's for. src/book.stet reads the file, src/account.stet works out the bills, and
+src/collector.stet collects them.
+
+A module's own tests are beside it. src/scenes/ has the tests of the whole program, with a file for each
+feature, and their helpers are in src/main.tests and src/scenes/support/. The scripts in test/ try the
+built program. .ci/run runs the proofs and all the tests. Keep proofs/found/, which saves the proofs that
+took a long search.
