@@ -31,12 +31,13 @@ type Collector {
   server: read Gateway,
   subscriptions: read Book,
   today: time.Date,
-  was_uncertain: Map<Period, Attempt>,  // the charges that were when the run began
+  was_uncertain: Map<Period, Attempt>,  // the uncertain charges when the run began
   journal: Journal,
   outcome: Outcome = Outcome(),
   had_turn: Set<Period> = Set(),
 }
 
+// What's left when a run has collected all that it can.
 pub data Collected { journal: Journal, outcome: Outcome, unpaid: List<Bill> }
 
 pub fn collect(
@@ -140,6 +141,7 @@ fn Collector.needs_turn(self, bill: Bill) -> Bool {
     and (not @had_turn.has(bill.period) or @journal.ledger.is_covered(bill))
 }
 
+// A run begins with these, since each holds up the other bills on its card.
 fn Collector.resolve_all_uncertain(edit self) {
   claim if succeeds { is_up_to_date(@journal.ledger, old @journal.ledger) }
   claim if succeeds { adds_troubles(@outcome, old @outcome) }
@@ -149,8 +151,11 @@ fn Collector.resolve_all_uncertain(edit self) {
 
   uncertain = copy @journal.ledger.uncertain
   for period, attempt in uncertain {
+    // The lookups so far have lost no answer or trouble.
     invariant is_up_to_date(@journal.ledger, old @journal.ledger)
     invariant adds_troubles(@outcome, old @outcome)
+
+    // Resolving one charge leaves those that are still to come as they were.
     invariant every waiting, sent in uncertain {
       if _rest.has(waiting) {
         @journal.ledger.uncertain.get(waiting) == sent
@@ -216,6 +221,7 @@ fn Collector.collect_in_order(edit self, edit accounts: Accounts, queue: [Bill])
     invariant adds_troubles(@outcome, old @outcome)
     invariant adds_turns(self, old @had_turn)
 
+    // The balance can only move to this bill from months that a lookup shows unpaid.
     receipt_count = @journal.ledger.receipts.size
     losing = accounts.losing_shares(listed.period)
     @recheck_all(edit accounts, losing, :moving_share)
